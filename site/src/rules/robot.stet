@@ -1,0 +1,133 @@
+// The whole form, and the ways in which it can change.
+import json { Json }
+import ./rulebook { Rulebook }
+import ./section { Facts, Millimeters, Mount, Port, Section }
+import ./setup { Letter, Setup }
+
+// Every form's base has this id, so that forms which were begun apart can still be merged.
+pub const base_id = "base"
+
+pub data Team { number: Text = "", name: Text = "", robot_name: Text = "" }
+
+// What the base offers to everything else. It's filled in as part of the base's section.
+pub data Frame {
+  length: Millimeters? = none,
+  width: Millimeters? = none,
+  mounts: List<Mount> = [],
+  ports: Port = 20,
+}
+
+pub type Robot {
+  pub team: Team,
+  pub rulebook: Rulebook,
+  pub readonly frame: Frame,
+  pub readonly sections: List<Section>,
+}
+  claim @sections.size > 0 and @sections[0].id == base_id and @sections[0].role == :base
+  // No two sections have the same id or the same letter, and there's only one base.
+  claim every later in 0..@sections.size {
+    every earlier in 0..later { are_distinct(@sections[earlier], @sections[later]) }
+  }
+
+pub Robot is Json
+
+pub fn are_distinct(a: Section, b: Section) -> Bool {
+  a.id != b.id and (a.role != b.role or a.role == :shared)
+}
+
+pub fn Robot.new() -> Robot {
+  Robot {
+    team: Team {},
+    rulebook: Rulebook {},
+    frame: Frame { mounts: Mount.all },
+    sections: [Section { id: base_id, role: :base }],
+  }
+}
+
+pub fn Robot.section(self, id: Str) -> read Section? { @sections.first_where(it => it.id == id) }
+
+// The attachments, in the order of their letters.
+pub fn Robot.attachments(self) -> List<Section> {
+  Letter.all.flat_map(letter => @sections.filter(it => it.role == :attachment(letter)))
+}
+
+pub fn Robot.shared_parts(self) -> List<Section> { @sections.filter(it => it.role == :shared) }
+
+pub fn Robot.has_attachment(self, letter: Letter) -> Bool {
+  @sections.any(it => it.role == :attachment(letter))
+}
+
+pub fn Robot.free_letter(self) -> Letter? {
+  for letter in Letter.all {
+    if not @has_attachment(letter) { return letter }
+  }
+
+  none
+}
+
+// The setup that has every attachment.
+pub fn Robot.everything(self) -> Setup {
+  Setup.of(Letter.all.filter(letter => @has_attachment(letter)))
+}
+
+// Returns false, and does nothing, if the section's id or its letter is taken.
+pub fn Robot.add(edit self, section: Section) -> ignorable Bool {
+  claim result == (old @sections).all(other => are_distinct(other, section))
+  claim @sections == if result { old @sections + [section] } else { old @sections }
+
+  if not @sections.all(other => are_distinct(other, section)) { return false }
+  @sections.push(section)
+  true
+}
+
+// Removes any section but the base, and takes it off the list of each attachment that needed it.
+pub fn Robot.remove(edit self, id: Str, now: Moment) {
+  at = @position_of(id) else return
+  if at == 0 { return }
+  _ = @sections.remove(at)
+  for other in @sections.filter(it => it.facts.needs.has(id)) {
+    @describe(
+      other.id,
+      Facts { ..other.facts, needs: other.facts.needs.filter(it => it != id) },
+      now,
+    )
+  }
+}
+
+pub fn Robot.describe(edit self, id: Str, facts: Facts, now: Moment) {
+  // A signature never ends up under facts that were written after it.
+  claim @sections.size == old @sections.size
+  claim every i, section in @sections { not section.is_signed or section == (old @sections)[i] }
+
+  at = @position_of(id) else return
+  if @sections[at].facts == facts { return }
+  @sections[at] = Section { ..@sections[at], facts, is_signed: false, changed_at: now }
+}
+
+pub fn Robot.set_frame(edit self, frame: Frame, now: Moment) {
+  claim @frame == frame
+  claim @frame == old @frame or not @sections[0].is_signed
+
+  if @frame == frame { return }
+  @frame = frame
+  @sections[0] = Section { ..@sections[0], is_signed: false, changed_at: now }
+}
+
+// Hands a section to a student, who then has to sign it for themselves.
+pub fn Robot.assign(edit self, id: Str, owner: Str, now: Moment) {
+  claim @sections.size == old @sections.size
+  claim every i, section in @sections { not section.is_signed or section == (old @sections)[i] }
+
+  at = @position_of(id) else return
+  if @sections[at].owner == owner { return }
+  @sections[at] = Section { ..@sections[at], owner, is_signed: false, changed_at: now }
+}
+
+// A section that has no owner has nobody to sign it.
+pub fn Robot.set_signed(edit self, id: Str, is_signed: Bool, now: Moment) {
+  at = @position_of(id) else return
+  if is_signed and @sections[at].owner.is_blank() { return }
+  @sections[at] = Section { ..@sections[at], is_signed, changed_at: now }
+}
+
+fn Robot.position_of(self, id: Str) -> Size? { @sections.find_where(it => it.id == id) }

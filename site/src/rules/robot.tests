@@ -1,0 +1,71 @@
+import json
+
+fn with_arm_and_pump() -> Robot {
+  var robot = Robot()
+  robot.add(Section { id: "pump", role: :shared })
+  robot.add(Section { id: "arm", role: :attachment(:b), facts: Facts { needs: ["pump"] } })
+  for id in [base_id, "pump", "arm"] {
+    robot.assign(id, "Ada", Clock.now())
+    robot.set_signed(id, true, Clock.now())
+  }
+
+  robot
+}
+
+fn signed(robot: Robot) -> List<Text> { robot.sections.filter(it => it.is_signed).map(it => it.id) }
+
+test "an id, a letter and the base can each be used only once" {
+  var robot = with_arm_and_pump()
+  expect not robot.add(Section { id: "arm", role: :attachment(:c) })
+  expect not robot.add(Section { id: "claw", role: :attachment(:b) })
+  expect not robot.add(Section { id: "other base", role: :base })
+  expect robot.add(Section { id: "tank", role: :shared })
+}
+
+test "a new attachment gets the first free letter, until there are none" {
+  var robot = with_arm_and_pump()
+  var given = ""
+  while robot.free_letter() is some(letter) {
+    robot.add(Section { id: letter.name, role: :attachment(letter) })
+    given += letter.label
+  }
+
+  expect given == "ACDEFGH"
+  expect robot.everything().code() == "ABCDEFGH"
+  expect robot.attachments().map(it => it.id)[..3] == ["a", "arm", "c"]
+}
+
+test "a change withdraws the signature of that section alone" {
+  var robot = with_arm_and_pump()
+  robot.describe("pump", Facts {}, Clock.now())
+  expect signed(robot) == [base_id, "pump", "arm"]
+  robot.describe("pump", Facts { grams: 1 }, Clock.now())
+  expect signed(robot) == [base_id, "arm"]
+  robot.set_frame(Frame { ports: 8 }, Clock.now())
+  expect signed(robot) == ["arm"]
+  robot.assign("arm", "Bo", Clock.now())
+  expect signed(robot).is_empty()
+}
+
+test "nobody can sign a section that has no owner" {
+  var robot = Robot()
+  robot.set_signed(base_id, true, Clock.now())
+  expect signed(robot).is_empty()
+}
+
+test "removing a shared part changes the attachments that needed it, and the base stays" {
+  var robot = with_arm_and_pump()
+  robot.remove("pump", Clock.now())
+  robot.remove(base_id, Clock.now())
+  expect robot.sections.map(it => (it.id, it.facts.needs.size, it.is_signed))
+    == [(base_id, 0, true), ("arm", 0, false)]
+}
+
+test "a saved form reads back, unless two sections have one id or a weight isn't whole" {
+  var robot = with_arm_and_pump()
+  robot.describe("arm", Facts { grams: 1234 }, Clock.now())
+  saved = json.encode(robot)
+  expect json.try_decode<Robot>(saved) == robot
+  expect json.try_decode<Robot>(saved.replace(`"id":"pump"`, `"id":"arm"`)) is none
+  expect json.try_decode<Robot>(saved.replace("1234", "1234.5")) is none
+}

@@ -1,0 +1,88 @@
+// A section of the form describes one piece of the robot: its base, an attachment or a shared part.
+import ./setup { Letter }
+
+pub type Grams = Int where 0 <= it <= 1_000_000, "Enter whole grams, from 0 to 1,000,000."
+pub type Millimeters = Int where 0 <= it <= 10_000, "Enter whole millimeters, from 0 to 10,000."
+pub type Amps = Int where 1 <= it <= 500, "Enter whole amps, from 1 to 500."
+
+pub const most_ports = 40
+
+pub type Port = Int where 1 <= it <= most_ports, "Enter a whole number from 1 to 40."
+
+// The places on the base where something can be bolted. Rows count from the front, and columns
+// from the left.
+pub table Mount | label: Str    | row: Int | column: Int {
+  front_left    | "Front left"  | 0        | 0
+  front         | "Front"       | 0        | 1
+  front_right   | "Front right" | 0        | 2
+  left          | "Left"        | 1        | 0
+  center        | "Center"      | 1        | 1
+  right         | "Right"       | 1        | 2
+  rear_left     | "Rear left"   | 2        | 0
+  rear          | "Rear"        | 2        | 1
+  rear_right    | "Rear right"  | 2        | 2
+}
+
+pub table Wire | label: Str {
+  awg_10       | "10 AWG"
+  awg_12       | "12 AWG"
+  awg_14       | "14 AWG"
+  awg_16       | "16 AWG"
+  awg_18       | "18 AWG"
+  awg_22       | "22 AWG"
+}
+
+// One device, with its own port on the power panel, its own wire and its own breaker.
+pub data Circuit {
+  device: Text = "",
+  is_motor: Bool = true,
+  power_port: Port? = none,
+  wire: Wire? = none,
+  breaker: Amps? = none,
+}
+
+// How far a piece sticks out past each side of the frame, when it's fully extended.
+pub data Reach {
+  front: Millimeters = 0,
+  rear: Millimeters = 0,
+  left: Millimeters = 0,
+  right: Millimeters = 0,
+}
+
+// What a student writes about a piece. A measurement that nobody has taken yet is none.
+pub data Facts {
+  name: Text = "",
+  grams: Grams? = none,
+  height: Millimeters? = none,  // This is its highest point above the floor.
+  reach: Reach = Reach {},
+  mounts: List<Mount> = [],
+  circuits: List<Circuit> = [],
+  needs: List<Text> = [],  // These are the ids of the shared parts that an attachment relies on.
+}
+
+pub type Role = base | attachment(Letter) | shared
+
+pub data Section {
+  key id: Text,
+  role: Role,
+  facts: Facts = Facts {},
+  owner: Text = "",
+  is_signed: Bool = false,
+  changed_at: Moment? = none,
+}
+
+pub fn Section.letter(self) -> Letter? {
+  if @role is :attachment(letter) { letter } else { none }
+}
+
+pub fn Section.title(self) -> Text {
+  if not @facts.name.is_blank() { return @facts.name.trim() }
+  match @role {
+    :base => "Base"
+    :attachment(letter) => "Attachment {letter.label}"
+    :shared => "Unnamed part"
+  }
+}
+
+expect Section { id: "x", role: :attachment(:c) }.title() == "Attachment C"
+expect Section { id: "x", role: :shared, facts: Facts { name: " Pump " } }.title() == "Pump"
