@@ -25,6 +25,7 @@ pub type Robot {
 }
   claim @sections.size > 0 and @sections[0].id == base_id and @sections[0].role == :base
   // No two sections have the same id or the same letter, and there's only one base.
+  // allow(slow-guard): A robot has a dozen sections or so.
   claim every later in 0..@sections.size {
     every earlier in 0..later { are_distinct(@sections[earlier], @sections[later]) }
   }
@@ -36,12 +37,13 @@ pub fn are_distinct(a: Section, b: Section) -> Bool {
 }
 
 pub fn Robot.new() -> Robot {
-  Robot {
-    team: Team {},
-    rulebook: Rulebook {},
-    frame: Frame { mounts: Mount.all },
-    sections: [Section { id: base_id, role: :base }],
-  }
+  Robot.on_base(Frame { mounts: Mount.all }, Section { id: base_id, role: :base })
+}
+
+pub fn Robot.on_base(frame: Frame, base: Section) -> Robot {
+  require base.id == base_id and base.role == :base
+
+  Robot { team: Team {}, rulebook: Rulebook {}, frame, sections: [base] }
 }
 
 pub fn Robot.section(self, id: Str) -> read Section? { @sections.first_where(it => it.id == id) }
@@ -101,7 +103,8 @@ pub fn Robot.describe(edit self, id: Str, facts: Facts, now: Moment) {
 
   at = @position_of(id) else return
   if @sections[at].facts == facts { return }
-  @sections[at] = Section { ..@sections[at], facts, is_signed: false, changed_at: now }
+  @sections[at].facts = facts
+  @sections[at].mark_changed(now)
 }
 
 pub fn Robot.set_frame(edit self, frame: Frame, now: Moment) {
@@ -110,7 +113,7 @@ pub fn Robot.set_frame(edit self, frame: Frame, now: Moment) {
 
   if @frame == frame { return }
   @frame = frame
-  @sections[0] = Section { ..@sections[0], is_signed: false, changed_at: now }
+  @sections[0].mark_changed(now)
 }
 
 // Hands a section to a student, who then has to sign it for themselves.
@@ -120,14 +123,16 @@ pub fn Robot.assign(edit self, id: Str, owner: Str, now: Moment) {
 
   at = @position_of(id) else return
   if @sections[at].owner == owner { return }
-  @sections[at] = Section { ..@sections[at], owner, is_signed: false, changed_at: now }
+  @sections[at].owner = owner
+  @sections[at].mark_changed(now)
 }
 
 // A section that has no owner has nobody to sign it.
 pub fn Robot.set_signed(edit self, id: Str, is_signed: Bool, now: Moment) {
   at = @position_of(id) else return
   if is_signed and @sections[at].owner.is_blank() { return }
-  @sections[at] = Section { ..@sections[at], is_signed, changed_at: now }
+  @sections[at].is_signed = is_signed
+  @sections[at].changed_at = now
 }
 
 fn Robot.position_of(self, id: Str) -> Size? { @sections.find_where(it => it.id == id) }

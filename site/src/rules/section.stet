@@ -49,6 +49,8 @@ pub data Reach {
   right: Millimeters = 0,
 }
 
+pub fn Reach.longest(self) -> Millimeters { max(max(@front, @rear), max(@left, @right)) }
+
 // What a student writes about a piece. A measurement that nobody has taken yet is none.
 pub data Facts {
   name: Text = "",
@@ -60,6 +62,12 @@ pub data Facts {
   needs: List<Text> = [],  // These are the ids of the shared parts that an attachment relies on.
 }
 
+pub fn Facts.motors(self) -> Int { @circuits.count(circuit => circuit.is_motor) }
+
+pub fn Facts.uses_port(self, number: Int) -> Bool {
+  @circuits.any(circuit => circuit.power_port == number)
+}
+
 pub type Role = base | attachment(Letter) | shared
 
 pub data Section {
@@ -69,6 +77,11 @@ pub data Section {
   owner: Text = "",
   is_signed: Bool = false,
   changed_at: Moment? = none,
+}
+
+pub fn Section.mark_changed(edit self, now: Moment) {
+  @is_signed = false
+  @changed_at = now
 }
 
 pub fn Section.letter(self) -> Letter? {

@@ -1,0 +1,48 @@
+// Puts a setup together, and measures it.
+import ./robot { Frame, Robot }
+import ./rulebook { Measure }
+import ./section { Facts, Millimeters, Section }
+import ./setup { Setup }
+
+// The robot as it stands with one setup on it.
+pub data Assembly { frame: Frame, pieces: List<Section> }
+
+// This keeps or drops each section of the form, so a shared part is there once, however many of the
+// attachments need it.
+pub fn assemble(robot: Robot, setup: Setup) -> Assembly {
+  pieces = robot.sections.filter(section => is_fitted(robot, setup, section))
+  Assembly { frame: robot.frame, pieces }
+}
+
+pub fn is_fitted(robot: Robot, setup: Setup, section: Section) -> Bool {
+  match section.role {
+    :base => true
+    :attachment(letter) => setup.has(letter)
+    :shared =>
+      robot.sections.any(user => is_chosen(user, setup) and user.facts.needs.has(section.id))
+  }
+}
+
+fn is_chosen(section: Section, setup: Setup) -> Bool {
+  section.letter() is some(letter) and setup.has(letter)
+}
+
+// A blank counts as nothing here, so the amount may be too low. The inspection fails a blank
+// anyway.
+pub fn Assembly.amount(self, measure: Measure) -> Int {
+  match measure {
+    :weight => @pieces.sum(piece => piece.facts.grams else 0)
+    :length => (@frame.length else 0) + @most(it => it.reach.front) + @most(it => it.reach.rear)
+    :width => (@frame.width else 0) + @most(it => it.reach.left) + @most(it => it.reach.right)
+    :height => @most(it => it.height else 0)
+    :reach => @most(it => it.reach.longest())
+    :motors => @pieces.sum(piece => piece.facts.motors())
+    :breakers => @pieces.sum(piece => piece.facts.circuits.sum(it => it.breaker else 0))
+    :attachments => @pieces.count(piece => piece.role is :attachment(_))
+  }
+}
+
+// The largest that a distance is among the pieces.
+pub fn Assembly.most(self, distance: fn(Facts) -> Millimeters) -> Millimeters {
+  @pieces.map(piece => distance(piece.facts)).max() else 0
+}

@@ -1,0 +1,112 @@
+// Inspects one setup as a whole, and lists all that's wrong with it.
+import ./assembly { Assembly, assemble }
+import ./robot { Frame, Robot }
+import ./rulebook { Measure, Rulebook }
+import ./section { Amps, Circuit, Mount, Port, Section, Wire }
+import ./setup { Setup }
+
+// Something that a section has to say before a setup that has it can pass.
+pub type Gap = frame_size | weight | height | mount | circuit(index: Size) | shared_part
+
+pub type Problem =
+  | unfinished(Section, Gap)
+  | over(Measure, amount: Int, limit: Int)
+  | absent_mount(Section, Mount)
+  | absent_port(Section, Port)
+  | thin_wire(Section, index: Size, wire: Wire, breaker: Amps)
+  | port_used_twice(Section, Port)
+  | mount_clash(Section, Section, Mount)
+  | port_clash(Section, Section, Port)
+
+pub fn problems(robot: Robot, setup: Setup) -> List<Problem> {
+  built = assemble(robot, setup)
+  built.pieces.flat_map(piece => own_problems(robot, piece))
+    + clashes(built.pieces)
+    + excesses(built, robot.rulebook)
+}
+
+// What's wrong with a piece, whatever else is on the robot.
+pub fn own_problems(robot: Robot, piece: Section) -> List<Problem> {
+  gaps(robot, piece).map(gap => Problem.unfinished(piece, gap))
+    + absent_mounts(robot.frame, piece)
+    + wiring_faults(robot.frame, robot.rulebook, piece)
+}
+
+pub fn gaps(robot: Robot, piece: Section) -> List<Gap> {
+  facts = piece.facts
+  var found = List<Gap>()
+  if piece.role == :base and (robot.frame.length is none or robot.frame.width is none) {
+    found.push(:frame_size)
+  }
+
+  if facts.grams is none { found.push(:weight) }
+  if facts.height is none { found.push(:height) }
+  if piece.role is :attachment(_) and facts.mounts.is_empty() { found.push(:mount) }
+  for index, circuit in facts.circuits {
+    if circuit.power_port is none or circuit.wire is none or circuit.breaker is none {
+      found.push(:circuit(index))
+    }
+  }
+
+  // An attachment can come from a teammate's file without the part that it needs.
+  if not facts.needs.all(id => robot.sections.any(it => it.id == id and it.role == :shared)) {
+    found.push(:shared_part)
+  }
+
+  found
+}
+
+fn absent_mounts(frame: Frame, piece: Section) -> List<Problem> {
+  absent = piece.facts.mounts.filter(mount => not frame.mounts.has(mount))
+  absent.map(mount => Problem.absent_mount(piece, mount))
+}
+
+fn wiring_faults(frame: Frame, rules: Rulebook, piece: Section) -> List<Problem> {
+  circuits = piece.facts.circuits
+  var found = List<Problem>()
+  for index, circuit in circuits {
+    if circuit.power_port is some(number) {
+      if number > frame.ports { found.push(:absent_port(piece, number)) }
+      if circuits[..index].any(earlier => earlier.power_port == number) {
+        found.push(:port_used_twice(piece, number))
+      }
+    }
+
+    if circuit.wire is some(wire) and circuit.breaker is some(breaker) {
+      if breaker > rules.largest_breaker(wire) {
+        found.push(:thin_wire(piece, index, wire, breaker))
+      }
+    }
+  }
+
+  found
+}
+
+fn clashes(pieces: [Section]) -> List<Problem> {
+  var found = List<Problem>()
+  for later, piece in pieces {
+    found.append(pieces[..later].flat_map(earlier => clashes_between(earlier, piece)))
+  }
+
+  found
+}
+
+fn clashes_between(a: Section, b: Section) -> List<Problem> {
+  var found = List<Problem>()
+  for mount in a.facts.mounts {
+    if b.facts.mounts.has(mount) { found.push(:mount_clash(a, b, mount)) }
+  }
+
+  for circuit in a.facts.circuits {
+    if circuit.power_port is some(number) and b.facts.uses_port(number) {
+      found.push(:port_clash(a, b, number))
+    }
+  }
+
+  found
+}
+
+fn excesses(built: Assembly, rules: Rulebook) -> List<Problem> {
+  exceeded = Measure.all.filter(measure => built.amount(measure) > rules.limit(measure))
+  exceeded.map(measure => Problem.over(measure, built.amount(measure), rules.limit(measure)))
+}
