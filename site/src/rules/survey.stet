@@ -1,0 +1,36 @@
+// Inspects every combination of the attachments.
+import ./inspection { problems }
+import ./robot { Robot }
+import ./setup { Setup }
+
+// Each list has the setups with the fewest attachments first.
+pub data Survey {
+  legal: List<Setup>,
+  failing: List<Setup>,
+  smallest_failing: List<Setup>,  // These fail, and have no smaller failure within them.
+}
+
+pub fn survey(robot: Robot) -> Survey {
+  all = setups_within(robot.everything())
+  failing = all.filter(setup => not problems(robot, setup).is_empty())
+  Survey {
+    legal: all.filter(setup => not failing.has(setup)),
+    failing,
+    smallest_failing: failing.filter(
+      setup => not failing.any(other => other != setup and other.is_within(setup))
+    ),
+  }
+}
+
+pub fn Survey.total(self) -> Int { @legal.size + @failing.size }
+
+// Every setup that can be made from the attachments of `whole`, by size and then by code.
+pub fn setups_within(whole: Setup) -> List<Setup> {
+  var found = List<Setup>()
+  for bits in 0..256 {
+    setup = Setup { bits: u8(bits) }
+    if setup.is_within(whole) { found.push(setup) }
+  }
+
+  found.sorted_by(setup => (setup.letters().size, setup.code()))
+}
