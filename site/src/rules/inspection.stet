@@ -1,7 +1,8 @@
 // Inspects one setup as a whole, and lists all that's wrong with it.
 import ./assembly { Assembly, assemble }
+import ./legality
 import ./robot { Frame, Robot }
-import ./rulebook { Measure, Rulebook }
+import ./rulebook { Measure }
 import ./section { Amps, Circuit, Mount, Port, Section, Wire }
 import ./setup { Setup }
 
@@ -19,20 +20,26 @@ pub type Problem =
   | port_clash(Section, Section, Port)
 
 pub fn problems(robot: Robot, setup: Setup) -> List<Problem> {
+  claim result.is_empty() == legality.is_legal(robot, setup)
+
   built = assemble(robot, setup)
   built.pieces.flat_map(piece => own_problems(robot, piece))
     + clashes(built.pieces)
-    + excesses(built, robot.rulebook)
+    + excesses(robot, built)
 }
 
 // What's wrong with a piece, whatever else is on the robot.
 pub fn own_problems(robot: Robot, piece: Section) -> List<Problem> {
+  claim result.is_empty() == legality.is_sound(robot, piece)
+
   gaps(robot, piece).map(gap => Problem.unfinished(piece, gap))
     + absent_mounts(robot.frame, piece)
-    + wiring_faults(robot.frame, robot.rulebook, piece)
+    + wiring_faults(robot, piece)
 }
 
 pub fn gaps(robot: Robot, piece: Section) -> List<Gap> {
+  claim result.is_empty() == legality.is_filled_in(robot, piece)
+
   facts = piece.facts
   var found = List<Gap>()
   if piece.role == :base and (robot.frame.length is none or robot.frame.width is none) {
@@ -61,19 +68,21 @@ fn absent_mounts(frame: Frame, piece: Section) -> List<Problem> {
   absent.map(mount => Problem.absent_mount(piece, mount))
 }
 
-fn wiring_faults(frame: Frame, rules: Rulebook, piece: Section) -> List<Problem> {
+fn wiring_faults(robot: Robot, piece: Section) -> List<Problem> {
+  claim result.is_empty() == legality.is_wired_safely(robot, piece.facts.circuits)
+
   circuits = piece.facts.circuits
   var found = List<Problem>()
   for index, circuit in circuits {
     if circuit.power_port is some(number) {
-      if number > frame.ports { found.push(:absent_port(piece, number)) }
+      if number > robot.frame.ports { found.push(:absent_port(piece, number)) }
       if circuits[..index].any(earlier => earlier.power_port == number) {
         found.push(:port_used_twice(piece, number))
       }
     }
 
     if circuit.wire is some(wire) and circuit.breaker is some(breaker) {
-      if breaker > rules.largest_breaker(wire) {
+      if breaker > robot.rulebook.largest_breaker(wire) {
         found.push(:thin_wire(piece, index, wire, breaker))
       }
     }
@@ -83,6 +92,8 @@ fn wiring_faults(frame: Frame, rules: Rulebook, piece: Section) -> List<Problem>
 }
 
 fn clashes(pieces: [Section]) -> List<Problem> {
+  claim result.is_empty() == legality.are_all_apart(pieces)
+
   var found = List<Problem>()
   for later, piece in pieces {
     found.append(pieces[..later].flat_map(earlier => clashes_between(earlier, piece)))
@@ -92,6 +103,8 @@ fn clashes(pieces: [Section]) -> List<Problem> {
 }
 
 fn clashes_between(a: Section, b: Section) -> List<Problem> {
+  claim result.is_empty() == legality.are_apart(a, b)
+
   var found = List<Problem>()
   for mount in a.facts.mounts {
     if b.facts.mounts.has(mount) { found.push(:mount_clash(a, b, mount)) }
@@ -106,7 +119,15 @@ fn clashes_between(a: Section, b: Section) -> List<Problem> {
   found
 }
 
-fn excesses(built: Assembly, rules: Rulebook) -> List<Problem> {
-  exceeded = Measure.all.filter(measure => built.amount(measure) > rules.limit(measure))
-  exceeded.map(measure => Problem.over(measure, built.amount(measure), rules.limit(measure)))
+fn excesses(robot: Robot, built: Assembly) -> List<Problem> {
+  proved require built.frame == robot.frame and built.pieces.size > 0
+  claim result.is_empty() == legality.meets_limits(robot, built.pieces)
+
+  var found = List<Problem>()
+  for measure in Measure.all {
+    (amount, limit) = (built.amount(measure), robot.rulebook.limit(measure))
+    if amount > limit { found.push(:over(measure, amount, limit)) }
+  }
+
+  found
 }

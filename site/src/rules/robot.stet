@@ -69,6 +69,8 @@ pub fn Robot.free_letter(self) -> Letter? {
 
 // The setup that has every attachment.
 pub fn Robot.everything(self) -> Setup {
+  claim every letter: Letter { result.has(letter) == @has_attachment(letter) }
+
   Setup.of(Letter.all.filter(letter => @has_attachment(letter)))
 }
 

@@ -21,6 +21,8 @@ pub const base_only = Setup { bits: 0 }
 fn bit(letter: Letter) -> u8 { u8(1) << Int(letter) }
 
 pub fn Setup.of(letters: [Letter]) -> Setup {
+  claim every letter: Letter { result.has(letter) == letters.has(letter) }
+
   var setup = base_only
   for letter in letters { setup = setup.plus(letter) }
   setup
@@ -36,7 +38,11 @@ pub fn Setup.toggled(self, letter: Letter) -> Setup { Setup { bits: @bits ^ bit(
 pub fn Setup.limited_to(self, other: Setup) -> Setup { Setup { bits: @bits & other.bits } }
 
 // Whether `other` has all of this setup's attachments.
-pub fn Setup.is_within(self, other: Setup) -> Bool { (@bits & other.bits) == @bits }
+pub fn Setup.is_within(self, other: Setup) -> Bool {
+  claim result == every letter: Letter { not @has(letter) or other.has(letter) }
+
+  (@bits & other.bits) == @bits
+}
 
 pub fn Setup.letters(self) -> List<Letter> { Letter.all.filter(letter => @has(letter)) }
 

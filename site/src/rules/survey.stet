@@ -1,5 +1,6 @@
 // Inspects every combination of the attachments.
 import ./inspection { problems }
+import ./legality { can_be_built, is_legal }
 import ./robot { Robot }
 import ./setup { Setup }
 
@@ -11,6 +12,21 @@ pub data Survey {
 }
 
 pub fn survey(robot: Robot) -> Survey {
+  claim every setup: Setup {
+    result.legal.has(setup) == (can_be_built(robot, setup) and is_legal(robot, setup))
+  }
+
+  claim every setup: Setup {
+    result.failing.has(setup) == (can_be_built(robot, setup) and not is_legal(robot, setup))
+  }
+
+  claim every setup: Setup {
+    result.smallest_failing.has(setup)
+      == (result.failing.has(setup) and every part: Setup {
+        if part != setup and part.is_within(setup) { is_legal(robot, part) }
+      })
+  }
+
   all = setups_within(robot.everything())
   failing = all.filter(setup => not problems(robot, setup).is_empty())
   Survey {
@@ -26,8 +42,12 @@ pub fn Survey.total(self) -> Int { @legal.size + @failing.size }
 
 // Every setup that can be made from the attachments of `whole`, by size and then by code.
 pub fn setups_within(whole: Setup) -> List<Setup> {
+  claim every setup: Setup { result.has(setup) == setup.is_within(whole) }
+
   var found = List<Setup>()
   for bits in 0..256 {
+    invariant every it: Setup { found.has(it) == (it.bits < bits and it.is_within(whole)) }
+
     setup = Setup { bits: u8(bits) }
     if setup.is_within(whole) { found.push(setup) }
   }

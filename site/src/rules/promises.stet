@@ -1,0 +1,106 @@
+// The harm that the page must never do, said of the lists and the figures that it shows.
+import ./assembly { assemble }
+import ./legality { are_all_apart, are_apart, can_be_built, is_legal, is_on_robot, pieces_of }
+import ./robot { Robot }
+import ./section { Mount, Port, Section }
+import ./setup { Setup }
+import ./survey { survey }
+
+// No listed setup has two attachments on one mount, or on one power port.
+pub proof fn attachments_never_share(robot: Robot, setup: Setup, a: Section, b: Section) {
+  require survey(robot).legal.has(setup)
+  require robot.sections.has(a) and robot.sections.has(b) and a.id != b.id
+  require a.role is :attachment(letter) and setup.has(letter)
+  require b.role is :attachment(letter) and setup.has(letter)
+  claim every mount: Mount {
+    not (a.facts.mounts.has(mount) and b.facts.mounts.has(mount))
+  }
+
+  claim every number: Port {
+    not (a.facts.uses_port(number) and b.facts.uses_port(number))
+  }
+
+  pieces_are_apart(pieces_of(robot, setup), a, b)
+}
+
+// A shared part is on the robot once if any of the attachments need it, and otherwise not at all.
+pub proof fn shared_parts_count_once(robot: Robot, setup: Setup, part: Section) {
+  require robot.sections.has(part) and part.role == :shared
+
+  spec is_needed = any user in robot.sections {
+    user.role is :attachment(letter) and setup.has(letter) and user.facts.needs.has(part.id)
+  }
+
+  claim assemble(robot, setup).pieces.count(it => it.id == part.id) == if is_needed { 1 } else { 0 }
+}
+
+// The weight that's shown is the whole grams of each section that's on the robot, added once.
+pub proof fn weight_is_exact(robot: Robot, setup: Setup) {
+  claim assemble(robot, setup).amount(:weight)
+    == robot.sections.sum(it => if is_on_robot(robot, setup, it) {
+      it.facts.grams else 0
+    } else {
+      0
+    })
+}
+
+// A team that takes attachments off a legal robot still has a legal robot.
+pub proof fn taking_off_is_safe(robot: Robot, setup: Setup, part: Setup) {
+  require is_legal(robot, setup) and part.is_within(setup)
+  claim is_legal(robot, part)
+
+  sums_shrink(robot, setup, part, piece => piece.facts.grams else 0)
+  sums_shrink(robot, setup, part, piece => piece.facts.circuits.count(it => it.is_motor))
+  prove every piece in robot.sections { piece.facts.circuits.sum(it => it.breaker else 0) >= 0 }
+  sums_shrink(robot, setup, part, piece => piece.facts.circuits.sum(it => it.breaker else 0))
+  prove pieces_of(robot, part).count(piece => piece.role is :attachment(_))
+    <= pieces_of(robot, setup).count(piece => piece.role is :attachment(_))
+}
+
+// The smallest failures explain everything: a setup is listed just when it has none of them in it.
+pub proof fn smallest_failures_explain_all(robot: Robot, setup: Setup) {
+  require can_be_built(robot, setup)
+  claim survey(robot).legal.has(setup)
+    == not survey(robot).smallest_failing.any(failure => failure.is_within(setup))
+
+  if is_legal(robot, setup) {
+    prove every part: Setup {
+      if part.is_within(setup) { is_legal(robot, part) }
+    } by {
+      taking_off_is_safe(robot, setup, part)
+    }
+  } else {
+    has_smallest_failure(robot, setup)
+  }
+}
+
+proof fn pieces_are_apart(pieces: [Section], a: Section, b: Section) {
+  require are_all_apart(pieces) and pieces.has(a) and pieces.has(b) and a.id != b.id
+  claim are_apart(a, b)
+
+  if pieces.find(a) is some(i) and pieces.find(b) is some(j) {
+    prove if i < j { are_apart(pieces[i], pieces[j]) } else { are_apart(pieces[j], pieces[i]) }
+  }
+}
+
+proof fn sums_shrink(robot: Robot, setup: Setup, part: Setup, amount: fn(Section) -> Int) {
+  require part.is_within(setup) and every it in robot.sections { amount(it) >= 0 }
+  claim pieces_of(robot, part).sum(amount) <= pieces_of(robot, setup).sum(amount)
+
+  prove every it in robot.sections {
+    if is_on_robot(robot, part, it) { is_on_robot(robot, setup, it) }
+  }
+}
+
+// A failure either is a smallest one, or has a smaller failure within it to go on from.
+proof fn has_smallest_failure(robot: Robot, setup: Setup) {
+  require survey(robot).failing.has(setup)
+  claim survey(robot).smallest_failing.any(failure => failure.is_within(setup))
+  decreases setup.bits
+
+  if survey(robot).failing.first_where(it => it != setup and it.is_within(setup)) is some(part) {
+    has_smallest_failure(robot, part)
+  } else {
+    prove survey(robot).smallest_failing.has(setup)
+  }
+}
