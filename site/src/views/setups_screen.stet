@@ -1,0 +1,17 @@
+// The first screen, which says how many setups are legal and why the others aren't.
+import ../form
+import ../words
+import ./failures { SmallestFailures }
+
+pub view SetupsScreen() {
+  live legal = form.results.legal.size
+  live total = form.results.total()
+
+  <header>
+    <hgroup>
+      <h1>"{@legal.with_noun("legal setup", "legal setups")} out of {@total}"</h1>
+      <p>{words.byline(form.robot.team)}</p>
+    </hgroup>
+  </header>
+  <SmallestFailures/>
+}

@@ -1,0 +1,40 @@
+// The small marks that every screen uses for a piece, a setup and a problem.
+import icons { Icon }
+import ../rules/inspection { Problem }
+import ../rules/section { Role }
+import ../rules/setup { Setup, base_only }
+import ../words
+
+// The style sheet gives a piece its color by this name.
+pub fn color_of(role: Role) -> Text {
+  match role {
+    :base => "base"
+    :attachment(letter) => letter.name
+    :shared => "shared"
+  }
+}
+
+pub view PieceTag(role: Role) {
+  <span class="tag" data-piece={color_of(role)}>
+    match role {
+      :base => <Icon name={icons.bot}/>
+      :attachment(letter) => "{letter.label}"
+      :shared => <Icon name={icons.link}/>
+    }
+  </span>
+}
+
+pub view SetupTags(setup: Setup) {
+  <span class="tags">
+    if setup == base_only { <PieceTag role={:base}/> }
+    for letter in setup.letters() { <PieceTag role={:attachment(letter)}/> }
+  </span>
+}
+
+pub view ProblemList(problems: [Problem]) {
+  <ul class="problems">
+    for i, problem in problems key i {
+      <li><b>"{words.topic(problem)}: "</b>{words.explain(problem)}</li>
+    }
+  </ul>
+}

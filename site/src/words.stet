@@ -1,0 +1,76 @@
+// Puts the inspection's findings into sentences.
+import ./rules/inspection { Gap, Problem }
+import ./rules/robot { Robot, Team }
+import ./rules/rulebook { Measure }
+import ./rules/section { Section }
+import ./rules/setup { Setup, base_only }
+
+pub fn quantity(measure: Measure, amount: Int) -> Text {
+  if measure.unit.is_empty() {
+    amount.with_commas()
+  } else {
+    "{amount.with_commas()} {measure.unit}"
+  }
+}
+
+// Says whose robot it is, as in "Magpie · Team 4217 Torque Wrens".
+pub fn byline(team: Team) -> Text {
+  number = if team.number.is_blank() { "" } else { "Team {team.number.trim()}" }
+  parts: List<Text> = [team.robot_name.trim(), "{number} {team.name.trim()}".trim()]
+  named = parts.filter(part => not part.is_empty())
+  if named.is_empty() { "Your team's robot" } else { named.join(" · ") }
+}
+
+pub fn setup_name(robot: Robot, setup: Setup) -> Text {
+  if setup == base_only { return "The base alone" }
+  chosen = robot.attachments().filter(it => it.letter() is some(letter) and setup.has(letter))
+  chosen.map(section => section.title()).join(" + ")
+}
+
+// The check that a problem fails.
+pub fn topic(problem: Problem) -> Text {
+  match problem {
+    :unfinished(_, _) => "Unfinished"
+    :over(measure, _, _) => measure.label
+    :absent_mount(_, _) | :mount_clash(_, _, _) => "Mount"
+    :absent_port(_, _) | :port_used_twice(_, _) | :port_clash(_, _, _) => "Port"
+    :thin_wire(_, _, _, _) => "Wire"
+  }
+}
+
+pub fn explain(problem: Problem) -> Text {
+  match problem {
+    :unfinished(piece, gap) => "{piece.title()} {missing(piece, gap)}."
+    :over(measure, amount, limit) => "{quantity(measure, amount)} is {quantity(measure, amount - limit)} over the limit of {quantity(measure, limit)}."
+    :absent_mount(piece, mount) =>
+      "{piece.title()} needs the {mount.label.lower_ascii()} mount, which the base doesn't have."
+    :absent_port(piece, number) =>
+      "{piece.title()} needs port {number}, which the base doesn't have."
+    :thin_wire(piece, index, wire, breaker) => "{piece.title()} has a {breaker} A breaker on {circuit_name(piece, index)}, which is too large for {wire.label} wire."
+    :port_used_twice(piece, number) => "{piece.title()} has more than one circuit on port {number}."
+    :mount_clash(a, b, mount) =>
+      "{a.title()} and {b.title()} both need the {mount.label.lower_ascii()} mount."
+    :port_clash(a, b, number) => "{a.title()} and {b.title()} both need port {number}."
+  }
+}
+
+fn missing(piece: Section, gap: Gap) -> Text {
+  match gap {
+    :frame_size => "needs its frame's length and width"
+    :weight => "has no weight yet"
+    :height => "has no height yet"
+    :mount => "has no mounting point yet"
+    :circuit(index) => "needs a port, a wire and a breaker for {circuit_name(piece, index)}"
+    :shared_part => "needs a shared part that isn't in this form"
+  }
+}
+
+fn circuit_name(piece: Section, index: Size) -> Text {
+  device = piece.facts.circuits[index].device.trim()
+  if device.is_empty() { "circuit {index + 1}" } else { "“{device}”" }
+}
+
+expect byline(Team {}) == "Your team's robot"
+expect byline(Team { name: "Owls" }) == "Owls"
+expect byline(Team { number: "7", robot_name: "Hoot" }) == "Hoot · Team 7"
+expect explain(:over(:motors, 13, 12)) == "13 is 1 over the limit of 12."
