@@ -1,6 +1,7 @@
 // An inspection form for a robot whose attachments are swapped between matches.
 import icons { Icon }
 import site
+import widgets/tooltips
 import ./form
 import ./views/setups_screen { SetupsScreen }
 
@@ -19,5 +20,6 @@ view Page() {
       }
       <SetupsScreen/>
     </main>
+    <tooltips.Tooltips/>
   </div>
 }

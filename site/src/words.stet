@@ -13,6 +13,10 @@ pub fn quantity(measure: Measure, amount: Int) -> Text {
   }
 }
 
+pub fn weight_of(piece: Section) -> Text {
+  if piece.facts.grams is some(grams) { quantity(:weight, grams) } else { "Not weighed" }
+}
+
 // Says whose robot it is, as in "Magpie · Team 4217 Torque Wrens".
 pub fn byline(team: Team) -> Text {
   number = if team.number.is_blank() { "" } else { "Team {team.number.trim()}" }

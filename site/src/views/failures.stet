@@ -1,4 +1,5 @@
 // The smallest combinations that fail, each with its reasons.
+import ../bench
 import ../form
 import ../rules/inspection { problems }
 import ../rules/setup { Setup }
@@ -9,7 +10,7 @@ pub view SmallestFailures() {
   <section class="stack">
     <hgroup>
       <h2>"Smallest combinations that fail"</h2>
-      <p>"Every setup that fails has one of these in it, so fix these first."</p>
+      <p>"A setup is legal unless it has one of these in it."</p>
     </hgroup>
     if form.results.smallest_failing.is_empty() {
       <p class="alert success">"Nothing fails. Every combination passes every check."</p>
@@ -23,10 +24,14 @@ pub view SmallestFailures() {
 view Failure(setup: Setup) {
   live ruled_out = form.results.failing.count(other => setup.is_within(other))
 
-  <li class="failure">
+  <li class="failure" class.shown={setup == bench.setup}>
     <header>
       <SetupTags setup={setup}/>
-      <h3>{words.setup_name(form.robot, setup)}</h3>
+      <h3>
+        <button class="plain" on.click={bench.show(setup)}>
+          {words.setup_name(form.robot, setup)}
+        </button>
+      </h3>
       <small>"Rules out {@ruled_out.with_noun("setup", "setups")}"</small>
     </header>
     <ProblemList problems={problems(form.robot, setup)}/>

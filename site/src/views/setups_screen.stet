@@ -1,7 +1,9 @@
 // The first screen, which says how many setups are legal and why the others aren't.
 import ../form
 import ../words
+import ./bench_panel { BenchPanel }
 import ./failures { SmallestFailures }
+import ./setup_map { SetupMap }
 
 pub view SetupsScreen() {
   live legal = form.results.legal.size
@@ -13,5 +15,11 @@ pub view SetupsScreen() {
       <p>{words.byline(form.robot.team)}</p>
     </hgroup>
   </header>
-  <SmallestFailures/>
+  <div class="workshop">
+    <BenchPanel/>
+    <div class="findings">
+      <SmallestFailures/>
+      <SetupMap/>
+    </div>
+  </div>
 }

@@ -32,3 +32,44 @@ test "a blank form has no legal setup, and says what's missing" {
     "Unfinished: Base has no height yet.",
   ]
 }
+
+test "the bench starts on the first failure, and its switches put attachments on and off" {
+  tab = open_tab("/")
+  expect tab.texts(css(".verdict h2")) == ["Setup AC fails"]
+  expect tab.texts(css(".gauge.over dt")) == ["Length"]
+  tab.click("Roller intake")
+  tab.click("Claw arm")
+  tab.click("Hopper")
+  expect tab.texts(css(".verdict h2")) == ["Setup CDE is legal"]
+  expect tab.count(css(".gauge.over")) == 0
+  expect tab.texts(css(".gauge dd")) == [
+    "46,745 of 52,000 g",
+    "1,190 of 1,200 mm",
+    "830 of 1,000 mm",
+    "1,290 of 1,350 mm",
+    "240 of 300 mm",
+    "8 of 12",
+    "280 of 450 A",
+    "3 of 4",
+  ]
+}
+
+test "the bench lists a shared part's weight once" {
+  tab = open_tab("/")
+  tab.click("Shooter + Climber + Claw arm")
+  expect tab.texts(css(".ledger .name"))
+    == ["Drive base", "Shooter", "Climber", "Claw arm", "Air supply (shared, counted once)"]
+  expect tab.texts(css(".ledger .grams"))
+    == ["31,450 g", "8,640 g", "6,210 g", "3,975 g", "2,380 g"]
+  expect tab.texts(css(".verdict li")) == ["Weight: 52,655 g is 655 g over the limit of 52,000 g."]
+}
+
+test "the map has every combination, and a tile puts its setup on the bench" {
+  tab = open_tab("/")
+  expect tab.count(css(".tile")) == 64
+  expect tab.texts(css(".tile[data-standing=legal]")).join(" ")
+    == "Base A B C D E F AB AE AF BC BD BE BF CD CE CF DE DF ABE ABF BCE BCF BDE BDF CDE CDF"
+  expect tab.texts(css(".tile[data-standing=smallest]")) == ["AC", "AD", "EF", "BCD"]
+  tab.click("BEF: Has a smaller failure in it")
+  expect tab.texts(css(".verdict li")) == ["Port: Hopper and Camera mast both need port 12."]
+}

@@ -1,0 +1,91 @@
+// The bench, where attachments are put on and taken off to see how the robot measures up.
+import icons { Icon }
+import ../bench
+import ../form
+import ../rules/rulebook { Measure }
+import ../rules/section { Section }
+import ../words
+import ./tags { PieceTag, ProblemList, color_of }
+
+pub view BenchPanel() {
+  <section id="bench" class="bench" aria-label="Bench">
+    <div class="switches" role="group" aria-label="Attachments on the bench">
+      for section in form.robot.attachments() { <AttachmentSwitch section={section}/> }
+    </div>
+    <Verdict/>
+    <dl class="gauges">
+      for measure in Measure.all { <Gauge measure={measure}/> }
+    </dl>
+    <WeightLedger/>
+  </section>
+}
+
+view AttachmentSwitch(section: Section) {
+  letter = section.letter() else return
+
+  <button
+    class="switch plain"
+    data-piece={color_of(section.role)}
+    aria-label={section.title()}
+    aria-pressed={bench.setup.has(letter)}
+    on.click={bench.choose(bench.setup.toggled(letter))}
+  >
+    <PieceTag role={section.role}/>
+    <span>{section.title()}</span>
+  </button>
+}
+
+view Verdict() {
+  live is_legal = bench.problems.is_empty()
+
+  <div class="verdict" class.fails={not @is_legal} role="status">
+    <Icon name={if @is_legal { icons.circle_check } else { icons.circle_x }}/>
+    <div>
+      <h2>"Setup {bench.setup.code()} {if @is_legal { "is legal" } else { "fails" }}"</h2>
+      if @is_legal {
+        <p>"It passes every check as a whole."</p>
+      } else {
+        <ProblemList problems={bench.problems}/>
+      }
+    </div>
+  </div>
+}
+
+view Gauge(measure: Measure) {
+  live amount = bench.built.amount(measure)
+  live limit = form.robot.rulebook.limit(measure)
+
+  <div class="gauge" class.over={@amount > @limit}>
+    <dt>{measure.label}</dt>
+    <dd>
+      <b>{@amount.with_commas()}</b>
+      " of {words.quantity(measure, @limit)}"
+      <span class="track">
+        <span style.width="{min(100, @amount * 100 / max(@limit, 1))}%"></span>
+      </span>
+    </dd>
+  </div>
+}
+
+view WeightLedger() {
+  <div class="ledger">
+    <h3>"Where the weight is"</h3>
+    <div class="shares" aria-hidden="true">
+      for piece in bench.built.pieces {
+        <span data-piece={color_of(piece.role)} style.flex-grow="{piece.facts.grams else 0}"></span>
+      }
+    </div>
+    <ul>
+      for piece in bench.built.pieces {
+        <li>
+          <PieceTag role={piece.role}/>
+          <span class="name">
+            {piece.title()}
+            if piece.role == :shared { <small>" (shared, counted once)"</small> }
+          </span>
+          <span class="grams">{words.weight_of(piece)}</span>
+        </li>
+      }
+    </ul>
+  </div>
+}
