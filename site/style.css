@@ -23,4 +23,3 @@ main.flow { max-width: 82rem }
 
 h1 { font-size: clamp(1.5rem, 1.1rem + 1.4vw, 2.1rem); letter-spacing: -0.02em }
 
-.brand svg { color: var(--primary-text) }

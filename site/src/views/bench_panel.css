@@ -1,4 +1,5 @@
 .bench {
+  display: block;
   overflow: clip;
   border: 1px solid var(--border);
   border-radius: 12px;

@@ -5,6 +5,8 @@ import ../form
 import ../rules/rulebook { Measure }
 import ../rules/section { Section }
 import ../words
+import ./blueprint { Blueprint }
+import ./power_panel { PowerPanel }
 import ./tags { PieceTag, ProblemList, color_of }
 
 pub view BenchPanel() {
@@ -12,6 +14,8 @@ pub view BenchPanel() {
     <div class="switches" role="group" aria-label="Attachments on the bench">
       for section in form.robot.attachments() { <AttachmentSwitch section={section}/> }
     </div>
+    <Blueprint robot={form.robot} setup={bench.setup}/>
+    <PowerPanel built={bench.built}/>
     <Verdict/>
     <dl class="gauges">
       for measure in Measure.all { <Gauge measure={measure}/> }

@@ -73,3 +73,18 @@ test "the map has every combination, and a tile puts its setup on the bench" {
   tab.click("BEF: Has a smaller failure in it")
   expect tab.texts(css(".verdict li")) == ["Port: Hopper and Camera mast both need port 12."]
 }
+
+test "the drawing shows the setup's size, its mounts and its ports, and marks what fails" {
+  tab = open_tab("/")
+  expect tab.texts(css(".dimension text")) == ["1,230 mm", "700 mm", "1,290 mm"]
+  expect tab.texts(css(".dimension.over text")) == ["1,230 mm"]
+  expect tab.count(css(".clash")) == 0
+
+  tab.click("Roller intake + Claw arm")
+  expect tab.texts(css(".dimension text")) == ["1,040 mm", "700 mm", "1,020 mm"]
+  expect tab.texts(css(".mount text")) == ["A", "A+D", "A"]
+  expect tab.texts(css(".mount.clash text")) == ["A+D"]
+  expect tab.texts(css(".socket[data-piece]")) == ["1", "2", "3", "4", "5", "6", "16", "20"]
+  expect tab.texts(css(".socket.clash")) == ["5"]
+  expect tab.attribute(css(".socket.clash"), "aria-label") == "Port 5: Roller intake, Claw arm"
+}
