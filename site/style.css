@@ -23,3 +23,8 @@ main.flow { max-width: 82rem }
 
 h1 { font-size: clamp(1.5rem, 1.1rem + 1.4vw, 2.1rem); letter-spacing: -0.02em }
 
+
+/* A group of short fields, in as many columns as there's room for. */
+.fields { display: grid; grid-template-columns: repeat(auto-fill, minmax(10rem, 1fr)); align-items: start; gap: 1rem }
+
+legend { font-size: 1.05rem; font-weight: 600 }

@@ -1,25 +1,73 @@
 // An inspection form for a robot whose attachments are swapped between matches.
 import icons { Icon }
 import site
+import widgets/toasts
 import widgets/tooltips
 import ./form
+import ./views/sections_screen { SectionsScreen }
 import ./views/setups_screen { SetupsScreen }
 
 const config = site.Config { base: "./" }
 
-view Page() {
+table Screen | label: Str {
+  setups     | "Setups"
+  sections   | "Sections"
+}
+
+// The screen is in the query and not the path, so that a reload works on any host of plain files.
+view Page(screen: Screen = :setups, id: Text = "") at "/" {
+  <title>"{screen.label} · Robot Inspection Packet"</title>
   <div class="shell">
-    <header>
-      <a class="brand" href="/"><Icon name={icons.bot}/>"Robot Inspection Packet"</a>
-    </header>
+    <TopBar current={screen}/>
     <main class="flow">
       if form.is_unreadable {
         <p class="alert warning" role="alert">
           "The form that was saved in this browser couldn't be read, so this is the sample."
         </p>
       }
-      <SetupsScreen/>
+      match screen {
+        :setups => <SetupsScreen/>
+        :sections => <SectionsScreen open_id={id}/>
+      }
     </main>
+    <toasts.ToastList/>
     <tooltips.Tooltips/>
   </div>
+}
+
+view TopBar(current: Screen) {
+  <header>
+    <a class="brand" href="/"><Icon name={icons.bot}/>"Inspection Packet"</a>
+    <nav>
+      for screen in Screen.all {
+        <a href="/?screen={screen.name}" aria-current={if screen == current { "page" }}>
+          match screen {
+            :setups => <Icon name={icons.blocks}/>
+            :sections => <Icon name={icons.clipboard_pen}/>
+          }
+          {screen.label}
+        </a>
+      }
+    </nav>
+    <div class="row tools">
+      <button
+        class="ghost icon"
+        aria-label="Undo"
+        data-tip="Undo"
+        disabled={not form.can_undo}
+        on.click={form.step_back()}
+      >
+        <Icon name={icons.undo_2}/>
+      </button>
+      <button
+        class="ghost icon"
+        aria-label="Redo"
+        data-tip="Redo"
+        disabled={not form.can_redo}
+        on.click={form.step_forward()}
+      >
+        <Icon name={icons.redo_2}/>
+      </button>
+    </div>
+  </header>
 }

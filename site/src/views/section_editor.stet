@@ -1,0 +1,82 @@
+// The form for one section.
+import icons { Icon }
+import router
+import widgets/toasts
+import ../form
+import ../rules/section { Section }
+import ./fields { DistanceField, TextField, WithUnit }
+import ./placement { Placement }
+import ./tags { PieceTag }
+
+pub view SectionEditor(section: Section) {
+  id = section.id
+
+  <article class="editor">
+    <header>
+      <PieceTag role={section.role}/>
+      <h1>{section.title()}</h1>
+      if section.role != :base {
+        <button class="ghost" on.click={remove(section)}>
+          <Icon name={icons.trash_2}/>"Remove"
+        </button>
+      }
+    </header>
+    <div class="fields">
+      <TextField
+        label="Name"
+        text={section.facts.name}
+        autofocus={section.facts.name.is_empty()}
+        on.change={form.describe(id, it => it.name = copy value)}
+      />
+      <WithUnit label="Weight" unit="g" hint={weight_hint(section)}>
+        <input
+          inputmode="numeric"
+          aria-label="Weight"
+          value={section.facts.grams}
+          on.change={form.describe(id, it => it.grams = value)}
+        />
+      </WithUnit>
+      <DistanceField
+        label="Height"
+        hint="From the floor to its top"
+        distance={section.facts.height}
+        on.change={form.describe(id, it => it.height = value)}
+      />
+      if section.role == :base { <FrameFields/> }
+    </div>
+    <Placement section={section}/>
+  </article>
+}
+
+fn weight_hint(section: Section) -> Str {
+  if section.role == :shared { "Counted once in a setup" } else { "Without any shared parts" }
+}
+
+fn remove(section: Section) {
+  toasts.show("Removed “{section.title()}”. Undo brings it back.")
+  router.push("/?screen=sections")
+  form.remove(section.id)
+}
+
+view FrameFields() {
+  frame = form.robot.frame
+
+  <DistanceField
+    label="Frame length"
+    distance={frame.length}
+    on.change={form.reframe(it => it.length = value)}
+  />
+  <DistanceField
+    label="Frame width"
+    distance={frame.width}
+    on.change={form.reframe(it => it.width = value)}
+  />
+  <WithUnit label="Power ports" unit="ports">
+    <input
+      inputmode="numeric"
+      aria-label="Power ports"
+      value={frame.ports}
+      on.change={form.reframe(it => it.ports = value)}
+    />
+  </WithUnit>
+}

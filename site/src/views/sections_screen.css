@@ -1,0 +1,19 @@
+.sections { display: grid; grid-template-columns: 15rem minmax(0, 1fr); align-items: start; gap: 2.5rem }
+
+nav { display: grid; grid-template-columns: minmax(0, 1fr); gap: 2px }
+h2 { margin: 0.9rem 0.5rem 0.2rem; color: var(--muted-foreground); font-size: 0.8rem }
+nav > small { padding: 0.3rem 0.5rem; color: var(--muted-foreground) }
+button { justify-self: start; color: var(--primary-text) }
+
+a { display: flex; align-items: center; gap: 0.6rem; padding: 0.4rem 0.5rem; border-radius: var(--radius); color: inherit; text-decoration: none }
+a:hover { background: var(--secondary) }
+a[aria-current] { background: var(--selected); font-weight: 600 }
+.title { flex: 1; overflow: hidden; text-overflow: ellipsis; white-space: nowrap }
+
+/* On a narrow screen, the list is one row that scrolls sideways. */
+@media (max-width: 50rem) {
+  .sections { grid-template-columns: minmax(0, 1fr); gap: 1rem }
+  nav { position: relative; display: flex; align-items: center; overflow-x: auto; padding-bottom: 0.5rem }
+  nav > * { flex: none }
+  h2 { display: none }
+}
