@@ -19,7 +19,12 @@
 [data-piece="g"] { --piece: #5fe3c0 }
 [data-piece="h"] { --piece: #ffa07a }
 
+/* The bench and its findings need a wider page than the look's, and the bar lines up with it. */
 main.flow { max-width: 82rem }
+
+@media (min-width: 60rem) {
+  .shell > header { padding-inline: max(2.5rem, (100% - 77rem) / 2) }
+}
 
 h1 { font-size: clamp(1.5rem, 1.1rem + 1.4vw, 2.1rem); letter-spacing: -0.02em }
 
@@ -28,3 +33,6 @@ h1 { font-size: clamp(1.5rem, 1.1rem + 1.4vw, 2.1rem); letter-spacing: -0.02em }
 .fields { display: grid; grid-template-columns: repeat(auto-fill, minmax(10rem, 1fr)); align-items: start; gap: 1rem }
 
 legend { font-size: 1.05rem; font-weight: 600 }
+
+/* A tag or an avatar, and the name that goes with it. */
+.named { display: inline-flex; align-items: center; gap: 0.55rem }

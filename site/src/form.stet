@@ -64,3 +64,13 @@ pub fn reframe(revise: pure fn(edit Frame)) {
     it.set_frame(frame, now)
   })
 }
+
+pub fn assign(id: Str, owner: Str) {
+  now = Clock.now()
+  change(it => it.assign(id, owner, now))
+}
+
+pub fn set_signed(id: Str, is_signed: Bool) {
+  now = Clock.now()
+  change(it => it.set_signed(id, is_signed, now))
+}

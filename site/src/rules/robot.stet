@@ -55,6 +55,18 @@ pub fn Robot.attachments(self) -> List<Section> {
 
 pub fn Robot.shared_parts(self) -> List<Section> { @sections.filter(it => it.role == :shared) }
 
+// Every section, in the order that the page lists them.
+pub fn Robot.in_order(self) -> List<Section> { [@sections[0]] + @attachments() + @shared_parts() }
+
+pub fn Robot.students(self) -> List<Text> {
+  var names = List<Text>()
+  for section in @sections {
+    if not section.owner.is_blank() and not names.has(section.owner) { names.push(section.owner) }
+  }
+
+  names.sorted()
+}
+
 pub fn Robot.has_attachment(self, letter: Letter) -> Bool {
   @sections.any(it => it.role == :attachment(letter))
 }

@@ -1,6 +1,7 @@
 .blueprint {
   --line: #d5e4fb;
   --alarm: #ff8585;
+  container-type: inline-size;
   display: grid;
   grid-template-columns: 1fr 1fr;
   background:
@@ -34,6 +35,12 @@ polyline { fill: none; stroke: var(--piece); stroke-opacity: 0.7; stroke-linejoi
 .dimension.over { color: var(--alarm) }
 .dimension path { fill: none; stroke: currentColor }
 .dimension text { fill: currentColor; font-size: 12px }
+
+/* A small drawing needs larger lettering. */
+@container (max-width: 30rem) {
+  text, .dimension text { font-size: 17px }
+  .caption { font-size: 14px; letter-spacing: 0 }
+}
 
 @media (prefers-reduced-motion: no-preference) {
   .piece, .mount { animation: appear 250ms }

@@ -1,7 +1,7 @@
 // The part of a section that says where a piece is bolted and how far it sticks out.
 import ../form
 import ../rules/section { Mount, Section }
-import ./fields { DistanceField, set_member }
+import ./entries { DistanceField, set_member }
 import ./tags { PieceTag, color_of }
 
 pub view Placement(section: Section) {

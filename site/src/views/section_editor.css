@@ -1,4 +1,5 @@
 .editor { display: grid; grid-template-columns: minmax(0, 1fr); gap: 1.5rem }
+.editor > :global(*) { max-width: none; margin-block: 0 }
 
 header { display: flex; align-items: center; gap: 0.75rem }
 header > :global(.tag) { zoom: 1.4 }

@@ -4,8 +4,11 @@ import router
 import widgets/toasts
 import ../form
 import ../rules/section { Section }
-import ./fields { DistanceField, TextField, WithUnit }
+import ./circuits { Circuits }
+import ./entries { DistanceField, TextField, WithUnit }
+import ./needs { Needs }
 import ./placement { Placement }
+import ./signature { Signature }
 import ./tags { PieceTag }
 
 pub view SectionEditor(section: Section) {
@@ -21,6 +24,7 @@ pub view SectionEditor(section: Section) {
         </button>
       }
     </header>
+    <Signature section={section}/>
     <div class="fields">
       <TextField
         label="Name"
@@ -45,6 +49,8 @@ pub view SectionEditor(section: Section) {
       if section.role == :base { <FrameFields/> }
     </div>
     <Placement section={section}/>
+    <Circuits section={section}/>
+    if section.role is :attachment(_) { <Needs section={section}/> }
   </article>
 }
 

@@ -97,3 +97,72 @@ test "two tabs keep each other's changes, and Undo can't erase the other's" {
   second.click("Undo")
   expect first.value("Weight") == "1000" and second.value("Weight") == "2730"
 }
+
+test "moving a circuit to a free port ends a clash" {
+  tab = open_section("mast")
+  expect tab.texts(css("aside h2")) == ["In 9 legal setups"]
+  expect tab.texts(css("aside li")) == ["Port: Hopper and Camera mast both need port 12."]
+  expect tab.texts(css(".power option"))[11..14] == ["11", "12 · Hopper", "13"]
+  tab.type("Port 1", "13")
+
+  // The hopper and the mast now fit together, until the shooter and the climber join them.
+  expect tab.texts(css("aside li")) == ["Weight: 52,300 g is 300 g over the limit of 52,000 g."]
+  expect smallest_failures(tab) == "AC AD BCD BCEF"
+}
+
+test "a new attachment is legal once it's filled in, and not before" {
+  tab = open_section("base")
+  tab.click("Add an attachment")
+  expect tab.is_focused("Name")
+  enter(tab, "Name", "Flag")
+  enter(tab, "Weight", "120")
+  enter(tab, "Height", "500")
+  expect tab.texts(css("aside li")) == ["Unfinished: Flag has no mounting point yet."]
+  tab.click("Rear left mount")
+  tab.click("Add a circuit")
+  expect tab.is_focused("Device 1")
+  expect tab.texts(css("aside li"))
+    == ["Unfinished: Flag needs a port, a wire and a breaker for circuit 1."]
+
+  enter(tab, "Device 1", "Waver")
+  tab.type("Port 1", "14")
+  tab.type("Wire 1", "22 AWG")
+  enter(tab, "Breaker 1", "10")
+  expect tab.texts(css("aside h2")) == ["In 0 legal setups"]
+  expect tab.texts(css("aside li"))
+    == ["Wire: Flag has a 10 A breaker on “Waver”, which is too large for 22 AWG wire."]
+
+  // It fits on each of the 27 setups but the 9 that have the hopper.
+  enter(tab, "Breaker 1", "5")
+  expect tab.texts(css("aside h2")) == ["In 18 legal setups"]
+}
+
+test "removing a circuit keeps the others, and only motors count as motors" {
+  tab = open_section("shooter")
+  tab.click("Remove circuit 1")
+  expect [1, 2].map(n => tab.value("Device {n}")) == ["Bottom flywheel", "Hood"]
+  tab.click("Device 2 is a motor")
+  tab.click("Setups")
+  tab.click("B: Legal")
+  expect tab.texts(css(".gauge b"))[5..7] == ["5", "230"]
+}
+
+test "a circuit keeps its port when the base loses it, and fails" {
+  tab = open_section("base")
+  enter(tab, "Power ports", "19")
+  expect tab.value("Port 5") == "20"
+  expect tab.texts(css("aside li"))
+    == ["Port: Drive base needs port 20, which the base doesn't have."]
+}
+
+test "a shared part only weighs on the setups that need it" {
+  tab = open_section("base")
+  tab.click("Add a shared part")
+  enter(tab, "Name", "Ballast")
+  enter(tab, "Weight", "20000")
+  enter(tab, "Height", "100")
+  expect tab.has_text(css("aside"), "No attachment needs it yet.")
+  tab.click(css("nav .title", text: "Camera mast"))
+  tab.click("Ballast (20,000 g)")
+  expect smallest_failures(tab) == "F AC AD BCD"
+}

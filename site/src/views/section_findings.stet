@@ -1,0 +1,47 @@
+// What the inspection makes of one section, shown beside its form.
+import ../form
+import ../rules/assembly { is_fitted }
+import ../rules/inspection { own_problems, problems }
+import ../rules/section { Section }
+import ../rules/setup { Setup, base_only }
+import ../words
+import ./blueprint { Blueprint }
+import ./tags { ProblemList, SetupTags }
+
+pub view SectionFindings(section: Section) {
+  live legal = form.results.legal.count(setup => is_fitted(form.robot, setup, section))
+  live failures =
+    form.results.smallest_failing.filter(setup => is_fitted(form.robot, setup, section))
+  live own = own_problems(form.robot, section)
+
+  <aside aria-label="Findings">
+    <Blueprint robot={form.robot} setup={first_setup_with(section)}/>
+    <div class="stack">
+      <h2>"In {@legal.with_noun("legal setup", "legal setups")}"</h2>
+      if not @own.is_empty() {
+        <ProblemList problems={@own}/>
+      } else if @failures.is_empty() and @legal == 0 {
+        <p class="muted">
+          if section.role == :shared and first_setup_with(section) == base_only {
+            "No attachment needs it yet. Tick it in the section of each one that does."
+          } else {
+            "Something else fails in every setup that has it. Setups says what."
+          }
+        </p>
+      } else {
+        for setup in @failures key setup.bits {
+          <div class="conflict">
+            <h3><SetupTags setup={setup}/>{words.setup_name(form.robot, setup)}</h3>
+            <ProblemList problems={problems(form.robot, setup)}/>
+          </div>
+        }
+      }
+    </div>
+  </aside>
+}
+
+// The smallest setup that shows this piece in the drawing.
+fn first_setup_with(section: Section) -> Setup {
+  singles = form.robot.everything().letters().map(letter => Setup.of([letter]))
+  ([base_only] + singles).first_where(setup => is_fitted(form.robot, setup, section)) else base_only
+}

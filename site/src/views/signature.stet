@@ -1,0 +1,61 @@
+// Who is filling in a section, and whether they've signed it.
+import avatar { Avatar }
+import text_search
+import widgets/combobox
+import ../form
+import ../rules/progress { Progress, progress_of }
+import ../rules/section { Section }
+
+pub view Signature(section: Section) {
+  live progress = progress_of(form.robot, section)
+
+  <div class="signature" data-progress={@progress.name}>
+    <OwnerField section={section}/>
+    <p role="status">
+      match @progress {
+        :unassigned => "Put your name here to take this section."
+        :unfinished => "Fill in the blanks, and then sign."
+        :unsigned => "Sign when you've checked it against the real robot."
+        :signed => "Signed. Any change takes the signature off."
+      }
+    </p>
+    <button
+      class.primary={@progress == :unsigned}
+      disabled={@progress is :unassigned | :unfinished}
+      on.click={form.set_signed(section.id, @progress != :signed)}
+    >
+      if @progress == :signed { "Unsign" } else { "Sign" }
+    </button>
+  </div>
+}
+
+view OwnerField(section: Section) {
+  var typed: Text? = none
+  live matches = form.robot.students().filter(name => text_search.contains(name, @typed else ""))
+
+  fn finish(name: Str) {
+    @typed = none
+    form.assign(section.id, name.trim())
+  }
+
+  <div class="owner">
+    <label for="owner">"Student"</label>
+    <combobox.Combobox
+      id="owner"
+      text={@typed else section.owner}
+      options={@matches}
+      on.input={@typed = value}
+      on.pick={finish(value)}
+      on.change={finish(copy (@typed else return))}
+      on.blur={finish(copy (@typed else return))}
+    >
+      view row(name) {
+        <span class="row"><Avatar name={name} aria-hidden="true"/>{name}</span>
+      }
+    </combobox.Combobox>
+  </div>
+}
+
+pub view ProgressLabel(progress: Progress) {
+  <span class="status {progress.tone}">{progress.label}</span>
+}

@@ -1,0 +1,1 @@
+.team { --gap: 1.5rem; max-width: 52rem }
