@@ -4,6 +4,7 @@ import site
 import widgets/toasts
 import widgets/tooltips
 import ./form
+import ./views/rulebook_screen { RulebookScreen }
 import ./views/sections_screen { SectionsScreen }
 import ./views/setups_screen { SetupsScreen }
 
@@ -12,6 +13,7 @@ const config = site.Config { base: "./" }
 table Screen | label: Str {
   setups     | "Setups"
   sections   | "Sections"
+  rulebook   | "Rulebook"
 }
 
 // The screen is in the query and not the path, so that a reload works on any host of plain files.
@@ -28,6 +30,7 @@ view Page(screen: Screen = :setups, id: Text = "") at "/" {
       match screen {
         :setups => <SetupsScreen/>
         :sections => <SectionsScreen open_id={id}/>
+        :rulebook => <RulebookScreen/>
       }
     </main>
     <toasts.ToastList/>
@@ -44,6 +47,7 @@ view TopBar(current: Screen) {
           match screen {
             :setups => <Icon name={icons.blocks}/>
             :sections => <Icon name={icons.clipboard_pen}/>
+            :rulebook => <Icon name={icons.book_open}/>
           }
           {screen.label}
         </a>

@@ -4,6 +4,30 @@ import ./rules/robot { Robot, Team }
 import ./rules/rulebook { Measure }
 import ./rules/section { Section }
 import ./rules/setup { Setup, base_only }
+import ./rules/survey { Survey }
+
+pub const fixed_rules: List<Text> = [
+  "A setup is legal only if it passes every check as a whole.",
+  "No two pieces share a mount, and no two circuits share a power port.",
+  "A piece uses only the mounts and the ports that the base has.",
+  "A shared part is counted once, however many attachments need it.",
+  "A piece with a blank in its section is in no legal setup.",
+]
+
+pub table meaning(measure: Measure) -> Str {
+  :weight      => "The base, its attachments and their shared parts"
+  :length      => "Front to rear, with everything extended"
+  :width       => "Side to side, with everything extended"
+  :height      => "From the floor to the highest point"
+  :reach       => "Past the frame, on any one side"
+  :motors      => "Every motor on the robot"
+  :breakers    => "All of the breakers' ratings, added up"
+  :attachments => "On the robot at one time"
+}
+
+pub fn tally(results: Survey) -> Text {
+  "{results.legal.size.with_noun("legal setup", "legal setups")} out of {results.total()}"
+}
 
 pub fn quantity(measure: Measure, amount: Int) -> Text {
   if measure.unit.is_empty() {

@@ -6,12 +6,9 @@ import ./failures { SmallestFailures }
 import ./setup_map { SetupMap }
 
 pub view SetupsScreen() {
-  live legal = form.results.legal.size
-  live total = form.results.total()
-
   <header>
     <hgroup>
-      <h1>"{@legal.with_noun("legal setup", "legal setups")} out of {@total}"</h1>
+      <h1>{words.tally(form.results)}</h1>
       <p>{words.byline(form.robot.team)}</p>
     </hgroup>
   </header>
