@@ -36,3 +36,7 @@ legend { font-size: 1.05rem; font-weight: 600 }
 
 /* A tag or an avatar, and the name that goes with it. */
 .named { display: inline-flex; align-items: center; gap: 0.55rem }
+
+@media print {
+  .shell > header { display: none }
+}

@@ -1,19 +1,18 @@
 // An inspection form for a robot whose attachments are swapped between matches.
 import icons { Icon }
-import site
 import widgets/toasts
 import widgets/tooltips
 import ./form
+import ./views/packet_screen { PacketScreen }
 import ./views/rulebook_screen { RulebookScreen }
 import ./views/sections_screen { SectionsScreen }
 import ./views/setups_screen { SetupsScreen }
-
-const config = site.Config { base: "./" }
 
 table Screen | label: Str {
   setups     | "Setups"
   sections   | "Sections"
   rulebook   | "Rulebook"
+  packet     | "Packet"
 }
 
 // The screen is in the query and not the path, so that a reload works on any host of plain files.
@@ -31,6 +30,7 @@ view Page(screen: Screen = :setups, id: Text = "") at "/" {
         :setups => <SetupsScreen/>
         :sections => <SectionsScreen open_id={id}/>
         :rulebook => <RulebookScreen/>
+        :packet => <PacketScreen/>
       }
     </main>
     <toasts.ToastList/>
@@ -48,6 +48,7 @@ view TopBar(current: Screen) {
             :setups => <Icon name={icons.blocks}/>
             :sections => <Icon name={icons.clipboard_pen}/>
             :rulebook => <Icon name={icons.book_open}/>
+            :packet => <Icon name={icons.file_check}/>
           }
           {screen.label}
         </a>

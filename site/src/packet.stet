@@ -1,0 +1,157 @@
+// The rows of the inspection packet's tables.
+import fields { Fields }
+import ./rules/assembly { assemble }
+import ./rules/progress { progress_of }
+import ./rules/readings { largest }
+import ./rules/robot { Robot }
+import ./rules/rulebook { Measure }
+import ./rules/section { Mount, Section }
+import ./rules/setup { Setup }
+import ./words
+
+const blank = "—"
+
+pub data SetupRow {
+  code: Text,
+  name: Text,
+  weight: Text,
+  length: Text,
+  width: Text,
+  height: Text,
+  motors: Text,
+  breakers: Text,
+}
+
+pub SetupRow is Fields
+
+pub fn setup_rows(robot: Robot, legal: [Setup]) -> List<SetupRow> {
+  legal.map(setup => {
+    built = assemble(robot, setup)
+    SetupRow {
+      code: setup.code(),
+      name: words.setup_name(robot, setup),
+      weight: built.amount(:weight).with_commas(),
+      length: built.amount(:length).with_commas(),
+      width: built.amount(:width).with_commas(),
+      height: built.amount(:height).with_commas(),
+      motors: built.amount(:motors).with_commas(),
+      breakers: built.amount(:breakers).with_commas(),
+    }
+  })
+}
+
+pub data LimitRow { check: Text, limit: Text, setup: Text, declared: Text, spare: Text }
+pub LimitRow is Fields
+
+pub fn limit_rows(robot: Robot, legal: [Setup]) -> List<LimitRow> {
+  Measure.all.map(measure => {
+    (limit, top) = (robot.rulebook.limit(measure), largest(robot, legal, measure))
+    LimitRow {
+      check: measure.label,
+      limit: words.quantity(measure, limit),
+      setup: top.map(it => it.setup.code()) else blank,
+      declared: top.map(it => words.quantity(measure, it.amount)) else blank,
+      spare: top.map(it => words.quantity(measure, limit - it.amount)) else blank,
+    }
+  })
+}
+
+pub data PieceRow {
+  id: Text,
+  name: Text,
+  weight: Text,
+  size: Text,
+  mounts: Text,
+  sharing: Text,
+  signed: Text,
+}
+
+pub PieceRow is Fields
+
+pub fn piece_rows(robot: Robot) -> List<PieceRow> {
+  robot.in_order().map(piece => PieceRow {
+    id: piece.id,
+    name: name_of(piece),
+    weight: words.weight_of(piece),
+    size: size_of(robot, piece),
+    mounts: listed(
+      Mount.all.filter(mount => piece.facts.mounts.has(mount)).map(it => Text(it.label))
+    ),
+    sharing: sharing_of(robot, piece),
+    signed: if progress_of(robot, piece) == :signed { piece.owner } else { "Not signed" },
+  })
+}
+
+fn name_of(piece: Section) -> Text {
+  if piece.letter() is some(letter) { "{letter.label} · {piece.title()}" } else { piece.title() }
+}
+
+fn size_of(robot: Robot, piece: Section) -> Text {
+  reach = piece.facts.reach
+  var parts = List<Text>()
+  if piece.role == :base
+      and robot.frame.length is some(length)
+      and robot.frame.width is some(width) {
+    parts.push("{length.with_commas()} × {width.with_commas()}")
+  }
+
+  if piece.facts.height is some(height) { parts.push("{height.with_commas()} high") }
+  for (side, distance) in [
+    ("front", reach.front),
+    ("rear", reach.rear),
+    ("left", reach.left),
+    ("right", reach.right),
+  ] {
+    if distance > 0 { parts.push("{distance.with_commas()} {side}") }
+  }
+
+  listed(parts)
+}
+
+fn sharing_of(robot: Robot, piece: Section) -> Text {
+  if piece.role != :shared {
+    return listed(
+      robot.shared_parts().filter(it => piece.facts.needs.has(it.id)).map(it => it.title())
+    )
+  }
+
+  users = robot.attachments().filter(it => it.facts.needs.has(piece.id))
+  if users.is_empty() { return "In no setup" }
+  "For {listed(users.filter_map(it => it.letter()).map(letter => Text(letter.label)))}"
+}
+
+pub data CircuitRow {
+  id: Text,
+  power_port: Int?,
+  device: Text,
+  piece: Text,
+  kind: Text,
+  wire: Text,
+  breaker: Text,
+}
+
+pub CircuitRow is Fields
+
+// The circuits, in the order that an inspector meets them along the power panel.
+pub fn circuit_rows(robot: Robot) -> List<CircuitRow> {
+  var rows = List<CircuitRow>()
+  for piece in robot.in_order() {
+    for index, circuit in piece.facts.circuits {
+      rows.push(CircuitRow {
+        id: "{piece.id}/{index}",
+        power_port: circuit.power_port,
+        device: if circuit.device.is_blank() { "Circuit {index + 1}" } else { circuit.device },
+        piece: name_of(piece),
+        kind: if circuit.is_motor { "Motor" } else { "Other" },
+        wire: circuit.wire?.label else blank,
+        breaker: circuit.breaker.map(amps => "{amps} A") else blank,
+      })
+    }
+  }
+
+  rows.sorted_by(row => row.power_port else Int.max_value())
+}
+
+fn listed(items: [Text]) -> Text {
+  if items.is_empty() { blank } else { items.join(", ") }
+}

@@ -1,0 +1,103 @@
+// The inspection packet, as it's printed.
+import icons { Icon }
+import locale
+import ../form
+import ../rules/inspection { problems }
+import ../rules/progress { outstanding }
+import ../rules/section { Wire }
+import ../words
+import ./packet_tables { CircuitTable, LimitTable, PieceTable, SetupTable }
+import ./tags { ProblemList, SetupTags }
+
+pub view PacketScreen() {
+  live waiting = outstanding(form.robot)
+
+  <div class="desk">
+    <div class="toolbar">
+      <p role="status">
+        if @waiting.is_empty() {
+          "Every section is signed."
+        } else {
+          "This is a draft until these are signed: "
+          for i, section in @waiting {
+            if i > 0 { ", " }
+            <a href="/?screen=sections&id={section.id}">{section.title()}</a>
+          }
+        }
+      </p>
+      <button class="primary" on.click={Window.print()}>
+        <Icon name={icons.printer}/>"Print or save as PDF"
+      </button>
+    </div>
+    <Packet is_draft={not @waiting.is_empty()}/>
+  </div>
+}
+
+view Packet(is_draft: Bool) {
+  <article class="paper light">
+    <Cover is_draft={is_draft}/>
+    <Chapter
+      title="The pieces"
+      lead="A setup is the base, the attachments in its name, and one of each shared part that they need."
+    >
+      <PieceTable/>
+    </Chapter>
+    <Chapter
+      title="Setups that the team may use"
+      lead="Each of these passes every check as a whole. No other setup may be used."
+    >
+      <SetupTable/>
+    </Chapter>
+    if not form.results.smallest_failing.is_empty() {
+      <Chapter title="Never on the robot" lead="A setup that has any of these in it fails.">
+        <Forbidden/>
+      </Chapter>
+    }
+    <Chapter title="Limits" lead="Beside each limit is the legal setup that comes closest to it.">
+      <LimitTable/>
+    </Chapter>
+    <Chapter title="Wiring" lead="The largest breaker allowed is {breaker_limits()}.">
+      <CircuitTable/>
+    </Chapter>
+    <footer>
+      for signer in ["Team captain", "Mentor", "Inspector"] { <span>"{signer}, and date"</span> }
+    </footer>
+  </article>
+}
+
+fn breaker_limits() -> Text {
+  locale.list(Wire.all.map(wire => "{form.robot.rulebook.largest_breaker(wire)} A on {wire.label}"))
+}
+
+view Cover(is_draft: Bool) {
+  var opened_at = Clock.now()
+
+  <header>
+    <hgroup>
+      <p class="kicker">"Robot inspection packet"</p>
+      <h1>{words.byline(form.robot.team)}</h1>
+      <p>"{words.tally(form.results)} · {locale.moment_date(@opened_at, :long)}"</p>
+    </hgroup>
+    <span class="stamp" class.draft={is_draft}>
+      if is_draft { "Draft" } else { "Team signed" }
+    </span>
+  </header>
+}
+
+view Chapter(title: Str, lead: Str, children: view()) {
+  <div class="chapter">
+    <hgroup><h2>{title}</h2><p>{lead}</p></hgroup>
+    children()
+  </div>
+}
+
+view Forbidden() {
+  <ul class="forbidden">
+    for setup in form.results.smallest_failing key setup.bits {
+      <li>
+        <h3><SetupTags setup={setup}/>{words.setup_name(form.robot, setup)}</h3>
+        <ProblemList problems={problems(form.robot, setup)}/>
+      </li>
+    }
+  </ul>
+}

@@ -1,0 +1,52 @@
+import test_tabs { BrowserTab, css, open_tab }
+import ../helpers { open_with }
+import ../rules/robot { Robot }
+
+with test_tabs
+
+fn row(tab: BrowserTab, table: Str, number: Int) -> Text {
+  tab.texts(css("#{table} tbody tr:nth-child({number}) td")).join(" | ")
+}
+
+fn column(tab: BrowserTab, table: Str, number: Int) -> Text {
+  tab.texts(css("#{table} tbody td:nth-child({number})")).join(" ")
+}
+
+test "the packet lists just the legal setups, with their figures" {
+  tab = open_tab("/?screen=packet")
+  expect column(tab, "setups", 1)
+    == "Base A B C D E F AB AE AF BC BD BE BF CD CE CF DE DF ABE ABF BCE BCF BDE BDF CDE CDF"
+  expect row(tab, "setups", 1) == "Base | The base alone | 31,450 | 760 | 700 | 240 | 4 | 170"
+  expect row(tab, "setups", 26)
+    == "CDE | Climber + Claw arm + Hopper | 46,745 | 1,190 | 830 | 1,290 | 8 | 280"
+  expect tab.texts(css(".forbidden .tags")).map(it => it.replace(" ", ""))
+    == ["AC", "AD", "EF", "BCD"]
+}
+
+test "the packet describes the pieces, the limits and the wiring" {
+  tab = open_tab("/?screen=packet")
+  expect row(tab, "pieces", 1) == "Drive base | 31,450 g | 760 × 700, 240 high | — | — | Maya"
+  expect row(tab, "pieces", 4)
+    == "C · Climber | 6,210 g | 1,290 high, 190 rear | Rear, Rear right | Air supply | Sam"
+  expect row(tab, "pieces", 7) == "F · Camera mast | 890 g | 1,150 high | Right | — | Not signed"
+  expect row(tab, "pieces", 8) == "Air supply | 2,380 g | 360 high | — | For C, D | Sam"
+  expect row(tab, "limits", 1) == "Weight | 52,000 g | BCE | 51,410 g | 590 g | "
+  expect column(tab, "circuits", 2) == "1 2 3 4 5 5 6 7 8 9 10 12 12 16 20"
+  expect row(tab, "circuits", 13) == "Camera | 12 | F · Camera mast | Other | 22 AWG | 5 A"
+}
+
+test "the packet is a draft until the last section is signed" {
+  tab = open_tab("/?screen=packet")
+  expect tab.texts(css(".stamp")) == ["Draft"]
+  tab.click("Camera mast")
+  tab.click("Sign")
+  tab.click("Packet")
+  expect tab.texts(css(".stamp")) == ["Team signed"]
+}
+
+test "a blank form's packet lists no setup" {
+  tab = open_with(Robot())
+  tab.click("Packet")
+  expect tab.has_text(css("#setups"), "No setup is legal yet.")
+  expect row(tab, "limits", 1) == "Weight | 52,000 g | — | — | — | "
+}
