@@ -149,4 +149,29 @@ pub fn Robot.set_signed(edit self, id: Str, is_signed: Bool, now: Moment) {
   @sections[at].changed_at = now
 }
 
+// Takes a section from a teammate's form, whose frame comes along if the section is the base. An
+// attachment keeps the letter that it has here, and a new one gets another if its own is taken.
+// Returns false if there's none left.
+pub fn Robot.adopt(edit self, section: Section, their_frame: Frame) -> Bool {
+  // No other section is lost or changed, and a signature comes with the facts that it was under.
+  claim every i, own in old @sections { own.id == section.id or @sections.get(i) == own }
+  claim if result {
+    @sections.any(
+      it => it.id == section.id and it.facts == section.facts and it.is_signed == section.is_signed
+    )
+  }
+
+  claim @frame == if section.id == base_id { their_frame } else { old @frame }
+
+  if @position_of(section.id) is some(at) {
+    @sections[at] = Section { ..section, role: @sections[at].role }
+    if at == 0 { @frame = their_frame }
+    return true
+  }
+
+  if @add(section) { return true }
+  letter = @free_letter() else return false
+  @add(Section { ..section, role: :attachment(letter) })
+}
+
 fn Robot.position_of(self, id: Str) -> Size? { @sections.find_where(it => it.id == id) }

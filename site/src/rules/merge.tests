@@ -1,0 +1,55 @@
+import ./inspection { problems }
+import ./robot { Frame, base_id }
+import ./sample { sample_robot }
+import ./section { Facts }
+import ./setup { Setup }
+
+fn weigh(edit robot: Robot, id: Str, grams: Int, now: Moment) {
+  robot.describe(id, Facts { ..(robot.section(id)?.facts else Facts {}), grams }, now)
+}
+
+fn suggested(mine: Robot, theirs: Robot) -> List<Part> {
+  offers(mine, theirs).filter(it => it.is_suggested).map(it => it.part)
+}
+
+expect offers(sample_robot(), sample_robot()).is_empty()
+
+test "each student's newer work is kept" {
+  var mine = sample_robot(), theirs = sample_robot()
+  now = Clock.now()
+  weigh(edit theirs, "claw", 1, now)
+  weigh(edit mine, "claw", 2, now + 1m)
+  weigh(edit mine, "mast", 3, now)
+  weigh(edit theirs, "mast", 4, now + 1m)
+  theirs.set_frame(Frame { ..theirs.frame, length: 5 }, now)
+  theirs.rulebook.motors = 6
+
+  expect offers(mine, theirs).map(it => "{it.title}: {it.note}") == [
+    "Drive base: Theirs is newer. They differ in frame, signature.",
+    "Claw arm: Yours is newer. They differ in weight.",
+    "Camera mast: Theirs is newer. They differ in weight.",
+    "Rulebook: The limits differ.",
+  ]
+
+  parts = suggested(mine, theirs)
+  expect merge(edit mine, theirs, parts).is_empty()
+  expect ["claw", "mast"].filter_map(id => mine.section(id)?.facts.grams) == [2, 4]
+  expect mine.frame.length == 5 and mine.rulebook.motors == 6
+  expect suggested(mine, theirs).is_empty()
+}
+
+test "new attachments get the letters that are free, and one too many is left out" {
+  var mine = sample_robot(), theirs = sample_robot()
+  mine.add(Section { id: "ramp", role: :attachment(:g) })
+  theirs.add(Section { id: "flag", role: :attachment(:g), facts: Facts { name: "Flag" } })
+  theirs.add(Section { id: "horn", role: :attachment(:h), facts: Facts { name: "Horn" } })
+  expect merge(edit mine, theirs, [:section("flag"), :section("horn")]) == ["Horn"]
+  expect mine.attachments().map(it => it.id)[6..] == ["ramp", "flag"]
+  expect offers(mine, theirs).map(it => it.title) == ["Horn"]
+}
+
+test "an attachment that comes without its shared part isn't legal" {
+  var mine = Robot()
+  _ = merge(edit mine, sample_robot(), [:section(base_id), :section("claw")])
+  expect problems(mine, Setup.of([:d])) is [:unfinished(_, :shared_part)]
+}
