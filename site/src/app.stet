@@ -1,8 +1,10 @@
 // An inspection form for a robot whose attachments are swapped between matches.
 import icons { Icon }
+import widgets/dialog
 import widgets/toasts
 import widgets/tooltips
 import ./form
+import ./views/file_dialog { FileDialog, FileMenu }
 import ./views/packet_screen { PacketScreen }
 import ./views/rulebook_screen { RulebookScreen }
 import ./views/sections_screen { SectionsScreen }
@@ -33,6 +35,8 @@ view Page(screen: Screen = :setups, id: Text = "") at "/" {
         :packet => <PacketScreen/>
       }
     </main>
+    <FileDialog/>
+    <dialog.ConfirmDialog/>
     <toasts.ToastList/>
     <tooltips.Tooltips/>
   </div>
@@ -54,7 +58,7 @@ view TopBar(current: Screen) {
         </a>
       }
     </nav>
-    <div class="row tools">
+    <div class="row">
       <button
         class="ghost icon"
         aria-label="Undo"
@@ -73,6 +77,7 @@ view TopBar(current: Screen) {
       >
         <Icon name={icons.redo_2}/>
       </button>
+      <FileMenu/>
     </div>
   </header>
 }

@@ -19,10 +19,11 @@ pub live can_undo = @history.can_undo()
 pub live can_redo = @history.can_redo()
 
 // Every change goes through here, so that each is saved and can be undone.
-pub fn change(make_change: pure fn(edit Robot)) {
+pub fn change<R: Owned>(make_change: pure fn(edit Robot) -> R) -> ignorable R {
   before = copy @robot
-  @store.change(make_change)
+  outcome = @store.change(make_change)
   if @robot != before { @history.record(before) }
+  outcome
 }
 
 pub fn step_back() {

@@ -1,5 +1,7 @@
 // The first screen, which says how many setups are legal and why the others aren't.
 import ../form
+import ../rules/robot { Robot }
+import ../team_file
 import ../words
 import ./bench_panel { BenchPanel }
 import ./failures { SmallestFailures }
@@ -11,6 +13,12 @@ pub view SetupsScreen() {
       <h1>{words.tally(form.results)}</h1>
       <p>{words.byline(form.robot.team)}</p>
     </hgroup>
+    if team_file.is_sample {
+      <div class="row">
+        <span class="muted">"This robot is a sample. Change anything, or"</span>
+        <button class="primary" on.click={team_file.start_over(Robot())}>"Start your own"</button>
+      </div>
+    }
   </header>
   <div class="workshop">
     <BenchPanel/>

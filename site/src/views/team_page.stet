@@ -6,6 +6,7 @@ import ../form
 import ../rules/progress { outstanding, progress_of }
 import ../rules/robot { Robot }
 import ../rules/section { Section }
+import ../team_file
 import ./entries { TextField }
 import ./signature { ProgressLabel }
 import ./tags { PieceTag }
@@ -51,6 +52,16 @@ pub view TeamPage() {
       />
     </div>
     <Jobs/>
+    <div class="card stack">
+      <h2>"Working on several computers"</h2>
+      <p>
+        "The form is saved in this browser only. Send everyone the team file, have them fill in their sections and send it back, and merge each one here."
+      </p>
+      <div class="row">
+        <button on.click={team_file.download()}>"Download the team file"</button>
+        <button on.click={team_file.begin_opening()}>"Merge a teammate's file"</button>
+      </div>
+    </div>
   </article>
 }
 

@@ -1,0 +1,3 @@
+h2 { outline: none }
+.offers { display: grid; gap: 0.7rem }
+.offers small { display: block; color: var(--muted-foreground) }

@@ -1,0 +1,91 @@
+// The menu of what can be done with the team file, and the dialog for opening one.
+import icons { Icon }
+import uploads
+import widgets/dialog
+import widgets/menus
+import ../form
+import ../rules/merge { offers }
+import ../rules/robot { Robot }
+import ../rules/sample { sample_robot }
+import ../team_file
+import ./entries { set_member }
+
+pub view FileMenu() {
+  <menus.Menu class="ghost" aria-label="Team file">
+    view label() {
+      <Icon name={icons.folder_open}/><span class="wide-only">"Team file"</span>
+    }
+    <menus.MenuItem on.click={team_file.download()}>"Download"</menus.MenuItem>
+    <menus.MenuItem on.click={team_file.begin_opening()}>"Open or merge…"</menus.MenuItem>
+    <menus.MenuItem on.click={team_file.start_over(Robot())}>"Start a blank form"</menus.MenuItem>
+    <menus.MenuItem on.click={team_file.start_over(sample_robot())}>
+      "Load the sample robot"
+    </menus.MenuItem>
+  </menus.Menu>
+}
+
+pub view FileDialog() {
+  if team_file.stage is not :closed {
+    <dialog.Dialog aria-label="Open a team file" on.close={team_file.close()}>
+      match team_file.stage {
+        :closed => {}
+        :choosing(problem) => <Chooser problem={problem}/>
+        :comparing(theirs) => <Comparison theirs={theirs}/>
+      }
+    </dialog.Dialog>
+  }
+}
+
+view Chooser(problem: Text?) {
+  fn open_first(files: [File]) { team_file.open(files.first() else return) }
+
+  <h2>"Open a team file"</h2>
+  <p>"If this form has work in it, you'll choose which sections to take from the file."</p>
+  <uploads.DropZone class="empty" on.files={open_first(value)}>
+    <p>"Drop one file here, or"</p>
+    <uploads.FileButton accept=".json" multiple={false} on.files={open_first(value)}>
+      "Choose a file"
+    </uploads.FileButton>
+  </uploads.DropZone>
+  if problem is some(message) { <p class="alert danger" role="alert">{message}</p> }
+  <footer><button on.click={team_file.close()}>"Cancel"</button></footer>
+}
+
+view Comparison(theirs: Robot) {
+  var ticked = offers(form.robot, theirs).filter(it => it.is_suggested).map(it => it.part)
+  live offered = offers(form.robot, theirs)
+  live chosen = @offered.map(it => it.part).filter(part => @ticked.has(part))
+
+  <h2 tabindex="-1" autofocus>"Take from this file"</h2>
+  if @offered.is_empty() {
+    <p>"This form already has everything that's in the file."</p>
+  } else {
+    <p>"Each part that you tick takes the place of yours."</p>
+  }
+  <div class="offers">
+    for offer in @offered key offer.part {
+      <label>
+        <input
+          type="checkbox"
+          aria-label={offer.title}
+          checked={@ticked.has(offer.part)}
+          on.change={set_member(edit @ticked, offer.part, checked)}
+        />
+        <span><b>{offer.title}</b><small>{offer.note}</small></span>
+      </label>
+    }
+  </div>
+  <footer>
+    <button class="ghost" on.click={team_file.replace_with(theirs)}>
+      "Replace the whole form"
+    </button>
+    <button on.click={team_file.close()}>"Cancel"</button>
+    <button
+      class="primary"
+      disabled={@chosen.is_empty()}
+      on.click={team_file.take_parts(theirs, @chosen)}
+    >
+      "Merge"
+    </button>
+  </footer>
+}

@@ -1,0 +1,93 @@
+import json
+import test_tabs { BrowserTab, css, open_tab, role }
+import ../helpers { enter, open_section, smallest_failures }
+
+with test_tabs
+
+fn pick(tab: BrowserTab, item: Str) {
+  tab.click("Team file")
+  tab.click(item)
+}
+
+fn open_file(tab: BrowserTab, text: Str) {
+  pick(tab, "Open or merge…")
+  tab.add_file("theirs.json", "application/json", text.bytes)
+  tab.drop_files(css(".drop-zone"), ["theirs.json"])
+}
+
+fn downloaded(tab: BrowserTab) -> Text {
+  pick(tab, "Download")
+  (tab.downloads().last() else panic("nothing was downloaded")).text()
+}
+
+// The file of a teammate who has lightened the shooter and moved the camera to a free port.
+fn teammates_file() -> Text {
+  tab = open_tab("/?screen=sections&id=shooter", browser: "teammate")
+  enter(tab, "Weight", "3000")
+  tab.click(css("nav .title", text: "Camera mast"))
+  tab.type("Port 1", "13")
+  downloaded(tab)
+}
+
+test "work from two computers is merged, and one Undo takes it back" {
+  tab = open_section("intake")
+  enter(tab, "Front reach", "250")
+  open_file(tab, teammates_file())
+  expect ["Roller intake", "Shooter", "Camera mast"].map(it => tab.is_checked(role(:checkbox, it)))
+    == [false, true, true]
+  tab.click(role(:checkbox, "Camera mast"))
+  tab.click("Merge")
+  expect smallest_failures(tab) == "AD EF"
+  tab.click("Undo")
+  expect smallest_failures(tab) == "AD EF ABC BCD"
+}
+
+test "a file replaces the untouched sample at once, and a used form only when asked" {
+  file = teammates_file()
+  tab = open_section("shooter")
+  open_file(tab, file)
+  expect tab.value("Weight") == "3000"
+
+  enter(tab, "Weight", "4000")
+  open_file(tab, file)
+  tab.click("Cancel")
+  expect tab.value("Weight") == "4000"
+  open_file(tab, file)
+  tab.click("Replace the whole form")
+  expect tab.value("Weight") == "3000"
+
+  open_file(tab, file)
+  expect tab.is_visible("This form already has everything that's in the file.")
+  expect tab.is_disabled("Merge")
+}
+
+test "a file that's damaged changes nothing" {
+  tab = open_tab("/")
+  good = json.encode(sample_robot())
+  for bad in [
+    "",
+    "\{}",
+    good[..200],
+    good.replace("8640", "86.4"),
+    good.replace(`"b"`, `"a"`),
+    good.replace(`"reach"`, `"raech"`),
+  ] {
+    open_file(tab, bad)
+    expect tab.has_text(css("dialog [role=alert]"), "isn't a team file")
+    tab.click("Cancel")
+    expect tab.is_disabled("Undo")
+  }
+}
+
+test "starting over asks first, unless the form is untouched" {
+  tab = open_tab("/")
+  tab.click("Start your own")
+  expect tab.has_text(css("hgroup p"), "0 of 1 section signed.")
+  enter(tab, "Team name", "Owls")
+  pick(tab, "Load the sample robot")
+  tab.click("Cancel")
+  expect tab.value("Team name") == "Owls"
+  pick(tab, "Load the sample robot")
+  tab.click("Replace")
+  expect tab.value("Team name") == "Torque Wrens"
+}
