@@ -1,6 +1,7 @@
 // An inspection form for a robot whose attachments are swapped between matches.
 import icons { Icon }
 import widgets/dialog
+import widgets/shortcuts
 import widgets/toasts
 import widgets/tooltips
 import ./form
@@ -17,10 +18,29 @@ table Screen | label: Str {
   packet     | "Packet"
 }
 
+type Step = back | forward
+
+const commands = [
+  shortcuts.Command { id: Step.back, label: "Undo", keys: "mod+z" },
+  shortcuts.Command { id: Step.forward, label: "Redo", keys: "mod+shift+z" },
+]
+
+fn take_step(step: Step) {
+  match step {
+    :back => form.step_back()
+    :forward => form.step_forward()
+  }
+}
+
 // The screen is in the query and not the path, so that a reload works on any host of plain files.
 view Page(screen: Screen = :setups, id: Text = "") at "/" {
+  var listener = shortcuts.Listener()
+
   <title>"{screen.label} · Robot Inspection Packet"</title>
-  <div class="shell">
+  <div
+    class="shell"
+    on.keydown={if @listener.press(event, commands) is some(step) { take_step(step) }}
+  >
     <TopBar current={screen}/>
     <main class="flow">
       if form.is_unreadable {

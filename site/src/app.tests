@@ -1,4 +1,9 @@
 import test_tabs { css, open_tab, role }
+import ./helpers { open_section, open_with }
+import ./rules/robot { Robot }
+import ./rules/sample { sample_robot }
+import ./rules/section { Facts, Mount, Section }
+import ./rules/setup { Letter }
 
 with test_tabs
 
@@ -9,4 +14,64 @@ test "a saved form that can't be read is reported" {
   tab.reload()
   expect tab.has_text(role(:alert), "couldn't be read")
   expect tab.texts(css("h1")) == ["27 legal setups out of 64"]
+}
+
+test "the keys undo and redo" {
+  tab = open_section("claw")
+  tab.click("Left mount")
+  tab.press("ctrl+z")
+  expect not tab.is_checked("Left mount")
+  tab.press("ctrl+shift+z")
+  expect tab.is_checked("Left mount")
+}
+
+// Eight attachments with long names, which all fit on the robot at once.
+fn fullest_robot() -> Robot {
+  sample = sample_robot()
+  var robot = Robot.on_base(sample.frame, sample.sections[0])
+  robot.rulebook.attachments = 8
+  for i, letter in Letter.all {
+    name = "Extraordinarily_long_name_of_attachment_{i}"
+    facts = Facts { name, grams: 1 << i, height: 500, mounts: [Mount.all[i]] }
+    robot.add(Section { id: letter.name, role: :attachment(letter), facts })
+  }
+
+  robot
+}
+
+test "the packet lists all 256 setups of eight attachments, if they all pass" {
+  tab = open_with(fullest_robot())
+  expect tab.texts(css("h1")) == ["256 legal setups out of 256"]
+  expect tab.is_visible("Nothing fails. Every combination passes every check.")
+  tab.click("Packet")
+  weights = tab.texts(css("#setups tbody td:nth-child(3)"))
+  expect weights.sorted() == List.filled_by(256, extra => (31_450 + extra).with_commas())
+}
+
+test "every screen fits a phone" {
+  set_time_limit(120s)
+  tab = open_with(fullest_robot())
+  tab.resize(360, 740)
+  for screen in ["setups", "sections", "sections&id=base", "sections&id=h", "rulebook", "packet"] {
+    tab.visit("/?screen={screen}")
+    expect not tab.overflows_horizontally(css("html"))
+  }
+}
+
+test "a new screen starts at its top, and a phone scrolls to the setup that's picked" {
+  tab = open_tab("/")
+  tab.resize(390, 740)
+  tab.click("ABCDEF: Has a smaller failure in it")
+  expect 0.0 <= tab.bounding_box(css("#bench")).y < 200.0
+  tab.click("Rulebook")
+  expect tab.bounding_box(css("h1")).y > 0.0
+}
+
+test "nothing that a person does at random breaks the page" {
+  set_time_limit(120s)
+  for address in [
+    "/", "/?screen=sections&id=base", "/?screen=sections&id=claw", "/?screen=rulebook",
+  ] {
+    open_tab(address).run_random_steps(40)
+  }
 }

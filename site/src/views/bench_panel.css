@@ -7,6 +7,8 @@
   scroll-margin-top: 4rem;
 }
 
+.bench > :global(*) { margin-block: 0 }
+
 .switches { display: flex; flex-wrap: wrap; gap: 0.4rem; padding: 0.9rem 1rem; background: var(--blueprint) }
 .switches:empty { display: none }
 
@@ -53,6 +55,7 @@ dd b { color: var(--foreground); font-size: 1.05rem; font-variant-numeric: tabul
 .ledger ul { display: grid; grid-template-columns: 1fr 1fr; gap: 0.3rem 2rem; margin: 0; padding: 0 }
 .ledger li { display: flex; align-items: center; gap: 0.5rem; margin: 0; padding: 0 }
 .name { flex: 1; overflow-wrap: anywhere }
+.name a { color: inherit }
 .name small { color: var(--muted-foreground) }
 .grams { font-variant-numeric: tabular-nums; white-space: nowrap }
 

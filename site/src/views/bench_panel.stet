@@ -4,6 +4,7 @@ import ../bench
 import ../form
 import ../rules/rulebook { Measure }
 import ../rules/section { Section }
+import ../rules/setup { base_only }
 import ../words
 import ./blueprint { Blueprint }
 import ./power_panel { PowerPanel }
@@ -41,11 +42,12 @@ view AttachmentSwitch(section: Section) {
 
 view Verdict() {
   live is_legal = bench.problems.is_empty()
+  live name = if bench.setup == base_only { "The base alone" } else { "Setup {bench.setup.code()}" }
 
   <div class="verdict" class.fails={not @is_legal} role="status">
     <Icon name={if @is_legal { icons.circle_check } else { icons.circle_x }}/>
     <div>
-      <h2>"Setup {bench.setup.code()} {if @is_legal { "is legal" } else { "fails" }}"</h2>
+      <h2>"{@name} {if @is_legal { "is legal" } else { "fails" }}"</h2>
       if @is_legal {
         <p>"It passes every check as a whole."</p>
       } else {
@@ -84,7 +86,9 @@ view WeightLedger() {
         <li>
           <PieceTag role={piece.role}/>
           <span class="name">
-            {piece.title()}
+            <a href="/?screen=sections&id={piece.id}" aria-label="Edit {piece.title()}">
+              {piece.title()}
+            </a>
             if piece.role == :shared { <small>" (shared, counted once)"</small> }
           </span>
           <span class="grams">{words.weight_of(piece)}</span>

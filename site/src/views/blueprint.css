@@ -11,7 +11,7 @@
   color: var(--line);
 }
 
-p { grid-column: 1 / -1; margin: 0; padding: 4rem 2rem; text-align: center }
+p { grid-column: 1 / -1; max-width: none; margin: 0; padding: 4rem 2rem; text-align: center }
 svg { display: block; width: 100%; height: auto }
 
 text { fill: #0b1b33; font: 700 13px var(--font-code); text-anchor: middle; dominant-baseline: central }
@@ -38,7 +38,7 @@ polyline { fill: none; stroke: var(--piece); stroke-opacity: 0.7; stroke-linejoi
 
 /* A small drawing needs larger lettering. */
 @container (max-width: 30rem) {
-  text, .dimension text { font-size: 17px }
+  .mount text, .dimension text { font-size: 17px }
   .caption { font-size: 14px; letter-spacing: 0 }
 }
 

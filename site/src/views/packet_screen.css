@@ -5,6 +5,8 @@
 .paper { --background: white; display: block; background: white; color: var(--foreground); counter-reset: chapter }
 
 @media screen {
+  /* On a phone, a table scrolls sideways and keeps its shape. */
+  .paper :global(table) { min-width: 42rem }
   .paper { padding: clamp(1rem, 5vw, 3.25rem); border-radius: 4px; box-shadow: 0 0 0 1px #0000000f, 0 6px 28px #10305c24 }
 }
 

@@ -17,10 +17,10 @@ a[aria-current] { background: var(--selected); font-weight: 600 }
 .mark { display: grid; place-items: center; width: 1.5rem; height: 1.5rem }
 .title { flex: 1; overflow: hidden; text-overflow: ellipsis; white-space: nowrap }
 
-/* On a narrow screen, the list is one row that scrolls sideways. */
+/* On a narrow screen, the list wraps above the form. */
 @media (max-width: 50rem) {
-  .sections { grid-template-columns: minmax(0, 1fr); gap: 1rem }
-  nav { position: relative; display: flex; align-items: center; overflow-x: auto; padding-bottom: 0.5rem }
-  nav > * { flex: none }
-  h2 { display: none }
+  .sections { grid-template-columns: minmax(0, 1fr); gap: 1.25rem }
+  nav { display: flex; flex-wrap: wrap; align-items: center; gap: 0.3rem; font-size: 0.85rem }
+  a { gap: 0.35rem; max-width: 100%; padding: 0.25rem 0.45rem 0.25rem 0.25rem; border: 1px solid var(--border) }
+  h2, .mark.success { display: none }
 }

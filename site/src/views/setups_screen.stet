@@ -1,6 +1,6 @@
 // The first screen, which says how many setups are legal and why the others aren't.
 import ../form
-import ../rules/robot { Robot }
+import ../rules/robot { Robot, base_id }
 import ../team_file
 import ../words
 import ./bench_panel { BenchPanel }
@@ -18,6 +18,8 @@ pub view SetupsScreen() {
         <span class="muted">"This robot is a sample. Change anything, or"</span>
         <button class="primary" on.click={team_file.start_over(Robot())}>"Start your own"</button>
       </div>
+    } else if form.robot.attachments().is_empty() {
+      <a class="button primary" href="/?screen=sections&id={base_id}">"Describe the robot"</a>
     }
   </header>
   <div class="workshop">
