@@ -1,5 +1,5 @@
-// What "legal" means, written as an inspector would say it. None of this runs on the page, and it
-// shares only the rulebook with the inspection, which is proved to agree with it.
+// What "legal" means, written as an inspector would say it. None of this runs on the page. The
+// inspection is proved to agree with it, and they share only the lookups of a limit and a letter.
 import ./robot { Frame, Robot }
 import ./rulebook { Measure, Rulebook }
 import ./section { Circuit, Section }

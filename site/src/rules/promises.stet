@@ -51,7 +51,6 @@ pub proof fn taking_off_is_safe(robot: Robot, setup: Setup, part: Setup) {
 
   sums_shrink(robot, setup, part, piece => piece.facts.grams else 0)
   sums_shrink(robot, setup, part, piece => piece.facts.circuits.count(it => it.is_motor))
-  prove every piece in robot.sections { piece.facts.circuits.sum(it => it.breaker else 0) >= 0 }
   sums_shrink(robot, setup, part, piece => piece.facts.circuits.sum(it => it.breaker else 0))
   prove pieces_of(robot, part).count(piece => piece.role is :attachment(_))
     <= pieces_of(robot, setup).count(piece => piece.role is :attachment(_))
@@ -74,13 +73,11 @@ pub proof fn smallest_failures_explain_all(robot: Robot, setup: Setup) {
   }
 }
 
+// The rest of this file is lemmas for the promises above.
+
 proof fn pieces_are_apart(pieces: [Section], a: Section, b: Section) {
   require are_all_apart(pieces) and pieces.has(a) and pieces.has(b) and a.id != b.id
   claim are_apart(a, b)
-
-  if pieces.find(a) is some(i) and pieces.find(b) is some(j) {
-    prove if i < j { are_apart(pieces[i], pieces[j]) } else { are_apart(pieces[j], pieces[i]) }
-  }
 }
 
 proof fn sums_shrink(robot: Robot, setup: Setup, part: Setup, amount: fn(Section) -> Int) {
