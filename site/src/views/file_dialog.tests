@@ -1,6 +1,7 @@
 import json
 import test_tabs { BrowserTab, css, open_tab, role }
-import ../helpers { enter, open_section, smallest_failures }
+import ../helpers { enter, open_section, open_with, smallest_failures }
+import ../rules/section { Facts, Section }
 
 with test_tabs
 
@@ -90,4 +91,21 @@ test "starting over asks first, unless the form is untouched" {
   pick(tab, "Load the sample robot")
   tab.click("Replace")
   expect tab.value("Team name") == "Torque Wrens"
+}
+
+test "a merge says which attachment there was no room for" {
+  var mine = sample_robot(), theirs = sample_robot()
+  mine.add(Section { id: "ramp", role: :attachment(:g) })
+  mine.add(Section { id: "flag", role: :attachment(:h) })
+  theirs.add(Section {
+    id: "horn",
+    role: :attachment(:g),
+    facts: Facts { name: "Horn" },
+    changed_at: Clock.now(),
+  })
+
+  tab = open_with(mine)
+  open_file(tab, json.encode(theirs))
+  tab.click("Merge")
+  expect tab.has_text(css(".toast"), "so it left out Horn.")
 }

@@ -31,6 +31,7 @@ test "the packet describes the pieces, the limits and the wiring" {
   expect row(tab, "pieces", 7) == "F · Camera mast | 890 g | 1,150 high | Right | — | Not signed"
   expect row(tab, "pieces", 8) == "Air supply | 2,380 g | 360 high | — | For C, D | Sam"
   expect row(tab, "limits", 1) == "Weight | 52,000 g | BCE | 51,410 g | 590 g | "
+  expect tab.has_text(css(".paper"), "is 50 A on 10 AWG, 40 A on 12 AWG, 30 A on 14 AWG, 25 A on")
   expect column(tab, "circuits", 2) == "1 2 3 4 5 5 6 7 8 9 10 12 12 16 20"
   expect row(tab, "circuits", 13) == "Camera | 12 | F · Camera mast | Other | 22 AWG | 5 A"
 }

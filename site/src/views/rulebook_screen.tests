@@ -25,6 +25,8 @@ test "a changed limit changes what's legal, until the sample limits are restored
   enter(tab, "Length limit", "1230")
   enter(tab, "Weight limit", "60000")
   enter(tab, "Largest breaker for 22 AWG", "4")
+  expect tab.texts(css(".effect"))[1] == "0 setups over. Closest legal: AC, at 1,230 mm."
+  expect tab.count(css(".limit:nth-child(2) circle.over")) == 0
   expect smallest_failures(tab) == "F AD"
   tab.click("Rulebook")
   tab.click("Restore the sample limits")

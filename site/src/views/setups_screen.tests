@@ -1,6 +1,7 @@
 import test_tabs { css, open_tab }
 import ../helpers { open_with }
 import ../rules/robot { Robot }
+import ../rules/sample { sample_robot }
 
 with test_tabs
 
@@ -87,4 +88,18 @@ test "the drawing shows the setup's size, its mounts and its ports, and marks wh
   expect tab.texts(css(".socket[data-piece]")) == ["1", "2", "3", "4", "5", "6", "16", "20"]
   expect tab.texts(css(".socket.clash")) == ["5"]
   expect tab.attribute(css(".socket.clash"), "aria-label") == "Port 5: Roller intake, Claw arm"
+}
+
+test "the bars and the shapes are to scale, and being exactly at a limit isn't marked" {
+  var robot = sample_robot()
+  robot.rulebook.height = 1320  // This makes one unit of the drawing 5 mm.
+  robot.rulebook.length = 1230
+  tab = open_with(robot)
+  tab.click("AC: Legal")
+  expect tab.count(css(".over")) == 0
+  expect tab.attribute(css(".gauge:first-child .track span"), "style") == "width: 86%;"
+  expect tab.attribute(css(".shares [data-piece=c]"), "style") == "flex-grow: 6210;"
+  expect ["x", "y", "width", "height"].filter_map(name => tab.attribute(css("rect.frame"), name))
+    == ["85", "100", "152", "140"]
+  expect tab.attribute(css("svg:last-child [data-piece=c] .arm"), "y") == "44"
 }
