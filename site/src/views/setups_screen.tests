@@ -103,3 +103,12 @@ test "the bars and the shapes are to scale, and being exactly at a limit isn't m
     == ["85", "100", "152", "140"]
   expect tab.attribute(css("svg:last-child [data-piece=c] .arm"), "y") == "44"
 }
+
+test "an attachment that's removed from the form leaves the bench too" {
+  tab = open_tab("/")
+  tab.click("Shooter + Climber + Claw arm")
+  tab.click("Edit Claw arm")
+  tab.click("Remove")
+  tab.click("Setups")
+  expect tab.texts(css(".verdict h2")) == ["Setup BC is legal"]
+}
