@@ -86,10 +86,16 @@ pub fn Robot.everything(self) -> Setup {
   Setup.of(Letter.all.filter(letter => @has_attachment(letter)))
 }
 
+// Whether the team, the rulebook and the frame are all as they were.
+spec fn Robot.differs_only_in_sections(self, before: Robot) -> Bool {
+  @team == before.team and @rulebook == before.rulebook and @frame == before.frame
+}
+
 // Returns false, and does nothing, if the section's id or its letter is taken.
 pub fn Robot.add(edit self, section: Section) -> ignorable Bool {
   claim result == (old @sections).all(other => are_distinct(other, section))
   claim @sections == if result { old @sections + [section] } else { old @sections }
+  claim @differs_only_in_sections(old self)
 
   if not @sections.all(other => are_distinct(other, section)) { return false }
   @sections.push(section)
@@ -98,22 +104,56 @@ pub fn Robot.add(edit self, section: Section) -> ignorable Bool {
 
 // Removes any section but the base, and takes it off the list of each attachment that needed it.
 pub fn Robot.remove(edit self, id: Str, now: Moment) {
+  spec is_removable = id != base_id and (old @sections).any(it => it.id == id)
+  claim @sections
+    == if is_removable {
+      (old @sections).filter(it => it.id != id).map(it => without_need(it, id, now))
+    } else {
+      old @sections
+    }
+
+  claim @differs_only_in_sections(old self)
+
   at = @position_of(id) else return
   if at == 0 { return }
   _ = @sections.remove(at)
-  for other in @sections.filter(it => it.facts.needs.has(id)) {
-    @describe(
-      other.id,
-      Facts { ..other.facts, needs: other.facts.needs.filter(it => it != id) },
-      now,
-    )
+  spec kept = @sections
+  prove kept == (old @sections).filter(it => it.id != id)
+  for i in 0..@sections.size {
+    invariant @sections.size == kept.size and @differs_only_in_sections(old self)
+    invariant every j, before in kept {
+      @sections[j] == if j < i { without_need(before, id, now) } else { before }
+    }
+
+    if @sections[i].facts.needs.has(id) {
+      @sections[i].facts.needs = @sections[i].facts.needs.filter(it => it != id)
+      @sections[i].mark_changed(now)
+    }
   }
+}
+
+spec fn without_need(section: Section, id: Str, now: Moment) -> Section {
+  if not section.facts.needs.has(id) { return section }
+  facts = Facts { ..section.facts, needs: section.facts.needs.filter(it => it != id) }
+  Section { ..section, facts, is_signed: false, changed_at: now }
 }
 
 pub fn Robot.describe(edit self, id: Str, facts: Facts, now: Moment) {
   // A signature never ends up under facts that were written after it.
   claim @sections.size == old @sections.size
   claim every i, section in @sections { not section.is_signed or section == (old @sections)[i] }
+
+  // The facts are written in that section, and nothing else changes.
+  claim every i, before in old @sections {
+    @sections[i]
+      == if before.id == id and before.facts != facts {
+        Section { ..before, facts, is_signed: false, changed_at: now }
+      } else {
+        before
+      }
+  }
+
+  claim @differs_only_in_sections(old self)
 
   at = @position_of(id) else return
   if @sections[at].facts == facts { return }
@@ -124,6 +164,17 @@ pub fn Robot.describe(edit self, id: Str, facts: Facts, now: Moment) {
 pub fn Robot.set_frame(edit self, frame: Frame, now: Moment) {
   claim @frame == frame
   claim @frame == old @frame or not @sections[0].is_signed
+  claim @sections.size == old @sections.size
+  claim every i, before in old @sections {
+    @sections[i]
+      == if before.id == base_id and frame != old @frame {
+        Section { ..before, is_signed: false, changed_at: now }
+      } else {
+        before
+      }
+  }
+
+  claim @team == old @team and @rulebook == old @rulebook
 
   if @frame == frame { return }
   @frame = frame
@@ -134,6 +185,16 @@ pub fn Robot.set_frame(edit self, frame: Frame, now: Moment) {
 pub fn Robot.assign(edit self, id: Str, owner: Str, now: Moment) {
   claim @sections.size == old @sections.size
   claim every i, section in @sections { not section.is_signed or section == (old @sections)[i] }
+  claim every i, before in old @sections {
+    @sections[i]
+      == if before.id == id and before.owner != owner {
+        Section { ..before, owner, is_signed: false, changed_at: now }
+      } else {
+        before
+      }
+  }
+
+  claim @differs_only_in_sections(old self)
 
   at = @position_of(id) else return
   if @sections[at].owner == owner { return }
@@ -143,6 +204,18 @@ pub fn Robot.assign(edit self, id: Str, owner: Str, now: Moment) {
 
 // A section that has no owner has nobody to sign it.
 pub fn Robot.set_signed(edit self, id: Str, is_signed: Bool, now: Moment) {
+  claim @sections.size == old @sections.size
+  claim every i, before in old @sections {
+    @sections[i]
+      == if before.id == id and not (is_signed and before.owner.is_blank()) {
+        Section { ..before, is_signed, changed_at: now }
+      } else {
+        before
+      }
+  }
+
+  claim @differs_only_in_sections(old self)
+
   at = @position_of(id) else return
   if is_signed and @sections[at].owner.is_blank() { return }
   @sections[at].is_signed = is_signed

@@ -47,6 +47,18 @@ test "a change withdraws the signature of that section alone" {
   expect signed(robot).is_empty()
 }
 
+test "an edit that changes nothing, or names a section that's gone, leaves the form alone" {
+  var robot = with_arm_and_pump()
+  later = Clock.now() + 1h
+  robot.assign("arm", "Ada", later)
+  robot.set_frame(copy robot.frame, later)
+  robot.describe("gone", Facts { grams: 1 }, later)
+  robot.assign("gone", "Bo", later)
+  robot.set_signed("gone", false, later)
+  robot.remove("gone", later)
+  expect robot == with_arm_and_pump()
+}
+
 test "nobody can sign a section that has no owner" {
   var robot = Robot()
   robot.set_signed(base_id, true, Clock.now())
