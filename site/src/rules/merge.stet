@@ -1,7 +1,8 @@
 // Brings a teammate's copy of the form together with this one, a whole section at a time.
-import ./robot { Robot, Team }
+import ./robot { Robot, Team, base_id }
 import ./rulebook { Rulebook }
 import ./section { Section }
+import ./setup { Letter }
 
 pub type Part = team | rulebook | section(id: Text)
 
@@ -78,8 +79,33 @@ fn is_later(a: Moment?, b: Moment?) -> Bool {
 
 // Takes these parts from the teammate's copy. Returns the sections that there was no room for.
 pub fn merge(edit mine: Robot, theirs: Robot, parts: [Part]) -> List<Text> {
+  claim mine.team == if parts.has(:team) { theirs.team } else { old mine.team }
+  claim mine.rulebook == if parts.has(:rulebook) { theirs.rulebook } else { old mine.rulebook }
+  claim mine.frame == if parts.has(:section(base_id)) { theirs.frame } else { old mine.frame }
+
+  // Each section that was here is still here, with its letter. It's theirs if it was ticked, and
+  // otherwise untouched.
+  claim keeps_or_takes(mine, old mine, theirs, parts)
+
+  // Every other section is one of theirs that was ticked, so no signature is made up.
+  claim adds_only_ticked(mine, old mine, theirs, parts)
+
+  // A ticked section is taken, unless it's an attachment with no room, and then it's named.
+  claim takes_or_names(mine, theirs, parts, result)
+  claim names_only_missing(mine, theirs, parts, result)
+
   var left_out = List<Text>()
-  for part in parts {
+  for at, part in parts {
+    invariant mine.team == if parts[..at].has(:team) { theirs.team } else { old mine.team }
+    invariant mine.rulebook
+      == if parts[..at].has(:rulebook) { theirs.rulebook } else { old mine.rulebook }
+    invariant mine.frame
+      == if parts[..at].has(:section(base_id)) { theirs.frame } else { old mine.frame }
+    invariant keeps_or_takes(mine, old mine, theirs, parts[..at])
+    invariant adds_only_ticked(mine, old mine, theirs, parts[..at])
+    invariant takes_or_names(mine, theirs, parts[..at], left_out)
+    invariant names_only_missing(mine, theirs, parts[..at], left_out)
+
     match part {
       :team => mine.team = theirs.team
       :rulebook => mine.rulebook = theirs.rulebook
@@ -90,4 +116,47 @@ pub fn merge(edit mine: Robot, theirs: Robot, parts: [Part]) -> List<Text> {
   }
 
   left_out
+}
+
+spec fn keeps_or_takes(merged: Robot, mine: Robot, theirs: Robot, parts: [Part]) -> Bool {
+  merged.sections.size >= mine.sections.size and every i, own in mine.sections {
+    merged.sections[i]
+      == if parts.has(:section(own.id)) and theirs.section(own.id) is some(section) {
+        Section { ..section, role: own.role }
+      } else {
+        own
+      }
+  }
+}
+
+spec fn adds_only_ticked(merged: Robot, mine: Robot, theirs: Robot, parts: [Part]) -> Bool {
+  every i in mine.sections.size..merged.sections.size {
+    added = merged.sections[i]
+    parts.has(:section(added.id)) and any section in theirs.sections {
+      added == Section { ..section, role: added.role }
+        and (added.role == :shared) == (section.role == :shared)
+    }
+  }
+}
+
+spec fn takes_or_names(merged: Robot, theirs: Robot, parts: [Part], left_out: [Text]) -> Bool {
+  every section in theirs.sections {
+    if parts.has(:section(section.id)) and not merged.has_copy_of(section) {
+      section.role is :attachment(_)
+        and left_out.has(section.title())
+        and every letter: Letter { merged.has_attachment(letter) }
+    }
+  }
+}
+
+spec fn names_only_missing(merged: Robot, theirs: Robot, parts: [Part], left_out: [Text]) -> Bool {
+  every title in left_out {
+    any section in theirs.sections {
+      section.title() == title
+        and parts.has(:section(section.id))
+        and section.role is :attachment(_)
+        and merged.sections.all(it => it.id != section.id)
+        and every letter: Letter { merged.has_attachment(letter) }
+    }
+  }
 }

@@ -38,6 +38,23 @@ test "each student's newer work is kept" {
   expect suggested(mine, theirs).is_empty()
 }
 
+test "a signature comes with the name of the student who signed" {
+  var mine = sample_robot(), theirs = sample_robot()
+  theirs.assign("claw", "Zed", Clock.now())
+  theirs.set_signed("claw", true, Clock.now())
+  _ = merge(edit mine, theirs, [:section("claw")])
+  expect mine.section("claw").map(it => (it.owner, it.is_signed)) == ("Zed", true)
+}
+
+test "the team's details are ticked only for a form that has none" {
+  var blank = Robot(), named = Robot()
+  named.team.name = "Owls"
+  expect suggested(blank, named) == [:team]
+  expect offers(named, blank).map(it => (it.part, it.is_suggested)) == [(:team, false)]
+  _ = merge(edit blank, named, [:team])
+  expect blank == named
+}
+
 test "new attachments get the letters that are free, and one too many is left out" {
   var mine = sample_robot(), theirs = sample_robot()
   mine.add(Section { id: "ramp", role: :attachment(:g) })

@@ -46,7 +46,11 @@ pub fn Robot.on_base(frame: Frame, base: Section) -> Robot {
   Robot { team: Team {}, rulebook: Rulebook {}, frame, sections: [base] }
 }
 
-pub fn Robot.section(self, id: Str) -> read Section? { @sections.first_where(it => it.id == id) }
+pub fn Robot.section(self, id: Str) -> read Section? {
+  claim if result is some(found) { found.id == id and @sections.has(found) } else { @sections.all(it => it.id != id) }
+
+  @sections.first_where(it => it.id == id)
+}
 
 // The attachments, in the order of their letters.
 pub fn Robot.attachments(self) -> List<Section> {
@@ -72,6 +76,9 @@ pub fn Robot.has_attachment(self, letter: Letter) -> Bool {
 }
 
 pub fn Robot.free_letter(self) -> Letter? {
+  claim (result is none) == every letter: Letter { @has_attachment(letter) }
+  claim if result is some(letter) { not @has_attachment(letter) }
+
   for letter in Letter.all {
     if not @has_attachment(letter) { return letter }
   }
@@ -228,13 +235,24 @@ pub fn Robot.set_signed(edit self, id: Str, is_signed: Bool, now: Moment) {
 pub fn Robot.adopt(edit self, section: Section, their_frame: Frame) -> Bool {
   // No other section is lost or changed, and a signature comes with the facts that it was under.
   claim every i, own in old @sections { own.id == section.id or @sections.get(i) == own }
-  claim if result {
-    @sections.any(
-      it => it.id == section.id and it.facts == section.facts and it.is_signed == section.is_signed
-    )
+  claim if result { @has_copy_of(section) }
+  claim @frame == if section.id == base_id { their_frame } else { old @frame }
+  claim @team == old @team and @rulebook == old @rulebook
+
+  // Nothing else is added, and no letter changes that doesn't have to.
+  spec is_new = (old @sections).all(own => own.id != section.id)
+  spec fits = (old @sections).all(own => are_distinct(own, section))
+  claim @sections.size == old @sections.size + if result and is_new { 1 } else { 0 }
+  claim every i, own in old @sections {
+    @sections[i].id == own.id and @sections[i].role == own.role
   }
 
-  claim @frame == if section.id == base_id { their_frame } else { old @frame }
+  claim if fits { @sections == old @sections + [section] }
+  claim if result and is_new and not fits { @sections[old @sections.size].role is :attachment(_) }
+
+  // It's only turned away when all eight letters are taken.
+  claim result
+    == (not is_new or fits or any letter: Letter { not (old self).has_attachment(letter) })
 
   if @position_of(section.id) is some(at) {
     @sections[at] = Section { ..section, role: @sections[at].role }
@@ -245,6 +263,12 @@ pub fn Robot.adopt(edit self, section: Section, their_frame: Frame) -> Bool {
   if @add(section) { return true }
   letter = @free_letter() else return false
   @add(Section { ..section, role: :attachment(letter) })
+}
+
+// Whether the form has this section as it was written, with its student, its signature and its
+// time. Only the letter may differ.
+pub spec fn Robot.has_copy_of(self, section: Section) -> Bool {
+  @sections.any(it => it == Section { ..section, role: it.role })
 }
 
 fn Robot.position_of(self, id: Str) -> Size? { @sections.find_where(it => it.id == id) }
