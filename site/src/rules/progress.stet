@@ -1,5 +1,6 @@
 // How far along each section is.
 import ./inspection { gaps }
+import ./legality { is_filled_in }
 import ./robot { Robot }
 import ./section { Section }
 
@@ -10,7 +11,18 @@ pub table Progress | label: Str        | tone: Literal {
   signed           | "Signed"          | "success"
 }
 
+// A student has signed the section, and it has no blank. A signature isn't enough, since a signed
+// attachment can be merged without the shared part that it needs.
+pub spec fn is_signed_off(robot: Robot, section: Section) -> Bool {
+  section.is_signed and not section.owner.is_blank() and is_filled_in(robot, section)
+}
+
 pub fn progress_of(robot: Robot, section: Section) -> Progress {
+  claim (result == :signed) == is_signed_off(robot, section)
+  claim (result == :unassigned) == section.owner.is_blank()
+  claim (result is :unsigned | :signed)
+    == (not section.owner.is_blank() and is_filled_in(robot, section))
+
   if section.owner.is_blank() { return :unassigned }
   if not gaps(robot, section).is_empty() { return :unfinished }
   if section.is_signed { :signed } else { :unsigned }
@@ -18,5 +30,7 @@ pub fn progress_of(robot: Robot, section: Section) -> Progress {
 
 // The packet is a draft for as long as there are any of these.
 pub fn outstanding(robot: Robot) -> List<Section> {
+  claim is_permutation(result, robot.sections.filter(section => not is_signed_off(robot, section)))
+
   robot.in_order().filter(section => progress_of(robot, section) != :signed)
 }

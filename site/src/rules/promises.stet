@@ -1,6 +1,7 @@
 // The harm that the page must never do, said of the lists and the figures that it shows.
 import ./assembly { assemble }
 import ./legality { are_all_apart, are_apart, can_be_built, is_legal, is_on_robot, pieces_of }
+import ./progress { outstanding }
 import ./robot { Robot }
 import ./section { Mount, Port, Section }
 import ./setup { Setup }
@@ -70,6 +71,17 @@ pub proof fn smallest_failures_explain_all(robot: Robot, setup: Setup) {
     }
   } else {
     has_smallest_failure(robot, setup)
+  }
+}
+
+// The packet is never stamped "Team signed" while any piece lacks a student, a signature, a
+// measurement or a part that it needs.
+pub proof fn stamp_waits_for_every_piece(robot: Robot, piece: Section) {
+  require outstanding(robot).is_empty() and robot.sections.has(piece)
+  claim piece.is_signed and not piece.owner.is_blank()
+  claim piece.facts.grams is not none and piece.facts.height is not none
+  claim every id in piece.facts.needs {
+    any part in robot.sections { part.id == id and part.role == :shared and part.is_signed }
   }
 }
 

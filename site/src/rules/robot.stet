@@ -47,20 +47,32 @@ pub fn Robot.on_base(frame: Frame, base: Section) -> Robot {
 }
 
 pub fn Robot.section(self, id: Str) -> read Section? {
-  claim if result is some(found) { found.id == id and @sections.has(found) } else { @sections.all(it => it.id != id) }
+  claim if result is some(found) {
+    found.id == id and @sections.has(found)
+  } else {
+    @sections.all(it => it.id != id)
+  }
 
   @sections.first_where(it => it.id == id)
 }
 
 // The attachments, in the order of their letters.
 pub fn Robot.attachments(self) -> List<Section> {
+  claim every section: Section {
+    result.has(section) == (@sections.has(section) and section.role is :attachment(_))
+  }
+
   Letter.all.flat_map(letter => @sections.filter(it => it.role == :attachment(letter)))
 }
 
 pub fn Robot.shared_parts(self) -> List<Section> { @sections.filter(it => it.role == :shared) }
 
 // Every section, in the order that the page lists them.
-pub fn Robot.in_order(self) -> List<Section> { [@sections[0]] + @attachments() + @shared_parts() }
+pub fn Robot.in_order(self) -> List<Section> {
+  claim is_permutation(result, @sections)
+
+  [@sections[0]] + @attachments() + @shared_parts()
+}
 
 pub fn Robot.students(self) -> List<Text> {
   var names = List<Text>()

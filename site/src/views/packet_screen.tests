@@ -1,6 +1,8 @@
 import test_tabs { BrowserTab, css, open_tab }
 import ../helpers { open_with }
-import ../rules/robot { Robot }
+import ../rules/merge { merge }
+import ../rules/robot { Robot, base_id }
+import ../rules/sample { sample_robot }
 
 with test_tabs
 
@@ -43,6 +45,38 @@ test "the packet is a draft until the last section is signed" {
   tab.click("Sign")
   tab.click("Packet")
   expect tab.texts(css(".stamp")) == ["Team signed"]
+}
+
+test "one unsigned section of any kind keeps the packet a draft" {
+  for (id, title) in [(base_id, "Drive base"), ("claw", "Claw arm"), ("air", "Air supply")] {
+    var robot = sample_robot()
+    robot.set_signed("mast", true, Clock.now())
+    robot.set_signed(id, false, Clock.now())
+    tab = open_with(robot)
+    tab.click("Packet")
+    expect tab.texts(css(".stamp")) == ["Draft"] and tab.texts(css(".toolbar a")) == [title]
+    tab.close()
+  }
+}
+
+test "a signed attachment that was merged without its shared part keeps the packet a draft" {
+  var robot = Robot()
+  _ = merge(edit robot, sample_robot(), [:section(base_id), :section("claw")])
+  tab = open_with(robot)
+  tab.click("Packet")
+  expect tab.texts(css(".stamp")) == ["Draft"]
+  expect column(tab, "pieces", 6) == "Maya Not signed"
+  expect tab.texts(css(".forbidden .problems li"))
+    == ["Unfinished: Claw arm needs a shared part that isn't in this form."]
+
+  // It can't be signed until the student says that it does without that part.
+  tab.click(css(".toolbar a"))
+  expect tab.is_disabled("Sign")
+  tab.click("A part that isn't in this form")
+  tab.click("Sign")
+  tab.click("Packet")
+  expect tab.texts(css(".stamp")) == ["Team signed"]
+  expect column(tab, "pieces", 6) == "Maya Diego"
 }
 
 test "a blank form's packet lists no setup" {
