@@ -9,7 +9,46 @@ pub type Part = team | rulebook | section(id: Text)
 // A part that the teammate's copy has differently. It's suggested if theirs looks the newer.
 pub data Offer { part: Part, title: Text, note: Text, is_suggested: Bool }
 
+// Whether two copies of a section say the same. This names only what may differ, so a field that's
+// added later has to be compared too.
+spec fn say_the_same(a: Section, b: Section) -> Bool {
+  a == Section { ..b, role: a.role, changed_at: a.changed_at }
+}
+
+// Whether their copy of a part has anything that this form lacks or has differently.
+pub spec fn differs(mine: Robot, theirs: Robot, part: Part) -> Bool {
+  match part {
+    :team => theirs.team != mine.team
+    :rulebook => theirs.rulebook != mine.rulebook
+    :section(id) => theirs.section(id) is some(section)
+      and (mine.section(id) is not some(own)
+        or not say_the_same(own, section)
+        or (id == base_id and theirs.frame != mine.frame))
+  }
+}
+
+// The team and the rulebook have no time, so theirs is preferred only to one that's untouched.
+pub spec fn prefers_theirs(mine: Robot, theirs: Robot, part: Part) -> Bool {
+  match part {
+    :team => mine.team == Team {}
+    :rulebook => mine.rulebook == Rulebook {}
+    :section(id) => theirs.section(id) is some(section)
+      and section.changed_at is some(their_time)
+      and every own in mine.sections {
+        if own.id == id and own.changed_at is some(my_time) { my_time < their_time }
+      }
+  }
+}
+
 pub fn offers(mine: Robot, theirs: Robot) -> List<Offer> {
+  claim every part: Part {
+    result.any(offer => offer.part == part) == differs(mine, theirs, part)
+  }
+
+  claim every offer in result {
+    offer.is_suggested == prefers_theirs(mine, theirs, offer.part)
+  }
+
   var found = theirs.in_order().filter_map(section => section_offer(mine, theirs, section))
   if theirs.team != mine.team {
     is_suggested = mine.team == Team {}
@@ -35,6 +74,15 @@ pub fn offers(mine: Robot, theirs: Robot) -> List<Offer> {
 }
 
 fn section_offer(mine: Robot, theirs: Robot, section: Section) -> Offer? {
+  claim if theirs.sections.has(section) {
+    (result is not none) == differs(mine, theirs, :section(section.id))
+  }
+
+  claim if theirs.sections.has(section) and result is some(offer) {
+    offer.part == :section(section.id)
+      and offer.is_suggested == prefers_theirs(mine, theirs, offer.part)
+  }
+
   (part, title) = (Part.section(section.id), section.title())
   own = mine.section(section.id) else {
     // A section that nobody has ever changed is left over from the sample.
@@ -57,6 +105,9 @@ fn section_offer(mine: Robot, theirs: Robot, section: Section) -> Offer? {
 }
 
 fn differences(a: Section, b: Section) -> List<Str> {
+  proved require a.id == b.id
+  claim result.is_empty() == say_the_same(a, b)
+
   (x, y) = (a.facts, b.facts)
   comparisons = [
     ("name", x.name != y.name),

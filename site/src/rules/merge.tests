@@ -38,6 +38,25 @@ test "each student's newer work is kept" {
   expect suggested(mine, theirs).is_empty()
 }
 
+test "a move to another mount is offered, and its clash is found" {
+  var mine = sample_robot(), theirs = sample_robot()
+  facts = theirs.section("mast")?.facts else panic("the sample has a mast")
+  theirs.describe("mast", Facts { ..facts, mounts: [:center] }, Clock.now())
+  expect offers(mine, theirs).map(it => it.note) == ["Theirs is newer. They differ in mounts."]
+  parts = suggested(mine, theirs)
+  _ = merge(edit mine, theirs, parts)
+  expect problems(mine, Setup.of([:b, :f])) is [:mount_clash(_, _, :center)]
+}
+
+test "a section that a teammate has only signed is ticked" {
+  var mine = sample_robot()
+  weigh(edit mine, "mast", 900, Clock.now())
+  var theirs = copy mine
+  theirs.set_signed("mast", true, Clock.now() + 1m)
+  expect suggested(mine, theirs) == [:section("mast")]
+  expect suggested(theirs, mine).is_empty()
+}
+
 test "a signature comes with the name of the student who signed" {
   var mine = sample_robot(), theirs = sample_robot()
   theirs.assign("claw", "Zed", Clock.now())
