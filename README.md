@@ -45,8 +45,10 @@ You may also notice these.
 - A reach that's left empty is 0.
 - Changing a section, or its student, takes its signature off. Signatures don't decide what's legal,
   but the packet is stamped Draft until every section is signed. Anyone can sign under any name.
-- A merge ticks the sections that the file changed later, going by each computer's clock. It never
-  removes a section, so one that you've removed is offered again.
+- A merge ticks the sections that the file changed later, going by each computer's clock. But a
+  change always counts as later than the copy that it was made to, even if the clock is behind. The
+  team's details are ticked only if yours are blank, and the rulebook only if yours is the sample.
+- A merge never removes a section, so one that you've removed is offered again.
 - The form is saved in this browser only. Undo goes back 200 steps, until a reload or until another
   tab saves.
 

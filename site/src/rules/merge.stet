@@ -99,8 +99,15 @@ fn section_offer(mine: Robot, theirs: Robot, section: Section) -> Offer? {
   if changes.is_empty() { return none }
 
   is_newer = is_later(section.changed_at, own.changed_at)
-  note =
-    "{if is_newer { "Theirs" } else { "Yours" }} is newer. They differ in {changes.join(", ")}."
+  newest = if is_newer {
+    "Theirs"
+  } else if is_later(own.changed_at, section.changed_at) {
+    "Yours"
+  } else {
+    "Neither"
+  }
+
+  note = "{newest} is newer. They differ in {changes.join(", ")}."
   Offer { part, title, note, is_suggested: is_newer }
 }
 

@@ -57,6 +57,27 @@ test "a section that a teammate has only signed is ticked" {
   expect suggested(theirs, mine).is_empty()
 }
 
+test "a teammate's signature is ticked even if their clock is behind, or the same" {
+  now = Clock.now()
+  for their_clock in [now, now - 5m, Moment.epoch()] {
+    var mine = sample_robot()
+    weigh(edit mine, "mast", 900, now)
+    var theirs = copy mine
+    theirs.set_signed("mast", true, their_clock)
+    expect suggested(mine, theirs) == [:section("mast")]
+    expect suggested(theirs, mine).is_empty()
+  }
+}
+
+test "of two changes at the same time, neither is called newer" {
+  var mine = sample_robot(), theirs = sample_robot()
+  now = Clock.now()
+  weigh(edit mine, "mast", 1, now)
+  weigh(edit theirs, "mast", 2, now)
+  expect offers(mine, theirs).map(it => (it.note, it.is_suggested))
+    == [("Neither is newer. They differ in weight.", false)]
+}
+
 test "a signature comes with the name of the student who signed" {
   var mine = sample_robot(), theirs = sample_robot()
   theirs.assign("claw", "Zed", Clock.now())

@@ -1,9 +1,10 @@
 // The harm that the page must never do, said of the lists and the figures that it shows.
 import ./assembly { assemble }
 import ./legality { are_all_apart, are_apart, can_be_built, is_legal, is_on_robot, pieces_of }
+import ./merge { offers }
 import ./progress { outstanding }
-import ./robot { Robot }
-import ./section { Mount, Port, Section }
+import ./robot { Frame, Robot, base_id }
+import ./section { Facts, Mount, Port, Section }
 import ./setup { Setup }
 import ./survey { survey }
 
@@ -84,6 +85,26 @@ pub proof fn stamp_waits_for_every_piece(robot: Robot, piece: Section) {
     any part in robot.sections { part.id == id and part.role == :shared and part.is_signed }
   }
 }
+
+// Whatever a teammate does to a section of the form that you sent them, it's ticked when their
+// file comes back, however their clock is set.
+pub fn work_comes_back(mine: Robot, id: Str, work: Work, their_clock: Moment) -> Bool {
+  // Times end some 18,000 years from now, and nothing can be later than the last.
+  claim if mine.sections.all(it => it.changed_at is not some(time) or time + 1ms > time) { result }
+
+  var theirs = copy mine
+  match work {
+    :describe(facts) => theirs.describe(id, facts, their_clock)
+    :assign(owner) => theirs.assign(id, owner, their_clock)
+    :sign(is_signed) => theirs.set_signed(id, is_signed, their_clock)
+    :reframe(frame) => theirs.set_frame(frame, their_clock)
+    :remove => theirs.remove(id, their_clock)
+  }
+
+  offers(mine, theirs).all(offer => offer.is_suggested)
+}
+
+pub type Work = describe(Facts) | assign(Text) | sign(Bool) | reframe(Frame) | remove
 
 // The rest of this file is lemmas for the promises above.
 

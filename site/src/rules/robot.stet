@@ -154,7 +154,7 @@ pub fn Robot.remove(edit self, id: Str, now: Moment) {
 spec fn without_need(section: Section, id: Str, now: Moment) -> Section {
   if not section.facts.needs.has(id) { return section }
   facts = Facts { ..section.facts, needs: section.facts.needs.filter(it => it != id) }
-  Section { ..section, facts, is_signed: false, changed_at: now }
+  Section { ..section, facts, is_signed: false, changed_at: section.time_of_change(now) }
 }
 
 pub fn Robot.describe(edit self, id: Str, facts: Facts, now: Moment) {
@@ -166,7 +166,7 @@ pub fn Robot.describe(edit self, id: Str, facts: Facts, now: Moment) {
   claim every i, before in old @sections {
     @sections[i]
       == if before.id == id and before.facts != facts {
-        Section { ..before, facts, is_signed: false, changed_at: now }
+        Section { ..before, facts, is_signed: false, changed_at: before.time_of_change(now) }
       } else {
         before
       }
@@ -187,7 +187,7 @@ pub fn Robot.set_frame(edit self, frame: Frame, now: Moment) {
   claim every i, before in old @sections {
     @sections[i]
       == if before.id == base_id and frame != old @frame {
-        Section { ..before, is_signed: false, changed_at: now }
+        Section { ..before, is_signed: false, changed_at: before.time_of_change(now) }
       } else {
         before
       }
@@ -207,7 +207,7 @@ pub fn Robot.assign(edit self, id: Str, owner: Str, now: Moment) {
   claim every i, before in old @sections {
     @sections[i]
       == if before.id == id and before.owner != owner {
-        Section { ..before, owner, is_signed: false, changed_at: now }
+        Section { ..before, owner, is_signed: false, changed_at: before.time_of_change(now) }
       } else {
         before
       }
@@ -227,7 +227,7 @@ pub fn Robot.set_signed(edit self, id: Str, is_signed: Bool, now: Moment) {
   claim every i, before in old @sections {
     @sections[i]
       == if before.id == id and not (is_signed and before.owner.is_blank()) {
-        Section { ..before, is_signed, changed_at: now }
+        Section { ..before, is_signed, changed_at: before.time_of_change(now) }
       } else {
         before
       }
@@ -238,7 +238,7 @@ pub fn Robot.set_signed(edit self, id: Str, is_signed: Bool, now: Moment) {
   at = @position_of(id) else return
   if is_signed and @sections[at].owner.is_blank() { return }
   @sections[at].is_signed = is_signed
-  @sections[at].changed_at = now
+  @sections[at].changed_at = @sections[at].time_of_change(now)
 }
 
 // Takes a section from a teammate's form, whose frame comes along if the section is the base. An

@@ -81,7 +81,16 @@ pub data Section {
 
 pub fn Section.mark_changed(edit self, now: Moment) {
   @is_signed = false
-  @changed_at = now
+  @changed_at = @time_of_change(now)
+}
+
+// The time to record for a change that's made now. The last one may have been made on a computer
+// whose clock is ahead of this one, and a merge must still see this change as the later.
+pub fn Section.time_of_change(self, now: Moment) -> Moment {
+  claim if @changed_at is some(last) and last >= now { result == last + 1ms } else { result == now }
+
+  last = @changed_at else return now
+  if now > last { now } else { last + 1ms }
 }
 
 pub fn Section.letter(self) -> Letter? {
