@@ -1,5 +1,5 @@
 // What "legal" means, written as an inspector would say it. None of this runs on the page. The
-// inspection is proved to agree with it, and they share only the lookups of a limit and a letter.
+// inspection is proved to agree with it, and they share only the lookup of a letter in a setup.
 import ./robot { Frame, Robot }
 import ./rulebook { Measure, Rulebook }
 import ./section { Circuit, Section }
@@ -37,7 +37,20 @@ pub spec fn is_legal(robot: Robot, setup: Setup) -> Bool {
 
 pub spec fn meets_limits(robot: Robot, pieces: [Section]) -> Bool {
   every measure: Measure {
-    is_at_most(robot.frame, pieces, measure, robot.rulebook.limit(measure))
+    is_at_most(robot.frame, pieces, measure, limit_on(robot.rulebook, measure))
+  }
+}
+
+pub spec fn limit_on(rules: Rulebook, measure: Measure) -> Int {
+  match measure {
+    :weight => rules.weight
+    :length => rules.length
+    :width => rules.width
+    :height => rules.height
+    :reach => rules.reach
+    :motors => rules.motors
+    :breakers => rules.breakers
+    :attachments => rules.attachments
   }
 }
 
@@ -71,7 +84,14 @@ pub spec fn is_wired_safely(robot: Robot, circuits: [Circuit]) -> Bool {
 
 pub spec fn is_protected(rules: Rulebook, circuit: Circuit) -> Bool {
   if circuit.wire is some(wire) and circuit.breaker is some(amps) {
-    amps <= rules.largest_breaker(wire)
+    match wire {
+      :awg_10 => amps <= rules.awg_10
+      :awg_12 => amps <= rules.awg_12
+      :awg_14 => amps <= rules.awg_14
+      :awg_16 => amps <= rules.awg_16
+      :awg_18 => amps <= rules.awg_18
+      :awg_22 => amps <= rules.awg_22
+    }
   } else {
     true
   }
@@ -92,6 +112,13 @@ pub spec fn are_apart(a: Section, b: Section) -> Bool {
   a.facts.mounts.all(mount => not b.facts.mounts.has(mount)) and every one in a.facts.circuits {
     every other in b.facts.circuits { are_on_different_ports(one, other) }
   }
+}
+
+// Whether a setup measures just this much, and no less.
+pub spec fn measures(robot: Robot, setup: Setup, measure: Measure, amount: Int) -> Bool {
+  pieces = pieces_of(robot, setup)
+  is_at_most(robot.frame, pieces, measure, amount)
+    and not is_at_most(robot.frame, pieces, measure, amount - 1)
 }
 
 // Whether a robot that's made of these pieces measures no more than `limit`. A length or a width

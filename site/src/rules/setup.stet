@@ -44,7 +44,13 @@ pub fn Setup.is_within(self, other: Setup) -> Bool {
   (@bits & other.bits) == @bits
 }
 
-pub fn Setup.letters(self) -> List<Letter> { Letter.all.filter(letter => @has(letter)) }
+pub fn Setup.letters(self) -> List<Letter> {
+  claim every letter: Letter {
+    result.count_of(letter) == if @has(letter) { 1 } else { 0 }
+  }
+
+  Letter.all.filter(letter => @has(letter))
+}
 
 // A setup's short name, such as "ACD".
 pub fn Setup.code(self) -> Text {
@@ -58,4 +64,16 @@ expect Setup.of([:a, :c]).limited_to(Setup.of([:b, :c])).code() == "C"
 
 test "one setup is within another if all of its letters are" (small: Setup, large: Setup) {
   expect small.is_within(large) == small.letters().all(letter => large.has(letter))
+}
+
+test "each of the 256 setups has its own code, which spells its letters" {
+  for bits in 1..256 {
+    spelled = List.filled_by(8, i => if ((bits >> i) & 1) == 1 {
+      Text("ABCDEFGH"[i..i + 1])
+    } else {
+      Text("")
+    })
+
+    expect Setup { bits: u8(bits) }.code() == spelled.join("")
+  }
 }

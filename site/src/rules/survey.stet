@@ -27,6 +27,9 @@ pub fn survey(robot: Robot) -> Survey {
       })
   }
 
+  claim is_listed_once_by_size(result.legal) and is_listed_once_by_size(result.failing)
+  claim is_listed_once_by_size(result.smallest_failing)
+
   all = setups_within(robot.everything())
   failing = all.filter(setup => not problems(robot, setup).is_empty())
   Survey {
@@ -38,15 +41,29 @@ pub fn survey(robot: Robot) -> Survey {
   }
 }
 
+// No setup is there twice, and none comes before one that has fewer attachments.
+pub spec fn is_listed_once_by_size(setups: [Setup]) -> Bool {
+  every later in 0..setups.size {
+    every earlier in 0..later {
+      setups[earlier] != setups[later]
+        and setups[earlier].letters().size <= setups[later].letters().size
+    }
+  }
+}
+
 pub fn Survey.total(self) -> Int { @legal.size + @failing.size }
 
 // Every setup that can be made from the attachments of `whole`, by size and then by code.
 pub fn setups_within(whole: Setup) -> List<Setup> {
   claim every setup: Setup { result.has(setup) == setup.is_within(whole) }
+  claim is_listed_once_by_size(result)
 
   var found = List<Setup>()
   for bits in 0..256 {
     invariant every it: Setup { found.has(it) == (it.bits < bits and it.is_within(whole)) }
+    invariant every later in 0..found.size {
+      every earlier in 0..later { found[earlier] != found[later] }
+    }
 
     setup = Setup { bits: u8(bits) }
     if setup.is_within(whole) { found.push(setup) }
