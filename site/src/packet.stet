@@ -1,7 +1,8 @@
 // The rows of the inspection packet's tables.
 import fields { Fields }
 import ./rules/assembly { assemble }
-import ./rules/progress { progress_of }
+import ./rules/legality { is_at_most, limit_on, measures, pieces_of }
+import ./rules/progress { is_signed_off, progress_of }
 import ./rules/readings { largest }
 import ./rules/robot { Robot }
 import ./rules/rulebook { Measure }
@@ -24,26 +25,76 @@ pub data SetupRow {
 
 pub SetupRow is Fields
 
+// Whether a row has a setup's code, and just what that setup measures in each column.
+spec fn describes_setup(row: SetupRow, robot: Robot, setup: Setup) -> Bool {
+  row.code == setup.code()
+    and is_figure_for(row.weight, robot, setup, :weight)
+    and is_figure_for(row.length, robot, setup, :length)
+    and is_figure_for(row.width, robot, setup, :width)
+    and is_figure_for(row.height, robot, setup, :height)
+    and is_figure_for(row.motors, robot, setup, :motors)
+    and is_figure_for(row.breakers, robot, setup, :breakers)
+}
+
+spec fn is_figure_for(text: Str, robot: Robot, setup: Setup, measure: Measure) -> Bool {
+  any amount: Int { measures(robot, setup, measure, amount) and text == decimal_with_commas(amount) }
+}
+
 pub fn setup_rows(robot: Robot, legal: [Setup]) -> List<SetupRow> {
-  legal.map(setup => {
-    built = assemble(robot, setup)
-    SetupRow {
-      code: setup.code(),
-      name: words.setup_name(robot, setup),
-      weight: built.amount(:weight).with_commas(),
-      length: built.amount(:length).with_commas(),
-      width: built.amount(:width).with_commas(),
-      height: built.amount(:height).with_commas(),
-      motors: built.amount(:motors).with_commas(),
-      breakers: built.amount(:breakers).with_commas(),
-    }
-  })
+  claim result.size == legal.size
+  claim every i, row in result { describes_setup(row, robot, legal[i]) }
+
+  legal.map(setup => setup_row(robot, setup))
+}
+
+fn setup_row(robot: Robot, setup: Setup) -> SetupRow {
+  claim describes_setup(result, robot, setup)
+
+  built = assemble(robot, setup)
+  SetupRow {
+    code: setup.code(),
+    name: words.setup_name(robot, setup),
+    weight: built.amount(:weight).with_commas(),
+    length: built.amount(:length).with_commas(),
+    width: built.amount(:width).with_commas(),
+    height: built.amount(:height).with_commas(),
+    motors: built.amount(:motors).with_commas(),
+    breakers: built.amount(:breakers).with_commas(),
+  }
 }
 
 pub data LimitRow { check: Text, limit: Text, setup: Text, declared: Text, spare: Text }
 pub LimitRow is Fields
 
+// Whether a row names a listed setup that no other one exceeds, and says what it measures and how
+// much it has to spare. So an inspector who measures that one has checked them all.
+spec fn names_the_largest(row: LimitRow, robot: Robot, legal: [Setup], measure: Measure) -> Bool {
+  any top in legal {
+    any amount: Int {
+      measures(robot, top, measure, amount)
+        and (every setup in legal {
+          is_at_most(robot.frame, pieces_of(robot, setup), measure, amount)
+        })
+        and row.setup == top.code()
+        and row.declared == words.with_unit(measure, amount)
+        and row.spare == words.with_unit(measure, limit_on(robot.rulebook, measure) - amount)
+    }
+  }
+}
+
 pub fn limit_rows(robot: Robot, legal: [Setup]) -> List<LimitRow> {
+  claim result.size == Measure.all.size
+  claim every i, measure in Measure.all {
+    row = result[i]
+    row.check == measure.label
+      and row.limit == words.with_unit(measure, limit_on(robot.rulebook, measure))
+      and if legal.is_empty() {
+        row.setup == blank and row.declared == blank and row.spare == blank
+      } else {
+        names_the_largest(row, robot, legal, measure)
+      }
+  }
+
   Measure.all.map(measure => {
     (limit, top) = (robot.rulebook.limit(measure), largest(robot, legal, measure))
     LimitRow {

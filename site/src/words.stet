@@ -29,7 +29,19 @@ pub fn tally(results: Survey) -> Text {
   "{results.legal.size.with_noun("legal setup", "legal setups")} out of {results.total()}"
 }
 
+// An amount as a reader sees it, such as "51,410 g" or "12".
+pub spec fn with_unit(measure: Measure, amount: Int) -> [u8] {
+  decimal_with_commas(amount) + match measure {
+    :weight => " g"
+    :length | :width | :height | :reach => " mm"
+    :breakers => " A"
+    :motors | :attachments => ""
+  }
+}
+
 pub fn quantity(measure: Measure, amount: Int) -> Text {
+  claim result == with_unit(measure, amount)
+
   if measure.unit.is_empty() {
     amount.with_commas()
   } else {

@@ -38,6 +38,33 @@ test "the packet describes the pieces, the limits and the wiring" {
   expect row(tab, "circuits", 13) == "Camera | 12 | F · Camera mast | Other | 22 AWG | 5 A"
 }
 
+test "each limit has the legal setup that comes closest to it, and the smallest of any that tie" {
+  tab = open_tab("/?screen=packet")
+  expect List.filled_by(8, i => row(tab, "limits", i + 1)) == [
+    "Weight | 52,000 g | BCE | 51,410 g | 590 g | ",
+    "Length | 1,200 mm | CD | 1,190 mm | 10 mm | ",
+    "Width | 1,000 mm | E | 830 mm | 170 mm | ",
+    "Height | 1,350 mm | C | 1,290 mm | 60 mm | ",
+    "Reach | 300 mm | A | 280 mm | 20 mm | ",
+    "Motors | 12 | ABE | 10 | 2 | ",
+    "Breaker total | 450 A | ABE | 350 A | 100 A | ",
+    "Attachments | 4 | ABE | 3 | 1 | ",
+  ]
+}
+
+test "each of the packet's columns has its own heading" {
+  tab = open_tab("/?screen=packet")
+  expect ["setups", "limits", "pieces", "circuits"].map(
+    it => tab.texts(css("#{it} th")).join(" | ")
+  )
+    == [
+      "Setup | Attachments | Weight, g | Length, mm | Width, mm | Height, mm | Motors | Breakers, A",
+      "Check | Limit | Setup to measure | Declared | To spare | Inspector's reading",
+      "Piece | Weight | Size and reach, mm | Mounts | Shared | Signed by",
+      "Device | Port | Piece | Kind | Wire | Breaker",
+    ]
+}
+
 test "the packet is a draft until the last section is signed" {
   tab = open_tab("/?screen=packet")
   expect tab.texts(css(".stamp")) == ["Draft"]
