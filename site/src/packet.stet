@@ -37,7 +37,9 @@ spec fn describes_setup(row: SetupRow, robot: Robot, setup: Setup) -> Bool {
 }
 
 spec fn is_figure_for(text: Str, robot: Robot, setup: Setup, measure: Measure) -> Bool {
-  any amount: Int { measures(robot, setup, measure, amount) and text == decimal_with_commas(amount) }
+  any amount: Int {
+    measures(robot, setup, measure, amount) and text == decimal_with_commas(amount)
+  }
 }
 
 pub fn setup_rows(robot: Robot, legal: [Setup]) -> List<SetupRow> {
@@ -119,8 +121,32 @@ pub data PieceRow {
 
 pub PieceRow is Fields
 
+// Whether a row has a piece's weight, and names a student only if they've signed it.
+spec fn describes_piece(row: PieceRow, robot: Robot, piece: Section) -> Bool {
+  row.id == piece.id
+    and (if piece.facts.grams is some(grams) {
+      row.weight == words.with_unit(:weight, grams)
+    } else {
+      row.weight == "Not weighed"
+    })
+    and (if is_signed_off(robot, piece) {
+      row.signed == piece.owner
+    } else {
+      row.signed == "Not signed"
+    })
+}
+
 pub fn piece_rows(robot: Robot) -> List<PieceRow> {
-  robot.in_order().map(piece => PieceRow {
+  claim result.size == robot.sections.size
+  claim every piece in robot.sections { result.any(row => describes_piece(row, robot, piece)) }
+
+  robot.in_order().map(piece => piece_row(robot, piece))
+}
+
+fn piece_row(robot: Robot, piece: Section) -> PieceRow {
+  claim describes_piece(result, robot, piece)
+
+  PieceRow {
     id: piece.id,
     name: name_of(piece),
     weight: words.weight_of(piece),
@@ -130,7 +156,7 @@ pub fn piece_rows(robot: Robot) -> List<PieceRow> {
     ),
     sharing: sharing_of(robot, piece),
     signed: if progress_of(robot, piece) == :signed { piece.owner } else { "Not signed" },
-  })
+  }
 }
 
 fn name_of(piece: Section) -> Text {
@@ -183,24 +209,65 @@ pub data CircuitRow {
 
 pub CircuitRow is Fields
 
+// Whether a row has a circuit's port, wire and breaker, and says if it's a motor.
+spec fn describes_circuit(row: CircuitRow, piece: Section, index: Int) -> Bool {
+  opaque
+  circuit = piece.facts.circuits.get(index) else return false
+  row.id == "{piece.id}/{index}"
+    and row.power_port == circuit.power_port
+    and (row.kind == "Motor") == circuit.is_motor
+    and (if circuit.wire is some(wire) { row.wire == wire.label } else { row.wire == blank })
+    and (if circuit.breaker is some(amps) {
+      row.breaker == "{amps} A"
+    } else {
+      row.breaker == blank
+    })
+}
+
+spec fn has_circuits_of(rows: [CircuitRow], piece: Section) -> Bool {
+  every index in 0..piece.facts.circuits.size {
+    rows.any(row => describes_circuit(row, piece, index))
+  }
+}
+
 // The circuits, in the order that an inspector meets them along the power panel.
 pub fn circuit_rows(robot: Robot) -> List<CircuitRow> {
+  claim result.size == robot.sections.sum(piece => piece.facts.circuits.size)
+  claim every piece in robot.sections { has_circuits_of(result, piece) }
+
+  pieces = robot.in_order()
   var rows = List<CircuitRow>()
-  for piece in robot.in_order() {
-    for index, circuit in piece.facts.circuits {
-      rows.push(CircuitRow {
-        id: "{piece.id}/{index}",
-        power_port: circuit.power_port,
-        device: if circuit.device.is_blank() { "Circuit {index + 1}" } else { circuit.device },
-        piece: name_of(piece),
-        kind: if circuit.is_motor { "Motor" } else { "Other" },
-        wire: circuit.wire?.label else blank,
-        breaker: circuit.breaker.map(amps => "{amps} A") else blank,
-      })
-    }
+  for at, piece in pieces {
+    invariant rows.size == pieces[..at].sum(it => it.facts.circuits.size)
+    invariant every done in pieces[..at] { has_circuits_of(rows, done) }
+
+    rows.append(circuit_rows_of(piece))
   }
 
   rows.sorted_by(row => row.power_port else Int.max_value())
+}
+
+fn circuit_rows_of(piece: Section) -> List<CircuitRow> {
+  claim result.size == piece.facts.circuits.size
+  claim has_circuits_of(result, piece)
+
+  var rows = List<CircuitRow>()
+  for index, circuit in piece.facts.circuits {
+    invariant rows.size == index
+      and every done in 0..index { describes_circuit(rows[done], piece, done) }
+
+    rows.push(CircuitRow {
+      id: "{piece.id}/{index}",
+      power_port: circuit.power_port,
+      device: if circuit.device.is_blank() { "Circuit {index + 1}" } else { circuit.device },
+      piece: name_of(piece),
+      kind: if circuit.is_motor { "Motor" } else { "Other" },
+      wire: circuit.wire?.label else blank,
+      breaker: circuit.breaker.map(amps => "{amps} A") else blank,
+    })
+  }
+
+  rows
 }
 
 fn listed(items: [Text]) -> Text {
