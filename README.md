@@ -34,7 +34,8 @@ A setup is the base, some attachments, and one of each shared part that those ne
 if all of these hold, and [legality.stet](site/src/rules/legality.stet) says them exactly.
 
 - None of its pieces has a blank weight, height, port, wire or breaker. The frame has a size, each
-  attachment has a mount, and each shared part that's needed is in the form.
+  attachment has a mount, and each shared part that's needed is in the form. Only attachments may
+  need one.
 - No two pieces share a mount, and no two circuits share a power port. The base has them all.
 - No breaker is too large for its wire.
 - Its weight, length, width, height, reach, motors, breaker total and number of attachments are each

@@ -102,6 +102,7 @@ fn missing(piece: Section, gap: Gap) -> Text {
     :mount => "has no mounting point yet"
     :circuit(index) => "needs a port, a wire and a breaker for {circuit_name(piece, index)}"
     :shared_part => "needs a shared part that isn't in this form"
+    :stray_need => "lists a shared part, which only an attachment can need"
   }
 }
 

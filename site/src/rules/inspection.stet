@@ -7,7 +7,14 @@ import ./section { Amps, Circuit, Mount, Port, Section, Wire }
 import ./setup { Setup }
 
 // Something that a section has to say before a setup that has it can pass.
-pub type Gap = frame_size | weight | height | mount | circuit(index: Size) | shared_part
+pub type Gap =
+  | frame_size
+  | weight
+  | height
+  | mount
+  | circuit(index: Size)
+  | shared_part
+  | stray_need
 
 pub type Problem =
   | unfinished(Section, Gap)
@@ -59,6 +66,10 @@ pub fn gaps(robot: Robot, piece: Section) -> List<Gap> {
   if not facts.needs.all(id => robot.sections.any(it => it.id == id and it.role == :shared)) {
     found.push(:shared_part)
   }
+
+  // Only an attachment brings a part onto the robot, but a file that was edited by hand can list
+  // one for any piece.
+  if piece.role is not :attachment(_) and not facts.needs.is_empty() { found.push(:stray_need) }
 
   found
 }

@@ -1,3 +1,4 @@
+import json
 import ./sample { sample_robot }
 import ./section { Facts }
 
@@ -47,4 +48,18 @@ test "a piece can only use the mounts and ports that the base has" {
   robot.set_frame(Frame { ..robot.frame, mounts: [:center] }, Clock.now())
   expect problems(robot, Setup.of([:b])).is_empty()
   expect problems(robot, Setup.of([:d])) is [:absent_mount(_, :front)]
+}
+
+test "a file in which the base or a shared part needs a part can't hide that part's weight" {
+  for id in ["base", "air"] {
+    var robot = sample_robot()
+    robot.add(Section { id: "lead", role: :shared, facts: Facts { grams: 90_000, height: 1 } })
+    robot.describe(
+      id,
+      Facts { ..(robot.section(id)?.facts else Facts {}), needs: ["lead"] },
+      Clock.now(),
+    )
+    opened = json.decode_strict<Robot>(json.encode(robot))
+    expect problems(opened, Setup.of([:d])) is [:unfinished(_, :stray_need)]
+  }
 }

@@ -66,6 +66,7 @@ pub spec fn is_filled_in(robot: Robot, piece: Section) -> Bool {
     and facts.grams is not none
     and facts.height is not none
     and (piece.role is not :attachment(_) or facts.mounts.size > 0)
+    and (piece.role is :attachment(_) or facts.needs.is_empty())
     and facts.circuits.all(is_complete)
     and facts.needs.all(id => robot.sections.any(part => part.role == :shared and part.id == id))
 }

@@ -1,6 +1,8 @@
 // The harm that the page must never do, said of the lists and the figures that it shows.
 import ./assembly { assemble }
-import ./legality { are_all_apart, are_apart, can_be_built, is_legal, is_on_robot, pieces_of }
+import ./legality {
+  are_all_apart, are_apart, can_be_built, is_filled_in, is_legal, is_on_robot, pieces_of,
+}
 import ./merge { offers }
 import ./progress { outstanding }
 import ./robot { Frame, Robot, base_id }
@@ -34,6 +36,23 @@ pub proof fn shared_parts_count_once(robot: Robot, setup: Setup, part: Section) 
   }
 
   claim assemble(robot, setup).pieces.count(it => it.id == part.id) == if is_needed { 1 } else { 0 }
+}
+
+// A listed setup never leaves out a part that one of its pieces needs, and so never hides its
+// weight.
+pub proof fn needed_parts_are_counted(robot: Robot, setup: Setup, piece: Section, id: Text) {
+  require survey(robot).legal.has(setup)
+  require assemble(robot, setup).pieces.has(piece) and piece.facts.needs.has(id)
+  claim assemble(robot, setup).pieces.any(part => part.id == id)
+
+  prove is_legal(robot, setup) and pieces_of(robot, setup).has(piece)
+  prove is_filled_in(robot, piece)
+  prove piece.role is :attachment(letter) and setup.has(letter)
+
+  if robot.sections.first_where(it => it.role == :shared and it.id == id) is some(part) {
+    prove is_on_robot(robot, setup, part)
+    prove pieces_of(robot, setup).has(part)
+  }
 }
 
 // The weight that's shown is the whole grams of each section that's on the robot, added once.

@@ -50,7 +50,9 @@ pub view SectionEditor(section: Section) {
     </div>
     <Placement section={section}/>
     <Circuits section={section}/>
-    if section.role is :attachment(_) { <Needs section={section}/> }
+    if section.role is :attachment(_) or not section.facts.needs.is_empty() {
+      <Needs section={section}/>
+    }
   </article>
 }
 

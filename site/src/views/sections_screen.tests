@@ -1,5 +1,7 @@
 import test_tabs { css }
-import ../helpers { enter, open_section, smallest_failures }
+import ../helpers { enter, open_section, open_with, smallest_failures }
+import ../rules/sample { sample_robot }
+import ../rules/section { Facts }
 
 with test_tabs
 
@@ -165,4 +167,15 @@ test "a shared part only weighs on the setups that need it" {
   tab.click(css("nav .title", text: "Camera mast"))
   tab.click("Ballast (20,000 g)")
   expect smallest_failures(tab) == "F AC AD BCD"
+}
+
+test "a base that lists a shared part fails until that's cleared" {
+  var robot = sample_robot()
+  robot.describe("base", Facts { ..robot.sections[0].facts, needs: ["air"] }, Clock.now())
+  tab = open_with(robot)
+  expect tab.texts(css(".failure li"))
+    == ["Unfinished: Drive base lists a shared part, which only an attachment can need."]
+  tab.visit("/?screen=sections&id=base")
+  tab.click("Air supply (2,380 g)")
+  expect smallest_failures(tab) == "AC AD EF BCD"
 }
