@@ -115,3 +115,6 @@ expect byline(Team {}) == "Your team's robot"
 expect byline(Team { name: "Owls" }) == "Owls"
 expect byline(Team { number: "7", robot_name: "Hoot" }) == "Hoot · Team 7"
 expect explain(:over(:motors, 13, 12)) == "13 is 1 over the limit of 12."
+
+expect explain(:port_used_twice(Section { id: "x", role: :base }, 5))
+  == "Base has more than one circuit on port 5."

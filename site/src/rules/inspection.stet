@@ -1,6 +1,7 @@
 // Inspects one setup as a whole, and lists all that's wrong with it.
 import ./assembly { Assembly, assemble }
 import ./legality
+import ./reasons
 import ./robot { Frame, Robot }
 import ./rulebook { Measure }
 import ./section { Amps, Circuit, Mount, Port, Section, Wire }
@@ -28,6 +29,7 @@ pub type Problem =
 
 pub fn problems(robot: Robot, setup: Setup) -> List<Problem> {
   claim result.is_empty() == legality.is_legal(robot, setup)
+  claim every problem in result { reasons.is_true_of_setup(problem, robot, setup) }
 
   built = assemble(robot, setup)
   built.pieces.flat_map(piece => own_problems(robot, piece))
@@ -38,6 +40,7 @@ pub fn problems(robot: Robot, setup: Setup) -> List<Problem> {
 // What's wrong with a piece, whatever else is on the robot.
 pub fn own_problems(robot: Robot, piece: Section) -> List<Problem> {
   claim result.is_empty() == legality.is_sound(robot, piece)
+  claim every problem in result { reasons.is_true_of_piece(problem, robot, piece) }
 
   gaps(robot, piece).map(gap => Problem.unfinished(piece, gap))
     + absent_mounts(robot.frame, piece)
@@ -46,6 +49,7 @@ pub fn own_problems(robot: Robot, piece: Section) -> List<Problem> {
 
 pub fn gaps(robot: Robot, piece: Section) -> List<Gap> {
   claim result.is_empty() == legality.is_filled_in(robot, piece)
+  claim every gap in result { reasons.is_missing(gap, robot, piece) }
 
   facts = piece.facts
   var found = List<Gap>()
@@ -81,6 +85,7 @@ fn absent_mounts(frame: Frame, piece: Section) -> List<Problem> {
 
 fn wiring_faults(robot: Robot, piece: Section) -> List<Problem> {
   claim result.is_empty() == legality.is_wired_safely(robot, piece.facts.circuits)
+  claim every problem in result { reasons.is_true_of_piece(problem, robot, piece) }
 
   circuits = piece.facts.circuits
   var found = List<Problem>()
@@ -104,6 +109,7 @@ fn wiring_faults(robot: Robot, piece: Section) -> List<Problem> {
 
 fn clashes(pieces: [Section]) -> List<Problem> {
   claim result.is_empty() == legality.are_all_apart(pieces)
+  claim every problem in result { reasons.is_true_of_two(problem, pieces) }
 
   var found = List<Problem>()
   for later, piece in pieces {
@@ -115,6 +121,7 @@ fn clashes(pieces: [Section]) -> List<Problem> {
 
 fn clashes_between(a: Section, b: Section) -> List<Problem> {
   claim result.is_empty() == legality.are_apart(a, b)
+  claim every problem in result { reasons.is_true_of_pair(problem, a, b) }
 
   var found = List<Problem>()
   for mount in a.facts.mounts {
@@ -133,6 +140,7 @@ fn clashes_between(a: Section, b: Section) -> List<Problem> {
 fn excesses(robot: Robot, built: Assembly) -> List<Problem> {
   proved require built.frame == robot.frame and built.pieces.size > 0
   claim result.is_empty() == legality.meets_limits(robot, built.pieces)
+  claim every problem in result { reasons.is_true_of_whole(problem, robot, built.pieces) }
 
   var found = List<Problem>()
   for measure in Measure.all {
