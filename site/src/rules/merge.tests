@@ -1,7 +1,8 @@
+import json
 import ./inspection { problems }
 import ./robot { Frame, base_id }
 import ./sample { sample_robot }
-import ./section { Facts }
+import ./section { Facts, Mount }
 import ./setup { Setup }
 
 fn weigh(edit robot: Robot, id: Str, grams: Int, now: Moment) {
@@ -109,4 +110,77 @@ test "an attachment that comes without its shared part isn't legal" {
   var mine = Robot()
   _ = merge(edit mine, sample_robot(), [:section(base_id), :section("claw")])
   expect problems(mine, Setup.of([:d])) is [:unfinished(_, :shared_part)]
+}
+
+// With so few sections and values, the two students often work on the same thing.
+type Piece = base | claw | air | extra
+type Few = Int where 0 <= it <= 2
+
+type Step =
+  | weigh(Piece, Few)
+  | move(Piece, Mount)
+  | resize(Few)
+  | assign(Piece, Few)
+  | sign(Piece, Bool)
+  | add
+  | remove(Piece)
+  | take_suggested
+  | take_one(Piece)
+  | take_all
+
+// What a student put their name to.
+data Signing { id: Text, student: Text, facts: Facts, frame: Frame? }
+
+fn signings(robot: Robot) -> List<Signing> {
+  robot.sections.filter(it => it.is_signed).map(it => Signing {
+    id: it.id,
+    student: it.owner,
+    facts: it.facts,
+    frame: if it.id == base_id { robot.frame } else { none },
+  })
+}
+
+fn take_step(edit mine: Robot, theirs: Robot, step: Step, now: Moment) {
+  match step {
+    :weigh(piece, grams) => weigh(edit mine, piece.name, grams, now)
+    :move(piece, mount) => {
+      facts = Facts { ..(mine.section(piece.name)?.facts else Facts {}), mounts: [mount] }
+      mine.describe(piece.name, facts, now)
+    }
+    :resize(length) => mine.set_frame(Frame { ..mine.frame, length }, now)
+    :assign(piece, student) => mine.assign(piece.name, ["", "Ada", "Bo"][student], now)
+    :sign(piece, is_signed) => mine.set_signed(piece.name, is_signed, now)
+    :add => if mine.free_letter() is some(letter) {
+      mine.add(Section { id: "extra", role: :attachment(letter), changed_at: now })
+    }
+    :remove(piece) => mine.remove(piece.name, now)
+    :take_one(piece) => expect merge(edit mine, theirs, [:section(piece.name)]).is_empty()
+    :take_suggested => {
+      parts = suggested(mine, theirs)
+      expect merge(edit mine, theirs, parts).is_empty() and suggested(mine, theirs).is_empty()
+    }
+    :take_all => {
+      parts = offers(mine, theirs).map(it => it.part)
+      expect merge(edit mine, theirs, parts).is_empty() and offers(mine, theirs).is_empty()
+    }
+  }
+}
+
+test "however two students edit and swap files, every signature was really given" (
+  turns: List<(Bool, Step, Few)>,
+) {
+  var forms = [sample_robot(), sample_robot()]
+  var given = signings(sample_robot())
+  for (is_second, step, clock_minutes) in turns {
+    at = if is_second { 1 } else { 0 }
+    file = json.decode_strict<Robot>(json.encode(forms[1 - at]))
+    expect file == forms[1 - at]
+
+    take_step(edit forms[at], file, step, Clock.now() + 1m * clock_minutes)
+    if step is :sign(piece, true) {
+      given.extend(signings(forms[at]).filter(it => it.id == piece.name))
+    }
+
+    expect signings(forms[at]).all(it => given.has(it) and not it.student.is_blank())
+  }
 }

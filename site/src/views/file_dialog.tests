@@ -109,3 +109,30 @@ test "a merge says which attachment there was no room for" {
   tab.click("Merge")
   expect tab.has_text(css(".toast"), "so it left out Horn.")
 }
+
+test "a teammate's signature reaches the packet under their own name" {
+  teammate = open_tab("/?screen=sections&id=mast", browser: "teammate")
+  enter(teammate, "Student", "Zed")
+  teammate.click("Sign")
+
+  tab = open_section("claw")
+  enter(tab, "Weight", "3900")
+  tab.click("Sign")
+  open_file(tab, downloaded(teammate))
+  tab.click("Merge")
+  tab.click("Packet")
+  expect tab.texts(css(".stamp")) == ["Team signed"]
+  expect tab.texts(css("#pieces tbody td:last-child"))
+    == ["Maya", "Diego", "Priya", "Sam", "Diego", "Noor", "Zed", "Sam"]
+}
+
+test "a merge keeps what another tab saved while its dialog was open" {
+  (tab, other) = (open_section("intake"), open_section("hopper"))
+  enter(tab, "Weight", "4000")
+  open_file(tab, teammates_file())
+  enter(other, "Weight", "2000")
+  tab.click("Merge")
+  tab.click("Packet")
+  expect tab.texts(css("#pieces tbody td:nth-child(2)"))[1..6]
+    == ["4,000 g", "3,000 g", "6,210 g", "3,975 g", "2,000 g"]
+}
