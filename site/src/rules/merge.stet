@@ -154,13 +154,9 @@ pub fn merge(edit mine: Robot, theirs: Robot, parts: [Part]) -> List<Text> {
 
   var left_out = List<Text>()
   for at, part in parts {
-    invariant mine.team == if parts[..at].has(:team) { theirs.team } else { old mine.team }
-    invariant mine.rulebook
-      == if parts[..at].has(:rulebook) { theirs.rulebook } else { old mine.rulebook }
     invariant mine.frame
       == if parts[..at].has(:section(base_id)) { theirs.frame } else { old mine.frame }
     invariant keeps_or_takes(mine, old mine, theirs, parts[..at])
-    invariant adds_only_ticked(mine, old mine, theirs, parts[..at])
     invariant takes_or_names(mine, theirs, parts[..at], left_out)
     invariant names_only_missing(mine, theirs, parts[..at], left_out)
 

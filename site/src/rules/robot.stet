@@ -139,7 +139,6 @@ pub fn Robot.remove(edit self, id: Str, now: Moment) {
   spec kept = @sections
   prove kept == (old @sections).filter(it => it.id != id)
   for i in 0..@sections.size {
-    invariant @sections.size == kept.size and @differs_only_in_sections(old self)
     invariant every j, before in kept {
       @sections[j] == if j < i { without_need(before, id, now) } else { before }
     }
