@@ -27,6 +27,9 @@ It's written in Stet, whose pages are experimental, and has only been tried in C
   part has its own mounts and ports, and nothing else in the setup may use those.
 - **Is size measured stowed or extended?** Everything is fully extended at once, which is the
   strictest reading. Whether two arms would hit each other isn't checked.
+- **Whose work wins when two students change one section?** The later by the clock is ticked, and
+  you can choose the other. If the form came from a computer whose clock was far ahead, the copy
+  with more changes counts as the later until that time comes. In a tie, yours is kept.
 
 ## The rules that it keeps
 
@@ -45,7 +48,8 @@ You may also notice these.
 
 - A reach that's left empty is 0.
 - Changing a section, or its student, takes its signature off. Signatures don't decide what's legal,
-  but the packet is stamped Draft until every section is signed. Anyone can sign under any name.
+  but the packet is stamped Draft until every section is signed and has no blank or missing part.
+  Anyone can sign under any name, and changing the rulebook takes no signature off.
 - A merge ticks the sections that the file changed later, going by each computer's clock. But a
   change always counts as later than the copy that it was made to, even if the clock is behind. The
   team's details are ticked only if yours are blank, and the rulebook only if yours is the sample.
@@ -56,36 +60,76 @@ You may also notice these.
 ## What's proved
 
 These hold for every form and every rulebook, whenever the calculation finishes. The claims are in
-[site/src/rules](site/src/rules), and the last three are in promises.stet there.
+[site/src/rules](site/src/rules) and [packet.stet](site/src/packet.stet), and those about the harm
+that must never happen are in [promises.stet](site/src/rules/promises.stet).
 
-- The list of legal setups has every combination that's legal as a whole, and no other.
-- The smallest failures are exactly the failing setups in which every smaller setup is legal.
-- A setup's eight measurements are what legality.stet defines them to be.
-- Editing a section's facts or its student, or the frame, never leaves the old signature on it.
-  Taking one section from a teammate's file leaves the other sections as they were.
-- No legal setup has two attachments on one mount or on one power port.
-- A shared part is in a setup once if it's needed there, and otherwise not at all. A setup's weight
-  is the sum of its pieces' whole grams.
-- Taking attachments off a legal setup leaves it legal, and a setup is legal just when it has none
-  of the smallest failures in it.
+**Setups**
+
+- The list of legal setups has every combination that's legal as a whole, and no other. Each is
+  there once, with the fewest attachments first.
+- No legal setup has two attachments on one mount or on one power port, or lacks a part that one of
+  its pieces needs.
+- A shared part is in a setup once if an attachment there needs it, and otherwise not at all. A
+  setup's weight is the sum of its pieces' whole grams, and its other seven measurements are what
+  legality.stet defines them to be. Each is held to its own limit.
+- The smallest failures are exactly the failing setups in which every smaller setup is legal. Taking
+  attachments off a legal setup leaves it legal, so a setup is legal just when it has none of them.
+- A failing setup has at least one reason, and each reason is true of it. That every one of its
+  faults is named is only tested.
+
+**The packet.** These stop at the text of the rows. Handing them the list of legal setups, and
+drawing them under the right headings, is only tested.
+
+- Each setup has one row, whose six figures are just what it measures.
+- Each limit's row has the rulebook's limit, and a setup to measure that no other listed one
+  exceeds, with its true amount and what it has to spare.
+- Each piece has one row, with its weight. It names the student only if the section is signed and
+  has no blank.
+- Each circuit has one row, with its port, wire and breaker, and whether it's a motor.
+- The sections that keep the packet a draft are just those that lack a student or a signature, have
+  a blank, or list a part that they can't have. Drawing the stamp from that list is only tested.
+
+**Edits and merges.** These stop at the functions that change the form. That each field and button
+calls the right one is only tested.
+
+- Changing a section's facts or its student, or the frame, makes that change, takes that signature
+  off, records the time, and changes nothing else. Signing needs a student, and changes only the
+  signature and the time.
+- Removing a section changes only those that needed it, which lose that need and their signatures.
+  The base can't be removed.
+- A merge offers every part that the file has differently, and no other, not counting a section's
+  letter or time. It ticks a section just when the file's is the later.
+- An edit or a signature that a teammate makes on your copy is ticked when it comes back, however
+  their clock is set. The one exception is a file dated at the end of Stet's calendar, in 20237.
+- A merge takes each ticked section whole, with its facts, student and signature together, and the
+  frame with the base. It leaves the rest alone, and keeps your letters. It leaves out a ticked
+  section only if that's a new attachment and all eight letters are taken, and then names it.
+
+## What's checked as it runs
+
+A team file or a saved form is turned down if a number isn't whole or is out of range, if the base
+isn't first, or if two sections have the same id or letter. Nothing can show that a signature in a
+file was really given.
 
 ## What's only tested
 
-- All that the page shows and does: the fields, the drawings, the packet's tables and its Draft
-  stamp, saving, Undo and the team file. The tests compare these with answers worked out by hand.
-- That each limit is looked up under the right name, since the proofs use the same lookup.
-- The reasons that are given for a failure. What's proved is that there's a reason just when the
-  setup fails.
-- That each setup is listed once and in order, and which one comes closest to each limit.
-- Which parts a merge offers and ticks, and what removing a section does to the others.
+- All that the page shows and does: the fields, the drawings, saving, Undo, two tabs at once and the
+  team file. The tests compare these with answers worked out by hand. The packet's setups, limits,
+  pieces, order of ports and stamp are also compared with a plain model, on generated forms.
+- In the packet, the names, a piece's size, mounts and shared parts, the order of pieces and
+  circuits, and that the smallest setup is the one to measure in a tie.
+- That a setup's code spells its letters, which the proofs take as given. All 256 are tried.
+- The wording of reasons and of a merge's notes, and that Sign is off while a section has a blank.
+- That over any run of edits and merges, each signature is one that a student gave to those facts.
+  Each step is proved, and whole runs are generated.
 
 The layout on paper was only looked at. Nothing can check that the numbers match the real robot.
 
 ## The code
 
-site/src/rules has the rules, with no vars or views. Above it, form.stet, bench.stet and
-team_file.stet hold the state, and words.stet, drawing.stet and packet.stet work out what to show.
-site/src/views draws it.
+site/src/rules has the rules, with no vars or views. There legality.stet, reasons.stet and
+promises.stet are only for the prover. Above it, form.stet, bench.stet and team_file.stet hold the
+state, and words.stet, drawing.stet and packet.stet work out what to show. site/src/views draws it.
 
 It uses Stet's look, data_table, undo, uploads, icons, avatar, dialog, toasts, menus, tooltips,
 shortcuts and combobox. These parts might have fitted, and were left.
