@@ -51,3 +51,11 @@ test "a student's name is kept when they leave the field without pressing Enter"
   tab.back()
   expect tab.value("Student") == "Zed"
 }
+
+test "Unsign doesn't sign a weight that's still being typed" {
+  tab = open_section("claw")
+  tab.type("Weight", "1")
+  tab.click("Unsign")
+  expect tab.value("Weight") == "1"
+  expect progress(tab) == "Sign when you've checked it against the real robot."
+}
