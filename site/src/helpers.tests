@@ -12,6 +12,21 @@ pub fn open_with(robot: Robot) -> BrowserTab {
 
 pub fn open_section(id: Str) -> BrowserTab { open_tab("/?screen=sections&id={id}") }
 
+// The base's section has every kind of field that a section can have. These are those that are
+// typed in, each of which takes a small whole number.
+pub fn typed_fields_of_base() -> List<Text> {
+  names: List<Text> = [
+    "Student", "Name", "Weight", "Height", "Frame length", "Frame width", "Power ports",
+    "Front reach", "Left reach", "Right reach", "Rear reach",
+  ]
+
+  names + [1, 2, 3, 4, 5].flat_map(n => [Text("Device {n}"), Text("Breaker {n}")])
+}
+
+pub fn count_typed_fields(tab: BrowserTab) -> Int {
+  tab.count(css("main input:not([type=checkbox])"))
+}
+
 pub fn enter(tab: BrowserTab, field: Str, text: Str) {
   tab.type(field, text)
   tab.press("enter")

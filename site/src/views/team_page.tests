@@ -1,5 +1,5 @@
-import test_tabs { BrowserTab, css, open_tab, role }
-import ../helpers { enter, open_section }
+import test_tabs { BrowserTab, css, open_blank_tab, open_tab, role }
+import ../helpers { count_typed_fields, enter, open_section, typed_fields_of_base }
 
 with test_tabs
 
@@ -58,4 +58,35 @@ test "Unsign doesn't sign a weight that's still being typed" {
   tab.click("Unsign")
   expect tab.value("Weight") == "1"
   expect progress(tab) == "Sign when you've checked it against the real robot."
+}
+
+type Press = click | double_click | tap
+
+fn press(tab: BrowserTab, how: Press, button: Str) {
+  match how {
+    :click => tab.click(button)
+    :double_click => tab.double_click(button)
+    :tap => tab.tap(button)
+  }
+}
+
+fn is_base_signed(tab: BrowserTab) -> Bool { tab.count(css("nav a[href$=base] .success")) == 1 }
+
+test "Sign and Unsign do what they say, whatever is still being typed" {
+  set_time_limit(5m)
+  how = each(Press.click, Press.double_click, Press.tap)
+  tab = open_blank_tab()
+  if how == :tap { tab.add_touch_screen() }
+  tab.visit("/?screen=sections&id=base")
+  fields = typed_fields_of_base()
+  expect fields.size == count_typed_fields(tab)
+
+  for field in fields {
+    tab.type(field, "21")
+    press(tab, how, "Unsign")
+    expect (field, tab.value(field), is_base_signed(tab)) == (field, "21", false)
+    tab.type(field, "22")
+    press(tab, how, "Sign")
+    expect (field, tab.value(field), is_base_signed(tab)) == (field, "22", true)
+  }
 }
