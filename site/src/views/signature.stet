@@ -9,9 +9,27 @@ import ../rules/section { Section }
 pub view Signature(section: Section) {
   live progress = progress_of(form.robot, section)
 
+  // The button that was pressed is then disabled, and can't keep the focus.
+  fn set_signed(is_signed: Bool) {
+    form.set_signed(section.id, is_signed)
+    Window.focus("progress")
+  }
+
   <div class="signature" data-progress={@progress.name}>
     <OwnerField section={section}/>
-    <p role="status">
+    // Pressing a button finishes the entry that's being typed, which takes the signature off. One
+    // button for both would turn from Unsign to Sign in the middle of that press.
+    <div class="buttons">
+      <button disabled={@progress != :signed} on.click={set_signed(false)}>"Unsign"</button>
+      <button
+        class.primary={@progress == :unsigned}
+        disabled={@progress != :unsigned}
+        on.click={set_signed(true)}
+      >
+        "Sign"
+      </button>
+    </div>
+    <p id="progress" role="status" tabindex="-1">
       match @progress {
         :unassigned => "Put your name here to take this section."
         :unfinished => "Fill in the blanks, and then sign."
@@ -19,13 +37,6 @@ pub view Signature(section: Section) {
         :signed => "Signed. Any change takes the signature off."
       }
     </p>
-    <button
-      class.primary={@progress == :unsigned}
-      disabled={@progress is :unassigned | :unfinished}
-      on.click={form.set_signed(section.id, @progress != :signed)}
-    >
-      if @progress == :signed { "Unsign" } else { "Sign" }
-    </button>
   </div>
 }
 

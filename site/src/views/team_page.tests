@@ -31,6 +31,7 @@ test "a section can't be signed until it has a student and no blanks" {
   enter(tab, "Height", "10")
   tab.click("Sign")
   expect progress(tab) == "Signed. Any change takes the signature off."
+  expect tab.is_focused(css("#progress"))
 }
 
 test "a change takes the signature off, and so does a new student" {
@@ -39,9 +40,9 @@ test "a change takes the signature off, and so does a new student" {
   tab.click("Sign")
   tab.type("Student", "pri")
   tab.click(role(:option, "Priya"))
-  expect tab.value("Student") == "Priya" and tab.is_visible("Sign")
+  expect tab.value("Student") == "Priya" and tab.is_enabled("Sign")
   tab.click("Undo")
-  expect tab.value("Student") == "Diego" and tab.is_visible("Unsign")
+  expect tab.value("Student") == "Diego" and tab.is_enabled("Unsign")
 }
 
 test "a student's name is kept when they leave the field without pressing Enter" {
