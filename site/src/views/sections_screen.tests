@@ -42,6 +42,16 @@ test "an entry is kept in its own section when another is opened" {
   expect tab.value("Weight") == "1111"
 }
 
+test "a weight that's still being typed is kept when the student presses Back" {
+  tab = open_section("hopper")
+  tab.click(css("nav .title", text: "Claw arm"))
+  tab.type("Weight", "9000")
+  tab.back()
+  expect tab.value("Weight") == "2730"
+  tab.forward()
+  expect tab.value("Weight") == "9000"
+}
+
 test "each reach and each size of the frame goes to its own side" {
   tab = open_section("base")
   enter(tab, "Frame length", "500")
