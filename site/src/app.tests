@@ -1,8 +1,9 @@
 import test_tabs { css, open_tab, role }
-import ./helpers { open_section, open_with }
+import ./helpers { count_typed_fields, open_section, open_with, typed_fields_of_base }
 import ./rules/robot { Robot }
+import ./rules/rulebook { Measure }
 import ./rules/sample { sample_robot }
-import ./rules/section { Facts, Mount, Section }
+import ./rules/section { Facts, Mount, Section, Wire }
 import ./rules/setup { Letter }
 
 with test_tabs
@@ -23,6 +24,61 @@ test "the keys undo and redo" {
   expect not tab.is_checked("Left mount")
   tab.press("ctrl+shift+z")
   expect tab.is_checked("Left mount")
+}
+
+type Exit = link | back | forward | reload | close
+
+// The link to each screen that has fields to type in, and those fields.
+fn typed_fields() -> List<(Text, List<Text>)> {
+  limits =
+    Measure.all.map(it => "{it.label} limit") + Wire.all.map(it => "Largest breaker for {it.label}")
+
+  [
+    (css("nav .title", text: "Drive base"), typed_fields_of_base()),
+    (css("nav .title", text: "Who does what"), ["Team number", "Team name", "Robot name"]),
+    ("Rulebook", limits),
+  ]
+}
+
+test "an entry in any field is kept, however the student leaves it" {
+  set_time_limit(5m)
+  exit = each(Exit.link, Exit.back, Exit.forward, Exit.reload, Exit.close)
+  for (link, fields) in typed_fields() {
+    // This puts another screen on each side of this one in the tab's history.
+    var tab = open_section("claw")
+    tab.click(link)
+    address = tab.address()
+    tab.click("Setups")
+    tab.back()
+    expect fields.size == count_typed_fields(tab)
+
+    for field in fields {
+      tab.type(field, "21")
+      match exit {
+        :link => {
+          tab.click("Setups")
+          tab.back()
+        }
+        :back => {
+          tab.back()
+          tab.forward()
+        }
+        :forward => {
+          tab.forward()
+          tab.back()
+        }
+        :reload => tab.reload()
+        :close => {
+          tab.close()
+          tab = open_tab(address)
+        }
+      }
+
+      expect (field, tab.value(field)) == (field, "21")
+    }
+
+    tab.close()
+  }
 }
 
 // Eight attachments with long names, which all fit on the robot at once.
