@@ -5,6 +5,7 @@ import widgets/shortcuts
 import widgets/toasts
 import widgets/tooltips
 import ./form
+import ./views/entries { finish_entries_on_leaving }
 import ./views/file_dialog { FileDialog, FileMenu }
 import ./views/packet_screen { PacketScreen }
 import ./views/rulebook_screen { RulebookScreen }
@@ -39,6 +40,7 @@ view Page(screen: Screen = :setups, id: Text = "") at "/" {
   <title>"{screen.label} · Robot Inspection Packet"</title>
   <div
     class="shell"
+    on.mount={finish_entries_on_leaving()}
     on.keydown={if @listener.press(event, commands) is some(step) { take_step(step) }}
   >
     <TopBar current={screen}/>

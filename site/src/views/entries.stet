@@ -1,6 +1,22 @@
 // Fields that several parts of the form use. Each reports its entry once that's finished, so a
 // half-typed number is never inspected, and an entry is one step to undo.
+import browser
 import ../rules/section { Millimeters }
+
+// A field isn't told that it's been left when Back or a reload takes it away, and its entry would
+// be lost. So this leaves it first.
+pub fn finish_entries_on_leaving() {
+  window.on_pagehide(_ => finish_entry())
+
+  // By the time of a popstate, the router has already drawn the next screen.
+  if window.supports("navigation") {
+    window.navigation.on_navigate(event => if event.navigation_type == :traverse { finish_entry() })
+  }
+}
+
+fn finish_entry() {
+  if document.active_element?.as<HTMLInputElement>() is some(field) { field.blur() }
+}
 
 pub view TextField(label: Str, text: Str, on.change: Text, ...input) {
   <label>
