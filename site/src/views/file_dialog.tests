@@ -136,3 +136,19 @@ test "a merge keeps what another tab saved while its dialog was open" {
   expect tab.texts(css("#pieces tbody td:nth-child(2)"))[1..6]
     == ["4,000 g", "3,000 g", "6,210 g", "3,975 g", "2,000 g"]
 }
+
+test "a mistake that a teammate sent and then undid is put right by their next file" {
+  teammate = open_tab("/?screen=sections&id=shooter", browser: "teammate")
+  enter(teammate, "Weight", "864")
+  teammate.click("Sign")
+  tab = open_section("shooter")
+  open_file(tab, downloaded(teammate))
+  expect tab.value("Weight") == "864"
+
+  teammate.click("Undo")
+  teammate.click("Undo")
+  open_file(tab, downloaded(teammate))
+  expect tab.texts(css(".offers small")) == ["Theirs is newer. They differ in weight."]
+  tab.click("Merge")
+  expect tab.value("Weight") == "8640"
+}
