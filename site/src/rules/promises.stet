@@ -125,6 +125,18 @@ pub fn work_comes_back(mine: Robot, id: Str, work: Work, their_clock: Moment) ->
 
 pub type Work = describe(Facts) | assign(Text) | sign(Bool) | reframe(Frame) | remove
 
+// The same goes for a teammate who sends you their form and then goes back to any other version of
+// it. Each of your sections that this changes is ticked.
+pub fn undoing_comes_back(mine: Robot, version: Robot, their_clock: Moment) -> Bool {
+  claim if mine.sections.all(it => it.changed_at is not some(time) or time + 1ms > time) { result }
+
+  var theirs = copy mine
+  theirs.revert_to(version, their_clock)
+  offers(mine, theirs).all(offer => {
+    offer.is_suggested or not mine.sections.any(it => offer.part == :section(it.id))
+  })
+}
+
 // The rest of this file is lemmas for the promises above.
 
 proof fn pieces_are_apart(pieces: [Section], a: Section, b: Section) {

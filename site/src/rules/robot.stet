@@ -240,6 +240,9 @@ pub fn Robot.set_signed(edit self, id: Str, is_signed: Bool, now: Moment) {
   @sections[at].changed_at = @sections[at].time_of_change(now)
 }
 
+// Goes back to another version of the form, when teammates may already have this one.
+pub fn Robot.revert_to(edit self, version: Robot, now: Moment) { self = version }
+
 // Takes a section from a teammate's form, whose frame comes along if the section is the base. An
 // attachment keeps the letter that it has here, and a new one gets another if its own is taken.
 // Returns false if there's none left.
