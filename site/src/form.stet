@@ -7,7 +7,13 @@ import ./rules/sample { sample_robot }
 import ./rules/section { Facts, Role, Section }
 import ./rules/survey { survey }
 
-var history = undo.History<Robot>.new(max_steps: 200)
+// A form that Undo or Redo can bring back, and how many downloads there had been when it was left.
+data Version { robot: Robot, downloads: Int }
+
+var history = undo.History<Version>.new(max_steps: 200)
+
+// This is saved so that another tab's downloads count too.
+live downloads = storage.slot("downloads", 0, shows_notice: false)
 
 // Undo would erase another tab's work, so the history ends when that tab saves.
 live store = storage.slot("robot", sample_robot(), on.outside_change: @history.clear())
@@ -20,20 +26,35 @@ pub live can_redo = @history.can_redo()
 
 // Every change goes through here, so that each is saved and can be undone.
 pub fn change<R: Owned>(make_change: pure fn(edit Robot) -> R) -> ignorable R {
-  before = copy @robot
+  before = shown_version()
   outcome = @store.change(make_change)
-  if @robot != before { @history.record(before) }
+  if @robot != before.robot { @history.record(before) }
   outcome
 }
 
 pub fn step_back() {
-  var shown = copy @robot
-  if @history.undo(edit shown) { @store.set(shown) }
+  var version = shown_version()
+  if @history.undo(edit version) { bring_back(version) }
 }
 
 pub fn step_forward() {
-  var shown = copy @robot
-  if @history.redo(edit shown) { @store.set(shown) }
+  var version = shown_version()
+  if @history.redo(edit version) { bring_back(version) }
+}
+
+pub fn count_download() { @downloads.change(it => it += 1) }
+
+fn shown_version() -> Version { Version { robot: @robot, downloads: @downloads.value } }
+
+// A slip that nobody else has seen leaves no trace, so it can't outrank a teammate's work in a
+// merge. Once it's in a file, taking it back has to outrank that file.
+fn bring_back(version: Version) {
+  if version.downloads == @downloads.value {
+    @store.set(version.robot)
+  } else {
+    now = Clock.now()
+    @store.change(it => it.revert_to(version.robot, now))
+  }
 }
 
 // Returns the new section's id, which is random so that it can't match a teammate's.

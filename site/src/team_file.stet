@@ -25,6 +25,7 @@ pub fn download() {
   name = form.robot.team.robot_name
   stem = if name.is_blank() { "robot" } else { name.trim() }
   Files.download(File([json.pretty(json.encode(form.robot))], "{stem} inspection form.json"))
+  form.count_download()
 }
 
 pub fn begin_opening() { @stage = :choosing(none) }

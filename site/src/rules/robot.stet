@@ -240,8 +240,29 @@ pub fn Robot.set_signed(edit self, id: Str, is_signed: Bool, now: Moment) {
   @sections[at].changed_at = @sections[at].time_of_change(now)
 }
 
-// Goes back to another version of the form, when teammates may already have this one.
-pub fn Robot.revert_to(edit self, version: Robot, now: Moment) { self = version }
+// Goes back to another version of the form, when teammates may already have this one. To them
+// that's a new change, so each section that it alters is timed as one.
+pub fn Robot.revert_to(edit self, version: Robot, now: Moment) {
+  // But for the times, the form is just as that version had it.
+  claim @differs_only_in_sections(version) and @sections.size == version.sections.size
+  claim every i, section in version.sections {
+    @sections[i] == Section { ..section, changed_at: @sections[i].changed_at }
+  }
+
+  // A section that stays as it is doesn't get ahead of a teammate's work on it.
+  claim every section in version.sections {
+    if (old @sections).has(section) and old @frame == version.frame { @sections.has(section) }
+  }
+
+  sent = copy self
+  self = version
+  @sections = version.sections.map(section => {
+    own = sent.section(section.id) else return section
+    as_it_was = Section { ..section, changed_at: own.changed_at }
+    is_same = as_it_was == own and (own.id != base_id or sent.frame == version.frame)
+    if is_same { as_it_was } else { Section { ..section, changed_at: own.time_of_change(now) } }
+  })
+}
 
 // Takes a section from a teammate's form, whose frame comes along if the section is the base. An
 // attachment keeps the letter that it has here, and a new one gets another if its own is taken.

@@ -1,5 +1,5 @@
 import json
-import test_tabs { BrowserTab, css, open_tab, role }
+import test_tabs { BrowserTab, css, open_tab, role, wait }
 import ../helpers { enter, open_section, open_with, smallest_failures }
 import ../rules/section { Facts, Section }
 
@@ -151,4 +151,37 @@ test "a mistake that a teammate sent and then undid is put right by their next f
   expect tab.texts(css(".offers small")) == ["Theirs is newer. They differ in weight."]
   tab.click("Merge")
   expect tab.value("Weight") == "8640"
+}
+
+test "an Undo or a Redo is ticked after any tab's download, and ticks nothing else" {
+  teammate = open_tab("/?screen=sections&id=base", browser: "teammate")
+  other = open_tab("/", browser: "teammate")
+  enter(teammate, "Frame length", "700")
+  enter(teammate, "Frame length", "600")
+  tab = open_section("base")
+  open_file(tab, downloaded(other))
+  tab.click(css("nav .title", text: "Hopper"))
+  enter(tab, "Weight", "2000")
+  tab.back()
+
+  for (step, length) in [("Undo", "700"), ("Redo", "600")] {
+    wait(1m)
+    teammate.click(step)
+    open_file(tab, downloaded(other))
+    expect tab.texts(css(".offers label:has(:checked) b")) == ["Drive base"]
+    tab.click("Merge")
+    expect tab.value("Frame length") == length
+  }
+}
+
+test "a slip that's undone before it's sent doesn't outrank a teammate's work" {
+  tab = open_section("shooter")
+  enter(tab, "Weight", "9000")
+  teammate = open_tab("/?screen=sections&id=shooter", browser: "teammate")
+  _ = downloaded(teammate)
+  wait(1m)
+  enter(teammate, "Weight", "1")
+  teammate.click("Undo")
+  open_file(tab, downloaded(teammate))
+  expect tab.texts(css(".offers small")) == ["Yours is newer. They differ in weight, signature."]
 }
