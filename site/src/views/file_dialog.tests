@@ -185,3 +185,13 @@ test "a slip that's undone before it's sent doesn't outrank a teammate's work" {
   open_file(tab, downloaded(teammate))
   expect tab.texts(css(".offers small")) == ["Yours is newer. They differ in weight, signature."]
 }
+
+test "a merge doesn't overwrite a newer weight that another tab saved while its dialog was open" {
+  (tab, other) = (open_section("intake"), open_section("shooter"))
+  enter(tab, "Weight", "4000")
+  open_file(tab, teammates_file())
+  wait(1m)
+  enter(other, "Weight", "9000")
+  tab.click("Merge")
+  expect other.value("Weight") == "9000"
+}
