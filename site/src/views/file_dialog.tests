@@ -195,3 +195,36 @@ test "a merge doesn't overwrite a newer weight that another tab saved while its 
   tab.click("Merge")
   expect other.value("Weight") == "9000"
 }
+
+test "the ticks follow the form as another tab changes it, but for those set by hand" {
+  var theirs = sample_robot()
+  theirs.rulebook.motors = 6
+  for id in ["intake", "shooter", "claw"] { theirs.assign(id, "Zed", Clock.now()) }
+  theirs.add(Section { id: "ramp", role: :attachment(:g), changed_at: Clock.now() })
+
+  // The other tab takes the form from any one of these to any other.
+  var blank = Robot(), older = sample_robot(), newer = sample_robot()
+  older.team.name = "Owls"
+  newer.rulebook.weight = 1
+  for id in ["base", "intake", "claw"] { newer.assign(id, "Ada", Clock.now() + 1m) }
+  newer.add(Section {
+    id: "ramp",
+    role: :attachment(:g),
+    owner: "Ada",
+    changed_at: Clock.now() + 1m,
+  })
+
+  blank.assign("base", "Ada", Clock.now())
+  (before, after) = (each(blank, older, newer), each(blank, older, newer))
+
+  tab = open_with(before)
+  open_file(tab, json.encode(theirs))
+  claw = role(:checkbox, "Claw arm")
+  tab.click(claw)
+  wants_claw = tab.is_checked(claw)
+  tab.store(:local, "robot", json.encode(after))
+  for offer in offers(after, theirs) {
+    is_wanted = if offer.part == :section("claw") { wants_claw } else { offer.is_suggested }
+    expect (offer.title, tab.is_checked(role(:checkbox, offer.title))) == (offer.title, is_wanted)
+  }
+}
