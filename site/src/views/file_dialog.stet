@@ -4,11 +4,10 @@ import uploads
 import widgets/dialog
 import widgets/menus
 import ../form
-import ../rules/merge { offers }
+import ../rules/merge { Part, offers }
 import ../rules/robot { Robot }
 import ../rules/sample { sample_robot }
 import ../team_file
-import ./entries { set_member }
 
 pub view FileMenu() {
   <menus.Menu class="ghost" aria-label="Team file">
@@ -52,9 +51,11 @@ view Chooser(problem: Text?) {
 }
 
 view Comparison(theirs: Robot) {
-  var ticked = offers(form.robot, theirs).filter(it => it.is_suggested).map(it => it.part)
+  // Only what's set by hand is kept, since another tab may change what's suggested.
+  var set_by_hand = Map<Part, Bool>()
   live offered = offers(form.robot, theirs)
-  live chosen = @offered.map(it => it.part).filter(part => @ticked.has(part))
+  live chosen =
+    @offered.filter(it => @set_by_hand.get(it.part) else it.is_suggested).map(it => it.part)
 
   <h2 tabindex="-1" autofocus>"Take from this file"</h2>
   if @offered.is_empty() {
@@ -68,8 +69,8 @@ view Comparison(theirs: Robot) {
         <input
           type="checkbox"
           aria-label={offer.title}
-          checked={@ticked.has(offer.part)}
-          on.change={set_member(edit @ticked, offer.part, checked)}
+          checked={@chosen.has(offer.part)}
+          on.change={@set_by_hand[offer.part] = checked}
         />
         <span><b>{offer.title}</b><small>{offer.note}</small></span>
       </label>
