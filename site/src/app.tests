@@ -1,5 +1,6 @@
+import json
 import test_tabs { css, open_tab, role }
-import ./helpers { count_typed_fields, open_section, open_with, typed_fields_of_base }
+import ./helpers { count_typed_fields, enter, open_section, open_with, typed_fields_of_base }
 import ./rules/robot { Robot }
 import ./rules/rulebook { Measure }
 import ./rules/sample { sample_robot }
@@ -15,6 +16,14 @@ test "a saved form that can't be read is reported" {
   tab.reload()
   expect tab.has_text(role(:alert), "couldn't be read")
   expect tab.texts(css("h1")) == ["27 legal setups out of 64"]
+}
+
+// A test can't kill its browser, but :unsent is the one area that Stet puts back after that.
+test "a change is saved where a crash can't take it" {
+  tab = open_section("claw")
+  enter(tab, "Weight", "9000")
+  saved = json.decode_strict<Robot>(tab.stored(:unsent, "robot") else "")
+  expect saved.section("claw")?.facts.grams == 9000
 }
 
 test "the keys undo and redo" {
