@@ -47,7 +47,7 @@ view Page(screen: Screen = :setups, id: Text = "") at "/" {
     <main class="flow">
       if form.is_unreadable {
         <p class="alert warning" role="alert">
-          "The form that was saved in this browser couldn't be read, so this is the sample."
+          "The form that was saved in this browser couldn't be read, so this is the sample or an older copy."
         </p>
       }
       match screen {

@@ -1,5 +1,5 @@
 import json
-import test_tabs { css, open_tab, role }
+import test_tabs { TabStorageArea, css, open_tab, role }
 import ./helpers { count_typed_fields, enter, open_section, open_with, typed_fields_of_base }
 import ./rules/robot { Robot }
 import ./rules/rulebook { Measure }
@@ -12,10 +12,12 @@ with test_tabs
 test "a saved form that can't be read is reported" {
   tab = open_tab("/")
   expect tab.count(role(:alert)) == 0
-  tab.store(:local, "robot", "not a form")
+  tab.store(each(TabStorageArea.unsent, TabStorageArea.local), "robot", "not a form")
   tab.reload()
   expect tab.has_text(role(:alert), "couldn't be read")
   expect tab.texts(css("h1")) == ["27 legal setups out of 64"]
+  tab.click("Start your own")
+  expect tab.count(role(:alert)) == 0
 }
 
 // A test can't kill its browser, but :unsent is the one area that Stet puts back after that.
@@ -24,6 +26,17 @@ test "a change is saved where a crash can't take it" {
   enter(tab, "Weight", "9000")
   saved = json.decode_strict<Robot>(tab.stored(:unsent, "robot") else "")
   expect saved.section("claw")?.facts.grams == 9000
+}
+
+test "a form that an earlier build saved is still there, and takes new changes" {
+  var robot = sample_robot()
+  robot.team.name = "Owls"
+  tab = open_tab("/?screen=sections")
+  tab.store(:local, "robot", json.encode(robot))
+  tab.reload()
+  enter(tab, "Robot name", "Hoot")
+  tab.reload()
+  expect tab.value("Team name") == "Owls" and tab.value("Robot name") == "Hoot"
 }
 
 test "the keys undo and redo" {

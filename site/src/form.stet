@@ -15,12 +15,20 @@ var history = undo.History<Version>.new(max_steps: 200)
 // This is saved so that another tab's downloads count too.
 live downloads = storage.slot("downloads", 0, shows_notice: false)
 
+// Earlier builds saved the form here, where a crash can take the last minute's work. It's only
+// read.
+live earlier_store = storage.slot("robot", sample_robot())
+
 // Undo would erase another tab's work, so the history ends when that tab saves.
-live store = storage.slot("robot", sample_robot(), on.outside_change: @history.clear())
+live store =
+  storage.slot("robot", @earlier_store.value, area: :unsent, on.outside_change: @history.clear())
 
 pub live robot = @store.value
 pub live results = survey(@robot)
-pub live is_unreadable = @store.is_unreadable
+
+pub live is_unreadable =
+  @store.is_unreadable or (@store.found is none and @earlier_store.is_unreadable)
+
 pub live can_undo = @history.can_undo()
 pub live can_redo = @history.can_redo()
 

@@ -206,7 +206,7 @@ test "the packet agrees with a plain model" (sketches: [Sketch; 5], cuts: [Few; 
   ]
 
   tab = open_tab("/?screen=packet")
-  tab.store(:local, "robot", json.encode(sketched_robot(sketches, limits)))
+  tab.store(:unsent, "robot", json.encode(sketched_robot(sketches, limits)))
   legal = listings_by_model(sketches, limits)
   expect_setups(tab, legal)
   expect_limits(tab, legal, limits)
