@@ -30,6 +30,17 @@ It's written in Stet, whose pages are experimental, and has only been tried in C
 - **Whose work wins when two students change one section?** The later by the clock is ticked, and
   you can choose the other. If the form came from a computer whose clock was far ahead, the copy
   with more changes counts as the later until that time comes. In a tie, yours is kept.
+- **Should a removal travel in a merge?** It doesn't. A teammate's removal isn't mentioned, and a
+  section that you've removed comes back ticked from an older file, with its signature. Either way
+  the packet may list an attachment that the team has dropped. The form could remember removals.
+- **Who may change the rulebook?** Anyone, and the packet stays stamped Team signed. If yours is the
+  sample, a teammate's limits are ticked in a merge, which doesn't say which of them differ. If it
+  isn't, their correction isn't ticked. The rulebook could be timed and signed as a section is.
+- **What if two students each add an attachment under one letter?** The merge gives theirs the first
+  free letter and doesn't say so, which can move their next attachment along too. The two copies
+  then print different codes for one setup, until one replaces the other.
+- **What if two students each add the same shared part?** They're two parts, even with one name, so
+  a setup that needs both counts both. Someone has to remove one, and tick the other in its place.
 
 ## The rules that it keeps
 
@@ -47,15 +58,18 @@ if all of these hold, and [legality.stet](site/src/rules/legality.stet) says the
 You may also notice these.
 
 - A reach that's left empty is 0.
+- An entry is saved when you leave its field, even by Back or a reload. A browser that lacks the
+  Navigation API loses it at Back or Forward. One that's turned down gets a notice and the old value
+  stays, so that's what Sign then signs.
 - Changing a section, or its student, takes its signature off. Signatures don't decide what's legal,
   but the packet is stamped Draft until every section is signed and has no blank or missing part.
   Anyone can sign under any name, and changing the rulebook takes no signature off.
 - A merge ticks the sections that the file changed later, going by each computer's clock. But a
   change always counts as later than the copy that it was made to, even if the clock is behind. The
   team's details are ticked only if yours are blank, and the rulebook only if yours is the sample.
-- A merge never removes a section, so one that you've removed is offered again.
 - The form is saved in this browser only. Undo goes back 200 steps, until a reload or until another
-  tab saves.
+  tab saves. It leaves no trace, unless the team file has been downloaded since that step. Then it
+  counts as a new change, so that your next file corrects the last.
 
 ## What's proved
 
@@ -97,13 +111,18 @@ calls the right one is only tested.
   signature and the time.
 - Removing a section changes only those that needed it, which lose that need and their signatures.
   The base can't be removed.
-- A merge offers every part that the file has differently, and no other, not counting a section's
-  letter or time. It ticks a section just when the file's is the later.
-- An edit or a signature that a teammate makes on your copy is ticked when it comes back, however
-  their clock is set. The one exception is a file dated at the end of Stet's calendar, in 20237.
+- A merge offers every part that the file has differently, and no other. A section's letter and time
+  don't count, but the order in which its boxes were ticked does.
+- It ticks a section that you both have just when the file's is the later. It ticks one that you
+  lack unless that has never been changed, as with the sample's.
+- If a teammate edits or signs a section of your copy, and you haven't changed that section since,
+  it's ticked when it comes back, however their clock is set. So is a section that they take back by
+  Undo or Redo after a download, though noticing the download is only tested. The one exception is a
+  file dated at the end of Stet's calendar, in 20237.
 - A merge takes each ticked section whole, with its facts, student and signature together, and the
-  frame with the base. It leaves the rest alone, and keeps your letters. It leaves out a ticked
-  section only if that's a new attachment and all eight letters are taken, and then names it.
+  frame with the base. It leaves the rest alone, and your attachments keep their letters. It leaves
+  out a ticked section only if that's a new attachment and all eight letters are taken, and then
+  names it.
 
 ## What's checked as it runs
 
@@ -123,7 +142,8 @@ file was really given.
 - That over any run of edits and merges, each signature is one that a student gave to those facts.
   Each step is proved, and whole runs are generated.
 
-The layout on paper was only looked at. Nothing can check that the numbers match the real robot.
+The layout on paper was only looked at, and getting the form back after a crash was only tried by
+hand. Nothing can check that the numbers match the real robot.
 
 ## The code
 
