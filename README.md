@@ -21,15 +21,6 @@ It's written in Stet, whose pages are experimental, and has only been tried in C
 
 ## Open questions about the brief
 
-- **Which combinations are "permitted"?** All are checked. The rulebook limits how many attachments
-  may be on at once, and a combination with more is shown as failing that limit.
-- **Do two attachments share a port if they need the same powered part?** Here they don't. A shared
-  part has its own mounts and ports, and nothing else in the setup may use those.
-- **Is size measured stowed or extended?** Everything is fully extended at once, which is the
-  strictest reading. Whether two arms would hit each other isn't checked.
-- **Whose work wins when two students change one section?** The later by the clock is ticked, and
-  you can choose the other. If the form came from a computer whose clock was far ahead, the copy
-  with more changes counts as the later until that time comes. In a tie, yours is kept.
 - **Should a removal travel in a merge?** It doesn't. A teammate's removal isn't mentioned, and a
   section that you've removed comes back ticked from an older file, with its signature. Either way
   the packet may list an attachment that the team has dropped. The form could remember removals.
@@ -57,6 +48,12 @@ if all of these hold, and [legality.stet](site/src/rules/legality.stet) says the
 
 You may also notice these.
 
+- All combinations are checked. One with more attachments than the rulebook allows at once is shown
+  as failing that limit.
+- A shared part has its own mounts and ports, and nothing else in the setup may use those. So two
+  attachments that need the same powered part don't share a port.
+- Size is measured with everything fully extended at once. Whether two arms would hit each other
+  isn't checked.
 - A reach that's left empty is 0.
 - An entry is saved when you leave its field, even by Back or a reload. A browser that lacks the
   Navigation API loses it at Back or Forward. One that's turned down gets a notice and the old value
@@ -64,9 +61,12 @@ You may also notice these.
 - Changing a section, or its student, takes its signature off. Signatures don't decide what's legal,
   but the packet is stamped Draft until every section is signed and has no blank or missing part.
   Anyone can sign under any name, and changing the rulebook takes no signature off.
-- A merge ticks the sections that the file changed later, going by each computer's clock. But a
-  change always counts as later than the copy that it was made to, even if the clock is behind. The
-  team's details are ticked only if yours are blank, and the rulebook only if yours is the sample.
+- The clock decides a tick. A merge ticks the sections that the file changed later, going by each
+  computer's clock, and you can choose otherwise. In a tie, yours is kept. A change always counts as
+  later than the copy that it was made to, even if the clock is behind. So if the form came from a
+  computer whose clock was far ahead, the copy with more changes is the later until that time comes.
+- The team's details are ticked only if yours are blank, and the rulebook only if yours is the
+  sample.
 - The form is saved in this browser only. Undo goes back 200 steps, until a reload or until another
   tab saves. It leaves no trace, unless the team file has been downloaded since that step. Then it
   counts as a new change, so that your next file corrects the last.
