@@ -1,6 +1,8 @@
 import json
 import test_tabs { TabStorageArea, css, open_tab, role }
-import ./helpers { count_typed_fields, enter, open_section, open_with, typed_fields_of_base }
+import ./helpers {
+  count_typed_fields, enter, older_form, open_file, open_section, open_with, typed_fields_of_base,
+}
 import ./rules/robot { Robot }
 import ./rules/rulebook { Measure }
 import ./rules/sample { sample_robot }
@@ -37,6 +39,19 @@ test "a form that an earlier build saved is still there, and takes new changes" 
   enter(tab, "Robot name", "Hoot")
   tab.reload()
   expect tab.value("Team name") == "Owls" and tab.value("Robot name") == "Hoot"
+}
+
+test "an older form opens with the same legal setups, whether it's saved or in a file" {
+  tab = open_tab("/?screen=packet")
+  if each(true, false) {
+    tab.store(:unsent, "robot", older_form)
+    tab.reload()
+  } else {
+    open_file(tab, older_form)
+  }
+
+  expect tab.texts(css("#setups tbody td:first-child")).join(" ")
+    == "Base A B C D E F AB AE AF BC BD BE BF CD CE CF DE DF ABE ABF BCD BCE BCF BDE BDF CDE CDF"
 }
 
 test "the keys undo and redo" {

@@ -37,3 +37,23 @@ pub fn smallest_failures(tab: BrowserTab) -> Text {
   tab.click("Setups")
   tab.texts(css(".tile[data-standing=smallest]")).join(" ")
 }
+
+pub fn pick(tab: BrowserTab, item: Str) {
+  tab.click("Team file")
+  tab.click(item)
+}
+
+pub fn open_file(tab: BrowserTab, text: Str) {
+  pick(tab, "Open or merge…")
+  tab.add_file("theirs.json", "application/json", text.bytes)
+  tab.drop_files(css(".drop-zone"), ["theirs.json"])
+}
+
+pub fn downloaded(tab: BrowserTab) -> Text {
+  pick(tab, "Download")
+  (tab.downloads().last() else panic("nothing was downloaded")).text()
+}
+
+// A form just as the page wrote it before it had removals or a signed rulebook. It's the sample
+// with a 2,700 g hopper, a weight limit of 53,000 g and every section signed.
+pub const older_form: Str = embed "older_form.json"

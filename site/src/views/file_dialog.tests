@@ -1,25 +1,9 @@
 import json
-import test_tabs { BrowserTab, css, open_tab, role, wait }
-import ../helpers { enter, open_section, open_with, smallest_failures }
+import test_tabs { css, open_tab, role, wait }
+import ../helpers { downloaded, enter, open_file, open_section, open_with, pick, smallest_failures }
 import ../rules/section { Facts, Section }
 
 with test_tabs
-
-fn pick(tab: BrowserTab, item: Str) {
-  tab.click("Team file")
-  tab.click(item)
-}
-
-fn open_file(tab: BrowserTab, text: Str) {
-  pick(tab, "Open or merge…")
-  tab.add_file("theirs.json", "application/json", text.bytes)
-  tab.drop_files(css(".drop-zone"), ["theirs.json"])
-}
-
-fn downloaded(tab: BrowserTab) -> Text {
-  pick(tab, "Download")
-  (tab.downloads().last() else panic("nothing was downloaded")).text()
-}
 
 // The file of a teammate who has lightened the shooter and moved the camera to a free port.
 fn teammates_file() -> Text {
