@@ -1,0 +1,86 @@
+// What two or three students get when they pass the team file around.
+import test_tabs { BrowserTab, css, open_tab, role, wait }
+import ./helpers { downloaded, enter, open_file, open_section, smallest_failures }
+
+with test_tabs
+
+fn open_as(student: Str) -> BrowserTab { open_tab("/?screen=sections", browser: student) }
+
+fn go_to(tab: BrowserTab, title: Str) {
+  tab.click("Sections")
+  tab.click(css("nav .title", text: title))
+}
+
+fn remove(tab: BrowserTab, title: Str) {
+  go_to(tab, title)
+  tab.click("Remove")
+}
+
+fn tally(tab: BrowserTab) -> Text {
+  tab.click("Setups")
+  tab.texts(css("h1")).join("")
+}
+
+fn ticked(tab: BrowserTab) -> List<Text> { tab.texts(css(".offers label:has(:checked) b")) }
+
+fn notes(tab: BrowserTab, title: Str) -> List<Text> {
+  tab.texts(css(".offers label:has([aria-label='{title}']) small"))
+}
+
+test "a teammate's removal is offered and ticked, and one Undo takes it back" {
+  (me, her) = (open_section("hopper"), open_as("her"))
+  enter(me, "Weight", "2700")
+  open_file(her, downloaded(me))
+  remove(her, "Hopper")
+  open_file(me, downloaded(her))
+  expect ticked(me) == ["Hopper"]
+  expect notes(me, "Hopper") == ["They removed it, after your last change to it."]
+  me.click("Merge")
+  expect tally(me) == "18 legal setups out of 32" and smallest_failures(me) == "AC AD BCD"
+  me.click("Undo")
+  expect tally(me) == "27 legal setups out of 64"
+}
+
+test "a section that you removed is ticked only if they changed it afterward" {
+  (me, her) = (open_section("hopper"), open_as("her"))
+  enter(me, "Weight", "2700")
+  first_file = downloaded(me)
+  open_file(her, first_file)
+  remove(her, "Hopper")
+  open_file(her, first_file)
+  expect not her.is_checked(role(:checkbox, "Hopper"))
+  expect notes(her, "Hopper") == ["You removed it, and they haven't changed it since."]
+  her.click("Cancel")
+
+  wait(1m)
+  enter(me, "Weight", "2600")
+  open_file(her, downloaded(me))
+  expect ticked(her) == ["Hopper"]
+  expect notes(her, "Hopper") == ["You removed it, but they've changed it since."]
+  her.click("Merge")
+  go_to(her, "Hopper")
+  expect her.value("Weight") == "2600"
+}
+
+test "the removal of a shared part names the attachments that need it, and unsigns them" {
+  (me, her) = (open_as("me"), open_as("her"))
+  remove(her, "Air supply")
+  enter(me, "Team name", "Owls")
+  open_file(me, downloaded(her))
+  expect ticked(me) == ["Climber", "Claw arm", "Air supply"]
+  expect notes(me, "Air supply") == [
+    "They removed it, after your last change to it.",
+    "In your form it's needed by Climber, Claw arm.",
+  ]
+
+  // The result is the same if the removal is all that's taken.
+  if each(false, true) {
+    for title in ["Climber", "Claw arm"] { me.click(role(:checkbox, title)) }
+  }
+
+  me.click("Merge")
+  me.click("Packet")
+  expect me.texts(css(".toolbar a")) == ["Climber", "Claw arm", "Camera mast"]
+  expect me.texts(css("#setups tbody tr"))
+    .any(it => it.starts_with("BCD") and it.contains("50,275"))
+}
