@@ -184,3 +184,77 @@ test "however two students edit and swap files, every signature was really given
     expect signings(forms[at]).all(it => given.has(it) and not it.student.is_blank())
   }
 }
+
+type Student = ada | bo | cy
+type Extra = hopper | air | ramp
+type Move = weigh(Extra) | remove(Extra) | add_ramp | go_back | merge_from(Student)
+
+// The latest that a student knows of a section. It has no weight if it was removed.
+data Known { turn: Int, grams: Int? }
+
+// Plays these turns, a minute apart, beside a model in which the latest change to a section wins.
+fn expect_latest_wins(turns: [(Student, Move)]) {
+  var forms = List.filled(3, sample_robot()), earlier = List.filled(3, sample_robot())
+  at_first =
+    Extra.all.map(it => Known { turn: 0, grams: sample_robot().section(it.name)?.facts.grams })
+  var models = List.filled(3, at_first)
+  start = Clock.now()
+  for i, (student, move) in turns {
+    (at, turn, now) = (Int(student), i + 1, start + 1m * i)
+    before = copy forms[at]
+    match move {
+      :weigh(extra) => if models[at][Int(extra)].grams is not none {
+        weigh(edit forms[at], extra.name, turn, now)
+        models[at][Int(extra)] = Known { turn, grams: turn }
+      }
+      :remove(extra) => if models[at][Int(extra)].grams is not none {
+        forms[at].remove(extra.name, now)
+        models[at][Int(extra)] = Known { turn, grams: none }
+      }
+      :add_ramp => if models.all(it => it[Int(Extra.ramp)].turn == 0) {
+        facts = Facts { grams: turn }
+        forms[at].add(Section { id: "ramp", role: :attachment(:g), facts, changed_at: now })
+        models[at][Int(Extra.ramp)] = Known { turn, grams: turn }
+      }
+      :go_back => {
+        forms[at].revert_to(earlier[at], now)
+        for k, extra in Extra.all {
+          grams: Int? = earlier[at].section(extra.name)?.facts.grams
+          if grams != models[at][k].grams { models[at][k] = Known { turn, grams } }
+        }
+      }
+      :merge_from(other) => {
+        file = json.decode_strict<Robot>(json.encode(forms[Int(other)]))
+        parts = suggested(forms[at], file)
+        expect merge(edit forms[at], file, parts).is_empty()
+        for k, theirs in copy models[Int(other)] {
+          // A section that both have alike isn't offered, so it keeps its time.
+          is_alike = theirs.grams is not none and theirs.grams == models[at][k].grams
+          if theirs.turn > models[at][k].turn and not is_alike { models[at][k] = theirs }
+        }
+      }
+    }
+
+    earlier[at] = before
+    for k, extra in Extra.all {
+      grams: Int? = forms[at].section(extra.name)?.facts.grams
+      expect (extra, grams) == (extra, models[at][k].grams)
+    }
+  }
+}
+
+test "among three students, each has a section just if the latest that they've heard kept it" (
+  turns: List<(Student, Move)>,
+) {
+  expect_latest_wins(turns)
+}
+
+test "a removal is passed on by a student who never had the section" {
+  expect_latest_wins([
+    (:ada, :add_ramp),
+    (:cy, :merge_from(:ada)),
+    (:ada, :remove(:ramp)),
+    (:bo, :merge_from(:ada)),
+    (:cy, :merge_from(:bo)),
+  ])
+}
