@@ -21,9 +21,6 @@ It's written in Stet, whose pages are experimental, and has only been tried in C
 
 ## Open questions about the brief
 
-- **Should a removal travel in a merge?** It doesn't. A teammate's removal isn't mentioned, and a
-  section that you've removed comes back ticked from an older file, with its signature. Either way
-  the packet may list an attachment that the team has dropped. The form could remember removals.
 - **Who may change the rulebook?** Anyone, and the packet stays stamped Team signed. If yours is the
   sample, a teammate's limits are ticked in a merge, which doesn't say which of them differ. If it
   isn't, their correction isn't ticked. The rulebook could be timed and signed as a section is.
@@ -65,11 +62,20 @@ You may also notice these.
   computer's clock, and you can choose otherwise. In a tie, yours is kept. A change always counts as
   later than the copy that it was made to, even if the clock is behind. So if the form came from a
   computer whose clock was far ahead, the copy with more changes is the later until that time comes.
+- A removal is a change to that section, and is timed as one. A teammate's is offered as a removal,
+  and is ticked if it's later than your last change to the section. Taking it does what Remove does,
+  and frees the letter for that same merge. A section that you've removed, or whose removal you've
+  merged, is ticked only if they changed it afterward.
+- Merge also remembers the file's removals of sections that you don't have, even with nothing
+  ticked, so that your file passes them on.
+- Starting a blank form, loading the sample and replacing the whole form record no removals of their
+  own, and nor does an Undo or a Redo of one of those.
 - The team's details are ticked only if yours are blank, and the rulebook only if yours is the
   sample.
 - The form is saved in this browser only. Undo goes back 200 steps, until a reload or until another
   tab saves. It leaves no trace, unless the team file has been downloaded since that step. Then it
-  counts as a new change, so that your next file corrects the last.
+  counts as a new change, so that your next file corrects the last. If it drops a section, that's a
+  removal.
 
 ## What's proved
 
@@ -127,8 +133,8 @@ calls the right one is only tested.
 ## What's checked as it runs
 
 A team file or a saved form is turned down if a number isn't whole or is out of range, if the base
-isn't first, or if two sections have the same id or letter. Nothing can show that a signature in a
-file was really given.
+isn't first, if two sections have the same id or letter, or if a section is both there and removed.
+Nothing can show that a signature in a file was really given.
 
 ## What's only tested
 

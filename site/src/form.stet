@@ -8,9 +8,12 @@ import ./rules/section { Facts, Role, Section }
 import ./rules/survey { survey }
 
 // A form that Undo or Redo can bring back, and how many downloads there had been when it was left.
-data Version { robot: Robot, downloads: Int }
+data Version { robot: Robot, downloads: Int, replacements: Int }
 
 var history = undo.History<Version>.new(max_steps: 200)
+
+// This tells Undo and Redo when a step replaced the whole form.
+var replacements = 0
 
 // This is saved so that another tab's downloads count too.
 live downloads = storage.slot("downloads", 0, shows_notice: false)
@@ -40,6 +43,12 @@ pub fn change<R: Owned>(make_change: pure fn(edit Robot) -> R) -> ignorable R {
   outcome
 }
 
+pub fn replace_with(other: Robot) {
+  if other == @robot { return }
+  change(it => it = other)
+  @replacements += 1
+}
+
 pub fn step_back() {
   var version = shown_version()
   if @history.undo(edit version) { bring_back(version) }
@@ -52,7 +61,9 @@ pub fn step_forward() {
 
 pub fn count_download() { @downloads.change(it => it += 1) }
 
-fn shown_version() -> Version { Version { robot: @robot, downloads: @downloads.value } }
+fn shown_version() -> Version {
+  Version { robot: @robot, downloads: @downloads.value, replacements: @replacements }
+}
 
 // A slip that nobody else has seen leaves no trace, so it can't outrank a teammate's work in a
 // merge. Once it's in a file, taking it back has to outrank that file.
@@ -60,9 +71,11 @@ fn bring_back(version: Version) {
   if version.downloads == @downloads.value {
     @store.set(version.robot)
   } else {
-    now = Clock.now()
-    @store.change(it => it.revert_to(version.robot, now))
+    (now, is_replacement) = (Clock.now(), version.replacements != @replacements)
+    @store.change(it => it.revert_to(version.robot, now, is_replacement: is_replacement))
   }
+
+  @replacements = version.replacements
 }
 
 // Returns the new section's id, which is random so that it can't match a teammate's.

@@ -48,15 +48,18 @@ pub action open(file: File) {
 }
 
 pub fn replace_with(theirs: Robot) {
-  form.change(it => it = theirs)
+  form.replace_with(theirs)
   @stage = :closed
   toasts.show("Opened the team file.", kind: :success)
 }
 
 pub fn take_parts(theirs: Robot, parts: [Part]) {
-  left_out = form.change(it => merge(edit it, theirs, parts))
+  now = Clock.now()
+  left_out = form.change(it => merge(edit it, theirs, parts, now))
   @stage = :closed
-  if left_out.is_empty() {
+  if parts.is_empty() {
+    toasts.show("Your next file will pass those removals on.", kind: :success)
+  } else if left_out.is_empty() {
     toasts.show("Merged {parts.size.with_noun("part", "parts")} of the file.", kind: :success)
   } else {
     toasts.show(
@@ -82,6 +85,6 @@ pub action start_over(fresh: Robot) {
     }
   }
 
-  form.change(it => it = fresh)
+  form.replace_with(fresh)
   router.push("/?screen=sections")
 }

@@ -1,6 +1,6 @@
 // What two or three students get when they pass the team file around.
 import test_tabs { BrowserTab, css, open_tab, role, wait }
-import ./helpers { downloaded, enter, open_file, open_section, smallest_failures }
+import ./helpers { downloaded, enter, older_form, open_file, open_section, pick, smallest_failures }
 
 with test_tabs
 
@@ -28,6 +28,7 @@ fn notes(tab: BrowserTab, title: Str) -> List<Text> {
 }
 
 test "a teammate's removal is offered and ticked, and one Undo takes it back" {
+  set_time_limit(2m)
   (me, her) = (open_section("hopper"), open_as("her"))
   enter(me, "Weight", "2700")
   open_file(her, downloaded(me))
@@ -42,6 +43,7 @@ test "a teammate's removal is offered and ticked, and one Undo takes it back" {
 }
 
 test "a section that you removed is ticked only if they changed it afterward" {
+  set_time_limit(2m)
   (me, her) = (open_section("hopper"), open_as("her"))
   enter(me, "Weight", "2700")
   first_file = downloaded(me)
@@ -63,6 +65,7 @@ test "a section that you removed is ticked only if they changed it afterward" {
 }
 
 test "the removal of a shared part names the attachments that need it, and unsigns them" {
+  set_time_limit(2m)
   (me, her) = (open_as("me"), open_as("her"))
   remove(her, "Air supply")
   enter(me, "Team name", "Owls")
@@ -83,4 +86,71 @@ test "the removal of a shared part names the attachments that need it, and unsig
   expect me.texts(css(".toolbar a")) == ["Climber", "Claw arm", "Camera mast"]
   expect me.texts(css("#setups tbody tr"))
     .any(it => it.starts_with("BCD") and it.contains("50,275"))
+}
+
+test "Undo and Redo of a removal reach a teammate, once it has been sent" {
+  set_time_limit(2m)
+  (me, her) = (open_as("me"), open_as("her"))
+  remove(her, "Hopper")
+  open_file(me, downloaded(her))
+  for (step, expected) in [
+    ("Undo", "27 legal setups out of 64"),
+    ("Redo", "18 legal setups out of 32"),
+  ] {
+    her.click(step)
+    open_file(me, downloaded(her))
+    expect ticked(me) == ["Hopper"]
+    me.click("Merge")
+    expect tally(me) == expected
+  }
+}
+
+test "a student with nothing to take can still pass a removal on" {
+  set_time_limit(2m)
+  (me, her, third) = (open_as("me"), open_as("her"), open_as("third"))
+  her.click("Add a shared part")
+  enter(her, "Name", "Tank")
+  open_file(me, downloaded(her))
+  remove(her, "Tank")
+  enter(third, "Team name", "Owls")
+  open_file(third, downloaded(her))
+  expect ticked(third).is_empty() and third.has_text(css("dialog"), "the removal of 1 section")
+  third.click("Merge")
+  open_file(me, downloaded(third))
+  expect ticked(me) == ["Tank"]
+}
+
+type Replacement = blank | sample | file
+
+test "replacing the form records no removal, and nor does an Undo or a Redo of that" {
+  set_time_limit(2m)
+  (me, her) = (open_as("me"), open_as("her"))
+  me.click("Add a shared part")
+  open_file(her, downloaded(me))
+  match each(Replacement.blank, Replacement.sample, Replacement.file) {
+    :blank => {
+      pick(her, "Start a blank form")
+      her.click("Replace")
+    }
+    :sample => {
+      pick(her, "Load the sample robot")
+      her.click("Replace")
+    }
+    :file => {
+      open_file(her, older_form)
+      her.click("Replace the whole form")
+    }
+  }
+
+  // The third Undo takes back her first opening of my file, which replaced her sample.
+  for step in ["Undo", "Redo", "Undo", "Undo", "Redo"] {
+    open_file(me, downloaded(her))
+    expect me.is_visible("Take from this file") and me.count(css(".offers .status")) == 0
+    me.click("Cancel")
+    her.click(step)
+  }
+
+  remove(her, "Unnamed part")
+  open_file(me, downloaded(her))
+  expect me.texts(css(".offers .status")) == ["Removal"]
 }

@@ -1,5 +1,6 @@
 // Puts the inspection's findings into sentences.
 import ./rules/inspection { Gap, Problem }
+import ./rules/merge { Part }
 import ./rules/robot { Robot, Team }
 import ./rules/rulebook { Measure }
 import ./rules/section { Section }
@@ -65,6 +66,13 @@ pub fn setup_name(robot: Robot, setup: Setup) -> Text {
   if setup == base_only { return "The base alone" }
   chosen = robot.attachments().filter(it => it.letter() is some(letter) and setup.has(letter))
   chosen.map(section => section.title()).join(" + ")
+}
+
+// What a student should know before they take a part of a teammate's file.
+pub fn consequences(mine: Robot, part: Part) -> List<Text> {
+  :removal(id) = part else return []
+  users = mine.attachments().filter(it => it.facts.needs.has(id)).map(it => it.title())
+  if users.is_empty() { [] } else { ["In your form it's needed by {users.join(", ")}."] }
 }
 
 // The check that a problem fails.

@@ -4,7 +4,7 @@ import ./rulebook { Rulebook }
 import ./section { Section }
 import ./setup { Letter }
 
-pub type Part = team | rulebook | section(id: Text)
+pub type Part = team | rulebook | section(id: Text) | removal(id: Text)
 
 // A part that the teammate's copy has differently. It's suggested if theirs looks the newer.
 pub data Offer { part: Part, title: Text, note: Text, is_suggested: Bool }
@@ -24,6 +24,7 @@ pub spec fn differs(mine: Robot, theirs: Robot, part: Part) -> Bool {
       and (mine.section(id) is not some(own)
         or not say_the_same(own, section)
         or (id == base_id and theirs.frame != mine.frame))
+    :removal(id) => theirs.removals.has(id) and mine.section(id) is not none
   }
 }
 
@@ -34,10 +35,18 @@ pub spec fn prefers_theirs(mine: Robot, theirs: Robot, part: Part) -> Bool {
     :rulebook => mine.rulebook == Rulebook {}
     :section(id) => theirs.section(id) is some(section)
       and section.changed_at is some(their_time)
-      and every own in mine.sections {
-        if own.id == id and own.changed_at is some(my_time) { my_time < their_time }
-      }
+      and is_after_mine(mine, id, their_time)
+    :removal(id) =>
+      theirs.removals.get(id) is some(their_time) and is_after_mine(mine, id, their_time)
   }
+}
+
+// Whether a time is after this form's last change to a section, which may have been to remove it.
+spec fn is_after_mine(mine: Robot, id: Text, time: Moment) -> Bool {
+  (mine.removals.get(id) is not some(removed_at) or removed_at < time)
+    and every own in mine.sections {
+      if own.id == id and own.changed_at is some(my_time) { my_time < time }
+    }
 }
 
 pub fn offers(mine: Robot, theirs: Robot) -> List<Offer> {
@@ -50,6 +59,7 @@ pub fn offers(mine: Robot, theirs: Robot) -> List<Offer> {
   }
 
   var found = theirs.in_order().filter_map(section => section_offer(mine, theirs, section))
+  found.append(mine.in_order().filter_map(own => removal_offer(theirs, own)))
   if theirs.team != mine.team {
     is_suggested = mine.team == Team {}
     found.push(Offer {
@@ -84,6 +94,12 @@ fn section_offer(mine: Robot, theirs: Robot, section: Section) -> Offer? {
   }
 
   (part, title) = (Part.section(section.id), section.title())
+  if mine.removals.get(section.id) is some(removed_at) {
+    is_suggested = is_later(section.changed_at, removed_at)
+    since = if is_suggested { "but they've" } else { "and they haven't" }
+    return Offer { part, title, note: "You removed it, {since} changed it since.", is_suggested }
+  }
+
   own = mine.section(section.id) else {
     // A section that nobody has ever changed is left over from the sample.
     return Offer {
@@ -111,6 +127,17 @@ fn section_offer(mine: Robot, theirs: Robot, section: Section) -> Offer? {
   Offer { part, title, note, is_suggested: is_newer }
 }
 
+fn removal_offer(theirs: Robot, own: Section) -> Offer? {
+  is_suggested = is_later(try theirs.removals.get(own.id), own.changed_at)
+  when = if is_suggested { "after your last change to it" } else { "but you've changed it since" }
+  Offer {
+    part: :removal(own.id),
+    title: own.title(),
+    note: "They removed it, {when}.",
+    is_suggested,
+  }
+}
+
 fn differences(a: Section, b: Section) -> List<Str> {
   proved require a.id == b.id
   claim result.is_empty() == say_the_same(a, b)
@@ -136,7 +163,19 @@ fn is_later(a: Moment?, b: Moment?) -> Bool {
 }
 
 // Takes these parts from the teammate's copy. Returns the sections that there was no room for.
-pub fn merge(edit mine: Robot, theirs: Robot, parts: [Part]) -> List<Text> {
+pub fn merge(edit mine: Robot, theirs: Robot, parts: [Part], now: Moment) -> List<Text> {
+  // The removals go first, to free their letters.
+  for part in parts {
+    if part is :removal(id) and theirs.removals.get(id) is some(made_at) {
+      mine.remove(id, now, made_at: made_at)
+    }
+  }
+
+  mine.hear_of(theirs.removals)
+  take_parts(edit mine, theirs, parts)
+}
+
+fn take_parts(edit mine: Robot, theirs: Robot, parts: [Part]) -> List<Text> {
   claim mine.team == if parts.has(:team) { theirs.team } else { old mine.team }
   claim mine.rulebook == if parts.has(:rulebook) { theirs.rulebook } else { old mine.rulebook }
   claim mine.frame == if parts.has(:section(base_id)) { theirs.frame } else { old mine.frame }
@@ -166,6 +205,7 @@ pub fn merge(edit mine: Robot, theirs: Robot, parts: [Part]) -> List<Text> {
       :section(id) => if theirs.section(id) is some(section) {
         if not mine.adopt(section, theirs.frame) { left_out.push(section.title()) }
       }
+      :removal(_) => {}
     }
   }
 

@@ -2,7 +2,7 @@ import json
 import ./inspection { problems }
 import ./robot { Frame, base_id }
 import ./sample { sample_robot }
-import ./section { Facts, Mount }
+import ./section { Facts, Mount, Role }
 import ./setup { Setup }
 
 fn weigh(edit robot: Robot, id: Str, grams: Int, now: Moment) {
@@ -33,7 +33,7 @@ test "each student's newer work is kept" {
   ]
 
   parts = suggested(mine, theirs)
-  expect merge(edit mine, theirs, parts).is_empty()
+  expect merge(edit mine, theirs, parts, Clock.now()).is_empty()
   expect ["claw", "mast"].filter_map(id => mine.section(id)?.facts.grams) == [2, 4]
   expect mine.frame.length == 5 and mine.rulebook.motors == 6
   expect suggested(mine, theirs).is_empty()
@@ -45,7 +45,7 @@ test "a move to another mount is offered, and its clash is found" {
   theirs.describe("mast", Facts { ..facts, mounts: [:center] }, Clock.now())
   expect offers(mine, theirs).map(it => it.note) == ["Theirs is newer. They differ in mounts."]
   parts = suggested(mine, theirs)
-  _ = merge(edit mine, theirs, parts)
+  _ = merge(edit mine, theirs, parts, Clock.now())
   expect problems(mine, Setup.of([:b, :f])) is [:mount_clash(_, _, :center)]
 }
 
@@ -83,7 +83,7 @@ test "a signature comes with the name of the student who signed" {
   var mine = sample_robot(), theirs = sample_robot()
   theirs.assign("claw", "Zed", Clock.now())
   theirs.set_signed("claw", true, Clock.now())
-  _ = merge(edit mine, theirs, [:section("claw")])
+  _ = merge(edit mine, theirs, [:section("claw")], Clock.now())
   expect mine.section("claw").map(it => (it.owner, it.is_signed)) == ("Zed", true)
 }
 
@@ -92,7 +92,7 @@ test "the team's details are ticked only for a form that has none" {
   named.team.name = "Owls"
   expect suggested(blank, named) == [:team]
   expect offers(named, blank).map(it => (it.part, it.is_suggested)) == [(:team, false)]
-  _ = merge(edit blank, named, [:team])
+  _ = merge(edit blank, named, [:team], Clock.now())
   expect blank == named
 }
 
@@ -101,14 +101,41 @@ test "new attachments get the letters that are free, and one too many is left ou
   mine.add(Section { id: "ramp", role: :attachment(:g) })
   theirs.add(Section { id: "flag", role: :attachment(:g), facts: Facts { name: "Flag" } })
   theirs.add(Section { id: "horn", role: :attachment(:h), facts: Facts { name: "Horn" } })
-  expect merge(edit mine, theirs, [:section("flag"), :section("horn")]) == ["Horn"]
+  expect merge(edit mine, theirs, [:section("flag"), :section("horn")], Clock.now()) == ["Horn"]
   expect mine.attachments().map(it => it.id)[6..] == ["ramp", "flag"]
   expect offers(mine, theirs).map(it => it.title) == ["Horn"]
 }
 
+test "a removal frees its letter for the same merge" {
+  var mine = sample_robot(), theirs = sample_robot()
+  mine.add(Section { id: "ramp", role: :attachment(:g) })
+  mine.add(Section { id: "flag", role: :attachment(:h) })
+  theirs.remove("hopper", Clock.now())
+  theirs.add(Section { id: "horn", role: :attachment(:e), changed_at: Clock.now() })
+  parts = suggested(mine, theirs)
+  expect parts == [:section("horn"), :removal("hopper")]
+  expect merge(edit mine, theirs, parts, Clock.now()).is_empty()
+  expect mine.section("horn")?.role == Role.attachment(:e)
+}
+
+test "a removal isn't ticked over a change that's as late, but it lasts if you tick it" {
+  var mine = sample_robot(), theirs = sample_robot()
+  now = Clock.now()
+  theirs.remove("hopper", now)
+  weigh(edit mine, "hopper", 1, now + each(0s, 1m))
+  expect offers(mine, theirs).map(it => (it.note, it.is_suggested))
+    == [("They removed it, but you've changed it since.", false)]
+
+  yesterdays = copy mine
+  _ = merge(edit mine, theirs, [], now + 1h)
+  expect mine == yesterdays
+  _ = merge(edit mine, theirs, [:removal("hopper")], now + 1h)
+  expect mine.section("hopper") is none and suggested(mine, yesterdays).is_empty()
+}
+
 test "an attachment that comes without its shared part isn't legal" {
   var mine = Robot()
-  _ = merge(edit mine, sample_robot(), [:section(base_id), :section("claw")])
+  _ = merge(edit mine, sample_robot(), [:section(base_id), :section("claw")], Clock.now())
   expect problems(mine, Setup.of([:d])) is [:unfinished(_, :shared_part)]
 }
 
@@ -154,14 +181,14 @@ fn take_step(edit mine: Robot, theirs: Robot, step: Step, now: Moment) {
       mine.add(Section { id: "extra", role: :attachment(letter), changed_at: now })
     }
     :remove(piece) => mine.remove(piece.name, now)
-    :take_one(piece) => expect merge(edit mine, theirs, [:section(piece.name)]).is_empty()
+    :take_one(piece) => expect merge(edit mine, theirs, [:section(piece.name)], now).is_empty()
     :take_suggested => {
       parts = suggested(mine, theirs)
-      expect merge(edit mine, theirs, parts).is_empty() and suggested(mine, theirs).is_empty()
+      expect merge(edit mine, theirs, parts, now).is_empty() and suggested(mine, theirs).is_empty()
     }
     :take_all => {
       parts = offers(mine, theirs).map(it => it.part)
-      expect merge(edit mine, theirs, parts).is_empty() and offers(mine, theirs).is_empty()
+      expect merge(edit mine, theirs, parts, now).is_empty() and offers(mine, theirs).is_empty()
     }
   }
 }
@@ -226,7 +253,7 @@ fn expect_latest_wins(turns: [(Student, Move)]) {
       :merge_from(other) => {
         file = json.decode_strict<Robot>(json.encode(forms[Int(other)]))
         parts = suggested(forms[at], file)
-        expect merge(edit forms[at], file, parts).is_empty()
+        expect merge(edit forms[at], file, parts, now).is_empty()
         for k, theirs in copy models[Int(other)] {
           // A section that both have alike isn't offered, so it keeps its time.
           is_alike = theirs.grams is not none and theirs.grams == models[at][k].grams

@@ -1,7 +1,7 @@
 // The whole form, and the ways in which it can change.
 import json { Json }
 import ./rulebook { Rulebook }
-import ./section { Facts, Millimeters, Mount, Port, Section }
+import ./section { Facts, Millimeters, Mount, Port, Section, time_after }
 import ./setup { Letter, Setup }
 
 // Every form's base has this id, so that forms which were begun apart can still be merged.
@@ -22,6 +22,9 @@ pub type Robot {
   pub rulebook: Rulebook,
   pub readonly frame: Frame,
   pub readonly sections: List<Section>,
+
+  // When each section that's gone was removed, by its id, so that a merge can pass that on.
+  pub readonly removals: Map<Text, Moment> = Map(),
 }
   claim @sections.size > 0 and @sections[0].id == base_id and @sections[0].role == :base
   // No two sections have the same id or the same letter, and there's only one base.
@@ -29,6 +32,7 @@ pub type Robot {
   claim every later in 0..@sections.size {
     every earlier in 0..later { are_distinct(@sections[earlier], @sections[later]) }
   }
+  claim every section in @sections { not @removals.has(section.id) }
 
 pub Robot is Json
 
@@ -117,12 +121,14 @@ pub fn Robot.add(edit self, section: Section) -> ignorable Bool {
   claim @differs_only_in_sections(old self)
 
   if not @sections.all(other => are_distinct(other, section)) { return false }
+  @removals.swap_remove(section.id)
   @sections.push(section)
   true
 }
 
 // Removes any section but the base, and takes it off the list of each attachment that needed it.
-pub fn Robot.remove(edit self, id: Str, now: Moment) {
+// A teammate's removal keeps the time that they made it at, so passing it on doesn't make it newer.
+pub fn Robot.remove(edit self, id: Str, now: Moment, made_at: Moment? = none) {
   spec is_removable = id != base_id and (old @sections).any(it => it.id == id)
   claim @sections
     == if is_removable {
@@ -131,11 +137,20 @@ pub fn Robot.remove(edit self, id: Str, now: Moment) {
       old @sections
     }
 
+  claim every other: Text {
+    @removals.get(other)
+      == if is_removable and other == id and (old self).section(id) is some(removed) {
+        removed.time_of_change(made_at else now)
+      } else {
+        (old @removals).get(other)
+      }
+  }
+
   claim @differs_only_in_sections(old self)
 
   at = @position_of(id) else return
   if at == 0 { return }
-  _ = @sections.remove(at)
+  @removals[id] = @sections.remove(at).time_of_change(made_at else now)
   spec kept = @sections
   prove kept == (old @sections).filter(it => it.id != id)
   for i in 0..@sections.size {
@@ -154,6 +169,28 @@ spec fn without_need(section: Section, id: Str, now: Moment) -> Section {
   if not section.facts.needs.has(id) { return section }
   facts = Facts { ..section.facts, needs: section.facts.needs.filter(it => it != id) }
   Section { ..section, facts, is_signed: false, changed_at: section.time_of_change(now) }
+}
+
+// Whether a removal is of a section that this form lacks, and is later than any that it knows of.
+pub fn Robot.is_news(self, id: Str, removed_at: Moment) -> Bool {
+  @section(id) is none and (@removals.get(id) is not some(known) or known < removed_at)
+}
+
+// Remembers another form's removals of the sections that this one lacks, so as to pass them on.
+pub fn Robot.hear_of(edit self, removals: Map<Text, Moment>) {
+  claim @sections == old @sections and @differs_only_in_sections(old self)
+  claim every id: Text {
+    @removals.get(id)
+      == if removals.get(id) is some(time) and (old self).is_news(id, time) {
+        time
+      } else {
+        (old @removals).get(id)
+      }
+  }
+
+  for id, removed_at in removals {
+    if @is_news(id, removed_at) { @removals[id] = removed_at }
+  }
 }
 
 pub fn Robot.describe(edit self, id: Str, facts: Facts, now: Moment) {
@@ -241,8 +278,9 @@ pub fn Robot.set_signed(edit self, id: Str, is_signed: Bool, now: Moment) {
 }
 
 // Goes back to another version of the form, when teammates may already have this one. To them
-// that's a new change, so each section that it alters is timed as one.
-pub fn Robot.revert_to(edit self, version: Robot, now: Moment) {
+// that's a new change, so each section that it alters, brings back or drops is timed as one. But if
+// one of the two replaced the other whole, the only removals are those that the version has.
+pub fn Robot.revert_to(edit self, version: Robot, now: Moment, is_replacement: Bool = false) {
   // But for the times, the form is just as that version had it.
   claim @differs_only_in_sections(version) and @sections.size == version.sections.size
   claim every i, section in version.sections {
@@ -254,9 +292,24 @@ pub fn Robot.revert_to(edit self, version: Robot, now: Moment) {
     if (old @sections).has(section) and old @frame == version.frame { @sections.has(section) }
   }
 
+  claim if is_replacement {
+    every id: Text { @removals.has(id) == version.removals.has(id) }
+  }
+
   sent = copy self
   self = version
+  if not is_replacement { @hear_of(sent.removals) }
+  for own in sent.sections {
+    if version.removals.has(own.id) or (not is_replacement and version.section(own.id) is none) {
+      @removals[own.id] = own.time_of_change(now)
+    }
+  }
+
   @sections = version.sections.map(section => {
+    if sent.removals.get(section.id) is some(removed_at) {
+      return Section { ..section, changed_at: time_after(removed_at, now) }
+    }
+
     own = sent.section(section.id) else return section
     as_it_was = Section { ..section, changed_at: own.changed_at }
     is_same = as_it_was == own and (own.id != base_id or sent.frame == version.frame)

@@ -81,3 +81,11 @@ test "a saved form reads back, unless two sections have one id or a weight isn't
   expect json.try_decode<Robot>(saved.replace(`"id":"pump"`, `"id":"arm"`)) is none
   expect json.try_decode<Robot>(saved.replace("1234", "1234.5")) is none
 }
+
+test "a removal reads back, unless the form also has that section" {
+  var robot = with_arm_and_pump()
+  robot.remove("arm", Clock.now())
+  saved = json.encode(robot)
+  expect json.try_decode<Robot>(saved) == robot
+  expect json.try_decode<Robot>(saved.replace(`"arm":`, each(`"pump":`, `"base":`))) is none
+}

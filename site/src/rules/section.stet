@@ -84,12 +84,14 @@ pub fn Section.mark_changed(edit self, now: Moment) {
   @changed_at = @time_of_change(now)
 }
 
+pub fn Section.time_of_change(self, now: Moment) -> Moment { time_after(@changed_at, now) }
+
 // The time to record for a change that's made now. The last one may have been made on a computer
 // whose clock is ahead of this one, and a merge must still see this change as the later.
-pub fn Section.time_of_change(self, now: Moment) -> Moment {
-  claim if @changed_at is some(last) and last >= now { result == last + 1ms } else { result == now }
+pub fn time_after(last_change: Moment?, now: Moment) -> Moment {
+  claim if last_change is some(last) and last >= now { result == last + 1ms } else { result == now }
 
-  last = @changed_at else return now
+  last = last_change else return now
   if now > last { now } else { last + 1ms }
 }
 

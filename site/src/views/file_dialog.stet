@@ -8,6 +8,7 @@ import ../rules/merge { Part, offers }
 import ../rules/robot { Robot }
 import ../rules/sample { sample_robot }
 import ../team_file
+import ../words
 
 pub view FileMenu() {
   <menus.Menu class="ghost" aria-label="Team file">
@@ -56,6 +57,7 @@ view Comparison(theirs: Robot) {
   live offered = offers(form.robot, theirs)
   live chosen =
     @offered.filter(it => @set_by_hand.get(it.part) else it.is_suggested).map(it => it.part)
+  live news = theirs.removals.count((id, removed_at) => form.robot.is_news(id, removed_at))
 
   <h2 tabindex="-1" autofocus>"Take from this file"</h2>
   if @offered.is_empty() {
@@ -72,10 +74,20 @@ view Comparison(theirs: Robot) {
           checked={@chosen.has(offer.part)}
           on.change={@set_by_hand[offer.part] = checked}
         />
-        <span><b>{offer.title}</b><small>{offer.note}</small></span>
+        <span>
+          <b>{offer.title}</b>
+          if offer.part is :removal(_) { <span class="status danger">"Removal"</span> }
+          <small>{offer.note}</small>
+          for i, line in words.consequences(form.robot, offer.part) key i { <small>{line}</small> }
+        </span>
       </label>
     }
   </div>
+  if @news > 0 {
+    <p class="muted">
+      "The file also records the removal of {@news.with_noun("section", "sections")} that you don't have. Merge remembers that, so that your file passes it on."
+    </p>
+  }
   <footer>
     <button class="ghost" on.click={team_file.replace_with(theirs)}>
       "Replace the whole form"
@@ -83,7 +95,7 @@ view Comparison(theirs: Robot) {
     <button on.click={team_file.close()}>"Cancel"</button>
     <button
       class="primary"
-      disabled={@chosen.is_empty()}
+      disabled={@chosen.is_empty() and @news == 0}
       on.click={team_file.take_parts(theirs, @chosen)}
     >
       "Merge"

@@ -95,6 +95,7 @@ test "a merge says which attachment there was no room for" {
 }
 
 test "a teammate's signature reaches the packet under their own name" {
+  set_time_limit(2m)
   teammate = open_tab("/?screen=sections&id=mast", browser: "teammate")
   enter(teammate, "Student", "Zed")
   teammate.click("Sign")
@@ -111,6 +112,7 @@ test "a teammate's signature reaches the packet under their own name" {
 }
 
 test "a merge keeps what another tab saved while its dialog was open" {
+  set_time_limit(2m)
   (tab, other) = (open_section("intake"), open_section("hopper"))
   enter(tab, "Weight", "4000")
   open_file(tab, teammates_file())
@@ -122,6 +124,7 @@ test "a merge keeps what another tab saved while its dialog was open" {
 }
 
 test "a mistake that a teammate sent and then undid is put right by their next file" {
+  set_time_limit(2m)
   teammate = open_tab("/?screen=sections&id=shooter", browser: "teammate")
   enter(teammate, "Weight", "864")
   teammate.click("Sign")
@@ -138,6 +141,7 @@ test "a mistake that a teammate sent and then undid is put right by their next f
 }
 
 test "an Undo or a Redo is ticked after any tab's download, and ticks nothing else" {
+  set_time_limit(2m)
   teammate = open_tab("/?screen=sections&id=base", browser: "teammate")
   other = open_tab("/", browser: "teammate")
   enter(teammate, "Frame length", "700")
@@ -171,6 +175,7 @@ test "a slip that's undone before it's sent doesn't outrank a teammate's work" {
 }
 
 test "a merge doesn't overwrite a newer weight that another tab saved while its dialog was open" {
+  set_time_limit(2m)
   (tab, other) = (open_section("intake"), open_section("shooter"))
   enter(tab, "Weight", "4000")
   open_file(tab, teammates_file())

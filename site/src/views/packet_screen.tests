@@ -88,7 +88,7 @@ test "one unsigned section of any kind keeps the packet a draft" {
 
 test "a signed attachment that was merged without its shared part keeps the packet a draft" {
   var robot = Robot()
-  _ = merge(edit robot, sample_robot(), [:section(base_id), :section("claw")])
+  _ = merge(edit robot, sample_robot(), [:section(base_id), :section("claw")], Clock.now())
   tab = open_with(robot)
   tab.click("Packet")
   expect tab.texts(css(".stamp")) == ["Draft"]
