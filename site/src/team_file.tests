@@ -21,6 +21,11 @@ fn tally(tab: BrowserTab) -> Text {
   tab.texts(css("h1")).join("")
 }
 
+fn stamp(tab: BrowserTab) -> Text {
+  tab.click("Packet")
+  tab.texts(css(".stamp")).join("")
+}
+
 fn ticked(tab: BrowserTab) -> List<Text> { tab.texts(css(".offers label:has(:checked) b")) }
 
 fn notes(tab: BrowserTab, title: Str) -> List<Text> {
@@ -153,4 +158,29 @@ test "replacing the form records no removal, and nor does an Undo or a Redo of t
   remove(her, "Unnamed part")
   open_file(me, downloaded(her))
   expect me.texts(css(".offers .status")) == ["Removal"]
+}
+
+test "a teammate's limits keep the packet a draft until they're signed" {
+  set_time_limit(2m)
+  (me, her) = (open_section("mast"), open_as("her"))
+  me.click("Sign")
+  expect stamp(me) == "Team signed"
+  her.click("Rulebook")
+  enter(her, "Weight limit", "99000")
+  open_file(me, downloaded(her))
+  expect ticked(me) == ["Rulebook"]
+  shown = notes(me, "Rulebook")
+  me.click("Merge")
+  expect (tally(me), stamp(me)) == ("30 legal setups out of 64", "Draft")
+  expect shown == [
+    "Theirs is newer. They differ in limits, signature.",
+    "Weight: 52,000 g here, 99,000 g in the file.",
+  ]
+
+  enter(her, "Weight limit", "53000")
+  her.click("Sign")
+  open_file(me, downloaded(her))
+  expect ticked(me) == ["Rulebook"]
+  me.click("Merge")
+  expect (tally(me), stamp(me)) == ("28 legal setups out of 64", "Team signed")
 }
