@@ -4,7 +4,7 @@ import ./helpers {
   count_typed_fields, enter, older_form, open_file, open_section, open_with, typed_fields_of_base,
 }
 import ./rules/robot { Robot }
-import ./rules/rulebook { Measure }
+import ./rules/rulebook { Measure, Rulebook }
 import ./rules/sample { sample_robot }
 import ./rules/section { Facts, Mount, Section, Wire }
 import ./rules/setup { Letter }
@@ -122,7 +122,7 @@ test "an entry in any field is kept, however the student leaves it" {
 fn fullest_robot() -> Robot {
   sample = sample_robot()
   var robot = Robot.on_base(sample.frame, sample.sections[0])
-  robot.rulebook.attachments = 8
+  robot.set_rulebook(Rulebook { attachments: 8 }, Clock.now())
   for i, letter in Letter.all {
     name = "Extraordinarily_long_name_of_attachment_{i}"
     facts = Facts { name, grams: 1 << i, height: 500, mounts: [Mount.all[i]] }

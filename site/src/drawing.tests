@@ -1,3 +1,4 @@
+import ./rules/rulebook { Rulebook }
 import ./rules/sample { sample_robot }
 import ./rules/section { Facts, Reach }
 import ./rules/setup { Letter, Setup }
@@ -5,7 +6,7 @@ import ./rules/setup { Letter, Setup }
 // With a height limit of 1,320 mm, one unit of the drawing is 5 mm.
 fn laid_out(letters: [Letter]) -> Layout {
   var robot = sample_robot()
-  robot.rulebook.height = 1320
+  robot.set_rulebook(Rulebook { height: 1320 }, Clock.now())
   lay_out(robot, assemble(robot, Setup.of(letters)))
 }
 

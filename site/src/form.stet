@@ -3,6 +3,7 @@ import page
 import storage
 import extra/undo
 import ./rules/robot { Frame, Robot }
+import ./rules/rulebook { Rulebook }
 import ./rules/sample { sample_robot }
 import ./rules/section { Facts, Role, Section }
 import ./rules/survey { survey }
@@ -105,6 +106,15 @@ pub fn reframe(revise: pure fn(edit Frame)) {
     var frame = copy it.frame
     revise(edit frame)
     it.set_frame(frame, now)
+  })
+}
+
+pub fn set_limits(revise: pure fn(edit Rulebook)) {
+  now = Clock.now()
+  change(it => {
+    var rulebook = copy it.rulebook
+    revise(edit rulebook)
+    it.set_rulebook(rulebook, now)
   })
 }
 

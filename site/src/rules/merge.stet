@@ -201,7 +201,7 @@ fn take_parts(edit mine: Robot, theirs: Robot, parts: [Part]) -> List<Text> {
 
     match part {
       :team => mine.team = theirs.team
-      :rulebook => mine.rulebook = theirs.rulebook
+      :rulebook => mine.adopt_rulebook(theirs)
       :section(id) => if theirs.section(id) is some(section) {
         if not mine.adopt(section, theirs.frame) { left_out.push(section.title()) }
       }

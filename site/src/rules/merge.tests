@@ -23,7 +23,7 @@ test "each student's newer work is kept" {
   weigh(edit mine, "mast", 3, now)
   weigh(edit theirs, "mast", 4, now + 1m)
   theirs.set_frame(Frame { ..theirs.frame, length: 5 }, now)
-  theirs.rulebook.motors = 6
+  theirs.set_rulebook(Rulebook { motors: 6 }, Clock.now())
 
   expect offers(mine, theirs).map(it => "{it.title}: {it.note}") == [
     "Drive base: Theirs is newer. They differ in frame, signature.",

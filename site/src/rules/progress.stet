@@ -34,3 +34,5 @@ pub fn outstanding(robot: Robot) -> List<Section> {
 
   robot.in_order().filter(section => progress_of(robot, section) != :signed)
 }
+
+pub fn is_draft(robot: Robot) -> Bool { not outstanding(robot).is_empty() }

@@ -4,8 +4,9 @@ import ./legality {
   are_all_apart, are_apart, can_be_built, is_filled_in, is_legal, is_on_robot, pieces_of,
 }
 import ./merge { offers }
-import ./progress { outstanding }
+import ./progress { is_draft }
 import ./robot { Frame, Robot, base_id }
+import ./rulebook { Rulebook }
 import ./section { Facts, Mount, Port, Section }
 import ./setup { Setup }
 import ./survey { survey }
@@ -97,12 +98,23 @@ pub proof fn smallest_failures_explain_all(robot: Robot, setup: Setup) {
 // The packet is never stamped "Team signed" while any piece lacks a student, a signature, a
 // measurement or a part that it needs.
 pub proof fn stamp_waits_for_every_piece(robot: Robot, piece: Section) {
-  require outstanding(robot).is_empty() and robot.sections.has(piece)
+  require not is_draft(robot) and robot.sections.has(piece)
   claim piece.is_signed and not piece.owner.is_blank()
   claim piece.facts.grams is not none and piece.facts.height is not none
   claim every id in piece.facts.needs {
     any part in robot.sections { part.id == id and part.role == :shared and part.is_signed }
   }
+}
+
+// The stamp never outlasts a change to the limits, whether that's made here or by a teammate whose
+// rulebook you then take.
+pub fn new_limits_make_a_draft(mine: Robot, limits: Rulebook, now: Moment) -> Bool {
+  claim result
+
+  var theirs = copy mine, merged = copy mine
+  theirs.set_rulebook(limits, now)
+  merged.adopt_rulebook(theirs)
+  limits == mine.rulebook or (is_draft(theirs) and is_draft(merged))
 }
 
 // Whatever a teammate does to a section of the form that you sent them, it's ticked when their

@@ -19,7 +19,7 @@ pub data Frame {
 
 pub type Robot {
   pub team: Team,
-  pub rulebook: Rulebook,
+  pub readonly rulebook: Rulebook,
   pub readonly frame: Frame,
   pub readonly sections: List<Section>,
 
@@ -235,6 +235,11 @@ pub fn Robot.set_frame(edit self, frame: Frame, now: Moment) {
   @frame = frame
   @sections[0].mark_changed(now)
 }
+
+pub fn Robot.set_rulebook(edit self, rulebook: Rulebook, now: Moment) { @rulebook = rulebook }
+
+// Takes the rulebook from a teammate's form.
+pub fn Robot.adopt_rulebook(edit self, theirs: Robot) { @rulebook = theirs.rulebook }
 
 // Hands a section to a student, who then has to sign it for themselves.
 pub fn Robot.assign(edit self, id: Str, owner: Str, now: Moment) {

@@ -21,7 +21,7 @@ test "the sample's survey is as it was worked out by hand" {
 
 test "when the base fails, it's the only smallest failure" {
   var robot = sample_robot()
-  robot.rulebook.motors = 3
+  robot.set_rulebook(Rulebook { motors: 3 }, Clock.now())
   found = survey(robot)
   expect found.legal.is_empty() and codes(found.smallest_failing) == "Base"
 }
@@ -36,7 +36,7 @@ fn sketched_robot(sketches: [Sketch], rules: Rulebook) -> Robot {
     Section { id: base_id, role: :base, facts: Facts { grams: 1, height: 1 } },
   )
 
-  robot.rulebook = rules
+  robot.set_rulebook(rules, Clock.now())
   robot.add(Section { id: "pump", role: :shared, facts: Facts { grams: 2, height: 1 } })
   for i, sketch in sketches {
     circuit = Circuit { power_port: sketch.port_number + 1, wire: :awg_12, breaker: 1 }

@@ -1,6 +1,7 @@
 import json
 import test_tabs { css, open_tab, role, wait }
 import ../helpers { downloaded, enter, open_file, open_section, open_with, pick, smallest_failures }
+import ../rules/rulebook { Rulebook }
 import ../rules/section { Facts, Section }
 
 with test_tabs
@@ -187,14 +188,14 @@ test "a merge doesn't overwrite a newer weight that another tab saved while its 
 
 test "the ticks follow the form as another tab changes it, but for those set by hand" {
   var theirs = sample_robot()
-  theirs.rulebook.motors = 6
+  theirs.set_rulebook(Rulebook { motors: 6 }, Clock.now())
   for id in ["intake", "shooter", "claw"] { theirs.assign(id, "Zed", Clock.now()) }
   theirs.add(Section { id: "ramp", role: :attachment(:g), changed_at: Clock.now() })
 
   // The other tab takes the form from any one of these to any other.
   var blank = Robot(), older = sample_robot(), newer = sample_robot()
   older.team.name = "Owls"
-  newer.rulebook.weight = 1
+  newer.set_rulebook(Rulebook { weight: 1 }, Clock.now())
   for id in ["base", "intake", "claw"] { newer.assign(id, "Ada", Clock.now() + 1m) }
   newer.add(Section {
     id: "ramp",

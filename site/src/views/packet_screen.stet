@@ -3,7 +3,7 @@ import icons { Icon }
 import locale
 import ../form
 import ../rules/inspection { problems }
-import ../rules/progress { outstanding }
+import ../rules/progress { is_draft, outstanding }
 import ../rules/section { Wire }
 import ../words
 import ./packet_tables { CircuitTable, LimitTable, PieceTable, SetupTable }
@@ -29,13 +29,13 @@ pub view PacketScreen() {
         <Icon name={icons.printer}/>"Print or save as PDF"
       </button>
     </div>
-    <Packet is_draft={not @waiting.is_empty()}/>
+    <Packet/>
   </div>
 }
 
-view Packet(is_draft: Bool) {
+view Packet() {
   <article class="paper light">
-    <Cover is_draft={is_draft}/>
+    <Cover/>
     <Chapter
       title="The pieces"
       lead="A setup is the base, the attachments in its name, and one of each shared part that they need."
@@ -69,7 +69,7 @@ fn breaker_limits() -> Text {
   locale.list(Wire.all.map(wire => "{form.robot.rulebook.largest_breaker(wire)} A on {wire.label}"))
 }
 
-view Cover(is_draft: Bool) {
+view Cover() {
   var opened_at = Clock.now()
 
   <header>
@@ -78,8 +78,8 @@ view Cover(is_draft: Bool) {
       <h1>{words.byline(form.robot.team)}</h1>
       <p>"{words.tally(form.results)} · {locale.moment_date(@opened_at, :long)}"</p>
     </hgroup>
-    <span class="stamp" class.draft={is_draft}>
-      if is_draft { "Draft" } else { "Team signed" }
+    <span class="stamp" class.draft={is_draft(form.robot)}>
+      if is_draft(form.robot) { "Draft" } else { "Team signed" }
     </span>
   </header>
 }

@@ -47,7 +47,7 @@ fn sketched_robot(sketches: [Sketch], limits: [Int]) -> Robot {
     Section { id: base_id, role: :base, facts, owner: "Ada", is_signed: true },
   )
 
-  robot.rulebook = Rulebook {
+  rulebook = Rulebook {
     weight: limits[0],
     length: limits[1],
     width: limits[2],
@@ -58,6 +58,7 @@ fn sketched_robot(sketches: [Sketch], limits: [Int]) -> Robot {
     attachments: limits[7],
   }
 
+  robot.set_rulebook(rulebook, Clock.now())
   for i, sketch in sketches {
     [front, rear, left, right] = sketch.sides
     own = Facts {

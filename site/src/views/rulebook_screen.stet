@@ -16,7 +16,7 @@ pub view RulebookScreen() {
     </hgroup>
     <button
       disabled={form.robot.rulebook == Rulebook {}}
-      on.click={form.change(it => it.rulebook = Rulebook {})}
+      on.click={form.set_limits(it => it = Rulebook {})}
     >
       "Restore the sample limits"
     </button>
@@ -75,9 +75,7 @@ view LimitRow(measure: Measure) {
   </div>
 }
 
-fn set_limit(measure: Measure, limit: Limit) {
-  form.change(it => it.rulebook.limit(measure) = limit)
-}
+fn set_limit(measure: Measure, limit: Limit) { form.set_limits(it => it.limit(measure) = limit) }
 
 view Plot(readings: [Reading], limit: Int) {
   amounts = readings.map(reading => reading.amount) + [limit]
@@ -116,7 +114,7 @@ view BreakerLimit(wire: Wire) {
 }
 
 fn set_largest_breaker(wire: Wire, limit: Limit) {
-  form.change(it => it.rulebook.largest_breaker(wire) = limit)
+  form.set_limits(it => it.largest_breaker(wire) = limit)
 }
 
 expect [10, 15, 20].map(amount => percent(amount, 10, 20)) == [3.0, 50.0, 97.0]

@@ -1,6 +1,7 @@
 import test_tabs { css, open_tab }
 import ../helpers { open_with }
 import ../rules/robot { Robot }
+import ../rules/rulebook { Rulebook }
 import ../rules/sample { sample_robot }
 
 with test_tabs
@@ -92,8 +93,9 @@ test "the drawing shows the setup's size, its mounts and its ports, and marks wh
 
 test "the bars and the shapes are to scale, and being exactly at a limit isn't marked" {
   var robot = sample_robot()
-  robot.rulebook.height = 1320  // This makes one unit of the drawing 5 mm.
-  robot.rulebook.length = 1230
+
+  // This height makes one unit of the drawing 5 mm.
+  robot.set_rulebook(Rulebook { height: 1320, length: 1230 }, Clock.now())
   tab = open_with(robot)
   tab.click("AC: Legal")
   expect tab.count(css(".over")) == 0
