@@ -8,7 +8,8 @@ the team may use. It runs in the browser, with no server, and opens on a sample 
 - **Sections** has a section for the base, each attachment and each shared part. A student takes
   one, fills it in and signs it. Students on different computers pass the team file around, and
   merge it a section at a time.
-- **Rulebook** has the limits. They begin as a made-up sample, and are no real competition's.
+- **Rulebook** has the limits, which a student signs too. They begin as a made-up sample, and are no
+  real competition's.
 - **Setups** has the smallest failures, a map of every combination, and a bench that draws any one.
 - **Packet** is what you print for the inspector.
 
@@ -21,9 +22,6 @@ It's written in Stet, whose pages are experimental, and has only been tried in C
 
 ## Open questions about the brief
 
-- **Who may change the rulebook?** Anyone, and the packet stays stamped Team signed. If yours is the
-  sample, a teammate's limits are ticked in a merge, which doesn't say which of them differ. If it
-  isn't, their correction isn't ticked. The rulebook could be timed and signed as a section is.
 - **What if two students each add an attachment under one letter?** The merge gives theirs the first
   free letter and doesn't say so, which can move their next attachment along too. The two copies
   then print different codes for one setup, until one replaces the other.
@@ -55,9 +53,12 @@ You may also notice these.
 - An entry is saved when you leave its field, even by Back or a reload. A browser that lacks the
   Navigation API loses it at Back or Forward. One that's turned down gets a notice and the old value
   stays, so that's what Sign then signs.
-- Changing a section, or its student, takes its signature off. Signatures don't decide what's legal,
-  but the packet is stamped Draft until every section is signed and has no blank or missing part.
-  Anyone can sign under any name, and changing the rulebook takes no signature off.
+- Changing a section or the rulebook, or its student, takes its signature off. Signatures don't
+  decide what's legal, but the packet is stamped Draft until the rulebook is signed, and every
+  section is signed and has no blank or missing part. The packet names each signer. Anyone can sign
+  under any name.
+- Maya has signed the sample's rulebook. A blank form's is unsigned, and so is that of a form or a
+  file from before rulebooks were signed.
 - The clock decides a tick. A merge ticks the sections that the file changed later, going by each
   computer's clock, and you can choose otherwise. In a tie, yours is kept. A change always counts as
   later than the copy that it was made to, even if the clock is behind. So if the form came from a
@@ -70,8 +71,9 @@ You may also notice these.
   ticked, so that your file passes them on.
 - Starting a blank form, loading the sample and replacing the whole form record no removals of their
   own, and nor does an Undo or a Redo of one of those.
-- The team's details are ticked only if yours are blank, and the rulebook only if yours is the
-  sample.
+- The rulebook is timed and ticked as a section is, and its offer gives both values of each limit
+  that differs. If neither has a time, theirs is ticked only if yours has the sample's limits and
+  theirs has others. The team's details are ticked only if yours are blank.
 - The form is saved in this browser only. Undo goes back 200 steps, until a reload or until another
   tab saves. It leaves no trace, unless the team file has been downloaded since that step. Then it
   counts as a new change, so that your next file corrects the last. If it drops a section, that's a

@@ -73,7 +73,7 @@ fn typed_fields() -> List<(Text, List<Text>)> {
   [
     (css("nav .title", text: "Drive base"), typed_fields_of_base()),
     (css("nav .title", text: "Who does what"), ["Team number", "Team name", "Robot name"]),
-    ("Rulebook", limits),
+    ("Rulebook", limits + ["Student"]),
   ]
 }
 

@@ -127,3 +127,13 @@ pub fn set_signed(id: Str, is_signed: Bool) {
   now = Clock.now()
   change(it => it.set_signed(id, is_signed, now))
 }
+
+pub fn assign_rulebook(owner: Str) {
+  now = Clock.now()
+  change(it => it.assign_rulebook(owner, now))
+}
+
+pub fn set_rulebook_signed(is_signed: Bool) {
+  now = Clock.now()
+  change(it => it.set_rulebook_signed(is_signed, now))
+}

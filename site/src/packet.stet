@@ -2,7 +2,7 @@
 import fields { Fields }
 import ./rules/assembly { assemble }
 import ./rules/legality { is_at_most, limit_on, measures, pieces_of }
-import ./rules/progress { is_signed_off, progress_of }
+import ./rules/progress { is_rulebook_signed, is_signed_off, progress_of, rulebook_progress }
 import ./rules/readings { largest }
 import ./rules/robot { Robot }
 import ./rules/rulebook { Measure }
@@ -107,6 +107,17 @@ pub fn limit_rows(robot: Robot, legal: [Setup]) -> List<LimitRow> {
       spare: top.map(it => words.quantity(measure, limit - it.amount)) else blank,
     }
   })
+}
+
+pub fn rulebook_signature(robot: Robot) -> Text {
+  claim if is_rulebook_signed(robot) {
+    result == "The rulebook is signed by {robot.signoff.owner}."
+  } else {
+    result == "The rulebook is not signed."
+  }
+
+  if rulebook_progress(robot) != :signed { return "The rulebook is not signed." }
+  "The rulebook is signed by {robot.signoff.owner}."
 }
 
 pub data PieceRow {

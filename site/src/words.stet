@@ -2,8 +2,8 @@
 import ./rules/inspection { Gap, Problem }
 import ./rules/merge { Part }
 import ./rules/robot { Robot, Team }
-import ./rules/rulebook { Measure }
-import ./rules/section { Section }
+import ./rules/rulebook { Measure, Rulebook }
+import ./rules/section { Section, Wire }
 import ./rules/setup { Setup, base_only }
 import ./rules/survey { Survey }
 
@@ -69,10 +69,31 @@ pub fn setup_name(robot: Robot, setup: Setup) -> Text {
 }
 
 // What a student should know before they take a part of a teammate's file.
-pub fn consequences(mine: Robot, part: Part) -> List<Text> {
-  :removal(id) = part else return []
-  users = mine.attachments().filter(it => it.facts.needs.has(id)).map(it => it.title())
-  if users.is_empty() { [] } else { ["In your form it's needed by {users.join(", ")}."] }
+pub fn consequences(mine: Robot, theirs: Robot, part: Part) -> List<Text> {
+  match part {
+    :rulebook => limit_differences(mine.rulebook, theirs.rulebook)
+    :removal(id) => {
+      users = mine.attachments().filter(it => it.facts.needs.has(id)).map(it => it.title())
+      if users.is_empty() { [] } else { ["In your form it's needed by {users.join(", ")}."] }
+    }
+    :team | :section(_) => []
+  }
+}
+
+fn limit_differences(mine: Rulebook, theirs: Rulebook) -> List<Text> {
+  claim result.is_empty() == (mine == theirs)
+
+  measures = Measure.all.filter(it => mine.limit(it) != theirs.limit(it))
+  wires = Wire.all.filter(it => mine.largest_breaker(it) != theirs.largest_breaker(it))
+  measures.map(it => both_values(it.label, it, mine.limit(it), theirs.limit(it)))
+    + wires.map(it => {
+      label = "Largest breaker for {it.label}"
+      both_values(label, :breakers, mine.largest_breaker(it), theirs.largest_breaker(it))
+    })
+}
+
+fn both_values(label: Str, measure: Measure, mine: Int, theirs: Int) -> Text {
+  "{label}: {quantity(measure, mine)} here, {quantity(measure, theirs)} in the file."
 }
 
 // The check that a problem fails.
@@ -126,3 +147,6 @@ expect explain(:over(:motors, 13, 12)) == "13 is 1 over the limit of 12."
 
 expect explain(:port_used_twice(Section { id: "x", role: :base }, 5))
   == "Base has more than one circuit on port 5."
+
+expect limit_differences(Rulebook { motors: 6 }, Rulebook { awg_22: 7 })
+  == ["Motors: 6 here, 12 in the file.", "Largest breaker for 22 AWG: 5 A here, 7 A in the file."]

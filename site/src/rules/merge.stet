@@ -1,6 +1,6 @@
 // Brings a teammate's copy of the form together with this one, a whole section at a time.
 import ./robot { Robot, Team, base_id }
-import ./rulebook { Rulebook }
+import ./rulebook { Rulebook, Signoff }
 import ./section { Section }
 import ./setup { Letter }
 
@@ -20,6 +20,7 @@ pub spec fn differs(mine: Robot, theirs: Robot, part: Part) -> Bool {
   match part {
     :team => theirs.team != mine.team
     :rulebook => theirs.rulebook != mine.rulebook
+      or theirs.signoff != Signoff { ..mine.signoff, changed_at: theirs.signoff.changed_at }
     :section(id) => theirs.section(id) is some(section)
       and (mine.section(id) is not some(own)
         or not say_the_same(own, section)
@@ -28,11 +29,17 @@ pub spec fn differs(mine: Robot, theirs: Robot, part: Part) -> Bool {
   }
 }
 
-// The team and the rulebook have no time, so theirs is preferred only to one that's untouched.
+// The team has no time, so theirs is preferred only to one that's untouched. So are their limits,
+// if neither rulebook has one.
 pub spec fn prefers_theirs(mine: Robot, theirs: Robot, part: Part) -> Bool {
   match part {
     :team => mine.team == Team {}
-    :rulebook => mine.rulebook == Rulebook {}
+    :rulebook => match (mine.signoff.changed_at, theirs.signoff.changed_at) {
+      (some(my_time), some(their_time)) => my_time < their_time
+      (none, some(_)) => true
+      (some(_), none) => false
+      (none, none) => mine.rulebook == Rulebook {} and theirs.rulebook != Rulebook {}
+    }
     :section(id) => theirs.section(id) is some(section)
       and section.changed_at is some(their_time)
       and is_after_mine(mine, id, their_time)
@@ -70,17 +77,32 @@ pub fn offers(mine: Robot, theirs: Robot) -> List<Offer> {
     })
   }
 
-  if theirs.rulebook != mine.rulebook {
-    is_suggested = mine.rulebook == Rulebook {}
-    found.push(Offer {
-      part: :rulebook,
-      title: "Rulebook",
-      note: "The limits differ.",
-      is_suggested,
-    })
+  if rulebook_offer(mine, theirs) is some(offer) { found.push(offer) }
+  found
+}
+
+fn rulebook_offer(mine: Robot, theirs: Robot) -> Offer? {
+  claim (result is not none) == differs(mine, theirs, :rulebook)
+  claim if result is some(offer) {
+    offer.part == :rulebook and offer.is_suggested == prefers_theirs(mine, theirs, :rulebook)
   }
 
-  found
+  (own, other) = (mine.signoff, theirs.signoff)
+  changes = names_of_changed([
+    ("limits", mine.rulebook != theirs.rulebook),
+    ("student", own.owner != other.owner),
+    ("signature", own.is_signed != other.is_signed),
+  ])
+
+  if changes.is_empty() { return none }
+  is_suggested = if own.changed_at is none and other.changed_at is none {
+    mine.rulebook == Rulebook {} and theirs.rulebook != mine.rulebook
+  } else {
+    is_later(other.changed_at, own.changed_at)
+  }
+
+  note = comparison(own.changed_at, other.changed_at, changes)
+  Offer { part: :rulebook, title: "Rulebook", note, is_suggested }
 }
 
 fn section_offer(mine: Robot, theirs: Robot, section: Section) -> Offer? {
@@ -114,17 +136,20 @@ fn section_offer(mine: Robot, theirs: Robot, section: Section) -> Offer? {
   if section.role == :base and mine.frame != theirs.frame { changes.insert(0, "frame") }
   if changes.is_empty() { return none }
 
-  is_newer = is_later(section.changed_at, own.changed_at)
-  newest = if is_newer {
+  note = comparison(own.changed_at, section.changed_at, changes)
+  Offer { part, title, note, is_suggested: is_later(section.changed_at, own.changed_at) }
+}
+
+fn comparison(my_time: Moment?, their_time: Moment?, changes: [Str]) -> Text {
+  newest = if is_later(their_time, my_time) {
     "Theirs"
-  } else if is_later(own.changed_at, section.changed_at) {
+  } else if is_later(my_time, their_time) {
     "Yours"
   } else {
     "Neither"
   }
 
-  note = "{newest} is newer. They differ in {changes.join(", ")}."
-  Offer { part, title, note, is_suggested: is_newer }
+  "{newest} is newer. They differ in {changes.join(", ")}."
 }
 
 fn removal_offer(theirs: Robot, own: Section) -> Offer? {
@@ -143,7 +168,7 @@ fn differences(a: Section, b: Section) -> List<Str> {
   claim result.is_empty() == say_the_same(a, b)
 
   (x, y) = (a.facts, b.facts)
-  comparisons = [
+  names_of_changed([
     ("name", x.name != y.name),
     ("weight", x.grams != y.grams),
     ("height", x.height != y.height),
@@ -153,8 +178,10 @@ fn differences(a: Section, b: Section) -> List<Str> {
     ("shared parts", x.needs != y.needs),
     ("student", a.owner != b.owner),
     ("signature", a.is_signed != b.is_signed),
-  ]
+  ])
+}
 
+fn names_of_changed(comparisons: [(Str, Bool)]) -> List<Str> {
   comparisons.filter(it => it.1).map(it => it.0)
 }
 
@@ -177,7 +204,7 @@ pub fn merge(edit mine: Robot, theirs: Robot, parts: [Part], now: Moment) -> Lis
 
 fn take_parts(edit mine: Robot, theirs: Robot, parts: [Part]) -> List<Text> {
   claim mine.team == if parts.has(:team) { theirs.team } else { old mine.team }
-  claim mine.rulebook == if parts.has(:rulebook) { theirs.rulebook } else { old mine.rulebook }
+  claim mine.has_rulebook_of(if parts.has(:rulebook) { theirs } else { old mine })
   claim mine.frame == if parts.has(:section(base_id)) { theirs.frame } else { old mine.frame }
 
   // Each section that was here is still here, with its letter. It's theirs if it was ticked, and

@@ -29,7 +29,7 @@ test "each student's newer work is kept" {
     "Drive base: Theirs is newer. They differ in frame, signature.",
     "Claw arm: Yours is newer. They differ in weight.",
     "Camera mast: Theirs is newer. They differ in weight.",
-    "Rulebook: The limits differ.",
+    "Rulebook: Theirs is newer. They differ in limits, signature.",
   ]
 
   parts = suggested(mine, theirs)
@@ -96,6 +96,33 @@ test "the team's details are ticked only for a form that has none" {
   expect blank == named
 }
 
+// A form from before the rulebook had a student or a time.
+fn older_form(weight_limit: Int) -> Robot {
+  frame_and_base = `"frame":{},"sections":[{"id":"base","role":"base"}]`
+  json.decode_strict<Robot>(
+    `{"team":{},"rulebook":{"weight":` + "{weight_limit}}," + frame_and_base + "}"
+  )
+}
+
+fn is_rulebook_ticked(mine: Robot, theirs: Robot) -> Bool { suggested(mine, theirs).has(:rulebook) }
+
+test "between rulebooks that have no time, other limits are ticked only over the sample's" {
+  expect is_rulebook_ticked(sample_robot(), older_form(1))
+  expect is_rulebook_ticked(Robot(), older_form(1))
+  expect not is_rulebook_ticked(older_form(2), older_form(1))
+  expect not is_rulebook_ticked(older_form(2), sample_robot())
+
+  // Maya's signature is neither lost nor lent.
+  expect not is_rulebook_ticked(sample_robot(), older_form(52_000))
+  expect not is_rulebook_ticked(Robot(), sample_robot())
+}
+
+test "a rulebook that has a time is later than one that has none, even with the sample's limits" {
+  var timed = sample_robot()
+  timed.assign_rulebook("Ada", Clock.now())
+  expect is_rulebook_ticked(older_form(1), timed) and not is_rulebook_ticked(timed, older_form(1))
+}
+
 test "new attachments get the letters that are free, and one too many is left out" {
   var mine = sample_robot(), theirs = sample_robot()
   mine.add(Section { id: "ramp", role: :attachment(:g) })
@@ -151,6 +178,11 @@ type Step =
   | sign(Piece, Bool)
   | add
   | remove(Piece)
+  | limit(Few)
+  | assign_rulebook(Few)
+  | sign_rulebook(Bool)
+  | take_rulebook
+  | go_back
   | take_suggested
   | take_one(Piece)
   | take_all
@@ -181,6 +213,11 @@ fn take_step(edit mine: Robot, theirs: Robot, step: Step, now: Moment) {
       mine.add(Section { id: "extra", role: :attachment(letter), changed_at: now })
     }
     :remove(piece) => mine.remove(piece.name, now)
+    :limit(motors) => mine.set_rulebook(Rulebook { motors }, now)
+    :assign_rulebook(student) => mine.assign_rulebook(["", "Ada", "Bo"][student], now)
+    :sign_rulebook(is_signed) => mine.set_rulebook_signed(is_signed, now)
+    :take_rulebook => expect merge(edit mine, theirs, [:rulebook], now).is_empty()
+    :go_back => mine.revert_to(sample_robot(), now)
     :take_one(piece) => expect merge(edit mine, theirs, [:section(piece.name)], now).is_empty()
     :take_suggested => {
       parts = suggested(mine, theirs)
@@ -198,6 +235,7 @@ test "however two students edit and swap files, every signature was really given
 ) {
   var forms = [sample_robot(), sample_robot()]
   var given = signings(sample_robot())
+  var given_for_limits: List<(Text, Rulebook)> = [("Maya", Rulebook {})]
   for (is_second, step, clock_minutes) in turns {
     at = if is_second { 1 } else { 0 }
     file = json.decode_strict<Robot>(json.encode(forms[1 - at]))
@@ -209,6 +247,13 @@ test "however two students edit and swap files, every signature was really given
     }
 
     expect signings(forms[at]).all(it => given.has(it) and not it.student.is_blank())
+
+    (student, limits) = (forms[at].signoff.owner, forms[at].rulebook)
+    if step == :sign_rulebook(true) and not student.is_blank() {
+      given_for_limits.push((student, limits))
+    }
+
+    expect not forms[at].signoff.is_signed or given_for_limits.has((student, limits))
   }
 }
 

@@ -1,4 +1,4 @@
-// How far along each section is.
+// How far along each section is, and the rulebook.
 import ./inspection { gaps }
 import ./legality { is_filled_in }
 import ./robot { Robot }
@@ -28,6 +28,17 @@ pub fn progress_of(robot: Robot, section: Section) -> Progress {
   if section.is_signed { :signed } else { :unsigned }
 }
 
+pub fn rulebook_progress(robot: Robot) -> Progress {
+  claim (result == :signed) == is_rulebook_signed(robot)
+
+  if robot.signoff.owner.is_blank() { return :unassigned }
+  if robot.signoff.is_signed { :signed } else { :unsigned }
+}
+
+pub spec fn is_rulebook_signed(robot: Robot) -> Bool {
+  robot.signoff.is_signed and not robot.signoff.owner.is_blank()
+}
+
 // The packet is a draft for as long as there are any of these.
 pub fn outstanding(robot: Robot) -> List<Section> {
   claim is_permutation(result, robot.sections.filter(section => not is_signed_off(robot, section)))
@@ -35,4 +46,9 @@ pub fn outstanding(robot: Robot) -> List<Section> {
   robot.in_order().filter(section => progress_of(robot, section) != :signed)
 }
 
-pub fn is_draft(robot: Robot) -> Bool { not outstanding(robot).is_empty() }
+pub fn is_draft(robot: Robot) -> Bool {
+  claim result
+    == not (robot.sections.all(it => is_signed_off(robot, it)) and is_rulebook_signed(robot))
+
+  not outstanding(robot).is_empty() or rulebook_progress(robot) != :signed
+}

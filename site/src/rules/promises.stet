@@ -117,11 +117,10 @@ pub fn new_limits_make_a_draft(mine: Robot, limits: Rulebook, now: Moment) -> Bo
   limits == mine.rulebook or (is_draft(theirs) and is_draft(merged))
 }
 
-// Whatever a teammate does to a section of the form that you sent them, it's ticked when their
-// file comes back, however their clock is set.
+// Whatever a teammate does to a section or the rulebook of the form that you sent them, it's ticked
+// when their file comes back, however their clock is set.
 pub fn work_comes_back(mine: Robot, id: Str, work: Work, their_clock: Moment) -> Bool {
-  // Times end some 18,000 years from now, and nothing can be later than the last.
-  claim if mine.sections.all(it => it.changed_at is not some(time) or time + 1ms > time) { result }
+  claim if has_time_left(mine) { result }
 
   var theirs = copy mine
   match work {
@@ -130,22 +129,48 @@ pub fn work_comes_back(mine: Robot, id: Str, work: Work, their_clock: Moment) ->
     :sign(is_signed) => theirs.set_signed(id, is_signed, their_clock)
     :reframe(frame) => theirs.set_frame(frame, their_clock)
     :remove => theirs.remove(id, their_clock)
+    :set_limits(limits) => theirs.set_rulebook(limits, their_clock)
+    :assign_rulebook(owner) => theirs.assign_rulebook(owner, their_clock)
+    :sign_rulebook(is_signed) => theirs.set_rulebook_signed(is_signed, their_clock)
   }
 
   offers(mine, theirs).all(offer => offer.is_suggested)
 }
 
-pub type Work = describe(Facts) | assign(Text) | sign(Bool) | reframe(Frame) | remove
+pub type Work =
+  | describe(Facts)
+  | assign(Text)
+  | sign(Bool)
+  | reframe(Frame)
+  | remove
+  | set_limits(Rulebook)
+  | assign_rulebook(Text)
+  | sign_rulebook(Bool)
+
+// Times end some 18,000 years from now, and nothing can be later than the last.
+spec fn has_time_left(robot: Robot) -> Bool {
+  robot.sections.all(it => it.changed_at is not some(time) or time + 1ms > time)
+    and (every _, time in robot.removals { time + 1ms > time })
+    and (robot.signoff.changed_at is not some(time) or time + 1ms > time)
+}
 
 // The same goes for a teammate who sends you their form and then goes back to any other version of
-// it. Each of your sections that this changes is ticked.
-pub fn undoing_comes_back(mine: Robot, version: Robot, their_clock: Moment) -> Bool {
-  claim if mine.sections.all(it => it.changed_at is not some(time) or time + 1ms > time) { result }
+// it. Whatever this changes, drops or brings back is ticked. That leaves the team's details, and a
+// section that your form has never heard of.
+pub fn undoing_comes_back(
+  mine: Robot,
+  version: Robot,
+  their_clock: Moment,
+  is_replacement: Bool,
+) -> Bool {
+  claim if has_time_left(mine) { result }
 
   var theirs = copy mine
-  theirs.revert_to(version, their_clock)
+  theirs.revert_to(version, their_clock, is_replacement: is_replacement)
   offers(mine, theirs).all(offer => {
-    offer.is_suggested or not mine.sections.any(it => offer.part == :section(it.id))
+    offer.is_suggested
+      or offer.part == :team
+      or (offer.part is :section(id) and mine.section(id) is none and not mine.removals.has(id))
   })
 }
 

@@ -1,6 +1,6 @@
 // The whole form, and the ways in which it can change.
 import json { Json }
-import ./rulebook { Rulebook }
+import ./rulebook { Rulebook, Signoff }
 import ./section { Facts, Millimeters, Mount, Port, Section, time_after }
 import ./setup { Letter, Setup }
 
@@ -20,6 +20,7 @@ pub data Frame {
 pub type Robot {
   pub team: Team,
   pub readonly rulebook: Rulebook,
+  pub readonly signoff: Signoff = Signoff {},
   pub readonly frame: Frame,
   pub readonly sections: List<Section>,
 
@@ -44,10 +45,10 @@ pub fn Robot.new() -> Robot {
   Robot.on_base(Frame { mounts: Mount.all }, Section { id: base_id, role: :base })
 }
 
-pub fn Robot.on_base(frame: Frame, base: Section) -> Robot {
+pub fn Robot.on_base(frame: Frame, base: Section, signoff: Signoff = Signoff {}) -> Robot {
   require base.id == base_id and base.role == :base
 
-  Robot { team: Team {}, rulebook: Rulebook {}, frame, sections: [base] }
+  Robot { team: Team {}, rulebook: Rulebook {}, signoff, frame, sections: [base] }
 }
 
 pub fn Robot.section(self, id: Str) -> read Section? {
@@ -80,8 +81,8 @@ pub fn Robot.in_order(self) -> List<Section> {
 
 pub fn Robot.students(self) -> List<Text> {
   var names = List<Text>()
-  for section in @sections {
-    if not section.owner.is_blank() and not names.has(section.owner) { names.push(section.owner) }
+  for owner in @sections.map(it => it.owner) + [@signoff.owner] {
+    if not owner.is_blank() and not names.has(owner) { names.push(owner) }
   }
 
   names.sorted()
@@ -111,7 +112,12 @@ pub fn Robot.everything(self) -> Setup {
 
 // Whether the team, the rulebook and the frame are all as they were.
 spec fn Robot.differs_only_in_sections(self, before: Robot) -> Bool {
-  @team == before.team and @rulebook == before.rulebook and @frame == before.frame
+  @team == before.team and @has_rulebook_of(before) and @frame == before.frame
+}
+
+// Whether two forms have the same limits, with the same student, signature and time.
+pub spec fn Robot.has_rulebook_of(self, other: Robot) -> Bool {
+  @rulebook == other.rulebook and @signoff == other.signoff
 }
 
 // Returns false, and does nothing, if the section's id or its letter is taken.
@@ -229,17 +235,12 @@ pub fn Robot.set_frame(edit self, frame: Frame, now: Moment) {
       }
   }
 
-  claim @team == old @team and @rulebook == old @rulebook
+  claim @team == old @team and @has_rulebook_of(old self)
 
   if @frame == frame { return }
   @frame = frame
   @sections[0].mark_changed(now)
 }
-
-pub fn Robot.set_rulebook(edit self, rulebook: Rulebook, now: Moment) { @rulebook = rulebook }
-
-// Takes the rulebook from a teammate's form.
-pub fn Robot.adopt_rulebook(edit self, theirs: Robot) { @rulebook = theirs.rulebook }
 
 // Hands a section to a student, who then has to sign it for themselves.
 pub fn Robot.assign(edit self, id: Str, owner: Str, now: Moment) {
@@ -282,12 +283,66 @@ pub fn Robot.set_signed(edit self, id: Str, is_signed: Bool, now: Moment) {
   @sections[at].changed_at = @sections[at].time_of_change(now)
 }
 
+pub fn Robot.set_rulebook(edit self, rulebook: Rulebook, now: Moment) {
+  spec changed_at = time_after(old @signoff.changed_at, now)
+  claim self
+    == if rulebook != old @rulebook {
+      Robot {
+        ..old self,
+        rulebook,
+        signoff: Signoff { ..old @signoff, is_signed: false, changed_at },
+      }
+    } else {
+      old self
+    }
+
+  if @rulebook == rulebook { return }
+  @rulebook = rulebook
+  @signoff.mark_changed(now)
+}
+
+pub fn Robot.assign_rulebook(edit self, owner: Str, now: Moment) {
+  spec changed_at = time_after(old @signoff.changed_at, now)
+  claim self
+    == if owner != old @signoff.owner {
+      Robot { ..old self, signoff: Signoff { owner, is_signed: false, changed_at } }
+    } else {
+      old self
+    }
+
+  if @signoff.owner == owner { return }
+  @signoff.owner = owner
+  @signoff.mark_changed(now)
+}
+
+pub fn Robot.set_rulebook_signed(edit self, is_signed: Bool, now: Moment) {
+  spec changed_at = time_after(old @signoff.changed_at, now)
+  claim self
+    == if not (is_signed and old @signoff.owner.is_blank()) {
+      Robot { ..old self, signoff: Signoff { ..old @signoff, is_signed, changed_at } }
+    } else {
+      old self
+    }
+
+  if is_signed and @signoff.owner.is_blank() { return }
+  @signoff.is_signed = is_signed
+  @signoff.changed_at = time_after(@signoff.changed_at, now)
+}
+
+// Takes a teammate's limits, together with the signature that's under them, if there is one.
+pub fn Robot.adopt_rulebook(edit self, theirs: Robot) {
+  @rulebook = theirs.rulebook
+  @signoff = theirs.signoff
+}
+
 // Goes back to another version of the form, when teammates may already have this one. To them
-// that's a new change, so each section that it alters, brings back or drops is timed as one. But if
+// that's a new change, so each part that it alters, brings back or drops is timed as one. But if
 // one of the two replaced the other whole, the only removals are those that the version has.
 pub fn Robot.revert_to(edit self, version: Robot, now: Moment, is_replacement: Bool = false) {
   // But for the times, the form is just as that version had it.
-  claim @differs_only_in_sections(version) and @sections.size == version.sections.size
+  claim @team == version.team and @frame == version.frame and @rulebook == version.rulebook
+  claim @signoff == Signoff { ..version.signoff, changed_at: @signoff.changed_at }
+  claim @sections.size == version.sections.size
   claim every i, section in version.sections {
     @sections[i] == Section { ..section, changed_at: @sections[i].changed_at }
   }
@@ -297,12 +352,18 @@ pub fn Robot.revert_to(edit self, version: Robot, now: Moment, is_replacement: B
     if (old @sections).has(section) and old @frame == version.frame { @sections.has(section) }
   }
 
+  claim if (old self).has_rulebook_of(version) { @has_rulebook_of(version) }
   claim if is_replacement {
     every id: Text { @removals.has(id) == version.removals.has(id) }
   }
 
   sent = copy self
   self = version
+  @signoff.changed_at = sent.signoff.changed_at
+  if @rulebook != sent.rulebook or @signoff != sent.signoff {
+    @signoff.changed_at = time_after(sent.signoff.changed_at, now)
+  }
+
   if not is_replacement { @hear_of(sent.removals) }
   for own in sent.sections {
     if version.removals.has(own.id) or (not is_replacement and version.section(own.id) is none) {
@@ -330,7 +391,7 @@ pub fn Robot.adopt(edit self, section: Section, their_frame: Frame) -> Bool {
   claim every i, own in old @sections { own.id == section.id or @sections.get(i) == own }
   claim if result { @has_copy_of(section) }
   claim @frame == if section.id == base_id { their_frame } else { old @frame }
-  claim @team == old @team and @rulebook == old @rulebook
+  claim @team == old @team and @has_rulebook_of(old self)
 
   // Nothing else is added, and no letter changes that doesn't have to.
   spec is_new = (old @sections).all(own => own.id != section.id)

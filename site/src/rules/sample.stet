@@ -1,11 +1,13 @@
 // The robot that a first visit shows. It has a failure of most kinds, to show what the page is for.
 import ./robot { Frame, Robot, Team, base_id }
+import ./rulebook { Signoff }
 import ./section { Amps, Circuit, Facts, Mount, Port, Reach, Role, Section, Wire }
 
 pub fn sample_robot() -> Robot {
   var robot = Robot.on_base(
     Frame { length: 760, width: 700, mounts: Mount.all, ports: 20 },
     section(base_id, :base, "Maya", drive_base()),
+    signoff: Signoff { owner: "Maya", is_signed: true },
   )
 
   robot.team = Team { number: "4217", name: "Torque Wrens", robot_name: "Magpie" }

@@ -78,7 +78,9 @@ view Comparison(theirs: Robot) {
           <b>{offer.title}</b>
           if offer.part is :removal(_) { <span class="status danger">"Removal"</span> }
           <small>{offer.note}</small>
-          for i, line in words.consequences(form.robot, offer.part) key i { <small>{line}</small> }
+          for i, line in words.consequences(form.robot, theirs, offer.part) key i {
+            <small>{line}</small>
+          }
         </span>
       </label>
     }

@@ -2,8 +2,9 @@
 import icons { Icon }
 import locale
 import ../form
+import ../packet
 import ../rules/inspection { problems }
-import ../rules/progress { is_draft, outstanding }
+import ../rules/progress { is_draft, outstanding, rulebook_progress }
 import ../rules/section { Wire }
 import ../words
 import ./packet_tables { CircuitTable, LimitTable, PieceTable, SetupTable }
@@ -11,17 +12,22 @@ import ./tags { ProblemList, SetupTags }
 
 pub view PacketScreen() {
   live waiting = outstanding(form.robot)
+  live awaits_rulebook = rulebook_progress(form.robot) != :signed
 
   <div class="desk">
     <div class="toolbar">
       <p role="status">
-        if @waiting.is_empty() {
+        if @waiting.is_empty() and not @awaits_rulebook {
           "Every section is signed."
         } else {
           "This is a draft until these are signed: "
           for i, section in @waiting {
             if i > 0 { ", " }
             <a href="/?screen=sections&id={section.id}">{section.title()}</a>
+          }
+          if @awaits_rulebook {
+            if not @waiting.is_empty() { ", " }
+            <a href="/?screen=rulebook">"Rulebook"</a>
           }
         }
       </p>
@@ -53,7 +59,10 @@ view Packet() {
         <Forbidden/>
       </Chapter>
     }
-    <Chapter title="Limits" lead="Beside each limit is the legal setup that comes closest to it.">
+    <Chapter
+      title="Limits"
+      lead="{packet.rulebook_signature(form.robot)} Beside each limit is the legal setup that comes closest to it."
+    >
       <LimitTable/>
     </Chapter>
     <Chapter title="Wiring" lead="The largest breaker allowed is {breaker_limits()}.">

@@ -1,5 +1,6 @@
+import json
 import test_tabs { BrowserTab, css, open_tab }
-import ../helpers { open_with }
+import ../helpers { enter, older_form, open_with }
 import ../rules/merge { merge }
 import ../rules/robot { Robot, base_id }
 import ../rules/sample { sample_robot }
@@ -88,7 +89,12 @@ test "one unsigned section of any kind keeps the packet a draft" {
 
 test "a signed attachment that was merged without its shared part keeps the packet a draft" {
   var robot = Robot()
-  _ = merge(edit robot, sample_robot(), [:section(base_id), :section("claw")], Clock.now())
+  _ = merge(
+    edit robot,
+    sample_robot(),
+    [:section(base_id), :section("claw"), :rulebook],
+    Clock.now(),
+  )
   tab = open_with(robot)
   tab.click("Packet")
   expect tab.texts(css(".stamp")) == ["Draft"]
@@ -111,4 +117,22 @@ test "a blank form's packet lists no setup" {
   tab.click("Packet")
   expect tab.has_text(css("#setups"), "No setup is legal yet.")
   expect row(tab, "limits", 1) == "Weight | 52,000 g | — | — | — | "
+}
+
+test "a blank or an older form's rulebook is unsigned, and the packet names whoever signs it" {
+  tab = open_tab("/?screen=packet")
+  expect tab.has_text(css(".paper"), "The rulebook is signed by Maya.")
+  tab.store(:unsent, "robot", json.encode(Robot()))
+  expect tab.texts(css(".toolbar a")) == ["Base", "Rulebook"]
+  tab.store(:unsent, "robot", older_form)
+  expect tab.texts(css(".stamp")) == ["Draft"] and tab.texts(css(".toolbar a")) == ["Rulebook"]
+  expect tab.has_text(css(".paper"), "The rulebook is not signed.")
+
+  tab.click(css(".toolbar a"))
+  expect tab.is_disabled("Sign")
+  enter(tab, "Student", "Zed")
+  tab.click("Sign")
+  tab.click("Packet")
+  expect tab.texts(css(".stamp")) == ["Team signed"]
+  expect tab.has_text(css(".paper"), "The rulebook is signed by Zed.")
 }

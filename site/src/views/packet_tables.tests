@@ -59,6 +59,8 @@ fn sketched_robot(sketches: [Sketch], limits: [Int]) -> Robot {
   }
 
   robot.set_rulebook(rulebook, Clock.now())
+  robot.assign_rulebook("Ada", Clock.now())
+  robot.set_rulebook_signed(true, Clock.now())
   for i, sketch in sketches {
     [front, rear, left, right] = sketch.sides
     own = Facts {

@@ -1,10 +1,12 @@
 // The rulebook's limits, each beside a plot of how the setups measure against it.
 import ../form
+import ../rules/progress { rulebook_progress }
 import ../rules/readings { Reading, largest, readings }
 import ../rules/rulebook { Limit, Measure, Rulebook }
 import ../rules/section { Wire }
 import ../words
 import ./entries { WithUnit }
+import ./signature { Signature }
 
 pub view RulebookScreen() {
   <header>
@@ -21,6 +23,14 @@ pub view RulebookScreen() {
       "Restore the sample limits"
     </button>
   </header>
+  <Signature
+    owner={form.robot.signoff.owner}
+    progress={rulebook_progress(form.robot)}
+    subject="the rulebook"
+    source="your competition's manual"
+    on.assign={form.assign_rulebook(value)}
+    on.sign={form.set_rulebook_signed(value)}
+  />
   <section>
     <hgroup>
       <h2>"The most that a setup may have"</h2>

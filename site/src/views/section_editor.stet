@@ -3,6 +3,7 @@ import icons { Icon }
 import router
 import widgets/toasts
 import ../form
+import ../rules/progress { progress_of }
 import ../rules/section { Section }
 import ./circuits { Circuits }
 import ./entries { DistanceField, TextField, WithUnit }
@@ -24,7 +25,14 @@ pub view SectionEditor(section: Section) {
         </button>
       }
     </header>
-    <Signature section={section}/>
+    <Signature
+      owner={section.owner}
+      progress={progress_of(form.robot, section)}
+      subject="this section"
+      source="the real robot"
+      on.assign={form.assign(id, value)}
+      on.sign={form.set_signed(id, value)}
+    />
     <div class="fields">
       <TextField
         label="Name"

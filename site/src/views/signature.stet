@@ -1,59 +1,63 @@
-// Who is filling in a section, and whether they've signed it.
+// Who is filling in a section or the rulebook, and whether they've signed it.
 import avatar { Avatar }
 import text_search
 import widgets/combobox
 import ../form
-import ../rules/progress { Progress, progress_of }
-import ../rules/section { Section }
+import ../rules/progress { Progress }
 
-pub view Signature(section: Section) {
-  live progress = progress_of(form.robot, section)
-
+pub view Signature(
+  owner: Str,
+  progress: Progress,
+  subject: Str,
+  source: Str,
+  on.assign: Text,
+  on.sign: Bool,
+) {
   // The button that was pressed is then disabled, and can't keep the focus.
   fn set_signed(is_signed: Bool) {
-    form.set_signed(section.id, is_signed)
+    on.sign(is_signed)
     Window.focus("progress")
   }
 
-  <div class="signature" data-progress={@progress.name}>
-    <OwnerField section={section}/>
+  <div class="signature" data-progress={progress.name}>
+    <OwnerField owner={owner} on.assign={on.assign(value)}/>
     // Pressing a button finishes the entry that's being typed, which takes the signature off. One
     // button for both would turn from Unsign to Sign in the middle of that press.
     <div class="buttons">
-      <button disabled={@progress != :signed} on.click={set_signed(false)}>"Unsign"</button>
+      <button disabled={progress != :signed} on.click={set_signed(false)}>"Unsign"</button>
       <button
-        class.primary={@progress == :unsigned}
-        disabled={@progress != :unsigned}
+        class.primary={progress == :unsigned}
+        disabled={progress != :unsigned}
         on.click={set_signed(true)}
       >
         "Sign"
       </button>
     </div>
     <p id="progress" role="status" tabindex="-1">
-      match @progress {
-        :unassigned => "Put your name here to take this section."
+      match progress {
+        :unassigned => "Put your name here to take {subject}."
         :unfinished => "Fill in the blanks, and then sign."
-        :unsigned => "Sign when you've checked it against the real robot."
+        :unsigned => "Sign when you've checked it against {source}."
         :signed => "Signed. Any change takes the signature off."
       }
     </p>
   </div>
 }
 
-view OwnerField(section: Section) {
+view OwnerField(owner: Str, on.assign: Text) {
   var typed: Text? = none
   live matches = form.robot.students().filter(name => text_search.contains(name, @typed else ""))
 
   fn finish(name: Str) {
     @typed = none
-    form.assign(section.id, name.trim())
+    on.assign(name.trim())
   }
 
   <div class="owner">
     <label for="owner">"Student"</label>
     <combobox.Combobox
       id="owner"
-      text={@typed else section.owner}
+      text={@typed else owner}
       options={@matches}
       on.input={@typed = value}
       on.pick={finish(value)}
