@@ -1,0 +1,53 @@
+import test_tabs { BrowserTab, css, role }
+import ../helpers { enter, open_section }
+
+with test_tabs
+
+fn go_to(tab: BrowserTab, title: Str) {
+  tab.click("Sections")
+  tab.click(css("nav .title", text: title))
+}
+
+// Goes to the packet, and reads the weight of the setup CD.
+fn weight_of_cd(tab: BrowserTab) -> Text {
+  tab.click("Packet")
+  at = tab.texts(css("#setups tbody td:first-child")).find("CD") else panic("CD is legal")
+  tab.texts(css("#setups tbody td:nth-child(3)"))[at]
+}
+
+// The claw needs a second air supply in place of the first, and every section is signed.
+fn with_two_air_supplies() -> BrowserTab {
+  tab = open_section("mast")
+  tab.click("Sign")
+  tab.click("Add a shared part")
+  for (field, text) in [
+    ("Name", "air supply"), ("Weight", "2380"), ("Height", "360"), ("Student", "Zed"),
+  ] {
+    enter(tab, field, text)
+  }
+
+  tab.click("Sign")
+  go_to(tab, "Claw arm")
+  tab.click("Air supply (2,380 g)")
+  tab.click("air supply (2,380 g)")
+  tab.click("Sign")
+  tab
+}
+
+test "two shared parts with one name are pointed out, until Keep this one makes them one" {
+  set_time_limit(2m)
+  tab = with_two_air_supplies()
+  expect (weight_of_cd(tab), tab.texts(css(".stamp"))) == ("46,395", ["Draft"])
+  expect tab.has_text(role(:alert), "2 shared parts are named “Air supply”")
+  for title in ["air supply", "Air supply"] {
+    go_to(tab, title)
+    expect tab.has_text(role(:alert), "2 shared parts are named “{title}”")
+  }
+
+  tab.click("Keep this one")
+  expect tab.count(role(:alert)) == 0 and weight_of_cd(tab) == "44,015"
+  expect tab.texts(css("#pieces tbody td:first-child"))[7..] == ["Air supply"]
+  expect tab.texts(css(".toolbar a")) == ["Claw arm"] and tab.count(role(:alert)) == 0
+  tab.click("Undo")
+  expect weight_of_cd(tab) == "46,395" and tab.texts(css(".toolbar a")).is_empty()
+}
