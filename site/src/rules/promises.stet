@@ -1,4 +1,5 @@
 // The harm that the page must never do, said of the lists and the figures that it shows.
+import unicode
 import ./assembly { assemble }
 import ./legality {
   are_all_apart, are_apart, can_be_built, is_filled_in, is_legal, is_on_robot, pieces_of,
@@ -104,6 +105,15 @@ pub proof fn stamp_waits_for_every_piece(robot: Robot, piece: Section) {
   claim every id in piece.facts.needs {
     any part in robot.sections { part.id == id and part.role == :shared and part.is_signed }
   }
+}
+
+// Nor while it lists two shared parts under one name, which may be one part that's counted twice.
+pub proof fn stamp_waits_for_namesakes(robot: Robot, a: Section, b: Section) {
+  require not is_draft(robot) and robot.sections.has(a) and robot.sections.has(b)
+  require a.role == :shared and b.role == :shared and a.id != b.id
+
+  spec name = unicode.name_key(a.facts.name)
+  claim name.is_empty() or name != unicode.name_key(b.facts.name)
 }
 
 // The stamp never outlasts a change to the limits, whether that's made here or by a teammate whose
