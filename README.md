@@ -25,8 +25,6 @@ It's written in Stet, whose pages are experimental, and has only been tried in C
 - **What if two students each add an attachment under one letter?** The merge gives theirs the first
   free letter and doesn't say so, which can move their next attachment along too. The two copies
   then print different codes for one setup, until one replaces the other.
-- **What if two students each add the same shared part?** They're two parts, even with one name, so
-  a setup that needs both counts both. Someone has to remove one, and tick the other in its place.
 
 ## The rules that it keeps
 
@@ -59,6 +57,11 @@ You may also notice these.
   under any name.
 - Maya has signed the sample's rulebook. A blank form's is unsigned, and so is that of a form or a
   file from before rulebooks were signed.
+- If two students each add the same shared part, it's two parts after a merge, and both count. The
+  page can tell only by their names, so it misses one part that's under two names. While two have
+  the same name, ignoring case, their sections and the Packet screen say so, and the packet is a
+  draft. Blank names don't match. Rename one, or press "Keep this one", which removes any others of
+  that name, and makes each attachment that needed one need the kept one, as one step to undo.
 - The clock decides a tick. A merge ticks the sections that the file changed later, going by each
   computer's clock, and you can choose otherwise. In a tie, yours is kept. A change always counts as
   later than the copy that it was made to, even if the clock is behind. So if the form came from a

@@ -91,6 +91,11 @@ pub fn remove(id: Str) {
   change(it => it.remove(id, now))
 }
 
+pub fn keep_only(id: Str) {
+  now = Clock.now()
+  change(it => it.keep_only(id, now))
+}
+
 pub fn describe(id: Str, revise: pure fn(edit Facts)) {
   now = Clock.now()
   change(it => {

@@ -2,7 +2,7 @@
 import ./inspection { gaps }
 import ./legality { is_filled_in }
 import ./robot { Robot }
-import ./section { Section }
+import ./section { Section, are_namesakes }
 
 pub table Progress | label: Str        | tone: Literal {
   unassigned       | "Needs a student" | "muted"
@@ -46,9 +46,28 @@ pub fn outstanding(robot: Robot) -> List<Section> {
   robot.in_order().filter(section => progress_of(robot, section) != :signed)
 }
 
+// The first of each group of shared parts that have one name.
+pub fn doubled_parts(robot: Robot) -> List<Section> {
+  claim result.is_empty() == has_no_namesakes(robot)
+
+  var found = List<Section>()
+  for part in robot.sections {
+    is_found = found.any(it => are_namesakes(it, part))
+    if not is_found and not robot.namesakes(part).is_empty() { found.push(part) }
+  }
+
+  found
+}
+
+spec fn has_no_namesakes(robot: Robot) -> Bool {
+  every a in robot.sections { every b in robot.sections { not are_namesakes(a, b) } }
+}
+
 pub fn is_draft(robot: Robot) -> Bool {
   claim result
-    == not (robot.sections.all(it => is_signed_off(robot, it)) and is_rulebook_signed(robot))
+    == not (robot.sections.all(it => is_signed_off(robot, it)) and is_rulebook_signed(robot) and has_no_namesakes(robot))
 
-  not outstanding(robot).is_empty() or rulebook_progress(robot) != :signed
+  not outstanding(robot).is_empty()
+    or rulebook_progress(robot) != :signed
+    or not doubled_parts(robot).is_empty()
 }

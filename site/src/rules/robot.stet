@@ -1,7 +1,7 @@
 // The whole form, and the ways in which it can change.
 import json { Json }
 import ./rulebook { Rulebook, Signoff }
-import ./section { Facts, Millimeters, Mount, Port, Section, time_after }
+import ./section { Facts, Millimeters, Mount, Port, Section, are_namesakes, time_after }
 import ./setup { Letter, Setup }
 
 // Every form's base has this id, so that forms which were begun apart can still be merged.
@@ -71,6 +71,10 @@ pub fn Robot.attachments(self) -> List<Section> {
 }
 
 pub fn Robot.shared_parts(self) -> List<Section> { @sections.filter(it => it.role == :shared) }
+
+pub fn Robot.namesakes(self, part: Section) -> List<Section> {
+  @sections.filter(other => are_namesakes(part, other))
+}
 
 // Every section, in the order that the page lists them.
 pub fn Robot.in_order(self) -> List<Section> {
@@ -175,6 +179,21 @@ spec fn without_need(section: Section, id: Str, now: Moment) -> Section {
   if not section.facts.needs.has(id) { return section }
   facts = Facts { ..section.facts, needs: section.facts.needs.filter(it => it != id) }
   Section { ..section, facts, is_signed: false, changed_at: section.time_of_change(now) }
+}
+
+// Removes a shared part's namesakes, and makes each attachment that needed one need this part.
+pub fn Robot.keep_only(edit self, id: Str, now: Moment) {
+  for other in @namesakes(@section(id) else return) { @replace_part(other.id, id, now) }
+}
+
+fn Robot.replace_part(edit self, id: Str, kept_id: Str, now: Moment) {
+  for i in 0..@sections.size {
+    needs = @sections[i].facts.needs
+    if needs.has(id) and not needs.has(kept_id) { @sections[i].facts.needs.push(kept_id) }
+  }
+
+  // This takes the signature off each of those.
+  @remove(id, now)
 }
 
 // Whether a removal is of a section that this form lacks, and is later than any that it knows of.

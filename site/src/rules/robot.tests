@@ -73,6 +73,42 @@ test "removing a shared part changes the attachments that needed it, and the bas
     == [(base_id, 0, true), ("arm", 0, false)]
 }
 
+fn part(id: Str, name: Str) -> Section { Section { id, role: :shared, facts: Facts { name } } }
+
+test "shared parts are namesakes whatever their case, unless they're blank" {
+  var robot = Robot()
+  for i, name in ["Öl tank", "öL TANK", "Ol tank", "", "", " ", " "] {
+    robot.add(part("{i}", name))
+  }
+
+  robot.add(Section { id: "arm", role: :attachment(:a), facts: Facts { name: "Öl tank" } })
+  expect robot.sections.filter(it => not robot.namesakes(it).is_empty()).map(it => it.id)
+    == ["0", "1"]
+}
+
+test "keeping one of three namesakes hands it each need of the others, once" (
+  needs: [[Bool; 4]; 2],
+) {
+  ids: List<Text> = ["kept", "second", "third", "other"]
+  var robot = Robot()
+  for i, name in ["Air", "air", "AIR", "Oil"] { robot.add(part(ids[i], name)) }
+  for i, ticks in needs {
+    facts = Facts { needs: [0, 1, 2, 3].filter(k => ticks[k]).map(k => ids[k]) }
+    robot.add(Section { id: "arm {i}", role: :attachment(Letter.all[i]), facts, is_signed: true })
+  }
+
+  robot.keep_only("kept", Clock.now())
+  expect robot.shared_parts().map(it => it.id) == ["kept", "other"]
+  expect robot.removals.keys() == ["second", "third"]
+  for i, arm in robot.attachments() {
+    [kept, second, third, other] = needs[i]
+    var expected = List<Text>()
+    if kept or second or third { expected.push("kept") }
+    if other { expected.push("other") }
+    expect (arm.facts.needs.sorted(), arm.is_signed) == (expected, not (second or third))
+  }
+}
+
 test "a saved form reads back, unless two sections have one id or a weight isn't whole" {
   var robot = with_arm_and_pump()
   robot.describe("arm", Facts { grams: 1234 }, Clock.now())

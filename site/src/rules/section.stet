@@ -1,4 +1,5 @@
 // A section of the form describes one piece of the robot: its base, an attachment or a shared part.
+import unicode
 import ./setup { Letter }
 
 pub type Grams = Int where 0 <= it <= 1_000_000, "Enter whole grams, from 0 to 1,000,000."
@@ -93,6 +94,13 @@ pub fn time_after(last_change: Moment?, now: Moment) -> Moment {
 
   last = last_change else return now
   if now > last { now } else { last + 1ms }
+}
+
+// Whether these are two shared parts with the same name, ignoring case. Blank names don't match.
+pub fn are_namesakes(a: Section, b: Section) -> Bool {
+  if a.role != :shared or b.role != :shared or a.id == b.id { return false }
+  name = unicode.name_key(a.facts.name)
+  not name.is_empty() and name == unicode.name_key(b.facts.name)
 }
 
 pub fn Section.letter(self) -> Letter? {

@@ -1,6 +1,7 @@
 .desk { width: 100%; max-width: 58rem; margin-inline: auto }
 .toolbar { display: flex; flex-wrap: wrap; align-items: center; justify-content: space-between; gap: 0.75rem; margin-bottom: 1.25rem }
 .toolbar p { margin: 0 }
+.toolbar > :global(.alert) { flex-basis: 100%; margin: 0 }
 
 .paper { --background: white; display: block; background: white; color: var(--foreground); counter-reset: chapter }
 

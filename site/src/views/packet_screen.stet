@@ -4,9 +4,10 @@ import locale
 import ../form
 import ../packet
 import ../rules/inspection { problems }
-import ../rules/progress { is_draft, outstanding, rulebook_progress }
+import ../rules/progress { doubled_parts, is_draft, outstanding, rulebook_progress }
 import ../rules/section { Wire }
 import ../words
+import ./namesakes { NamesakeWarning }
 import ./packet_tables { CircuitTable, LimitTable, PieceTable, SetupTable }
 import ./tags { ProblemList, SetupTags }
 
@@ -34,6 +35,11 @@ pub view PacketScreen() {
       <button class="primary" on.click={Window.print()}>
         <Icon name={icons.printer}/>"Print or save as PDF"
       </button>
+      for part in doubled_parts(form.robot) {
+        <NamesakeWarning part={part}>
+          <a class="button" href="/?screen=sections&id={part.id}">"Open “{part.title()}”"</a>
+        </NamesakeWarning>
+      }
     </div>
     <Packet/>
   </div>

@@ -7,6 +7,7 @@ import ../rules/progress { progress_of }
 import ../rules/section { Section }
 import ./circuits { Circuits }
 import ./entries { DistanceField, TextField, WithUnit }
+import ./namesakes { NamesakeWarning }
 import ./needs { Needs }
 import ./placement { Placement }
 import ./signature { Signature }
@@ -25,6 +26,9 @@ pub view SectionEditor(section: Section) {
         </button>
       }
     </header>
+    <NamesakeWarning part={section}>
+      <button on.click={keep_only(section)}>"Keep this one"</button>
+    </NamesakeWarning>
     <Signature
       owner={section.owner}
       progress={progress_of(form.robot, section)}
@@ -72,6 +76,12 @@ fn remove(section: Section) {
   toasts.show("Removed “{section.title()}”. Undo brings it back.")
   router.push("/?screen=sections")
   form.remove(section.id)
+}
+
+fn keep_only(part: Section) {
+  toasts.show("Kept only this “{part.title()}”. Undo takes that back.")
+  form.keep_only(part.id)
+  Window.focus("progress")
 }
 
 view FrameFields() {

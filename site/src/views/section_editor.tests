@@ -47,7 +47,17 @@ test "two shared parts with one name are pointed out, until Keep this one makes 
   tab.click("Keep this one")
   expect tab.count(role(:alert)) == 0 and weight_of_cd(tab) == "44,015"
   expect tab.texts(css("#pieces tbody td:first-child"))[7..] == ["Air supply"]
-  expect tab.texts(css(".toolbar a")) == ["Claw arm"] and tab.count(role(:alert)) == 0
+  expect tab.texts(css("[role=status] a")) == ["Claw arm"] and tab.count(role(:alert)) == 0
   tab.click("Undo")
-  expect weight_of_cd(tab) == "46,395" and tab.texts(css(".toolbar a")).is_empty()
+  expect weight_of_cd(tab) == "46,395" and tab.texts(css("[role=status] a")).is_empty()
+}
+
+test "renaming one of two namesakes settles it" {
+  set_time_limit(2m)
+  tab = with_two_air_supplies()
+  go_to(tab, "air supply")
+  enter(tab, "Name", "Second tank")
+  expect tab.count(role(:alert)) == 0
+  tab.click("Sign")
+  expect (weight_of_cd(tab), tab.texts(css(".stamp"))) == ("46,395", ["Team signed"])
 }
