@@ -184,3 +184,29 @@ test "a teammate's limits keep the packet a draft until they're signed" {
   me.click("Merge")
   expect (tally(me), stamp(me)) == ("28 legal setups out of 64", "Team signed")
 }
+
+fn start_with(student: Str, attachments: [Str]) -> BrowserTab {
+  tab = open_as(student)
+  pick(tab, "Start a blank form")
+  for name in attachments {
+    tab.click("Add an attachment")
+    enter(tab, "Name", name)
+  }
+
+  tab
+}
+
+fn lettered(tab: BrowserTab) -> List<Text> {
+  tab.click("Packet")
+  tab.texts(css("#pieces tbody td:first-child"))[1..]
+}
+
+test "a new attachment keeps its letter if that's free, and its offer says if it won't" {
+  set_time_limit(2m)
+  (me, her) = (start_with("me", ["Ramp"]), start_with("her", ["Horn", "Flag"]))
+  open_file(me, downloaded(her))
+  shown = (notes(me, "Horn")[1..].join(""), notes(me, "Flag")[1..].join(""))
+  me.click("Merge")
+  expect lettered(me) == ["A · Ramp", "B · Flag", "C · Horn"]
+  expect shown == ("It's A in the file and will be C here.", "")
+}
