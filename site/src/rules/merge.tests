@@ -330,3 +330,56 @@ test "a removal is passed on by a student who never had the section" {
     (:cy, :merge_from(:bo)),
   ])
 }
+
+// Who has an attachment under a letter.
+type Use = nobody | only_mine | only_theirs | one_each | both_alike | removed | replaced
+
+test "new attachments keep the letters that are free, and the rest take the first that are left" (
+  letters: [(Use, Bool); 8],
+  is_reversed: Bool,
+) {
+  var mine = Robot(), theirs = Robot(), parts = List<Part>()
+  var expected = List<Text>(), waiting = List<Text>()
+  now = Clock.now()
+  for i, (use, is_ticked) in letters {
+    role = Role.attachment(Letter.all[i])
+    (own, other) = (Section { id: "my {i}", role }, Section { id: "their {i}", role })
+    var holder = ""
+    if use is not :nobody | :only_theirs {
+      mine.add(own)
+      holder = own.id
+    }
+
+    if use is :both_alike | :removed | :replaced { theirs.add(own) }
+    if use is :removed | :replaced {
+      theirs.remove(own.id, now)
+      if is_ticked {
+        parts.push(:removal(own.id))
+        holder = ""
+      }
+    }
+
+    if use is :only_theirs | :one_each | :replaced {
+      theirs.add(other)
+      if is_ticked or use != :only_theirs {
+        parts.push(:section(other.id))
+        if holder.is_empty() { holder = other.id } else { waiting.push(other.id) }
+      }
+    }
+
+    expected.push(holder)
+  }
+
+  for edit holder in expected {
+    if holder.is_empty() and not waiting.is_empty() { holder = waiting.remove(0) }
+  }
+
+  if is_reversed { parts.reverse() }
+  left_out = merge(edit mine, theirs, parts, now)
+  for i, letter in Letter.all {
+    holder = mine.sections.first_where(it => it.letter() == letter)?.id else ""
+    expect (letter, holder) == (letter, expected[i])
+  }
+
+  expect left_out.size == waiting.size
+}
