@@ -20,12 +20,6 @@ It's written in Stet, whose pages are experimental, and has only been tried in C
     stet prove          # proves the claims
     stet release        # writes the site to site/dist, to be served at the top of a site
 
-## Open questions about the brief
-
-- **What if two students each add an attachment under one letter?** The merge gives theirs the first
-  free letter and doesn't say so, which can move their next attachment along too. The two copies
-  then print different codes for one setup, until one replaces the other.
-
 ## The rules that it keeps
 
 A setup is the base, some attachments, and one of each shared part that those need. It's legal only
@@ -57,6 +51,10 @@ You may also notice these.
   under any name.
 - Maya has signed the sample's rulebook. A blank form's is unsigned, and so is that of a form or a
   file from before rulebooks were signed.
+- Your attachments keep their letters in a merge, and a new one keeps its own if that's free in your
+  form. The others then take the first free letters. Each offer says if its letter will differ from
+  the file's. Two copies can so have different codes for one setup, so **print the packet from one
+  copy**.
 - If two students each add the same shared part, it's two parts after a merge, and both count. The
   page can tell only by their names, so it misses one part that's under two names. While two have
   the same name, ignoring case, their sections and the Packet screen say so, and the packet is a

@@ -210,3 +210,21 @@ test "a new attachment keeps its letter if that's free, and its offer says if it
   expect lettered(me) == ["A · Ramp", "B · Flag", "C · Horn"]
   expect shown == ("It's A in the file and will be C here.", "")
 }
+
+test "what an offer says of its letter follows the ticks, and is said again in a later merge" {
+  set_time_limit(2m)
+  (me, her) = (start_with("me", ["Ramp"]), start_with("her", ["Horn", "Flag"]))
+  open_file(me, downloaded(her))
+  me.click(role(:checkbox, "Horn"))
+  expect notes(me, "Horn")[1..] == ["It's A in the file and would be C here."]
+  me.click(role(:checkbox, "Horn"))
+  me.click(role(:checkbox, "Flag"))
+  expect notes(me, "Horn")[1..] == ["It's A in the file and will be B here."]
+  me.click("Merge")
+
+  go_to(her, "Horn")
+  enter(her, "Weight", "5")
+  open_file(me, downloaded(her))
+  expect notes(me, "Horn")[1..] == ["It's A in the file and will be B here."]
+  expect notes(me, "Flag")[1..] == ["It's B in the file and will be C here."]
+}

@@ -1,6 +1,6 @@
 // Puts the inspection's findings into sentences.
 import ./rules/inspection { Gap, Problem }
-import ./rules/merge { Part }
+import ./rules/merge { Part, letter_after_merge }
 import ./rules/robot { Robot, Team }
 import ./rules/rulebook { Measure, Rulebook }
 import ./rules/section { Section, Wire }
@@ -68,15 +68,24 @@ pub fn setup_name(robot: Robot, setup: Setup) -> Text {
   chosen.map(section => section.title()).join(" + ")
 }
 
-// What a student should know before they take a part of a teammate's file.
-pub fn consequences(mine: Robot, theirs: Robot, part: Part) -> List<Text> {
+// What a student should know before they take a part of a teammate's file, along with these others.
+pub fn consequences(mine: Robot, theirs: Robot, part: Part, chosen: [Part]) -> List<Text> {
   match part {
     :rulebook => limit_differences(mine.rulebook, theirs.rulebook)
     :removal(id) => {
       users = mine.attachments().filter(it => it.facts.needs.has(id)).map(it => it.title())
       if users.is_empty() { [] } else { ["In your form it's needed by {users.join(", ")}."] }
     }
-    :team | :section(_) => []
+    :section(id) => {
+      in_file = theirs.section(id)?.letter() else return []
+      will = if chosen.has(part) { "will" } else { "would" }
+      match letter_after_merge(mine, theirs, chosen, id) {
+        none => ["All eight letters are taken, so it {will} be left out."]
+        some(here) if here == in_file => []
+        some(here) => ["It's {in_file.label} in the file and {will} be {here.label} here."]
+      }
+    }
+    :team => []
   }
 }
 

@@ -191,6 +191,13 @@ fn is_later(a: Moment?, b: Moment?) -> Bool {
 
 // Takes these parts from the teammate's copy. Returns the sections that there was no room for.
 pub fn merge(edit mine: Robot, theirs: Robot, parts: [Part], now: Moment) -> List<Text> {
+  claim mine.team == if parts.has(:team) { theirs.team } else { old mine.team }
+  claim mine.has_rulebook_of(if parts.has(:rulebook) { theirs } else { old mine })
+  claim mine.frame == if parts.has(:section(base_id)) { theirs.frame } else { old mine.frame }
+
+  if parts.has(:team) { mine.team = theirs.team }
+  if parts.has(:rulebook) { mine.adopt_rulebook(theirs) }
+
   // The removals go first, to free their letters.
   for part in parts {
     if part is :removal(id) and theirs.removals.get(id) is some(made_at) {
@@ -199,12 +206,23 @@ pub fn merge(edit mine: Robot, theirs: Robot, parts: [Part], now: Moment) -> Lis
   }
 
   mine.hear_of(theirs.removals)
-  take_parts(edit mine, theirs, parts)
+
+  // An attachment that needs another letter waits, so that it can't take one that a later one has.
+  ticked = theirs.in_order().filter(it => parts.has(:section(it.id)))
+  queue =
+    ticked.filter(it => mine.has_room_for(it)) + ticked.filter(it => not mine.has_room_for(it))
+  take_sections(edit mine, theirs, queue.map(it => Part.section(it.id)))
 }
 
-fn take_parts(edit mine: Robot, theirs: Robot, parts: [Part]) -> List<Text> {
-  claim mine.team == if parts.has(:team) { theirs.team } else { old mine.team }
-  claim mine.has_rulebook_of(if parts.has(:rulebook) { theirs } else { old mine })
+// The letter that one of their attachments would have here, if it were taken with these parts.
+pub fn letter_after_merge(mine: Robot, theirs: Robot, parts: [Part], id: Text) -> Letter? {
+  var merged = copy mine
+  _ = merge(edit merged, theirs, parts + [Part.section(id)], Moment.epoch())
+  merged.section(id)?.letter()
+}
+
+fn take_sections(edit mine: Robot, theirs: Robot, parts: [Part]) -> List<Text> {
+  claim mine.team == old mine.team and mine.has_rulebook_of(old mine)
   claim mine.frame == if parts.has(:section(base_id)) { theirs.frame } else { old mine.frame }
 
   // Each section that was here is still here, with its letter. It's theirs if it was ticked, and
@@ -226,13 +244,8 @@ fn take_parts(edit mine: Robot, theirs: Robot, parts: [Part]) -> List<Text> {
     invariant takes_or_names(mine, theirs, parts[..at], left_out)
     invariant names_only_missing(mine, theirs, parts[..at], left_out)
 
-    match part {
-      :team => mine.team = theirs.team
-      :rulebook => mine.adopt_rulebook(theirs)
-      :section(id) => if theirs.section(id) is some(section) {
-        if not mine.adopt(section, theirs.frame) { left_out.push(section.title()) }
-      }
-      :removal(_) => {}
+    if part is :section(id) and theirs.section(id) is some(section) {
+      if not mine.adopt(section, theirs.frame) { left_out.push(section.title()) }
     }
   }
 

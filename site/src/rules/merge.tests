@@ -128,9 +128,9 @@ test "new attachments get the letters that are free, and one too many is left ou
   mine.add(Section { id: "ramp", role: :attachment(:g) })
   theirs.add(Section { id: "flag", role: :attachment(:g), facts: Facts { name: "Flag" } })
   theirs.add(Section { id: "horn", role: :attachment(:h), facts: Facts { name: "Horn" } })
-  expect merge(edit mine, theirs, [:section("flag"), :section("horn")], Clock.now()) == ["Horn"]
-  expect mine.attachments().map(it => it.id)[6..] == ["ramp", "flag"]
-  expect offers(mine, theirs).map(it => it.title) == ["Horn"]
+  expect merge(edit mine, theirs, [:section("flag"), :section("horn")], Clock.now()) == ["Flag"]
+  expect mine.attachments().map(it => it.id)[6..] == ["ramp", "horn"]
+  expect offers(mine, theirs).map(it => it.title) == ["Flag"]
 }
 
 test "a removal frees its letter for the same merge" {

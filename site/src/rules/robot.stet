@@ -124,13 +124,17 @@ pub spec fn Robot.has_rulebook_of(self, other: Robot) -> Bool {
   @rulebook == other.rulebook and @signoff == other.signoff
 }
 
+pub fn Robot.has_room_for(self, section: Section) -> Bool {
+  @sections.all(other => are_distinct(other, section))
+}
+
 // Returns false, and does nothing, if the section's id or its letter is taken.
 pub fn Robot.add(edit self, section: Section) -> ignorable Bool {
   claim result == (old @sections).all(other => are_distinct(other, section))
   claim @sections == if result { old @sections + [section] } else { old @sections }
   claim @differs_only_in_sections(old self)
 
-  if not @sections.all(other => are_distinct(other, section)) { return false }
+  if not @has_room_for(section) { return false }
   @removals.swap_remove(section.id)
   @sections.push(section)
   true

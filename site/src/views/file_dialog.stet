@@ -78,7 +78,7 @@ view Comparison(theirs: Robot) {
           <b>{offer.title}</b>
           if offer.part is :removal(_) { <span class="status danger">"Removal"</span> }
           <small>{offer.note}</small>
-          for i, line in words.consequences(form.robot, theirs, offer.part) key i {
+          for i, line in words.consequences(form.robot, theirs, offer.part, @chosen) key i {
             <small>{line}</small>
           }
         </span>

@@ -91,6 +91,7 @@ test "a merge says which attachment there was no room for" {
 
   tab = open_with(mine)
   open_file(tab, json.encode(theirs))
+  expect tab.has_text(css(".offers"), "All eight letters are taken, so it will be left out.")
   tab.click("Merge")
   expect tab.has_text(css(".toast"), "so it left out Horn.")
 }
