@@ -228,3 +228,13 @@ test "what an offer says of its letter follows the ticks, and is said again in a
   expect notes(me, "Horn")[1..] == ["It's A in the file and will be B here."]
   expect notes(me, "Flag")[1..] == ["It's B in the file and will be C here."]
 }
+
+test "mounts that were ticked in another order aren't a difference" {
+  set_time_limit(2m)
+  (me, her) = (open_as("me"), open_as("her"))
+  enter(me, "Team name", "Owls")
+  go_to(her, "Hopper")
+  for label in ["Left mount", "Left mount", "Sign"] { her.click(label) }
+  open_file(me, downloaded(her))
+  expect me.texts(css(".offers b")) == ["Team details"]
+}
