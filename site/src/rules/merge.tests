@@ -49,6 +49,35 @@ test "a move to another mount is offered, and its clash is found" {
   expect problems(mine, Setup.of([:b, :f])) is [:mount_clash(_, _, :center)]
 }
 
+// Each of a form's groups of checkboxes.
+type Boxes = mounts | frame_mounts | needs
+
+fn with_ticks(boxes: Boxes, ticks: [Few]) -> Robot {
+  mounts = ticks.map(it => Mount.all[it])
+  var robot = Robot.on_base(
+    Frame { mounts: if boxes == :frame_mounts { mounts } else { [] } },
+    Section { id: base_id, role: :base },
+  )
+
+  facts = match boxes {
+    :mounts => Facts { mounts }
+    :frame_mounts => Facts {}
+    :needs => Facts { needs: ticks.map(it => "part {it}") }
+  }
+
+  robot.add(Section { id: "arm", role: :attachment(:a), facts })
+  robot
+}
+
+test "two forms differ just if a box is ticked in only one" (
+  boxes: Boxes,
+  mine: List<Few>,
+  theirs: List<Few>,
+) {
+  are_alike = [0, 1, 2].all(box => mine.any(it => it == box) == theirs.any(it => it == box))
+  expect offers(with_ticks(boxes, mine), with_ticks(boxes, theirs)).is_empty() == are_alike
+}
+
 test "a section that a teammate has only signed is ticked" {
   var mine = sample_robot()
   weigh(edit mine, "mast", 900, Clock.now())
