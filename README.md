@@ -121,7 +121,7 @@ calls the right one is only tested.
 - Removing a section changes only those that needed it, which lose that need and their signatures.
   The base can't be removed.
 - A merge offers every part that the file has differently, and no other. A section's letter and time
-  don't count, but the order in which its boxes were ticked does.
+  don't count, and nor does the order in which its boxes were ticked.
 - It ticks a section that you both have just when the file's is the later. It ticks one that you
   lack unless that has never been changed, as with the sample's.
 - If a teammate edits or signs a section of your copy, and you haven't changed that section since,

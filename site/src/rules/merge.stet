@@ -1,7 +1,7 @@
 // Brings a teammate's copy of the form together with this one, a whole section at a time.
-import ./robot { Robot, Team, base_id }
+import ./robot { Frame, Robot, Team, base_id }
 import ./rulebook { Rulebook, Signoff }
-import ./section { Section }
+import ./section { Facts, Mount, Section }
 import ./setup { Letter }
 
 pub type Part = team | rulebook | section(id: Text) | removal(id: Text)
@@ -12,7 +12,15 @@ pub data Offer { part: Part, title: Text, note: Text, is_suggested: Bool }
 // Whether two copies of a section say the same. This names only what may differ, so a field that's
 // added later has to be compared too.
 spec fn say_the_same(a: Section, b: Section) -> Bool {
-  a == Section { ..b, role: a.role, changed_at: a.changed_at }
+  facts = Facts { ..b.facts, mounts: a.facts.mounts, needs: a.facts.needs }
+  a == Section { ..b, facts, role: a.role, changed_at: a.changed_at }
+    and (every mount: Mount { a.facts.mounts.has(mount) == b.facts.mounts.has(mount) })
+    and (every id: Text { a.facts.needs.has(id) == b.facts.needs.has(id) })
+}
+
+spec fn offer_the_same(a: Frame, b: Frame) -> Bool {
+  a == Frame { ..b, mounts: a.mounts }
+    and every mount: Mount { a.mounts.has(mount) == b.mounts.has(mount) }
 }
 
 // Whether their copy of a part has anything that this form lacks or has differently.
@@ -24,7 +32,7 @@ pub spec fn differs(mine: Robot, theirs: Robot, part: Part) -> Bool {
     :section(id) => theirs.section(id) is some(section)
       and (mine.section(id) is not some(own)
         or not say_the_same(own, section)
-        or (id == base_id and theirs.frame != mine.frame))
+        or (id == base_id and not offer_the_same(mine.frame, theirs.frame)))
     :removal(id) => theirs.removals.has(id) and mine.section(id) is not none
   }
 }
@@ -133,7 +141,10 @@ fn section_offer(mine: Robot, theirs: Robot, section: Section) -> Offer? {
   }
 
   var changes = differences(own, section)
-  if section.role == :base and mine.frame != theirs.frame { changes.insert(0, "frame") }
+  if section.role == :base and frames_differ(mine.frame, theirs.frame) {
+    changes.insert(0, "frame")
+  }
+
   if changes.is_empty() { return none }
 
   note = comparison(own.changed_at, section.changed_at, changes)
@@ -173,12 +184,23 @@ fn differences(a: Section, b: Section) -> List<Str> {
     ("weight", x.grams != y.grams),
     ("height", x.height != y.height),
     ("reach", x.reach != y.reach),
-    ("mounts", x.mounts != y.mounts),
+    ("mounts", ticks_differ(x.mounts, y.mounts)),
     ("wiring", x.circuits != y.circuits),
-    ("shared parts", x.needs != y.needs),
+    ("shared parts", ticks_differ(x.needs, y.needs)),
     ("student", a.owner != b.owner),
     ("signature", a.is_signed != b.is_signed),
   ])
+}
+
+fn frames_differ(a: Frame, b: Frame) -> Bool {
+  claim result == not offer_the_same(a, b)
+
+  (a.length, a.width, a.ports) != (b.length, b.width, b.ports) or ticks_differ(a.mounts, b.mounts)
+}
+
+// A group of boxes is kept in the order that they were ticked, which means nothing.
+fn ticks_differ<T: Equal>(a: [T], b: [T]) -> Bool {
+  a.any(it => not b.has(it)) or b.any(it => not a.has(it))
 }
 
 fn names_of_changed(comparisons: [(Str, Bool)]) -> List<Str> {
