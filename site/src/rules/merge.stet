@@ -1,5 +1,5 @@
 // Brings a teammate's copy of the form together with this one, a whole section at a time.
-import ./robot { Frame, Robot, Team, base_id }
+import ./robot { Frame, Robot, Team, base_id, without_need }
 import ./rulebook { Rulebook, Signoff }
 import ./section { Facts, Mount, Section }
 import ./setup { Letter }
@@ -217,23 +217,67 @@ pub fn merge(edit mine: Robot, theirs: Robot, parts: [Part], now: Moment) -> Lis
   claim mine.has_rulebook_of(if parts.has(:rulebook) { theirs } else { old mine })
   claim mine.frame == if parts.has(:section(base_id)) { theirs.frame } else { old mine.frame }
 
-  if parts.has(:team) { mine.team = theirs.team }
-  if parts.has(:rulebook) { mine.adopt_rulebook(theirs) }
-
-  // The removals go first, to free their letters.
-  for part in parts {
-    if part is :removal(id) and theirs.removals.get(id) is some(made_at) {
-      mine.remove(id, now, made_at: made_at)
+  // A section that was here is gone just if its removal was ticked. Otherwise it has its letter,
+  // and is theirs if it was ticked, or else is left alone.
+  claim every own in old mine.sections {
+    if is_dropped(old mine, theirs, parts, own.id) {
+      mine.section(own.id) is none
+    } else if parts.has(:section(own.id)) and theirs.section(own.id) is some(section) {
+      mine.sections.has(Section { ..section, role: own.role })
+    } else {
+      mine.sections.any(kept => is_left_alone(kept, own, old mine, theirs, parts))
     }
   }
 
-  mine.hear_of(theirs.removals)
+  // Every other section is one of theirs that was ticked, so none is restored unasked.
+  claim every section in mine.sections {
+    (old mine.sections).any(own => own.id == section.id) or is_ticked_copy(section, theirs, parts)
+  }
 
-  // An attachment that needs another letter waits, so that it can't take one that a later one has.
+  // A ticked section is taken, unless it's an attachment with no room, and then it's named.
+  claim takes_or_names(mine, theirs, parts, result)
+  claim names_only_missing(mine, theirs, parts, result)
+
+  // This form goes on to tell of each of their removals, unless it still has the section.
+  claim every id, made_at in theirs.removals {
+    mine.section(id) is not none or (mine.removals.get(id) is some(time) and time >= made_at)
+  }
+
+  // The removals go first, to free their letters.
+  take_removals(edit mine, theirs, parts, now)
+  mine.hear_of(theirs.removals)
+  if parts.has(:team) { mine.team = theirs.team }
+  if parts.has(:rulebook) { mine.adopt_rulebook(theirs) }
+
+  spec between = mine
+  queue = in_turn(mine, theirs, parts)
+  left_out = take_sections(edit mine, theirs, queue)
+  prove every section in theirs.sections {
+    queue.has(:section(section.id)) == parts.has(:section(section.id))
+  }
+
+  prove every kept in between.sections {
+    if parts.has(:section(kept.id)) and theirs.section(kept.id) is some(section) {
+      mine.sections.has(Section { ..section, role: kept.role })
+    } else {
+      mine.sections.has(kept)
+    }
+  }
+
+  left_out
+}
+
+// An attachment that needs another letter goes last, so that it can't take one that's a later
+// one's.
+fn in_turn(mine: Robot, theirs: Robot, parts: [Part]) -> List<Part> {
+  claim every id: Text {
+    result.has(:section(id)) == (parts.has(:section(id)) and theirs.sections.any(it => it.id == id))
+  }
+
   ticked = theirs.in_order().filter(it => parts.has(:section(it.id)))
   queue =
     ticked.filter(it => mine.has_room_for(it)) + ticked.filter(it => not mine.has_room_for(it))
-  take_sections(edit mine, theirs, queue.map(it => Part.section(it.id)))
+  queue.map(it => Part.section(it.id))
 }
 
 // The letter that one of their attachments would have here, if it were taken with these parts.
@@ -243,18 +287,67 @@ pub fn letter_after_merge(mine: Robot, theirs: Robot, parts: [Part], id: Text) -
   merged.section(id)?.letter()
 }
 
+fn take_removals(edit mine: Robot, theirs: Robot, parts: [Part], now: Moment) {
+  claim mine.team == old mine.team
+    and mine.has_rulebook_of(old mine)
+    and mine.frame == old mine.frame
+  claim drops_only_ticked(mine, old mine, theirs, parts)
+
+  for at, part in parts {
+    invariant mine.team == old mine.team
+      and mine.has_rulebook_of(old mine)
+      and mine.frame == old mine.frame
+    invariant drops_only_ticked(mine, old mine, theirs, parts[..at])
+
+    if part is :removal(id) and theirs.removals.get(id) is some(made_at) {
+      spec before = mine
+      mine.remove(id, now, made_at: made_at)
+      prove every other: Text {
+        is_dropped(old mine, theirs, parts[..at + 1], other)
+          == (is_dropped(old mine, theirs, parts[..at], other)
+            or (other == id and before.sections.any(it => it.id == id)))
+      }
+
+      prove if before.sections.any(it => it.id == id) {
+        every kept in before.sections {
+          kept.id == id or mine.sections.has(without_need(kept, id, now))
+        }
+      } else {
+        mine.sections == before.sections
+      }
+
+      prove every own in old mine.sections {
+        every kept in before.sections {
+          if is_left_alone(kept, own, old mine, theirs, parts[..at]) {
+            is_left_alone(
+              if before.sections.any(it => it.id == id) {
+                without_need(kept, id, now)
+              } else {
+                kept
+              },
+              own,
+              old mine,
+              theirs,
+              parts[..at + 1],
+            )
+          }
+        }
+      }
+    } else {
+      prove every other: Text {
+        is_dropped(old mine, theirs, parts[..at + 1], other)
+          == is_dropped(old mine, theirs, parts[..at], other)
+      }
+    }
+  }
+}
+
 fn take_sections(edit mine: Robot, theirs: Robot, parts: [Part]) -> List<Text> {
   claim mine.team == old mine.team and mine.has_rulebook_of(old mine)
   claim mine.frame == if parts.has(:section(base_id)) { theirs.frame } else { old mine.frame }
-
-  // Each section that was here is still here, with its letter. It's theirs if it was ticked, and
-  // otherwise untouched.
+  claim every id, _ in theirs.removals { mine.removals.get(id) == (old mine.removals).get(id) }
   claim keeps_or_takes(mine, old mine, theirs, parts)
-
-  // Every other section is one of theirs that was ticked, so no signature is made up.
   claim adds_only_ticked(mine, old mine, theirs, parts)
-
-  // A ticked section is taken, unless it's an attachment with no room, and then it's named.
   claim takes_or_names(mine, theirs, parts, result)
   claim names_only_missing(mine, theirs, parts, result)
 
@@ -262,6 +355,10 @@ fn take_sections(edit mine: Robot, theirs: Robot, parts: [Part]) -> List<Text> {
   for at, part in parts {
     invariant mine.frame
       == if parts[..at].has(:section(base_id)) { theirs.frame } else { old mine.frame }
+    invariant every id, _ in theirs.removals {
+      mine.removals.get(id) == (old mine.removals).get(id)
+    }
+
     invariant keeps_or_takes(mine, old mine, theirs, parts[..at])
     invariant takes_or_names(mine, theirs, parts[..at], left_out)
     invariant names_only_missing(mine, theirs, parts[..at], left_out)
@@ -272,6 +369,42 @@ fn take_sections(edit mine: Robot, theirs: Robot, parts: [Part]) -> List<Text> {
   }
 
   left_out
+}
+
+spec fn is_dropped(mine: Robot, theirs: Robot, parts: [Part], id: Text) -> Bool {
+  parts.has(:removal(id)) and theirs.removals.has(id) and mine.sections.any(it => it.id == id)
+}
+
+// A section is untouched, unless it needed a part that's dropped. Then it loses just that need and
+// its signature, as it does at Remove.
+spec fn is_left_alone(
+  kept: Section,
+  own: Section,
+  mine: Robot,
+  theirs: Robot,
+  parts: [Part],
+) -> Bool {
+  facts = Facts { ..own.facts, needs: kept.facts.needs }
+  kept == Section { ..own, facts, is_signed: kept.is_signed, changed_at: kept.changed_at }
+    and (every id: Text {
+      kept.facts.needs.has(id)
+        == (own.facts.needs.has(id) and not is_dropped(mine, theirs, parts, id))
+    })
+    and if own.facts.needs.any(id => is_dropped(mine, theirs, parts, id)) {
+      not kept.is_signed
+    } else {
+      kept == own
+    }
+}
+
+spec fn drops_only_ticked(merged: Robot, mine: Robot, theirs: Robot, parts: [Part]) -> Bool {
+  (every own in mine.sections {
+    is_dropped(mine, theirs, parts, own.id)
+      or merged.sections.any(kept => is_left_alone(kept, own, mine, theirs, parts))
+  })
+    and every kept in merged.sections {
+      mine.sections.any(own => own.id == kept.id) and not is_dropped(mine, theirs, parts, kept.id)
+    }
 }
 
 spec fn keeps_or_takes(merged: Robot, mine: Robot, theirs: Robot, parts: [Part]) -> Bool {
@@ -287,11 +420,14 @@ spec fn keeps_or_takes(merged: Robot, mine: Robot, theirs: Robot, parts: [Part])
 
 spec fn adds_only_ticked(merged: Robot, mine: Robot, theirs: Robot, parts: [Part]) -> Bool {
   every i in mine.sections.size..merged.sections.size {
-    added = merged.sections[i]
-    parts.has(:section(added.id)) and any section in theirs.sections {
-      added == Section { ..section, role: added.role }
-        and (added.role == :shared) == (section.role == :shared)
-    }
+    is_ticked_copy(merged.sections[i], theirs, parts)
+  }
+}
+
+spec fn is_ticked_copy(added: Section, theirs: Robot, parts: [Part]) -> Bool {
+  parts.has(:section(added.id)) and any section in theirs.sections {
+    added == Section { ..section, role: added.role }
+      and (added.role == :shared) == (section.role == :shared)
   }
 }
 

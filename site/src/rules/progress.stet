@@ -60,12 +60,16 @@ pub fn doubled_parts(robot: Robot) -> List<Section> {
 }
 
 spec fn has_no_namesakes(robot: Robot) -> Bool {
-  every a in robot.sections { every b in robot.sections { not are_namesakes(a, b) } }
+  every a in robot.sections {
+    every b in robot.sections { not are_namesakes(a, b) }
+  }
 }
 
 pub fn is_draft(robot: Robot) -> Bool {
   claim result
-    == not (robot.sections.all(it => is_signed_off(robot, it)) and is_rulebook_signed(robot) and has_no_namesakes(robot))
+    == not (robot.sections.all(it => is_signed_off(robot, it))
+      and is_rulebook_signed(robot)
+      and has_no_namesakes(robot))
 
   not outstanding(robot).is_empty()
     or rulebook_progress(robot) != :signed

@@ -4,7 +4,7 @@ import ./assembly { assemble }
 import ./legality {
   are_all_apart, are_apart, can_be_built, is_filled_in, is_legal, is_on_robot, pieces_of,
 }
-import ./merge { offers }
+import ./merge { Part, merge, offers }
 import ./progress { is_draft }
 import ./robot { Frame, Robot, base_id }
 import ./rulebook { Rulebook }
@@ -125,6 +125,32 @@ pub fn new_limits_make_a_draft(mine: Robot, limits: Rulebook, now: Moment) -> Bo
   theirs.set_rulebook(limits, now)
   merged.adopt_rulebook(theirs)
   limits == mine.rulebook or (is_draft(theirs) and is_draft(merged))
+}
+
+// A merge never removes or restores a section that isn't ticked.
+pub fn unticked_stays_put(
+  mine: Robot,
+  theirs: Robot,
+  parts: [Part],
+  id: Text,
+  now: Moment,
+) -> Bool {
+  claim if not parts.has(:section(id)) and not parts.has(:removal(id)) { result }
+
+  var merged = copy mine
+  _ = merge(edit merged, theirs, parts, now)
+  (merged.section(id) is none) == (mine.section(id) is none)
+}
+
+// A section that you've removed is never ticked in the file from before that. And a teammate who
+// has that file is told of the removal, however your clock is set.
+pub fn removal_lasts(earlier: Robot, id: Text, now: Moment) -> Bool {
+  claim if has_time_left(earlier) and id != base_id and earlier.section(id) is not none { result }
+
+  var mine = copy earlier
+  mine.remove(id, now)
+  offers(mine, earlier).all(offer => offer.part != :section(id) or not offer.is_suggested)
+    and offers(earlier, mine).any(offer => offer.part == :removal(id) and offer.is_suggested)
 }
 
 // Whatever a teammate does to a section or the rulebook of the form that you sent them, it's ticked

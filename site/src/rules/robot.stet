@@ -132,6 +132,10 @@ pub fn Robot.has_room_for(self, section: Section) -> Bool {
 pub fn Robot.add(edit self, section: Section) -> ignorable Bool {
   claim result == (old @sections).all(other => are_distinct(other, section))
   claim @sections == if result { old @sections + [section] } else { old @sections }
+  claim every id: Text {
+    id == section.id or @removals.get(id) == (old @removals).get(id)
+  }
+
   claim @differs_only_in_sections(old self)
 
   if not @has_room_for(section) { return false }
@@ -179,7 +183,7 @@ pub fn Robot.remove(edit self, id: Str, now: Moment, made_at: Moment? = none) {
   }
 }
 
-spec fn without_need(section: Section, id: Str, now: Moment) -> Section {
+pub spec fn without_need(section: Section, id: Str, now: Moment) -> Section {
   if not section.facts.needs.has(id) { return section }
   facts = Facts { ..section.facts, needs: section.facts.needs.filter(it => it != id) }
   Section { ..section, facts, is_signed: false, changed_at: section.time_of_change(now) }
@@ -376,6 +380,27 @@ pub fn Robot.revert_to(edit self, version: Robot, now: Moment, is_replacement: B
   }
 
   claim if (old self).has_rulebook_of(version) { @has_rulebook_of(version) }
+
+  // Anything else is timed as a change, and a section that's dropped as a removal.
+  claim @has_rulebook_of(old self)
+    or @signoff.changed_at == time_after(old @signoff.changed_at, now)
+  claim every section in @sections {
+    if (old @removals).get(section.id) is some(removed_at) {
+      section.changed_at == time_after(removed_at, now)
+    } else if (old self).section(section.id) is some(own) {
+      section.changed_at == own.time_of_change(now)
+        or (section == own and (own.id != base_id or @frame == old @frame))
+    }
+  }
+
+  claim every own in old @sections {
+    if @removals.get(own.id) is some(time) { time == own.time_of_change(now) }
+  }
+
+  claim if not is_replacement {
+    every own in old @sections { @section(own.id) is not none or @removals.has(own.id) }
+  }
+
   claim if is_replacement {
     every id: Text { @removals.has(id) == version.removals.has(id) }
   }
@@ -415,6 +440,10 @@ pub fn Robot.adopt(edit self, section: Section, their_frame: Frame) -> Bool {
   claim if result { @has_copy_of(section) }
   claim @frame == if section.id == base_id { their_frame } else { old @frame }
   claim @team == old @team and @has_rulebook_of(old self)
+
+  claim every id: Text {
+    id == section.id or @removals.get(id) == (old @removals).get(id)
+  }
 
   // Nothing else is added, and no letter changes that doesn't have to.
   spec is_new = (old @sections).all(own => own.id != section.id)
