@@ -195,13 +195,66 @@ pub fn Robot.keep_only(edit self, id: Str, now: Moment) {
 }
 
 fn Robot.replace_part(edit self, id: Str, kept_id: Str, now: Moment) {
+  spec is_removable = id != base_id and id != kept_id and (old @sections).any(it => it.id == id)
+  claim if is_removable { @section(id) is none and @removals.has(id) }
+  claim if is_removable {
+    every own in old @sections {
+      own.id == id or @sections.any(it => is_handed_over(it, own, id, kept_id))
+    }
+  }
+
+  claim @differs_only_in_sections(old self)
+
   for i in 0..@sections.size {
+    invariant @sections.size == old @sections.size
+    invariant every j, own in old @sections {
+      if j < i and own.facts.needs.has(id) {
+        has_gained(@sections[j], own, kept_id)
+      } else {
+        @sections[j] == own
+      }
+    }
+
     needs = @sections[i].facts.needs
     if needs.has(id) and not needs.has(kept_id) { @sections[i].facts.needs.push(kept_id) }
   }
 
   // This takes the signature off each of those.
+  spec gained = @sections
   @remove(id, now)
+  prove every section in gained {
+    every need: Text {
+      without_need(section, id, now).facts.needs.has(need)
+        == (section.facts.needs.has(need) and need != id)
+    }
+  }
+
+  prove if is_removable {
+    every j, own in old @sections {
+      own.id == id
+        or (@sections.has(without_need(gained[j], id, now))
+          and is_handed_over(without_need(gained[j], id, now), own, id, kept_id))
+    }
+  }
+}
+
+spec fn has_gained(section: Section, own: Section, id: Str) -> Bool {
+  section == Section { ..own, facts: Facts { ..own.facts, needs: section.facts.needs } }
+    and section.facts.needs.has(id)
+    and every need: Text {
+      section.facts.needs.has(need) == (need == id or own.facts.needs.has(need))
+    }
+}
+
+// A section that needed the one part needs the other instead, and is unsigned. Any other is as it
+// was.
+spec fn is_handed_over(section: Section, own: Section, id: Str, kept_id: Str) -> Bool {
+  if not own.facts.needs.has(id) { return section == own }
+  facts = Facts { ..own.facts, needs: section.facts.needs }
+  section == Section { ..own, facts, is_signed: false, changed_at: section.changed_at }
+    and every need: Text {
+      facts.needs.has(need) == (need == kept_id or (need != id and own.facts.needs.has(need)))
+    }
 }
 
 // Whether a removal is of a section that this form lacks, and is later than any that it knows of.
