@@ -57,3 +57,13 @@ pub fn downloaded(tab: BrowserTab) -> Text {
 // A form just as the page wrote it before it had removals or a signed rulebook. It's the sample
 // with a 2,700 g hopper, a weight limit of 53,000 g and every section signed.
 pub const older_form: Str = embed "older_form.json"
+
+pub type Press = click | double_click | tap
+
+pub fn press(tab: BrowserTab, how: Press, button: Str) {
+  match how {
+    :click => tab.click(button)
+    :double_click => tab.double_click(button)
+    :tap => tab.tap(button)
+  }
+}

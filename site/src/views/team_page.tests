@@ -1,5 +1,5 @@
 import test_tabs { BrowserTab, css, open_blank_tab, open_tab, role }
-import ../helpers { count_typed_fields, enter, open_section, typed_fields_of_base }
+import ../helpers { Press, count_typed_fields, enter, open_section, press, typed_fields_of_base }
 
 with test_tabs
 
@@ -59,16 +59,6 @@ test "Unsign doesn't sign a weight that's still being typed" {
   tab.click("Unsign")
   expect tab.value("Weight") == "1"
   expect progress(tab) == "Sign when you've checked it against the real robot."
-}
-
-type Press = click | double_click | tap
-
-fn press(tab: BrowserTab, how: Press, button: Str) {
-  match how {
-    :click => tab.click(button)
-    :double_click => tab.double_click(button)
-    :tap => tab.tap(button)
-  }
 }
 
 fn is_base_signed(tab: BrowserTab) -> Bool { tab.count(css("nav a[href$=base] .success")) == 1 }
