@@ -43,8 +43,8 @@ You may also notice these.
   isn't checked.
 - A reach that's left empty is 0.
 - An entry is saved when you leave its field, even by Back or a reload. A browser that lacks the
-  Navigation API loses it at Back or Forward. One that's turned down gets a notice and the old value
-  stays, so that's what Sign then signs.
+  Navigation API loses it at Back or Forward. A number that's turned down gets a notice of what
+  the field takes, and the old value stays. If you left it by pressing Sign, that signs nothing.
 - Changing a section or the rulebook, or its student, takes its signature off. Signatures don't
   decide what's legal, but the packet is stamped Draft until the rulebook is signed, and every
   section is signed and has no blank or missing part. The packet names each signer. Anyone can sign

@@ -1,7 +1,7 @@
 .circuits { container-type: inline-size; display: grid; gap: 0.5rem; outline: none }
 .circuits:empty { display: none }
 .circuit { display: grid; grid-template-columns: minmax(0, 3fr) 2.6rem minmax(0, 2fr) 6.6rem 4.8rem auto; align-items: end; gap: 0.5rem }
-label, input, select { min-width: 0 }
+label, label :global(input), select { min-width: 0 }
 select { width: 100% }
 .motor { display: grid; grid-template-columns: none; justify-items: center }
 .motor input { margin-block: 0.6rem }

@@ -2,6 +2,7 @@
 import icons { Icon }
 import ../form
 import ../rules/section { Circuit, Section, Wire }
+import ./number_input { NumberInput }
 
 pub view Circuits(section: Section) {
   <fieldset>
@@ -70,10 +71,10 @@ view CircuitRow(id: Str, index: Size, circuit: Circuit) {
     <label class="breaker">
       <span>"Breaker"</span>
       <span class="input">
-        <input
-          inputmode="numeric"
-          aria-label="Breaker {number}"
-          value={circuit.breaker}
+        <NumberInput
+          label="Breaker {number}"
+          kind={:amps}
+          number={circuit.breaker}
           on.change={revise(id, index, it => it.breaker = value)}
         />
         <span aria-hidden="true">"A"</span>

@@ -2,6 +2,7 @@
 // half-typed number is never inspected, and an entry is one step to undo.
 import browser
 import ../rules/section { Millimeters }
+import ./number_input { NumberInput }
 
 // A field isn't told that it's been left when Back or a reload takes it away, and its entry would
 // be lost. So this leaves it first.
@@ -42,7 +43,7 @@ pub view DistanceField(
   ...WithUnit,
 ) {
   <WithUnit label={label} unit="mm" hint={hint} ...>
-    <input inputmode="numeric" aria-label={label} value={distance} on.change={on.change(value)}/>
+    <NumberInput label={label} kind={:millimeters} number={distance} on.change={on.change(value)}/>
   </WithUnit>
 }
 

@@ -6,6 +6,7 @@ import ../rules/rulebook { Limit, Measure, Rulebook }
 import ../rules/section { Wire }
 import ../words
 import ./entries { WithUnit }
+import ./number_input { NumberInput }
 import ./signature { Signature }
 
 pub view RulebookScreen() {
@@ -67,11 +68,11 @@ view LimitRow(measure: Measure) {
       <small>{words.meaning(measure)}</small>
     </div>
     <span class="input">
-      <input
-        inputmode="numeric"
-        aria-label="{measure.label} limit"
-        value={@limit}
-        on.change={set_limit(measure, value)}
+      <NumberInput
+        label="{measure.label} limit"
+        kind={:limit}
+        number={@limit}
+        on.change={if value is some(limit) { set_limit(measure, limit) }}
       />
       <span aria-hidden="true">{measure.unit}</span>
     </span>
@@ -114,11 +115,11 @@ fn percent(amount: Int, low: Int, high: Int) -> F64 {
 
 view BreakerLimit(wire: Wire) {
   <WithUnit label={wire.label} unit="A">
-    <input
-      inputmode="numeric"
-      aria-label="Largest breaker for {wire.label}"
-      value={form.robot.rulebook.largest_breaker(wire)}
-      on.change={set_largest_breaker(wire, value)}
+    <NumberInput
+      label="Largest breaker for {wire.label}"
+      kind={:limit}
+      number={form.robot.rulebook.largest_breaker(wire)}
+      on.change={if value is some(limit) { set_largest_breaker(wire, limit) }}
     />
   </WithUnit>
 }

@@ -9,6 +9,7 @@ import ./circuits { Circuits }
 import ./entries { DistanceField, TextField, WithUnit }
 import ./namesakes { NamesakeWarning }
 import ./needs { Needs }
+import ./number_input { NumberInput }
 import ./placement { Placement }
 import ./signature { Signature }
 import ./tags { PieceTag }
@@ -45,10 +46,10 @@ pub view SectionEditor(section: Section) {
         on.change={form.describe(id, it => it.name = copy value)}
       />
       <WithUnit label="Weight" unit="g" hint={weight_hint(section)}>
-        <input
-          inputmode="numeric"
-          aria-label="Weight"
-          value={section.facts.grams}
+        <NumberInput
+          label="Weight"
+          kind={:grams}
+          number={section.facts.grams}
           on.change={form.describe(id, it => it.grams = value)}
         />
       </WithUnit>
@@ -98,11 +99,11 @@ view FrameFields() {
     on.change={form.reframe(it => it.width = value)}
   />
   <WithUnit label="Power ports" unit="ports">
-    <input
-      inputmode="numeric"
-      aria-label="Power ports"
-      value={frame.ports}
-      on.change={form.reframe(it => it.ports = value)}
+    <NumberInput
+      label="Power ports"
+      kind={:ports}
+      number={frame.ports}
+      on.change={if value is some(ports) { form.reframe(it => it.ports = ports) }}
     />
   </WithUnit>
 }

@@ -4,6 +4,7 @@ import text_search
 import widgets/combobox
 import ../form
 import ../rules/progress { Progress }
+import ./number_input { is_typing_wrong_number }
 
 pub view Signature(
   owner: Str,
@@ -13,6 +14,16 @@ pub view Signature(
   on.assign: Text,
   on.sign: Bool,
 ) {
+  // By the time of a click, a number that's turned down has gone from its field.
+  var began_on_wrong_number = false
+
+  // The rest of a double click would sign what its first half didn't.
+  fn sign(click_count: Int) {
+    is_refused = @began_on_wrong_number or is_typing_wrong_number() or click_count > 1
+    @began_on_wrong_number = false
+    if is_refused { Window.focus("progress") } else { set_signed(true) }
+  }
+
   // The button that was pressed is then disabled, and can't keep the focus.
   fn set_signed(is_signed: Bool) {
     on.sign(is_signed)
@@ -28,7 +39,8 @@ pub view Signature(
       <button
         class.primary={progress == :unsigned}
         disabled={progress != :unsigned}
-        on.click={set_signed(true)}
+        on.mousedown={@began_on_wrong_number = is_typing_wrong_number()}
+        on.click={sign(event.click_count)}
       >
         "Sign"
       </button>
