@@ -1,5 +1,5 @@
-import test_tabs { BrowserTab, css }
-import ../helpers { open_section }
+import test_tabs { BrowserTab, css, open_blank_tab, wait }
+import ../helpers { Press, open_section, press }
 
 with test_tabs
 
@@ -11,4 +11,19 @@ test "a double click on a circuit's × removes only that circuit" {
   tab = open_section("shooter")
   tab.double_click("Remove circuit 1")
   expect devices(tab) == ["Bottom flywheel", "Hood"]
+}
+
+test "any press of any circuit's × removes that one, and a later press removes another" {
+  set_time_limit(2m)
+  (how, at) = (each(Press.click, Press.double_click, Press.tap), each(0..5))
+  tab = open_blank_tab()
+  if how == :tap { tab.add_touch_screen() }
+  tab.visit("/?screen=sections&id=base")
+  var expected = devices(tab)
+  for index in [at, min(at, 3)] {
+    press(tab, how, "Remove circuit {index + 1}")
+    _ = expected.remove(index)
+    expect devices(tab) == expected
+    wait(1s)
+  }
 }
