@@ -12,7 +12,12 @@ pub view Circuits(section: Section) {
     }
     <div class="circuits" tabindex="-1">
       for index, circuit in section.facts.circuits key index {
-        <CircuitRow id={section.id} index={index} circuit={circuit}/>
+        <CircuitRow
+          id={section.id}
+          index={index}
+          circuit={circuit}
+          count={section.facts.circuits.size}
+        />
       }
     </div>
     <button class="add" on.click={add_circuit(section)}>
@@ -21,7 +26,7 @@ pub view Circuits(section: Section) {
   </fieldset>
 }
 
-view CircuitRow(id: Str, index: Size, circuit: Circuit) {
+view CircuitRow(id: Str, index: Size, circuit: Circuit, count: Size) {
   number = index + 1
 
   <div class="circuit">
@@ -80,7 +85,11 @@ view CircuitRow(id: Str, index: Size, circuit: Circuit) {
         <span aria-hidden="true">"A"</span>
       </span>
     </label>
+    // The key makes this another button once a circuit has gone, and Stet then drops the rest of a
+    // double click.
     <button
+      key={count}
+      id="remove-circuit-{index}"
       class="ghost icon"
       aria-label="Remove circuit {number}"
       on.click={remove_circuit(id, index)}
@@ -108,6 +117,7 @@ fn add_circuit(section: Section) {
 
 fn remove_circuit(id: Str, index: Size) {
   form.describe(id, it => if index < it.circuits.size { _ = it.circuits.remove(index) })
+  Window.focus("remove-circuit-{index}")
 }
 
 fn revise(id: Str, index: Size, change: pure fn(edit Circuit)) {

@@ -13,6 +13,21 @@ test "a double click on a circuit's × removes only that circuit" {
   expect devices(tab) == ["Bottom flywheel", "Hood"]
 }
 
+test "a double tap removes one circuit, and the keyboard can go on to the next" {
+  tab = open_blank_tab()
+  tab.add_touch_screen()
+  tab.visit("/?screen=sections&id=shooter")
+  for _ in 0..2 {
+    tab.finger_down("Remove circuit 1", 5.0, 5.0)
+    tab.finger_up()
+  }
+
+  expect devices(tab) == ["Bottom flywheel", "Hood"]
+  wait(1s)
+  tab.press_in("Remove circuit 1", "enter")
+  expect devices(tab) == ["Hood"] and tab.is_focused("Remove circuit 1")
+}
+
 test "any press of any circuit's × removes that one, and a later press removes another" {
   set_time_limit(2m)
   (how, at) = (each(Press.click, Press.double_click, Press.tap), each(0..5))
