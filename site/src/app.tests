@@ -22,6 +22,14 @@ test "a saved form that can't be read is reported" {
   expect tab.count(role(:alert)) == 0
 }
 
+test "a saved form that can't be read can be downloaded" {
+  tab = open_tab("/")
+  tab.store(:unsent, "robot", older_form[..200])
+  tab.reload()
+  tab.click("Download what was saved")
+  expect tab.downloads().map(it => it.text()) == [older_form[..200]]
+}
+
 // A test can't kill its browser, but :unsent is the one area that Stet puts back after that.
 test "a change is saved where a crash can't take it" {
   tab = open_section("claw")
