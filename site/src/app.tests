@@ -30,6 +30,25 @@ test "a saved form that can't be read can be downloaded" {
   expect tab.downloads().map(it => it.text()) == [older_form[..200]]
 }
 
+test "the download is the very text that couldn't be read, wherever that was saved" {
+  set_time_limit(2m)
+  damaged = each(Text(""), "“Öl”\n", older_form.replace("2700", "27.5"))
+  (unsent, local) = each<(Text?, Text?)>(
+    (damaged, none),
+    (damaged, older_form),
+    (damaged, "other damage"),
+    (none, damaged),
+  )
+
+  tab = open_tab("/")
+  tab.store(:unsent, "robot", unsent)
+  tab.store(:local, "robot", local)
+  tab.reload()
+  tab.click("Download what was saved")
+  expect tab.downloads().map(it => it.text()) == [damaged]
+  expect (tab.stored(:unsent, "robot"), tab.stored(:local, "robot")) == (unsent, local)
+}
+
 // A test can't kill its browser, but :unsent is the one area that Stet puts back after that.
 test "a change is saved where a crash can't take it" {
   tab = open_section("claw")
