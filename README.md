@@ -75,6 +75,8 @@ You may also notice these.
 - The rulebook is timed and ticked as a section is, and its offer gives both values of each limit
   that differs. If neither has a time, theirs is ticked only if yours has the sample's limits and
   theirs has others. The team's details are ticked only if yours are blank.
+- If the saved form can't be read, a warning lets you download what was saved, until your next
+  change takes its place.
 - The form is saved in this browser only. Undo goes back 200 steps, until a reload or until another
   tab saves. It leaves no trace, unless the team file has been downloaded since that step. Then it
   counts as a new change, so that your next file corrects the last. If it drops a section, that's a

@@ -37,6 +37,10 @@ legend { font-size: 1.05rem; font-weight: 600 }
 /* A tag or an avatar, and the name that goes with it. */
 .named { display: inline-flex; align-items: center; gap: 0.55rem }
 
+/* A warning, and beside it the button that deals with it. */
+.alert.with-action { display: flex; flex-wrap: wrap; align-items: center; gap: 0.5rem 1rem; max-width: none }
+.alert.with-action > p { flex: 1 1 18rem; min-width: 0; margin: 0; overflow-wrap: anywhere }
+
 @media print {
   .shell > header { display: none }
 }

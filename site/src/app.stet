@@ -5,6 +5,7 @@ import widgets/shortcuts
 import widgets/toasts
 import widgets/tooltips
 import ./form
+import ./team_file
 import ./views/entries { finish_entries_on_leaving }
 import ./views/file_dialog { FileDialog, FileMenu }
 import ./views/packet_screen { PacketScreen }
@@ -46,9 +47,12 @@ view Page(screen: Screen = :setups, id: Text = "") at "/" {
     <TopBar current={screen}/>
     <main class="flow">
       if form.is_unreadable {
-        <p class="alert warning" role="alert">
-          "The form that was saved in this browser couldn't be read, so this is the sample or an older copy."
-        </p>
+        <div class="alert warning with-action" role="alert">
+          <p>
+            "The form that was saved in this browser couldn't be read, so this is the sample or an older copy. Download it before you change anything."
+          </p>
+          <button on.click={team_file.download_unreadable()}>"Download what was saved"</button>
+        </div>
       }
       match screen {
         :setups => <SetupsScreen/>

@@ -33,6 +33,10 @@ pub live results = survey(@robot)
 pub live is_unreadable =
   @store.is_unreadable or (@store.found is none and @earlier_store.is_unreadable)
 
+pub fn unreadable_text() -> Text? {
+  if @store.is_unreadable { Storage.get(:unsent, "robot") } else { Storage.get(:local, "robot") }
+}
+
 pub live can_undo = @history.can_undo()
 pub live can_redo = @history.can_redo()
 

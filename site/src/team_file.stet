@@ -28,6 +28,11 @@ pub fn download() {
   form.count_download()
 }
 
+pub fn download_unreadable() {
+  text = form.unreadable_text() else return
+  Files.download(File([text], "unreadable inspection form.json"))
+}
+
 pub fn begin_opening() { @stage = :choosing(none) }
 
 pub fn close() {

@@ -37,7 +37,7 @@ pub view PacketScreen() {
       </button>
       for part in doubled_parts(form.robot) {
         <NamesakeWarning part={part}>
-          <a class="button" href="/?screen=sections&id={part.id}">"Open “{part.title()}”"</a>
+          <a class="button" href="/?screen=sections&id={part.id}">"Open its section"</a>
         </NamesakeWarning>
       }
     </div>
