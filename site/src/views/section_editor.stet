@@ -27,9 +27,6 @@ pub view SectionEditor(section: Section) {
         </button>
       }
     </header>
-    <NamesakeWarning part={section}>
-      <button on.click={keep_only(section)}>"Keep this one"</button>
-    </NamesakeWarning>
     <Signature
       owner={section.owner}
       progress={progress_of(form.robot, section)}
@@ -61,6 +58,10 @@ pub view SectionEditor(section: Section) {
       />
       if section.role == :base { <FrameFields/> }
     </div>
+    // This comes and goes as a name is left, so above Sign it would move that during a press.
+    <NamesakeWarning part={section}>
+      <button on.click={keep_only(section)}>"Keep this one"</button>
+    </NamesakeWarning>
     <Placement section={section}/>
     <Circuits section={section}/>
     if section.role is :attachment(_) or not section.facts.needs.is_empty() {

@@ -61,3 +61,16 @@ test "renaming one of two namesakes settles it" {
   tab.click("Sign")
   expect (weight_of_cd(tab), tab.texts(css(".stamp"))) == ("46,395", ["Team signed"])
 }
+
+test "Sign stays under the pointer when the name that's being typed brings up the warning" {
+  set_time_limit(2m)
+  tab = with_two_air_supplies()
+  go_to(tab, "air supply")
+  enter(tab, "Name", "Second tank")
+  tab.resize(1280, 800)
+  tab.type("Name", "AIR SUPPLY")
+  before = tab.bounding_box("Sign")
+  tab.click("Sign")
+  expect tab.count(role(:alert)) == 1 and tab.is_enabled("Unsign")
+  expect tab.bounding_box("Sign") == before
+}

@@ -2,6 +2,6 @@
 .signature[data-progress="signed"] { background: var(--success-soft) }
 .owner { display: flex; align-items: center; gap: 0.6rem }
 .owner :global(input) { width: 8.5rem }
-p { flex: 1 1 100%; margin: 0; font-size: 0.85rem }
+p { flex: 1 1 100%; max-width: none; margin: 0; font-size: 0.85rem }
 .buttons { display: flex; gap: 0.5rem; margin-inline-start: auto }
 button { min-width: 5rem }
