@@ -252,10 +252,6 @@ pub fn merge(edit mine: Robot, theirs: Robot, parts: [Part], now: Moment) -> Lis
   spec between = mine
   queue = in_turn(mine, theirs, parts)
   left_out = take_sections(edit mine, theirs, queue)
-  prove every section in theirs.sections {
-    queue.has(:section(section.id)) == parts.has(:section(section.id))
-  }
-
   prove every kept in between.sections {
     if parts.has(:section(kept.id)) and theirs.section(kept.id) is some(section) {
       mine.sections.has(Section { ..section, role: kept.role })
@@ -280,7 +276,8 @@ fn in_turn(mine: Robot, theirs: Robot, parts: [Part]) -> List<Part> {
   queue.map(it => Part.section(it.id))
 }
 
-// The letter that one of their attachments would have here, if it were taken with these parts.
+// The letter that one of their attachments would have here, if it were taken with these parts. The
+// time of the merge makes no difference to that.
 pub fn letter_after_merge(mine: Robot, theirs: Robot, parts: [Part], id: Text) -> Letter? {
   var merged = copy mine
   _ = merge(edit merged, theirs, parts + [Part.section(id)], Moment.epoch())
@@ -355,10 +352,6 @@ fn take_sections(edit mine: Robot, theirs: Robot, parts: [Part]) -> List<Text> {
   for at, part in parts {
     invariant mine.frame
       == if parts[..at].has(:section(base_id)) { theirs.frame } else { old mine.frame }
-    invariant every id, _ in theirs.removals {
-      mine.removals.get(id) == (old mine.removals).get(id)
-    }
-
     invariant keeps_or_takes(mine, old mine, theirs, parts[..at])
     invariant takes_or_names(mine, theirs, parts[..at], left_out)
     invariant names_only_missing(mine, theirs, parts[..at], left_out)

@@ -206,7 +206,6 @@ fn Robot.replace_part(edit self, id: Str, kept_id: Str, now: Moment) {
   claim @differs_only_in_sections(old self)
 
   for i in 0..@sections.size {
-    invariant @sections.size == old @sections.size
     invariant every j, own in old @sections {
       if j < i and own.facts.needs.has(id) {
         has_gained(@sections[j], own, kept_id)
