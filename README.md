@@ -53,13 +53,15 @@ You may also notice these.
   file from before rulebooks were signed.
 - Your attachments keep their letters in a merge, and a new one keeps its own if that's free in your
   form. The others then take the first free letters. Each offer says if its letter will differ from
-  the file's. Two copies can so have different codes for one setup, so **print the packet from one
+  the file's. Two copies may then have different codes for one setup, so **print the packet from one
   copy**.
 - If two students each add the same shared part, it's two parts after a merge, and both count. The
   page can tell only by their names, so it misses one part that's under two names. While two have
   the same name, ignoring case, their sections and the Packet screen say so, and the packet is a
   draft. Blank names don't match. Rename one, or press "Keep this one", which removes any others of
   that name, and makes each attachment that needed one need the kept one, as one step to undo.
+  Settle it in one copy. If two students each keep a different one, a merge ticks the removal of
+  yours.
 - The clock decides a tick. A merge ticks the sections that the file changed later, going by each
   computer's clock, and you can choose otherwise. In a tie, yours is kept. A change always counts as
   later than the copy that it was made to, even if the clock is behind. So if the form came from a
@@ -112,28 +114,40 @@ drawing them under the right headings, is only tested.
   has no blank.
 - Each circuit has one row, with its port, wire and breaker, and whether it's a motor.
 - The sections that keep the packet a draft are just those that lack a student or a signature, have
-  a blank, or list a part that they can't have. Drawing the stamp from that list is only tested.
+  a blank, or list a part that they can't have.
+- The packet is a draft just while there's such a section, the rulebook lacks a student or a
+  signature, or two shared parts have one name. Drawing the stamp from that is only tested, and so
+  is which names count as one.
+- It names the rulebook's student only if they've signed it.
 
 **Edits and merges.** These stop at the functions that change the form. That each field and button
 calls the right one is only tested.
 
-- Changing a section's facts or its student, or the frame, makes that change, takes that signature
-  off, records the time, and changes nothing else. Signing needs a student, and changes only the
-  signature and the time.
-- Removing a section changes only those that needed it, which lose that need and their signatures.
-  The base can't be removed.
-- A merge offers every part that the file has differently, and no other. A section's letter and time
-  don't count, and nor does the order in which its boxes were ticked.
-- It ticks a section that you both have just when the file's is the later. It ticks one that you
-  lack unless that has never been changed, as with the sample's.
-- If a teammate edits or signs a section of your copy, and you haven't changed that section since,
-  it's ticked when it comes back, however their clock is set. So is a section that they take back by
-  Undo or Redo after a download, though noticing the download is only tested. The one exception is a
-  file dated at the end of Stet's calendar, in 20237.
-- A merge takes each ticked section whole, with its facts, student and signature together, and the
-  frame with the base. It leaves the rest alone, and your attachments keep their letters. It leaves
-  out a ticked section only if that's a new attachment and all eight letters are taken, and then
-  names it.
+- Changing a section's facts or its student, the frame, or the rulebook's limits or its student,
+  makes that change, takes that signature off, records the time, and changes nothing else. Signing
+  needs a student, and changes only the signature and the time. So a change to the limits always
+  makes the packet a draft.
+- Removing a section records the time, and changes only the sections that needed it, which lose that
+  need and their signatures. The base can't be removed.
+- Each part that "Keep this one" removes hands its needs to the kept one. Those attachments lose
+  their signatures, and the other sections are untouched. Finding the parts is only tested.
+- A merge offers every part that the file has differently, and each of its removals of a section
+  that you have, and nothing else. A section's letter and time don't count, and nor does the order
+  in which its boxes were ticked.
+- It ticks a section or a removal just when that's later than your last change to the section, or
+  your removal of it. It doesn't tick a section that the file has never changed, as with the
+  sample's. The rulebook is ticked as the rules above say.
+- If a teammate edits, signs or removes a section of your copy, or edits or signs its rulebook, and
+  you haven't changed that part since, it's ticked when it comes back, however their clock is set.
+  So is one that they take back by Undo or Redo after a download, though noticing the download is
+  only tested. The one exception is a file dated at the end of Stet's calendar, in 20237.
+- A merge never removes or restores a section that isn't ticked, and it removes each one whose
+  removal is. Your form then has each of the file's removals, but for the sections that you've kept.
+- It takes each ticked section whole, with its facts, student and signature together, and the frame
+  with the base. It takes the limits with their student and signature. It leaves the rest alone,
+  except that a section which needed a removed part loses that need and its signature.
+- Your attachments keep their letters. A ticked section is left out only if it's a new attachment
+  and all eight letters are taken, and then it's named. Which letter a new one gets is only tested.
 
 ## What's checked as it runs
 
@@ -150,8 +164,12 @@ Nothing can show that a signature in a file was really given.
   circuits, and that the smallest setup is the one to measure in a tie.
 - That a setup's code spells its letters, which the proofs take as given. All 256 are tried.
 - The wording of reasons and of a merge's notes, and that Sign is off while a section has a blank.
-- That over any run of edits and merges, each signature is one that a student gave to those facts.
-  Each step is proved, and whole runs are generated.
+- Reading a typed number, its notice, and that Sign signs nothing as one is turned down. Every
+  number's field is tried, with a click, a double click and a tap.
+- That over any run of edits and merges, each signature is one that a student gave to those facts or
+  limits, and that among three students the latest change or removal wins. Each step is proved, and
+  whole runs are generated.
+- That a form or a file from before removals and signed rulebooks opens with the same legal setups.
 
 The layout on paper was only looked at, and getting the form back after a crash was only tried by
 hand. Nothing can check that the numbers match the real robot.
@@ -169,4 +187,6 @@ shortcuts and combobox. These parts might have fitted, and were left.
 - **data_table's grid,** for the circuits: a section has a few, and plain fields with their own
   labels are easier to fill in on a phone than a cell cursor is.
 - **MultiSelect,** for shared parts: there are few, and checkboxes show them all with their weights.
+- **Stet's own number fields:** they say only "This isn't valid", and don't tell the page that
+  they've turned an entry down, which Sign has to know.
 - **sortable, panes and zoomable:** attachments go by their letters, and the drawing scales to fit.

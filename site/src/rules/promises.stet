@@ -183,13 +183,6 @@ pub type Work =
   | assign_rulebook(Text)
   | sign_rulebook(Bool)
 
-// Times end some 18,000 years from now, and nothing can be later than the last.
-spec fn has_time_left(robot: Robot) -> Bool {
-  robot.sections.all(it => it.changed_at is not some(time) or time + 1ms > time)
-    and (every _, time in robot.removals { time + 1ms > time })
-    and (robot.signoff.changed_at is not some(time) or time + 1ms > time)
-}
-
 // The same goes for a teammate who sends you their form and then goes back to any other version of
 // it. Whatever this changes, drops or brings back is ticked. That leaves the team's details, and a
 // section that your form has never heard of.
@@ -208,6 +201,13 @@ pub fn undoing_comes_back(
       or offer.part == :team
       or (offer.part is :section(id) and mine.section(id) is none and not mine.removals.has(id))
   })
+}
+
+// Times end some 18,000 years from now, and nothing can be later than the last.
+spec fn has_time_left(robot: Robot) -> Bool {
+  robot.sections.all(it => it.changed_at is not some(time) or time + 1ms > time)
+    and (every _, time in robot.removals { time + 1ms > time })
+    and (robot.signoff.changed_at is not some(time) or time + 1ms > time)
 }
 
 // The rest of this file is lemmas for the promises above.
