@@ -189,6 +189,17 @@ test "a removal isn't ticked over a change that's as late, but it lasts if you t
   expect mine.section("hopper") is none and suggested(mine, yesterdays).is_empty()
 }
 
+test "a removal unsigns an attachment that needs the part, even if the file's still lists it" {
+  var mine = sample_robot(), theirs = sample_robot()
+  theirs.remove("air", Clock.now())
+  _ = merge(edit theirs, mine, [:section("claw")], Clock.now())
+  parts = suggested(mine, theirs)
+  expect parts == [:section("climber"), :removal("air")]
+  _ = merge(edit mine, theirs, parts, Clock.now())
+  expect mine.section("claw").map(it => (it.facts.needs.size, it.is_signed)) == (0, false)
+  expect suggested(theirs, mine) == [:section("claw")]
+}
+
 test "an attachment that comes without its shared part isn't legal" {
   var mine = Robot()
   _ = merge(edit mine, sample_robot(), [:section(base_id), :section("claw")], Clock.now())
@@ -254,7 +265,15 @@ fn take_step(edit mine: Robot, theirs: Robot, step: Step, now: Moment) {
     }
     :take_all => {
       parts = offers(mine, theirs).map(it => it.part)
-      expect merge(edit mine, theirs, parts, now).is_empty() and offers(mine, theirs).is_empty()
+
+      // An attachment that both had alike comes to differ if it loses a part that's removed.
+      stripped = theirs.attachments().filter(it => {
+        not parts.has(:section(it.id)) and it.facts.needs.any(id => parts.has(:removal(id)))
+      })
+
+      expect merge(edit mine, theirs, parts, now).is_empty()
+      expect offers(mine, theirs).map(it => (it.part, it.is_suggested))
+        == stripped.map(it => (Part.section(it.id), false))
     }
   }
 }
