@@ -6,8 +6,9 @@ motors and wiring, shows the smallest combinations that fail, and prints a packe
 the team may use. It runs in the browser, with no server, and opens on a sample robot.
 
 - **Sections** has a section for the base, each attachment and each shared part. A student takes
-  one, fills it in and signs it. Students on different computers pass the team file around, and
-  merge it a section at a time.
+  one, fills it in and signs it. An attachment's has its pairing rules, which say what it may be
+  combined with. Students on different computers pass the team file around, and merge it a section
+  at a time.
 - **Rulebook** has the limits, which a student signs too. They begin as a made-up sample, and are no
   real competition's.
 - **Setups** has the smallest failures, a map of every combination, and a bench that draws any one.
@@ -22,8 +23,16 @@ It's written in Stet, whose pages are experimental, and has only been tried in C
 
 ## The rules that it keeps
 
-A setup is the base, some attachments, and one of each shared part that those need. It's legal only
-if all of these hold, and [legality.stet](site/src/rules/legality.stet) says them exactly.
+A setup is the base, some attachments, and one of each shared part that those need. It's
+**permitted** if it keeps every pairing rule. Each attachment has three, which are off at first.
+
+- **Always fitted.**
+- **Only with** all of some other attachments, or at least one of them. This is one-way, and an empty
+  list asks nothing.
+- **Never with** some other attachments. It's enough that either section says so.
+
+A setup that isn't permitted is neither legal nor a failure. A permitted one is **legal** if it
+passes all of these checks, and [legality.stet](site/src/rules/legality.stet) says both exactly.
 
 - None of its pieces has a blank weight, height, port, wire or breaker. The frame has a size, each
   attachment has a mount, and each shared part that's needed is in the form. Only attachments may
@@ -35,12 +44,30 @@ if all of these hold, and [legality.stet](site/src/rules/legality.stet) says the
 
 You may also notice these.
 
-- All combinations are checked. One with more attachments than the rulebook allows at once is shown
-  as failing that limit.
+- All permitted combinations are checked, and only those are counted. One with more attachments than
+  the rulebook allows at once is shown as failing that limit. A smallest failure has no smaller
+  permitted setup in it that fails.
+- Two or more smallest failures that fail only the limit on attachments share one card, which comes
+  last, and counts once each setup that they rule out. A section goes by those that it's in, so if
+  that's just one, it has an ordinary card.
+- The bench draws and measures a setup that isn't permitted, and its verdict names just the pairing
+  rules that it breaks. If nothing fails, the bench starts on a legal setup with the most
+  attachments.
+- Pairing rules may contradict each other. An attachment that's in no permitted setup is named in
+  its section, on Setups and in the packet, which is then a draft. Being in no legal setup doesn't
+  make a draft.
+- Pairing rules are facts of the section that states them, and follow an attachment whatever its
+  name or letter. The choice of all or at least one is a fact too, even while its list is empty.
+  Rules that a hand-edited file gives to the base or a shared part ask nothing.
+- Removing an attachment takes it out of every list, and unsigns the sections that named it.
+- A merged section may name an attachment that your form lacks. That entry is shown as missing,
+  isn't a blank, and counts as never fitted until the attachment arrives or you untick it. A ticked
+  section comes whole, so this goes even for an attachment that the same merge removes. The entry
+  also stays when a merge only remembers the removal of an attachment that you don't have.
 - A shared part has its own mounts and ports, and nothing else in the setup may use those. So two
   attachments that need the same powered part don't share a port.
 - Size is measured with everything fully extended at once. Whether two arms would hit each other
-  isn't checked.
+  isn't checked, so rule that out with Never with.
 - A reach that's left empty is 0.
 - An entry is saved when you leave its field, even by Back or a reload. A browser that lacks the
   Navigation API loses it at Back or Forward. A number that's turned down gets a notice of what
