@@ -1,7 +1,8 @@
 import json
 import test_tabs { TabStorageArea, css, open_tab, role }
 import ./helpers {
-  count_typed_fields, enter, older_form, open_file, open_section, open_with, typed_fields_of_base,
+  count_typed_fields, enter, older_form, open_file, open_section, open_with, stamp,
+  typed_fields_of_base, unpaired_form,
 }
 import ./rules/robot { Robot }
 import ./rules/rulebook { Measure, Rulebook }
@@ -79,6 +80,22 @@ test "an older form opens with the same legal setups, whether it's saved or in a
 
   expect tab.texts(css("#setups tbody td:first-child")).join(" ")
     == "Base A B C D E F AB AE AF BC BD BE BF CD CE CF DE DF ABE ABF BCD BCE BCF BDE BDF CDE CDF"
+}
+
+test "a form from before pairing rules keeps its legal setups, its signatures and its stamp" {
+  tab = open_tab("/?screen=packet")
+  if each(true, false) {
+    tab.store(:unsent, "robot", unpaired_form)
+    tab.reload()
+  } else {
+    open_file(tab, unpaired_form)
+  }
+
+  expect tab.texts(css("#setups tbody td:first-child")).join(" ")
+    == "Base A B C D F AB AF BC BD BF CD CF DF ABF BCF BDF CDF"
+  expect tab.texts(css("#pieces tbody td:last-child"))
+    == ["Maya", "Diego", "Priya", "Sam", "Diego", "Noor", "Sam"]
+  expect stamp(tab) == "Team signed"
 }
 
 test "the keys undo and redo" {

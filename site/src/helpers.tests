@@ -54,9 +54,52 @@ pub fn downloaded(tab: BrowserTab) -> Text {
   (tab.downloads().last() else panic("nothing was downloaded")).text()
 }
 
+pub fn open_as(student: Str) -> BrowserTab { open_tab("/?screen=sections", browser: student) }
+
+pub fn go_to(tab: BrowserTab, title: Str) {
+  tab.click("Sections")
+  tab.click(css("nav .title", text: title))
+}
+
+pub fn remove(tab: BrowserTab, title: Str) {
+  go_to(tab, title)
+  tab.click("Remove")
+}
+
+pub fn tally(tab: BrowserTab) -> Text {
+  tab.click("Setups")
+  tab.texts(css("h1")).join("")
+}
+
+pub fn stamp(tab: BrowserTab) -> Text {
+  tab.click("Packet")
+  tab.texts(css(".stamp")).join("")
+}
+
+pub fn ticked(tab: BrowserTab) -> List<Text> { tab.texts(css(".offers label:has(:checked) b")) }
+
+pub fn notes(tab: BrowserTab, title: Str) -> List<Text> {
+  tab.texts(css(".offers label:has([aria-label='{title}']) small"))
+}
+
+pub fn start_with(student: Str, attachments: [Str]) -> BrowserTab {
+  tab = open_as(student)
+  pick(tab, "Start a blank form")
+  for name in attachments {
+    tab.click("Add an attachment")
+    enter(tab, "Name", name)
+  }
+
+  tab
+}
+
 // A form just as the page wrote it before it had removals or a signed rulebook. It's the sample
 // with a 2,700 g hopper, a weight limit of 53,000 g and every section signed.
 pub const older_form: Str = embed "older_form.json"
+
+// A form just as the page wrote it before it had pairing rules. It's the sample with the hopper
+// removed and everything signed.
+pub const unpaired_form: Str = embed "unpaired_form.json"
 
 pub type Press = click | double_click | tap
 

@@ -1,36 +1,11 @@
 // What two or three students get when they pass the team file around.
-import test_tabs { BrowserTab, css, open_tab, role, wait }
-import ./helpers { downloaded, enter, older_form, open_file, open_section, pick, smallest_failures }
+import test_tabs { BrowserTab, css, role, wait }
+import ./helpers {
+  downloaded, enter, go_to, notes, older_form, open_as, open_file, open_section, pick, remove,
+  smallest_failures, stamp, start_with, tally, ticked,
+}
 
 with test_tabs
-
-fn open_as(student: Str) -> BrowserTab { open_tab("/?screen=sections", browser: student) }
-
-fn go_to(tab: BrowserTab, title: Str) {
-  tab.click("Sections")
-  tab.click(css("nav .title", text: title))
-}
-
-fn remove(tab: BrowserTab, title: Str) {
-  go_to(tab, title)
-  tab.click("Remove")
-}
-
-fn tally(tab: BrowserTab) -> Text {
-  tab.click("Setups")
-  tab.texts(css("h1")).join("")
-}
-
-fn stamp(tab: BrowserTab) -> Text {
-  tab.click("Packet")
-  tab.texts(css(".stamp")).join("")
-}
-
-fn ticked(tab: BrowserTab) -> List<Text> { tab.texts(css(".offers label:has(:checked) b")) }
-
-fn notes(tab: BrowserTab, title: Str) -> List<Text> {
-  tab.texts(css(".offers label:has([aria-label='{title}']) small"))
-}
 
 test "a teammate's removal is offered and ticked, and one Undo takes it back" {
   set_time_limit(2m)
@@ -183,17 +158,6 @@ test "a teammate's limits keep the packet a draft until they're signed" {
   expect ticked(me) == ["Rulebook"]
   me.click("Merge")
   expect (tally(me), stamp(me)) == ("28 legal setups out of 64", "Team signed")
-}
-
-fn start_with(student: Str, attachments: [Str]) -> BrowserTab {
-  tab = open_as(student)
-  pick(tab, "Start a blank form")
-  for name in attachments {
-    tab.click("Add an attachment")
-    enter(tab, "Name", name)
-  }
-
-  tab
 }
 
 fn lettered(tab: BrowserTab) -> List<Text> {

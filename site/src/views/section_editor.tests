@@ -1,12 +1,7 @@
 import test_tabs { BrowserTab, css, role }
-import ../helpers { enter, open_section }
+import ../helpers { enter, go_to, open_section }
 
 with test_tabs
-
-fn go_to(tab: BrowserTab, title: Str) {
-  tab.click("Sections")
-  tab.click(css("nav .title", text: title))
-}
 
 // Goes to the packet, and reads the weight of the setup CD.
 fn weight_of_cd(tab: BrowserTab) -> Text {
