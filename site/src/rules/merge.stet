@@ -1,7 +1,7 @@
 // Brings a teammate's copy of the form together with this one, a whole section at a time.
-import ./robot { Frame, Robot, Team, base_id, without_need }
+import ./robot { Frame, Robot, Team, base_id, without_mention }
 import ./rulebook { Rulebook, Signoff }
-import ./section { Facts, Mount, Section }
+import ./section { Facts, Mount, Pairing, Section }
 import ./setup { Letter }
 
 pub type Part = team | rulebook | section(id: Text) | removal(id: Text)
@@ -12,10 +12,27 @@ pub data Offer { part: Part, title: Text, note: Text, is_suggested: Bool }
 // Whether two copies of a section say the same. This names only what may differ, so a field that's
 // added later has to be compared too.
 spec fn say_the_same(a: Section, b: Section) -> Bool {
-  facts = Facts { ..b.facts, mounts: a.facts.mounts, needs: a.facts.needs }
+  facts = Facts { ..with_lists_of(b.facts, a.facts), mounts: a.facts.mounts }
   a == Section { ..b, facts, role: a.role, changed_at: a.changed_at }
     and (every mount: Mount { a.facts.mounts.has(mount) == b.facts.mounts.has(mount) })
-    and (every id: Text { a.facts.needs.has(id) == b.facts.needs.has(id) })
+    and have_same_ids(a.facts.needs, b.facts.needs)
+    and have_same_ids(a.facts.pairing.only_with, b.facts.pairing.only_with)
+    and have_same_ids(a.facts.pairing.never_with, b.facts.pairing.never_with)
+}
+
+spec fn have_same_ids(a: [Text], b: [Text]) -> Bool {
+  every id: Text { a.has(id) == b.has(id) }
+}
+
+// These facts, but with the other's three lists of ids.
+spec fn with_lists_of(facts: Facts, other: Facts) -> Facts {
+  pairing = Pairing {
+    ..facts.pairing,
+    only_with: other.pairing.only_with,
+    never_with: other.pairing.never_with,
+  }
+
+  Facts { ..facts, needs: other.needs, pairing }
 }
 
 spec fn offer_the_same(a: Frame, b: Frame) -> Bool {
@@ -187,9 +204,16 @@ fn differences(a: Section, b: Section) -> List<Str> {
     ("mounts", ticks_differ(x.mounts, y.mounts)),
     ("wiring", x.circuits != y.circuits),
     ("shared parts", ticks_differ(x.needs, y.needs)),
+    ("pairing rules", pairings_differ(x.pairing, y.pairing)),
     ("student", a.owner != b.owner),
     ("signature", a.is_signed != b.is_signed),
   ])
+}
+
+fn pairings_differ(a: Pairing, b: Pairing) -> Bool {
+  (a.is_always_fitted, a.quorum) != (b.is_always_fitted, b.quorum)
+    or ticks_differ(a.only_with, b.only_with)
+    or ticks_differ(a.never_with, b.never_with)
 }
 
 fn frames_differ(a: Frame, b: Frame) -> Bool {
@@ -307,7 +331,7 @@ fn take_removals(edit mine: Robot, theirs: Robot, parts: [Part], now: Moment) {
 
       prove if before.sections.any(it => it.id == id) {
         every kept in before.sections {
-          kept.id == id or mine.sections.has(without_need(kept, id, now))
+          kept.id == id or mine.sections.has(without_mention(kept, id, now))
         }
       } else {
         mine.sections == before.sections
@@ -318,7 +342,7 @@ fn take_removals(edit mine: Robot, theirs: Robot, parts: [Part], now: Moment) {
           if is_left_alone(kept, own, old mine, theirs, parts[..at]) {
             is_left_alone(
               if before.sections.any(it => it.id == id) {
-                without_need(kept, id, now)
+                without_mention(kept, id, now)
               } else {
                 kept
               },
@@ -368,7 +392,7 @@ spec fn is_dropped(mine: Robot, theirs: Robot, parts: [Part], id: Text) -> Bool 
   parts.has(:removal(id)) and theirs.removals.has(id) and mine.sections.any(it => it.id == id)
 }
 
-// A section is untouched, unless it needed a part that's dropped. Then it loses just that need and
+// A section is untouched, unless it named one that's dropped. Then it loses just those entries and
 // its signature, as it does at Remove.
 spec fn is_left_alone(
   kept: Section,
@@ -377,13 +401,15 @@ spec fn is_left_alone(
   theirs: Robot,
   parts: [Part],
 ) -> Bool {
-  facts = Facts { ..own.facts, needs: kept.facts.needs }
+  facts = with_lists_of(own.facts, kept.facts)
   kept == Section { ..own, facts, is_signed: kept.is_signed, changed_at: kept.changed_at }
     and (every id: Text {
-      kept.facts.needs.has(id)
-        == (own.facts.needs.has(id) and not is_dropped(mine, theirs, parts, id))
+      stays = not is_dropped(mine, theirs, parts, id)
+      facts.needs.has(id) == (stays and own.facts.needs.has(id))
+        and facts.pairing.only_with.has(id) == (stays and own.facts.pairing.only_with.has(id))
+        and facts.pairing.never_with.has(id) == (stays and own.facts.pairing.never_with.has(id))
     })
-    and if own.facts.needs.any(id => is_dropped(mine, theirs, parts, id)) {
+    and if (any id: Text { own.facts.names(id) and is_dropped(mine, theirs, parts, id) }) {
       not kept.is_signed
     } else {
       kept == own

@@ -9,6 +9,10 @@ fn weigh(edit robot: Robot, id: Str, grams: Int, now: Moment) {
   robot.describe(id, Facts { ..(robot.section(id)?.facts else Facts {}), grams }, now)
 }
 
+fn pair(edit robot: Robot, id: Str, pairing: Pairing, now: Moment) {
+  robot.describe(id, Facts { ..(robot.section(id)?.facts else Facts {}), pairing }, now)
+}
+
 fn suggested(mine: Robot, theirs: Robot) -> List<Part> {
   offers(mine, theirs).filter(it => it.is_suggested).map(it => it.part)
 }
@@ -50,7 +54,7 @@ test "a move to another mount is offered, and its clash is found" {
 }
 
 // Each of a form's groups of checkboxes.
-type Boxes = mounts | frame_mounts | needs
+type Boxes = mounts | frame_mounts | needs | only_with | never_with
 
 fn with_ticks(boxes: Boxes, ticks: [Few]) -> Robot {
   mounts = ticks.map(it => Mount.all[it])
@@ -63,6 +67,8 @@ fn with_ticks(boxes: Boxes, ticks: [Few]) -> Robot {
     :mounts => Facts { mounts }
     :frame_mounts => Facts {}
     :needs => Facts { needs: ticks.map(it => "part {it}") }
+    :only_with => Facts { pairing: Pairing { only_with: ticks.map(it => "arm {it}") } }
+    :never_with => Facts { pairing: Pairing { never_with: ticks.map(it => "arm {it}") } }
   }
 
   robot.add(Section { id: "arm", role: :attachment(:a), facts })
@@ -76,6 +82,22 @@ test "two forms differ just if a box is ticked in only one" (
 ) {
   are_alike = [0, 1, 2].all(box => mine.any(it => it == box) == theirs.any(it => it == box))
   expect offers(with_ticks(boxes, mine), with_ticks(boxes, theirs)).is_empty() == are_alike
+}
+
+test "a change to any pairing rule is named in its offer, and merged with its section" {
+  pairing = each(
+    Pairing { is_always_fitted: true },
+    Pairing { only_with: ["shooter"] },
+    Pairing { quorum: :one_of },
+    Pairing { never_with: ["shooter"] },
+  )
+
+  var mine = sample_robot(), theirs = sample_robot()
+  pair(edit theirs, "mast", pairing, Clock.now())
+  expect offers(mine, theirs).map(it => (it.title, it.note, it.is_suggested))
+    == [("Camera mast", "Theirs is newer. They differ in pairing rules.", true)]
+  _ = merge(edit mine, theirs, [:section("mast")], Clock.now())
+  expect mine == theirs
 }
 
 test "a section that a teammate has only signed is ticked" {
@@ -200,6 +222,19 @@ test "a removal unsigns an attachment that needs the part, even if the file's st
   expect suggested(theirs, mine) == [:section("claw")]
 }
 
+test "a merged removal is taken out of your pairing rules, but a ticked section still comes whole" {
+  var mine = sample_robot(), theirs = sample_robot(), third = sample_robot()
+  pair(edit mine, "climber", Pairing { never_with: ["shooter"] }, Clock.now())
+  mine.set_signed("climber", true, Clock.now())
+  pair(edit third, "hopper", Pairing { only_with: ["shooter"] }, Clock.now())
+  theirs.remove("shooter", Clock.now())
+  _ = merge(edit theirs, third, [:section("hopper")], Clock.now())
+
+  _ = merge(edit mine, theirs, [:section("hopper"), :removal("shooter")], Clock.now())
+  expect mine.section("climber").map(it => (it.facts.pairing, it.is_signed)) == (Pairing {}, false)
+  expect mine.section("hopper") == third.section("hopper")
+}
+
 test "an attachment that comes without its shared part isn't legal" {
   var mine = Robot()
   _ = merge(edit mine, sample_robot(), [:section(base_id), :section("claw")], Clock.now())
@@ -213,6 +248,7 @@ type Few = Int where 0 <= it <= 2
 type Step =
   | weigh(Piece, Few)
   | move(Piece, Mount)
+  | pair(Piece, with_piece: Piece, is_never: Bool)
   | resize(Few)
   | assign(Piece, Few)
   | sign(Piece, Bool)
@@ -246,6 +282,11 @@ fn take_step(edit mine: Robot, theirs: Robot, step: Step, now: Moment) {
       facts = Facts { ..(mine.section(piece.name)?.facts else Facts {}), mounts: [mount] }
       mine.describe(piece.name, facts, now)
     }
+    :pair(piece, other, is_never) => {
+      ids: List<Text> = [other.name]
+      pairing = if is_never { Pairing { never_with: ids } } else { Pairing { only_with: ids } }
+      pair(edit mine, piece.name, pairing, now)
+    }
     :resize(length) => mine.set_frame(Frame { ..mine.frame, length }, now)
     :assign(piece, student) => mine.assign(piece.name, ["", "Ada", "Bo"][student], now)
     :sign(piece, is_signed) => mine.set_signed(piece.name, is_signed, now)
@@ -266,9 +307,10 @@ fn take_step(edit mine: Robot, theirs: Robot, step: Step, now: Moment) {
     :take_all => {
       parts = offers(mine, theirs).map(it => it.part)
 
-      // An attachment that both had alike comes to differ if it loses a part that's removed.
-      stripped = theirs.attachments().filter(it => {
-        not parts.has(:section(it.id)) and it.facts.needs.any(id => parts.has(:removal(id)))
+      // A section that both had alike comes to differ if it named one that's removed.
+      stripped = theirs.in_order().filter(it => {
+        named = it.facts.needs + it.facts.pairing.only_with + it.facts.pairing.never_with
+        not parts.has(:section(it.id)) and named.any(id => parts.has(:removal(id)))
       })
 
       expect merge(edit mine, theirs, parts, now).is_empty()

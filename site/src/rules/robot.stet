@@ -1,7 +1,7 @@
 // The whole form, and the ways in which it can change.
 import json { Json }
 import ./rulebook { Rulebook, Signoff }
-import ./section { Facts, Millimeters, Mount, Port, Section, are_namesakes, time_after }
+import ./section { Facts, Millimeters, Mount, Pairing, Port, Section, are_namesakes, time_after }
 import ./setup { Letter, Setup }
 
 // Every form's base has this id, so that forms which were begun apart can still be merged.
@@ -144,13 +144,13 @@ pub fn Robot.add(edit self, section: Section) -> ignorable Bool {
   true
 }
 
-// Removes any section but the base, and takes it off the list of each attachment that needed it.
+// Removes any section but the base, and takes it off every list that names it.
 // A teammate's removal keeps the time that they made it at, so passing it on doesn't make it newer.
 pub fn Robot.remove(edit self, id: Str, now: Moment, made_at: Moment? = none) {
   spec is_removable = id != base_id and (old @sections).any(it => it.id == id)
   claim @sections
     == if is_removable {
-      (old @sections).filter(it => it.id != id).map(it => without_need(it, id, now))
+      (old @sections).filter(it => it.id != id).map(it => without_mention(it, id, now))
     } else {
       old @sections
     }
@@ -173,20 +173,36 @@ pub fn Robot.remove(edit self, id: Str, now: Moment, made_at: Moment? = none) {
   prove kept == (old @sections).filter(it => it.id != id)
   for i in 0..@sections.size {
     invariant every j, before in kept {
-      @sections[j] == if j < i { without_need(before, id, now) } else { before }
+      @sections[j] == if j < i { without_mention(before, id, now) } else { before }
     }
 
-    if @sections[i].facts.needs.has(id) {
-      @sections[i].facts.needs = @sections[i].facts.needs.filter(it => it != id)
+    if @sections[i].facts.names(id) {
+      edit facts = @sections[i].facts
+      facts.needs = facts.needs.filter(it => it != id)
+      facts.pairing.only_with = facts.pairing.only_with.filter(it => it != id)
+      facts.pairing.never_with = facts.pairing.never_with.filter(it => it != id)
       @sections[i].mark_changed(now)
     }
   }
 }
 
-pub spec fn without_need(section: Section, id: Str, now: Moment) -> Section {
-  if not section.facts.needs.has(id) { return section }
-  facts = Facts { ..section.facts, needs: section.facts.needs.filter(it => it != id) }
+pub spec fn without_mention(section: Section, id: Str, now: Moment) -> Section {
+  if not section.facts.names(id) { return section }
+  facts = Facts {
+    ..section.facts,
+    needs: section.facts.needs.filter(it => it != id),
+    pairing: pairing_without(section.facts.pairing, id),
+  }
+
   Section { ..section, facts, is_signed: false, changed_at: section.time_of_change(now) }
+}
+
+spec fn pairing_without(pairing: Pairing, id: Str) -> Pairing {
+  Pairing {
+    ..pairing,
+    only_with: pairing.only_with.filter(it => it != id),
+    never_with: pairing.never_with.filter(it => it != id),
+  }
 }
 
 // Removes a shared part's namesakes, and makes each attachment that needed one need this part.
@@ -223,7 +239,7 @@ fn Robot.replace_part(edit self, id: Str, kept_id: Str, now: Moment) {
   @remove(id, now)
   prove every section in gained {
     every need: Text {
-      without_need(section, id, now).facts.needs.has(need)
+      without_mention(section, id, now).facts.needs.has(need)
         == (section.facts.needs.has(need) and need != id)
     }
   }
@@ -231,8 +247,8 @@ fn Robot.replace_part(edit self, id: Str, kept_id: Str, now: Moment) {
   prove if is_removable {
     every j, own in old @sections {
       own.id == id
-        or (@sections.has(without_need(gained[j], id, now))
-          and is_handed_over(without_need(gained[j], id, now), own, id, kept_id))
+        or (@sections.has(without_mention(gained[j], id, now))
+          and is_handed_over(without_mention(gained[j], id, now), own, id, kept_id))
     }
   }
 }
@@ -245,14 +261,17 @@ spec fn has_gained(section: Section, own: Section, id: Str) -> Bool {
     }
 }
 
-// A section that needed the one part needs the other instead, and is unsigned. Any other is as it
-// was.
+// A section that needed the one part needs the other instead, and is unsigned. One that didn't name
+// it is as it was. Only a file that was edited by hand can have the part in a pairing rule.
 spec fn is_handed_over(section: Section, own: Section, id: Str, kept_id: Str) -> Bool {
-  if not own.facts.needs.has(id) { return section == own }
-  facts = Facts { ..own.facts, needs: section.facts.needs }
+  if not own.facts.names(id) { return section == own }
+  pairing = pairing_without(own.facts.pairing, id)
+  facts = Facts { ..own.facts, needs: section.facts.needs, pairing }
   section == Section { ..own, facts, is_signed: false, changed_at: section.changed_at }
     and every need: Text {
-      facts.needs.has(need) == (need == kept_id or (need != id and own.facts.needs.has(need)))
+      facts.needs.has(need)
+        == ((need == kept_id and own.facts.needs.has(id))
+          or (need != id and own.facts.needs.has(need)))
     }
 }
 

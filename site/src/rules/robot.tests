@@ -1,4 +1,5 @@
 import json
+import ./section { Role }
 
 fn with_arm_and_pump() -> Robot {
   var robot = Robot()
@@ -71,6 +72,26 @@ test "removing a shared part changes the attachments that needed it, and the bas
   robot.remove(base_id, Clock.now())
   expect robot.sections.map(it => (it.id, it.facts.needs.size, it.is_signed))
     == [(base_id, 0, true), ("arm", 0, false)]
+}
+
+test "removing an attachment takes it out of every list, and unsigns the sections that named it" {
+  var robot = with_arm_and_pump()
+  for i, pairing in [
+    Pairing { only_with: ["arm", "1"], quorum: :one_of },
+    Pairing { is_always_fitted: true, never_with: ["arm"] },
+    Pairing { only_with: ["0"], never_with: ["1"] },
+  ] {
+    role = Role.attachment(Letter.all[i + 2])
+    robot.add(Section { id: "{i}", role, facts: Facts { pairing }, is_signed: true })
+  }
+
+  robot.remove("arm", Clock.now())
+  expect signed(robot) == [base_id, "pump", "2"]
+  expect robot.attachments().map(it => it.facts.pairing) == [
+    Pairing { only_with: ["1"], quorum: :one_of },
+    Pairing { is_always_fitted: true },
+    Pairing { only_with: ["0"], never_with: ["1"] },
+  ]
 }
 
 fn part(id: Str, name: Str) -> Section { Section { id, role: :shared, facts: Facts { name } } }

@@ -52,6 +52,23 @@ pub data Reach {
 
 pub fn Reach.longest(self) -> Millimeters { max(max(@front, @rear), max(@left, @right)) }
 
+// How many of the attachments in an "only with" list have to be fitted.
+pub table Quorum | label: Str {
+  all_of | "All of them"
+  one_of | "At least one of them"
+}
+
+// What an attachment's section says it may be combined with. The lists hold other attachments' ids,
+// so a rule outlasts a change of name or of letter.
+pub data Pairing {
+  is_always_fitted: Bool = false,
+  only_with: List<Text> = [],
+  quorum: Quorum = :all_of,
+  never_with: List<Text> = [],
+}
+
+pub fn Pairing.names(self, id: Str) -> Bool { @only_with.has(id) or @never_with.has(id) }
+
 // What a student writes about a piece. A measurement that nobody has taken yet is none.
 pub data Facts {
   name: Text = "",
@@ -61,6 +78,14 @@ pub data Facts {
   mounts: List<Mount> = [],
   circuits: List<Circuit> = [],
   needs: List<Text> = [],  // These are the ids of the shared parts that an attachment relies on.
+  pairing: Pairing = Pairing {},
+}
+
+// Whether any of the lists has this section's id.
+pub fn Facts.names(self, id: Str) -> Bool {
+  claim result == (@needs.has(id) or @pairing.only_with.has(id) or @pairing.never_with.has(id))
+
+  @needs.has(id) or @pairing.names(id)
 }
 
 pub fn Facts.motors(self) -> Int { @circuits.count(circuit => circuit.is_motor) }
