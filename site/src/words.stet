@@ -74,9 +74,14 @@ pub fn consequences(mine: Robot, theirs: Robot, part: Part, chosen: [Part]) -> L
     :rulebook => limit_differences(mine.rulebook, theirs.rulebook)
     :removal(id) => {
       users = mine.attachments().filter(it => it.facts.needs.has(id)).map(it => it.title())
-      namers = mine.in_order().filter(it => it.id != id and it.facts.pairing.names(id)).map(it => it.title())
+      namers = mine.in_order()
+        .filter(it => it.id != id and it.facts.pairing.names(id))
+        .map(it => it.title())
       var lines = List<Text>()
-      if not users.is_empty() { lines.push("In your form it's needed by {users.join(", ")}.") }
+      if not users.is_empty() {
+        lines.push("In your form it's needed by {users.join(", ")}.")
+      }
+
       if not namers.is_empty() {
         lines.push("In your form it's in the pairing rules of {namers.join(", ")}.")
       }

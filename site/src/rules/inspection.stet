@@ -28,7 +28,7 @@ pub type Problem =
   | port_clash(Section, Section, Port)
 
 pub fn problems(robot: Robot, setup: Setup) -> List<Problem> {
-  claim result.is_empty() == legality.is_legal(robot, setup)
+  claim result.is_empty() == legality.passes_checks(robot, setup)
   claim every problem in result { reasons.is_true_of_setup(problem, robot, setup) }
 
   built = assemble(robot, setup)

@@ -1,5 +1,6 @@
 // What "legal" means, written as an inspector would say it. None of this runs on the page. The
 // inspection is proved to agree with it, and they share only the lookup of a letter in a setup.
+import ./pairing { Kind }
 import ./robot { Frame, Robot }
 import ./rulebook { Measure, Rulebook }
 import ./section { Circuit, Section }
@@ -29,6 +30,44 @@ pub spec fn pieces_of(robot: Robot, setup: Setup) -> [Section] {
 }
 
 pub spec fn is_legal(robot: Robot, setup: Setup) -> Bool {
+  is_permitted(robot, setup) and passes_checks(robot, setup)
+}
+
+pub spec fn is_permitted(robot: Robot, setup: Setup) -> Bool {
+  every section in robot.sections {
+    every kind: Kind { keeps(robot, setup, section, kind) }
+  }
+}
+
+// Whether a section has this pairing rule switched on. Only an attachment can.
+pub spec fn states(section: Section, kind: Kind) -> Bool {
+  section.role is :attachment(_) and match kind {
+    :always_fitted => section.facts.pairing.is_always_fitted
+    :only_with => section.facts.pairing.only_with.size > 0
+    :never_with => section.facts.pairing.never_with.size > 0
+  }
+}
+
+pub spec fn keeps(robot: Robot, setup: Setup, section: Section, kind: Kind) -> Bool {
+  if not states(section, kind) { return true }
+  if not is_on_robot(robot, setup, section) { return kind != :always_fitted }
+  pairing = section.facts.pairing
+  match (kind, pairing.quorum) {
+    (:always_fitted, _) => true
+    (:only_with, :all_of) => every id in pairing.only_with { is_attached(robot, setup, id) }
+    (:only_with, :one_of) => any id in pairing.only_with { is_attached(robot, setup, id) }
+    (:never_with, _) => every id in pairing.never_with { not is_attached(robot, setup, id) }
+  }
+}
+
+// An attachment that the form lacks is never fitted.
+pub spec fn is_attached(robot: Robot, setup: Setup, id: Str) -> Bool {
+  any section in robot.sections {
+    section.id == id and section.role is :attachment(letter) and setup.has(letter)
+  }
+}
+
+pub spec fn passes_checks(robot: Robot, setup: Setup) -> Bool {
   pieces = pieces_of(robot, setup)
   pieces.all(piece => is_sound(robot, piece))
     and are_all_apart(pieces)

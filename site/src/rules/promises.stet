@@ -2,7 +2,8 @@
 import unicode
 import ./assembly { assemble }
 import ./legality {
-  are_all_apart, are_apart, can_be_built, is_filled_in, is_legal, is_on_robot, pieces_of,
+  are_all_apart, are_apart, can_be_built, is_filled_in, is_legal, is_on_robot, is_permitted,
+  passes_checks, pieces_of,
 }
 import ./merge { Part, merge, offers }
 import ./progress { is_draft }
@@ -67,10 +68,12 @@ pub proof fn weight_is_exact(robot: Robot, setup: Setup) {
     })
 }
 
-// A team that takes attachments off a legal robot still has a legal robot.
+// A team that takes attachments off a legal robot still has a legal robot, if what's left is
+// permitted.
 pub proof fn taking_off_is_safe(robot: Robot, setup: Setup, part: Setup) {
   require is_legal(robot, setup) and part.is_within(setup)
-  claim is_legal(robot, part)
+  claim passes_checks(robot, part)
+  claim is_legal(robot, part) == is_permitted(robot, part)
 
   sums_shrink(robot, setup, part, piece => piece.facts.grams else 0)
   sums_shrink(robot, setup, part, piece => piece.facts.circuits.count(it => it.is_motor))
@@ -79,9 +82,10 @@ pub proof fn taking_off_is_safe(robot: Robot, setup: Setup, part: Setup) {
     <= pieces_of(robot, setup).count(piece => piece.role is :attachment(_))
 }
 
-// The smallest failures explain everything: a setup is listed just when it has none of them in it.
+// The smallest failures explain everything: a permitted setup is listed just when it has none of
+// them in it.
 pub proof fn smallest_failures_explain_all(robot: Robot, setup: Setup) {
-  require can_be_built(robot, setup)
+  require can_be_built(robot, setup) and is_permitted(robot, setup)
   claim survey(robot).legal.has(setup)
     == not survey(robot).smallest_failing.any(failure => failure.is_within(setup))
 

@@ -54,8 +54,8 @@ pub fn Reach.longest(self) -> Millimeters { max(max(@front, @rear), max(@left, @
 
 // How many of the attachments in an "only with" list have to be fitted.
 pub table Quorum | label: Str {
-  all_of | "All of them"
-  one_of | "At least one of them"
+  all_of         | "All of them"
+  one_of         | "At least one of them"
 }
 
 // What an attachment's section says it may be combined with. The lists hold other attachments' ids,

@@ -1,6 +1,7 @@
-// Inspects every combination of the attachments.
+// Inspects every permitted combination of the attachments.
 import ./inspection { problems }
-import ./legality { can_be_built, is_legal }
+import ./legality { can_be_built, is_legal, is_permitted, passes_checks }
+import ./pairing { permitted_setups }
 import ./robot { Robot }
 import ./setup { Setup }
 
@@ -9,6 +10,7 @@ pub data Survey {
   legal: List<Setup>,
   failing: List<Setup>,
   smallest_failing: List<Setup>,  // These fail, and have no smaller failure within them.
+  not_permitted: List<Setup>,     // These are neither legal nor failures.
 }
 
 pub fn survey(robot: Robot) -> Survey {
@@ -17,27 +19,38 @@ pub fn survey(robot: Robot) -> Survey {
   }
 
   claim every setup: Setup {
-    result.failing.has(setup) == (can_be_built(robot, setup) and not is_legal(robot, setup))
+    result.failing.has(setup)
+      == (can_be_built(robot, setup)
+        and is_permitted(robot, setup)
+        and not passes_checks(robot, setup))
+  }
+
+  claim every setup: Setup {
+    result.not_permitted.has(setup)
+      == (can_be_built(robot, setup) and not is_permitted(robot, setup))
   }
 
   claim every setup: Setup {
     result.smallest_failing.has(setup)
       == (result.failing.has(setup) and every part: Setup {
-        if part != setup and part.is_within(setup) { is_legal(robot, part) }
+        if part != setup and part.is_within(setup) and is_permitted(robot, part) {
+          is_legal(robot, part)
+        }
       })
   }
 
   claim is_listed_once_by_size(result.legal) and is_listed_once_by_size(result.failing)
   claim is_listed_once_by_size(result.smallest_failing)
 
-  all = setups_within(robot.everything())
-  failing = all.filter(setup => not problems(robot, setup).is_empty())
+  permitted = permitted_setups(robot)
+  failing = permitted.filter(setup => not problems(robot, setup).is_empty())
   Survey {
-    legal: all.filter(setup => not failing.has(setup)),
+    legal: permitted.filter(setup => not failing.has(setup)),
     failing,
     smallest_failing: failing.filter(
       setup => not failing.any(other => other != setup and other.is_within(setup))
     ),
+    not_permitted: setups_within(robot.everything()).filter(setup => not permitted.has(setup)),
   }
 }
 
@@ -51,6 +64,7 @@ pub spec fn is_listed_once_by_size(setups: [Setup]) -> Bool {
   }
 }
 
+// How many setups are permitted.
 pub fn Survey.total(self) -> Int { @legal.size + @failing.size }
 
 // Every setup that can be made from the attachments of `whole`, by size and then by code.

@@ -1,6 +1,6 @@
 import ./rulebook { Rulebook }
 import ./sample { sample_robot }
-import ./section { Circuit, Facts, Mount, Reach, Section }
+import ./section { Circuit, Facts, Mount, Pairing, Reach, Section }
 import ./setup { Letter }
 import ./robot { Frame, base_id }
 
@@ -79,5 +79,69 @@ test "the survey agrees with a plain model" (sketches: [Sketch; 5], spare: Few, 
 
   for setup in found.smallest_failing {
     expect setup.letters().all(letter => found.legal.has(setup.toggled(letter)))
+  }
+}
+
+// Number 5 is an attachment that the form lacks, and 6 is the pump, which is no attachment.
+type Stater = Int where 0 <= it <= 4
+type Named = Int where 0 <= it <= 6
+type Tick = always(Stater) | only(Stater, Named) | one_is_enough(Stater) | not_with(Stater, Named)
+
+fn with_ticks(take robot: Robot, ticks: [Tick]) -> Robot {
+  ids: List<Text> = ["0", "1", "2", "3", "4", "lost", "pump"]
+  var pairings = List.filled(5, Pairing {})
+  for tick in ticks {
+    match tick {
+      :always(i) => pairings[i].is_always_fitted = true
+      :only(i, other) => pairings[i].only_with.push(ids[other])
+      :one_is_enough(i) => pairings[i].quorum = :one_of
+      :not_with(i, other) => pairings[i].never_with.push(ids[other])
+    }
+  }
+
+  for i, pairing in pairings {
+    facts = Facts { ..(robot.section(ids[i])?.facts else panic("it was sketched")), pairing }
+    robot.describe(ids[i], facts, Clock.now())
+  }
+
+  robot
+}
+
+fn is_permitted_by_model(chosen: [Int], ticks: [Tick]) -> Bool {
+  ticks.all(tick => match tick {
+    :always(i) => chosen.has(i)
+    :only(i, other) => not chosen.has(i)
+      or chosen.has(other)
+      or (ticks.has(:one_is_enough(i)) and chosen.any(it => ticks.has(:only(i, it))))
+    :one_is_enough(_) => true
+    :not_with(i, other) => not (chosen.has(i) and chosen.has(other))
+  })
+}
+
+test "with pairing rules, the survey agrees with a plain model" (
+  sketches: [Sketch; 5],
+  spare: Few,
+  drawn: [Tick; 8],
+) {
+  rules = Rulebook { weight: 5 + 2 * spare, attachments: 3 }
+  for count in 1..=8 {
+    ticks = drawn[..count]
+    var expected = Survey { legal: [], failing: [], smallest_failing: [], not_permitted: [] }
+    for setup in setups_within(Setup.of([:a, :b, :c, :d, :e])) {
+      chosen = setup.letters().map(letter => Int(letter))
+      if not is_permitted_by_model(chosen, ticks) {
+        expected.not_permitted.push(setup)
+      } else if is_legal_by_model(chosen.map(i => sketches[i]), rules) {
+        expected.legal.push(setup)
+      } else {
+        if not expected.failing.any(it => it.is_within(setup)) {
+          expected.smallest_failing.push(setup)
+        }
+
+        expected.failing.push(setup)
+      }
+    }
+
+    expect survey(with_ticks(sketched_robot(sketches, rules), ticks)) == expected
   }
 }

@@ -1,0 +1,70 @@
+// Which combinations the team's pairing rules permit.
+import ./legality { is_attached, is_permitted, keeps, states }
+import ./robot { Robot }
+import ./section { Pairing, Section }
+import ./setup { Setup }
+import ./survey { setups_within }
+
+pub type Kind = always_fitted | only_with | never_with
+
+// One of an attachment's three rules.
+pub data Rule { section: Section, kind: Kind }
+
+// The rules that are switched on, in the order of their attachments' letters.
+pub fn stated_rules(robot: Robot) -> List<Rule> {
+  claim every rule: Rule {
+    result.has(rule) == (robot.sections.has(rule.section) and states(rule.section, rule.kind))
+  }
+
+  robot.attachments().flat_map(section => {
+    Kind.all.filter(kind => is_on(section.facts.pairing, kind)).map(kind => Rule { section, kind })
+  })
+}
+
+fn is_on(pairing: Pairing, kind: Kind) -> Bool {
+  match kind {
+    :always_fitted => pairing.is_always_fitted
+    :only_with => not pairing.only_with.is_empty()
+    :never_with => not pairing.never_with.is_empty()
+  }
+}
+
+pub fn broken_rules(robot: Robot, setup: Setup) -> List<Rule> {
+  claim result.is_empty() == is_permitted(robot, setup)
+  claim every rule: Rule {
+    result.has(rule)
+      == (robot.sections.has(rule.section) and not keeps(robot, setup, rule.section, rule.kind))
+  }
+
+  fitted = fitted_ids(robot, setup)
+  stated_rules(robot).filter(rule => rule.is_broken_by(fitted))
+}
+
+// The combinations that keep every rule, by size and then by code.
+pub fn permitted_setups(robot: Robot) -> List<Setup> {
+  claim result == setups_within(robot.everything()).filter(setup => is_permitted(robot, setup))
+
+  rules = stated_rules(robot)
+  setups_within(robot.everything()).filter(setup => {
+    fitted = fitted_ids(robot, setup)
+    not rules.any(rule => rule.is_broken_by(fitted))
+  })
+}
+
+fn fitted_ids(robot: Robot, setup: Setup) -> List<Text> {
+  claim every id: Text { result.has(id) == is_attached(robot, setup, id) }
+
+  robot.sections.filter_map(it => if setup.has(try it.letter()) { it.id } else { none })
+}
+
+fn Rule.is_broken_by(self, fitted: [Text]) -> Bool {
+  (pairing, is_fitted) = (@section.facts.pairing, fitted.has(@section.id))
+  match @kind {
+    :always_fitted => not is_fitted
+    :only_with => is_fitted and match pairing.quorum {
+      :all_of => not pairing.only_with.all(id => fitted.has(id))
+      :one_of => not pairing.only_with.any(id => fitted.has(id))
+    }
+    :never_with => is_fitted and pairing.never_with.any(id => fitted.has(id))
+  }
+}
