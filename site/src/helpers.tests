@@ -61,6 +61,19 @@ pub fn go_to(tab: BrowserTab, title: Str) {
   tab.click(css("nav .title", text: title))
 }
 
+// Opens a section, and clicks these boxes and buttons.
+pub fn tick(tab: BrowserTab, title: Str, labels: [Text]) {
+  go_to(tab, title)
+  for label in labels { tab.click(label) }
+}
+
+pub fn rules_shown(tab: BrowserTab) -> List<Text> { tab.texts(css(".rules li")) }
+
+pub fn unsigned(tab: BrowserTab) -> List<Text> {
+  tab.click("Packet")
+  tab.texts(css(".toolbar [role=status] a"))
+}
+
 pub fn remove(tab: BrowserTab, title: Str) {
   go_to(tab, title)
   tab.click("Remove")

@@ -1,6 +1,8 @@
 // Puts the inspection's findings into sentences.
+import locale
 import ./rules/inspection { Gap, Problem }
 import ./rules/merge { Part, letter_after_merge }
+import ./rules/pairing { Rule }
 import ./rules/robot { Robot, Team }
 import ./rules/rulebook { Measure, Rulebook }
 import ./rules/section { Section, Wire }
@@ -66,6 +68,35 @@ pub fn setup_name(robot: Robot, setup: Setup) -> Text {
   if setup == base_only { return "The base alone" }
   chosen = robot.attachments().filter(it => it.letter() is some(letter) and setup.has(letter))
   chosen.map(section => section.title()).join(" + ")
+}
+
+pub fn pairing_rule(robot: Robot, rule: Rule) -> Text {
+  ids = rule.others()
+  var others = robot.attachments().filter(it => ids.has(it.id)).map(lettered)
+  missing = robot.missing_attachments(ids).size
+  how_many = match rule.section.facts.pairing.quorum {
+    _ if others.size + missing == 1 => ""
+    :all_of => "all of "
+    :one_of => "at least one of "
+  }
+
+  if missing == 1 { others.push("a missing attachment") }
+  if missing > 1 { others.push("{missing} missing attachments") }
+  subject = lettered(rule.section)
+  match rule.kind {
+    :always_fitted => "{subject} is always fitted."
+    :only_with => "{subject} goes only with {how_many}{locale.list(others)}."
+    :never_with => "{subject} is never with {locale.list(others, list_type: :disjunction)}."
+  }
+}
+
+// Two attachments may have one name, so this adds the letter, as in "Hopper (E)".
+fn lettered(section: Section) -> Text {
+  if section.letter() is some(letter) and not section.facts.name.is_blank() {
+    "{section.title()} ({letter.label})"
+  } else {
+    section.title()
+  }
 }
 
 // What a student should know before they take a part of a teammate's file, along with these others.

@@ -10,6 +10,15 @@ pub type Kind = always_fitted | only_with | never_with
 // One of an attachment's three rules.
 pub data Rule { section: Section, kind: Kind }
 
+// The ids of the attachments that a rule names.
+pub fn Rule.others(self) -> List<Text> {
+  match @kind {
+    :always_fitted => []
+    :only_with => @section.facts.pairing.only_with
+    :never_with => @section.facts.pairing.never_with
+  }
+}
+
 // The rules that are switched on, in the order of their attachments' letters.
 pub fn stated_rules(robot: Robot) -> List<Rule> {
   claim every rule: Rule {

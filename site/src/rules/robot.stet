@@ -70,6 +70,16 @@ pub fn Robot.attachments(self) -> List<Section> {
   Letter.all.flat_map(letter => @sections.filter(it => it.role == :attachment(letter)))
 }
 
+// Those of these ids that no attachment here has, once each. A merged section may name one.
+pub fn Robot.missing_attachments(self, ids: [Text]) -> List<Text> {
+  var seen = Set.of(@attachments().map(it => it.id)), missing = List<Text>()
+  for id in ids {
+    if seen.add(id) { missing.push(id) }
+  }
+
+  missing
+}
+
 pub fn Robot.shared_parts(self) -> List<Section> { @sections.filter(it => it.role == :shared) }
 
 pub fn Robot.namesakes(self, part: Section) -> List<Section> {

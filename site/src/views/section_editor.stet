@@ -10,6 +10,7 @@ import ./entries { DistanceField, TextField, WithUnit }
 import ./namesakes { NamesakeWarning }
 import ./needs { Needs }
 import ./number_input { NumberInput }
+import ./pairing_rules { PairingRules }
 import ./placement { Placement }
 import ./signature { Signature }
 import ./tags { PieceTag }
@@ -67,6 +68,7 @@ pub view SectionEditor(section: Section) {
     if section.role is :attachment(_) or not section.facts.needs.is_empty() {
       <Needs section={section}/>
     }
+    if section.role is :attachment(_) { <PairingRules section={section}/> }
   </article>
 }
 

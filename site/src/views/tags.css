@@ -15,6 +15,6 @@
 
 .tags { display: inline-flex; gap: 3px; vertical-align: middle }
 
-.problems { display: grid; gap: 0.15rem; margin: 0; padding: 0; list-style: none; overflow-wrap: anywhere }
-.problems li { margin: 0; padding: 0 }
+.problems, .rules { display: grid; gap: 0.15rem; margin: 0; padding: 0; list-style: none; overflow-wrap: anywhere }
+.problems li, .rules li { margin: 0; padding: 0 }
 .problems b { color: var(--destructive); font-weight: 600 }

@@ -1,6 +1,8 @@
-// The small marks that every screen uses for a piece, a setup and a problem.
+// The small marks that every screen uses for a piece, a setup, a problem and a pairing rule.
 import icons { Icon }
 import ../rules/inspection { Problem }
+import ../rules/pairing { Rule }
+import ../rules/robot { Robot }
 import ../rules/section { Role }
 import ../rules/setup { Setup, base_only }
 import ../words
@@ -36,5 +38,11 @@ pub view ProblemList(problems: [Problem]) {
     for i, problem in problems key i {
       <li><b>"{words.topic(problem)}: "</b>{words.explain(problem)}</li>
     }
+  </ul>
+}
+
+pub view RuleList(robot: Robot, rules: [Rule]) {
+  <ul class="rules">
+    for i, rule in rules key i { <li>{words.pairing_rule(robot, rule)}</li> }
   </ul>
 }

@@ -1,0 +1,76 @@
+import test_tabs { css }
+import ../helpers {
+  downloaded, enter, go_to, notes, open_as, open_file, open_section, remove, rules_shown, tick,
+  ticked, unsigned,
+}
+
+with test_tabs
+
+test "only an attachment has pairing rules, and they're all off at first" {
+  tab = open_section("hopper")
+  expect tab.count(css(".pairing input")) == 11 and tab.count(css(".pairing input:checked")) == 0
+  expect tab.value("How many of those it needs") == "all_of"
+  for title in ["Drive base", "Air supply"] {
+    go_to(tab, title)
+    expect tab.count(css(".pairing")) == 0
+  }
+}
+
+test "a rule unsigns only the section that states it, and is undone and saved with it" {
+  box = each("Always fitted", "Only with Shooter", "Never with Shooter")
+  tab = open_section("hopper")
+  tab.click(box)
+  expect unsigned(tab) == ["Hopper", "Camera mast"]
+  go_to(tab, "Hopper")
+  tab.click("Undo")
+  expect not tab.is_checked(box) and tab.is_enabled("Unsign")
+  tab.click("Redo")
+  tab.reload()
+  expect tab.is_checked(box) and tab.count(css(".pairing input:checked")) == 1
+}
+
+test "a section shows the other sections' rules that name it, whatever its name becomes" {
+  tab = open_section("hopper")
+  tick(tab, "Hopper", ["Always fitted", "Only with Shooter", "Never with Camera mast"])
+  tick(tab, "Climber", ["Never with Hopper", "Never with Shooter"])
+  tick(tab, "Shooter", ["Only with Claw arm", "Only with Roller intake"])
+  enter(tab, "Name", "Cannon")
+  expect rules_shown(tab) == [
+    "Climber (C) is never with Cannon (B) or Hopper (E).",
+    "Hopper (E) goes only with Cannon (B).",
+  ]
+
+  go_to(tab, "Claw arm")
+  expect rules_shown(tab)
+    == ["Cannon (B) goes only with all of Roller intake (A) and Claw arm (D)."]
+}
+
+test "the offer of a removal names the sections whose rules it's in, and taking it unsigns them" {
+  set_time_limit(2m)
+  (me, her) = (open_as("me"), open_as("her"))
+  tick(me, "Hopper", ["Only with Shooter", "Sign"])
+  tick(me, "Climber", ["Never with Shooter", "Sign"])
+  remove(her, "Shooter")
+  open_file(me, downloaded(her))
+  expect ticked(me) == ["Shooter"]
+  expect notes(me, "Shooter")[1..] == ["In your form it's in the pairing rules of Climber, Hopper."]
+  me.click("Merge")
+  expect me.count(css(".pairing input:checked")) == 0
+  expect unsigned(me) == ["Climber", "Hopper", "Camera mast"]
+  me.click("Undo")
+  expect unsigned(me) == ["Camera mast"]
+}
+
+test "an entry for an attachment that the form lacks isn't a blank, and can be unticked" {
+  set_time_limit(2m)
+  rule = each("Only with", "Never with")
+  (me, her) = (open_as("me"), open_as("her"))
+  remove(me, "Shooter")
+  tick(her, "Hopper", ["{rule} Shooter", "Sign"])
+  open_file(me, downloaded(her))
+  me.click("Merge")
+  go_to(me, "Hopper")
+  expect me.is_checked("{rule} a missing attachment") and me.is_enabled("Unsign")
+  me.click("{rule} a missing attachment")
+  expect me.count(css(".pairing input:checked")) == 0 and me.is_enabled("Sign")
+}
