@@ -32,11 +32,13 @@ pub fn enter(tab: BrowserTab, field: Str, text: Str) {
   tab.press("enter")
 }
 
-// Goes to the first screen, and reads the codes of the smallest failures.
-pub fn smallest_failures(tab: BrowserTab) -> Text {
+// Goes to the first screen, and reads the codes of one kind of tile.
+pub fn tiles(tab: BrowserTab, standing: Str) -> Text {
   tab.click("Setups")
-  tab.texts(css(".tile[data-standing=smallest]")).join(" ")
+  tab.texts(css(".tile[data-standing={standing}]")).join(" ")
 }
+
+pub fn smallest_failures(tab: BrowserTab) -> Text { tiles(tab, "smallest") }
 
 pub fn pick(tab: BrowserTab, item: Str) {
   tab.click("Team file")

@@ -29,7 +29,13 @@ pub table meaning(measure: Measure) -> Str {
 }
 
 pub fn tally(results: Survey) -> Text {
-  "{results.legal.size.with_noun("legal setup", "legal setups")} out of {results.total()}"
+  legal = results.legal.size.with_noun("legal setup", "legal setups")
+  "{legal} out of {results.total()}{if results.permits_all() { "" } else { " permitted" }}"
+}
+
+// Makes "setup" into "permitted setup", if there are any that aren't.
+pub fn permitted(results: Survey, noun: Str) -> Text {
+  if results.permits_all() { noun } else { "permitted {noun}" }
 }
 
 // An amount as a reader sees it, such as "51,410 g" or "12".

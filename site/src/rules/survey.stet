@@ -67,6 +67,8 @@ pub spec fn is_listed_once_by_size(setups: [Setup]) -> Bool {
 // How many setups are permitted.
 pub fn Survey.total(self) -> Int { @legal.size + @failing.size }
 
+pub fn Survey.permits_all(self) -> Bool { @not_permitted.is_empty() }
+
 // Every setup that can be made from the attachments of `whole`, by size and then by code.
 pub fn setups_within(whole: Setup) -> List<Setup> {
   claim every setup: Setup { result.has(setup) == setup.is_within(whole) }

@@ -35,6 +35,7 @@
 
 .verdict { --tone: var(--success); display: flex; gap: 0.7rem; padding: 0.8rem 1rem; background: var(--success-soft) }
 .verdict.fails { --tone: var(--destructive); background: var(--destructive-soft) }
+.verdict.not-permitted { --tone: var(--foreground); background: var(--secondary) }
 .verdict > :global(svg) { flex: none; width: 1.6rem; height: 1.6rem; color: var(--tone) }
 .verdict h2 { margin: 0; color: var(--tone); font-size: 1.15rem }
 .verdict p { margin: 0 }

@@ -8,7 +8,7 @@ import ../rules/setup { base_only }
 import ../words
 import ./blueprint { Blueprint }
 import ./power_panel { PowerPanel }
-import ./tags { PieceTag, ProblemList, color_of }
+import ./tags { PieceTag, ProblemList, RuleList, color_of }
 
 pub view BenchPanel() {
   <section id="bench" class="bench" aria-label="Bench">
@@ -41,19 +41,29 @@ view AttachmentSwitch(section: Section) {
 }
 
 view Verdict() {
-  live is_legal = bench.problems.is_empty()
+  live is_permitted = bench.broken_rules.is_empty()
+  live is_failure = @is_permitted and not bench.problems.is_empty()
   live name = if bench.setup == base_only { "The base alone" } else { "Setup {bench.setup.code()}" }
 
-  <div class="verdict" class.fails={not @is_legal} role="status">
-    <Icon name={if @is_legal { icons.circle_check } else { icons.circle_x }}/>
-    <div>
-      <h2>"{@name} {if @is_legal { "is legal" } else { "fails" }}"</h2>
-      if @is_legal {
-        <p>"It passes every check as a whole."</p>
-      } else {
-        <ProblemList problems={bench.problems}/>
-      }
-    </div>
+  <div
+    class="verdict"
+    class.fails={@is_failure}
+    class.not-permitted={not @is_permitted}
+    role="status"
+  >
+    if not @is_permitted {
+      <Icon name={icons.ban}/>
+      <div>
+        <h2>"{@name} isn't permitted"</h2>
+        <RuleList robot={form.robot} rules={bench.broken_rules}/>
+      </div>
+    } else if @is_failure {
+      <Icon name={icons.circle_x}/>
+      <div><h2>"{@name} fails"</h2><ProblemList problems={bench.problems}/></div>
+    } else {
+      <Icon name={icons.circle_check}/>
+      <div><h2>"{@name} is legal"</h2><p>"It passes every check as a whole."</p></div>
+    }
   </div>
 }
 

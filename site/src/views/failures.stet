@@ -10,10 +10,14 @@ pub view SmallestFailures() {
   <section class="stack">
     <hgroup>
       <h2>"Smallest combinations that fail"</h2>
-      <p>"A setup is legal unless it has one of these in it."</p>
+      <p>"A {words.permitted(form.results, "setup")} is legal unless it has one of these in it."</p>
     </hgroup>
-    if form.results.smallest_failing.is_empty() {
-      <p class="alert success">"Nothing fails. Every combination passes every check."</p>
+    if form.results.total() == 0 {
+      <p class="alert">"The pairing rules permit no combination, so there's nothing to check."</p>
+    } else if form.results.smallest_failing.is_empty() {
+      <p class="alert success">
+        "Nothing fails. Every {words.permitted(form.results, "combination")} passes every check."
+      </p>
     }
     <ul class="failures">
       for setup in form.results.smallest_failing key setup.bits { <Failure setup={setup}/> }

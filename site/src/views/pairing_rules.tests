@@ -1,7 +1,7 @@
 import test_tabs { css }
 import ../helpers {
-  downloaded, enter, go_to, notes, open_as, open_file, open_section, remove, rules_shown, tick,
-  ticked, unsigned,
+  downloaded, enter, go_to, notes, open_as, open_file, open_section, remove, rules_shown,
+  smallest_failures, tally, tick, ticked, unsigned,
 }
 
 with test_tabs
@@ -17,6 +17,7 @@ test "only an attachment has pairing rules, and they're all off at first" {
 }
 
 test "a rule unsigns only the section that states it, and is undone and saved with it" {
+  set_time_limit(2m)
   box = each("Always fitted", "Only with Shooter", "Never with Shooter")
   tab = open_section("hopper")
   tab.click(box)
@@ -73,4 +74,41 @@ test "an entry for an attachment that the form lacks isn't a blank, and can be u
   expect me.is_checked("{rule} a missing attachment") and me.is_enabled("Unsign")
   me.click("{rule} a missing attachment")
   expect me.count(css(".pairing input:checked")) == 0 and me.is_enabled("Sign")
+}
+
+test "a teammate's rule comes with her section, and the Rulebook counts only what it permits" {
+  set_time_limit(2m)
+  (me, her) = (open_as("me"), open_as("her"))
+  enter(me, "Team name", "Owls")
+  tick(her, "Climber", ["Never with Shooter", "Sign"])
+  open_file(me, downloaded(her))
+  expect me.texts(css(".offers b")) == ["Climber", "Team details"] and ticked(me) == ["Climber"]
+  expect notes(me, "Climber") == ["Theirs is newer. They differ in pairing rules."]
+  me.click("Merge")
+  expect unsigned(me) == ["Camera mast"]
+  expect tally(me) == "24 legal setups out of 48 permitted" and smallest_failures(me) == "AC AD EF"
+  me.click("Rulebook")
+  expect me.texts(css(".effect"))[0] == "4 setups over. Closest legal: BDE, at 49,175 g."
+  expect me.count(css(".limit:first-child circle")) == 48
+}
+
+test "removing an attachment ends the rules that named it, and one Undo brings them back signed" {
+  set_time_limit(2m)
+  tab = open_as("me")
+  tick(tab, "Hopper", ["Only with Shooter", "Sign"])
+  tick(tab, "Climber", ["Never with Shooter", "Sign"])
+  expect tally(tab) == "19 legal setups out of 32 permitted"
+  remove(tab, "Shooter")
+  expect unsigned(tab) == ["Climber", "Hopper", "Camera mast"]
+  expect tally(tab) == "15 legal setups out of 32"
+  for title in ["Climber", "Hopper"] {
+    go_to(tab, title)
+    expect tab.count(css(".pairing input:checked")) == 0
+  }
+
+  tab.click("Undo")
+  expect unsigned(tab) == ["Camera mast"]
+  go_to(tab, "Shooter")
+  expect rules_shown(tab)
+    == ["Climber (C) is never with Shooter (B).", "Hopper (E) goes only with Shooter (B)."]
 }

@@ -36,7 +36,7 @@ pub view RulebookScreen() {
     <hgroup>
       <h2>"The most that a setup may have"</h2>
       <p role="status">
-        "These rules leave {words.tally(form.results)}. Each dot is a setup: green if it's legal, red if it's over that limit, and gray if it fails something else."
+        "These rules leave {words.tally(form.results)}. Each dot is a {words.permitted(form.results, "setup")}: green if it's legal, red if it's over that limit, and gray if it fails something else."
       </p>
     </hgroup>
     <div>

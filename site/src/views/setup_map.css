@@ -25,6 +25,10 @@
 /* The line tells a failure from a legal setup without the help of color. */
 .tile[data-standing="failing"] { text-decoration: line-through #8888 }
 
+/* What isn't permitted is hollow and has a dashed edge, which needs no color either. */
+[data-standing="not_permitted"] { border: 1px dashed var(--muted-foreground); background: none; color: var(--muted-foreground) }
+.tile[data-standing="not_permitted"] { padding-inline: calc(0.35rem - 1px); font-style: italic; font-weight: 400 }
+
 .legend { display: flex; flex-wrap: wrap; gap: 0.25rem 1rem; margin: 0; padding: 0; color: var(--muted-foreground); font-size: 0.8rem }
 .legend li { display: flex; align-items: center; gap: 0.35rem; margin: 0; padding: 0 }
 .swatch { width: 0.85rem; height: 0.85rem; border-radius: 3px }

@@ -5,14 +5,16 @@ import ../rules/setup { Setup }
 import ../rules/survey { setups_within }
 import ../words
 
-table Standing | label: Str {
-  legal        | "Legal"
-  smallest     | "Smallest failure"
-  failing      | "Has a smaller failure in it"
+table Standing  | label: Str {
+  legal         | "Legal"
+  smallest      | "Smallest failure"
+  failing       | "Has a smaller failure in it"
+  not_permitted | "Not permitted"
 }
 
 fn standing_of(setup: Setup) -> Standing {
   if form.results.legal.has(setup) { return :legal }
+  if form.results.not_permitted.has(setup) { return :not_permitted }
   if form.results.smallest_failing.has(setup) { :smallest } else { :failing }
 }
 

@@ -1,5 +1,5 @@
 import test_tabs { css, open_tab }
-import ../helpers { open_with }
+import ../helpers { open_with, rules_shown, smallest_failures, tally, tick, tiles }
 import ../rules/robot { Robot }
 import ../rules/rulebook { Rulebook }
 import ../rules/sample { sample_robot }
@@ -113,4 +113,51 @@ test "an attachment that's removed from the form leaves the bench too" {
   tab.click("Remove")
   tab.click("Setups")
   expect tab.texts(css(".verdict h2")) == ["Setup BC is legal"]
+}
+
+test "a setup that isn't permitted is marked, and the bench measures it and names its rules" {
+  tab = open_tab("/")
+  tick(tab, "Hopper", ["Only with Shooter"])
+  expect tally(tab) == "22 legal setups out of 48 permitted"
+  expect smallest_failures(tab) == "AC AD BCD BEF"
+  expect tiles(tab, "not_permitted")
+    == "E AE CE DE EF ACE ADE AEF CDE CEF DEF ACDE ACEF ADEF CDEF ACDEF"
+  tab.click("E: Not permitted")
+  expect tab.texts(css(".verdict h2")) == ["Setup E isn't permitted"]
+  expect tab.texts(css(".gauge dd"))[0] == "34,180 of 52,000 g"
+  expect tab.texts(css(".dimension text")) == ["760 mm", "830 mm", "620 mm"]
+  expect rules_shown(tab) == ["Hopper (E) goes only with Shooter (B)."]
+
+  // EF has a clash of ports too, but it's no failure. It keeps the Climber's Never with.
+  tick(tab, "Climber", ["Always fitted", "Never with Hopper"])
+  tick(tab, "Camera mast", ["Never with Hopper", "Setups", "EF: Not permitted"])
+  expect tab.texts(css(".verdict li")) == [
+    "Climber (C) is always fitted.",
+    "Hopper (E) goes only with Shooter (B).",
+    "Camera mast (F) is never with Hopper (E).",
+  ]
+}
+
+test "an attachment that's always fitted is in every legal setup and every failure" {
+  tab = open_tab("/")
+  tick(tab, "Camera mast", ["Always fitted"])
+  expect tab.texts(css("aside h2")) == ["In 9 legal setups"]
+  expect tally(tab) == "9 legal setups out of 32 permitted"
+  expect tiles(tab, "legal") == "F AF BF CF DF ABF BCF BDF CDF"
+  expect smallest_failures(tab) == "EF ACF ADF BCDF"
+  expect tab.texts(css(".failure small")) == [16, 8, 8, 4].map(n => "Rules out {n} setups")
+  tab.click("BCDF: Smallest failure")
+  expect tab.texts(css(".gauge dd"))[0] == "53,545 of 52,000 g"
+  tab.click("Base: Not permitted")
+  expect tab.texts(css(".verdict h2")) == ["The base alone isn't permitted"]
+}
+
+test "when the pairing rules leave nothing that fails, the bench starts on a legal setup" {
+  tab = open_tab("/")
+  tick(tab, "Climber", ["Never with Roller intake", "Never with Shooter"])
+  tick(tab, "Claw arm", ["Never with Roller intake"])
+  tick(tab, "Hopper", ["Never with Camera mast"])
+  expect tally(tab) == "24 legal setups out of 24 permitted"
+  expect tab.is_visible("Nothing fails. Every permitted combination passes every check.")
+  expect tab.texts(css(".verdict h2")) == ["Setup CDF is legal"]
 }
