@@ -2,6 +2,7 @@
 import page
 import storage
 import extra/undo
+import ./rules/pairing
 import ./rules/robot { Frame, Robot }
 import ./rules/rulebook { Rulebook }
 import ./rules/sample { sample_robot }
@@ -29,6 +30,7 @@ live store =
 
 pub live robot = @store.value
 pub live results = survey(@robot)
+pub live shut_out = pairing.shut_out(@robot)
 
 pub live is_unreadable =
   @store.is_unreadable or (@store.found is none and @earlier_store.is_unreadable)

@@ -96,6 +96,11 @@ pub fn pairing_rule(robot: Robot, rule: Rule) -> Text {
   }
 }
 
+pub fn shut_out(attachments: [Section]) -> Text {
+  verb = if attachments.size == 1 { "is" } else { "are" }
+  "{locale.list(attachments.map(lettered))} {verb} in no permitted setup."
+}
+
 // Two attachments may have one name, so this adds the letter, as in "Hopper (E)".
 fn lettered(section: Section) -> Text {
   if section.letter() is some(letter) and not section.facts.name.is_blank() {

@@ -39,6 +39,13 @@ pub spec fn is_permitted(robot: Robot, setup: Setup) -> Bool {
   }
 }
 
+// Whether a section is an attachment that's in no permitted setup.
+pub spec fn is_shut_out(robot: Robot, section: Section) -> Bool {
+  section.role is :attachment(letter) and every setup: Setup {
+    not (can_be_built(robot, setup) and is_permitted(robot, setup) and setup.has(letter))
+  }
+}
+
 // Whether a section has this pairing rule switched on. Only an attachment can.
 pub spec fn states(section: Section, kind: Kind) -> Bool {
   section.role is :attachment(_) and match kind {

@@ -1,5 +1,5 @@
 // Which combinations the team's pairing rules permit.
-import ./legality { is_attached, is_permitted, keeps, states }
+import ./legality { is_attached, is_permitted, is_shut_out, keeps, states }
 import ./robot { Robot }
 import ./section { Pairing, Section }
 import ./setup { Setup }
@@ -58,6 +58,17 @@ pub fn permitted_setups(robot: Robot) -> List<Setup> {
     fitted = fitted_ids(robot, setup)
     not rules.any(rule => rule.is_broken_by(fitted))
   })
+}
+
+// The attachments that are in no permitted setup.
+pub fn shut_out(robot: Robot) -> List<Section> {
+  claim every section: Section {
+    result.has(section) == (robot.sections.has(section) and is_shut_out(robot, section))
+  }
+
+  permitted = permitted_setups(robot)
+  robot.attachments()
+    .filter(it => it.letter() is some(letter) and not permitted.any(setup => setup.has(letter)))
 }
 
 fn fitted_ids(robot: Robot, setup: Setup) -> List<Text> {

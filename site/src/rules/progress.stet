@@ -1,6 +1,7 @@
 // How far along each section is, and the rulebook.
 import ./inspection { gaps }
-import ./legality { is_filled_in }
+import ./legality { is_filled_in, is_shut_out }
+import ./pairing { shut_out }
 import ./robot { Robot }
 import ./section { Section, are_namesakes }
 
@@ -69,9 +70,11 @@ pub fn is_draft(robot: Robot) -> Bool {
   claim result
     == not (robot.sections.all(it => is_signed_off(robot, it))
       and is_rulebook_signed(robot)
-      and has_no_namesakes(robot))
+      and has_no_namesakes(robot)
+      and robot.sections.all(it => not is_shut_out(robot, it)))
 
   not outstanding(robot).is_empty()
     or rulebook_progress(robot) != :signed
     or not doubled_parts(robot).is_empty()
+    or not shut_out(robot).is_empty()
 }

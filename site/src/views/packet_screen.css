@@ -38,6 +38,9 @@ h2::before { content: counter(chapter) ". "; color: var(--primary-text) }
 .paper :global(#setups td:first-child) { font-family: var(--font-code); font-weight: 700 }
 .paper :global(.write-in) { border-left: 1px solid var(--border) }
 
+.paper :global(.rules), .shut-out { font-size: 0.82rem }
+.shut-out { margin: 0.5rem 0 0; overflow-wrap: anywhere }
+
 .forbidden { display: grid; grid-template-columns: repeat(auto-fill, minmax(min(19rem, 100%), 1fr)); gap: 0.6rem; margin: 0; padding: 0; font-size: 0.82rem; list-style: none }
 .forbidden > li { margin: 0; padding: 0.6rem 0.75rem; border: 1px solid var(--border); border-radius: 6px; break-inside: avoid }
 h3 { display: flex; align-items: center; gap: 0.5rem; margin: 0 0 0.35rem; font-size: 0.9rem }

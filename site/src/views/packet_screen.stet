@@ -4,12 +4,14 @@ import locale
 import ../form
 import ../packet
 import ../rules/inspection { problems }
+import ../rules/pairing { stated_rules }
 import ../rules/progress { doubled_parts, is_draft, outstanding, rulebook_progress }
 import ../rules/section { Wire }
 import ../words
 import ./namesakes { NamesakeWarning }
 import ./packet_tables { CircuitTable, LimitTable, PieceTable, SetupTable }
-import ./tags { ProblemList, SetupTags }
+import ./shut_out { ShutOutWarning }
+import ./tags { ProblemList, RuleList, SetupTags }
 
 pub view PacketScreen() {
   live waiting = outstanding(form.robot)
@@ -40,12 +42,15 @@ pub view PacketScreen() {
           <a class="button" href="/?screen=sections&id={part.id}">"Open its section"</a>
         </NamesakeWarning>
       }
+      <ShutOutWarning attachments={form.shut_out}/>
     </div>
     <Packet/>
   </div>
 }
 
 view Packet() {
+  live rules = stated_rules(form.robot)
+
   <article class="paper light">
     <Cover/>
     <Chapter
@@ -54,6 +59,14 @@ view Packet() {
     >
       <PieceTable/>
     </Chapter>
+    if not @rules.is_empty() {
+      <Chapter title="Pairing rules" lead="A setup is permitted only if it keeps all of these.">
+        <RuleList robot={form.robot} rules={@rules}/>
+        if not form.shut_out.is_empty() {
+          <p class="shut-out danger">{words.shut_out(form.shut_out)}</p>
+        }
+      </Chapter>
+    }
     <Chapter
       title="Setups that the team may use"
       lead="Each of these passes every check as a whole. No other setup may be used."
@@ -61,7 +74,10 @@ view Packet() {
       <SetupTable/>
     </Chapter>
     if not form.results.smallest_failing.is_empty() {
-      <Chapter title="Never on the robot" lead="A setup that has any of these in it fails.">
+      <Chapter
+        title="Never on the robot"
+        lead="A {words.permitted(form.results, "setup")} that has any of these in it fails."
+      >
         <Forbidden/>
       </Chapter>
     }

@@ -1,6 +1,8 @@
 import json
-import test_tabs { BrowserTab, css, open_tab }
-import ../helpers { enter, older_form, open_with }
+import test_tabs { BrowserTab, css, open_tab, role }
+import ../helpers {
+  enter, go_to, older_form, open_with, rules_shown, smallest_failures, stamp, tally, tick,
+}
 import ../rules/merge { merge }
 import ../rules/robot { Robot, base_id }
 import ../rules/sample { sample_robot }
@@ -135,4 +137,62 @@ test "a blank or an older form's rulebook is unsigned, and the packet names whoe
   tab.click("Packet")
   expect tab.texts(css(".stamp")) == ["Team signed"]
   expect tab.has_text(css(".paper"), "The rulebook is signed by Zed.")
+}
+
+test "the packet prints each pairing rule, and lists and measures only what they permit" {
+  set_time_limit(2m)
+  tab = open_tab("/?screen=packet")
+  expect not tab.is_visible("Pairing rules")
+  tick(tab, "Hopper", ["Only with Shooter", "Sign"])
+  tab.click("Packet")
+  expect rules_shown(tab) == ["Hopper (E) goes only with Shooter (B)."]
+  expect column(tab, "setups", 1)
+    == "Base A B C D F AB AF BC BD BE BF CD CF DF ABE ABF BCE BCF BDE BDF CDF"
+  expect row(tab, "limits", 3) == "Width | 1,000 mm | BE | 830 mm | 170 mm | "
+
+  tick(tab, "Shooter", ["Only with Roller intake", "Only with Claw arm"])
+  tab.type("How many of those it needs", "one_of")
+  expect tally(tab) == "16 legal setups out of 40 permitted"
+  expect smallest_failures(tab) == "AC AD BCD ABEF BDEF"
+  tab.click("Packet")
+  expect row(tab, "limits", 1) == "Weight | 52,000 g | BDE | 49,175 g | 2,825 g | "
+  expect rules_shown(tab) == [
+    "Shooter (B) goes only with at least one of Roller intake (A) and Claw arm (D).",
+    "Hopper (E) goes only with Shooter (B).",
+  ]
+
+  // B and E are then in no legal setup, which doesn't make a draft.
+  go_to(tab, "Shooter")
+  tab.type("How many of those it needs", "all_of")
+  for title in ["Shooter", "Camera mast"] { tick(tab, title, ["Sign"]) }
+  expect tally(tab) == "10 legal setups out of 24 permitted" and smallest_failures(tab) == "AC AD"
+  expect stamp(tab) == "Team signed" and tab.count(role(:alert)) == 0
+  expect column(tab, "setups", 1) == "Base A C D F AF CD CF DF CDF"
+}
+
+test "an attachment that's in no permitted setup is named, and keeps the packet a draft" {
+  set_time_limit(2m)
+  tab = open_tab("/")
+  tick(tab, "Camera mast", ["Sign"])
+  tick(tab, "Hopper", ["Only with Shooter", "Sign"])
+  tick(tab, "Shooter", ["Never with Hopper", "Sign"])
+  expect tab.count(role(:alert)) == 0
+  warning = "Hopper (E) is in no permitted setup."
+  expect tally(tab) == "18 legal setups out of 32 permitted" and tab.has_text(role(:alert), warning)
+  expect stamp(tab) == "Draft" and tab.has_text(role(:alert), warning)
+  expect tab.has_text(css(".paper"), warning)
+  tab.click("See the pairing rules")
+  expect tab.value("Name") == "Hopper" and tab.has_text(role(:alert), warning)
+
+  tab.click("Always fitted")
+  everyone = "Roller intake (A), Shooter (B), Climber (C), Claw arm (D), Hopper (E), and Camera mast (F) are in no permitted setup."
+  expect tally(tab) == "0 legal setups out of 0 permitted" and tab.has_text(role(:alert), everyone)
+  expect tab.count(css(".failure, .alert.success")) == 0
+  expect stamp(tab) == "Draft" and tab.has_text(role(:alert), everyone)
+  expect tab.has_text(css("#setups"), "No setup is legal yet.")
+    and tab.count(css(".forbidden")) == 0
+  tab.click("Rulebook")
+  expect tab.count(css(".plot circle")) == 0 and tab.texts(css(".effect"))[0] == "0 setups over."
+  go_to(tab, "Air supply")
+  expect tab.is_visible("The pairing rules permit no setup that has it.")
 }

@@ -1,7 +1,7 @@
-import test_tabs { css }
+import test_tabs { css, role }
 import ../helpers {
   downloaded, enter, go_to, notes, open_as, open_file, open_section, remove, rules_shown,
-  smallest_failures, tally, tick, ticked, unsigned,
+  smallest_failures, start_with, tiles, tally, tick, ticked, unsigned,
 }
 
 with test_tabs
@@ -111,4 +111,27 @@ test "removing an attachment ends the rules that named it, and one Undo brings t
   go_to(tab, "Shooter")
   expect rules_shown(tab)
     == ["Climber (C) is never with Shooter (B).", "Hopper (E) goes only with Shooter (B)."]
+}
+
+test "a missing attachment counts as never fitted, until it arrives under another letter" {
+  set_time_limit(2m)
+  (me, her) = (start_with("me", ["Ramp"]), start_with("her", ["Horn", "Flag"]))
+  her.click("Only with Horn")
+  file = downloaded(her)
+  open_file(me, file)
+  me.click(role(:checkbox, "Horn"))
+  me.click("Merge")
+  go_to(me, "Flag")
+  expect me.is_checked("Only with a missing attachment") and not me.is_checked("Only with Ramp")
+  expect me.has_text(css("aside [role=alert]"), "Flag (B) is in no permitted setup.")
+  expect tiles(me, "not_permitted") == "B AB" and tally(me) == "0 legal setups out of 2 permitted"
+  me.click("Packet")
+  expect rules_shown(me) == ["Flag (B) goes only with a missing attachment."]
+
+  open_file(me, file)
+  expect ticked(me) == ["Horn"]
+  me.click("Merge")
+  expect rules_shown(me) == ["Flag (B) goes only with Horn (C)."]
+  expect tiles(me, "not_permitted") == "B AB" and tally(me) == "0 legal setups out of 6 permitted"
+  expect me.count(css("main [role=alert]")) == 0
 }

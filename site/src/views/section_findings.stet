@@ -6,6 +6,7 @@ import ../rules/section { Section }
 import ../rules/setup { Setup, base_only }
 import ../words
 import ./blueprint { Blueprint }
+import ./shut_out { ShutOutWarning }
 import ./tags { ProblemList, SetupTags }
 
 pub view SectionFindings(section: Section) {
@@ -13,21 +14,30 @@ pub view SectionFindings(section: Section) {
   live failures =
     form.results.smallest_failing.filter(setup => is_fitted(form.robot, setup, section))
   live own = own_problems(form.robot, section)
+  live is_in_failure = form.results.failing.any(setup => is_fitted(form.robot, setup, section))
 
   <aside aria-label="Findings">
     <Blueprint robot={form.robot} setup={first_setup_with(section)}/>
     <div class="stack">
       <h2>"In {@legal.with_noun("legal setup", "legal setups")}"</h2>
+      <ShutOutWarning
+        attachments={form.shut_out.filter(it => it.id == section.id)}
+        has_link={false}
+      />
       if not @own.is_empty() {
         <ProblemList problems={@own}/>
       } else if @failures.is_empty() and @legal == 0 {
-        <p class="muted">
-          if section.role == :shared and first_setup_with(section) == base_only {
+        if section.role == :shared and first_setup_with(section) == base_only {
+          <p class="muted">
             "No attachment needs it yet. Tick it in the section of each one that does."
-          } else {
-            "Something else fails in every setup that has it. Setups says what."
-          }
-        </p>
+          </p>
+        } else if @is_in_failure {
+          <p class="muted">
+            "Something else fails in every {words.permitted(form.results, "setup")} that has it. Setups says what."
+          </p>
+        } else if section.role is not :attachment(_) {
+          <p class="muted">"The pairing rules permit no setup that has it."</p>
+        }
       } else {
         for setup in @failures key setup.bits {
           <div class="conflict">

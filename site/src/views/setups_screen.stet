@@ -6,6 +6,7 @@ import ../words
 import ./bench_panel { BenchPanel }
 import ./failures { SmallestFailures }
 import ./setup_map { SetupMap }
+import ./shut_out { ShutOutWarning }
 
 pub view SetupsScreen() {
   <header>
@@ -22,6 +23,7 @@ pub view SetupsScreen() {
       <a class="button primary" href="/?screen=sections&id={base_id}">"Describe the robot"</a>
     }
   </header>
+  <ShutOutWarning attachments={form.shut_out}/>
   <div class="workshop">
     <BenchPanel/>
     <div class="findings">
