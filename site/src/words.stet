@@ -76,6 +76,11 @@ pub fn setup_name(robot: Robot, setup: Setup) -> Text {
   chosen.map(section => section.title()).join(" + ")
 }
 
+// The title of the card that these failures share.
+pub fn too_many(failures: [Setup]) -> Text {
+  "{failures.size} combinations with too many attachments"
+}
+
 pub fn pairing_rule(robot: Robot, rule: Rule) -> Text {
   ids = rule.others()
   var others = robot.attachments().filter(it => ids.has(it.id)).map(lettered)

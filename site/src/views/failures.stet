@@ -1,12 +1,15 @@
 // The smallest combinations that fail, each with its reasons.
 import ../bench
 import ../form
+import ../rules/cards { cards_for }
 import ../rules/inspection { problems }
 import ../rules/setup { Setup }
 import ../words
-import ./tags { ProblemList, SetupTags }
+import ./tags { ProblemList, SetupTags, TooManyProblem }
 
 pub view SmallestFailures() {
+  live cards = cards_for(form.robot, form.results.smallest_failing)
+
   <section class="stack">
     <hgroup>
       <h2>"Smallest combinations that fail"</h2>
@@ -20,24 +23,31 @@ pub view SmallestFailures() {
       </p>
     }
     <ul class="failures">
-      for setup in form.results.smallest_failing key setup.bits { <Failure setup={setup}/> }
+      for setup in @cards.single key setup.bits {
+        <Card setups={[setup]} title={words.setup_name(form.robot, setup)}>
+          <ProblemList problems={problems(form.robot, setup)}/>
+        </Card>
+      }
+      if not @cards.too_many.is_empty() {
+        <Card setups={@cards.too_many} title={words.too_many(@cards.too_many)}>
+          <TooManyProblem robot={form.robot}/>
+        </Card>
+      }
     </ul>
   </section>
 }
 
-view Failure(setup: Setup) {
-  live ruled_out = form.results.failing.count(other => setup.is_within(other))
+// A card for one failure or several. It puts the first on the bench.
+view Card(setups: [Setup], title: Str, children: view()) {
+  live ruled_out = form.results.failing.count(other => setups.any(it => it.is_within(other)))
+  first = setups.first() else return
 
-  <li class="failure" class.shown={setup == bench.setup}>
+  <li class="failure" class.shown={setups.has(bench.setup)}>
     <header>
-      <SetupTags setup={setup}/>
-      <h3>
-        <button class="plain" on.click={bench.show(setup)}>
-          {words.setup_name(form.robot, setup)}
-        </button>
-      </h3>
+      if setups.size == 1 { <SetupTags setup={first}/> }
+      <h3><button class="plain" on.click={bench.show(first)}>{title}</button></h3>
       <small>"Rules out {@ruled_out.with_noun("setup", "setups")}"</small>
     </header>
-    <ProblemList problems={problems(form.robot, setup)}/>
+    children()
   </li>
 }

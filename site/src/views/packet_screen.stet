@@ -3,6 +3,7 @@ import icons { Icon }
 import locale
 import ../form
 import ../packet
+import ../rules/cards { cards_for }
 import ../rules/inspection { problems }
 import ../rules/pairing { stated_rules }
 import ../rules/progress { doubled_parts, is_draft, outstanding, rulebook_progress }
@@ -11,7 +12,7 @@ import ../words
 import ./namesakes { NamesakeWarning }
 import ./packet_tables { CircuitTable, LimitTable, PieceTable, SetupTable }
 import ./shut_out { ShutOutWarning }
-import ./tags { ProblemList, RuleList, SetupTags }
+import ./tags { ProblemList, RuleList, SetupTags, TooManyProblem }
 
 pub view PacketScreen() {
   live waiting = outstanding(form.robot)
@@ -123,12 +124,17 @@ view Chapter(title: Str, lead: Str, children: view()) {
 }
 
 view Forbidden() {
+  live cards = cards_for(form.robot, form.results.smallest_failing)
+
   <ul class="forbidden">
-    for setup in form.results.smallest_failing key setup.bits {
+    for setup in @cards.single key setup.bits {
       <li>
         <h3><SetupTags setup={setup}/>{words.setup_name(form.robot, setup)}</h3>
         <ProblemList problems={problems(form.robot, setup)}/>
       </li>
+    }
+    if not @cards.too_many.is_empty() {
+      <li><h3>{words.too_many(@cards.too_many)}</h3><TooManyProblem robot={form.robot}/></li>
     }
   </ul>
 }

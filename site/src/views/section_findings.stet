@@ -1,18 +1,20 @@
 // What the inspection makes of one section, shown beside its form.
 import ../form
 import ../rules/assembly { is_fitted }
+import ../rules/cards { cards_for }
 import ../rules/inspection { own_problems, problems }
 import ../rules/section { Section }
 import ../rules/setup { Setup, base_only }
 import ../words
 import ./blueprint { Blueprint }
 import ./shut_out { ShutOutWarning }
-import ./tags { ProblemList, SetupTags }
+import ./tags { ProblemList, SetupTags, TooManyProblem }
 
 pub view SectionFindings(section: Section) {
   live legal = form.results.legal.count(setup => is_fitted(form.robot, setup, section))
   live failures =
     form.results.smallest_failing.filter(setup => is_fitted(form.robot, setup, section))
+  live cards = cards_for(form.robot, @failures)
   live own = own_problems(form.robot, section)
   live is_in_failure = form.results.failing.any(setup => is_fitted(form.robot, setup, section))
 
@@ -39,10 +41,16 @@ pub view SectionFindings(section: Section) {
           <p class="muted">"The pairing rules permit no setup that has it."</p>
         }
       } else {
-        for setup in @failures key setup.bits {
+        for setup in @cards.single key setup.bits {
           <div class="conflict">
             <h3><SetupTags setup={setup}/>{words.setup_name(form.robot, setup)}</h3>
             <ProblemList problems={problems(form.robot, setup)}/>
+          </div>
+        }
+        if not @cards.too_many.is_empty() {
+          <div class="conflict">
+            <h3>{words.too_many(@cards.too_many)}</h3>
+            <TooManyProblem robot={form.robot}/>
           </div>
         }
       }

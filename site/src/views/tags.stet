@@ -41,6 +41,13 @@ pub view ProblemList(problems: [Problem]) {
   </ul>
 }
 
+// The one problem of the failures that share a card.
+pub view TooManyProblem(robot: Robot) {
+  <ul class="problems">
+    <li><b>"Attachments: "</b>"Each is over the limit of {robot.rulebook.attachments}."</li>
+  </ul>
+}
+
 pub view RuleList(robot: Robot, rules: [Rule]) {
   <ul class="rules">
     for i, rule in rules key i { <li>{words.pairing_rule(robot, rule)}</li> }

@@ -1,0 +1,81 @@
+import test_tabs { BrowserTab, css }
+import ../helpers { enter, go_to, open_with, tally, tick }
+import ../rules/robot { Robot }
+import ../rules/sample { sample_robot }
+import ../rules/section { Facts, Mount, Section }
+import ../rules/setup { Letter }
+
+with test_tabs
+
+// Eight attachments that all fit, of which the rulebook allows four at once.
+fn with_eight_arms() -> BrowserTab {
+  sample = sample_robot()
+  var robot = Robot.on_base(sample.frame, sample.sections[0])
+  for i, letter in Letter.all {
+    facts = Facts { name: "Arm {i + 1}", grams: 1500, height: 500, mounts: [Mount.all[i]] }
+    robot.add(Section { id: letter.name, role: :attachment(letter), facts })
+  }
+
+  open_with(robot)
+}
+
+fn titles(tab: BrowserTab) -> List<Text> {
+  tab.texts(css(".failure h3, .forbidden h3, .conflict h3"))
+}
+
+test "failures of only the limit on attachments share one card, which comes last" {
+  set_time_limit(2m)
+  tab = with_eight_arms()
+  expect tally(tab) == "163 legal setups out of 256"
+  expect tab.count(css(".tile[data-standing=smallest]")) == 56
+  expect tab.texts(css(".failure small")) == ["Rules out 93 setups"]
+  for screen in ["Setups", "Packet"] {
+    tab.click(screen)
+    expect titles(tab) == ["56 combinations with too many attachments"]
+    expect tab.texts(css(".failure .problems, .forbidden .problems"))
+      == ["Attachments: Each is over the limit of 4."]
+  }
+
+  tick(tab, "Arm 2", ["Front mount", "Front left mount"])
+  expect titles(tab) == ["A B Arm 1 + Arm 2", "15 combinations with too many attachments"]
+  go_to(tab, "Arm 3")
+  expect titles(tab) == ["25 combinations with too many attachments"]
+  for (screen, tags) in [("Packet", "A B "), ("Setups", "")] {
+    tab.click(screen)
+    expect titles(tab) == ["{tags}Arm 1 + Arm 2", "36 combinations with too many attachments"]
+  }
+
+  // The 36 rule out themselves, and all 37 setups that have six or more.
+  expect tally(tab) == "141 legal setups out of 256"
+  expect tab.texts(css(".failure small")) == ["Rules out 64 setups", "Rules out 73 setups"]
+  tab.click("36 combinations with too many attachments")
+  expect tab.texts(css(".verdict h2")) == ["Setup ACDEF fails"]
+}
+
+test "a failure of another check too keeps its own card" {
+  set_time_limit(2m)
+  tab = with_eight_arms()
+
+  // Five weigh too much only if they're the five that are a gram heavier.
+  for number in 4..=8 {
+    go_to(tab, "Arm {number}")
+    enter(tab, "Weight", "1501")
+  }
+
+  tab.click("Rulebook")
+  enter(tab, "Weight limit", "38954")
+  tab.click("Setups")
+  expect titles(tab)
+    == ["Arm 4 + Arm 5 + Arm 6 + Arm 7 + Arm 8", "55 combinations with too many attachments"]
+}
+
+test "it takes two failures to share a card, and a section counts only those that it's in" {
+  set_time_limit(2m)
+  tab = with_eight_arms()
+  tick(tab, "Arm 1", ["Never with Arm 2", "Rulebook"])
+  enter(tab, "Attachments limit", "6")
+  tab.click("Setups")
+  expect titles(tab) == ["2 combinations with too many attachments"]
+  go_to(tab, "Arm 1")
+  expect tab.texts(css(".conflict li")) == ["Attachments: 7 is 1 over the limit of 6."]
+}
