@@ -12,11 +12,11 @@
 }
 
 header { display: flex; flex-wrap: wrap; align-items: center; gap: 0.25rem 0.6rem }
-h3 { flex: 1 1 8rem; margin: 0; font-size: 1rem; overflow-wrap: anywhere }
+h3 { flex-basis: 100%; margin: 0; font-size: 1rem; overflow-wrap: anywhere }
 small { color: var(--muted-foreground); white-space: nowrap }
 
 /* The name's button covers the whole card. */
-h3 button { position: static; padding: 0; background: none; font: inherit; text-align: start }
+h3 button { position: static; padding: 0; background: none; font: inherit; text-align: start; text-wrap: wrap }
 h3 button::after { position: absolute; inset: 0; content: "" }
 .failure:hover { background: var(--muted) }
 .failure.shown { border-color: var(--destructive) }

@@ -44,8 +44,8 @@ view Card(setups: [Setup], title: Str, children: view()) {
 
   <li class="failure" class.shown={setups.has(bench.setup)}>
     <header>
-      if setups.size == 1 { <SetupTags setup={first}/> }
       <h3><button class="plain" on.click={bench.show(first)}>{title}</button></h3>
+      if setups.size == 1 { <SetupTags setup={first}/> }
       <small>"Rules out {@ruled_out.with_noun("setup", "setups")}"</small>
     </header>
     children()

@@ -79,3 +79,11 @@ test "it takes two failures to share a card, and a section counts only those tha
   go_to(tab, "Arm 1")
   expect tab.texts(css(".conflict li")) == ["Attachments: 7 is 1 over the limit of 6."]
 }
+
+test "a card's title has the card's width" {
+  set_time_limit(2m)
+  tab = open_with(sample_robot())
+  tab.resize(each(390, 1280), 800)
+  card = ".failure:last-child"
+  expect tab.bounding_box(css("{card} h3")).width == tab.bounding_box(css("{card} .problems")).width
+}

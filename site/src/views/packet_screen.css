@@ -43,7 +43,7 @@ h2::before { content: counter(chapter) ". "; color: var(--primary-text) }
 
 .forbidden { display: grid; grid-template-columns: repeat(auto-fill, minmax(min(19rem, 100%), 1fr)); gap: 0.6rem; margin: 0; padding: 0; font-size: 0.82rem; list-style: none }
 .forbidden > li { margin: 0; padding: 0.6rem 0.75rem; border: 1px solid var(--border); border-radius: 6px; break-inside: avoid }
-h3 { display: flex; align-items: center; gap: 0.5rem; margin: 0 0 0.35rem; font-size: 0.9rem }
+h3 { display: flex; flex-wrap: wrap; align-items: center; gap: 0.25rem 0.5rem; margin: 0 0 0.35rem; font-size: 0.9rem; text-wrap: wrap }
 
 footer { display: grid; grid-template-columns: repeat(3, 1fr); gap: 1.5rem; padding-top: 4rem; break-inside: avoid }
 footer span { padding-top: 0.3rem; border-top: 1px solid; font-size: 0.8rem }
