@@ -7,7 +7,7 @@ import ./helpers {
 import ./rules/robot { Robot }
 import ./rules/rulebook { Measure, Rulebook }
 import ./rules/sample { sample_robot }
-import ./rules/section { Facts, Mount, Section, Wire }
+import ./rules/section { Facts, Mount, Pairing, Section, Wire }
 import ./rules/setup { Letter }
 
 with test_tabs
@@ -185,9 +185,27 @@ test "the packet lists all 256 setups of eight attachments, if they all pass" {
   expect weights.sorted() == List.filled_by(256, extra => (31_450 + extra).with_commas())
 }
 
+// Each goes only with one of the others or a missing one. H is never with any, so it's shut out.
+fn most_ruled_robot() -> Robot {
+  var robot = fullest_robot()
+  robot.set_rulebook(Rulebook { attachments: 6 }, Clock.now())
+  for own in robot.attachments() {
+    others = robot.attachments().map(it => it.id).filter(id => id != own.id) + [Text("lost")]
+    pairing = Pairing {
+      only_with: others,
+      quorum: :one_of,
+      never_with: if own.id == "h" { others } else { [] },
+    }
+
+    robot.describe(own.id, Facts { ..own.facts, pairing }, Clock.now())
+  }
+
+  robot
+}
+
 test "every screen fits a phone" {
   set_time_limit(120s)
-  tab = open_with(fullest_robot())
+  tab = open_with(each(fullest_robot(), most_ruled_robot()))
   tab.resize(360, 740)
   for screen in ["setups", "sections", "sections&id=base", "sections&id=h", "rulebook", "packet"] {
     tab.visit("/?screen={screen}")

@@ -3,7 +3,7 @@ import json
 import test_tabs { BrowserTab, css, open_tab }
 import ../rules/robot { Frame, Robot, base_id }
 import ../rules/rulebook { Rulebook }
-import ../rules/section { Circuit, Facts, Mount, Reach, Role, Section }
+import ../rules/section { Circuit, Facts, Mount, Pairing, Reach, Role, Section }
 
 with test_tabs
 
@@ -31,6 +31,35 @@ const pump = 3
 const claw = 4
 const lettered = [("A", arm), ("C", claw), ("H", hook)]
 
+// A pairing rule between two attachments, each of which is given by its place in `lettered`.
+type Place = Int where 0 <= it <= 2
+type Tie = always(Place) | only(Place, Place) | not_with(Place, Place)
+
+fn pairing_of(ties: [Tie], i: Int) -> Pairing {
+  var pairing = Pairing {}
+  for tie in ties {
+    match tie {
+      :always(a) => if lettered[a].1 == i { pairing.is_always_fitted = true }
+      :only(a, b) => if lettered[a].1 == i { pairing.only_with.push(names[lettered[b].1]) }
+      :not_with(a, b) => if lettered[a].1 == i { pairing.never_with.push(names[lettered[b].1]) }
+    }
+  }
+
+  pairing
+}
+
+fn permitted_by_model(ties: [Tie]) -> List<Text> {
+  codes: List<Text> = ["", "A", "C", "H", "AC", "AH", "CH", "ACH"]
+  codes.filter(code => {
+    is_on = lettered.map(it => code.contains(it.0))
+    ties.all(tie => match tie {
+      :always(a) => is_on[a]
+      :only(a, b) => not is_on[a] or is_on[b]
+      :not_with(a, b) => not is_on[a] or not is_on[b]
+    })
+  })
+}
+
 fn port_of(sketches: [Sketch], i: Int) -> Int { 2 * i + sketches[i].power }
 
 fn mount_of(sketches: [Sketch], i: Int) -> Mount { Mount.all[i + sketches[i].mount] }
@@ -40,7 +69,7 @@ fn parts_of(sketches: [Sketch], i: Int) -> List<Int> {
   [tank, pump].filter(part => sketches[i].needs[if part == tank { 0 } else { 1 }])
 }
 
-fn sketched_robot(sketches: [Sketch], limits: [Int]) -> Robot {
+fn sketched_robot(sketches: [Sketch], limits: [Int], ties: [Tie]) -> Robot {
   facts = Facts { name: "Cart", grams: 1000, height: 1 }
   var robot = Robot.on_base(
     Frame { length: 20, width: 10, mounts: Mount.all },
@@ -82,6 +111,7 @@ fn sketched_robot(sketches: [Sketch], limits: [Int]) -> Robot {
         ]
       },
       needs: parts_of(sketches, i).map(part => names[part]),
+      pairing: pairing_of(ties, i),
     }
 
     robot.add(Section {
@@ -99,9 +129,9 @@ fn sketched_robot(sketches: [Sketch], limits: [Int]) -> Robot {
 // The amounts are in the order of the rulebook's limits.
 data Listing { code: Text, name: Text, amounts: List<Int> }
 
-fn listings_by_model(sketches: [Sketch], limits: [Int]) -> List<Listing> {
+fn listings_by_model(sketches: [Sketch], limits: [Int], ties: [Tie]) -> List<Listing> {
   var legal = List<Listing>()
-  for code in ["", "A", "C", "H", "AC", "AH", "CH", "ACH"] {
+  for code in permitted_by_model(ties) {
     chosen = lettered.filter(it => code.contains(it.0)).map(it => it.1)
     fitted = chosen + [tank, pump].filter(part => chosen.any(i => parts_of(sketches, i).has(part)))
     powered = fitted.filter(i => sketches[i].power > 0)
@@ -147,6 +177,11 @@ fn expect_setups(tab: BrowserTab, legal: [Listing]) {
 fn expect_limits(tab: BrowserTab, legal: [Listing], limits: [Int]) {
   var cells = List<Text>()
   for k, unit in [" g", " mm", " mm", " mm", " mm", "", " A", ""] {
+    if legal.is_empty() {
+      cells.extend(["{limits[k].with_commas()}{unit}", "—", "—", "—"])
+      continue
+    }
+
     var top = 0
     for i, listing in legal {
       if listing.amounts[k] > legal[top].amounts[k] { top = i }
@@ -195,7 +230,20 @@ fn expect_pieces(tab: BrowserTab, sketches: [Sketch]) {
 
 test "the packet agrees with a plain model" (sketches: [Sketch; 5], cuts: [Few; 8]) {
   set_time_limit(5m)
+  expect_packet(sketches, cuts, [])
+}
 
+// Everything is signed here, so that it's the rules that decide the stamp.
+test "with pairing rules, the packet agrees with a plain model" (
+  sketches: [Sketch; 5],
+  cuts: [Few; 8],
+  ties: [Tie; 2],
+) {
+  set_time_limit(5m)
+  expect_packet(sketches.map(it => Sketch { ..it, is_signed: true }), cuts, ties)
+}
+
+fn expect_packet(sketches: [Sketch], cuts: [Few], ties: [Tie]) {
   // The base alone always passes, and each limit may be what rules a larger setup out.
   limits: List<Int> = [
     1012 - 3 * cuts[0],
@@ -209,9 +257,14 @@ test "the packet agrees with a plain model" (sketches: [Sketch; 5], cuts: [Few; 
   ]
 
   tab = open_tab("/?screen=packet")
-  tab.store(:unsent, "robot", json.encode(sketched_robot(sketches, limits)))
-  legal = listings_by_model(sketches, limits)
-  expect_setups(tab, legal)
+  tab.store(:unsent, "robot", json.encode(sketched_robot(sketches, limits, ties)))
+  legal = listings_by_model(sketches, limits, ties)
+  if legal.is_empty() {
+    expect tab.has_text(css("#setups"), "No setup is legal yet.")
+  } else {
+    expect_setups(tab, legal)
+  }
+
   expect_limits(tab, legal, limits)
   expect_pieces(tab, sketches)
   ports = [0, 1, 2, 3, 4].filter(i => sketches[i].power > 0).map(i => port_of(sketches, i))
@@ -219,6 +272,7 @@ test "the packet agrees with a plain model" (sketches: [Sketch; 5], cuts: [Few; 
     expect column(tab, "circuits", 2) == ports.sorted().map(it => "{it}")
   }
 
+  has_each = lettered.all(it => permitted_by_model(ties).any(code => code.contains(it.0)))
   expect tab.texts(css(".stamp"))
-    == [if sketches.all(it => it.is_signed) { "Team signed" } else { "Draft" }]
+    == [if has_each and sketches.all(it => it.is_signed) { "Team signed" } else { "Draft" }]
 }
