@@ -1,5 +1,5 @@
 // Which of the smallest failures get a card each, and which share one.
-import ./inspection { problems }
+import ./inspection { fails_only_the_count }
 import ./legality { has_only_too_many }
 import ./robot { Robot }
 import ./setup { Setup }
@@ -21,11 +21,4 @@ pub fn cards_for(robot: Robot, failures: [Setup]) -> Cards {
   too_many = failures.filter(setup => fails_only_the_count(robot, setup))
   if too_many.size < 2 { return Cards { single: failures, too_many: [] } }
   Cards { single: failures.filter(setup => not too_many.has(setup)), too_many }
-}
-
-fn fails_only_the_count(robot: Robot, setup: Setup) -> Bool {
-  claim result == has_only_too_many(robot, setup)
-
-  found = problems(robot, setup)
-  not found.is_empty() and found.all(problem => problem is :over(:attachments, _, _))
 }

@@ -37,6 +37,16 @@ pub fn problems(robot: Robot, setup: Setup) -> List<Problem> {
     + excesses(robot, built)
 }
 
+// Whether the limit on attachments is the one check that a setup fails.
+pub fn fails_only_the_count(robot: Robot, setup: Setup) -> Bool {
+  claim result == legality.has_only_too_many(robot, setup)
+
+  built = assemble(robot, setup)
+  Measure.all.all(it => (built.amount(it) > robot.rulebook.limit(it)) == (it == :attachments))
+    and built.pieces.all(piece => own_problems(robot, piece).is_empty())
+    and clashes(built.pieces).is_empty()
+}
+
 // What's wrong with a piece, whatever else is on the robot.
 pub fn own_problems(robot: Robot, piece: Section) -> List<Problem> {
   claim result.is_empty() == legality.is_sound(robot, piece)

@@ -83,20 +83,10 @@ pub spec fn passes_checks(robot: Robot, setup: Setup) -> Bool {
 
 // Whether a setup fails the limit on attachments, and passes every other check.
 pub spec fn has_only_too_many(robot: Robot, setup: Setup) -> Bool {
-  not passes_checks(robot, setup) and passes_but_for_count(robot, setup)
-}
-
-pub spec fn passes_but_for_count(robot: Robot, setup: Setup) -> Bool {
   pieces = pieces_of(robot, setup)
-  pieces.all(piece => is_sound(robot, piece))
-    and are_all_apart(pieces)
-    and meets_limits_but_for_count(robot, pieces)
-}
-
-pub spec fn meets_limits_but_for_count(robot: Robot, pieces: [Section]) -> Bool {
-  every measure: Measure {
-    measure == :attachments
-      or is_at_most(robot.frame, pieces, measure, limit_on(robot.rulebook, measure))
+  pieces.all(piece => is_sound(robot, piece)) and are_all_apart(pieces) and every measure: Measure {
+    is_at_most(robot.frame, pieces, measure, limit_on(robot.rulebook, measure))
+      == (measure != :attachments)
   }
 }
 

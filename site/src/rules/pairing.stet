@@ -1,9 +1,9 @@
 // Which combinations the team's pairing rules permit.
-import ./legality { is_attached, is_permitted, is_shut_out, keeps, states }
+import ./legality { can_be_built, is_attached, is_permitted, is_shut_out, keeps, states }
 import ./robot { Robot }
 import ./section { Pairing, Section }
 import ./setup { Setup }
-import ./survey { setups_within }
+import ./survey { is_listed_once_by_size, setups_within }
 
 pub type Kind = always_fitted | only_with | never_with
 
@@ -25,17 +25,22 @@ pub fn stated_rules(robot: Robot) -> List<Rule> {
     result.has(rule) == (robot.sections.has(rule.section) and states(rule.section, rule.kind))
   }
 
-  robot.attachments().flat_map(section => {
-    Kind.all.filter(kind => is_on(section.facts.pairing, kind)).map(kind => Rule { section, kind })
-  })
+  robot.attachments().flat_map(rules_of)
 }
 
-fn is_on(pairing: Pairing, kind: Kind) -> Bool {
-  match kind {
-    :always_fitted => pairing.is_always_fitted
-    :only_with => not pairing.only_with.is_empty()
-    :never_with => not pairing.never_with.is_empty()
+fn rules_of(section: Section) -> List<Rule> {
+  claim if section.role is :attachment(_) {
+    every rule: Rule {
+      result.has(rule) == (rule.section == section and states(section, rule.kind))
+    }
   }
+
+  pairing = section.facts.pairing
+  var rules = List<Rule>()
+  if pairing.is_always_fitted { rules.push(Rule { section, kind: :always_fitted }) }
+  if not pairing.only_with.is_empty() { rules.push(Rule { section, kind: :only_with }) }
+  if not pairing.never_with.is_empty() { rules.push(Rule { section, kind: :never_with }) }
+  rules
 }
 
 pub fn broken_rules(robot: Robot, setup: Setup) -> List<Rule> {
@@ -46,18 +51,24 @@ pub fn broken_rules(robot: Robot, setup: Setup) -> List<Rule> {
   }
 
   fitted = fitted_ids(robot, setup)
+  prove every rule: Rule {
+    if robot.sections.has(rule.section) and states(rule.section, rule.kind) {
+      rule.is_broken_by(fitted) == not keeps(robot, setup, rule.section, rule.kind)
+    }
+  }
+
   stated_rules(robot).filter(rule => rule.is_broken_by(fitted))
 }
 
 // The combinations that keep every rule, by size and then by code.
 pub fn permitted_setups(robot: Robot) -> List<Setup> {
-  claim result == setups_within(robot.everything()).filter(setup => is_permitted(robot, setup))
+  claim every setup: Setup {
+    result.has(setup) == (can_be_built(robot, setup) and is_permitted(robot, setup))
+  }
 
-  rules = stated_rules(robot)
-  setups_within(robot.everything()).filter(setup => {
-    fitted = fitted_ids(robot, setup)
-    not rules.any(rule => rule.is_broken_by(fitted))
-  })
+  claim is_listed_once_by_size(result)
+
+  setups_within(robot.everything()).filter(setup => broken_rules(robot, setup).is_empty())
 }
 
 // The attachments that are in no permitted setup.
@@ -65,6 +76,8 @@ pub fn shut_out(robot: Robot) -> List<Section> {
   claim every section: Section {
     result.has(section) == (robot.sections.has(section) and is_shut_out(robot, section))
   }
+
+  claim result.is_empty() == robot.sections.all(it => not is_shut_out(robot, it))
 
   permitted = permitted_setups(robot)
   robot.attachments()

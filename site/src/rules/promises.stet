@@ -2,14 +2,15 @@
 import unicode
 import ./assembly { assemble }
 import ./legality {
-  are_all_apart, are_apart, can_be_built, is_filled_in, is_legal, is_on_robot, is_permitted,
-  passes_checks, pieces_of,
+  are_all_apart, are_apart, can_be_built, is_attached, is_filled_in, is_legal, is_on_robot,
+  is_permitted, keeps, passes_checks, pieces_of,
 }
 import ./merge { Part, merge, offers }
+import ./pairing { shut_out }
 import ./progress { is_draft }
 import ./robot { Frame, Robot, base_id }
 import ./rulebook { Rulebook }
-import ./section { Facts, Mount, Port, Section }
+import ./section { Facts, Mount, Pairing, Port, Section }
 import ./setup { Setup }
 import ./survey { survey }
 
@@ -28,6 +29,48 @@ pub proof fn attachments_never_share(robot: Robot, setup: Setup, a: Section, b: 
   }
 
   pieces_are_apart(pieces_of(robot, setup), a, b)
+}
+
+// No listed setup has two attachments that would collide, whichever of their sections says so.
+pub proof fn ruled_out_pairs_never_meet(robot: Robot, setup: Setup, a: Section, b: Section) {
+  require survey(robot).legal.has(setup) and robot.sections.has(a) and robot.sections.has(b)
+  require a.role is :attachment(letter) and setup.has(letter)
+  require b.role is :attachment(letter) and setup.has(letter)
+  claim not a.facts.pairing.never_with.has(b.id) and not b.facts.pairing.never_with.has(a.id)
+}
+
+// Nor does one lack an attachment that's always fitted, or have a hopper with no shooter, even if
+// the shooter is missing from the form.
+pub proof fn nothing_goes_without(robot: Robot, setup: Setup, own: Section) {
+  require survey(robot).legal.has(setup) and robot.sections.has(own) and own.role is :attachment(_)
+
+  spec pairing = own.facts.pairing
+  spec pieces = pieces_of(robot, setup)
+  claim if pairing.is_always_fitted { pieces.has(own) }
+  claim if pieces.has(own) and pairing.only_with.size > 0 {
+    pieces.any(it => pairing.only_with.has(it.id))
+  }
+
+  claim if pieces.has(own) and pairing.quorum == :all_of {
+    every id in pairing.only_with { pieces.any(it => it.id == id) }
+  }
+
+  prove keeps(robot, setup, own, :only_with)
+  prove every id: Text {
+    if is_attached(robot, setup, id) { pieces.any(it => it.id == id) }
+  }
+
+  prove if pairing.only_with.size > 0 { pairing.only_with.has(pairing.only_with[0]) }
+}
+
+// A form with no pairing rules, as every older one is, loses no setup to them, nor its stamp.
+pub proof fn no_rules_ask_nothing(robot: Robot, setup: Setup) {
+  require robot.sections.all(it => it.facts.pairing == Pairing {})
+  claim survey(robot).legal.has(setup)
+    == (can_be_built(robot, setup) and passes_checks(robot, setup))
+  claim shut_out(robot).is_empty()
+
+  prove can_be_built(robot, robot.everything()) and is_permitted(robot, robot.everything())
 }
 
 // A shared part is on the robot once if any of the attachments need it, and otherwise not at all.
@@ -91,7 +134,7 @@ pub proof fn smallest_failures_explain_all(robot: Robot, setup: Setup) {
 
   if is_legal(robot, setup) {
     prove every part: Setup {
-      if part.is_within(setup) { is_legal(robot, part) }
+      if part.is_within(setup) { passes_checks(robot, part) }
     } by {
       taking_off_is_safe(robot, setup, part)
     }
@@ -129,6 +172,15 @@ pub fn new_limits_make_a_draft(mine: Robot, limits: Rulebook, now: Moment) -> Bo
   theirs.set_rulebook(limits, now)
   merged.adopt_rulebook(theirs)
   limits == mine.rulebook or (is_draft(theirs) and is_draft(merged))
+}
+
+// Remove leaves no rule about what's gone, and no signature under a rule that it has changed.
+pub fn removal_leaves_no_trace(robot: Robot, id: Text, now: Moment) -> Bool {
+  claim if id != base_id and robot.section(id) is not none { result }
+
+  var after = copy robot
+  after.remove(id, now)
+  after.sections.all(it => not it.facts.names(id) and (not it.is_signed or robot.sections.has(it)))
 }
 
 // A merge never removes or restores a section that isn't ticked.
