@@ -1,8 +1,10 @@
 import test_tabs { css, role }
 import ../helpers {
-  downloaded, enter, go_to, notes, open_as, open_file, open_section, remove, rules_shown,
+  downloaded, enter, go_to, notes, open_as, open_file, open_section, open_with, remove, rules_shown,
   smallest_failures, start_with, tiles, tally, tick, ticked, unsigned,
 }
+import ../rules/sample { sample_robot }
+import ../rules/section { Facts }
 
 with test_tabs
 
@@ -134,4 +136,24 @@ test "a missing attachment counts as never fitted, until it arrives under anothe
   expect rules_shown(me) == ["Flag (B) goes only with Horn (C)."]
   expect tiles(me, "not_permitted") == "B AB" and tally(me) == "0 legal setups out of 6 permitted"
   expect me.count(css("main [role=alert]")) == 0
+}
+
+test "odd entries from a file that was edited by hand ask nothing, or else can be unticked" {
+  var robot = sample_robot()
+  pairing = Pairing { only_with: ["lost", "air", "lost"], never_with: ["hopper"] }
+  for id in ["base", "air", "hopper"] {
+    robot.describe(id, Facts { ..(robot.section(id)?.facts else Facts {}), pairing }, Clock.now())
+  }
+
+  tab = open_with(robot)
+  expect tally(tab) == "18 legal setups out of 32 permitted"
+  tab.click("Packet")
+  expect rules_shown(tab) == [
+    "Hopper (E) goes only with all of 2 missing attachments.",
+    "Hopper (E) is never with Hopper (E).",
+  ]
+
+  tick(tab, "Hopper", ["Never with Hopper", css(".pairing .danger + .danger input")])
+  tick(tab, "Hopper", ["Only with a missing attachment"])
+  expect tally(tab) == "27 legal setups out of 64"
 }
