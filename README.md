@@ -1,9 +1,9 @@
 # Robot Inspection Packet
 
 An inspection form for a robotics team whose robot has attachments that are swapped between
-matches. It checks every combination of up to eight attachments against limits on weight, size,
-motors and wiring, shows the smallest combinations that fail, and prints a packet of the setups that
-the team may use. It runs in the browser, with no server, and opens on a sample robot.
+matches. It checks every permitted combination of up to eight attachments against limits on weight,
+size, motors and wiring, shows the smallest combinations that fail, and prints a packet of the setups
+that the team may use. It runs in the browser, with no server, and opens on a sample robot.
 
 - **Sections** has a section for the base, each attachment and each shared part. A student takes
   one, fills it in and signs it. An attachment's has its pairing rules, which say what it may be
@@ -104,6 +104,8 @@ You may also notice these.
 - The rulebook is timed and ticked as a section is, and its offer gives both values of each limit
   that differs. If neither has a time, theirs is ticked only if yours has the sample's limits and
   theirs has others. The team's details are ticked only if yours are blank.
+- A page from before pairing rules turns down today's team files, and drops the rules if it saves
+  the form. So everyone should reload.
 - If the saved form can't be read, a warning lets you download what was saved, until your next
   change takes its place.
 - The form is saved in this browser only. Undo goes back 200 steps, until a reload or until another
@@ -119,15 +121,24 @@ that must never happen are in [promises.stet](site/src/rules/promises.stet).
 
 **Setups**
 
-- The list of legal setups has every combination that's legal as a whole, and no other. Each is
-  there once, with the fewest attachments first.
+- The list of legal setups has every combination that keeps every pairing rule and passes every check
+  as a whole, and no other. Each is there once, with the fewest attachments first. The failures are
+  just the other permitted ones.
+- No legal setup has two attachments of which either is never with the other, lacks one that's
+  always fitted, or has one without what it goes only with. A form with no pairing rules loses no
+  setup to them, and has each attachment in a permitted one.
+- The rules that are found for the packet are just those that are switched on, and the rules that are
+  found for the bench are just those that its setup breaks. Their sentences are only tested.
 - No legal setup has two attachments on one mount or on one power port, or lacks a part that one of
   its pieces needs.
 - A shared part is in a setup once if an attachment there needs it, and otherwise not at all. A
   setup's weight is the sum of its pieces' whole grams, and its other seven measurements are what
   legality.stet defines them to be. Each is held to its own limit.
-- The smallest failures are exactly the failing setups in which every smaller setup is legal. Taking
-  attachments off a legal setup leaves it legal, so a setup is legal just when it has none of them.
+- The smallest failures are exactly the failing setups in which every smaller permitted setup is
+  legal. Taking attachments off a legal setup leaves it legal if what's left is permitted, so a
+  permitted setup is legal just when it has none of them.
+- The failures that share a card are just those that fail only the limit on attachments, if there
+  are two or more, and every other has its own. Drawing the cards, and "Rules out", are only tested.
 - A failing setup has at least one reason, and each reason is true of it. That every one of its
   faults is named is only tested.
 
@@ -143,8 +154,8 @@ drawing them under the right headings, is only tested.
 - The sections that keep the packet a draft are just those that lack a student or a signature, have
   a blank, or list a part that they can't have.
 - The packet is a draft just while there's such a section, the rulebook lacks a student or a
-  signature, or two shared parts have one name. Drawing the stamp from that is only tested, and so
-  is which names count as one.
+  signature, two shared parts have one name, or an attachment is in no permitted setup. Drawing the
+  stamp from that is only tested, and so is which names count as one.
 - It names the rulebook's student only if they've signed it.
 
 **Edits and merges.** These stop at the functions that change the form. That each field and button
@@ -154,10 +165,11 @@ calls the right one is only tested.
   makes that change, takes that signature off, records the time, and changes nothing else. Signing
   needs a student, and changes only the signature and the time. So a change to the limits always
   makes the packet a draft.
-- Removing a section records the time, and changes only the sections that needed it, which lose that
-  need and their signatures. The base can't be removed.
+- Removing a section records the time, and changes only the sections that needed it or had it in a
+  pairing rule, which lose those entries and their signatures. The base can't be removed.
 - Each part that "Keep this one" removes hands its needs to the kept one. Those attachments lose
-  their signatures, and the other sections are untouched. Finding the parts is only tested.
+  their signatures, and the sections that didn't name it are untouched. Finding the parts is only
+  tested.
 - A merge offers every part that the file has differently, and each of its removals of a section
   that you have, and nothing else. A section's letter and time don't count, and nor does the order
   in which its boxes were ticked.
@@ -172,7 +184,7 @@ calls the right one is only tested.
   removal is. Your form then has each of the file's removals, but for the sections that you've kept.
 - It takes each ticked section whole, with its facts, student and signature together, and the frame
   with the base. It takes the limits with their student and signature. It leaves the rest alone,
-  except that a section which needed a removed part loses that need and its signature.
+  except that a section which named a removed one loses those entries and its signature.
 - Your attachments keep their letters. A ticked section is left out only if it's a new attachment
   and all eight letters are taken, and then it's named. Which letter a new one gets is only tested.
 
@@ -186,7 +198,8 @@ Nothing can show that a signature in a file was really given.
 
 - All that the page shows and does: the fields, the drawings, saving, Undo, two tabs at once and the
   team file. The tests compare these with answers worked out by hand. The packet's setups, limits,
-  pieces, order of ports and stamp are also compared with a plain model, on generated forms.
+  pieces, order of ports and stamp are also compared with a plain model, on generated forms with and
+  without pairing rules.
 - In the packet, the names, a piece's size, mounts and shared parts, the order of pieces and
   circuits, and that the smallest setup is the one to measure in a tie.
 - That a setup's code spells its letters, which the proofs take as given. All 256 are tried.
@@ -196,7 +209,8 @@ Nothing can show that a signature in a file was really given.
 - That over any run of edits and merges, each signature is one that a student gave to those facts or
   limits, and that among three students the latest change or removal wins. Each step is proved, and
   whole runs are generated.
-- That a form or a file from before removals and signed rulebooks opens with the same legal setups.
+- That a form or a file from before removals and signed rulebooks opens with the same legal setups,
+  and one from before pairing rules with the same signatures and stamp too.
 
 The layout on paper was only looked at, and getting the form back after a crash was only tried by
 hand. Nothing can check that the numbers match the real robot.
@@ -213,7 +227,8 @@ shortcuts and combobox. These parts might have fitted, and were left.
 - **tabs:** the screens are links, so that Back works and a section has an address.
 - **data_table's grid,** for the circuits: a section has a few, and plain fields with their own
   labels are easier to fill in on a phone than a cell cursor is.
-- **MultiSelect,** for shared parts: there are few, and checkboxes show them all with their weights.
+- **MultiSelect,** for shared parts and pairing rules: there are few, and checkboxes show them all
+  with their weights or letters.
 - **Stet's own number fields:** they say only "This isn't valid", and don't tell the page that
   they've turned an entry down, which Sign has to know.
 - **sortable, panes and zoomable:** attachments go by their letters, and the drawing scales to fit.
