@@ -59,7 +59,8 @@ You may also notice these.
 - Pairing rules are facts of the section that states them, and follow an attachment whatever its
   name or letter. The choice of all or at least one is a fact too, even while its list is empty.
   Rules that a hand-edited file gives to the base or a shared part ask nothing.
-- Removing an attachment takes it out of every list, and unsigns the sections that named it.
+- Removing an attachment takes it out of every list, and unsigns the sections that named it. In a
+  merge, that counts as later than the file's copies of those sections, however its clock was set.
 - A merged section may name an attachment that your form lacks. That entry is shown as missing,
   isn't a blank, and counts as never fitted until the attachment arrives or you untick it. A ticked
   section comes whole, so this goes even for an attachment that the same merge removes. The entry
@@ -184,7 +185,8 @@ calls the right one is only tested.
   removal is. Your form then has each of the file's removals, but for the sections that you've kept.
 - It takes each ticked section whole, with its facts, student and signature together, and the frame
   with the base. It takes the limits with their student and signature. It leaves the rest alone,
-  except that a section which named a removed one loses those entries and its signature.
+  except that a section which named a removed one loses those entries and its signature. That it's
+  then later than the file's copy is only tested.
 - Your attachments keep their letters. A ticked section is left out only if it's a new attachment
   and all eight letters are taken, and then it's named. Which letter a new one gets is only tested.
 

@@ -268,7 +268,9 @@ pub fn merge(edit mine: Robot, theirs: Robot, parts: [Part], now: Moment) -> Lis
   }
 
   // The removals go first, to free their letters.
+  before = copy mine.sections
   take_removals(edit mine, theirs, parts, now)
+  mine.time_changes_after(theirs, before)
   mine.hear_of(theirs.removals)
   if parts.has(:team) { mine.team = theirs.team }
   if parts.has(:rulebook) { mine.adopt_rulebook(theirs) }

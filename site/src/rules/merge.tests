@@ -235,6 +235,22 @@ test "a merged removal is taken out of your pairing rules, but a ticked section 
   expect mine.section("hopper") == third.section("hopper")
 }
 
+test "what a merged removal takes out isn't ticked to come back, even if their clock is ahead" {
+  removed = each("shooter", "air")
+  now = Clock.now()
+  var mine = sample_robot()
+  pair(edit mine, "claw", Pairing { only_with: ["shooter"] }, now)
+  var theirs = copy mine
+  theirs.remove(removed, now)
+  _ = merge(edit theirs, mine, [:section("claw")], now)
+  theirs.set_signed("claw", false, now + 1h)
+
+  expect suggested(mine, theirs).has(:removal(removed))
+  parts = suggested(mine, theirs)
+  _ = merge(edit mine, theirs, parts, now + 1m)
+  expect suggested(mine, theirs).is_empty() and suggested(theirs, mine) == [:section("claw")]
+}
+
 test "an attachment that comes without its shared part isn't legal" {
   var mine = Robot()
   _ = merge(edit mine, sample_robot(), [:section(base_id), :section("claw")], Clock.now())

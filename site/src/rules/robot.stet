@@ -307,6 +307,26 @@ pub fn Robot.hear_of(edit self, removals: Map<Text, Moment>) {
   }
 }
 
+// Times each section that has changed since `before` as later than a teammate's copy of it, whose
+// clock may be ahead. Otherwise their same file would be ticked to take the change back.
+pub fn Robot.time_changes_after(edit self, theirs: Robot, before: [Section]) {
+  claim @sections.size == old @sections.size
+  claim every i, own in old @sections {
+    @sections[i]
+      == if before.has(own) { own } else { Section { ..own, changed_at: @sections[i].changed_at } }
+  }
+
+  claim @removals == old @removals and @differs_only_in_sections(old self)
+
+  for edit own in @sections {
+    if not before.has(own)
+        and own.changed_at is some(time)
+        and theirs.section(own.id) is some(other) {
+      own.changed_at = other.time_of_change(time)
+    }
+  }
+}
+
 pub fn Robot.describe(edit self, id: Str, facts: Facts, now: Moment) {
   // A signature never ends up under facts that were written after it.
   claim @sections.size == old @sections.size
