@@ -12,6 +12,7 @@ that the team may use. It runs in the browser, with no server, and opens on a sa
 - **Rulebook** has the limits, which a student signs too. They begin as a made-up sample, and are no
   real competition's.
 - **Setups** has the smallest failures, a map of every combination, and a bench that draws any one.
+  Each of the bench's switches says what it does to the weight.
 - **Packet** is what you print for the inspector.
 
 It's written in Stet, whose pages are experimental, and has only been tried in Chromium.
@@ -20,6 +21,14 @@ It's written in Stet, whose pages are experimental, and has only been tried in C
     stet test           # runs the tests, some of them in Chromium
     stet prove          # proves the claims
     stet release        # writes the site to site/dist, to be served at the top of a site
+
+## A question for the owner
+
+Should a switch's figure include a shared part that another attachment on the bench needs too? The
+ticket gives the figure as the attachment with the parts that it needs, but the spec counts a shared
+part once, and the page keeps to the spec. With the Climber on, the Claw arm reads "+3,975 g" and not
+"+6,355 g", since the Air supply is already there. Otherwise a legal setup could be called too heavy,
+and taking an attachment off could promise weight that stays on the robot.
 
 ## The rules that it keeps
 
@@ -53,6 +62,14 @@ You may also notice these.
 - The bench draws and measures a setup that isn't permitted, and its verdict names just the pairing
   rules that it breaks. If nothing fails, the bench starts on a legal setup with the most
   attachments.
+- A switch's second line is the weight that pressing it adds or takes off, as in "+8,590 g" or
+  "−8,590 g". That's the attachment, and the shared parts that it needs and no other attachment on the
+  bench does. The line ends ", too heavy", and stands out, if the bench would then be over the weight
+  limit. It's the same when the setup fails another check or isn't permitted, and a switch can always
+  be pressed. A screen reader reads the line after the switch's name.
+- The line is "Not weighed" if a weight in that figure is blank, or is that of a part which isn't in
+  the form. A weight of 0 is a weight. A blank or missing part that stays on the bench either way
+  isn't in the figure, and counts as nothing toward "too heavy", as it does on the Weight gauge.
 - Pairing rules may contradict each other. An attachment that's in no permitted setup is named in
   its section, on Setups and in the packet, which is then a draft. Being in no legal setup doesn't
   make a draft.
