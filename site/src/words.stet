@@ -8,6 +8,7 @@ import ./rules/rulebook { Measure, Rulebook }
 import ./rules/section { Section, Wire }
 import ./rules/setup { Setup, base_only }
 import ./rules/survey { Survey }
+import ./rules/weighing { WeightChange }
 
 pub const fixed_rules: List<Text> = [
   "A setup is legal only if it passes every check as a whole.",
@@ -60,6 +61,13 @@ pub fn quantity(measure: Measure, amount: Int) -> Text {
 
 pub fn weight_of(piece: Section) -> Text {
   if piece.facts.grams is some(grams) { quantity(:weight, grams) } else { "Not weighed" }
+}
+
+// The second line of a switch on the bench, such as "+8,590 g, too heavy".
+pub fn weight_line(change: WeightChange?) -> Text {
+  known = change else return "Not weighed"
+  figure = "{if known.is_added { "+" } else { "−" }}{quantity(:weight, known.grams)}"
+  if known.is_too_heavy { "{figure}, too heavy" } else { figure }
 }
 
 // Says whose robot it is, as in "Magpie · Team 4217 Torque Wrens".

@@ -9,16 +9,23 @@
 
 .bench > :global(*) { margin-block: 0 }
 
-.switches { display: flex; flex-wrap: wrap; gap: 0.4rem; padding: 0.9rem 1rem; background: var(--blueprint) }
+/* The columns don't follow the lines' lengths, so a press doesn't move the switches sideways. */
+.switches {
+  display: grid;
+  grid-template-columns: repeat(auto-fill, minmax(8.75rem, 1fr));
+  gap: 0.4rem;
+  padding: 0.9rem 1rem;
+  background: var(--blueprint);
+}
+
 .switches:empty { display: none }
 
 .switch {
-  display: inline-flex;
+  display: grid;
+  grid-template: 1fr auto / auto minmax(0, 1fr);
   align-items: center;
-  gap: 0.45rem;
-  width: auto;
-  max-width: 100%;
-  padding: 0.3rem 0.65rem 0.3rem 0.3rem;
+  gap: 0.2rem 0.45rem;
+  padding: 0.3rem;
   border: 1px dashed #7795c2;
   border-radius: 8px;
   background: none;
@@ -28,10 +35,13 @@
   transition: background 150ms;
 }
 
-.switch > span:last-child { overflow: hidden; text-overflow: ellipsis; white-space: nowrap }
+.switch .title { overflow-wrap: anywhere }
 .switch:hover { background: #ffffff1a; color: white }
 .switch:focus-visible { outline: 2px solid white }
 .switch[aria-pressed="true"] { border: 1px solid var(--piece); background: var(--piece); color: #0b1b33 }
+
+.weight-line { grid-column: 1 / -1; justify-self: start; padding-inline: 0.25rem; border-radius: 4px; font-size: 0.75rem }
+.weight-line.too-heavy { background: #b3141c; color: white; font-weight: 600 }
 
 .verdict { --tone: var(--success); display: flex; gap: 0.7rem; padding: 0.8rem 1rem; background: var(--success-soft) }
 .verdict.fails { --tone: var(--destructive); background: var(--destructive-soft) }

@@ -5,6 +5,7 @@ import ../form
 import ../rules/rulebook { Measure }
 import ../rules/section { Section }
 import ../rules/setup { base_only }
+import ../rules/weighing { weight_change }
 import ../words
 import ./blueprint { Blueprint }
 import ./power_panel { PowerPanel }
@@ -27,16 +28,22 @@ pub view BenchPanel() {
 
 view AttachmentSwitch(section: Section) {
   letter = section.letter() else return
+  change = weight_change(form.robot, bench.setup, letter)
+  line_id: HtmlName = "weight-line-{letter.name}"
 
   <button
     class="switch plain"
     data-piece={color_of(section.role)}
     aria-label={section.title()}
+    aria-describedby={line_id}
     aria-pressed={bench.setup.has(letter)}
     on.click={bench.choose(bench.setup.toggled(letter))}
   >
     <PieceTag role={section.role}/>
-    <span>{section.title()}</span>
+    <span class="title">{section.title()}</span>
+    <span id={line_id} class="weight-line" class.too-heavy={change?.is_too_heavy else false}>
+      {words.weight_line(change)}
+    </span>
   </button>
 }
 
