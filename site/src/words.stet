@@ -65,6 +65,15 @@ pub fn weight_of(piece: Section) -> Text {
 
 // The second line of a switch on the bench, such as "+8,590 g, too heavy".
 pub fn weight_line(change: WeightChange?) -> Text {
+  claim if change is some(it) {
+    result
+      == (if it.is_added { "+".bytes } else { "−".bytes })
+        + with_unit(:weight, it.grams)
+        + (if it.is_too_heavy { ", too heavy".bytes } else { "".bytes })
+  } else {
+    result == "Not weighed"
+  }
+
   known = change else return "Not weighed"
   figure = "{if known.is_added { "+" } else { "−" }}{quantity(:weight, known.grams)}"
   if known.is_too_heavy { "{figure}, too heavy" } else { figure }

@@ -11,8 +11,9 @@ import ./progress { is_draft }
 import ./robot { Frame, Robot, base_id }
 import ./rulebook { Rulebook }
 import ./section { Facts, Mount, Pairing, Port, Section }
-import ./setup { Setup }
+import ./setup { Letter, Setup }
 import ./survey { survey }
+import ./weighing { moves, weight_change }
 
 // No listed setup has two attachments on one mount, or on one power port.
 pub proof fn attachments_never_share(robot: Robot, setup: Setup, a: Section, b: Section) {
@@ -109,6 +110,31 @@ pub proof fn weight_is_exact(robot: Robot, setup: Setup) {
     } else {
       0
     })
+}
+
+// A switch never promises a weight that pressing it doesn't give, as it would if it counted a
+// shared part twice, or took off one that stays.
+pub proof fn switches_tell_the_truth(robot: Robot, setup: Setup, letter: Letter) {
+  spec before = assemble(robot, setup).amount(:weight)
+  spec after = assemble(robot, setup.toggled(letter)).amount(:weight)
+  claim if weight_change(robot, setup, letter) is some(change) {
+    after == (if change.is_added { before + change.grams } else { before - change.grams })
+      and change.is_too_heavy == (after > robot.rulebook.weight)
+  }
+
+  weight_is_exact(robot, setup)
+  weight_is_exact(robot, setup.toggled(letter))
+  if setup.has(letter) {
+    weights_differ(robot, setup, letter, setup.toggled(letter), setup)
+  } else {
+    weights_differ(robot, setup, letter, setup, setup.toggled(letter))
+  }
+}
+
+// Nor does it warn the team off a legal setup.
+pub proof fn legal_is_never_too_heavy(robot: Robot, setup: Setup, letter: Letter) {
+  require survey(robot).legal.has(setup.toggled(letter))
+  claim weight_change(robot, setup, letter) is not some(change) or not change.is_too_heavy
 }
 
 // A team that takes attachments off a legal robot still has a legal robot, if what's left is
@@ -279,6 +305,21 @@ proof fn sums_shrink(robot: Robot, setup: Setup, part: Setup, amount: fn(Section
 
   prove every it in robot.sections {
     if is_on_robot(robot, part, it) { is_on_robot(robot, setup, it) }
+  }
+}
+
+// A setup with an attachment outweighs the one without it by the sections that come and go with it.
+proof fn weights_differ(robot: Robot, setup: Setup, letter: Letter, off: Setup, on: Setup) {
+  require on.has(letter) and off == on.toggled(letter) and (setup == on or setup == off)
+  claim robot.sections.sum(it => if is_on_robot(robot, on, it) { it.facts.grams else 0 } else { 0 })
+    == robot.sections.sum(it => if is_on_robot(robot, off, it) { it.facts.grams else 0 } else { 0 })
+      + robot.sections
+        .filter(it => moves(robot, setup, letter, it))
+        .sum(it => it.facts.grams else 0)
+
+  prove every it in robot.sections {
+    is_on_robot(robot, on, it) == (is_on_robot(robot, off, it) or moves(robot, setup, letter, it))
+      and not (is_on_robot(robot, off, it) and moves(robot, setup, letter, it))
   }
 }
 

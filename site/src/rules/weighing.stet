@@ -1,6 +1,6 @@
 // What putting one attachment on, or taking it off, does to a setup's weight.
 import ./assembly { assemble, is_fitted }
-import ./legality { is_at_most, is_on_robot, measures, pieces_of }
+import ./legality { is_at_most, pieces_of }
 import ./robot { Robot }
 import ./section { Section }
 import ./setup { Letter, Setup }
@@ -26,6 +26,16 @@ pub fn weight_change(robot: Robot, setup: Setup, letter: Letter) -> WeightChange
   }
 
   pressed = setup.toggled(letter)
+  prove every it in robot.sections {
+    moves(robot, setup, letter, it)
+      == (is_fitted(robot, setup, it) != is_fitted(robot, pressed, it))
+  }
+
+  prove every id: Text {
+    is_needed_only_by(robot, setup, letter, id)
+      == (is_needed(robot, setup, id) != is_needed(robot, pressed, id))
+  }
+
   moved = robot.sections.filter(it => is_fitted(robot, setup, it) != is_fitted(robot, pressed, it))
   if moved.any(it => it.facts.grams is none) { return none }
   if not missing_parts(robot, setup).same_as(missing_parts(robot, pressed)) { return none }
@@ -39,13 +49,20 @@ pub fn weight_change(robot: Robot, setup: Setup, letter: Letter) -> WeightChange
 
 // The ids of the shared parts that a setup's attachments need, and that the form lacks.
 fn missing_parts(robot: Robot, setup: Setup) -> Set<Text> {
-  users = robot.attachments().filter(it => is_fitted(robot, setup, it))
+  claim every id: Text {
+    result.has(id) == (is_needed(robot, setup, id) and not has_part(robot, id))
+  }
+
+  users = robot.sections.filter(it => it.letter() is some(letter) and setup.has(letter))
+  needed = Set.of(users.flat_map(it => it.facts.needs))
   parts = Set.of(robot.shared_parts().map(it => it.id))
-  Set.of(users.flat_map(it => it.facts.needs)).difference(parts)
+  prove every id: Text { needed.has(id) == is_needed(robot, setup, id) }
+  prove every id: Text { parts.has(id) == has_part(robot, id) }
+  needed.difference(parts)
 }
 
 // Whether a section comes and goes with the attachment that has this letter.
-spec fn moves(robot: Robot, setup: Setup, letter: Letter, section: Section) -> Bool {
+pub spec fn moves(robot: Robot, setup: Setup, letter: Letter, section: Section) -> Bool {
   section.role == :attachment(letter)
     or (section.role == :shared and is_needed_only_by(robot, setup, letter, section.id))
 }
@@ -53,8 +70,7 @@ spec fn moves(robot: Robot, setup: Setup, letter: Letter, section: Section) -> B
 spec fn moves_unknown_weight(robot: Robot, setup: Setup, letter: Letter) -> Bool {
   robot.sections.any(it => moves(robot, setup, letter, it) and it.facts.grams is none)
     or any id: Text {
-      is_needed_only_by(robot, setup, letter, id)
-        and not robot.sections.any(it => it.role == :shared and it.id == id)
+      is_needed_only_by(robot, setup, letter, id) and not has_part(robot, id)
     }
 }
 
@@ -66,4 +82,14 @@ spec fn is_needed_only_by(robot: Robot, setup: Setup, letter: Letter, id: Str) -
         not user.facts.needs.has(id)
       }
     }
+}
+
+spec fn is_needed(robot: Robot, setup: Setup, id: Str) -> Bool {
+  any user in robot.sections {
+    user.role is :attachment(letter) and setup.has(letter) and user.facts.needs.has(id)
+  }
+}
+
+spec fn has_part(robot: Robot, id: Str) -> Bool {
+  robot.sections.any(it => it.role == :shared and it.id == id)
 }
