@@ -123,7 +123,6 @@ pub proof fn switches_tell_the_truth(robot: Robot, setup: Setup, letter: Letter)
   }
 
   weight_is_exact(robot, setup)
-  weight_is_exact(robot, setup.toggled(letter))
   if setup.has(letter) {
     weights_differ(robot, setup, letter, setup.toggled(letter), setup)
   } else {
