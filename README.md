@@ -134,8 +134,9 @@ You may also notice these.
 ## What's proved
 
 These hold for every form and every rulebook, whenever the calculation finishes. The claims are in
-[site/src/rules](site/src/rules) and [packet.stet](site/src/packet.stet), and those about the harm
-that must never happen are in [promises.stet](site/src/rules/promises.stet).
+[site/src/rules](site/src/rules), [packet.stet](site/src/packet.stet) and
+[words.stet](site/src/words.stet), and those about the harm that must never happen are in
+[promises.stet](site/src/rules/promises.stet).
 
 **Setups**
 
@@ -159,6 +160,15 @@ that must never happen are in [promises.stet](site/src/rules/promises.stet).
   are two or more, and every other has its own. Drawing the cards, and "Rules out", are only tested.
 - A failing setup has at least one reason, and each reason is true of it. That every one of its
   faults is named is only tested.
+
+**The bench's switches.** These stop at the text of a line. That it's drawn on the right switch, for
+the bench and the form as they are now, is only tested, and so is marking it to stand out.
+
+- The figure is the weight of the attachment, and of the shared parts that it needs and no other
+  attachment on the bench does. Pressing the switch changes the bench's weight by just that much.
+- A line is "Not weighed" just when one of those weights is blank, or one of those parts isn't in the
+  form. Any other ends ", too heavy" just when the bench would be over the limit after the press, so
+  never if the press gives a legal setup.
 
 **The packet.** These stop at the text of the rows. Handing them the list of legal setups, and
 drawing them under the right headings, is only tested.
