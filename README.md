@@ -154,8 +154,8 @@ These hold for every form and every rulebook, whenever the calculation finishes.
   setup's weight is the sum of its pieces' whole grams, and its other seven measurements are what
   legality.stet defines them to be. Each is held to its own limit.
 - The smallest failures are exactly the failing setups in which every smaller permitted setup is
-  legal. Taking attachments off a legal setup leaves it legal if what's left is permitted, so a
-  permitted setup is legal just when it has none of them.
+  legal. Taking attachments off a legal setup leaves it legal if what's left is permitted. So a
+  permitted setup is legal just when it has no smallest failure in it.
 - The failures that share a card are just those that fail only the limit on attachments, if there
   are two or more, and every other has its own. Drawing the cards, and "Rules out", are only tested.
 - A failing setup has at least one reason, and each reason is true of it. That every one of its
@@ -168,14 +168,15 @@ the bench and the form as they are now, is only tested, and so is marking it to 
   attachment on the bench does. Pressing the switch changes the bench's weight by just that much.
 - A line is "Not weighed" just when one of those weights is blank, or one of those parts isn't in the
   form. Any other ends ", too heavy" just when the bench would be over the limit after the press, so
-  never if the press gives a legal setup.
+  never if the press gives a legal setup. A blank weight that stays on the bench counts as 0 in that.
 
 **The packet.** These stop at the text of the rows. Handing them the list of legal setups, and
 drawing them under the right headings, is only tested.
 
 - Each setup has one row, whose six figures are just what it measures.
-- Each limit's row has the rulebook's limit, and a setup to measure that no other listed one
-  exceeds, with its true amount and what it has to spare.
+- Each of the eight limits has a row with the rulebook's figure, and the listed setup that comes
+  closest to it, with its true amount and what it has to spare. The sentence that gives each wire's
+  largest breaker isn't proved.
 - Each piece has one row, with its weight. It names the student only if the section is signed and
   has no blank.
 - Each circuit has one row, with its port, wire and breaker, and whether it's a motor.
@@ -187,33 +188,37 @@ drawing them under the right headings, is only tested.
 - It names the rulebook's student only if they've signed it.
 
 **Edits and merges.** These stop at the functions that change the form. That each field and button
-calls the right one is only tested.
+calls the right one is only tested. Each proof covers one edit or one merge, so none says that the
+latest work wins once several files have gone round. It also isn't proved that editing a section or
+merging keeps your record of earlier removals, which stops those sections from coming back.
 
 - Changing a section's facts or its student, the frame, or the rulebook's limits or its student,
-  makes that change, takes that signature off, records the time, and changes nothing else. Signing
-  needs a student, and changes only the signature and the time. So a change to the limits always
-  makes the packet a draft.
+  makes that change, takes that signature off, records the time, and leaves the other sections and
+  limits alone. So a change to the limits always makes the packet a draft. Signing needs a student,
+  and changes only the signature and the time.
 - Removing a section records the time, and changes only the sections that needed it or had it in a
   pairing rule, which lose those entries and their signatures. The base can't be removed.
-- Each part that "Keep this one" removes hands its needs to the kept one. Those attachments lose
-  their signatures, and the sections that didn't name it are untouched. Finding the parts is only
-  tested.
-- A merge offers every part that the file has differently, and each of its removals of a section
-  that you have, and nothing else. A section's letter and time don't count, and nor does the order
-  in which its boxes were ticked.
-- It ticks a section or a removal just when that's later than your last change to the section, or
-  your removal of it. It doesn't tick a section that the file has never changed, as with the
-  sample's. The rulebook is ticked as the rules above say.
-- If a teammate edits, signs or removes a section of your copy, or edits or signs its rulebook, and
-  you haven't changed that part since, it's ticked when it comes back, however their clock is set.
-  So is one that they take back by Undo or Redo after a download, though noticing the download is
-  only tested. The one exception is a file dated at the end of Stet's calendar, in 20237.
+- When one shared part replaces another, each attachment that needed the old part needs the new one
+  and loses its signature. Sections that didn't name the old part are untouched. That "Keep this one"
+  does this to each other part of that name is only tested.
+- A merge offers each section, rulebook or team's details that the file has differently, and each
+  removal of a section that you have. It offers nothing else. A section's letter and time aren't
+  differences, and nor is the order in which its boxes were ticked.
+- An offered section or removal is ticked just when its time is later than that of your copy of the
+  section, or of your removal of it. A section that nobody has changed, such as one of the sample's,
+  isn't ticked. The rulebook is ticked as the rules above say.
+- Say that a teammate has the same form as you, and edits, signs or removes a section, or edits or
+  signs the rulebook. That's ticked when you open their file, however their clock is set, unless the
+  form is dated at the end of Stet's calendar, in 20237.
+- So is what they change by an Undo or a Redo after a download, if you have their form as it was
+  just before that press. This leaves out the team's details, and a section that your form has never
+  had. Noticing the download is only tested.
 - A merge never removes or restores a section that isn't ticked, and it removes each one whose
   removal is. Your form then has each of the file's removals, but for the sections that you've kept.
-- It takes each ticked section whole, with its facts, student and signature together, and the frame
-  with the base. It takes the limits with their student and signature. It leaves the rest alone,
-  except that a section which named a removed one loses those entries and its signature. That it's
-  then later than the file's copy is only tested.
+- A merge takes each ticked section whole, with its facts, student and signature together, and the
+  frame with the base. It takes the limits with their student and signature. It leaves the rest
+  alone, except that a section which named a removed one loses those entries and its signature. That
+  such a section then counts as later than the file's copy is only tested.
 - Your attachments keep their letters. A ticked section is left out only if it's a new attachment
   and all eight letters are taken, and then it's named. Which letter a new one gets is only tested.
 
@@ -236,8 +241,9 @@ Nothing can show that a signature in a file was really given.
 - Reading a typed number, its notice, and that Sign signs nothing as one is turned down. Every
   number's field is tried, with a click, a double click and a tap.
 - That over any run of edits and merges, each signature is one that a student gave to those facts or
-  limits, and that among three students the latest change or removal wins. Each step is proved, and
-  whole runs are generated.
+  limits, and that among three students the latest change or removal wins. The runs are generated.
+  They leave out one case, where **the page gets it wrong**: if a teammate's correction matches what
+  you already have, an older file with the mistake is still ticked. See [REVIEWS.md](REVIEWS.md).
 - That a form or a file from before removals and signed rulebooks opens with the same legal setups,
   and one from before pairing rules with the same signatures and stamp too.
 
