@@ -70,3 +70,72 @@ Each of these follows README.md's rules, and was seen to give a result that coul
    the limits are a sample.
 6. **A blank weight on the bench hides "too heavy".** With the base's weight blank and ABE on the
    bench, the Climber reads a plain "+8,590 g". The verdict below does name the blank.
+
+## 2027-01-09, a second review, at dff3ff4
+
+This looked where the first didn't. Two small bugs were found, both in the views, and neither makes
+the packet wrong. The program wasn't changed, so the first review's bug is still there.
+
+### What was tried
+
+All of it was on the released site in Chromium, with mouse, key and touch events.
+
+- About 3,700 random steps in two tabs, among them entries, ticks, Undo, Redo and Back. Now and then
+  the open section or rulebook was compared with a newly opened tab's, and it never differed.
+- Coming Back from another site after another tab had saved, with and without the back-forward cache.
+  Killing the browser just after signing, and storage that's refused.
+- Ctrl+Z in the merge dialog and across several fields, a double click on Merge over a checkbox, and
+  a student's name that begins another's.
+- Names with slashes, markup, a NUL or half an emoji, through a reload and a file. Long unbroken
+  names on A4, and printing while a notice shows.
+- Eight attachments with 25 shared parts, on a processor slowed four times. An edit or a change of
+  screen took at most 0.7 s. The merge dialog's 33 offers could be scrolled at 320 pixels.
+- High contrast, pressing a control while an entry is unfinished, and merges in which a removal
+  loses to a later change.
+
+### Bug: in high contrast, the map shows the smallest failures as legal
+
+**Input.** Open the sample with forced colors on, as a Windows contrast theme has them. It was seen
+with Chromium's emulation, both light and dark. Look at "Every combination".
+
+**Right answer.** AC, AD, EF and BCD fail, so their tiles can be told from the legal ones.
+
+**What it did.** Those four are drawn exactly as the legal tiles are, bold and not struck through,
+while the other 33 failures are struck through. So the map reads as 31 legal setups, and BCD, which is
+655 g over, looks just like BCE beside it. The legend's first three swatches are invisible. The
+cards, the bench's verdict and the tiles' names for a screen reader are right.
+
+### Bug: a press on Sign is lost when the name that's being typed wraps
+
+**Input.** On a phone 390 pixels wide, open the sample's Camera mast. Type "Camera mast with ring
+light" as its Name, and tap Sign without leaving the field first.
+
+**Right answer.** The section is renamed and signed, as it is with "Camera and light mast".
+
+**What it did.** It's renamed, and Sign moves 52 pixels down during the tap. Nothing is signed and
+there's no notice, though the section does still ask to be signed. A mouse does the same at 1,366
+pixels with "Camera mast with ring light and sensor".
+
+### For the owner to decide
+
+These follow README.md's rules or the page's own words, and go on from the first review's list.
+
+7. **A merge can keep a section and still take what its removal did to the others.** This is the one
+   that could hurt most. Sign the sample's Camera mast, and give Sam the file. He removes the Air
+   supply, and signs the Climber and the Claw arm again. Later you weigh the Air supply at 2,400 g,
+   sign it, and merge his file as ticked. The removal isn't ticked, and its offer says "In your form
+   it's needed by Climber, Claw arm". But his copies of those two are ticked, so the part stays and
+   nothing needs it. The packet is **Team signed** and lists BCD at 50,275 g, though with the Air
+   supply it's 52,675 g, over the limit.
+   - A pairing rule goes the same way. With the Shooter never with the Camera mast, and the mast
+     removed by him and reweighed by you, the mast stays, the rule goes, and BF is listed under Team
+     signed. Nobody unticked that rule.
+   - On his computer, your file brings the Air supply back, and nothing needs it there either.
+
+   Should a section that outlives its removal keep the entries that named it, or the merge warn?
+8. **An offer doesn't name the section that it replaces.** The sample says "Change anything". You
+   make its Shooter into your Catapult, and later Sam makes his copy of it into his Elevator. His
+   file offers "Elevator", ticked, with "Theirs is newer. They differ in name, weight, student." The
+   Catapult isn't mentioned, and it's gone after Merge. Should the offer give both names?
+9. **Of several files that are dropped together, only the first is opened.** The dialog asks for one
+   file, but nothing says that the others were left, or which one is being merged.
