@@ -202,3 +202,90 @@ test "mounts that were ticked in another order aren't a difference" {
   open_file(me, downloaded(her))
   expect me.texts(css(".offers b")) == ["Team details"]
 }
+
+// I sign the sample's camera mast, and the other two open my file.
+fn three_students() -> (BrowserTab, BrowserTab, BrowserTab) {
+  (me, her, him) = (open_section("mast"), open_as("her"), open_as("him"))
+  me.click("Sign")
+  file = downloaded(me)
+  for tab in [her, him] { open_file(tab, file) }
+  (me, her, him)
+}
+
+fn weigh_and_sign(tab: BrowserTab, title: Str, grams: Str) {
+  wait(1m)
+  go_to(tab, title)
+  enter(tab, "Weight", grams)
+  tab.click("Sign")
+}
+
+fn merge_as_ticked(tab: BrowserTab, file: Str) {
+  wait(1m)
+  open_file(tab, file)
+  tab.click("Merge")
+}
+
+// Opens a file, reads what's ticked, and cancels.
+fn ticked_in(tab: BrowserTab, file: Str) -> List<Text> {
+  open_file(tab, file)
+  titles = ticked(tab)
+  tab.click("Cancel")
+  titles
+}
+
+test "a correction that matches what I have keeps the mistake out, and my file passes it on" {
+  set_time_limit(2m)
+  (me, her, him) = three_students()
+  weigh_and_sign(her, "Shooter", "6840")
+  mistake = downloaded(her)
+  merge_as_ticked(him, mistake)
+  weigh_and_sign(her, "Shooter", "8640")
+  correction = downloaded(her)
+
+  // It takes a press of Merge, and not just a look.
+  expect ticked_in(me, correction).is_empty() and ticked_in(me, mistake) == ["Shooter"]
+  open_file(me, correction)
+  expect me.is_enabled("Merge")
+  expect me.texts(css("dialog p")) == [
+    "The file has a later copy of Shooter that matches yours. Merge remembers that, so that an older file isn't ticked over it, and your file passes it on.",
+  ]
+
+  me.click("Merge")
+  expect ticked_in(me, downloaded(him)).is_empty() and ticked_in(me, mistake).is_empty()
+  expect (tally(me), stamp(me)) == ("27 legal setups out of 64", "Team signed")
+  open_file(me, correction)
+  expect me.is_disabled("Merge")
+  me.click("Cancel")
+
+  open_file(him, downloaded(me))
+  expect ticked(him) == ["Shooter"]
+  him.click("Merge")
+  go_to(him, "Shooter")
+  expect him.value("Weight") == "8640" and tally(him) == "27 legal setups out of 64"
+}
+
+test "a removal and a limit that were undone don't come back in an older file" {
+  set_time_limit(2m)
+  (me, her, him) = three_students()
+  wait(1m)
+  remove(her, "Hopper")
+  her.click("Rulebook")
+  enter(her, "Weight limit", "62000")
+  her.click("Sign")
+  merge_as_ticked(him, downloaded(her))
+  for _ in 0..3 {
+    wait(1m)
+    her.click("Undo")
+  }
+
+  open_file(me, downloaded(her))
+  expect me.is_enabled("Merge")
+  expect me.has_text(css("dialog"), "later copies of Hopper and the rulebook that match yours.")
+  me.click("Merge")
+  open_file(me, downloaded(him))
+  expect me.texts(css(".offers b")) == ["Hopper", "Rulebook"] and ticked(me).is_empty()
+  me.click("Cancel")
+  expect (tally(me), stamp(me)) == ("27 legal setups out of 64", "Team signed")
+  me.click("Rulebook")
+  expect me.value("Weight limit") == "52000"
+}
