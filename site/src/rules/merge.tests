@@ -364,28 +364,39 @@ test "however two students edit and swap files, every signature was really given
 }
 
 type Student = ada | bo | cy
-type Extra = hopper | air | ramp
-type Move = weigh(Extra) | remove(Extra) | add_ramp | go_back | merge_from(Student)
+type Extra = hopper | air | ramp | rulebook
+
+// With so few weights, a student's change often matches what another has.
+type Move = weigh(Extra, Few) | remove(Extra) | add_ramp | go_back | merge_from(Student)
 
 // The latest that a student knows of a section. It has no weight if it was removed.
 data Known { turn: Int, grams: Int? }
 
+// The rulebook's weight is its limit.
+fn grams_of(robot: Robot, extra: Extra) -> Int? {
+  if extra == :rulebook { robot.rulebook.weight } else { robot.section(extra.name)?.facts.grams }
+}
+
 // Plays these turns, a minute apart, beside a model in which the latest change to a section wins.
 fn expect_latest_wins(turns: [(Student, Move)]) {
   var forms = List.filled(3, sample_robot()), earlier = List.filled(3, sample_robot())
-  at_first =
-    Extra.all.map(it => Known { turn: 0, grams: sample_robot().section(it.name)?.facts.grams })
+  at_first = Extra.all.map(it => Known { turn: 0, grams: grams_of(sample_robot(), it) })
   var models = List.filled(3, at_first)
   start = Clock.now()
   for i, (student, move) in turns {
     (at, turn, now) = (Int(student), i + 1, start + 1m * i)
     before = copy forms[at]
     match move {
-      :weigh(extra) => if models[at][Int(extra)].grams is not none {
-        weigh(edit forms[at], extra.name, turn, now)
-        models[at][Int(extra)] = Known { turn, grams: turn }
+      :weigh(extra, grams) => if models[at][Int(extra)].grams is some(known) and known != grams {
+        if extra == :rulebook {
+          forms[at].set_rulebook(Rulebook { weight: grams }, now)
+        } else {
+          weigh(edit forms[at], extra.name, grams, now)
+        }
+
+        models[at][Int(extra)] = Known { turn, grams }
       }
-      :remove(extra) => if models[at][Int(extra)].grams is not none {
+      :remove(extra) => if extra != :rulebook and models[at][Int(extra)].grams is not none {
         forms[at].remove(extra.name, now)
         models[at][Int(extra)] = Known { turn, grams: none }
       }
@@ -397,7 +408,7 @@ fn expect_latest_wins(turns: [(Student, Move)]) {
       :go_back => {
         forms[at].revert_to(earlier[at], now)
         for k, extra in Extra.all {
-          grams: Int? = earlier[at].section(extra.name)?.facts.grams
+          grams = grams_of(earlier[at], extra)
           if grams != models[at][k].grams { models[at][k] = Known { turn, grams } }
         }
       }
@@ -406,17 +417,14 @@ fn expect_latest_wins(turns: [(Student, Move)]) {
         parts = suggested(forms[at], file)
         expect merge(edit forms[at], file, parts, now).is_empty()
         for k, theirs in copy models[Int(other)] {
-          // A section that both have alike isn't offered, so it keeps its time.
-          is_alike = theirs.grams is not none and theirs.grams == models[at][k].grams
-          if theirs.turn > models[at][k].turn and not is_alike { models[at][k] = theirs }
+          if theirs.turn > models[at][k].turn { models[at][k] = theirs }
         }
       }
     }
 
     earlier[at] = before
     for k, extra in Extra.all {
-      grams: Int? = forms[at].section(extra.name)?.facts.grams
-      expect (extra, grams) == (extra, models[at][k].grams)
+      expect (extra, grams_of(forms[at], extra)) == (extra, models[at][k].grams)
     }
   }
 }
@@ -435,6 +443,14 @@ test "a removal is passed on by a student who never had the section" {
     (:bo, :merge_from(:ada)),
     (:cy, :merge_from(:bo)),
   ])
+}
+
+test "a mistake that's taken back stays out, in whatever order the files then go round" (
+  swaps: List<(Student, Student)>,
+) {
+  mistake = each(Move.weigh(:air, 1), Move.weigh(:rulebook, 1), Move.remove(:hopper), Move.add_ramp)
+  start: List<(Student, Move)> = [(:ada, mistake), (:bo, :merge_from(:ada)), (:ada, :go_back)]
+  expect_latest_wins(start + swaps.map(((to, from)) => (to, Move.merge_from(from))))
 }
 
 // Who has an attachment under a letter.

@@ -5,7 +5,7 @@ import ./legality {
   are_all_apart, are_apart, can_be_built, is_attached, is_filled_in, is_legal, is_on_robot,
   is_permitted, keeps, passes_checks, pieces_of,
 }
-import ./merge { Part, merge, offers }
+import ./merge { Part, differs, merge, offers, prefers_theirs }
 import ./pairing { shut_out }
 import ./progress { is_draft }
 import ./robot { Frame, Robot, base_id }
@@ -232,6 +232,36 @@ pub fn removal_lasts(earlier: Robot, id: Text, now: Moment) -> Bool {
   mine.remove(id, now)
   offers(mine, earlier).all(offer => offer.part != :section(id) or not offer.is_suggested)
     and offers(earlier, mine).any(offer => offer.part == :removal(id) and offer.is_suggested)
+}
+
+// A correction that you've merged is never undone by an older file, even if it matched what you
+// had. A copy or a removal that's ticked for you afterward would be ticked over the correction too.
+pub fn correction_lasts(
+  mine: Robot,
+  corrected: Robot,
+  parts: [Part],
+  other: Robot,
+  part: Part,
+  now: Moment,
+) -> Bool {
+  claim if every it: Part {
+    not (differs(mine, corrected, it) and prefers_theirs(mine, corrected, it)) or parts.has(it)
+  } {
+    result
+  }
+
+  var merged = copy mine
+  _ = merge(edit merged, corrected, parts, now)
+  is_in_both = match part {
+    :section(id) | :removal(id) =>
+      corrected.section(id) is not none and merged.section(id) is not none
+    :rulebook => corrected.signoff.changed_at is not none
+    :team => false
+  }
+
+  not is_in_both
+    or not offers(merged, other).any(offer => offer.part == part and offer.is_suggested)
+    or offers(corrected, other).all(offer => offer.part != part or offer.is_suggested)
 }
 
 // Whatever a teammate does to a section or the rulebook of the form that you sent them, it's ticked
