@@ -117,6 +117,10 @@ You may also notice these.
   merged, is ticked only if they changed it afterward.
 - Merge also remembers the file's removals of sections that you don't have, even with nothing
   ticked, so that your file passes them on.
+- Among the files that you've merged, the latest change wins, even one that matches what you had. If
+  a file has a later copy of a section or the rulebook that matches yours, Merge is on and the dialog
+  says why. Yours then takes that copy's time and keeps its signature, so no earlier copy or removal
+  of it is ticked, and your file passes the correction on. Cancel remembers nothing.
 - Starting a blank form, loading the sample and replacing the whole form record no removals of their
   own, and nor does an Undo or a Redo of one of those.
 - The rulebook is timed and ticked as a section is, and its offer gives both values of each limit
@@ -217,8 +221,12 @@ merging keeps your record of earlier removals, which stops those sections from c
   removal is. Your form then has each of the file's removals, but for the sections that you've kept.
 - A merge takes each ticked section whole, with its facts, student and signature together, and the
   frame with the base. It takes the limits with their student and signature. It leaves the rest
-  alone, except that a section which named a removed one loses those entries and its signature. That
-  such a section then counts as later than the file's copy is only tested.
+  alone, except that a later copy which matches gives yours its time, and that a section which named
+  a removed one loses those entries and its signature. That such a section then counts as later than
+  the file's copy is only tested.
+- Say that you merge a file with at least the suggested ticks, and then open another. Of a section
+  that you and the first file both have, no copy or removal is ticked unless it's later than the
+  first file's, even if that one matched yours. So it is with the rulebook, if the first has a time.
 - Your attachments keep their letters. A ticked section is left out only if it's a new attachment
   and all eight letters are taken, and then it's named. Which letter a new one gets is only tested.
 
@@ -242,8 +250,6 @@ Nothing can show that a signature in a file was really given.
   number's field is tried, with a click, a double click and a tap.
 - That over any run of edits and merges, each signature is one that a student gave to those facts or
   limits, and that among three students the latest change or removal wins. The runs are generated.
-  They leave out one case, where **the page gets it wrong**: if a teammate's correction matches what
-  you already have, an older file with the mistake is still ticked. See [REVIEWS.md](REVIEWS.md).
 - That a form or a file from before removals and signed rulebooks opens with the same legal setups,
   and one from before pairing rules with the same signatures and stamp too.
 

@@ -63,7 +63,7 @@ pub fn take_parts(theirs: Robot, parts: [Part]) {
   left_out = form.change(it => merge(edit it, theirs, parts, now))
   @stage = :closed
   if parts.is_empty() {
-    toasts.show("Your next file will pass those removals on.", kind: :success)
+    toasts.show("Your next file will pass that on.", kind: :success)
   } else if left_out.is_empty() {
     toasts.show("Merged {parts.size.with_noun("part", "parts")} of the file.", kind: :success)
   } else {

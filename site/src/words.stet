@@ -1,7 +1,7 @@
 // Puts the inspection's findings into sentences.
 import locale
 import ./rules/inspection { Gap, Problem }
-import ./rules/merge { Part, letter_after_merge }
+import ./rules/merge { Part, has_later_rulebook, later_sections, letter_after_merge }
 import ./rules/pairing { Rule }
 import ./rules/robot { Robot, Team }
 import ./rules/rulebook { Measure, Rulebook }
@@ -130,6 +130,19 @@ fn lettered(section: Section) -> Text {
   } else {
     section.title()
   }
+}
+
+// Says why a file is worth merging if it has later copies of what this form already says.
+pub fn later_matches(mine: Robot, theirs: Robot) -> Text? {
+  var titles = later_sections(mine, theirs).map(it => it.title())
+  if has_later_rulebook(mine, theirs) { titles.push("the rulebook") }
+  (copies, verb, them) = match titles.size {
+    0 => return none
+    1 => ("a later copy", "matches", "it")
+    else => ("later copies", "match", "them")
+  }
+
+  "The file has {copies} of {locale.list(titles)} that {verb} yours. Merge remembers that, so that an older file isn't ticked over {them}, and your file passes {them} on."
 }
 
 // What a student should know before they take a part of a teammate's file, along with these others.

@@ -1,7 +1,7 @@
 // Brings a teammate's copy of the form together with this one, a whole section at a time.
 import ./robot { Frame, Robot, Team, base_id, without_mention }
 import ./rulebook { Rulebook, Signoff }
-import ./section { Facts, Mount, Pairing, Section }
+import ./section { Facts, Mount, Pairing, Section, is_later }
 import ./setup { Letter }
 
 pub type Part = team | rulebook | section(id: Text) | removal(id: Text)
@@ -231,25 +231,51 @@ fn names_of_changed(comparisons: [(Str, Bool)]) -> List<Str> {
   comparisons.filter(it => it.1).map(it => it.0)
 }
 
-fn is_later(a: Moment?, b: Moment?) -> Bool {
-  a is some(first) and (b is not some(second) or first > second)
+// Whether their copy of a section or the rulebook says just what this form's does, but is the
+// later. It may be a correction, which has to outrank any file that still has the mistake.
+pub spec fn is_later_match(mine: Robot, theirs: Robot, part: Part) -> Bool {
+  part is :section(_) | :rulebook
+    and not differs(mine, theirs, part)
+    and prefers_theirs(mine, theirs, part)
+}
+
+pub fn later_sections(mine: Robot, theirs: Robot) -> List<Section> {
+  claim every own: Section {
+    result.has(own) == (mine.sections.has(own) and is_later_match(mine, theirs, :section(own.id)))
+  }
+
+  mine.in_order().filter(own => {
+    theirs.section(own.id) is some(section)
+      and is_later(section.changed_at, own.changed_at)
+      and section_offer(mine, theirs, section) is none
+  })
+}
+
+pub fn has_later_rulebook(mine: Robot, theirs: Robot) -> Bool {
+  claim result == is_later_match(mine, theirs, :rulebook)
+
+  is_later(theirs.signoff.changed_at, mine.signoff.changed_at)
+    and rulebook_offer(mine, theirs) is none
 }
 
 // Takes these parts from the teammate's copy. Returns the sections that there was no room for.
 pub fn merge(edit mine: Robot, theirs: Robot, parts: [Part], now: Moment) -> List<Text> {
   claim mine.team == if parts.has(:team) { theirs.team } else { old mine.team }
-  claim mine.has_rulebook_of(if parts.has(:rulebook) { theirs } else { old mine })
+  spec takes_rulebook = parts.has(:rulebook) or is_later_match(old mine, theirs, :rulebook)
+  claim mine.has_rulebook_of(if takes_rulebook { theirs } else { old mine })
   claim mine.frame == if parts.has(:section(base_id)) { theirs.frame } else { old mine.frame }
 
   // A section that was here is gone just if its removal was ticked. Otherwise it has its letter,
-  // and is theirs if it was ticked, or else is left alone.
+  // and is theirs if it was ticked, or else is left alone, with the time of a later match.
   claim every own in old mine.sections {
     if is_dropped(old mine, theirs, parts, own.id) {
       mine.section(own.id) is none
     } else if parts.has(:section(own.id)) and theirs.section(own.id) is some(section) {
       mine.sections.has(Section { ..section, role: own.role })
     } else {
-      mine.sections.any(kept => is_left_alone(kept, own, old mine, theirs, parts))
+      mine.sections.any(kept => {
+        is_left_alone(kept, caught_up(own, old mine, theirs), old mine, theirs, parts)
+      })
     }
   }
 
@@ -267,7 +293,13 @@ pub fn merge(edit mine: Robot, theirs: Robot, parts: [Part], now: Moment) -> Lis
     mine.section(id) is not none or (mine.removals.get(id) is some(time) and time >= made_at)
   }
 
-  // The removals go first, to free their letters.
+  catch_up(edit mine, theirs)
+  spec caught = mine
+  prove every id: Text {
+    is_dropped(caught, theirs, parts, id) == is_dropped(old mine, theirs, parts, id)
+  }
+
+  // The removals go before the sections, to free their letters.
   before = copy mine.sections
   take_removals(edit mine, theirs, parts, now)
   mine.time_changes_after(theirs, before)
@@ -276,6 +308,16 @@ pub fn merge(edit mine: Robot, theirs: Robot, parts: [Part], now: Moment) -> Lis
   if parts.has(:rulebook) { mine.adopt_rulebook(theirs) }
 
   spec between = mine
+  prove every own in caught.sections {
+    is_dropped(caught, theirs, parts, own.id)
+      or between.sections.any(kept => is_left_alone(kept, own, caught, theirs, parts))
+  }
+
+  prove every own in caught.sections {
+    is_dropped(old mine, theirs, parts, own.id)
+      or between.sections.any(kept => is_left_alone(kept, own, old mine, theirs, parts))
+  }
+
   queue = in_turn(mine, theirs, parts)
   left_out = take_sections(edit mine, theirs, queue)
   prove every kept in between.sections {
@@ -287,6 +329,26 @@ pub fn merge(edit mine: Robot, theirs: Robot, parts: [Part], now: Moment) -> Lis
   }
 
   left_out
+}
+
+// Takes the time of each of their copies that's a later match, and nothing else.
+fn catch_up(edit mine: Robot, theirs: Robot) {
+  claim mine.team == old mine.team and mine.frame == old mine.frame
+  claim mine.has_rulebook_of(
+    if is_later_match(old mine, theirs, :rulebook) { theirs } else { old mine }
+  )
+
+  claim mine.sections.size == old mine.sections.size
+  claim every i, own in old mine.sections { mine.sections[i] == caught_up(own, old mine, theirs) }
+  claim mine.removals == old mine.removals
+
+  ids = later_sections(mine, theirs).map(it => it.id)
+  prove every own in mine.sections {
+    ids.has(own.id) == is_later_match(mine, theirs, :section(own.id))
+  }
+
+  if has_later_rulebook(mine, theirs) { mine.adopt_rulebook(theirs) }
+  mine.take_times(theirs, ids)
 }
 
 // An attachment that needs another letter goes last, so that it can't take one that's a later
@@ -394,6 +456,14 @@ spec fn is_dropped(mine: Robot, theirs: Robot, parts: [Part], id: Text) -> Bool 
   parts.has(:removal(id)) and theirs.removals.has(id) and mine.sections.any(it => it.id == id)
 }
 
+spec fn caught_up(own: Section, mine: Robot, theirs: Robot) -> Section {
+  if is_later_match(mine, theirs, :section(own.id)) and theirs.section(own.id) is some(section) {
+    Section { ..own, changed_at: section.changed_at }
+  } else {
+    own
+  }
+}
+
 // A section is untouched, unless it named one that's dropped. Then it loses just those entries and
 // its signature, as it does at Remove.
 spec fn is_left_alone(
@@ -412,7 +482,7 @@ spec fn is_left_alone(
         and facts.pairing.never_with.has(id) == (stays and own.facts.pairing.never_with.has(id))
     })
     and if (any id: Text { own.facts.names(id) and is_dropped(mine, theirs, parts, id) }) {
-      not kept.is_signed
+      not kept.is_signed and not is_later(own.changed_at, kept.changed_at)
     } else {
       kept == own
     }

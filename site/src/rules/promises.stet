@@ -244,11 +244,11 @@ pub fn correction_lasts(
   part: Part,
   now: Moment,
 ) -> Bool {
-  claim if every it: Part {
+  spec takes_suggested = every it: Part {
     not (differs(mine, corrected, it) and prefers_theirs(mine, corrected, it)) or parts.has(it)
-  } {
-    result
   }
+
+  claim if takes_suggested and not prefers_theirs(corrected, other, part) { result }
 
   var merged = copy mine
   _ = merge(edit merged, corrected, parts, now)
@@ -259,9 +259,7 @@ pub fn correction_lasts(
     :team => false
   }
 
-  not is_in_both
-    or not offers(merged, other).any(offer => offer.part == part and offer.is_suggested)
-    or offers(corrected, other).all(offer => offer.part != part or offer.is_suggested)
+  not is_in_both or offers(merged, other).all(offer => offer.part != part or not offer.is_suggested)
 }
 
 // Whatever a teammate does to a section or the rulebook of the form that you sent them, it's ticked

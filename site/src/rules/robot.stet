@@ -1,7 +1,9 @@
 // The whole form, and the ways in which it can change.
 import json { Json }
 import ./rulebook { Rulebook, Signoff }
-import ./section { Facts, Millimeters, Mount, Pairing, Port, Section, are_namesakes, time_after }
+import ./section {
+  Facts, Millimeters, Mount, Pairing, Port, Section, are_namesakes, is_later, time_after,
+}
 import ./setup { Letter, Setup }
 
 // Every form's base has this id, so that forms which were begun apart can still be merged.
@@ -316,6 +318,8 @@ pub fn Robot.time_changes_after(edit self, theirs: Robot, before: [Section]) {
       == if before.has(own) { own } else { Section { ..own, changed_at: @sections[i].changed_at } }
   }
 
+  claim every i, own in old @sections { not is_later(own.changed_at, @sections[i].changed_at) }
+
   claim @removals == old @removals and @differs_only_in_sections(old self)
 
   for edit own in @sections {
@@ -323,6 +327,27 @@ pub fn Robot.time_changes_after(edit self, theirs: Robot, before: [Section]) {
         and own.changed_at is some(time)
         and theirs.section(own.id) is some(other) {
       own.changed_at = other.time_of_change(time)
+    }
+  }
+}
+
+// Gives these sections the times that a teammate's copies of them have.
+pub fn Robot.take_times(edit self, theirs: Robot, ids: [Text]) {
+  claim @sections.size == old @sections.size
+  claim every i, own in old @sections {
+    @sections[i]
+      == if ids.has(own.id) and theirs.section(own.id) is some(other) {
+        Section { ..own, changed_at: other.changed_at }
+      } else {
+        own
+      }
+  }
+
+  claim @removals == old @removals and @differs_only_in_sections(old self)
+
+  for edit own in @sections {
+    if ids.has(own.id) and theirs.section(own.id) is some(other) {
+      own.changed_at = other.changed_at
     }
   }
 }

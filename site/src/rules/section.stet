@@ -121,6 +121,10 @@ pub fn time_after(last_change: Moment?, now: Moment) -> Moment {
   if now > last { now } else { last + 1ms }
 }
 
+pub fn is_later(a: Moment?, b: Moment?) -> Bool {
+  a is some(first) and (b is not some(second) or first > second)
+}
+
 // Whether these are two shared parts with the same name, ignoring case. Blank names don't match.
 pub fn are_namesakes(a: Section, b: Section) -> Bool {
   if a.role != :shared or b.role != :shared or a.id == b.id { return false }

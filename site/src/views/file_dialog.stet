@@ -58,12 +58,13 @@ view Comparison(theirs: Robot) {
   live chosen =
     @offered.filter(it => @set_by_hand.get(it.part) else it.is_suggested).map(it => it.part)
   live news = theirs.removals.count((id, removed_at) => form.robot.is_news(id, removed_at))
+  live later_matches = words.later_matches(form.robot, theirs)
 
   <h2 tabindex="-1" autofocus>"Take from this file"</h2>
-  if @offered.is_empty() {
-    <p>"This form already has everything that's in the file."</p>
-  } else {
+  if not @offered.is_empty() {
     <p>"Each part that you tick takes the place of yours."</p>
+  } else if @later_matches is none {
+    <p>"This form already has everything that's in the file."</p>
   }
   <div class="offers">
     for offer in @offered key offer.part {
@@ -85,6 +86,7 @@ view Comparison(theirs: Robot) {
       </label>
     }
   </div>
+  if @later_matches is some(reason) { <p class="muted">{reason}</p> }
   if @news > 0 {
     <p class="muted">
       "The file also records the removal of {@news.with_noun("section", "sections")} that you don't have. Merge remembers that, so that your file passes it on."
@@ -97,7 +99,7 @@ view Comparison(theirs: Robot) {
     <button on.click={team_file.close()}>"Cancel"</button>
     <button
       class="primary"
-      disabled={@chosen.is_empty() and @news == 0}
+      disabled={@chosen.is_empty() and @news == 0 and @later_matches is none}
       on.click={team_file.take_parts(theirs, @chosen)}
     >
       "Merge"
