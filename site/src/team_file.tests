@@ -2,7 +2,7 @@
 import test_tabs { BrowserTab, css, role, wait }
 import ./helpers {
   downloaded, enter, go_to, notes, older_form, open_as, open_file, open_section, pick, remove,
-  smallest_failures, stamp, start_with, tally, ticked,
+  smallest_failures, stamp, start_with, tally, tick, ticked, tiles, unsigned,
 }
 
 with test_tabs
@@ -288,4 +288,96 @@ test "a removal and a limit that were undone don't come back in an older file" {
   expect (tally(me), stamp(me)) == ("27 legal setups out of 64", "Team signed")
   me.click("Rulebook")
   expect me.value("Weight limit") == "52000"
+}
+
+fn remove_air_supply_and_sign(tab: BrowserTab) {
+  wait(1m)
+  remove(tab, "Air supply")
+  for title in ["Climber", "Claw arm"] { tick(tab, title, ["Sign"]) }
+}
+
+fn warnings(tab: BrowserTab) -> List<Text> { tab.texts(css("dialog .warning p")) }
+
+fn weight_in_packet(tab: BrowserTab, code: Str) -> Text {
+  tab.click("Packet")
+  at = tab.texts(css("#setups tbody td:first-child")).find(code) else return "Not listed"
+  tab.texts(css("#setups tbody td:nth-child(3)"))[at]
+}
+
+test "a part that outlives its removal is needed again, on both computers" {
+  set_time_limit(2m)
+  (me, _, him) = three_students()
+  remove_air_supply_and_sign(him)
+  weigh_and_sign(me, "Air supply", "2400")
+  (my_file, his_file) = (downloaded(me), downloaded(him))
+  for (tab, file) in [(me, his_file), (him, my_file)] {
+    wait(1m)
+    open_file(tab, file)
+    shown = warnings(tab)
+    tab.click("Merge")
+    expect weight_in_packet(tab, "BCD") == "Not listed"
+    expect unsigned(tab) == ["Climber", "Claw arm"] and stamp(tab) == "Draft"
+    expect tally(tab) == "27 legal setups out of 64"
+    expect tab.has_text(css(".failures"), "52,675 g is 675 g over")
+    for title in ["Climber", "Claw arm"] {
+      go_to(tab, title)
+      expect tab.is_checked("Air supply (2,400 g)")
+    }
+
+    expect ticked_in(tab, file).is_empty()
+    expect shown == [
+      "A section that outlives its removal keeps the entries that named it.",
+      "Climber will need Air supply, and lose its signature.",
+      "Claw arm will need Air supply, and lose its signature.",
+    ]
+  }
+
+  me.click("Undo")
+  expect unsigned(me).is_empty() and stamp(me) == "Team signed"
+}
+
+test "a pairing rule outlives a removal that's overruled, by a later change or by hand" {
+  set_time_limit(2m)
+  is_by_hand = each(false, true)
+  (me, _, him) = three_students()
+  tick(me, "Shooter", ["Never with Camera mast", "Sign"])
+  merge_as_ticked(him, downloaded(me))
+  remove(him, "Camera mast")
+  tick(him, "Shooter", ["Sign"])
+  if not is_by_hand { weigh_and_sign(me, "Camera mast", "900") }
+  open_file(me, downloaded(him))
+  if is_by_hand {
+    expect warnings(me).is_empty()
+    me.click(role(:checkbox, "Camera mast"))
+  }
+
+  shown = warnings(me)
+  me.click("Merge")
+  expect tally(me) == "23 legal setups out of 48 permitted"
+  expect tiles(me, "not_permitted").words().list().has("BF") and unsigned(me) == ["Shooter"]
+  go_to(me, "Shooter")
+  expect me.is_checked("Never with Camera mast")
+  expect shown[1..] == ["Shooter will be never with Camera mast, and lose its signature."]
+}
+
+test "a removal that's taken gives no entry back" {
+  set_time_limit(2m)
+  (me, _, him) = three_students()
+  remove_air_supply_and_sign(him)
+  open_file(me, downloaded(him))
+  expect warnings(me).is_empty()
+  me.click("Merge")
+  expect (tally(me), stamp(me)) == ("29 legal setups out of 64", "Team signed")
+  expect weight_in_packet(me, "BCD") == "50,275" and not me.has_text(css("#pieces"), "Air supply")
+}
+
+test "an entry that a teammate unticked, with no removal, stays unticked" {
+  set_time_limit(2m)
+  (me, _, him) = three_students()
+  tick(him, "Climber", ["Air supply (2,380 g)", "Sign"])
+  weigh_and_sign(me, "Air supply", "2400")
+  open_file(me, downloaded(him))
+  expect warnings(me).is_empty()
+  me.click("Merge")
+  expect weight_in_packet(me, "BC") == "46,300" and stamp(me) == "Team signed"
 }
