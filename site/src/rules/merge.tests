@@ -453,6 +453,78 @@ test "a mistake that's taken back stays out, in whatever order the files then go
   expect_latest_wins(start + swaps.map(((to, from)) => (to, Move.merge_from(from))))
 }
 
+type Remover = nobody | me | them
+
+// A section that the claw may name, in each of its three lists and in each form. If one form has
+// removed it, `is_ticked` is the tick of that removal, or of the other form's copy.
+data Named { remover: Remover, is_ticked: Bool, in_mine: [Bool; 3], in_theirs: [Bool; 3] }
+
+const named_ids: List<Text> = ["air", "mast"]
+
+fn lists_of(section: Section) -> List<List<Text>> {
+  facts = section.facts
+  [facts.needs.sorted(), facts.pairing.only_with.sorted(), facts.pairing.never_with.sorted()]
+}
+
+fn form_of(student: Remover, named: [Named], now: Moment) -> Robot {
+  lists = [0, 1, 2].map(list => {
+    [0, 1]
+      .filter(k => if student == :me { named[k].in_mine[list] } else { named[k].in_theirs[list] })
+      .map(k => named_ids[k])
+  })
+
+  var robot = sample_robot()
+  pairing = Pairing { only_with: lists[1], never_with: lists[2] }
+  robot.describe("claw", Facts { name: student.name, needs: lists[0], pairing }, now)
+  for k, it in named {
+    if it.remover == student { robot.remove(named_ids[k], now) }
+  }
+
+  robot.set_signed("claw", true, now)
+  robot
+}
+
+test "a section gets back just the entries for what outlives its removal, whatever is ticked" (
+  named: [Named; 2],
+  takes_claw: Bool,
+  clocks: [Few; 3],
+) {
+  [my_time, their_time, now] = clocks.map(it => Clock.now() + 1m * it) else panic("three clocks")
+  (mine, theirs) = (form_of(:me, named, my_time), form_of(:them, named, their_time))
+  own = mine.section("claw") else panic("nobody removes the claw")
+  other = theirs.section("claw") else panic("nobody removes the claw")
+  source = if takes_claw { other } else { own }
+  var parts: List<Part> = if takes_claw { [:section("claw")] } else { [] }
+  var expected = lists_of(source), gets_one_back = false
+  for k, it in named {
+    id = named_ids[k]
+    if it.is_ticked and it.remover == :me { parts.push(:section(id)) }
+    if it.is_ticked and it.remover == :them { parts.push(:removal(id)) }
+    for list, edit ids in expected {
+      is_held = match it.remover {
+        :nobody => false
+        :me => it.is_ticked and it.in_theirs[list]
+        :them => not it.is_ticked and it.in_mine[list]
+      }
+
+      if parts.has(:removal(id)) { ids.retain(entry => entry != id) }
+      if is_held and not ids.has(id) {
+        ids = (ids + [id]).sorted()
+        gets_one_back = true
+      }
+    }
+  }
+
+  var merged = copy mine
+  expect merge(edit merged, theirs, parts, now).is_empty()
+  claw = merged.section("claw") else panic("nobody removes the claw")
+  expect (claw.facts.name, lists_of(claw)) == (source.facts.name, expected)
+  if expected == lists_of(source) { expect claw == source } else { expect not claw.is_signed }
+  if gets_one_back {
+    expect [mine, theirs].all(form => suggested(form, merged).has(:section("claw")))
+  }
+}
+
 // Who has an attachment under a letter.
 type Use = nobody | only_mine | only_theirs | one_each | both_alike | removed | replaced
 

@@ -234,6 +234,48 @@ pub fn removal_lasts(earlier: Robot, id: Text, now: Moment) -> Bool {
     and offers(earlier, mine).any(offer => offer.part == :removal(id) and offer.is_suggested)
 }
 
+// A removal that's overruled never costs a setup a shared part or a pairing rule, whichever form
+// made it and whatever is ticked. `held` is any section of the form that didn't.
+pub fn overruled_removal_costs_nothing(
+  mine: Robot,
+  theirs: Robot,
+  parts: [Part],
+  id: Text,
+  held: Section,
+  now: Moment,
+) -> Bool {
+  spec they_removed = theirs.removals.has(id) and mine.section(id) is not none
+  spec i_removed = mine.removals.has(id) and theirs.section(id) is not none
+  claim if they_removed and mine.sections.has(held) { result }
+  claim if i_removed and theirs.sections.has(held) { result }
+
+  var merged = copy mine
+  _ = merge(edit merged, theirs, parts, now)
+  (before, after) = (held.facts, merged.section(held.id)?.facts else return true)
+  merged.section(id) is none
+    or ((after.needs.has(id) or not before.needs.has(id))
+      and (after.pairing.only_with.has(id) or not before.pairing.only_with.has(id))
+      and (after.pairing.never_with.has(id) or not before.pairing.never_with.has(id)))
+}
+
+// A section that's signed after a merge has the very facts that its student signed in one of the
+// two forms.
+pub fn merge_forges_no_signature(mine: Robot, theirs: Robot, parts: [Part], now: Moment) -> Bool {
+  claim result
+
+  var merged = copy mine
+  _ = merge(edit merged, theirs, parts, now)
+  merged.sections.all(kept => {
+    not kept.is_signed
+      or mine.sections.any(it => is_signed_as(it, kept))
+      or theirs.sections.any(it => is_signed_as(it, kept))
+  })
+}
+
+fn is_signed_as(a: Section, b: Section) -> Bool {
+  a.is_signed and a.id == b.id and a.owner == b.owner and a.facts == b.facts
+}
+
 // A correction that you've merged is never undone by an older file, even if it matched what you
 // had. A copy or a removal that's ticked for you afterward would be ticked over the correction too.
 pub fn correction_lasts(
