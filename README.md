@@ -80,7 +80,7 @@ You may also notice these.
   merge, that counts as later than the file's copies of those sections, however its clock was set.
 - A merged section may name an attachment that your form lacks. That entry is shown as missing,
   isn't a blank, and counts as never fitted until the attachment arrives or you untick it. A ticked
-  section comes whole, so this goes even for an attachment that the same merge removes. The entry
+  section loses no entry, so this goes even for an attachment that the same merge removes. The entry
   also stays when a merge only remembers the removal of an attachment that you don't have.
 - A shared part has its own mounts and ports, and nothing else in the setup may use those. So two
   attachments that need the same powered part don't share a port.
@@ -115,6 +115,14 @@ You may also notice these.
   and is ticked if it's later than your last change to the section. Taking it does what Remove does,
   and frees the letter for that same merge. A section that you've removed, or whose removal you've
   merged, is ticked only if they changed it afterward.
+- **A removal that's overruled never costs a setup a shared part or a pairing rule.** Say that one
+  form has removed a section, the other has it, and it's there after the merge. Then every entry that
+  named it in the form that had it is there after the merge too, in each section that remains. This
+  goes for shared parts, Only with and Never with, on either computer, whether the ticks were
+  suggested or set by hand. A section that gets an entry back loses its signature, and counts as
+  changed just after both copies, so what a teammate has since entered in it is still ticked. The
+  dialog says so before you merge, and one Undo takes it all back. Only the form that had the section
+  can give an entry back, so check any attachment that it lacked.
 - Merge also remembers the file's removals of sections that you don't have, even with nothing
   ticked, so that your file passes them on.
 - Among the files that you've merged, the latest change wins, even one that matches what you had. If
@@ -224,6 +232,11 @@ merging keeps your record of earlier removals, which stops those sections from c
   alone, except that a later copy which matches gives yours its time, and that a section which named
   a removed one loses those entries and its signature. That such a section then counts as later than
   the file's copy is only tested.
+- After that, and whatever is ticked, a section gets back just the entries that the rule for an
+  overruled removal gives it. If it gets any, it's unsigned and later than both copies, unless one is
+  dated at the end of the calendar. Otherwise it's untouched.
+- A section that's signed after a merge has the facts and the student that it was signed with, in one
+  of the two forms.
 - Say that you merge a file with at least the suggested ticks, and then open another. Of a section
   that you and the first file both have, no copy or removal is ticked unless it's later than the
   first file's, even if that one matched yours. So it is with the rulebook, if the first has a time.

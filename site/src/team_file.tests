@@ -327,8 +327,8 @@ test "a part that outlives its removal is needed again, on both computers" {
     expect ticked_in(tab, file).is_empty()
     expect shown == [
       "A section that outlives its removal keeps the entries that named it.",
-      "Climber will need Air supply, and lose its signature.",
-      "Claw arm will need Air supply, and lose its signature.",
+      "Climber will need Air supply and lose its signature.",
+      "Claw arm will need Air supply and lose its signature.",
     ]
   }
 
@@ -357,7 +357,7 @@ test "a pairing rule outlives a removal that's overruled, by a later change or b
   expect tiles(me, "not_permitted").words().list().has("BF") and unsigned(me) == ["Shooter"]
   go_to(me, "Shooter")
   expect me.is_checked("Never with Camera mast")
-  expect shown[1..] == ["Shooter will be never with Camera mast, and lose its signature."]
+  expect shown[1..] == ["Shooter will have the rule Never with Camera mast and lose its signature."]
 }
 
 test "a removal that's taken gives no entry back" {

@@ -1,7 +1,10 @@
 // Puts the inspection's findings into sentences.
 import locale
 import ./rules/inspection { Gap, Problem }
-import ./rules/merge { Part, has_later_rulebook, later_sections, letter_after_merge }
+import ./rules/merge {
+  Part, as_ticked, has_later_rulebook, later_sections, letter_after_merge,
+}
+import ./rules/overruled { entries_to_give_back }
 import ./rules/pairing { Rule }
 import ./rules/robot { Robot, Team }
 import ./rules/rulebook { Measure, Rulebook }
@@ -143,6 +146,29 @@ pub fn later_matches(mine: Robot, theirs: Robot) -> Text? {
   }
 
   "The file has {copies} of {locale.list(titles)} that {verb} yours. Merge remembers that, so that an older file isn't ticked over {them}, and your file passes {them} on."
+}
+
+// A sentence for each section that a merge of these parts would give an entry back.
+pub fn entries_back(mine: Robot, theirs: Robot, chosen: [Part]) -> List<Text> {
+  taken = as_ticked(mine, theirs, chosen, Moment.epoch())
+  taken.in_order().filter_map(section => {
+    var changes = entries_to_give_back(section, taken, mine, theirs).map(entry => {
+      title =
+        taken.section(entry.id)?.title() else panic("an entry comes back only with its section")
+      if entry.listing == :needs {
+        "need {title}"
+      } else {
+        "have the rule {entry.listing.label} {title}"
+      }
+    })
+
+    if changes.is_empty() { return none }
+    if section.is_signed or mine.section(section.id)?.is_signed == true {
+      changes.push("lose its signature")
+    }
+
+    "{section.title()} will {locale.list(changes)}."
+  })
 }
 
 // What a student should know before they take a part of a teammate's file, along with these others.

@@ -1,7 +1,8 @@
 // Brings a teammate's copy of the form together with this one, a whole section at a time.
+import ./overruled { give_entries_back, has_entries_back }
 import ./robot { Frame, Robot, Team, base_id, without_mention }
 import ./rulebook { Rulebook, Signoff }
-import ./section { Facts, Mount, Pairing, Section, is_later }
+import ./section { Facts, Mount, Pairing, Section, is_later, with_lists_of }
 import ./setup { Letter }
 
 pub type Part = team | rulebook | section(id: Text) | removal(id: Text)
@@ -22,17 +23,6 @@ spec fn say_the_same(a: Section, b: Section) -> Bool {
 
 spec fn have_same_ids(a: [Text], b: [Text]) -> Bool {
   every id: Text { a.has(id) == b.has(id) }
-}
-
-// These facts, but with the other's three lists of ids.
-spec fn with_lists_of(facts: Facts, other: Facts) -> Facts {
-  pairing = Pairing {
-    ..facts.pairing,
-    only_with: other.pairing.only_with,
-    never_with: other.pairing.never_with,
-  }
-
-  Facts { ..facts, needs: other.needs, pairing }
 }
 
 spec fn offer_the_same(a: Frame, b: Frame) -> Bool {
@@ -260,6 +250,26 @@ pub fn has_later_rulebook(mine: Robot, theirs: Robot) -> Bool {
 
 // Takes these parts from the teammate's copy. Returns the sections that there was no room for.
 pub fn merge(edit mine: Robot, theirs: Robot, parts: [Part], now: Moment) -> List<Text> {
+  // The form is as take_ticked says, but for the entries that its sections get back.
+  spec taken = as_ticked(old mine, theirs, parts, now)
+  claim has_entries_back(mine, taken, old mine, theirs)
+  claim takes_or_names(taken, theirs, parts, result)
+  claim names_only_missing(taken, theirs, parts, result)
+
+  before = copy mine
+  left_out = take_ticked(edit mine, theirs, parts, now)
+  give_entries_back(edit mine, before, theirs)
+  left_out
+}
+
+// The form that a merge would give, before any section gets an entry back.
+pub fn as_ticked(mine: Robot, theirs: Robot, parts: [Part], now: Moment) -> Robot {
+  var taken = copy mine
+  _ = take_ticked(edit taken, theirs, parts, now)
+  taken
+}
+
+fn take_ticked(edit mine: Robot, theirs: Robot, parts: [Part], now: Moment) -> List<Text> {
   claim mine.team == if parts.has(:team) { theirs.team } else { old mine.team }
   spec takes_rulebook = parts.has(:rulebook) or is_later_match(old mine, theirs, :rulebook)
   claim mine.has_rulebook_of(if takes_rulebook { theirs } else { old mine })
@@ -367,9 +377,7 @@ fn in_turn(mine: Robot, theirs: Robot, parts: [Part]) -> List<Part> {
 // The letter that one of their attachments would have here, if it were taken with these parts. The
 // time of the merge makes no difference to that.
 pub fn letter_after_merge(mine: Robot, theirs: Robot, parts: [Part], id: Text) -> Letter? {
-  var merged = copy mine
-  _ = merge(edit merged, theirs, parts + [Part.section(id)], Moment.epoch())
-  merged.section(id)?.letter()
+  as_ticked(mine, theirs, parts + [Part.section(id)], Moment.epoch()).section(id)?.letter()
 }
 
 fn take_removals(edit mine: Robot, theirs: Robot, parts: [Part], now: Moment) {

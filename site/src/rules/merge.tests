@@ -525,6 +525,36 @@ test "a section gets back just the entries for what outlives its removal, whatev
   }
 }
 
+test "an entry that comes back doesn't outrank a weight that a teammate has entered since" {
+  now = Clock.now()
+  var mine = sample_robot(), theirs = sample_robot()
+  theirs.remove("air", now)
+  first_file = copy theirs
+  weigh(edit theirs, "climber", 7000, now + 1m)
+  weigh(edit mine, "air", 2400, now + 2m)
+  for file in [first_file, theirs] {
+    parts = suggested(mine, file)
+    _ = merge(edit mine, file, parts, now + 1h)
+  }
+
+  climber = mine.section("climber")?.facts else panic("nobody removes the climber")
+  expect climber.grams == 7000 and climber.needs == ["air"]
+}
+
+test "an attachment that there's no room for gets no entry back" {
+  var theirs = sample_robot()
+  pair(edit theirs, "claw", Pairing { only_with: ["mast"] }, Clock.now())
+  var mine = copy theirs
+  mine.remove("mast", Clock.now())
+  for letter in [Letter.f, Letter.g, Letter.h] {
+    mine.add(Section { id: letter.name, role: :attachment(letter) })
+  }
+
+  before = copy mine
+  expect merge(edit mine, theirs, [:section("mast")], Clock.now()) == ["Camera mast"]
+  expect mine == before
+}
+
 // Who has an attachment under a letter.
 type Use = nobody | only_mine | only_theirs | one_each | both_alike | removed | replaced
 

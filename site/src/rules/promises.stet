@@ -5,12 +5,13 @@ import ./legality {
   are_all_apart, are_apart, can_be_built, is_attached, is_filled_in, is_legal, is_on_robot,
   is_permitted, keeps, passes_checks, pieces_of,
 }
-import ./merge { Part, differs, merge, offers, prefers_theirs }
+import ./merge { Part, as_ticked, differs, merge, offers, prefers_theirs }
+import ./overruled { is_owed }
 import ./pairing { shut_out }
 import ./progress { is_draft }
 import ./robot { Frame, Robot, base_id }
 import ./rulebook { Rulebook }
-import ./section { Facts, Mount, Pairing, Port, Section }
+import ./section { Entry, Facts, Listing, Mount, Pairing, Port, Section, is_later }
 import ./setup { Letter, Setup }
 import ./survey { survey }
 import ./weighing { moves, weight_change }
@@ -252,6 +253,24 @@ pub fn overruled_removal_costs_nothing(
   var merged = copy mine
   _ = merge(edit merged, theirs, parts, now)
   (before, after) = (held.facts, merged.section(held.id)?.facts else return true)
+  spec taken = as_ticked(mine, theirs, parts, now)
+  prove (merged.section(id) is none) == (taken.section(id) is none)
+  prove if mine.sections.has(held) { mine.section(held.id) == held }
+  prove if theirs.sections.has(held) { theirs.section(held.id) == held }
+  prove every entry: Entry {
+    if is_owed(held.id, entry, taken, mine, theirs) { after.has(entry) }
+  }
+
+  prove every listing: Listing {
+    entry = Entry { listing, id }
+    if (they_removed and mine.sections.has(held)) or (i_removed and theirs.sections.has(held)) {
+      merged.section(id) is none or after.has(entry) or not before.has(entry)
+    }
+  }
+
+  prove after.has(Entry { listing: :needs, id }) == after.needs.has(id)
+  prove after.has(Entry { listing: :only_with, id }) == after.pairing.only_with.has(id)
+  prove after.has(Entry { listing: :never_with, id }) == after.pairing.never_with.has(id)
   merged.section(id) is none
     or ((after.needs.has(id) or not before.needs.has(id))
       and (after.pairing.only_with.has(id) or not before.pairing.only_with.has(id))
@@ -294,6 +313,23 @@ pub fn correction_lasts(
 
   var merged = copy mine
   _ = merge(edit merged, corrected, parts, now)
+  spec taken = as_ticked(mine, corrected, parts, now)
+  prove if takes_suggested {
+    every section in corrected.sections {
+      every kept in taken.sections {
+        kept.id != section.id or not is_later(section.changed_at, kept.changed_at)
+      }
+    }
+  }
+
+  prove if takes_suggested {
+    every section in corrected.sections {
+      every kept in merged.sections {
+        kept.id != section.id or not is_later(section.changed_at, kept.changed_at)
+      }
+    }
+  }
+
   is_in_both = match part {
     :section(id) | :removal(id) =>
       corrected.section(id) is not none and merged.section(id) is not none

@@ -367,7 +367,7 @@ pub fn Robot.describe(edit self, id: Str, facts: Facts, now: Moment) {
       }
   }
 
-  claim @differs_only_in_sections(old self)
+  claim @removals == old @removals and @differs_only_in_sections(old self)
 
   at = @position_of(id) else return
   if @sections[at].facts == facts { return }

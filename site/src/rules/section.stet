@@ -88,6 +88,42 @@ pub fn Facts.names(self, id: Str) -> Bool {
   @needs.has(id) or @pairing.names(id)
 }
 
+// The lists in which a section can name another.
+pub table Listing | label: Str {
+  needs           | "Shared part"
+  only_with       | "Only with"
+  never_with      | "Never with"
+}
+
+pub data Entry { listing: Listing, id: Text }
+
+pub fn Facts.ids(self, listing: Listing) -> edit List<Text> {
+  match listing {
+    :needs => @needs
+    :only_with => @pairing.only_with
+    :never_with => @pairing.never_with
+  }
+}
+
+pub fn Facts.has(self, entry: Entry) -> Bool { @ids(entry.listing).has(entry.id) }
+
+pub fn Facts.entries(self) -> List<Entry> {
+  claim every entry: Entry { result.has(entry) == @has(entry) }
+
+  Listing.all.flat_map(listing => @ids(listing).map(id => Entry { listing, id }))
+}
+
+// These facts, but with the other's three lists of ids.
+pub spec fn with_lists_of(facts: Facts, other: Facts) -> Facts {
+  pairing = Pairing {
+    ..facts.pairing,
+    only_with: other.pairing.only_with,
+    never_with: other.pairing.never_with,
+  }
+
+  Facts { ..facts, needs: other.needs, pairing }
+}
+
 pub fn Facts.motors(self) -> Int { @circuits.count(circuit => circuit.is_motor) }
 
 pub fn Facts.uses_port(self, number: Int) -> Bool {

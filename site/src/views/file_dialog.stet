@@ -59,6 +59,7 @@ view Comparison(theirs: Robot) {
     @offered.filter(it => @set_by_hand.get(it.part) else it.is_suggested).map(it => it.part)
   live news = theirs.removals.count((id, removed_at) => form.robot.is_news(id, removed_at))
   live later_matches = words.later_matches(form.robot, theirs)
+  live entries_back = words.entries_back(form.robot, theirs, @chosen)
 
   <h2 tabindex="-1" autofocus>"Take from this file"</h2>
   if not @offered.is_empty() {
@@ -86,6 +87,12 @@ view Comparison(theirs: Robot) {
       </label>
     }
   </div>
+  if not @entries_back.is_empty() {
+    <div class="alert warning" role="status">
+      <p>"A section that outlives its removal keeps the entries that named it."</p>
+      for i, line in @entries_back key i { <p>{line}</p> }
+    </div>
+  }
   if @later_matches is some(reason) { <p class="muted">{reason}</p> }
   if @news > 0 {
     <p class="muted">
