@@ -381,3 +381,23 @@ test "an entry that a teammate unticked, with no removal, stays unticked" {
   me.click("Merge")
   expect weight_in_packet(me, "BC") == "46,300" and stamp(me) == "Team signed"
 }
+
+test "an offer shows my weight and name beside the ones that would take their place" {
+  set_time_limit(2m)
+  (me, _, him) = three_students()
+  weigh_and_sign(me, "Shooter", "9900")
+  enter(me, "Name", "Catapult")
+  me.click("Sign")
+  wait(1m)
+  go_to(him, "Shooter")
+  enter(him, "Name", "Elevator")
+  for label in ["Never with Camera mast", "Sign"] { him.click(label) }
+  open_file(me, downloaded(him))
+  expect ticked(me) == ["Elevator"]
+  expect notes(me, "Elevator") == [
+    "Theirs is newer. They differ in name, weight, pairing rules.",
+    "Name: Catapult here, Elevator in the file.",
+    "Weight: 9,900 g here, 8,640 g in the file.",
+    "Never with Camera mast would be added.",
+  ]
+}
