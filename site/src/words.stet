@@ -1,9 +1,7 @@
 // Puts the inspection's findings into sentences.
 import locale
 import ./rules/inspection { Gap, Problem }
-import ./rules/merge {
-  Part, as_ticked, has_later_rulebook, later_sections, letter_after_merge,
-}
+import ./rules/merge { Part, as_ticked, has_later_rulebook, later_sections, letter_after_merge }
 import ./rules/overruled { entries_to_give_back }
 import ./rules/pairing { Rule }
 import ./rules/robot { Robot, Team }
