@@ -111,6 +111,11 @@ You may also notice these.
   computer's clock, and you can choose otherwise. In a tie, yours is kept. A change always counts as
   later than the copy that it was made to, even if the clock is behind. So if the form came from a
   computer whose clock was far ahead, the copy with more changes is the later until that time comes.
+- The offer of a section that you have gives both values of whatever differs. For a list, such as
+  mounts or circuits, it gives just the entries that would be added, lost or changed. A circuit is
+  known by its device's name, so a renamed one is shown as lost and added.
+- **The page can't tell that two students both changed one section.** The later copy is ticked, and
+  comes with its old values of whatever the other student changed. So read an offer before you merge.
 - A removal is a change to that section, and is timed as one. A teammate's is offered as a removal,
   and is ticked if it's later than your last change to the section. Taking it does what Remove does,
   and frees the letter for that same merge. A section that you've removed, or whose removal you've
@@ -146,9 +151,9 @@ You may also notice these.
 ## What's proved
 
 These hold for every form and every rulebook, whenever the calculation finishes. The claims are in
-[site/src/rules](site/src/rules), [packet.stet](site/src/packet.stet) and
-[words.stet](site/src/words.stet), and those about the harm that must never happen are in
-[promises.stet](site/src/rules/promises.stet).
+[site/src/rules](site/src/rules), [packet.stet](site/src/packet.stet),
+[changes.stet](site/src/changes.stet) and [words.stet](site/src/words.stet), and those about the harm
+that must never happen are in [promises.stet](site/src/rules/promises.stet).
 
 **Setups**
 
@@ -259,6 +264,7 @@ Nothing can show that a signature in a file was really given.
   circuits, and that the smallest setup is the one to measure in a tie.
 - That a setup's code spells its letters, which the proofs take as given. All 256 are tried.
 - The wording of reasons and of a merge's notes, and that Sign is off while a section has a blank.
+  That a section's offer shows every difference is tried on generated copies, field by field.
 - Reading a typed number, its notice, and that Sign signs nothing as one is turned down. Every
   number's field is tried, with a click, a double click and a tap.
 - That over any run of edits and merges, each signature is one that a student gave to those facts or
@@ -273,7 +279,8 @@ hand. Nothing can check that the numbers match the real robot.
 
 site/src/rules has the rules, with no vars or views. There legality.stet, reasons.stet and
 promises.stet are only for the prover. Above it, form.stet, bench.stet and team_file.stet hold the
-state, and words.stet, drawing.stet and packet.stet work out what to show. site/src/views draws it.
+state, and words.stet, changes.stet, drawing.stet and packet.stet work out what to show.
+site/src/views draws it.
 
 It uses Stet's look, data_table, undo, uploads, icons, avatar, dialog, toasts, menus, tooltips,
 shortcuts and combobox. These parts might have fitted, and were left.

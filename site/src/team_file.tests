@@ -189,7 +189,8 @@ test "what an offer says of its letter follows the ticks, and is said again in a
   go_to(her, "Horn")
   enter(her, "Weight", "5")
   open_file(me, downloaded(her))
-  expect notes(me, "Horn")[1..] == ["It's A in the file and will be B here."]
+  expect notes(me, "Horn")[1..]
+    == ["Weight: blank here, 5 g in the file.", "It's A in the file and will be B here."]
   expect notes(me, "Flag")[1..] == ["It's B in the file and will be C here."]
 }
 

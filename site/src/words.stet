@@ -1,12 +1,13 @@
 // Puts the inspection's findings into sentences.
 import locale
+import ./changes { limit_changes, section_changes }
 import ./rules/inspection { Gap, Problem }
 import ./rules/merge { Part, as_ticked, has_later_rulebook, later_sections, letter_after_merge }
 import ./rules/overruled { entries_to_give_back }
 import ./rules/pairing { Rule }
 import ./rules/robot { Robot, Team }
-import ./rules/rulebook { Measure, Rulebook }
-import ./rules/section { Section, Wire }
+import ./rules/rulebook { Measure }
+import ./rules/section { Section }
 import ./rules/setup { Setup, base_only }
 import ./rules/survey { Survey }
 import ./rules/weighing { WeightChange }
@@ -172,7 +173,7 @@ pub fn entries_back(mine: Robot, theirs: Robot, chosen: [Part]) -> List<Text> {
 // What a student should know before they take a part of a teammate's file, along with these others.
 pub fn consequences(mine: Robot, theirs: Robot, part: Part, chosen: [Part]) -> List<Text> {
   match part {
-    :rulebook => limit_differences(mine.rulebook, theirs.rulebook)
+    :rulebook => limit_changes(mine.rulebook, theirs.rulebook)
     :removal(id) => {
       users = mine.attachments().filter(it => it.facts.needs.has(id)).map(it => it.title())
       namers = mine.in_order()
@@ -189,33 +190,19 @@ pub fn consequences(mine: Robot, theirs: Robot, part: Part, chosen: [Part]) -> L
 
       lines
     }
-    :section(id) => {
-      in_file = theirs.section(id)?.letter() else return []
-      will = if chosen.has(part) { "will" } else { "would" }
-      match letter_after_merge(mine, theirs, chosen, id) {
-        none => ["All eight letters are taken, so it {will} be left out."]
-        some(here) if here == in_file => []
-        some(here) => ["It's {in_file.label} in the file and {will} be {here.label} here."]
-      }
-    }
+    :section(id) => section_changes(mine, theirs, id, chosen) + letter_change(mine, theirs, id, chosen)
     :team => []
   }
 }
 
-fn limit_differences(mine: Rulebook, theirs: Rulebook) -> List<Text> {
-  claim result.is_empty() == (mine == theirs)
-
-  measures = Measure.all.filter(it => mine.limit(it) != theirs.limit(it))
-  wires = Wire.all.filter(it => mine.largest_breaker(it) != theirs.largest_breaker(it))
-  measures.map(it => both_values(it.label, it, mine.limit(it), theirs.limit(it)))
-    + wires.map(it => {
-      label = "Largest breaker for {it.label}"
-      both_values(label, :breakers, mine.largest_breaker(it), theirs.largest_breaker(it))
-    })
-}
-
-fn both_values(label: Str, measure: Measure, mine: Int, theirs: Int) -> Text {
-  "{label}: {quantity(measure, mine)} here, {quantity(measure, theirs)} in the file."
+fn letter_change(mine: Robot, theirs: Robot, id: Str, chosen: [Part]) -> List<Text> {
+  in_file = theirs.section(id)?.letter() else return []
+  will = if chosen.has(:section(id)) { "will" } else { "would" }
+  match letter_after_merge(mine, theirs, chosen, id) {
+    none => ["All eight letters are taken, so it {will} be left out."]
+    some(here) if here == in_file => []
+    some(here) => ["It's {in_file.label} in the file and {will} be {here.label} here."]
+  }
 }
 
 // The check that a problem fails.
@@ -269,6 +256,3 @@ expect explain(:over(:motors, 13, 12)) == "13 is 1 over the limit of 12."
 
 expect explain(:port_used_twice(Section { id: "x", role: :base }, 5))
   == "Base has more than one circuit on port 5."
-
-expect limit_differences(Rulebook { motors: 6 }, Rulebook { awg_22: 7 })
-  == ["Motors: 6 here, 12 in the file.", "Largest breaker for 22 AWG: 5 A here, 7 A in the file."]

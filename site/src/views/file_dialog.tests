@@ -137,7 +137,8 @@ test "a mistake that a teammate sent and then undid is put right by their next f
   teammate.click("Undo")
   teammate.click("Undo")
   open_file(tab, downloaded(teammate))
-  expect tab.texts(css(".offers small")) == ["Theirs is newer. They differ in weight."]
+  expect tab.texts(css(".offers small"))
+    == ["Theirs is newer. They differ in weight.", "Weight: 864 g here, 8,640 g in the file."]
   tab.click("Merge")
   expect tab.value("Weight") == "8640"
 }
@@ -173,7 +174,11 @@ test "a slip that's undone before it's sent doesn't outrank a teammate's work" {
   enter(teammate, "Weight", "1")
   teammate.click("Undo")
   open_file(tab, downloaded(teammate))
-  expect tab.texts(css(".offers small")) == ["Yours is newer. They differ in weight, signature."]
+  expect tab.texts(css(".offers small")) == [
+    "Yours is newer. They differ in weight, signature.",
+    "Weight: 9,000 g here, 8,640 g in the file.",
+    "Signature: unsigned here, signed in the file.",
+  ]
 }
 
 test "a merge doesn't overwrite a newer weight that another tab saved while its dialog was open" {

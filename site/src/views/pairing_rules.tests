@@ -85,7 +85,8 @@ test "a teammate's rule comes with her section, and the Rulebook counts only wha
   tick(her, "Climber", ["Never with Shooter", "Sign"])
   open_file(me, downloaded(her))
   expect me.texts(css(".offers b")) == ["Climber", "Team details"] and ticked(me) == ["Climber"]
-  expect notes(me, "Climber") == ["Theirs is newer. They differ in pairing rules."]
+  expect notes(me, "Climber")
+    == ["Theirs is newer. They differ in pairing rules.", "Never with Shooter would be added."]
   me.click("Merge")
   expect unsigned(me) == ["Camera mast"]
   expect tally(me) == "24 legal setups out of 48 permitted" and smallest_failures(me) == "AC AD EF"

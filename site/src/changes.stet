@@ -1,0 +1,160 @@
+// Says what would change if a section or the rulebook were taken from a teammate's file.
+import ./rules/merge { Part, as_ticked }
+import ./rules/overruled { entries_to_give_back }
+import ./rules/robot { Frame, Robot, base_id }
+import ./rules/rulebook { Measure, Rulebook }
+import ./rules/section { Circuit, Entry, Mount, Section, Wire }
+import ./words { quantity }
+
+pub fn limit_changes(mine: Rulebook, theirs: Rulebook) -> List<Text> {
+  claim result.is_empty() == (mine == theirs)
+
+  measures = Measure.all.filter(it => mine.limit(it) != theirs.limit(it))
+  wires = Wire.all.filter(it => mine.largest_breaker(it) != theirs.largest_breaker(it))
+  measures.map(
+    it => both_values(it.label, quantity(it, mine.limit(it)), quantity(it, theirs.limit(it)))
+  )
+    + wires.map(it => {
+      (own, other) = (mine.largest_breaker(it), theirs.largest_breaker(it))
+      both_values(
+        "Largest breaker for {it.label}",
+        quantity(:breakers, own),
+        quantity(:breakers, other),
+      )
+    })
+}
+
+// There are none unless both forms have the section. `chosen` is what else is ticked.
+pub fn section_changes(mine: Robot, theirs: Robot, id: Str, chosen: [Part]) -> List<Text> {
+  own = mine.section(id) else return []
+  other = theirs.section(id) else return []
+  (a, b) = (own.facts, other.facts)
+  (my_frame, their_frame) = (frame_in(mine, id), frame_in(theirs, id))
+
+  value_changes(values_of(own, my_frame), values_of(other, their_frame))
+    + mount_changes("mount on the frame", my_frame.mounts, their_frame.mounts)
+    + mount_changes("mount", a.mounts, b.mounts)
+    + circuit_changes(a.circuits, b.circuits)
+    + entry_changes(mine, theirs, own, other, chosen)
+}
+
+// The frame is part of the base's section alone.
+fn frame_in(robot: Robot, id: Str) -> Frame {
+  if id == base_id { robot.frame } else { Frame {} }
+}
+
+// A field that isn't a list. A blank one has no text.
+data Value { label: Text, text: Text }
+
+fn values_of(section: Section, frame: Frame) -> List<Value> {
+  facts = section.facts
+  [
+    Value { label: "Name", text: facts.name },
+    Value { label: "Weight", text: amount(:weight, facts.grams) },
+    Value { label: "Height", text: amount(:height, facts.height) },
+    Value { label: "Frame length", text: amount(:length, frame.length) },
+    Value { label: "Frame width", text: amount(:width, frame.width) },
+    Value { label: "Power ports", text: "{frame.ports}" },
+    Value { label: "Front reach", text: amount(:reach, facts.reach.front) },
+    Value { label: "Left reach", text: amount(:reach, facts.reach.left) },
+    Value { label: "Right reach", text: amount(:reach, facts.reach.right) },
+    Value { label: "Rear reach", text: amount(:reach, facts.reach.rear) },
+    Value {
+      label: "Always fitted",
+      text: if facts.pairing.is_always_fitted { "yes" } else { "no" },
+    },
+    Value { label: "Only with", text: facts.pairing.quorum.label.lower_ascii() },
+    Value { label: "Student", text: section.owner },
+    Value { label: "Signature", text: if section.is_signed { "signed" } else { "unsigned" } },
+  ]
+}
+
+fn amount(measure: Measure, number: Int?) -> Text { quantity(measure, number else return "") }
+
+fn value_changes(mine: [Value], theirs: [Value]) -> List<Text> {
+  var lines = List<Text>()
+  for i, own in mine {
+    if own != theirs[i] {
+      lines.push(both_values(own.label, or_blank(own.text), or_blank(theirs[i].text)))
+    }
+  }
+
+  lines
+}
+
+fn or_blank(text: Str) -> Str {
+  if text.is_blank() { "blank" } else { text }
+}
+
+fn both_values(label: Str, mine: Str, theirs: Str) -> Text {
+  "{label}: {mine} here, {theirs} in the file."
+}
+
+fn mount_changes(noun: Str, mine: [Mount], theirs: [Mount]) -> List<Text> {
+  Mount.all
+    .filter(it => mine.has(it) != theirs.has(it))
+    .map(it => "{it.label} {noun} would be {if theirs.has(it) { "added" } else { "lost" }}.")
+}
+
+// A circuit has no id, so one that's changed is known by its device's name.
+fn circuit_changes(mine: [Circuit], theirs: [Circuit]) -> List<Text> {
+  var only_mine = List<Circuit>(), only_theirs: List<Circuit> = theirs
+  for own in mine {
+    if only_theirs.find(own) is some(at) { _ = only_theirs.remove(at) } else { only_mine.push(own) }
+  }
+
+  var lines = List<Text>()
+  for own in only_mine {
+    if only_theirs.find_where(it => it.device == own.device) is some(at) {
+      lines.push(both_values(circuit_title(own), wiring(own), wiring(only_theirs.remove(at))))
+    } else {
+      lines.push("{circuit_title(own)} {wiring(own)} would be lost.")
+    }
+  }
+
+  lines.append(only_theirs.map(it => "{circuit_title(it)} {wiring(it)} would be added."))
+  if lines.is_empty() and mine != theirs { lines.push("The same circuits are in another order.") }
+  lines
+}
+
+fn circuit_title(circuit: Circuit) -> Text {
+  if circuit.device.is_blank() { "An unnamed circuit" } else { "Circuit “{circuit.device}”" }
+}
+
+// As in "(motor, port 9, 18 AWG, 20 A)".
+fn wiring(circuit: Circuit) -> Text {
+  kind = if circuit.is_motor { "motor" } else { "not a motor" }
+  socket = circuit.power_port.map(it => "port {it}") else "no port"
+  breaker = circuit.breaker.map(it => quantity(:breakers, it)) else "no breaker"
+  "({kind}, {socket}, {circuit.wire?.label else "no wire"}, {breaker})"
+}
+
+fn entry_changes(
+  mine: Robot,
+  theirs: Robot,
+  own: Section,
+  other: Section,
+  chosen: [Part],
+) -> List<Text> {
+  added = other.facts.entries().filter(it => not own.facts.has(it))
+  lacking = own.facts.entries().filter(it => not other.facts.has(it))
+  var kept = List<Entry>()
+  if not lacking.is_empty() {
+    kept =
+      entries_to_give_back(other, as_ticked(mine, theirs, chosen, Moment.epoch()), mine, theirs)
+  }
+
+  lacking.map(it => {
+    fate = if kept.has(it) { "isn't in their copy, but would stay" } else { "would be lost" }
+    "{entry_title(it, mine, theirs)} {fate}."
+  }) + added.map(it => "{entry_title(it, mine, theirs)} would be added.")
+}
+
+fn entry_title(entry: Entry, mine: Robot, theirs: Robot) -> Text {
+  missing = if entry.listing == :needs { "that's missing" } else { "a missing attachment" }
+  title = mine.section(entry.id)?.title() else theirs.section(entry.id)?.title() else missing
+  "{entry.listing.label} {title}"
+}
+
+expect limit_changes(Rulebook { motors: 6 }, Rulebook { awg_22: 7 })
+  == ["Motors: 6 here, 12 in the file.", "Largest breaker for 22 AWG: 5 A here, 7 A in the file."]
