@@ -5,7 +5,10 @@ import { withPage } from "./support/chromium.mjs"
 
 // What's left of a tile's look without its colors.
 const shape = ["font-weight", "font-style", "text-decoration-line", "border-top-style", "border-top-width"]
+const paint = ["color", "background-color", "fill"]
 
+// Everything that says by its look what its own text doesn't.
+const marks = [".tile", ".swatch", ".socket", ".choice", ".switch", ".mount rect", ".dimension text"]
 const standings = ["legal", "smallest", "failing", "not_permitted"]
 
 function setTheme(page, forced, scheme) {
@@ -54,25 +57,63 @@ async function faintTexts(page, selector) {
   }, selector, data)
 }
 
+// Each kind of tile has a shape of its own, on the bench or off it, and the legend shows that shape.
 async function checkMap(page) {
-  const tiles = []
-  for (const code of ["BCE", "BCD", "BCDE", "BF"]) {
-    tiles.push(...await looksOf(page, `.tile[aria-label^="${code}:"]`, shape))
+  const shapes = new Set()
+  for (const standing of standings) {
+    const tile = `.tile[data-standing=${standing}]`
+    const [swatch] = await looksOf(page, `.legend [data-standing=${standing}]`, shape)
+    await page.click(tile)
+    await page.waitFor(`${tile}[aria-pressed=true]`)
+    assert.deepEqual([...new Set(await looksOf(page, tile, shape))], [swatch], `${standing} isn't as the legend has it`)
+    shapes.add(swatch)
   }
 
-  assert.equal(new Set(tiles).size, standings.length, `Two kinds of tile look alike: ${tiles}`)
-  assert.deepEqual(await looksOf(page, ".legend .swatch", shape), tiles)
+  assert.equal(shapes.size, standings.length, `Two kinds of tile look alike: ${[...shapes]}`)
+}
+
+// Two marks that look different in the page's own colors also do when colors are forced.
+async function lostDistinctions(page, scheme) {
+  const lost = []
+  for (const selector of marks) {
+    await setTheme(page, "none", scheme)
+    const usual = await looksOf(page, selector, [...shape, ...paint])
+    await setTheme(page, "active", scheme)
+    const forced = await looksOf(page, selector, [...shape, ...paint])
+    if (forced.some((look, i) => usual[forced.indexOf(look)] !== usual[i])) lost.push(selector)
+  }
+
+  return lost
+}
+
+async function checkScreen(page, screen) {
+  for (const scheme of ["light", "dark"]) {
+    assert.deepEqual(await lostDistinctions(page, scheme), [], `Marks look alike on ${screen}, in ${scheme}`)
+    for (const forced of ["active", "none"]) {
+      await setTheme(page, forced, scheme)
+      assert.deepEqual(await faintTexts(page, ".dimension text, .caption"), [], `Faint text on ${screen}, in ${scheme}`)
+    }
+  }
 }
 
 await withPage(async page => {
   await page.click('a[href="/?screen=sections"]')
   await page.click('a[href$="id=shooter"]')
   await page.click('[aria-label="Never with Camera mast"]')
+  await checkScreen(page, "a section")
+
+  // ACD is too long, and has two attachments on one mount and on one port.
   await page.click('a[href="/?screen=setups"]')
-  await page.click('.tile[aria-label^="Base:"]')
-  for (const scheme of ["light", "dark"]) {
-    await setTheme(page, "active", scheme)
-    assert.deepEqual(await faintTexts(page, ".dimension text"), [])
-    await checkMap(page)
+  for (const code of ["ACD", "Base"]) {
+    await page.click(`.tile[aria-label^="${code}:"]`)
+    await page.waitFor(`.tile[aria-label^="${code}:"][aria-pressed=true]`)
+    await checkScreen(page, `the bench with ${code}`)
+  }
+
+  for (const forced of ["active", "none"]) {
+    for (const scheme of ["light", "dark"]) {
+      await setTheme(page, forced, scheme)
+      await checkMap(page)
+    }
   }
 })
