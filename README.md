@@ -18,7 +18,7 @@ that the team may use. It runs in the browser, with no server, and opens on a sa
 It's written in Stet, whose pages are experimental, and has only been tried in Chromium.
 
     stet run --watch    # serves it at http://127.0.0.1:8080
-    stet test           # runs the tests, some of them in Chromium
+    stet test --scripts # runs the tests, some of them in Chromium
     stet prove          # proves the claims
     stet release        # writes the site to site/dist, to be served at the top of a site
 
@@ -59,6 +59,10 @@ You may also notice these.
 - Two or more smallest failures that fail only the limit on attachments share one card, which comes
   last, and counts once each setup that they rule out. A section goes by those that it's in, so if
   that's just one, it has an ordinary card.
+- The map's four kinds of tile can be told apart without color, and the legend shows each. A legal
+  one is bold, a smallest failure is bold and struck through, any other failure is thin and struck
+  through, and one that isn't permitted has a dashed edge. In high contrast, the smallest failures
+  are filled in too, and the drawing, the ports and a section's mounts keep their own colors.
 - The bench draws and measures a setup that isn't permitted, and its verdict names just the pairing
   rules that it breaks. If nothing fails, the bench starts on a legal setup with the most
   attachments.
@@ -269,6 +273,7 @@ Nothing can show that a signature in a file was really given.
   number's field is tried, with a click, a double click and a tap.
 - That over any run of edits and merges, each signature is one that a student gave to those facts or
   limits, and that among three students the latest change or removal wins. The runs are generated.
+- High contrast, light and dark, by [a script](test/high_contrast.mjs) that has Chromium emulate it.
 - That a form or a file from before removals and signed rulebooks opens with the same legal setups,
   and one from before pairing rules with the same signatures and stamp too.
 

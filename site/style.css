@@ -19,6 +19,9 @@
 [data-piece="g"] { --piece: #5fe3c0 }
 [data-piece="h"] { --piece: #ffa07a }
 
+/* What's drawn on the blueprint's blue says things by its colors, and needs that blue behind it. */
+.on-blueprint { forced-color-adjust: none }
+
 /* The bench and its findings need a wider page than the look's, and the bar lines up with it. */
 main.flow { max-width: 82rem }
 

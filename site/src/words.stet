@@ -190,7 +190,8 @@ pub fn consequences(mine: Robot, theirs: Robot, part: Part, chosen: [Part]) -> L
 
       lines
     }
-    :section(id) => section_changes(mine, theirs, id, chosen) + letter_change(mine, theirs, id, chosen)
+    :section(id) =>
+      section_changes(mine, theirs, id, chosen) + letter_change(mine, theirs, id, chosen)
     :team => []
   }
 }

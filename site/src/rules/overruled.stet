@@ -1,6 +1,6 @@
-// A removal takes its section out of every list. If that section is there after a merge, its entries
-// are put back, so that no setup goes without a shared part or a pairing rule. Here `mine` and
-// `theirs` are the two forms before the merge, and `taken` is what the ticks made of them.
+// A removal takes its section out of every list. If that section is there after a merge, its
+// entries are put back, so that no setup goes without a shared part or a pairing rule. Here `mine`
+// and `theirs` are the two forms before the merge, and `taken` is what the ticks made of them.
 import ./robot { Robot }
 import ./section { Entry, Facts, Section, is_later, time_after, with_lists_of }
 

@@ -12,7 +12,7 @@ pub view Blueprint(robot: Robot, setup: Setup) {
   live built = assemble(robot, setup)
   live layout = lay_out(robot, @built)
 
-  <div class="blueprint">
+  <div class="blueprint on-blueprint">
     if robot.frame.length is none or robot.frame.width is none {
       <p>"The robot is drawn here once the base has a length and a width."</p>
     } else {

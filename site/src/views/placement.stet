@@ -30,7 +30,7 @@ pub view Placement(section: Section) {
         distance={reach.left}
         on.change={form.describe(id, it => it.reach.left = value else 0)}
       />
-      <div class="deck">
+      <div class="deck on-blueprint">
         for mount in Mount.all { <MountChoice section={section} mount={mount}/> }
       </div>
       <DistanceField

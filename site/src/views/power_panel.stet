@@ -3,7 +3,7 @@ import ../rules/assembly { Assembly }
 import ./tags { color_of }
 
 pub view PowerPanel(built: Assembly) {
-  <div class="panel">
+  <div class="panel on-blueprint">
     <span aria-hidden="true">"PORTS"</span>
     <ol aria-label="Power ports">
       for number in 1..=built.frame.ports { <Socket built={built} number={number}/> }

@@ -40,7 +40,10 @@ pub view SetupMap() {
     </div>
     <ul class="legend">
       for standing in Standing.all {
-        <li><span class="swatch" data-standing={standing.name}></span>{standing.label}</li>
+        <li>
+          <span class="swatch" data-standing={standing.name} aria-hidden="true">"XY"</span>
+          {standing.label}
+        </li>
       }
     </ul>
   </section>
