@@ -1,5 +1,5 @@
-import test_tabs { BrowserTab, css, role }
-import ../helpers { enter, go_to, open_section }
+import test_tabs { BrowserTab, css, open_blank_tab, role }
+import ../helpers { Press, enter, go_to, open_section, press }
 
 with test_tabs
 
@@ -68,4 +68,24 @@ test "Sign stays under the pointer when the name that's being typed brings up th
   tab.click("Sign")
   expect tab.count(role(:alert)) == 1 and tab.is_enabled("Unsign")
   expect tab.bounding_box("Sign") == before
+}
+
+test "a press on Sign renames and signs, when the name makes the title longer or shorter" {
+  set_time_limit(2m)
+  (how, width, long_name) = each(
+    (Press.tap, 390, "Camera mast with ring light"),
+    (Press.click, 1366, "Camera mast with ring light and sensor"),
+  )
+
+  tab = open_blank_tab()
+  if how == :tap { tab.add_touch_screen() }
+  tab.resize(width, 800)
+  tab.visit("/?screen=sections&id=mast")
+  for name in [long_name, "Mast"] {
+    tab.type("Name", name)
+    press(tab, how, "Sign")
+    expect (name, tab.is_enabled("Unsign")) == (name, true)
+    tab.reload()
+    expect tab.texts(css("h1")) == [name] and tab.is_enabled("Unsign")
+  }
 }
