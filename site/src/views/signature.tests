@@ -1,4 +1,4 @@
-import test_tabs { css, open_blank_tab, wait }
+import test_tabs { BrowserTab, css, open_blank_tab, open_tab, role, wait }
 import ../helpers { Press, open_section, press }
 import ../rules/rulebook { Measure }
 import ../rules/section { Wire }
@@ -84,4 +84,41 @@ test "any number that's turned down gets a notice, and the press that left it si
   // The next press is of the numbers that the student can now see.
   press(tab, how, "Sign")
   expect tab.is_enabled("Unsign")
+}
+
+// A press begins by finishing the entry, so it misses if that moves the button.
+fn expect_sign_stays_put(tab: BrowserTab, field: Str, text: Str) {
+  tab.type(field, text)
+  before = tab.bounding_box("Sign")
+  tab.click("Sign")
+  expect (field, text, tab.bounding_box("Sign")) == (field, text, before)
+  expect (field, tab.value(field), tab.is_enabled("Unsign")) == (field, text, true)
+}
+
+test "Sign stays put and signs, whatever the length of an entry and the width of the window" {
+  set_time_limit(5m)
+  tab = open_tab("/?screen=sections&id=mast")
+  tab.set_frame_rate(1)
+  tab.resize(each(320, 390, 790, 1366), 1200)
+  for words in [1, 3, 5, 8, 20, 4, 0, 12, 2] {
+    expect_sign_stays_put(tab, "Name", "Camera ".repeat(words).trim())
+  }
+
+  for (field, text) in [("Student", "Zed".repeat(20)), ("Weight", "1000000"), ("Height", "0")] {
+    expect_sign_stays_put(tab, field, text)
+  }
+
+  tab.click("Rulebook")
+  expect_sign_stays_put(tab, "Student", "Zed".repeat(20))
+}
+
+test "Sign stays put when the entry ends the warning about a form that couldn't be read" {
+  set_time_limit(2m)
+  tab = open_tab("/?screen={each("sections&id=mast", "rulebook")}")
+  tab.resize(1366, 1200)
+  tab.store(:unsent, "robot", "not a form")
+  tab.reload()
+  expect tab.count(role(:alert)) == 1
+  expect_sign_stays_put(tab, "Student", "Zed")
+  expect tab.count(role(:alert)) == 0
 }
