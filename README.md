@@ -94,6 +94,8 @@ You may also notice these.
 - An entry is saved when you leave its field, even by Back or a reload. A browser that lacks the
   Navigation API loses it at Back or Forward. A number that's turned down gets a notice of what
   the field takes, and the old value stays. If you left it by pressing Sign, that signs nothing.
+- A section's titles follow its name as it's typed. A press on Sign straight from that field renames
+  and signs the section, even one that was signed under its old name.
 - Changing a section or the rulebook, or its student, takes its signature off. Signatures don't
   decide what's legal, but the packet is stamped Draft until the rulebook is signed, and every
   section is signed and has no blank or missing part. The packet names each signer. Anyone can sign
@@ -269,6 +271,7 @@ Nothing can show that a signature in a file was really given.
 - That a setup's code spells its letters, which the proofs take as given. All 256 are tried.
 - The wording of reasons and of a merge's notes, and that Sign is off while a section has a blank.
   That a section's offer shows every difference is tried on generated copies, field by field.
+- That finishing an entry doesn't move Sign, for names of many lengths at four widths.
 - Reading a typed number, its notice, and that Sign signs nothing as one is turned down. Every
   number's field is tried, with a click, a double click and a tap.
 - That over any run of edits and merges, each signature is one that a student gave to those facts or

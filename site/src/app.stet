@@ -46,14 +46,7 @@ view Page(screen: Screen = :setups, id: Text = "") at "/" {
   >
     <TopBar current={screen}/>
     <main class="flow">
-      if form.is_unreadable {
-        <div class="alert warning with-action" role="alert">
-          <p>
-            "The form that was saved in this browser couldn't be read, so this is the sample or an older copy. Download it before you change anything."
-          </p>
-          <button on.click={team_file.download_unreadable()}>"Download what was saved"</button>
-        </div>
-      }
+      <UnreadableWarning key={(screen, id)}/>
       match screen {
         :setups => <SetupsScreen/>
         :sections => <SectionsScreen open_id={id}/>
@@ -66,6 +59,25 @@ view Page(screen: Screen = :setups, id: Text = "") at "/" {
     <toasts.ToastList/>
     <tooltips.Tooltips/>
   </div>
+}
+
+// An entry ends this warning as its field is left. So it keeps its room until the next screen, or
+// it would move Sign in the middle of a press.
+view UnreadableWarning() {
+  var has_room = form.is_unreadable
+
+  if form.is_unreadable or @has_room {
+    <div
+      class="alert warning with-action"
+      role="alert"
+      style.visibility={if form.is_unreadable { "visible" } else { "hidden" }}
+    >
+      <p>
+        "The form that was saved in this browser couldn't be read, so this is the sample or an older copy. Download it before you change anything."
+      </p>
+      <button on.click={team_file.download_unreadable()}>"Download what was saved"</button>
+    </div>
+  }
 }
 
 view TopBar(current: Screen) {

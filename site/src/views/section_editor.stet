@@ -6,7 +6,8 @@ import ../form
 import ../rules/progress { progress_of }
 import ../rules/section { Section }
 import ./circuits { Circuits }
-import ./entries { DistanceField, TextField, WithUnit }
+import ./entries { DistanceField, WithUnit }
+import ./name_field { NameField, is_being_renamed, title_as_typed }
 import ./namesakes { NamesakeWarning }
 import ./needs { Needs }
 import ./number_input { NumberInput }
@@ -21,7 +22,7 @@ pub view SectionEditor(section: Section) {
   <article class="editor">
     <header>
       <PieceTag role={section.role}/>
-      <h1>{section.title()}</h1>
+      <h1>{title_as_typed(section)}</h1>
       if section.role != :base {
         <button class="ghost" on.click={remove(section)}>
           <Icon name={icons.trash_2}/>"Remove"
@@ -33,16 +34,12 @@ pub view SectionEditor(section: Section) {
       progress={progress_of(form.robot, section)}
       subject="this section"
       source="the real robot"
+      has_new_name={is_being_renamed(section)}
       on.assign={form.assign(id, value)}
       on.sign={form.set_signed(id, value)}
     />
     <div class="fields">
-      <TextField
-        label="Name"
-        text={section.facts.name}
-        autofocus={section.facts.name.is_empty()}
-        on.change={form.describe(id, it => it.name = copy value)}
-      />
+      <NameField section={section}/>
       <WithUnit label="Weight" unit="g" hint={weight_hint(section)}>
         <NumberInput
           label="Weight"

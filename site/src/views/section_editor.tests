@@ -89,3 +89,19 @@ test "a press on Sign renames and signs, when the name makes the title longer or
     expect tab.texts(css("h1")) == [name] and tab.is_enabled("Unsign")
   }
 }
+
+test "the titles follow a name as it's typed, and it's still saved as one step when it's left" {
+  tab = open_section("mast")
+  titles = css("h1, nav [aria-current] .title")
+  tab.type("Name", " ")
+  expect tab.texts(titles) == ["Attachment F", "Attachment F"]
+  tab.type("Name", " Light pole ")
+  expect tab.texts(titles) == ["Light pole", "Light pole"] and tab.is_disabled("Undo")
+  tab.press("enter")
+  expect tab.value("Name") == "Light pole"
+  tab.click("Undo")
+  expect tab.texts(titles) == ["Camera mast", "Camera mast"] and tab.is_disabled("Undo")
+  tab.type("Name", "Pole")
+  go_to(tab, "Hopper")
+  expect tab.texts(titles) == ["Hopper", "Hopper"] and tab.texts(css("nav .title")).has("Pole")
+}

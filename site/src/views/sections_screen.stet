@@ -4,6 +4,7 @@ import router
 import ../form
 import ../rules/progress { progress_of }
 import ../rules/section { Role, Section }
+import ./name_field { title_as_typed }
 import ./section_editor { SectionEditor }
 import ./section_findings { SectionFindings }
 import ./tags { PieceTag }
@@ -46,7 +47,9 @@ pub view SectionsScreen(open_id: Str) {
 view SectionLink(section: Section, open_id: Str) {
   <a href="/?screen=sections&id={section.id}" aria-current={if section.id == open_id { "page" }}>
     <PieceTag role={section.role}/>
-    <span class="title">{section.title()}</span>
+    <span class="title">
+      {if section.id == open_id { title_as_typed(section) } else { section.title() }}
+    </span>
     if progress_of(form.robot, section) == :signed {
       <span class="mark success" role="img" aria-label="Signed"><Icon name={icons.check}/></span>
     }

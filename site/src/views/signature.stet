@@ -11,11 +11,15 @@ pub view Signature(
   progress: Progress,
   subject: Str,
   source: Str,
+  has_new_name: Bool = false,
   on.assign: Text,
   on.sign: Bool,
 ) {
   // By the time of a click, a number that's turned down has gone from its field.
   var began_on_wrong_number = false
+
+  // A name that's still being typed will take the signature off, so there's something to sign.
+  live can_sign = progress == :unsigned or (progress == :signed and has_new_name)
 
   // The rest of a double click would sign what its first half didn't.
   fn sign(click_count: Int) {
@@ -37,8 +41,8 @@ pub view Signature(
     <div class="buttons">
       <button disabled={progress != :signed} on.click={set_signed(false)}>"Unsign"</button>
       <button
-        class.primary={progress == :unsigned}
-        disabled={progress != :unsigned}
+        class.primary={@can_sign}
+        disabled={not @can_sign}
         on.mousedown={@began_on_wrong_number = is_typing_wrong_number()}
         on.click={sign(event.click_count)}
       >

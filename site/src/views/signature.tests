@@ -105,16 +105,19 @@ test "Sign stays put and signs, whatever the length of an entry and the width of
   }
 
   for (field, text) in [("Student", "Zed".repeat(20)), ("Weight", "1000000"), ("Height", "0")] {
+    tab.click("Unsign")
     expect_sign_stays_put(tab, field, text)
   }
 
+  // A name that the form already has would be suggested, in a list that covers Sign on a phone.
   tab.click("Rulebook")
-  expect_sign_stays_put(tab, "Student", "Zed".repeat(20))
+  tab.click("Unsign")
+  expect_sign_stays_put(tab, "Student", "Ada".repeat(20))
 }
 
 test "Sign stays put when the entry ends the warning about a form that couldn't be read" {
   set_time_limit(2m)
-  tab = open_tab("/?screen={each("sections&id=mast", "rulebook")}")
+  tab = open_section("mast")
   tab.resize(1366, 1200)
   tab.store(:unsent, "robot", "not a form")
   tab.reload()
