@@ -22,14 +22,6 @@ It's written in Stet, whose pages are experimental, and has only been tried in C
     stet prove          # proves the claims
     stet release        # writes the site to site/dist, to be served at the top of a site
 
-## A question for the owner
-
-Should a switch's figure include a shared part that another attachment on the bench needs too? The
-ticket gives the figure as the attachment with the parts that it needs, but the spec counts a shared
-part once, and the page keeps to the spec. With the Climber on, the Claw arm reads "+3,975 g" and not
-"+6,355 g", since the Air supply is already there. Otherwise a legal setup could be called too heavy,
-and taking an attachment off could promise weight that stays on the robot.
-
 ## The rules that it keeps
 
 A setup is the base, some attachments, and one of each shared part that those need. It's
