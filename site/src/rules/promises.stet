@@ -256,7 +256,6 @@ pub fn overruled_removal_costs_nothing(
   spec taken = as_ticked(mine, theirs, parts, now)
   prove (merged.section(id) is none) == (taken.section(id) is none)
   prove if mine.sections.has(held) { mine.section(held.id) == held }
-  prove if theirs.sections.has(held) { theirs.section(held.id) == held }
   prove every entry: Entry {
     if is_owed(held.id, entry, taken, mine, theirs) { after.has(entry) }
   }
@@ -268,9 +267,6 @@ pub fn overruled_removal_costs_nothing(
     }
   }
 
-  prove after.has(Entry { listing: :needs, id }) == after.needs.has(id)
-  prove after.has(Entry { listing: :only_with, id }) == after.pairing.only_with.has(id)
-  prove after.has(Entry { listing: :never_with, id }) == after.pairing.never_with.has(id)
   merged.section(id) is none
     or ((after.needs.has(id) or not before.needs.has(id))
       and (after.pairing.only_with.has(id) or not before.pairing.only_with.has(id))
