@@ -1,12 +1,85 @@
-// Says what would change if a section or the rulebook were taken from a teammate's file.
-import ./rules/merge { Part, as_ticked }
+// Says what merging a teammate's file would change.
+import locale
+import ./rules/merge { Part, as_ticked, has_later_rulebook, later_sections, letter_after_merge }
 import ./rules/overruled { entries_to_give_back }
 import ./rules/robot { Frame, Robot, base_id }
 import ./rules/rulebook { Measure, Rulebook }
 import ./rules/section { Circuit, Entry, Mount, Section, Wire }
 import ./words { quantity }
 
-pub fn limit_changes(mine: Rulebook, theirs: Rulebook) -> List<Text> {
+// Says why a file is worth merging if it has later copies of what this form already says.
+pub fn later_matches(mine: Robot, theirs: Robot) -> Text? {
+  var titles = later_sections(mine, theirs).map(it => it.title())
+  if has_later_rulebook(mine, theirs) { titles.push("the rulebook") }
+  (copies, verb, them) = match titles.size {
+    0 => return none
+    1 => ("a later copy", "matches", "it")
+    else => ("later copies", "match", "them")
+  }
+
+  "The file has {copies} of {locale.list(titles)} that {verb} yours. Merge remembers that, so that an older file isn't ticked over {them}, and your file passes {them} on."
+}
+
+// A sentence for each section that a merge of these parts would give an entry back.
+pub fn entries_back(mine: Robot, theirs: Robot, chosen: [Part]) -> List<Text> {
+  taken = as_ticked(mine, theirs, chosen, Moment.epoch())
+  taken.in_order().filter_map(section => {
+    var changes = entries_to_give_back(section, taken, mine, theirs).map(entry => {
+      title =
+        taken.section(entry.id)?.title() else panic("an entry comes back only with its section")
+      if entry.listing == :needs {
+        "need {title}"
+      } else {
+        "have the rule {entry.listing.label} {title}"
+      }
+    })
+
+    if changes.is_empty() { return none }
+    if section.is_signed or mine.section(section.id)?.is_signed == true {
+      changes.push("lose its signature")
+    }
+
+    "{section.title()} will {locale.list(changes)}."
+  })
+}
+
+// What a student should know before they take a part of a teammate's file, along with these others.
+pub fn consequences(mine: Robot, theirs: Robot, part: Part, chosen: [Part]) -> List<Text> {
+  match part {
+    :rulebook => limit_changes(mine.rulebook, theirs.rulebook)
+    :removal(id) => {
+      users = mine.attachments().filter(it => it.facts.needs.has(id)).map(it => it.title())
+      namers = mine.in_order()
+        .filter(it => it.id != id and it.facts.pairing.names(id))
+        .map(it => it.title())
+      var lines = List<Text>()
+      if not users.is_empty() {
+        lines.push("In your form it's needed by {users.join(", ")}.")
+      }
+
+      if not namers.is_empty() {
+        lines.push("In your form it's in the pairing rules of {namers.join(", ")}.")
+      }
+
+      lines
+    }
+    :section(id) =>
+      section_changes(mine, theirs, id, chosen) + letter_change(mine, theirs, id, chosen)
+    :team => []
+  }
+}
+
+fn letter_change(mine: Robot, theirs: Robot, id: Str, chosen: [Part]) -> List<Text> {
+  in_file = theirs.section(id)?.letter() else return []
+  will = if chosen.has(:section(id)) { "will" } else { "would" }
+  match letter_after_merge(mine, theirs, chosen, id) {
+    none => ["All eight letters are taken, so it {will} be left out."]
+    some(here) if here == in_file => []
+    some(here) => ["It's {in_file.label} in the file and {will} be {here.label} here."]
+  }
+}
+
+fn limit_changes(mine: Rulebook, theirs: Rulebook) -> List<Text> {
   claim result.is_empty() == (mine == theirs)
 
   measures = Measure.all.filter(it => mine.limit(it) != theirs.limit(it))
@@ -25,7 +98,7 @@ pub fn limit_changes(mine: Rulebook, theirs: Rulebook) -> List<Text> {
 }
 
 // There are none unless both forms have the section. `chosen` is what else is ticked.
-pub fn section_changes(mine: Robot, theirs: Robot, id: Str, chosen: [Part]) -> List<Text> {
+fn section_changes(mine: Robot, theirs: Robot, id: Str, chosen: [Part]) -> List<Text> {
   own = mine.section(id) else return []
   other = theirs.section(id) else return []
   (a, b) = (own.facts, other.facts)

@@ -1,7 +1,6 @@
 import ./rules/merge { offers }
 import ./rules/sample { sample_robot }
 import ./rules/section { Facts, Listing, Pairing, Quorum, Reach }
-import ./words { consequences }
 
 type Few = Int where 0 <= it <= 2
 

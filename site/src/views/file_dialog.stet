@@ -3,12 +3,12 @@ import icons { Icon }
 import uploads
 import widgets/dialog
 import widgets/menus
+import ../changes
 import ../form
 import ../rules/merge { Part, offers }
 import ../rules/robot { Robot }
 import ../rules/sample { sample_robot }
 import ../team_file
-import ../words
 
 pub view FileMenu() {
   <menus.Menu class="ghost" aria-label="Team file">
@@ -58,8 +58,8 @@ view Comparison(theirs: Robot) {
   live chosen =
     @offered.filter(it => @set_by_hand.get(it.part) else it.is_suggested).map(it => it.part)
   live news = theirs.removals.count((id, removed_at) => form.robot.is_news(id, removed_at))
-  live later_matches = words.later_matches(form.robot, theirs)
-  live entries_back = words.entries_back(form.robot, theirs, @chosen)
+  live later_matches = changes.later_matches(form.robot, theirs)
+  live entries_back = changes.entries_back(form.robot, theirs, @chosen)
 
   <h2 tabindex="-1" autofocus>"Take from this file"</h2>
   if not @offered.is_empty() {
@@ -80,7 +80,7 @@ view Comparison(theirs: Robot) {
           <b>{offer.title}</b>
           if offer.part is :removal(_) { <span class="status danger">"Removal"</span> }
           <small>{offer.note}</small>
-          for i, line in words.consequences(form.robot, theirs, offer.part, @chosen) key i {
+          for i, line in changes.consequences(form.robot, theirs, offer.part, @chosen) key i {
             <small>{line}</small>
           }
         </span>

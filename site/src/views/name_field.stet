@@ -10,7 +10,9 @@ pub fn title_as_typed(open: Section) -> Text {
   Section { ..open, facts: Facts { name: @typed else open.facts.name } }.title()
 }
 
-pub fn is_being_renamed(open: Section) -> Bool { @typed is some(name) and name.trim() != open.facts.name }
+pub fn is_being_renamed(open: Section) -> Bool {
+  @typed is some(name) and name.trim() != open.facts.name
+}
 
 pub view NameField(section: Section) {
   fn finish(name: Str) {
