@@ -1,5 +1,8 @@
 # Reviews
 
+The three bugs below have since been fixed, and so have the owner's cases 7 and 8. In case 2, an
+offer now shows both values. README.md says what holds today.
+
 ## 2027-01-09, at 543202b
 
 One bug was found, in merging. The program wasn't changed.
