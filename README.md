@@ -146,6 +146,17 @@ You may also notice these.
   counts as a new change, so that your next file corrects the last. If it drops a section, that's a
   removal.
 
+## Its limits
+
+- After "Keep this one", a teammate's later copy of an attachment can need neither part. Her copy
+  still names the part that was removed, and loses that entry when she merges your file.
+- If you undo a merge after a download, your next file undoes the teammate's work on her computer
+  too, even if that download was only a backup.
+- A section that you restore from an older file keeps that file's time. So it isn't ticked for a
+  teammate who has merged its removal, and her file has the removal ticked again.
+- The packet doesn't say that its limits are still the sample's.
+- Of several files that are dropped together, only the first is opened.
+
 ## What's proved
 
 These hold for every form and every rulebook, whenever the calculation finishes. The claims are in
