@@ -1,7 +1,7 @@
 import json
 import test_tabs { TabStorageArea, css, open_tab, role }
 import ./helpers {
-  count_typed_fields, enter, older_form, open_file, open_section, open_with, stamp,
+  count_typed_fields, enter, go_to, older_form, open_file, open_section, open_with, stamp,
   typed_fields_of_base, unpaired_form,
 }
 import ./rules/robot { Robot }
@@ -105,6 +105,16 @@ test "the keys undo and redo" {
   expect not tab.is_checked("Left mount")
   tab.press("ctrl+shift+z")
   expect tab.is_checked("Left mount")
+}
+
+test "Undo goes back 200 steps, and no further" {
+  set_time_limit(5m)
+  tab = open_section("mast")
+  tab.click("Sign")
+  go_to(tab, "Hopper")
+  for grams in 1..=201 { enter(tab, "Weight", "{grams}") }
+  for _ in 0..200 { tab.click("Undo") }
+  expect tab.value("Weight") == "1" and tab.is_disabled("Undo")
 }
 
 type Exit = link | back | forward | reload | close

@@ -402,3 +402,120 @@ test "an offer shows my weight and name beside the ones that would take their pl
     "Never with Camera mast would be added.",
   ]
 }
+
+test "the dialog says which entries each section gets back, and which lose their signatures" {
+  set_time_limit(2m)
+  (me, _, him) = three_students()
+  wait(1m)
+  tick(me, "Claw arm", ["Only with Camera mast", "Sign"])
+  wait(1m)
+  tick(me, "Hopper", ["Only with Camera mast"])
+  merge_as_ticked(him, downloaded(me))
+  for title in ["Camera mast", "Air supply"] {
+    wait(1m)
+    remove(him, title)
+  }
+
+  weigh_and_sign(me, "Camera mast", "900")
+  weigh_and_sign(me, "Air supply", "2400")
+  open_file(me, downloaded(him))
+  expect warnings(me)[1..] == [
+    "Climber will need Air supply and lose its signature.",
+    "Claw arm will need Air supply, have the rule Only with Camera mast, and lose its signature.",
+    "Hopper will have the rule Only with Camera mast.",
+  ]
+
+  me.click("Merge")
+  expect (tally(me), stamp(me)) == ("15 legal setups out of 40 permitted", "Draft")
+  expect unsigned(me) == ["Climber", "Claw arm", "Hopper"]
+}
+
+test "only the form that had a section can give an entry back" {
+  set_time_limit(2m)
+  (me, _, him) = three_students()
+  wait(1m)
+  him.click("Add an attachment")
+  enter(him, "Name", "Ramp")
+  him.click("Air supply (2,380 g)")
+  wait(1m)
+  remove(him, "Air supply")
+  weigh_and_sign(me, "Air supply", "2400")
+  merge_as_ticked(me, downloaded(him))
+  for (title, needs_air) in [("Climber", true), ("Claw arm", true), ("Ramp", false)] {
+    go_to(me, title)
+    expect (title, me.is_checked("Air supply (2,400 g)")) == (title, needs_air)
+  }
+}
+
+// Makes an entry in the section or the rulebook that's open, gives that to Zed, and signs it.
+fn enter_as_zed(tab: BrowserTab, field: Str, text: Str) {
+  wait(1m)
+  enter(tab, field, text)
+  enter(tab, "Student", "Zed")
+  tab.click("Sign")
+}
+
+test "a removal is remembered through later edits and a reload, and is passed on with them" {
+  set_time_limit(2m)
+  (me, her, _) = three_students()
+  weigh_and_sign(her, "Hopper", "2700")
+  her_file = downloaded(her)
+  merge_as_ticked(me, her_file)
+  wait(1m)
+  remove(me, "Hopper")
+  go_to(me, "Drive base")
+  enter_as_zed(me, "Frame length", "750")
+  me.click("Rulebook")
+  enter_as_zed(me, "Motors limit", "11")
+  me.reload()
+
+  open_file(me, her_file)
+  expect not me.is_checked(role(:checkbox, "Hopper"))
+  expect notes(me, "Hopper") == ["You removed it, and they haven't changed it since."]
+  me.click("Cancel")
+
+  open_file(her, downloaded(me))
+  expect ticked(her) == ["Drive base", "Hopper", "Rulebook"]
+  expect her.texts(css(".offers label:has(.status) b")) == ["Hopper"]
+  her.click("Merge")
+  expect (tally(her), stamp(her)) == ("18 legal setups out of 32", "Team signed")
+}
+
+test "the rulebook's new student is ticked, and the team's details are taken if I tick them" {
+  set_time_limit(2m)
+  (me, her, _) = three_students()
+  wait(1m)
+  her.click("Rulebook")
+  enter(her, "Student", "Zed")
+  her.click("Sign")
+  wait(1m)
+  her.click("Sections")
+  enter(her, "Team name", "Owls")
+
+  open_file(me, downloaded(her))
+  expect ticked(me) == ["Rulebook"]
+  expect notes(me, "Rulebook") == ["Theirs is newer. They differ in student."]
+  expect notes(me, "Team details") == ["The names differ."]
+  me.click(role(:checkbox, "Team details"))
+  me.click("Merge")
+  expect me.is_visible("Merged 2 parts of the file.")
+  expect stamp(me) == "Team signed" and me.texts(css("h1")) == ["Magpie · Team 4217 Owls"]
+  expect me.has_text(css(".paper"), "The rulebook is signed by Zed.")
+}
+
+test "a merge that only remembers a later match says so, and is a step to undo" {
+  set_time_limit(2m)
+  (me, her, _) = three_students()
+  wait(1m)
+  tick(her, "Shooter", ["Unsign", "Sign"])
+  file = downloaded(her)
+  for _ in 0..2 {
+    wait(1m)
+    open_file(me, file)
+    expect me.count(css(".offers label")) == 0 and me.is_enabled("Merge")
+    expect me.has_text(css("dialog"), "a later copy of Shooter that matches yours.")
+    me.click("Merge")
+    expect me.is_visible("Your next file will pass that on.")
+    me.click("Undo")
+  }
+}

@@ -146,3 +146,25 @@ test "a removal reads back, unless the form also has that section" {
   expect json.try_decode<Robot>(saved) == robot
   expect json.try_decode<Robot>(saved.replace(`"arm":`, each(`"pump":`, `"base":`))) is none
 }
+
+// A teammate's page may be older, so no change to the types may change what's in the file.
+test "a section and the rulebook are written with their students, signatures and times" {
+  var robot = Robot()
+  now = Moment.epoch() + 1h
+  robot.add(Section { id: "arm", role: :attachment(:b), facts: Facts { needs: ["pump"] } })
+  robot.assign("arm", "Ada", now)
+  robot.set_signed("arm", true, now)
+  robot.assign_rulebook("Bo", now)
+  saved = json.encode(robot)
+  expect saved.contains(
+    `"signoff":{"owner":"Bo","is_signed":false,"changed_at":"1970-01-01T01:00:00.000Z"},`
+  )
+
+  expect saved.contains(
+    `{"id":"arm","role":{"attachment":"b"},"facts":{"name":"",`
+      + `"reach":{"front":0,"rear":0,"left":0,"right":0},"mounts":[],"circuits":[],`
+      + `"needs":["pump"],`
+      + `"pairing":{"is_always_fitted":false,"only_with":[],"quorum":"all_of","never_with":[]}},`
+      + `"owner":"Ada","is_signed":true,"changed_at":"1970-01-01T01:00:00.001Z"}`
+  )
+}

@@ -65,6 +65,28 @@ test "a file that's damaged changes nothing" {
   }
 }
 
+test "a download is named for the robot, and a file may have a million bytes and no more" {
+  set_time_limit(2m)
+  tab = open_section("mast")
+  tab.click("Sign")
+  file = downloaded(tab)
+  tab.click("Sections")
+  enter(tab, "Robot name", "")
+  _ = downloaded(tab)
+  expect tab.downloads().map(it => it.name)
+    == ["Magpie inspection form.json", "robot inspection form.json"]
+
+  largest = file + " ".repeat(1_000_000 - file.size)
+  open_file(tab, largest)
+  expect tab.texts(css(".offers b")) == ["Team details"]
+  tab.click("Cancel")
+  open_file(tab, largest + " ")
+  expect tab.has_text(
+    css("dialog [role=alert]"),
+    "isn't a team file from this page, or it's damaged.",
+  )
+}
+
 test "starting over asks first, unless the form is untouched" {
   tab = open_tab("/")
   tab.click("Start your own")
