@@ -3,7 +3,7 @@ import page
 import storage
 import extra/undo
 import ./rules/pairing
-import ./rules/robot { Frame, Robot }
+import ./rules/robot { Frame, Robot, Team }
 import ./rules/rulebook { Rulebook }
 import ./rules/sample { sample_robot }
 import ./rules/section { Facts, Role, Section }
@@ -42,17 +42,17 @@ pub fn unreadable_text() -> Text? {
 pub live can_undo = @history.can_undo()
 pub live can_redo = @history.can_redo()
 
-// Every change goes through here, so that each is saved and can be undone.
-pub fn change<R: Owned>(make_change: pure fn(edit Robot) -> R) -> ignorable R {
-  before = shown_version()
-  outcome = @store.change(make_change)
+// Every change goes through here, so that each is given the time, is saved and can be undone.
+pub fn change<R: Owned>(make_change: pure fn(edit Robot, Moment) -> R) -> ignorable R {
+  (before, now) = (shown_version(), Clock.now())
+  outcome = @store.change(it => make_change(edit it, now))
   if @robot != before.robot { @history.record(before) }
   outcome
 }
 
 pub fn replace_with(other: Robot) {
   if other == @robot { return }
-  change(it => it = other)
+  change((it, _) => it = other)
   @replacements += 1
 }
 
@@ -87,33 +87,17 @@ fn bring_back(version: Version) {
 
 // Returns the new section's id, which is random so that it can't match a teammate's.
 pub fn add(role: Role) -> Text {
-  section = Section { id: page.uuid(), role, changed_at: Clock.now() }
-  change(it => it.add(section))
-  section.id
-}
-
-pub fn remove(id: Str) {
-  now = Clock.now()
-  change(it => it.remove(id, now))
-}
-
-pub fn keep_only(id: Str) {
-  now = Clock.now()
-  change(it => it.keep_only(id, now))
+  id = page.uuid()
+  change((it, now) => it.add(Section { id, role, changed_at: now }))
+  id
 }
 
 pub fn describe(id: Str, revise: pure fn(edit Facts)) {
-  now = Clock.now()
-  change(it => {
-    var facts = copy (it.section(id)?.facts else return)
-    revise(edit facts)
-    it.describe(id, facts, now)
-  })
+  change((it, now) => it.revise(id, now, revise))
 }
 
 pub fn reframe(revise: pure fn(edit Frame)) {
-  now = Clock.now()
-  change(it => {
+  change((it, now) => {
     var frame = copy it.frame
     revise(edit frame)
     it.set_frame(frame, now)
@@ -121,30 +105,11 @@ pub fn reframe(revise: pure fn(edit Frame)) {
 }
 
 pub fn set_limits(revise: pure fn(edit Rulebook)) {
-  now = Clock.now()
-  change(it => {
+  change((it, now) => {
     var rulebook = copy it.rulebook
     revise(edit rulebook)
     it.set_rulebook(rulebook, now)
   })
 }
 
-pub fn assign(id: Str, owner: Str) {
-  now = Clock.now()
-  change(it => it.assign(id, owner, now))
-}
-
-pub fn set_signed(id: Str, is_signed: Bool) {
-  now = Clock.now()
-  change(it => it.set_signed(id, is_signed, now))
-}
-
-pub fn assign_rulebook(owner: Str) {
-  now = Clock.now()
-  change(it => it.assign_rulebook(owner, now))
-}
-
-pub fn set_rulebook_signed(is_signed: Bool) {
-  now = Clock.now()
-  change(it => it.set_rulebook_signed(is_signed, now))
-}
+pub fn set_team(revise: pure fn(edit Team)) { change((it, _) => revise(edit it.team)) }

@@ -59,8 +59,7 @@ pub fn replace_with(theirs: Robot) {
 }
 
 pub fn take_parts(theirs: Robot, parts: [Part]) {
-  now = Clock.now()
-  left_out = form.change(it => merge(edit it, theirs, parts, now))
+  left_out = form.change((it, now) => merge(edit it, theirs, parts, now))
   @stage = :closed
   if parts.is_empty() {
     toasts.show("Your next file will pass that on.", kind: :success)

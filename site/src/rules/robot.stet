@@ -375,6 +375,13 @@ pub fn Robot.describe(edit self, id: Str, facts: Facts, now: Moment) {
   @sections[at].mark_changed(now)
 }
 
+// Changes some of a section's facts, and keeps the rest.
+pub fn Robot.revise(edit self, id: Str, now: Moment, change: fn(edit Facts)) {
+  var facts = copy (@section(id)?.facts else return)
+  change(edit facts)
+  @describe(id, facts, now)
+}
+
 pub fn Robot.set_frame(edit self, frame: Frame, now: Moment) {
   claim @frame == frame
   claim @frame == old @frame or not @sections[0].is_signed

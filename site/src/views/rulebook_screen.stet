@@ -29,8 +29,8 @@ pub view RulebookScreen() {
     progress={rulebook_progress(form.robot)}
     subject="the rulebook"
     source="your competition's manual"
-    on.assign={form.assign_rulebook(value)}
-    on.sign={form.set_rulebook_signed(value)}
+    on.assign={form.change((it, now) => it.assign_rulebook(value, now))}
+    on.sign={form.change((it, now) => it.set_rulebook_signed(value, now))}
   />
   <section>
     <hgroup>

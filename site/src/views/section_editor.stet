@@ -35,8 +35,8 @@ pub view SectionEditor(section: Section) {
       subject="this section"
       source="the real robot"
       has_new_name={is_being_renamed(section)}
-      on.assign={form.assign(id, value)}
-      on.sign={form.set_signed(id, value)}
+      on.assign={form.change((it, now) => it.assign(id, value, now))}
+      on.sign={form.change((it, now) => it.set_signed(id, value, now))}
     />
     <div class="fields">
       <NameField section={section}/>
@@ -76,12 +76,12 @@ fn weight_hint(section: Section) -> Str {
 fn remove(section: Section) {
   toasts.show("Removed “{section.title()}”. Undo brings it back.")
   router.push("/?screen=sections")
-  form.remove(section.id)
+  form.change((it, now) => it.remove(section.id, now))
 }
 
 fn keep_only(part: Section) {
   toasts.show("Kept only this “{part.title()}”. Undo takes that back.")
-  form.keep_only(part.id)
+  form.change((it, now) => it.keep_only(part.id, now))
   Window.focus("progress")
 }
 

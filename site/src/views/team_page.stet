@@ -38,17 +38,17 @@ pub view TeamPage() {
       <TextField
         label="Team number"
         text={team.number}
-        on.change={form.change(it => it.team.number = copy value)}
+        on.change={form.set_team(it => it.number = copy value)}
       />
       <TextField
         label="Team name"
         text={team.name}
-        on.change={form.change(it => it.team.name = copy value)}
+        on.change={form.set_team(it => it.name = copy value)}
       />
       <TextField
         label="Robot name"
         text={team.robot_name}
-        on.change={form.change(it => it.team.robot_name = copy value)}
+        on.change={form.set_team(it => it.robot_name = copy value)}
       />
     </div>
     <Jobs/>
