@@ -1,14 +1,13 @@
 import json
 import test_tabs { TabStorageArea, css, open_tab, role }
 import ./helpers {
-  count_typed_fields, enter, go_to, older_form, open_file, open_section, open_with, stamp,
-  typed_fields_of_base, unpaired_form,
+  column, count_typed_fields, enter, go_to, limit_fields, older_form, open_file, open_section,
+  open_with, robot_with_eight, stamp, typed_fields_of_base, unpaired_form,
 }
 import ./rules/robot { Robot }
-import ./rules/rulebook { Measure, Rulebook }
+import ./rules/rulebook { Rulebook }
 import ./rules/sample { sample_robot }
-import ./rules/section { Facts, Mount, Pairing, Section, Wire }
-import ./rules/setup { Letter }
+import ./rules/section { Pairing }
 
 with test_tabs
 
@@ -78,7 +77,7 @@ test "an older form opens with the same legal setups, whether it's saved or in a
     open_file(tab, older_form)
   }
 
-  expect tab.texts(css("#setups tbody td:first-child")).join(" ")
+  expect column(tab, "setups", 1).join(" ")
     == "Base A B C D E F AB AE AF BC BD BE BF CD CE CF DE DF ABE ABF BCD BCE BCF BDE BDF CDE CDF"
 }
 
@@ -91,7 +90,7 @@ test "a form from before pairing rules keeps its legal setups, its signatures an
     open_file(tab, unpaired_form)
   }
 
-  expect tab.texts(css("#setups tbody td:first-child")).join(" ")
+  expect column(tab, "setups", 1).join(" ")
     == "Base A B C D F AB AF BC BD BF CD CF DF ABF BCF BDF CDF"
   expect tab.texts(css("#pieces tbody td:last-child"))
     == ["Maya", "Diego", "Priya", "Sam", "Diego", "Noor", "Sam"]
@@ -121,13 +120,10 @@ type Exit = link | back | forward | reload | close
 
 // The link to each screen that has fields to type in, and those fields.
 fn typed_fields() -> List<(Text, List<Text>)> {
-  limits =
-    Measure.all.map(it => "{it.label} limit") + Wire.all.map(it => "Largest breaker for {it.label}")
-
   [
     (css("nav .title", text: "Drive base"), typed_fields_of_base()),
     (css("nav .title", text: "Who does what"), ["Team number", "Team name", "Robot name"]),
-    ("Rulebook", limits + ["Student"]),
+    ("Rulebook", limit_fields() + ["Student"]),
   ]
 }
 
@@ -174,15 +170,8 @@ test "an entry in any field is kept, however the student leaves it" {
 
 // Eight attachments with long names, which all fit on the robot at once.
 fn fullest_robot() -> Robot {
-  sample = sample_robot()
-  var robot = Robot.on_base(sample.frame, sample.sections[0])
+  var robot = robot_with_eight(i => "Extraordinarily_long_name_of_attachment_{i}", i => 1 << i)
   robot.set_rulebook(Rulebook { attachments: 8 }, Clock.now())
-  for i, letter in Letter.all {
-    name = "Extraordinarily_long_name_of_attachment_{i}"
-    facts = Facts { name, grams: 1 << i, height: 500, mounts: [Mount.all[i]] }
-    robot.add(Section { id: letter.name, role: :attachment(letter), facts })
-  }
-
   robot
 }
 
@@ -191,7 +180,7 @@ test "the packet lists all 256 setups of eight attachments, if they all pass" {
   expect tab.texts(css("h1")) == ["256 legal setups out of 256"]
   expect tab.is_visible("Nothing fails. Every combination passes every check.")
   tab.click("Packet")
-  weights = tab.texts(css("#setups tbody td:nth-child(3)"))
+  weights = column(tab, "setups", 3)
   expect weights.sorted() == List.filled_by(256, extra => (31_450 + extra).with_commas())
 }
 
@@ -207,7 +196,7 @@ fn most_ruled_robot() -> Robot {
       never_with: if own.id == "h" { others } else { [] },
     }
 
-    robot.describe(own.id, Facts { ..own.facts, pairing }, Clock.now())
+    robot.revise(own.id, Clock.now(), it => it.pairing = copy pairing)
   }
 
   robot

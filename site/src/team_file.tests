@@ -1,8 +1,9 @@
 // What two or three students get when they pass the team file around.
 import test_tabs { BrowserTab, css, role, wait }
 import ./helpers {
-  downloaded, enter, go_to, notes, older_form, open_as, open_file, open_section, pick, remove,
-  smallest_failures, stamp, start_with, tally, tick, ticked, tiles, unsigned,
+  column, downloaded, enter, go_to, notes, offered, older_form, open_as, open_file, open_section,
+  pick, remove, set_limit, set_weight, sign, smallest_failures, stamp, start_with, tally, tick,
+  tick_and_sign, ticked, tiles, unsigned, weight_in_packet,
 }
 
 with test_tabs
@@ -140,8 +141,7 @@ test "a teammate's limits keep the packet a draft until they're signed" {
   (me, her) = (open_section("mast"), open_as("her"))
   me.click("Sign")
   expect stamp(me) == "Team signed"
-  her.click("Rulebook")
-  enter(her, "Weight limit", "99000")
+  set_limit(her, :weight, "99000")
   open_file(me, downloaded(her))
   expect ticked(me) == ["Rulebook"]
   shown = notes(me, "Rulebook")
@@ -162,7 +162,7 @@ test "a teammate's limits keep the packet a draft until they're signed" {
 
 fn lettered(tab: BrowserTab) -> List<Text> {
   tab.click("Packet")
-  tab.texts(css("#pieces tbody td:first-child"))[1..]
+  column(tab, "pieces", 1)[1..]
 }
 
 test "a new attachment keeps its letter if that's free, and its offer says if it won't" {
@@ -186,8 +186,7 @@ test "what an offer says of its letter follows the ticks, and is said again in a
   expect notes(me, "Horn")[1..] == ["It's A in the file and will be B here."]
   me.click("Merge")
 
-  go_to(her, "Horn")
-  enter(her, "Weight", "5")
+  set_weight(her, "Horn", "5")
   open_file(me, downloaded(her))
   expect notes(me, "Horn")[1..]
     == ["Weight: blank here, 5 g in the file.", "It's A in the file and will be B here."]
@@ -198,10 +197,9 @@ test "mounts that were ticked in another order aren't a difference" {
   set_time_limit(2m)
   (me, her) = (open_as("me"), open_as("her"))
   enter(me, "Team name", "Owls")
-  go_to(her, "Hopper")
-  for label in ["Left mount", "Left mount", "Sign"] { her.click(label) }
+  tick_and_sign(her, "Hopper", ["Left mount", "Left mount"])
   open_file(me, downloaded(her))
-  expect me.texts(css(".offers b")) == ["Team details"]
+  expect offered(me) == ["Team details"]
 }
 
 // I sign the sample's camera mast, and the other two open my file.
@@ -215,8 +213,7 @@ fn three_students() -> (BrowserTab, BrowserTab, BrowserTab) {
 
 fn weigh_and_sign(tab: BrowserTab, title: Str, grams: Str) {
   wait(1m)
-  go_to(tab, title)
-  enter(tab, "Weight", grams)
+  set_weight(tab, title, grams)
   tab.click("Sign")
 }
 
@@ -270,8 +267,7 @@ test "a removal and a limit that were undone don't come back in an older file" {
   (me, her, him) = three_students()
   wait(1m)
   remove(her, "Hopper")
-  her.click("Rulebook")
-  enter(her, "Weight limit", "62000")
+  set_limit(her, :weight, "62000")
   her.click("Sign")
   merge_as_ticked(him, downloaded(her))
   for _ in 0..3 {
@@ -284,7 +280,7 @@ test "a removal and a limit that were undone don't come back in an older file" {
   expect me.has_text(css("dialog"), "later copies of Hopper and the rulebook that match yours.")
   me.click("Merge")
   open_file(me, downloaded(him))
-  expect me.texts(css(".offers b")) == ["Hopper", "Rulebook"] and ticked(me).is_empty()
+  expect offered(me) == ["Hopper", "Rulebook"] and ticked(me).is_empty()
   me.click("Cancel")
   expect (tally(me), stamp(me)) == ("27 legal setups out of 64", "Team signed")
   me.click("Rulebook")
@@ -294,16 +290,10 @@ test "a removal and a limit that were undone don't come back in an older file" {
 fn remove_air_supply_and_sign(tab: BrowserTab) {
   wait(1m)
   remove(tab, "Air supply")
-  for title in ["Climber", "Claw arm"] { tick(tab, title, ["Sign"]) }
+  for title in ["Climber", "Claw arm"] { sign(tab, title) }
 }
 
 fn warnings(tab: BrowserTab) -> List<Text> { tab.texts(css("dialog .warning p")) }
-
-fn weight_in_packet(tab: BrowserTab, code: Str) -> Text {
-  tab.click("Packet")
-  at = tab.texts(css("#setups tbody td:first-child")).find(code) else return "Not listed"
-  tab.texts(css("#setups tbody td:nth-child(3)"))[at]
-}
 
 test "a part that outlives its removal is needed again, on both computers" {
   set_time_limit(2m)
@@ -341,10 +331,10 @@ test "a pairing rule outlives a removal that's overruled, by a later change or b
   set_time_limit(2m)
   is_by_hand = each(false, true)
   (me, _, him) = three_students()
-  tick(me, "Shooter", ["Never with Camera mast", "Sign"])
+  tick_and_sign(me, "Shooter", ["Never with Camera mast"])
   merge_as_ticked(him, downloaded(me))
   remove(him, "Camera mast")
-  tick(him, "Shooter", ["Sign"])
+  sign(him, "Shooter")
   if not is_by_hand { weigh_and_sign(me, "Camera mast", "900") }
   open_file(me, downloaded(him))
   if is_by_hand {
@@ -375,7 +365,7 @@ test "a removal that's taken gives no entry back" {
 test "an entry that a teammate unticked, with no removal, stays unticked" {
   set_time_limit(2m)
   (me, _, him) = three_students()
-  tick(him, "Climber", ["Air supply (2,380 g)", "Sign"])
+  tick_and_sign(him, "Climber", ["Air supply (2,380 g)"])
   weigh_and_sign(me, "Air supply", "2400")
   open_file(me, downloaded(him))
   expect warnings(me).is_empty()
@@ -407,7 +397,7 @@ test "the dialog says which entries each section gets back, and which lose their
   set_time_limit(2m)
   (me, _, him) = three_students()
   wait(1m)
-  tick(me, "Claw arm", ["Only with Camera mast", "Sign"])
+  tick_and_sign(me, "Claw arm", ["Only with Camera mast"])
   wait(1m)
   tick(me, "Hopper", ["Only with Camera mast"])
   merge_as_ticked(him, downloaded(me))
@@ -507,7 +497,8 @@ test "a merge that only remembers a later match says so, and is a step to undo" 
   set_time_limit(2m)
   (me, her, _) = three_students()
   wait(1m)
-  tick(her, "Shooter", ["Unsign", "Sign"])
+  go_to(her, "Shooter")
+  for button in ["Unsign", "Sign"] { her.click(button) }
   file = downloaded(her)
   for _ in 0..2 {
     wait(1m)

@@ -5,9 +5,7 @@ import ./section { Facts }
 // The problems of the sample's claw, after a change to its facts.
 fn with_claw(change: fn(edit Facts)) -> List<Problem> {
   var robot = sample_robot()
-  var facts = copy (robot.section("claw")?.facts else panic("the sample has a claw"))
-  change(edit facts)
-  robot.describe("claw", facts, Clock.now())
+  robot.revise("claw", Clock.now(), change)
   problems(robot, Setup.of([:d]))
 }
 
@@ -54,11 +52,7 @@ test "a file in which the base or a shared part needs a part can't hide that par
   for id in ["base", "air"] {
     var robot = sample_robot()
     robot.add(Section { id: "lead", role: :shared, facts: Facts { grams: 90_000, height: 1 } })
-    robot.describe(
-      id,
-      Facts { ..(robot.section(id)?.facts else Facts {}), needs: ["lead"] },
-      Clock.now(),
-    )
+    robot.revise(id, Clock.now(), it => it.needs = ["lead"])
     opened = json.decode_strict<Robot>(json.encode(robot))
     expect problems(opened, Setup.of([:d])) is [:unfinished(_, :stray_need)]
   }

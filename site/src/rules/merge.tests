@@ -6,11 +6,11 @@ import ./section { Facts, Mount, Role }
 import ./setup { Setup }
 
 fn weigh(edit robot: Robot, id: Str, grams: Int, now: Moment) {
-  robot.describe(id, Facts { ..(robot.section(id)?.facts else Facts {}), grams }, now)
+  robot.revise(id, now, it => it.grams = grams)
 }
 
 fn pair(edit robot: Robot, id: Str, pairing: Pairing, now: Moment) {
-  robot.describe(id, Facts { ..(robot.section(id)?.facts else Facts {}), pairing }, now)
+  robot.revise(id, now, it => it.pairing = copy pairing)
 }
 
 fn suggested(mine: Robot, theirs: Robot) -> List<Part> {
@@ -45,8 +45,7 @@ test "each student's newer work is kept" {
 
 test "a move to another mount is offered, and its clash is found" {
   var mine = sample_robot(), theirs = sample_robot()
-  facts = theirs.section("mast")?.facts else panic("the sample has a mast")
-  theirs.describe("mast", Facts { ..facts, mounts: [:center] }, Clock.now())
+  theirs.revise("mast", Clock.now(), it => it.mounts = [:center])
   expect offers(mine, theirs).map(it => it.note) == ["Theirs is newer. They differ in mounts."]
   parts = suggested(mine, theirs)
   _ = merge(edit mine, theirs, parts, Clock.now())
@@ -148,7 +147,7 @@ test "the team's details are ticked only for a form that has none" {
 }
 
 // A form from before the rulebook had a student or a time.
-fn older_form(weight_limit: Int) -> Robot {
+fn untimed_form(weight_limit: Int) -> Robot {
   frame_and_base = `"frame":{},"sections":[{"id":"base","role":"base"}]`
   json.decode_strict<Robot>(
     `{"team":{},"rulebook":{"weight":` + "{weight_limit}}," + frame_and_base + "}"
@@ -158,20 +157,21 @@ fn older_form(weight_limit: Int) -> Robot {
 fn is_rulebook_ticked(mine: Robot, theirs: Robot) -> Bool { suggested(mine, theirs).has(:rulebook) }
 
 test "between rulebooks that have no time, other limits are ticked only over the sample's" {
-  expect is_rulebook_ticked(sample_robot(), older_form(1))
-  expect is_rulebook_ticked(Robot(), older_form(1))
-  expect not is_rulebook_ticked(older_form(2), older_form(1))
-  expect not is_rulebook_ticked(older_form(2), sample_robot())
+  expect is_rulebook_ticked(sample_robot(), untimed_form(1))
+  expect is_rulebook_ticked(Robot(), untimed_form(1))
+  expect not is_rulebook_ticked(untimed_form(2), untimed_form(1))
+  expect not is_rulebook_ticked(untimed_form(2), sample_robot())
 
   // Maya's signature is neither lost nor lent.
-  expect not is_rulebook_ticked(sample_robot(), older_form(52_000))
+  expect not is_rulebook_ticked(sample_robot(), untimed_form(52_000))
   expect not is_rulebook_ticked(Robot(), sample_robot())
 }
 
 test "a rulebook that has a time is later than one that has none, even with the sample's limits" {
   var timed = sample_robot()
   timed.assign_rulebook("Ada", Clock.now())
-  expect is_rulebook_ticked(older_form(1), timed) and not is_rulebook_ticked(timed, older_form(1))
+  expect is_rulebook_ticked(untimed_form(1), timed)
+    and not is_rulebook_ticked(timed, untimed_form(1))
 }
 
 test "new attachments get the letters that are free, and one too many is left out" {
@@ -294,10 +294,7 @@ fn signings(robot: Robot) -> List<Signing> {
 fn take_step(edit mine: Robot, theirs: Robot, step: Step, now: Moment) {
   match step {
     :weigh(piece, grams) => weigh(edit mine, piece.name, grams, now)
-    :move(piece, mount) => {
-      facts = Facts { ..(mine.section(piece.name)?.facts else Facts {}), mounts: [mount] }
-      mine.describe(piece.name, facts, now)
-    }
+    :move(piece, mount) => mine.revise(piece.name, now, it => it.mounts = [mount])
     :pair(piece, other, is_never) => {
       ids: List<Text> = [other.name]
       pairing = if is_never { Pairing { never_with: ids } } else { Pairing { only_with: ids } }

@@ -100,8 +100,7 @@ fn with_ticks(take robot: Robot, ticks: [Tick]) -> Robot {
   }
 
   for i, pairing in pairings {
-    facts = Facts { ..(robot.section(ids[i])?.facts else panic("it was sketched")), pairing }
-    robot.describe(ids[i], facts, Clock.now())
+    robot.revise(ids[i], Clock.now(), it => it.pairing = copy pairing)
   }
 
   robot

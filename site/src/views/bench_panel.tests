@@ -1,5 +1,5 @@
 import test_tabs { BrowserTab, css, open_tab, role }
-import ../helpers { downloaded, enter, go_to, open_as, open_file, open_with, remove, tick }
+import ../helpers { downloaded, open_as, open_file, open_with, remove, set_limit, set_weight, tick }
 import ../rules/sample { sample_robot }
 import ../rules/section { Facts }
 
@@ -31,16 +31,6 @@ fn line_of(tab: BrowserTab, name: Str) -> Text {
 
 fn bench_weight(tab: BrowserTab) -> Text { tab.texts(css(".gauge:first-child b")).join("") }
 
-fn set_weight(tab: BrowserTab, title: Str, grams: Str) {
-  go_to(tab, title)
-  enter(tab, "Weight", grams)
-}
-
-fn set_limit(tab: BrowserTab, grams: Str) {
-  tab.click("Rulebook")
-  enter(tab, "Weight limit", grams)
-}
-
 test "with the base alone, each switch adds its attachment and the parts that it needs" {
   tab = open_bench("Base")
   expect bench_weight(tab) == "31,450"
@@ -64,9 +54,9 @@ test "a line that's too heavy stands out, and other failures don't show in the l
 
 test "exactly at the limit isn't too heavy" {
   tab = open_bench("ABE")
-  set_limit(tab, "48530")
+  set_limit(tab, :weight, "48530")
   expect line_of(tab, "Camera mast") == "+890 g"
-  set_limit(tab, "48529")
+  set_limit(tab, :weight, "48529")
   expect line_of(tab, "Camera mast") == "+890 g, too heavy"
 }
 
@@ -107,7 +97,7 @@ test "a shared part that's on the bench either way isn't counted again, or taken
   expect lines(tab)[2..4] == ["−6,210 g", "−3,975 g"]
 
   // BCD is 655 g over the limit, and BC is 1 g over this one, with the Air supply still on.
-  set_limit(tab, "48679")
+  set_limit(tab, :weight, "48679")
   put_on_bench(tab, "BCD")
   expect line_of(tab, "Claw arm") == "−3,975 g, too heavy"
 }
@@ -118,7 +108,7 @@ test "a blank or missing part leaves a switch unweighed only if it would come or
     robot.describe("air", Facts { name: "Air supply" }, Clock.now())
   } else {
     for user in robot.attachments().filter(it => it.facts.needs.has("air")) {
-      robot.describe(user.id, Facts { ..user.facts, needs: ["lost"] }, Clock.now())
+      robot.revise(user.id, Clock.now(), it => it.needs = ["lost"])
     }
   }
 

@@ -1,5 +1,5 @@
-import test_tabs { BrowserTab, css, open_blank_tab, wait }
-import ../helpers { Press, open_section, press }
+import test_tabs { BrowserTab, css, wait }
+import ../helpers { Press, blank_tab_for, open_section, press }
 
 with test_tabs
 
@@ -14,8 +14,7 @@ test "a double click on a circuit's × removes only that circuit" {
 }
 
 test "a double tap removes one circuit, and the keyboard can go on to the next" {
-  tab = open_blank_tab()
-  tab.add_touch_screen()
+  tab = blank_tab_for(:tap)
   tab.visit("/?screen=sections&id=shooter")
   for _ in 0..2 {
     tab.finger_down("Remove circuit 1", 5.0, 5.0)
@@ -31,8 +30,7 @@ test "a double tap removes one circuit, and the keyboard can go on to the next" 
 test "any press of any circuit's × removes that one, and a later press removes another" {
   set_time_limit(2m)
   (how, at) = (each(Press.click, Press.double_click, Press.tap), each(0..5))
-  tab = open_blank_tab()
-  if how == :tap { tab.add_touch_screen() }
+  tab = blank_tab_for(how)
   tab.visit("/?screen=sections&id=base")
   var expected = devices(tab)
   for index in [at, min(at, 3)] {

@@ -1,23 +1,11 @@
 import test_tabs { BrowserTab, css }
-import ../helpers { enter, go_to, open_with, tally, tick }
-import ../rules/robot { Robot }
+import ../helpers { go_to, open_with, robot_with_eight, set_limit, set_weight, tally, tick }
 import ../rules/sample { sample_robot }
-import ../rules/section { Facts, Mount, Section }
-import ../rules/setup { Letter }
 
 with test_tabs
 
 // Eight attachments that all fit, of which the rulebook allows four at once.
-fn with_eight_arms() -> BrowserTab {
-  sample = sample_robot()
-  var robot = Robot.on_base(sample.frame, sample.sections[0])
-  for i, letter in Letter.all {
-    facts = Facts { name: "Arm {i + 1}", grams: 1500, height: 500, mounts: [Mount.all[i]] }
-    robot.add(Section { id: letter.name, role: :attachment(letter), facts })
-  }
-
-  open_with(robot)
-}
+fn open_eight_arms() -> BrowserTab { open_with(robot_with_eight(i => "Arm {i + 1}", _ => 1500)) }
 
 fn titles(tab: BrowserTab) -> List<Text> {
   tab.texts(css(".failure h3, .forbidden h3, .conflict h3"))
@@ -25,7 +13,7 @@ fn titles(tab: BrowserTab) -> List<Text> {
 
 test "failures of only the limit on attachments share one card, which comes last" {
   set_time_limit(2m)
-  tab = with_eight_arms()
+  tab = open_eight_arms()
   expect tally(tab) == "163 legal setups out of 256"
   expect tab.count(css(".tile[data-standing=smallest]")) == 56
   expect tab.texts(css(".failure small")) == ["Rules out 93 setups"]
@@ -54,16 +42,11 @@ test "failures of only the limit on attachments share one card, which comes last
 
 test "a failure of another check too keeps its own card" {
   set_time_limit(2m)
-  tab = with_eight_arms()
+  tab = open_eight_arms()
 
   // Five weigh too much only if they're the five that are a gram heavier.
-  for number in 4..=8 {
-    go_to(tab, "Arm {number}")
-    enter(tab, "Weight", "1501")
-  }
-
-  tab.click("Rulebook")
-  enter(tab, "Weight limit", "38954")
+  for number in 4..=8 { set_weight(tab, "Arm {number}", "1501") }
+  set_limit(tab, :weight, "38954")
   tab.click("Setups")
   expect titles(tab)
     == ["Arm 4 + Arm 5 + Arm 6 + Arm 7 + Arm 8", "55 combinations with too many attachments"]
@@ -71,9 +54,9 @@ test "a failure of another check too keeps its own card" {
 
 test "it takes two failures to share a card, and a section counts only those that it's in" {
   set_time_limit(2m)
-  tab = with_eight_arms()
-  tick(tab, "Arm 1", ["Never with Arm 2", "Rulebook"])
-  enter(tab, "Attachments limit", "6")
+  tab = open_eight_arms()
+  tick(tab, "Arm 1", ["Never with Arm 2"])
+  set_limit(tab, :attachments, "6")
   tab.click("Setups")
   expect titles(tab) == ["2 combinations with too many attachments"]
   go_to(tab, "Arm 1")

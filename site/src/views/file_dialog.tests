@@ -1,6 +1,9 @@
 import json
 import test_tabs { css, open_tab, role, wait }
-import ../helpers { downloaded, enter, open_file, open_section, open_with, pick, smallest_failures }
+import ../helpers {
+  column, downloaded, enter, offered, open_file, open_section, open_with, pick, smallest_failures,
+  ticked,
+}
 import ../rules/rulebook { Rulebook }
 import ../rules/section { Facts, Section }
 
@@ -78,7 +81,7 @@ test "a download is named for the robot, and a file may have a million bytes and
 
   largest = file + " ".repeat(1_000_000 - file.size)
   open_file(tab, largest)
-  expect tab.texts(css(".offers b")) == ["Team details"]
+  expect offered(tab) == ["Team details"]
   tab.click("Cancel")
   open_file(tab, largest + " ")
   expect tab.has_text(
@@ -143,8 +146,7 @@ test "a merge keeps what another tab saved while its dialog was open" {
   enter(other, "Weight", "2000")
   tab.click("Merge")
   tab.click("Packet")
-  expect tab.texts(css("#pieces tbody td:nth-child(2)"))[1..6]
-    == ["4,000 g", "3,000 g", "6,210 g", "3,975 g", "2,000 g"]
+  expect column(tab, "pieces", 2)[1..6] == ["4,000 g", "3,000 g", "6,210 g", "3,975 g", "2,000 g"]
 }
 
 test "a mistake that a teammate sent and then undid is put right by their next file" {
@@ -181,7 +183,7 @@ test "an Undo or a Redo is ticked after any tab's download, and ticks nothing el
     wait(1m)
     teammate.click(step)
     open_file(tab, downloaded(other))
-    expect tab.texts(css(".offers label:has(:checked) b")) == ["Drive base"]
+    expect ticked(tab) == ["Drive base"]
     tab.click("Merge")
     expect tab.value("Frame length") == length
   }

@@ -1,7 +1,8 @@
 import json
 import test_tabs { BrowserTab, css, open_tab, role }
 import ../helpers {
-  enter, go_to, older_form, open_with, rules_shown, smallest_failures, stamp, tally, tick,
+  column, enter, go_to, older_form, open_with, rules_shown, sign, smallest_failures, stamp, tally,
+  tick, tick_and_sign,
 }
 import ../rules/merge { merge }
 import ../rules/robot { Robot, base_id }
@@ -13,13 +14,9 @@ fn row(tab: BrowserTab, table: Str, number: Int) -> Text {
   tab.texts(css("#{table} tbody tr:nth-child({number}) td")).join(" | ")
 }
 
-fn column(tab: BrowserTab, table: Str, number: Int) -> Text {
-  tab.texts(css("#{table} tbody td:nth-child({number})")).join(" ")
-}
-
 test "the packet lists just the legal setups, with their figures" {
   tab = open_tab("/?screen=packet")
-  expect column(tab, "setups", 1)
+  expect column(tab, "setups", 1).join(" ")
     == "Base A B C D E F AB AE AF BC BD BE BF CD CE CF DE DF ABE ABF BCE BCF BDE BDF CDE CDF"
   expect row(tab, "setups", 1) == "Base | The base alone | 31,450 | 760 | 700 | 240 | 4 | 170"
   expect row(tab, "setups", 26)
@@ -37,7 +34,7 @@ test "the packet describes the pieces, the limits and the wiring" {
   expect row(tab, "pieces", 8) == "Air supply | 2,380 g | 360 high | — | For C, D | Sam"
   expect row(tab, "limits", 1) == "Weight | 52,000 g | BCE | 51,410 g | 590 g | "
   expect tab.has_text(css(".paper"), "is 50 A on 10 AWG, 40 A on 12 AWG, 30 A on 14 AWG, 25 A on")
-  expect column(tab, "circuits", 2) == "1 2 3 4 5 5 6 7 8 9 10 12 12 16 20"
+  expect column(tab, "circuits", 2).join(" ") == "1 2 3 4 5 5 6 7 8 9 10 12 12 16 20"
   expect row(tab, "circuits", 13) == "Camera | 12 | F · Camera mast | Other | 22 AWG | 5 A"
 }
 
@@ -73,8 +70,7 @@ test "the packet is a draft until the last section is signed" {
   expect tab.texts(css(".stamp")) == ["Draft"]
   tab.click("Camera mast")
   tab.click("Sign")
-  tab.click("Packet")
-  expect tab.texts(css(".stamp")) == ["Team signed"]
+  expect stamp(tab) == "Team signed"
 }
 
 test "one unsigned section of any kind keeps the packet a draft" {
@@ -83,8 +79,7 @@ test "one unsigned section of any kind keeps the packet a draft" {
     robot.set_signed("mast", true, Clock.now())
     robot.set_signed(id, false, Clock.now())
     tab = open_with(robot)
-    tab.click("Packet")
-    expect tab.texts(css(".stamp")) == ["Draft"] and tab.texts(css(".toolbar a")) == [title]
+    expect stamp(tab) == "Draft" and tab.texts(css(".toolbar a")) == [title]
     tab.close()
   }
 }
@@ -98,9 +93,8 @@ test "a signed attachment that was merged without its shared part keeps the pack
     Clock.now(),
   )
   tab = open_with(robot)
-  tab.click("Packet")
-  expect tab.texts(css(".stamp")) == ["Draft"]
-  expect column(tab, "pieces", 6) == "Maya Not signed"
+  expect stamp(tab) == "Draft"
+  expect column(tab, "pieces", 6).join(" ") == "Maya Not signed"
   expect tab.texts(css(".forbidden .problems li"))
     == ["Unfinished: Claw arm needs a shared part that isn't in this form."]
 
@@ -109,9 +103,8 @@ test "a signed attachment that was merged without its shared part keeps the pack
   expect tab.is_disabled("Sign")
   tab.click("A part that isn't in this form")
   tab.click("Sign")
-  tab.click("Packet")
-  expect tab.texts(css(".stamp")) == ["Team signed"]
-  expect column(tab, "pieces", 6) == "Maya Diego"
+  expect stamp(tab) == "Team signed"
+  expect column(tab, "pieces", 6).join(" ") == "Maya Diego"
 }
 
 test "a blank form's packet lists no setup" {
@@ -134,8 +127,7 @@ test "a blank or an older form's rulebook is unsigned, and the packet names whoe
   expect tab.is_disabled("Sign")
   enter(tab, "Student", "Zed")
   tab.click("Sign")
-  tab.click("Packet")
-  expect tab.texts(css(".stamp")) == ["Team signed"]
+  expect stamp(tab) == "Team signed"
   expect tab.has_text(css(".paper"), "The rulebook is signed by Zed.")
 }
 
@@ -143,10 +135,10 @@ test "the packet prints each pairing rule, and lists and measures only what they
   set_time_limit(2m)
   tab = open_tab("/?screen=packet")
   expect not tab.is_visible("Pairing rules")
-  tick(tab, "Hopper", ["Only with Shooter", "Sign"])
+  tick_and_sign(tab, "Hopper", ["Only with Shooter"])
   tab.click("Packet")
   expect rules_shown(tab) == ["Hopper (E) goes only with Shooter (B)."]
-  expect column(tab, "setups", 1)
+  expect column(tab, "setups", 1).join(" ")
     == "Base A B C D F AB AF BC BD BE BF CD CF DF ABE ABF BCE BCF BDE BDF CDF"
   expect row(tab, "limits", 3) == "Width | 1,000 mm | BE | 830 mm | 170 mm | "
 
@@ -164,18 +156,18 @@ test "the packet prints each pairing rule, and lists and measures only what they
   // B and E are then in no legal setup, which doesn't make a draft.
   go_to(tab, "Shooter")
   tab.type("How many of those it needs", "all_of")
-  for title in ["Shooter", "Camera mast"] { tick(tab, title, ["Sign"]) }
+  for title in ["Shooter", "Camera mast"] { sign(tab, title) }
   expect tally(tab) == "10 legal setups out of 24 permitted" and smallest_failures(tab) == "AC AD"
   expect stamp(tab) == "Team signed" and tab.count(role(:alert)) == 0
-  expect column(tab, "setups", 1) == "Base A C D F AF CD CF DF CDF"
+  expect column(tab, "setups", 1).join(" ") == "Base A C D F AF CD CF DF CDF"
 }
 
 test "an attachment that's in no permitted setup is named, and keeps the packet a draft" {
   set_time_limit(2m)
   tab = open_tab("/")
-  tick(tab, "Camera mast", ["Sign"])
-  tick(tab, "Hopper", ["Only with Shooter", "Sign"])
-  tick(tab, "Shooter", ["Never with Hopper", "Sign"])
+  sign(tab, "Camera mast")
+  tick_and_sign(tab, "Hopper", ["Only with Shooter"])
+  tick_and_sign(tab, "Shooter", ["Never with Hopper"])
   expect tab.count(role(:alert)) == 0
   warning = "Hopper (E) is in no permitted setup."
   expect tally(tab) == "18 legal setups out of 32 permitted" and tab.has_text(role(:alert), warning)

@@ -1,6 +1,7 @@
 // Compares the packet that the page draws with a plain model of it, on generated forms.
 import json
 import test_tabs { BrowserTab, css, open_tab }
+import ../helpers { column }
 import ../rules/robot { Frame, Robot, base_id }
 import ../rules/rulebook { Rulebook }
 import ../rules/section { Circuit, Facts, Mount, Pairing, Reach, Role, Section }
@@ -160,10 +161,6 @@ fn listings_by_model(sketches: [Sketch], limits: [Int], ties: [Tie]) -> List<Lis
   }
 
   legal
-}
-
-fn column(tab: BrowserTab, table: Str, number: Int) -> List<Text> {
-  tab.texts(css("#{table} tbody td:nth-child({number})"))
 }
 
 fn expect_setups(tab: BrowserTab, legal: [Listing]) {

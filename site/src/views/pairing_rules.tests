@@ -1,10 +1,9 @@
 import test_tabs { css, role }
 import ../helpers {
-  downloaded, enter, go_to, notes, open_as, open_file, open_section, open_with, remove, rules_shown,
-  smallest_failures, start_with, tiles, tally, tick, ticked, unsigned,
+  downloaded, enter, go_to, notes, offered, open_as, open_file, open_section, open_with, remove,
+  rules_shown, smallest_failures, start_with, tally, tick, tick_and_sign, ticked, tiles, unsigned,
 }
 import ../rules/sample { sample_robot }
-import ../rules/section { Facts }
 
 with test_tabs
 
@@ -51,8 +50,8 @@ test "a section shows the other sections' rules that name it, whatever its name 
 test "the offer of a removal names the sections whose rules it's in, and taking it unsigns them" {
   set_time_limit(2m)
   (me, her) = (open_as("me"), open_as("her"))
-  tick(me, "Hopper", ["Only with Shooter", "Sign"])
-  tick(me, "Climber", ["Never with Shooter", "Sign"])
+  tick_and_sign(me, "Hopper", ["Only with Shooter"])
+  tick_and_sign(me, "Climber", ["Never with Shooter"])
   remove(her, "Shooter")
   open_file(me, downloaded(her))
   expect ticked(me) == ["Shooter"]
@@ -69,7 +68,7 @@ test "an entry for an attachment that the form lacks isn't a blank, and can be u
   rule = each("Only with", "Never with")
   (me, her) = (open_as("me"), open_as("her"))
   remove(me, "Shooter")
-  tick(her, "Hopper", ["{rule} Shooter", "Sign"])
+  tick_and_sign(her, "Hopper", ["{rule} Shooter"])
   open_file(me, downloaded(her))
   me.click("Merge")
   go_to(me, "Hopper")
@@ -82,9 +81,9 @@ test "a teammate's rule comes with her section, and the Rulebook counts only wha
   set_time_limit(2m)
   (me, her) = (open_as("me"), open_as("her"))
   enter(me, "Team name", "Owls")
-  tick(her, "Climber", ["Never with Shooter", "Sign"])
+  tick_and_sign(her, "Climber", ["Never with Shooter"])
   open_file(me, downloaded(her))
-  expect me.texts(css(".offers b")) == ["Climber", "Team details"] and ticked(me) == ["Climber"]
+  expect offered(me) == ["Climber", "Team details"] and ticked(me) == ["Climber"]
   expect notes(me, "Climber")
     == ["Theirs is newer. They differ in pairing rules.", "Never with Shooter would be added."]
   me.click("Merge")
@@ -98,8 +97,8 @@ test "a teammate's rule comes with her section, and the Rulebook counts only wha
 test "removing an attachment ends the rules that named it, and one Undo brings them back signed" {
   set_time_limit(2m)
   tab = open_as("me")
-  tick(tab, "Hopper", ["Only with Shooter", "Sign"])
-  tick(tab, "Climber", ["Never with Shooter", "Sign"])
+  tick_and_sign(tab, "Hopper", ["Only with Shooter"])
+  tick_and_sign(tab, "Climber", ["Never with Shooter"])
   expect tally(tab) == "19 legal setups out of 32 permitted"
   remove(tab, "Shooter")
   expect unsigned(tab) == ["Climber", "Hopper", "Camera mast"]
@@ -143,7 +142,7 @@ test "odd entries from a file that was edited by hand ask nothing, or else can b
   var robot = sample_robot()
   pairing = Pairing { only_with: ["lost", "air", "lost"], never_with: ["hopper"] }
   for id in ["base", "air", "hopper"] {
-    robot.describe(id, Facts { ..(robot.section(id)?.facts else Facts {}), pairing }, Clock.now())
+    robot.revise(id, Clock.now(), it => it.pairing = copy pairing)
   }
 
   tab = open_with(robot)
@@ -154,7 +153,8 @@ test "odd entries from a file that was edited by hand ask nothing, or else can b
     "Hopper (E) is never with Hopper (E).",
   ]
 
-  tick(tab, "Hopper", ["Never with Hopper", css(".pairing .danger + .danger input")])
+  tick(tab, "Hopper", ["Never with Hopper"])
+  tab.click(css(".pairing .danger + .danger input"))
   tick(tab, "Hopper", ["Only with a missing attachment"])
   expect tally(tab) == "27 legal setups out of 64"
 }

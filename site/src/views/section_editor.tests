@@ -1,14 +1,10 @@
-import test_tabs { BrowserTab, css, open_blank_tab, role }
-import ../helpers { Press, enter, go_to, open_section, press }
+import test_tabs { BrowserTab, css, role }
+import ../helpers {
+  Press, blank_tab_for, column, enter, go_to, open_section, press, stamp, tick_and_sign,
+  weight_in_packet,
+}
 
 with test_tabs
-
-// Goes to the packet, and reads the weight of the setup CD.
-fn weight_of_cd(tab: BrowserTab) -> Text {
-  tab.click("Packet")
-  at = tab.texts(css("#setups tbody td:first-child")).find("CD") else panic("CD is legal")
-  tab.texts(css("#setups tbody td:nth-child(3)"))[at]
-}
 
 // The claw needs a second air supply in place of the first, and every section is signed.
 fn with_two_air_supplies() -> BrowserTab {
@@ -22,17 +18,14 @@ fn with_two_air_supplies() -> BrowserTab {
   }
 
   tab.click("Sign")
-  go_to(tab, "Claw arm")
-  tab.click("Air supply (2,380 g)")
-  tab.click("air supply (2,380 g)")
-  tab.click("Sign")
+  tick_and_sign(tab, "Claw arm", ["Air supply (2,380 g)", "air supply (2,380 g)"])
   tab
 }
 
 test "two shared parts with one name are pointed out, until Keep this one makes them one" {
   set_time_limit(2m)
   tab = with_two_air_supplies()
-  expect (weight_of_cd(tab), tab.texts(css(".stamp"))) == ("46,395", ["Draft"])
+  expect (weight_in_packet(tab, "CD"), stamp(tab)) == ("46,395", "Draft")
   expect tab.has_text(role(:alert), "2 shared parts are named “Air supply”")
   for title in ["air supply", "Air supply"] {
     go_to(tab, title)
@@ -40,11 +33,11 @@ test "two shared parts with one name are pointed out, until Keep this one makes 
   }
 
   tab.click("Keep this one")
-  expect tab.count(role(:alert)) == 0 and weight_of_cd(tab) == "44,015"
-  expect tab.texts(css("#pieces tbody td:first-child"))[7..] == ["Air supply"]
+  expect tab.count(role(:alert)) == 0 and weight_in_packet(tab, "CD") == "44,015"
+  expect column(tab, "pieces", 1)[7..] == ["Air supply"]
   expect tab.texts(css("[role=status] a")) == ["Claw arm"] and tab.count(role(:alert)) == 0
   tab.click("Undo")
-  expect weight_of_cd(tab) == "46,395" and tab.texts(css("[role=status] a")).is_empty()
+  expect weight_in_packet(tab, "CD") == "46,395" and tab.texts(css("[role=status] a")).is_empty()
 }
 
 test "renaming one of two namesakes settles it" {
@@ -54,7 +47,7 @@ test "renaming one of two namesakes settles it" {
   enter(tab, "Name", "Second tank")
   expect tab.count(role(:alert)) == 0
   tab.click("Sign")
-  expect (weight_of_cd(tab), tab.texts(css(".stamp"))) == ("46,395", ["Team signed"])
+  expect (weight_in_packet(tab, "CD"), stamp(tab)) == ("46,395", "Team signed")
 }
 
 test "Sign stays under the pointer when the name that's being typed brings up the warning" {
@@ -77,8 +70,7 @@ test "a press on Sign renames and signs, when the name makes the title longer or
     (Press.click, 1366, "Camera mast with ring light and sensor"),
   )
 
-  tab = open_blank_tab()
-  if how == :tap { tab.add_touch_screen() }
+  tab = blank_tab_for(how)
   tab.resize(width, 800)
   tab.visit("/?screen=sections&id=mast")
   for name in [long_name, "Mast"] {

@@ -1,7 +1,6 @@
 import test_tabs { css }
 import ../helpers { enter, open_section, open_with, smallest_failures }
 import ../rules/sample { sample_robot }
-import ../rules/section { Facts }
 
 with test_tabs
 
@@ -181,7 +180,7 @@ test "a shared part only weighs on the setups that need it" {
 
 test "a base that lists a shared part fails until that's cleared" {
   var robot = sample_robot()
-  robot.describe("base", Facts { ..robot.sections[0].facts, needs: ["air"] }, Clock.now())
+  robot.revise("base", Clock.now(), it => it.needs = ["air"])
   tab = open_with(robot)
   expect tab.texts(css(".failure li"))
     == ["Unfinished: Drive base lists a shared part, which only an attachment can need."]

@@ -130,7 +130,9 @@ test "a setup that isn't permitted is marked, and the bench measures it and name
 
   // EF has a clash of ports too, but it's no failure. It keeps the Climber's Never with.
   tick(tab, "Climber", ["Always fitted", "Never with Hopper"])
-  tick(tab, "Camera mast", ["Never with Hopper", "Setups", "EF: Not permitted"])
+  tick(tab, "Camera mast", ["Never with Hopper"])
+  tab.click("Setups")
+  tab.click("EF: Not permitted")
   expect tab.texts(css(".verdict li")) == [
     "Climber (C) is always fitted.",
     "Hopper (E) goes only with Shooter (B).",

@@ -1,7 +1,5 @@
-import test_tabs { BrowserTab, css, open_blank_tab, open_tab, role, wait }
-import ../helpers { Press, open_section, press }
-import ../rules/rulebook { Measure }
-import ../rules/section { Wire }
+import test_tabs { BrowserTab, css, open_tab, role, wait }
+import ../helpers { Press, blank_tab_for, limit_fields, open_section, press }
 
 with test_tabs
 
@@ -50,9 +48,7 @@ fn fields_of_base() -> List<NumberField> {
 }
 
 fn fields_of_rulebook() -> List<NumberField> {
-  labels =
-    Measure.all.map(it => "{it.label} limit") + Wire.all.map(it => "Largest breaker for {it.label}")
-  labels.map(label => NumberField {
+  limit_fields().map(label => NumberField {
     label,
     takes: "from 0 to 1,000,000",
     wrong: ["", "9.5", "1000001"],
@@ -64,8 +60,7 @@ test "any number that's turned down gets a notice, and the press that left it si
   how = each(Press.click, Press.double_click, Press.tap)
   (screen, fields) =
     each(("sections&id=base", fields_of_base()), ("rulebook", fields_of_rulebook()))
-  tab = open_blank_tab()
-  if how == :tap { tab.add_touch_screen() }
+  tab = blank_tab_for(how)
   tab.set_frame_rate(1)
   tab.visit("/?screen={screen}")
   expect fields.size == tab.count(css("main input[inputmode=numeric]"))

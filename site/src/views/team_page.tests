@@ -1,5 +1,7 @@
-import test_tabs { BrowserTab, css, open_blank_tab, open_tab, role }
-import ../helpers { Press, count_typed_fields, enter, open_section, press, typed_fields_of_base }
+import test_tabs { BrowserTab, css, open_tab, role }
+import ../helpers {
+  Press, blank_tab_for, count_typed_fields, enter, open_section, press, typed_fields_of_base,
+}
 
 with test_tabs
 
@@ -66,8 +68,7 @@ fn is_base_signed(tab: BrowserTab) -> Bool { tab.count(css("nav a[href$=base] .s
 test "Sign and Unsign do what they say, whatever is still being typed" {
   set_time_limit(5m)
   how = each(Press.click, Press.double_click, Press.tap)
-  tab = open_blank_tab()
-  if how == :tap { tab.add_touch_screen() }
+  tab = blank_tab_for(how)
   tab.visit("/?screen=sections&id=base")
   fields = typed_fields_of_base()
   expect fields.size == count_typed_fields(tab)
