@@ -150,6 +150,22 @@ pub fn start_with(student: Str, attachments: [Str]) -> BrowserTab {
   tab
 }
 
+// The claw needs a second air supply in place of the first, and every section is signed.
+pub fn open_two_air_supplies() -> BrowserTab {
+  tab = open_section("mast")
+  tab.click("Sign")
+  tab.click("Add a shared part")
+  for (field, text) in [
+    ("Name", "air supply"), ("Weight", "2380"), ("Height", "360"), ("Student", "Zed"),
+  ] {
+    enter(tab, field, text)
+  }
+
+  tab.click("Sign")
+  tick_and_sign(tab, "Claw arm", ["Air supply (2,380 g)", "air supply (2,380 g)"])
+  tab
+}
+
 // The sample's base with eight attachments, which each have their own mount and draw no power.
 pub fn robot_with_eight(name: fn(Int) -> Text, grams: fn(Int) -> Int) -> Robot {
   sample = sample_robot()

@@ -39,20 +39,3 @@ test "a limit that's erased keeps its value" {
   tab.focus("Length limit")
   expect tab.value("Weight limit") == "52000"
 }
-
-test "any change to the rulebook takes its signature off" {
-  set_time_limit(2m)
-  tab = open_tab("/?screen=rulebook")
-  for field in ["Student", "Motors limit", "Largest breaker for 22 AWG"] {
-    expect tab.is_enabled("Unsign")
-    enter(tab, field, "21")
-    expect tab.is_disabled("Unsign")
-    tab.click("Sign")
-  }
-
-  tab.click("Restore the sample limits")
-  expect tab.is_disabled("Unsign")
-  tab.click("Undo")
-  tab.click("Unsign")
-  expect tab.is_enabled("Sign")
-}

@@ -1,7 +1,93 @@
+// Every test of the Student field, Sign and Unsign is here, for a section and for the rulebook.
 import test_tabs { BrowserTab, css, open_tab, role, wait }
-import ../helpers { Press, blank_tab_for, limit_fields, open_section, press }
+import ../helpers {
+  Press, blank_tab_for, count_typed_fields, enter, go_to, limit_fields, open_section,
+  open_two_air_supplies, press, typed_fields_of_base,
+}
 
 with test_tabs
+
+fn progress(tab: BrowserTab) -> Text { tab.texts(css(".signature p")).join("") }
+
+test "a section can't be signed until it has a student and no blanks" {
+  tab = open_section("base")
+  tab.click("Add a shared part")
+  expect tab.is_disabled("Sign") and progress(tab) == "Put your name here to take this section."
+  enter(tab, "Student", " Ada ")
+  expect tab.value("Student") == "Ada"
+  expect tab.is_disabled("Sign") and progress(tab) == "Fill in the blanks, and then sign."
+  enter(tab, "Weight", "10")
+  enter(tab, "Height", "10")
+  tab.click("Sign")
+  expect progress(tab) == "Signed. Any change takes the signature off."
+  expect tab.is_focused(css("#progress"))
+}
+
+test "a change takes the signature off, and so does a new student" {
+  tab = open_section("claw")
+  tab.click("Left mount")
+  tab.click("Sign")
+  tab.type("Student", "pri")
+  tab.click(role(:option, "Priya"))
+  expect tab.value("Student") == "Priya" and tab.is_enabled("Sign")
+  tab.click("Undo")
+  expect tab.value("Student") == "Diego" and tab.is_enabled("Unsign")
+}
+
+test "a student's name is kept when they leave the field without pressing Enter" {
+  tab = open_section("claw")
+  tab.type("Student", "Zed")
+  tab.click("Setups")
+  tab.back()
+  expect tab.value("Student") == "Zed"
+}
+
+test "any change to the rulebook takes its signature off" {
+  set_time_limit(2m)
+  tab = open_tab("/?screen=rulebook")
+  for field in ["Student", "Motors limit", "Largest breaker for 22 AWG"] {
+    expect tab.is_enabled("Unsign")
+    enter(tab, field, "21")
+    expect tab.is_disabled("Unsign")
+    tab.click("Sign")
+  }
+
+  tab.click("Restore the sample limits")
+  expect tab.is_disabled("Unsign")
+  tab.click("Undo")
+  tab.click("Unsign")
+  expect tab.is_enabled("Sign")
+}
+
+// The rest press Sign while an entry is still being typed.
+
+test "Unsign doesn't sign a weight that's still being typed" {
+  tab = open_section("claw")
+  tab.type("Weight", "1")
+  tab.click("Unsign")
+  expect tab.value("Weight") == "1"
+  expect progress(tab) == "Sign when you've checked it against the real robot."
+}
+
+fn is_base_signed(tab: BrowserTab) -> Bool { tab.count(css("nav a[href$=base] .success")) == 1 }
+
+test "Sign and Unsign do what they say, whatever is still being typed" {
+  set_time_limit(5m)
+  how = each(Press.click, Press.double_click, Press.tap)
+  tab = blank_tab_for(how)
+  tab.visit("/?screen=sections&id=base")
+  fields = typed_fields_of_base()
+  expect fields.size == count_typed_fields(tab)
+
+  for field in fields {
+    tab.type(field, "21")
+    press(tab, how, "Unsign")
+    expect (field, tab.value(field), is_base_signed(tab)) == (field, "21", false)
+    tab.type(field, "22")
+    press(tab, how, "Sign")
+    expect (field, tab.value(field), is_base_signed(tab)) == (field, "22", true)
+  }
+}
 
 test "Sign signs nothing if the weight that's being typed is turned down" {
   tab = open_section("mast")
@@ -119,4 +205,52 @@ test "Sign stays put when the entry ends the warning about a form that couldn't 
   expect tab.count(role(:alert)) == 1
   expect_sign_stays_put(tab, "Student", "Zed")
   expect tab.count(role(:alert)) == 0
+}
+
+test "Sign stays under the pointer when the name that's being typed brings up the warning" {
+  set_time_limit(2m)
+  tab = open_two_air_supplies()
+  go_to(tab, "air supply")
+  enter(tab, "Name", "Second tank")
+  tab.resize(1280, 800)
+  tab.type("Name", "AIR SUPPLY")
+  before = tab.bounding_box("Sign")
+  tab.click("Sign")
+  expect tab.count(role(:alert)) == 1 and tab.is_enabled("Unsign")
+  expect tab.bounding_box("Sign") == before
+}
+
+test "a press on Sign renames and signs, when the name makes the title longer or shorter" {
+  set_time_limit(2m)
+  (how, width, long_name) = each(
+    (Press.tap, 390, "Camera mast with ring light"),
+    (Press.click, 1366, "Camera mast with ring light and sensor"),
+  )
+
+  tab = blank_tab_for(how)
+  tab.resize(width, 800)
+  tab.visit("/?screen=sections&id=mast")
+  for name in [long_name, "Mast"] {
+    tab.type("Name", name)
+    press(tab, how, "Sign")
+    expect (name, tab.is_enabled("Unsign")) == (name, true)
+    tab.reload()
+    expect tab.texts(css("h1")) == [name] and tab.is_enabled("Unsign")
+  }
+}
+
+test "the titles follow a name as it's typed, and it's still saved as one step when it's left" {
+  tab = open_section("mast")
+  titles = css("h1, nav [aria-current] .title")
+  tab.type("Name", " ")
+  expect tab.texts(titles) == ["Attachment F", "Attachment F"]
+  tab.type("Name", " Light pole ")
+  expect tab.texts(titles) == ["Light pole", "Light pole"] and tab.is_disabled("Undo")
+  tab.press("enter")
+  expect tab.value("Name") == "Light pole"
+  tab.click("Undo")
+  expect tab.texts(titles) == ["Camera mast", "Camera mast"] and tab.is_disabled("Undo")
+  tab.type("Name", "Pole")
+  go_to(tab, "Hopper")
+  expect tab.texts(titles) == ["Hopper", "Hopper"] and tab.texts(css("nav .title")).has("Pole")
 }
