@@ -1,8 +1,9 @@
+// One student at the Team file menu and its dialog, with a file that's ready to hand. A test that
+// follows two or more students as they pass files belongs in team_file.tests.
 import json
 import test_tabs { css, open_tab, role, wait }
 import ../helpers {
   column, downloaded, enter, offered, open_file, open_section, open_with, pick, smallest_failures,
-  ticked,
 }
 import ../rules/rulebook { Rulebook }
 import ../rules/section { Facts, Section }
@@ -121,23 +122,6 @@ test "a merge says which attachment there was no room for" {
   expect tab.has_text(css(".toast"), "so it left out Horn.")
 }
 
-test "a teammate's signature reaches the packet under their own name" {
-  set_time_limit(2m)
-  teammate = open_tab("/?screen=sections&id=mast", browser: "teammate")
-  enter(teammate, "Student", "Zed")
-  teammate.click("Sign")
-
-  tab = open_section("claw")
-  enter(tab, "Weight", "3900")
-  tab.click("Sign")
-  open_file(tab, downloaded(teammate))
-  tab.click("Merge")
-  tab.click("Packet")
-  expect tab.texts(css(".stamp")) == ["Team signed"]
-  expect tab.texts(css("#pieces tbody td:last-child"))
-    == ["Maya", "Diego", "Priya", "Sam", "Diego", "Noor", "Zed", "Sam"]
-}
-
 test "a merge keeps what another tab saved while its dialog was open" {
   set_time_limit(2m)
   (tab, other) = (open_section("intake"), open_section("hopper"))
@@ -147,62 +131,6 @@ test "a merge keeps what another tab saved while its dialog was open" {
   tab.click("Merge")
   tab.click("Packet")
   expect column(tab, "pieces", 2)[1..6] == ["4,000 g", "3,000 g", "6,210 g", "3,975 g", "2,000 g"]
-}
-
-test "a mistake that a teammate sent and then undid is put right by their next file" {
-  set_time_limit(2m)
-  teammate = open_tab("/?screen=sections&id=shooter", browser: "teammate")
-  enter(teammate, "Weight", "864")
-  teammate.click("Sign")
-  tab = open_section("shooter")
-  open_file(tab, downloaded(teammate))
-  expect tab.value("Weight") == "864"
-
-  teammate.click("Undo")
-  teammate.click("Undo")
-  open_file(tab, downloaded(teammate))
-  expect tab.texts(css(".offers small"))
-    == ["Theirs is newer. They differ in weight.", "Weight: 864 g here, 8,640 g in the file."]
-  tab.click("Merge")
-  expect tab.value("Weight") == "8640"
-}
-
-test "an Undo or a Redo is ticked after any tab's download, and ticks nothing else" {
-  set_time_limit(2m)
-  teammate = open_tab("/?screen=sections&id=base", browser: "teammate")
-  other = open_tab("/", browser: "teammate")
-  enter(teammate, "Frame length", "700")
-  enter(teammate, "Frame length", "600")
-  tab = open_section("base")
-  open_file(tab, downloaded(other))
-  tab.click(css("nav .title", text: "Hopper"))
-  enter(tab, "Weight", "2000")
-  tab.back()
-
-  for (step, length) in [("Undo", "700"), ("Redo", "600")] {
-    wait(1m)
-    teammate.click(step)
-    open_file(tab, downloaded(other))
-    expect ticked(tab) == ["Drive base"]
-    tab.click("Merge")
-    expect tab.value("Frame length") == length
-  }
-}
-
-test "a slip that's undone before it's sent doesn't outrank a teammate's work" {
-  tab = open_section("shooter")
-  enter(tab, "Weight", "9000")
-  teammate = open_tab("/?screen=sections&id=shooter", browser: "teammate")
-  _ = downloaded(teammate)
-  wait(1m)
-  enter(teammate, "Weight", "1")
-  teammate.click("Undo")
-  open_file(tab, downloaded(teammate))
-  expect tab.texts(css(".offers small")) == [
-    "Yours is newer. They differ in weight, signature.",
-    "Weight: 9,000 g here, 8,640 g in the file.",
-    "Signature: unsigned here, signed in the file.",
-  ]
 }
 
 test "a merge doesn't overwrite a newer weight that another tab saved while its dialog was open" {

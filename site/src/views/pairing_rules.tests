@@ -1,7 +1,7 @@
-import test_tabs { css, role }
+import test_tabs { css }
 import ../helpers {
-  downloaded, enter, go_to, notes, offered, open_as, open_file, open_section, open_with, remove,
-  rules_shown, smallest_failures, start_with, tally, tick, tick_and_sign, ticked, tiles, unsigned,
+  enter, go_to, open_as, open_section, open_with, remove, rules_shown, tally, tick, tick_and_sign,
+  unsigned,
 }
 import ../rules/sample { sample_robot }
 
@@ -47,53 +47,6 @@ test "a section shows the other sections' rules that name it, whatever its name 
     == ["Cannon (B) goes only with all of Roller intake (A) and Claw arm (D)."]
 }
 
-test "the offer of a removal names the sections whose rules it's in, and taking it unsigns them" {
-  set_time_limit(2m)
-  (me, her) = (open_as("me"), open_as("her"))
-  tick_and_sign(me, "Hopper", ["Only with Shooter"])
-  tick_and_sign(me, "Climber", ["Never with Shooter"])
-  remove(her, "Shooter")
-  open_file(me, downloaded(her))
-  expect ticked(me) == ["Shooter"]
-  expect notes(me, "Shooter")[1..] == ["In your form it's in the pairing rules of Climber, Hopper."]
-  me.click("Merge")
-  expect me.count(css(".pairing input:checked")) == 0
-  expect unsigned(me) == ["Climber", "Hopper", "Camera mast"]
-  me.click("Undo")
-  expect unsigned(me) == ["Camera mast"]
-}
-
-test "an entry for an attachment that the form lacks isn't a blank, and can be unticked" {
-  set_time_limit(2m)
-  rule = each("Only with", "Never with")
-  (me, her) = (open_as("me"), open_as("her"))
-  remove(me, "Shooter")
-  tick_and_sign(her, "Hopper", ["{rule} Shooter"])
-  open_file(me, downloaded(her))
-  me.click("Merge")
-  go_to(me, "Hopper")
-  expect me.is_checked("{rule} a missing attachment") and me.is_enabled("Unsign")
-  me.click("{rule} a missing attachment")
-  expect me.count(css(".pairing input:checked")) == 0 and me.is_enabled("Sign")
-}
-
-test "a teammate's rule comes with her section, and the Rulebook counts only what it permits" {
-  set_time_limit(2m)
-  (me, her) = (open_as("me"), open_as("her"))
-  enter(me, "Team name", "Owls")
-  tick_and_sign(her, "Climber", ["Never with Shooter"])
-  open_file(me, downloaded(her))
-  expect offered(me) == ["Climber", "Team details"] and ticked(me) == ["Climber"]
-  expect notes(me, "Climber")
-    == ["Theirs is newer. They differ in pairing rules.", "Never with Shooter would be added."]
-  me.click("Merge")
-  expect unsigned(me) == ["Camera mast"]
-  expect tally(me) == "24 legal setups out of 48 permitted" and smallest_failures(me) == "AC AD EF"
-  me.click("Rulebook")
-  expect me.texts(css(".effect"))[0] == "4 setups over. Closest legal: BDE, at 49,175 g."
-  expect me.count(css(".limit:first-child circle")) == 48
-}
-
 test "removing an attachment ends the rules that named it, and one Undo brings them back signed" {
   set_time_limit(2m)
   tab = open_as("me")
@@ -113,29 +66,6 @@ test "removing an attachment ends the rules that named it, and one Undo brings t
   go_to(tab, "Shooter")
   expect rules_shown(tab)
     == ["Climber (C) is never with Shooter (B).", "Hopper (E) goes only with Shooter (B)."]
-}
-
-test "a missing attachment counts as never fitted, until it arrives under another letter" {
-  set_time_limit(2m)
-  (me, her) = (start_with("me", ["Ramp"]), start_with("her", ["Horn", "Flag"]))
-  her.click("Only with Horn")
-  file = downloaded(her)
-  open_file(me, file)
-  me.click(role(:checkbox, "Horn"))
-  me.click("Merge")
-  go_to(me, "Flag")
-  expect me.is_checked("Only with a missing attachment") and not me.is_checked("Only with Ramp")
-  expect me.has_text(css("aside [role=alert]"), "Flag (B) is in no permitted setup.")
-  expect tiles(me, "not_permitted") == "B AB" and tally(me) == "0 legal setups out of 2 permitted"
-  me.click("Packet")
-  expect rules_shown(me) == ["Flag (B) goes only with a missing attachment."]
-
-  open_file(me, file)
-  expect ticked(me) == ["Horn"]
-  me.click("Merge")
-  expect rules_shown(me) == ["Flag (B) goes only with Horn (C)."]
-  expect tiles(me, "not_permitted") == "B AB" and tally(me) == "0 legal setups out of 6 permitted"
-  expect me.count(css("main [role=alert]")) == 0
 }
 
 test "odd entries from a file that was edited by hand ask nothing, or else can be unticked" {
