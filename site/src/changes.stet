@@ -47,26 +47,24 @@ pub fn entries_back(mine: Robot, theirs: Robot, chosen: [Part]) -> List<Text> {
 pub fn consequences(mine: Robot, theirs: Robot, part: Part, chosen: [Part]) -> List<Text> {
   match part {
     :rulebook => limit_changes(mine.rulebook, theirs.rulebook)
-    :removal(id) => {
-      users = mine.attachments().filter(it => it.facts.needs.has(id)).map(it => it.title())
-      namers = mine.in_order()
-        .filter(it => it.id != id and it.facts.pairing.names(id))
-        .map(it => it.title())
-      var lines = List<Text>()
-      if not users.is_empty() {
-        lines.push("In your form it's needed by {users.join(", ")}.")
-      }
-
-      if not namers.is_empty() {
-        lines.push("In your form it's in the pairing rules of {namers.join(", ")}.")
-      }
-
-      lines
-    }
+    :removal(id) => mentions(mine, id)
     :section(id) =>
       section_changes(mine, theirs, id, chosen) + letter_change(mine, theirs, id, chosen)
     :team => []
   }
+}
+
+// Says which sections have an entry for one that the file has removed.
+fn mentions(mine: Robot, id: Str) -> List<Text> {
+  users = mine.attachments().filter(it => it.facts.listings_of(id).has(:needs))
+  namers = mine.in_order()
+    .filter(it => it.id != id and it.facts.listings_of(id).any(listing => listing.is_pairing_rule))
+
+  [("needed by", users), ("in the pairing rules of", namers)]
+    .filter(((_, sections)) => not sections.is_empty())
+    .map(
+      ((how, sections)) => "In your form it's {how} {sections.map(it => it.title()).join(", ")}."
+    )
 }
 
 fn letter_change(mine: Robot, theirs: Robot, id: Str, chosen: [Part]) -> List<Text> {

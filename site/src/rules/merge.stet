@@ -2,7 +2,7 @@
 import ./overruled { give_entries_back, has_entries_back }
 import ./robot { Frame, Robot, Team, base_id, without_mention }
 import ./rulebook { Rulebook, Signoff }
-import ./section { Facts, Mount, Pairing, Section, is_later, with_lists_of }
+import ./section { Facts, Listing, Mount, Section, is_later, with_lists_of }
 import ./setup { Letter }
 
 pub type Part = team | rulebook | section(id: Text) | removal(id: Text)
@@ -193,17 +193,21 @@ fn differences(a: Section, b: Section) -> List<Str> {
     ("reach", x.reach != y.reach),
     ("mounts", ticks_differ(x.mounts, y.mounts)),
     ("wiring", x.circuits != y.circuits),
-    ("shared parts", ticks_differ(x.needs, y.needs)),
-    ("pairing rules", pairings_differ(x.pairing, y.pairing)),
+    ("shared parts", lists_differ(x, y, :needs)),
+    ("pairing rules", pairings_differ(x, y)),
     ("student", a.owner != b.owner),
     ("signature", a.is_signed != b.is_signed),
   ])
 }
 
-fn pairings_differ(a: Pairing, b: Pairing) -> Bool {
-  (a.is_always_fitted, a.quorum) != (b.is_always_fitted, b.quorum)
-    or ticks_differ(a.only_with, b.only_with)
-    or ticks_differ(a.never_with, b.never_with)
+fn pairings_differ(a: Facts, b: Facts) -> Bool {
+  a.pairing.is_always_fitted != b.pairing.is_always_fitted
+    or a.pairing.quorum != b.pairing.quorum
+    or Listing.all.any(it => it.is_pairing_rule and lists_differ(a, b, it))
+}
+
+fn lists_differ(a: Facts, b: Facts, listing: Listing) -> Bool {
+  ticks_differ(a.ids(listing), b.ids(listing))
 }
 
 fn frames_differ(a: Frame, b: Frame) -> Bool {

@@ -2,7 +2,7 @@ import json
 import ./inspection { problems }
 import ./robot { Frame, base_id }
 import ./sample { sample_robot }
-import ./section { Facts, Mount, Role }
+import ./section { Facts, Mount, Pairing, Role }
 import ./setup { Setup }
 
 fn weigh(edit robot: Robot, id: Str, grams: Int, now: Moment) {

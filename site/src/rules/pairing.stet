@@ -1,23 +1,21 @@
 // Which combinations the team's pairing rules permit.
 import ./legality { can_be_built, is_attached, is_permitted, is_shut_out, keeps, states }
 import ./robot { Robot }
-import ./section { Pairing, Section }
+import ./section { Listing, Section }
 import ./setup { Setup }
 import ./survey { is_listed_once_by_size, setups_within }
 
-pub type Kind = always_fitted | only_with | never_with
+pub table Kind  | listing: Listing? {
+  always_fitted | none
+  only_with     | Listing.only_with
+  never_with    | Listing.never_with
+}
 
 // One of an attachment's three rules.
 pub data Rule { section: Section, kind: Kind }
 
 // The ids of the attachments that a rule names.
-pub fn Rule.others(self) -> List<Text> {
-  match @kind {
-    :always_fitted => []
-    :only_with => @section.facts.pairing.only_with
-    :never_with => @section.facts.pairing.never_with
-  }
-}
+pub fn Rule.others(self) -> List<Text> { @section.facts.ids(@kind.listing else return []) }
 
 // The rules that are switched on, in the order of their attachments' letters.
 pub fn stated_rules(robot: Robot) -> List<Rule> {

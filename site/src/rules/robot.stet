@@ -189,10 +189,7 @@ pub fn Robot.remove(edit self, id: Str, now: Moment, made_at: Moment? = none) {
     }
 
     if @sections[i].facts.names(id) {
-      edit facts = @sections[i].facts
-      facts.needs = facts.needs.filter(it => it != id)
-      facts.pairing.only_with = facts.pairing.only_with.filter(it => it != id)
-      facts.pairing.never_with = facts.pairing.never_with.filter(it => it != id)
+      @sections[i].facts.forget(id)
       @sections[i].mark_changed(now)
     }
   }

@@ -67,8 +67,6 @@ pub data Pairing {
   never_with: List<Text> = [],
 }
 
-pub fn Pairing.names(self, id: Str) -> Bool { @only_with.has(id) or @never_with.has(id) }
-
 // What a student writes about a piece. A measurement that nobody has taken yet is none.
 pub data Facts {
   name: Text = "",
@@ -81,18 +79,14 @@ pub data Facts {
   pairing: Pairing = Pairing {},
 }
 
-// Whether any of the lists has this section's id.
-pub fn Facts.names(self, id: Str) -> Bool {
-  claim result == (@needs.has(id) or @pairing.only_with.has(id) or @pairing.never_with.has(id))
-
-  @needs.has(id) or @pairing.names(id)
-}
-
-// The lists in which a section can name another.
-pub table Listing | label: Str {
-  needs           | "Shared part"
-  only_with       | "Only with"
-  never_with      | "Never with"
+// The three lists in which a section can name another. Code that edits, compares or draws a list
+// goes by its Listing. A list is read by its field only for what it alone means, such as what a
+// setup weighs or what a rule permits, and in claims, so that they don't share a slip with the
+// code.
+pub table Listing | label: Str    | is_pairing_rule: Bool {
+  needs           | "Shared part" | false
+  only_with       | "Only with"   | true
+  never_with      | "Never with"  | true
 }
 
 pub data Entry { listing: Listing, id: Text }
@@ -111,6 +105,22 @@ pub fn Facts.entries(self) -> List<Entry> {
   claim every entry: Entry { result.has(entry) == @has(entry) }
 
   Listing.all.flat_map(listing => @ids(listing).map(id => Entry { listing, id }))
+}
+
+// The lists that have this section's id.
+pub fn Facts.listings_of(self, id: Str) -> List<Listing> {
+  Listing.all.filter(listing => @ids(listing).has(id))
+}
+
+pub fn Facts.names(self, id: Str) -> Bool {
+  claim result == (@needs.has(id) or @pairing.only_with.has(id) or @pairing.never_with.has(id))
+
+  Listing.all.any(listing => @ids(listing).has(id))
+}
+
+// Takes a section's id out of every list.
+pub fn Facts.forget(edit self, id: Str) {
+  for listing in Listing.all { @ids(listing).retain(it => it != id) }
 }
 
 // These facts, but with the other's three lists of ids.

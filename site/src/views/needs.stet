@@ -2,11 +2,11 @@
 import ../form
 import ../rules/section { Section }
 import ../words
-import ./entries { set_member }
+import ./entry_box { EntryBox }
 
 pub view Needs(section: Section) {
   live parts = form.robot.shared_parts()
-  live lost = section.facts.needs.filter(id => not @parts.any(part => part.id == id))
+  live lost = section.facts.ids(:needs).filter(id => not @parts.any(part => part.id == id))
 
   <fieldset>
     <legend>"Shared parts that it needs"</legend>
@@ -17,23 +17,15 @@ pub view Needs(section: Section) {
     }
     for part in @parts {
       <label>
-        <input
-          type="checkbox"
-          checked={section.facts.needs.has(part.id)}
-          on.change={set_need(section.id, part.id, checked)}
-        />
+        <EntryBox section={section} listing={:needs} named_id={part.id}/>
         "{part.title()} ({words.weight_of(part)})"
       </label>
     }
     for i, id in @lost key (i, id) {
       <label class="danger">
-        <input type="checkbox" checked={true} on.change={set_need(section.id, id, false)}/>
+        <EntryBox section={section} listing={:needs} named_id={id}/>
         "A part that isn't in this form"
       </label>
     }
   </fieldset>
-}
-
-fn set_need(id: Str, part_id: Str, is_needed: Bool) {
-  form.describe(id, it => set_member(edit it.needs, Text(part_id), is_needed))
 }

@@ -3,5 +3,5 @@
 .lists legend, h2 { font-size: 0.9rem }
 h2 { margin: 0.5rem 0 0.3rem }
 .lists label { align-items: center; overflow-wrap: anywhere }
-.lists input { margin-block: 0 }
+.lists :global(input) { margin-block: 0 }
 select { max-width: 14rem }

@@ -1,11 +1,9 @@
 // The part of an attachment's section that says what it may be combined with.
 import ../form
 import ../rules/pairing { stated_rules }
-import ../rules/section { Pairing, Quorum, Section }
-import ./entries { set_member }
+import ../rules/section { Listing, Quorum, Section }
+import ./entry_box { EntryBox }
 import ./tags { PieceTag, RuleList }
-
-data Tick { id: Text, is_on: Bool }
 
 pub view PairingRules(section: Section) {
   live naming_it = stated_rules(form.robot)
@@ -18,31 +16,21 @@ pub view PairingRules(section: Section) {
       <input
         type="checkbox"
         checked={pairing.is_always_fitted}
-        on.change={revise(id, it => it.is_always_fitted = checked)}
+        on.change={form.describe(id, it => it.pairing.is_always_fitted = checked)}
       />
       "Always fitted"
     </label>
     <div class="lists">
-      <Others
-        label="Only with"
-        own_id={id}
-        ticked={pairing.only_with}
-        on.tick={revise(id, it => set_member(edit it.only_with, value.id, value.is_on))}
-      >
+      <Others section={section} listing={:only_with}>
         <select
           aria-label="How many of those it needs"
           value={pairing.quorum}
-          on.change={revise(id, it => it.quorum = value)}
+          on.change={form.describe(id, it => it.pairing.quorum = value)}
         >
           for quorum in Quorum.all { <option value={quorum.name}>{quorum.label}</option> }
         </select>
       </Others>
-      <Others
-        label="Never with"
-        own_id={id}
-        ticked={pairing.never_with}
-        on.tick={revise(id, it => set_member(edit it.never_with, value.id, value.is_on))}
-      />
+      <Others section={section} listing={:never_with}/>
     </div>
     if not @naming_it.is_empty() {
       <div>
@@ -53,39 +41,37 @@ pub view PairingRules(section: Section) {
   </fieldset>
 }
 
-view Others(label: Str, own_id: Str, ticked: [Text], on.tick: Tick, children: view()) {
+view Others(section: Section, listing: Listing, children: view()) {
+  live ticked = section.facts.ids(listing)
+
   // A file that was edited by hand can have an attachment name itself, and that can be unticked.
-  live choices = form.robot.attachments().filter(it => it.id != own_id or ticked.has(it.id))
+  live choices = form.robot.attachments().filter(it => it.id != section.id or @ticked.has(it.id))
 
   <fieldset>
-    <legend>{label}</legend>
+    <legend>{listing.label}</legend>
     if @choices.is_empty() { <p class="muted">"There's no other attachment yet."</p> }
     for other in @choices {
       <label>
-        <input
-          type="checkbox"
-          aria-label="{label} {other.title()}"
-          checked={ticked.has(other.id)}
-          on.change={on.tick(Tick { id: other.id, is_on: checked })}
+        <EntryBox
+          section={section}
+          listing={listing}
+          named_id={other.id}
+          aria-label="{listing.label} {other.title()}"
         />
         <span class="named"><PieceTag role={other.role}/>{other.title()}</span>
       </label>
     }
-    for id in form.robot.missing_attachments(ticked) {
+    for id in form.robot.missing_attachments(@ticked) {
       <label class="danger">
-        <input
-          type="checkbox"
-          aria-label="{label} a missing attachment"
-          checked={true}
-          on.change={on.tick(Tick { id, is_on: false })}
+        <EntryBox
+          section={section}
+          listing={listing}
+          named_id={id}
+          aria-label="{listing.label} a missing attachment"
         />
         "A missing attachment, which isn't in this form"
       </label>
     }
     children()
   </fieldset>
-}
-
-fn revise(id: Str, change: pure fn(edit Pairing)) {
-  form.describe(id, it => change(edit it.pairing))
 }

@@ -4,6 +4,7 @@ import ../helpers {
   unsigned,
 }
 import ../rules/sample { sample_robot }
+import ../rules/section { Pairing }
 
 with test_tabs
 

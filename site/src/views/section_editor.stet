@@ -62,7 +62,7 @@ pub view SectionEditor(section: Section) {
     </NamesakeWarning>
     <Placement section={section}/>
     <Circuits section={section}/>
-    if section.role is :attachment(_) or not section.facts.needs.is_empty() {
+    if section.role is :attachment(_) or not section.facts.ids(:needs).is_empty() {
       <Needs section={section}/>
     }
     if section.role is :attachment(_) { <PairingRules section={section}/> }
