@@ -35,7 +35,7 @@ pub fn entries_back(mine: Robot, theirs: Robot, chosen: [Part]) -> List<Text> {
     })
 
     if changes.is_empty() { return none }
-    if section.is_signed or mine.section(section.id)?.is_signed == true {
+    if section.is_signed() or mine.section(section.id)?.is_signed() == true {
       changes.push("lose its signature")
     }
 
@@ -135,8 +135,8 @@ fn values_of(section: Section, frame: Frame) -> List<Value> {
       text: if facts.pairing.is_always_fitted { "yes" } else { "no" },
     },
     Value { label: "Only with", text: facts.pairing.quorum.label.lower_ascii() },
-    Value { label: "Student", text: section.owner },
-    Value { label: "Signature", text: if section.is_signed { "signed" } else { "unsigned" } },
+    Value { label: "Student", text: section.owner() },
+    Value { label: "Signature", text: if section.is_signed() { "signed" } else { "unsigned" } },
   ]
 }
 

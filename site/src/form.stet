@@ -1,4 +1,5 @@
 // The team's form, which is saved in the browser, and what the inspection makes of it.
+import format { Flat }
 import page
 import storage
 import extra/undo
@@ -7,6 +8,7 @@ import ./rules/robot { Frame, Robot, Team }
 import ./rules/rulebook { Rulebook }
 import ./rules/sample { sample_robot }
 import ./rules/section { Facts, Role, Section }
+import ./rules/signoff { Signoff }
 import ./rules/survey { survey }
 
 // A form that Undo or Redo can bring back, and how many downloads there had been when it was left.
@@ -88,7 +90,7 @@ fn bring_back(version: Version) {
 // Returns the new section's id, which is random so that it can't match a teammate's.
 pub fn add(role: Role) -> Text {
   id = page.uuid()
-  change((it, now) => it.add(Section { id, role, changed_at: now }))
+  change((it, now) => it.add(Section { id, role, signoff: Flat(Signoff { changed_at: now }) }))
   id
 }
 

@@ -2,7 +2,7 @@
 import fields { Fields }
 import ./rules/assembly { assemble }
 import ./rules/legality { is_at_most, limit_on, measures, pieces_of }
-import ./rules/progress { is_rulebook_signed, is_signed_off, progress_of, rulebook_progress }
+import ./rules/progress { is_rulebook_signed, is_signed_off, progress_of }
 import ./rules/readings { largest }
 import ./rules/robot { Robot }
 import ./rules/rulebook { Measure }
@@ -116,7 +116,7 @@ pub fn rulebook_signature(robot: Robot) -> Text {
     result == "The rulebook is not signed."
   }
 
-  if rulebook_progress(robot) != :signed { return "The rulebook is not signed." }
+  if robot.signoff.progress() != :signed { return "The rulebook is not signed." }
   "The rulebook is signed by {robot.signoff.owner}."
 }
 
@@ -141,7 +141,7 @@ spec fn describes_piece(row: PieceRow, robot: Robot, piece: Section) -> Bool {
       row.weight == "Not weighed"
     })
     and (if is_signed_off(robot, piece) {
-      row.signed == piece.owner
+      row.signed == piece.owner()
     } else {
       row.signed == "Not signed"
     })
@@ -166,7 +166,7 @@ fn piece_row(robot: Robot, piece: Section) -> PieceRow {
       Mount.all.filter(mount => piece.facts.mounts.has(mount)).map(it => Text(it.label))
     ),
     sharing: sharing_of(robot, piece),
-    signed: if progress_of(robot, piece) == :signed { piece.owner } else { "Not signed" },
+    signed: if progress_of(robot, piece) == :signed { piece.owner() } else { "Not signed" },
   }
 }
 

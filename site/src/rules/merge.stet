@@ -1,9 +1,10 @@
 // Brings a teammate's copy of the form together with this one, a whole section at a time.
 import ./overruled { give_entries_back, has_entries_back }
 import ./robot { Frame, Robot, Team, base_id, without_mention }
-import ./rulebook { Rulebook, Signoff }
-import ./section { Facts, Listing, Mount, Section, is_later, with_lists_of }
+import ./rulebook { Rulebook }
+import ./section { Facts, Listing, Mount, Section, with_lists_of, with_time }
 import ./setup { Letter }
+import ./signoff { Signoff, is_later }
 
 pub type Part = team | rulebook | section(id: Text) | removal(id: Text)
 
@@ -14,7 +15,7 @@ pub data Offer { part: Part, title: Text, note: Text, is_suggested: Bool }
 // added later has to be compared too.
 spec fn say_the_same(a: Section, b: Section) -> Bool {
   facts = Facts { ..with_lists_of(b.facts, a.facts), mounts: a.facts.mounts }
-  a == Section { ..b, facts, role: a.role, changed_at: a.changed_at }
+  a == with_time(Section { ..b, facts, role: a.role }, a.changed_at())
     and (every mount: Mount { a.facts.mounts.has(mount) == b.facts.mounts.has(mount) })
     and have_same_ids(a.facts.needs, b.facts.needs)
     and have_same_ids(a.facts.pairing.only_with, b.facts.pairing.only_with)
@@ -56,7 +57,7 @@ pub spec fn prefers_theirs(mine: Robot, theirs: Robot, part: Part) -> Bool {
       (none, none) => mine.rulebook == Rulebook {} and theirs.rulebook != Rulebook {}
     }
     :section(id) => theirs.section(id) is some(section)
-      and section.changed_at is some(their_time)
+      and section.changed_at() is some(their_time)
       and is_after_mine(mine, id, their_time)
     :removal(id) =>
       theirs.removals.get(id) is some(their_time) and is_after_mine(mine, id, their_time)
@@ -67,7 +68,7 @@ pub spec fn prefers_theirs(mine: Robot, theirs: Robot, part: Part) -> Bool {
 spec fn is_after_mine(mine: Robot, id: Text, time: Moment) -> Bool {
   (mine.removals.get(id) is not some(removed_at) or removed_at < time)
     and every own in mine.sections {
-      if own.id == id and own.changed_at is some(my_time) { my_time < time }
+      if own.id == id and own.changed_at() is some(my_time) { my_time < time }
     }
 }
 
@@ -132,7 +133,7 @@ fn section_offer(mine: Robot, theirs: Robot, section: Section) -> Offer? {
 
   (part, title) = (Part.section(section.id), section.title())
   if mine.removals.get(section.id) is some(removed_at) {
-    is_suggested = is_later(section.changed_at, removed_at)
+    is_suggested = is_later(section.changed_at(), removed_at)
     since = if is_suggested { "but they've" } else { "and they haven't" }
     return Offer { part, title, note: "You removed it, {since} changed it since.", is_suggested }
   }
@@ -143,7 +144,7 @@ fn section_offer(mine: Robot, theirs: Robot, section: Section) -> Offer? {
       part,
       title,
       note: "This form doesn't have it.",
-      is_suggested: section.changed_at is not none,
+      is_suggested: section.changed_at() is not none,
     }
   }
 
@@ -154,8 +155,8 @@ fn section_offer(mine: Robot, theirs: Robot, section: Section) -> Offer? {
 
   if changes.is_empty() { return none }
 
-  note = comparison(own.changed_at, section.changed_at, changes)
-  Offer { part, title, note, is_suggested: is_later(section.changed_at, own.changed_at) }
+  note = comparison(own.changed_at(), section.changed_at(), changes)
+  Offer { part, title, note, is_suggested: is_later(section.changed_at(), own.changed_at()) }
 }
 
 fn comparison(my_time: Moment?, their_time: Moment?, changes: [Str]) -> Text {
@@ -171,7 +172,7 @@ fn comparison(my_time: Moment?, their_time: Moment?, changes: [Str]) -> Text {
 }
 
 fn removal_offer(theirs: Robot, own: Section) -> Offer? {
-  is_suggested = is_later(try theirs.removals.get(own.id), own.changed_at)
+  is_suggested = is_later(try theirs.removals.get(own.id), own.changed_at())
   when = if is_suggested { "after your last change to it" } else { "but you've changed it since" }
   Offer {
     part: :removal(own.id),
@@ -195,8 +196,8 @@ fn differences(a: Section, b: Section) -> List<Str> {
     ("wiring", x.circuits != y.circuits),
     ("shared parts", lists_differ(x, y, :needs)),
     ("pairing rules", pairings_differ(x, y)),
-    ("student", a.owner != b.owner),
-    ("signature", a.is_signed != b.is_signed),
+    ("student", a.owner() != b.owner()),
+    ("signature", a.is_signed() != b.is_signed()),
   ])
 }
 
@@ -240,7 +241,7 @@ pub fn later_sections(mine: Robot, theirs: Robot) -> List<Section> {
 
   mine.in_order().filter(own => {
     theirs.section(own.id) is some(section)
-      and is_later(section.changed_at, own.changed_at)
+      and is_later(section.changed_at(), own.changed_at())
       and section_offer(mine, theirs, section) is none
   })
 }
@@ -470,7 +471,7 @@ spec fn is_dropped(mine: Robot, theirs: Robot, parts: [Part], id: Text) -> Bool 
 
 spec fn caught_up(own: Section, mine: Robot, theirs: Robot) -> Section {
   if is_later_match(mine, theirs, :section(own.id)) and theirs.section(own.id) is some(section) {
-    Section { ..own, changed_at: section.changed_at }
+    with_time(own, section.changed_at())
   } else {
     own
   }
@@ -486,7 +487,8 @@ spec fn is_left_alone(
   parts: [Part],
 ) -> Bool {
   facts = with_lists_of(own.facts, kept.facts)
-  kept == Section { ..own, facts, is_signed: kept.is_signed, changed_at: kept.changed_at }
+  kept == Section { ..own, facts, signoff: kept.signoff }
+    and kept.owner() == own.owner()
     and (every id: Text {
       stays = not is_dropped(mine, theirs, parts, id)
       facts.needs.has(id) == (stays and own.facts.needs.has(id))
@@ -494,7 +496,7 @@ spec fn is_left_alone(
         and facts.pairing.never_with.has(id) == (stays and own.facts.pairing.never_with.has(id))
     })
     and if (any id: Text { own.facts.names(id) and is_dropped(mine, theirs, parts, id) }) {
-      not kept.is_signed and not is_later(own.changed_at, kept.changed_at)
+      not kept.is_signed() and not is_later(own.changed_at(), kept.changed_at())
     } else {
       kept == own
     }

@@ -1,3 +1,4 @@
+import format { Flat }
 import json
 import ./inspection { problems }
 import ./robot { Frame, base_id }
@@ -134,7 +135,7 @@ test "a signature comes with the name of the student who signed" {
   theirs.assign("claw", "Zed", Clock.now())
   theirs.set_signed("claw", true, Clock.now())
   _ = merge(edit mine, theirs, [:section("claw")], Clock.now())
-  expect mine.section("claw").map(it => (it.owner, it.is_signed)) == ("Zed", true)
+  expect mine.section("claw").map(it => (it.owner(), it.is_signed())) == ("Zed", true)
 }
 
 test "the team's details are ticked only for a form that has none" {
@@ -189,7 +190,12 @@ test "a removal frees its letter for the same merge" {
   mine.add(Section { id: "ramp", role: :attachment(:g) })
   mine.add(Section { id: "flag", role: :attachment(:h) })
   theirs.remove("hopper", Clock.now())
-  theirs.add(Section { id: "horn", role: :attachment(:e), changed_at: Clock.now() })
+  theirs.add(Section {
+    id: "horn",
+    role: :attachment(:e),
+    signoff: Flat(Signoff { changed_at: Clock.now() }),
+  })
+
   parts = suggested(mine, theirs)
   expect parts == [:section("horn"), :removal("hopper")]
   expect merge(edit mine, theirs, parts, Clock.now()).is_empty()
@@ -218,7 +224,7 @@ test "a removal unsigns an attachment that needs the part, even if the file's st
   parts = suggested(mine, theirs)
   expect parts == [:section("climber"), :removal("air")]
   _ = merge(edit mine, theirs, parts, Clock.now())
-  expect mine.section("claw").map(it => (it.facts.needs.size, it.is_signed)) == (0, false)
+  expect mine.section("claw").map(it => (it.facts.needs.size, it.is_signed())) == (0, false)
   expect suggested(theirs, mine) == [:section("claw")]
 }
 
@@ -231,7 +237,8 @@ test "a merged removal is taken out of your pairing rules, but a ticked section 
   _ = merge(edit theirs, third, [:section("hopper")], Clock.now())
 
   _ = merge(edit mine, theirs, [:section("hopper"), :removal("shooter")], Clock.now())
-  expect mine.section("climber").map(it => (it.facts.pairing, it.is_signed)) == (Pairing {}, false)
+  expect mine.section("climber").map(it => (it.facts.pairing, it.is_signed()))
+    == (Pairing {}, false)
   expect mine.section("hopper") == third.section("hopper")
 }
 
@@ -283,9 +290,9 @@ type Step =
 data Signing { id: Text, student: Text, facts: Facts, frame: Frame? }
 
 fn signings(robot: Robot) -> List<Signing> {
-  robot.sections.filter(it => it.is_signed).map(it => Signing {
+  robot.sections.filter(it => it.is_signed()).map(it => Signing {
     id: it.id,
-    student: it.owner,
+    student: it.owner(),
     facts: it.facts,
     frame: if it.id == base_id { robot.frame } else { none },
   })
@@ -304,7 +311,11 @@ fn take_step(edit mine: Robot, theirs: Robot, step: Step, now: Moment) {
     :assign(piece, student) => mine.assign(piece.name, ["", "Ada", "Bo"][student], now)
     :sign(piece, is_signed) => mine.set_signed(piece.name, is_signed, now)
     :add => if mine.free_letter() is some(letter) {
-      mine.add(Section { id: "extra", role: :attachment(letter), changed_at: now })
+      mine.add(Section {
+        id: "extra",
+        role: :attachment(letter),
+        signoff: Flat(Signoff { changed_at: now }),
+      })
     }
     :remove(piece) => mine.remove(piece.name, now)
     :limit(motors) => mine.set_rulebook(Rulebook { motors }, now)
@@ -399,7 +410,13 @@ fn expect_latest_wins(turns: [(Student, Move)]) {
       }
       :add_ramp => if models.all(it => it[Int(Extra.ramp)].turn == 0) {
         facts = Facts { grams: turn }
-        forms[at].add(Section { id: "ramp", role: :attachment(:g), facts, changed_at: now })
+        forms[at].add(Section {
+          id: "ramp",
+          role: :attachment(:g),
+          facts,
+          signoff: Flat(Signoff { changed_at: now }),
+        })
+
         models[at][Int(Extra.ramp)] = Known { turn, grams: turn }
       }
       :go_back => {
@@ -516,7 +533,7 @@ test "a section gets back just the entries for what outlives its removal, whatev
   expect merge(edit merged, theirs, parts, now).is_empty()
   claw = merged.section("claw") else panic("nobody removes the claw")
   expect (claw.facts.name, lists_of(claw)) == (source.facts.name, expected)
-  if expected == lists_of(source) { expect claw == source } else { expect not claw.is_signed }
+  if expected == lists_of(source) { expect claw == source } else { expect not claw.is_signed() }
   if gets_one_back {
     expect [mine, theirs].all(form => suggested(form, merged).has(:section("claw")))
   }

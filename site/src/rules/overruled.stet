@@ -2,7 +2,8 @@
 // entries are put back, so that no setup goes without a shared part or a pairing rule. Here `mine`
 // and `theirs` are the two forms before the merge, and `taken` is what the ticks made of them.
 import ./robot { Robot }
-import ./section { Entry, Facts, Section, is_later, time_after, with_lists_of }
+import ./section { Entry, Facts, Section, with_lists_of }
+import ./signoff { is_later, time_after }
 
 pub fn give_entries_back(edit merged: Robot, mine: Robot, theirs: Robot) {
   claim has_entries_back(merged, old merged, mine, theirs)
@@ -65,8 +66,8 @@ fn with_entries(facts: Facts, entries: [Entry]) -> Facts {
 fn just_after_both(mine: Robot, theirs: Robot, id: Str) -> Moment {
   claim is_after_copy_in(mine, id, result) and is_after_copy_in(theirs, id, result)
 
-  own: Moment? = mine.section(id)?.changed_at
-  other: Moment? = theirs.section(id)?.changed_at
+  own: Moment? = mine.section(id)?.changed_at()
+  other: Moment? = theirs.section(id)?.changed_at()
   time_after(if is_later(own, other) { own } else { other }, Moment.epoch())
 }
 
@@ -101,14 +102,15 @@ spec fn differs_only_in_entries(merged: Robot, taken: Robot) -> Bool {
 // its signature, and is later than both forms' copies.
 spec fn is_mended(kept: Section, own: Section, taken: Robot, mine: Robot, theirs: Robot) -> Bool {
   facts = with_lists_of(own.facts, kept.facts)
-  kept == Section { ..own, facts, is_signed: kept.is_signed, changed_at: kept.changed_at }
+  kept == Section { ..own, facts, signoff: kept.signoff }
+    and kept.owner() == own.owner()
     and (every entry: Entry {
       kept.facts.has(entry) == (own.facts.has(entry) or is_owed(own.id, entry, taken, mine, theirs))
     })
     and if (any entry: Entry { kept.facts.has(entry) and not own.facts.has(entry) }) {
-      not kept.is_signed
-        and not is_later(own.changed_at, kept.changed_at)
-        and kept.changed_at is some(time)
+      not kept.is_signed()
+        and not is_later(own.changed_at(), kept.changed_at())
+        and kept.changed_at() is some(time)
         and is_after_copy_in(mine, own.id, time)
         and is_after_copy_in(theirs, own.id, time)
     } else {
@@ -119,7 +121,7 @@ spec fn is_mended(kept: Section, own: Section, taken: Robot, mine: Robot, theirs
 // Nothing can be later than the end of Stet's calendar.
 spec fn is_after_copy_in(form: Robot, id: Str, time: Moment) -> Bool {
   form.section(id) is not some(own)
-    or own.changed_at is not some(last)
+    or own.changed_at() is not some(last)
     or time > last
     or time == last + 1ms
 }

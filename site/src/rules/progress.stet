@@ -1,39 +1,25 @@
-// How far along each section is, and the rulebook.
+// How far along each section is, and whether the packet is still a draft.
 import ./inspection { gaps }
 import ./legality { is_filled_in, is_shut_out }
 import ./pairing { shut_out }
 import ./robot { Robot }
 import ./section { Section, are_namesakes }
-
-pub table Progress | label: Str        | tone: Literal {
-  unassigned       | "Needs a student" | "muted"
-  unfinished       | "Has blanks"      | "warning"
-  unsigned         | "Ready to sign"   | "primary"
-  signed           | "Signed"          | "success"
-}
+import ./signoff { Progress }
 
 // A student has signed the section, and it has no blank. A signature isn't enough, since a signed
 // attachment can be merged without the shared part that it needs.
 pub spec fn is_signed_off(robot: Robot, section: Section) -> Bool {
-  section.is_signed and not section.owner.is_blank() and is_filled_in(robot, section)
+  section.is_signed() and not section.owner().is_blank() and is_filled_in(robot, section)
 }
 
 pub fn progress_of(robot: Robot, section: Section) -> Progress {
   claim (result == :signed) == is_signed_off(robot, section)
-  claim (result == :unassigned) == section.owner.is_blank()
+  claim (result == :unassigned) == section.owner().is_blank()
   claim (result is :unsigned | :signed)
-    == (not section.owner.is_blank() and is_filled_in(robot, section))
+    == (not section.owner().is_blank() and is_filled_in(robot, section))
 
-  if section.owner.is_blank() { return :unassigned }
-  if not gaps(robot, section).is_empty() { return :unfinished }
-  if section.is_signed { :signed } else { :unsigned }
-}
-
-pub fn rulebook_progress(robot: Robot) -> Progress {
-  claim (result == :signed) == is_rulebook_signed(robot)
-
-  if robot.signoff.owner.is_blank() { return :unassigned }
-  if robot.signoff.is_signed { :signed } else { :unsigned }
+  so_far = section.signoff.value.progress()
+  if so_far == :unassigned or gaps(robot, section).is_empty() { so_far } else { :unfinished }
 }
 
 pub spec fn is_rulebook_signed(robot: Robot) -> Bool {
@@ -74,7 +60,7 @@ pub fn is_draft(robot: Robot) -> Bool {
       and robot.sections.all(it => not is_shut_out(robot, it)))
 
   not outstanding(robot).is_empty()
-    or rulebook_progress(robot) != :signed
+    or robot.signoff.progress() != :signed
     or not doubled_parts(robot).is_empty()
     or not shut_out(robot).is_empty()
 }

@@ -11,8 +11,9 @@ import ./pairing { shut_out }
 import ./progress { is_draft }
 import ./robot { Frame, Robot, base_id }
 import ./rulebook { Rulebook }
-import ./section { Entry, Facts, Listing, Mount, Pairing, Port, Section, is_later }
+import ./section { Entry, Facts, Listing, Mount, Pairing, Port, Section }
 import ./setup { Letter, Setup }
+import ./signoff { is_later }
 import ./survey { survey }
 import ./weighing { moves, weight_change }
 
@@ -173,10 +174,10 @@ pub proof fn smallest_failures_explain_all(robot: Robot, setup: Setup) {
 // measurement or a part that it needs.
 pub proof fn stamp_waits_for_every_piece(robot: Robot, piece: Section) {
   require not is_draft(robot) and robot.sections.has(piece)
-  claim piece.is_signed and not piece.owner.is_blank()
+  claim piece.is_signed() and not piece.owner().is_blank()
   claim piece.facts.grams is not none and piece.facts.height is not none
   claim every id in piece.facts.needs {
-    any part in robot.sections { part.id == id and part.role == :shared and part.is_signed }
+    any part in robot.sections { part.id == id and part.role == :shared and part.is_signed() }
   }
 }
 
@@ -206,7 +207,9 @@ pub fn removal_leaves_no_trace(robot: Robot, id: Text, now: Moment) -> Bool {
 
   var after = copy robot
   after.remove(id, now)
-  after.sections.all(it => not it.facts.names(id) and (not it.is_signed or robot.sections.has(it)))
+  after.sections.all(
+    it => not it.facts.names(id) and (not it.is_signed() or robot.sections.has(it))
+  )
 }
 
 // A merge never removes or restores a section that isn't ticked.
@@ -281,14 +284,14 @@ pub fn merge_forges_no_signature(mine: Robot, theirs: Robot, parts: [Part], now:
   var merged = copy mine
   _ = merge(edit merged, theirs, parts, now)
   merged.sections.all(kept => {
-    not kept.is_signed
+    not kept.is_signed()
       or mine.sections.any(it => is_signed_as(it, kept))
       or theirs.sections.any(it => is_signed_as(it, kept))
   })
 }
 
 fn is_signed_as(a: Section, b: Section) -> Bool {
-  a.is_signed and a.id == b.id and a.owner == b.owner and a.facts == b.facts
+  a.is_signed() and a.id == b.id and a.owner() == b.owner() and a.facts == b.facts
 }
 
 // A correction that you've merged is never undone by an older file, even if it matched what you
@@ -313,7 +316,7 @@ pub fn correction_lasts(
   prove if takes_suggested {
     every section in corrected.sections {
       every kept in taken.sections {
-        kept.id != section.id or not is_later(section.changed_at, kept.changed_at)
+        kept.id != section.id or not is_later(section.changed_at(), kept.changed_at())
       }
     }
   }
@@ -321,7 +324,7 @@ pub fn correction_lasts(
   prove if takes_suggested {
     every section in corrected.sections {
       every kept in merged.sections {
-        kept.id != section.id or not is_later(section.changed_at, kept.changed_at)
+        kept.id != section.id or not is_later(section.changed_at(), kept.changed_at())
       }
     }
   }
@@ -388,7 +391,7 @@ pub fn undoing_comes_back(
 
 // Times end some 18,000 years from now, and nothing can be later than the last.
 spec fn has_time_left(robot: Robot) -> Bool {
-  robot.sections.all(it => it.changed_at is not some(time) or time + 1ms > time)
+  robot.sections.all(it => it.changed_at() is not some(time) or time + 1ms > time)
     and (every _, time in robot.removals { time + 1ms > time })
     and (robot.signoff.changed_at is not some(time) or time + 1ms > time)
 }

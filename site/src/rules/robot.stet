@@ -1,10 +1,12 @@
 // The whole form, and the ways in which it can change.
+import format { Flat }
 import json { Json }
-import ./rulebook { Rulebook, Signoff }
+import ./rulebook { Rulebook }
 import ./section {
-  Facts, Millimeters, Mount, Pairing, Port, Section, are_namesakes, is_later, time_after,
+  Facts, Millimeters, Mount, Pairing, Port, Section, after_revising, are_namesakes, with_time,
 }
 import ./setup { Letter, Setup }
+import ./signoff { Signoff, after_assigning, after_change, after_signing, is_later, time_after }
 
 // Every form's base has this id, so that forms which were begun apart can still be merged.
 pub const base_id = "base"
@@ -97,7 +99,7 @@ pub fn Robot.in_order(self) -> List<Section> {
 
 pub fn Robot.students(self) -> List<Text> {
   var names = List<Text>()
-  for owner in @sections.map(it => it.owner) + [@signoff.owner] {
+  for owner in @sections.map(it => it.owner()) + [@signoff.owner] {
     if not owner.is_blank() and not names.has(owner) { names.push(owner) }
   }
 
@@ -190,7 +192,7 @@ pub fn Robot.remove(edit self, id: Str, now: Moment, made_at: Moment? = none) {
 
     if @sections[i].facts.names(id) {
       @sections[i].facts.forget(id)
-      @sections[i].mark_changed(now)
+      @sections[i].signoff.value.mark_changed(now)
     }
   }
 }
@@ -203,7 +205,7 @@ pub spec fn without_mention(section: Section, id: Str, now: Moment) -> Section {
     pairing: pairing_without(section.facts.pairing, id),
   }
 
-  Section { ..section, facts, is_signed: false, changed_at: section.time_of_change(now) }
+  after_revising(section, facts, now)
 }
 
 spec fn pairing_without(pairing: Pairing, id: Str) -> Pairing {
@@ -276,7 +278,9 @@ spec fn is_handed_over(section: Section, own: Section, id: Str, kept_id: Str) ->
   if not own.facts.names(id) { return section == own }
   pairing = pairing_without(own.facts.pairing, id)
   facts = Facts { ..own.facts, needs: section.facts.needs, pairing }
-  section == Section { ..own, facts, is_signed: false, changed_at: section.changed_at }
+  section == Section { ..own, facts, signoff: section.signoff }
+    and section.owner() == own.owner()
+    and not section.is_signed()
     and every need: Text {
       facts.needs.has(need)
         == ((need == kept_id and own.facts.needs.has(id))
@@ -311,19 +315,18 @@ pub fn Robot.hear_of(edit self, removals: Map<Text, Moment>) {
 pub fn Robot.time_changes_after(edit self, theirs: Robot, before: [Section]) {
   claim @sections.size == old @sections.size
   claim every i, own in old @sections {
-    @sections[i]
-      == if before.has(own) { own } else { Section { ..own, changed_at: @sections[i].changed_at } }
+    @sections[i] == if before.has(own) { own } else { with_time(own, @sections[i].changed_at()) }
   }
 
-  claim every i, own in old @sections { not is_later(own.changed_at, @sections[i].changed_at) }
+  claim every i, own in old @sections { not is_later(own.changed_at(), @sections[i].changed_at()) }
 
   claim @removals == old @removals and @differs_only_in_sections(old self)
 
   for edit own in @sections {
     if not before.has(own)
-        and own.changed_at is some(time)
+        and own.changed_at() is some(time)
         and theirs.section(own.id) is some(other) {
-      own.changed_at = other.time_of_change(time)
+      own.signoff.value.changed_at = other.time_of_change(time)
     }
   }
 }
@@ -334,7 +337,7 @@ pub fn Robot.take_times(edit self, theirs: Robot, ids: [Text]) {
   claim every i, own in old @sections {
     @sections[i]
       == if ids.has(own.id) and theirs.section(own.id) is some(other) {
-        Section { ..own, changed_at: other.changed_at }
+        with_time(own, other.changed_at())
       } else {
         own
       }
@@ -344,21 +347,18 @@ pub fn Robot.take_times(edit self, theirs: Robot, ids: [Text]) {
 
   for edit own in @sections {
     if ids.has(own.id) and theirs.section(own.id) is some(other) {
-      own.changed_at = other.changed_at
+      own.signoff.value.changed_at = other.changed_at()
     }
   }
 }
 
 pub fn Robot.describe(edit self, id: Str, facts: Facts, now: Moment) {
-  // A signature never ends up under facts that were written after it.
+  // The facts are written in that section, which loses its signature, and nothing else changes.
   claim @sections.size == old @sections.size
-  claim every i, section in @sections { not section.is_signed or section == (old @sections)[i] }
-
-  // The facts are written in that section, and nothing else changes.
   claim every i, before in old @sections {
     @sections[i]
       == if before.id == id and before.facts != facts {
-        Section { ..before, facts, is_signed: false, changed_at: before.time_of_change(now) }
+        after_revising(before, facts, now)
       } else {
         before
       }
@@ -369,7 +369,7 @@ pub fn Robot.describe(edit self, id: Str, facts: Facts, now: Moment) {
   at = @position_of(id) else return
   if @sections[at].facts == facts { return }
   @sections[at].facts = facts
-  @sections[at].mark_changed(now)
+  @sections[at].signoff.value.mark_changed(now)
 }
 
 // Changes some of a section's facts, and keeps the rest.
@@ -381,12 +381,11 @@ pub fn Robot.revise(edit self, id: Str, now: Moment, change: fn(edit Facts)) {
 
 pub fn Robot.set_frame(edit self, frame: Frame, now: Moment) {
   claim @frame == frame
-  claim @frame == old @frame or not @sections[0].is_signed
   claim @sections.size == old @sections.size
   claim every i, before in old @sections {
     @sections[i]
       == if before.id == base_id and frame != old @frame {
-        Section { ..before, is_signed: false, changed_at: before.time_of_change(now) }
+        after_revising(before, before.facts, now)
       } else {
         before
       }
@@ -396,59 +395,39 @@ pub fn Robot.set_frame(edit self, frame: Frame, now: Moment) {
 
   if @frame == frame { return }
   @frame = frame
-  @sections[0].mark_changed(now)
+  @sections[0].signoff.value.mark_changed(now)
 }
 
-// Hands a section to a student, who then has to sign it for themselves.
 pub fn Robot.assign(edit self, id: Str, owner: Str, now: Moment) {
   claim @sections.size == old @sections.size
-  claim every i, section in @sections { not section.is_signed or section == (old @sections)[i] }
   claim every i, before in old @sections {
-    @sections[i]
-      == if before.id == id and before.owner != owner {
-        Section { ..before, owner, is_signed: false, changed_at: before.time_of_change(now) }
-      } else {
-        before
-      }
+    signoff = Flat(after_assigning(before.signoff.value, owner, now))
+    @sections[i] == if before.id == id { Section { ..before, signoff } } else { before }
   }
 
   claim @differs_only_in_sections(old self)
 
   at = @position_of(id) else return
-  if @sections[at].owner == owner { return }
-  @sections[at].owner = owner
-  @sections[at].mark_changed(now)
+  @sections[at].signoff.value.assign(owner, now)
 }
 
-// A section that has no owner has nobody to sign it.
 pub fn Robot.set_signed(edit self, id: Str, is_signed: Bool, now: Moment) {
   claim @sections.size == old @sections.size
   claim every i, before in old @sections {
-    @sections[i]
-      == if before.id == id and not (is_signed and before.owner.is_blank()) {
-        Section { ..before, is_signed, changed_at: before.time_of_change(now) }
-      } else {
-        before
-      }
+    signoff = Flat(after_signing(before.signoff.value, is_signed, now))
+    @sections[i] == if before.id == id { Section { ..before, signoff } } else { before }
   }
 
   claim @differs_only_in_sections(old self)
 
   at = @position_of(id) else return
-  if is_signed and @sections[at].owner.is_blank() { return }
-  @sections[at].is_signed = is_signed
-  @sections[at].changed_at = @sections[at].time_of_change(now)
+  @sections[at].signoff.value.set_signed(is_signed, now)
 }
 
 pub fn Robot.set_rulebook(edit self, rulebook: Rulebook, now: Moment) {
-  spec changed_at = time_after(old @signoff.changed_at, now)
   claim self
     == if rulebook != old @rulebook {
-      Robot {
-        ..old self,
-        rulebook,
-        signoff: Signoff { ..old @signoff, is_signed: false, changed_at },
-      }
+      Robot { ..old self, rulebook, signoff: after_change(old @signoff, now) }
     } else {
       old self
     }
@@ -459,31 +438,15 @@ pub fn Robot.set_rulebook(edit self, rulebook: Rulebook, now: Moment) {
 }
 
 pub fn Robot.assign_rulebook(edit self, owner: Str, now: Moment) {
-  spec changed_at = time_after(old @signoff.changed_at, now)
-  claim self
-    == if owner != old @signoff.owner {
-      Robot { ..old self, signoff: Signoff { owner, is_signed: false, changed_at } }
-    } else {
-      old self
-    }
+  claim self == Robot { ..old self, signoff: after_assigning(old @signoff, owner, now) }
 
-  if @signoff.owner == owner { return }
-  @signoff.owner = owner
-  @signoff.mark_changed(now)
+  @signoff.assign(owner, now)
 }
 
 pub fn Robot.set_rulebook_signed(edit self, is_signed: Bool, now: Moment) {
-  spec changed_at = time_after(old @signoff.changed_at, now)
-  claim self
-    == if not (is_signed and old @signoff.owner.is_blank()) {
-      Robot { ..old self, signoff: Signoff { ..old @signoff, is_signed, changed_at } }
-    } else {
-      old self
-    }
+  claim self == Robot { ..old self, signoff: after_signing(old @signoff, is_signed, now) }
 
-  if is_signed and @signoff.owner.is_blank() { return }
-  @signoff.is_signed = is_signed
-  @signoff.changed_at = time_after(@signoff.changed_at, now)
+  @signoff.set_signed(is_signed, now)
 }
 
 // Takes a teammate's limits, together with the signature that's under them, if there is one.
@@ -501,7 +464,7 @@ pub fn Robot.revert_to(edit self, version: Robot, now: Moment, is_replacement: B
   claim @signoff == Signoff { ..version.signoff, changed_at: @signoff.changed_at }
   claim @sections.size == version.sections.size
   claim every i, section in version.sections {
-    @sections[i] == Section { ..section, changed_at: @sections[i].changed_at }
+    @sections[i] == with_time(section, @sections[i].changed_at())
   }
 
   // A section that stays as it is doesn't get ahead of a teammate's work on it.
@@ -516,9 +479,9 @@ pub fn Robot.revert_to(edit self, version: Robot, now: Moment, is_replacement: B
     or @signoff.changed_at == time_after(old @signoff.changed_at, now)
   claim every section in @sections {
     if (old @removals).get(section.id) is some(removed_at) {
-      section.changed_at == time_after(removed_at, now)
+      section.changed_at() == time_after(removed_at, now)
     } else if (old self).section(section.id) is some(own) {
-      section.changed_at == own.time_of_change(now)
+      section.changed_at() == own.time_of_change(now)
         or (section == own and (own.id != base_id or @frame == old @frame))
     }
   }
@@ -549,16 +512,16 @@ pub fn Robot.revert_to(edit self, version: Robot, now: Moment, is_replacement: B
     }
   }
 
-  @sections = version.sections.map(section => {
+  for edit section in @sections {
     if sent.removals.get(section.id) is some(removed_at) {
-      return Section { ..section, changed_at: time_after(removed_at, now) }
+      section.signoff.value.changed_at = time_after(removed_at, now)
+    } else if sent.section(section.id) is some(own) {
+      section.signoff.value.changed_at = own.changed_at()
+      if section != own or (own.id == base_id and sent.frame != version.frame) {
+        section.signoff.value.changed_at = own.time_of_change(now)
+      }
     }
-
-    own = sent.section(section.id) else return section
-    as_it_was = Section { ..section, changed_at: own.changed_at }
-    is_same = as_it_was == own and (own.id != base_id or sent.frame == version.frame)
-    if is_same { as_it_was } else { Section { ..section, changed_at: own.time_of_change(now) } }
-  })
+  }
 }
 
 // Takes a section from a teammate's form, whose frame comes along if the section is the base. An

@@ -13,7 +13,9 @@ fn with_arm_and_pump() -> Robot {
   robot
 }
 
-fn signed(robot: Robot) -> List<Text> { robot.sections.filter(it => it.is_signed).map(it => it.id) }
+fn signed(robot: Robot) -> List<Text> {
+  robot.sections.filter(it => it.is_signed()).map(it => it.id)
+}
 
 test "an id, a letter and the base can each be used only once" {
   var robot = with_arm_and_pump()
@@ -70,7 +72,7 @@ test "removing a shared part changes the attachments that needed it, and the bas
   var robot = with_arm_and_pump()
   robot.remove("pump", Clock.now())
   robot.remove(base_id, Clock.now())
-  expect robot.sections.map(it => (it.id, it.facts.needs.size, it.is_signed))
+  expect robot.sections.map(it => (it.id, it.facts.needs.size, it.is_signed()))
     == [(base_id, 0, true), ("arm", 0, false)]
 }
 
@@ -82,7 +84,12 @@ test "removing an attachment takes it out of every list, and unsigns the section
     Pairing { only_with: ["0"], never_with: ["1"] },
   ] {
     role = Role.attachment(Letter.all[i + 2])
-    robot.add(Section { id: "{i}", role, facts: Facts { pairing }, is_signed: true })
+    robot.add(Section {
+      id: "{i}",
+      role,
+      facts: Facts { pairing },
+      signoff: Flat(Signoff { is_signed: true }),
+    })
   }
 
   robot.remove("arm", Clock.now())
@@ -115,7 +122,12 @@ test "keeping one of three namesakes hands it each need of the others, once" (
   for i, name in ["Air", "air", "AIR", "Oil"] { robot.add(part(ids[i], name)) }
   for i, ticks in needs {
     facts = Facts { needs: [0, 1, 2, 3].filter(k => ticks[k]).map(k => ids[k]) }
-    robot.add(Section { id: "arm {i}", role: :attachment(Letter.all[i]), facts, is_signed: true })
+    robot.add(Section {
+      id: "arm {i}",
+      role: :attachment(Letter.all[i]),
+      facts,
+      signoff: Flat(Signoff { is_signed: true }),
+    })
   }
 
   robot.keep_only("kept", Clock.now())
@@ -126,7 +138,7 @@ test "keeping one of three namesakes hands it each need of the others, once" (
     var expected = List<Text>()
     if kept or second or third { expected.push("kept") }
     if other { expected.push("other") }
-    expect (arm.facts.needs.sorted(), arm.is_signed) == (expected, not (second or third))
+    expect (arm.facts.needs.sorted(), arm.is_signed()) == (expected, not (second or third))
   }
 }
 
@@ -167,4 +179,15 @@ test "a section and the rulebook are written with their students, signatures and
       + `"pairing":{"is_always_fitted":false,"only_with":[],"quorum":"all_of","never_with":[]}},`
       + `"owner":"Ada","is_signed":true,"changed_at":"1970-01-01T01:00:00.001Z"}`
   )
+}
+
+fn form_whose_base_has(fields: Str) -> Text {
+  `{"team":{},"rulebook":{},"frame":{},"sections":[{"id":"base","role":"base"` + fields + "}]}"
+}
+
+test "a section's student, signature and time may be left out of a file, but not be misspelled" {
+  expect json.decode_strict<Robot>(form_whose_base_has("")).sections == Robot().sections
+  for wrong in [`,"signed":true`, `,"signoff":{}`, `,"owner":5`, `,"owner":"A","owner":"B"`] {
+    expect json.decode_strict<Robot>(form_whose_base_has(wrong)) fails _
+  }
 }

@@ -1,5 +1,5 @@
 // The limits that a setup has to meet. The defaults are a made-up sample, which a team edits.
-import ./section { Wire, time_after }
+import ./section { Wire }
 
 pub type Limit = Int where 0 <= it <= 1_000_000, "Enter a whole number from 0 to 1,000,000."
 
@@ -33,14 +33,6 @@ pub data Rulebook {
   awg_16: Limit = 25,
   awg_18: Limit = 20,
   awg_22: Limit = 5,
-}
-
-// The rulebook has a student, a signature and a time, as a section does.
-pub data Signoff { owner: Text = "", is_signed: Bool = false, changed_at: Moment? = none }
-
-pub fn Signoff.mark_changed(edit self, now: Moment) {
-  @is_signed = false
-  @changed_at = time_after(@changed_at, now)
 }
 
 pub fn Rulebook.limit(self, measure: Measure) -> edit Limit {

@@ -1,7 +1,8 @@
 // The robot that a first visit shows. It has a failure of most kinds, to show what the page is for.
+import format { Flat }
 import ./robot { Frame, Robot, Team, base_id }
-import ./rulebook { Signoff }
 import ./section { Amps, Circuit, Facts, Mount, Port, Reach, Role, Section, Wire }
+import ./signoff { Signoff }
 
 pub fn sample_robot() -> Robot {
   var robot = Robot.on_base(
@@ -16,13 +17,13 @@ pub fn sample_robot() -> Robot {
   robot.add(section("climber", :attachment(:c), "Sam", climber()))
   robot.add(section("claw", :attachment(:d), "Diego", claw()))
   robot.add(section("hopper", :attachment(:e), "Noor", hopper()))
-  robot.add(Section { ..section("mast", :attachment(:f), "Noor", mast()), is_signed: false })
+  robot.add(section("mast", :attachment(:f), "Noor", mast(), is_signed: false))
   robot.add(section("air", :shared, "Sam", air_supply()))
   robot
 }
 
-fn section(id: Str, role: Role, owner: Str, facts: Facts) -> Section {
-  Section { id, role, facts, owner, is_signed: true }
+fn section(id: Str, role: Role, owner: Str, facts: Facts, is_signed: Bool = true) -> Section {
+  Section { id, role, facts, signoff: Flat(Signoff { owner, is_signed }) }
 }
 
 fn motor(device: Str, power_port: Port, wire: Wire, breaker: Amps) -> Circuit {

@@ -1,6 +1,8 @@
 // A section of the form describes one piece of the robot: its base, an attachment or a shared part.
+import format { Flat }
 import unicode
 import ./setup { Letter }
+import ./signoff { Signoff, after_change, time_after }
 
 pub type Grams = Int where 0 <= it <= 1_000_000, "Enter whole grams, from 0 to 1,000,000."
 pub type Millimeters = Int where 0 <= it <= 10_000, "Enter whole millimeters, from 0 to 10,000."
@@ -146,29 +148,26 @@ pub data Section {
   key id: Text,
   role: Role,
   facts: Facts = Facts {},
-  owner: Text = "",
-  is_signed: Bool = false,
-  changed_at: Moment? = none,
+
+  // A file has the student, the signature and the time as the section's own fields.
+  signoff: Flat<Signoff> = Flat(Signoff {}),
 }
 
-pub fn Section.mark_changed(edit self, now: Moment) {
-  @is_signed = false
-  @changed_at = @time_of_change(now)
+pub fn Section.owner(self) -> Str { @signoff.value.owner }
+
+pub fn Section.is_signed(self) -> Bool { @signoff.value.is_signed }
+
+pub fn Section.changed_at(self) -> Moment? { @signoff.value.changed_at }
+
+pub fn Section.time_of_change(self, now: Moment) -> Moment { time_after(@changed_at(), now) }
+
+pub spec fn with_time(section: Section, changed_at: Moment?) -> Section {
+  Section { ..section, signoff: Flat(Signoff { ..section.signoff.value, changed_at }) }
 }
 
-pub fn Section.time_of_change(self, now: Moment) -> Moment { time_after(@changed_at, now) }
-
-// The time to record for a change that's made now. The last one may have been made on a computer
-// whose clock is ahead of this one, and a merge must still see this change as the later.
-pub fn time_after(last_change: Moment?, now: Moment) -> Moment {
-  claim if last_change is some(last) and last >= now { result == last + 1ms } else { result == now }
-
-  last = last_change else return now
-  if now > last { now } else { last + 1ms }
-}
-
-pub fn is_later(a: Moment?, b: Moment?) -> Bool {
-  a is some(first) and (b is not some(second) or first > second)
+// The section once it has been changed to have these facts.
+pub spec fn after_revising(section: Section, facts: Facts, now: Moment) -> Section {
+  Section { ..section, facts, signoff: Flat(after_change(section.signoff.value, now)) }
 }
 
 // Whether these are two shared parts with the same name, ignoring case. Blank names don't match.

@@ -1,5 +1,6 @@
 // One student at the Team file menu and its dialog, with a file that's ready to hand. A test that
 // follows two or more students as they pass files belongs in team_file.tests.
+import format { Flat }
 import json
 import test_tabs { css, open_tab, role, wait }
 import ../helpers {
@@ -7,6 +8,7 @@ import ../helpers {
 }
 import ../rules/rulebook { Rulebook }
 import ../rules/section { Facts, Section }
+import ../rules/signoff { Signoff }
 
 with test_tabs
 
@@ -112,7 +114,7 @@ test "a merge says which attachment there was no room for" {
     id: "horn",
     role: :attachment(:g),
     facts: Facts { name: "Horn" },
-    changed_at: Clock.now(),
+    signoff: Flat(Signoff { changed_at: Clock.now() }),
   })
 
   tab = open_with(mine)
@@ -148,7 +150,11 @@ test "the ticks follow the form as another tab changes it, but for those set by 
   var theirs = sample_robot()
   theirs.set_rulebook(Rulebook { motors: 6 }, Clock.now())
   for id in ["intake", "shooter", "claw"] { theirs.assign(id, "Zed", Clock.now()) }
-  theirs.add(Section { id: "ramp", role: :attachment(:g), changed_at: Clock.now() })
+  theirs.add(Section {
+    id: "ramp",
+    role: :attachment(:g),
+    signoff: Flat(Signoff { changed_at: Clock.now() }),
+  })
 
   // The other tab takes the form from any one of these to any other.
   var blank = Robot(), older = sample_robot(), newer = sample_robot()
@@ -158,8 +164,7 @@ test "the ticks follow the form as another tab changes it, but for those set by 
   newer.add(Section {
     id: "ramp",
     role: :attachment(:g),
-    owner: "Ada",
-    changed_at: Clock.now() + 1m,
+    signoff: Flat(Signoff { owner: "Ada", changed_at: Clock.now() + 1m }),
   })
 
   blank.assign("base", "Ada", Clock.now())

@@ -6,7 +6,7 @@ import ../packet
 import ../rules/cards { cards_for }
 import ../rules/inspection { problems }
 import ../rules/pairing { stated_rules }
-import ../rules/progress { doubled_parts, is_draft, outstanding, rulebook_progress }
+import ../rules/progress { doubled_parts, is_draft, outstanding }
 import ../rules/section { Wire }
 import ../words
 import ./namesakes { NamesakeWarning }
@@ -16,7 +16,7 @@ import ./tags { ProblemList, RuleList, SetupTags, TooManyProblem }
 
 pub view PacketScreen() {
   live waiting = outstanding(form.robot)
-  live awaits_rulebook = rulebook_progress(form.robot) != :signed
+  live awaits_rulebook = form.robot.signoff.progress() != :signed
 
   <div class="desk">
     <div class="toolbar">

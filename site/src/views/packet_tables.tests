@@ -1,10 +1,12 @@
 // Compares the packet that the page draws with a plain model of it, on generated forms.
+import format { Flat }
 import json
 import test_tabs { BrowserTab, css, open_tab }
 import ../helpers { column }
 import ../rules/robot { Frame, Robot, base_id }
 import ../rules/rulebook { Rulebook }
 import ../rules/section { Circuit, Facts, Mount, Pairing, Reach, Role, Section }
+import ../rules/signoff { Signoff }
 
 with test_tabs
 
@@ -74,7 +76,12 @@ fn sketched_robot(sketches: [Sketch], limits: [Int], ties: [Tie]) -> Robot {
   facts = Facts { name: "Cart", grams: 1000, height: 1 }
   var robot = Robot.on_base(
     Frame { length: 20, width: 10, mounts: Mount.all },
-    Section { id: base_id, role: :base, facts, owner: "Ada", is_signed: true },
+    Section {
+      id: base_id,
+      role: :base,
+      facts,
+      signoff: Flat(Signoff { owner: "Ada", is_signed: true }),
+    },
   )
 
   rulebook = Rulebook {
@@ -119,8 +126,7 @@ fn sketched_robot(sketches: [Sketch], limits: [Int], ties: [Tie]) -> Robot {
       id: names[i],
       role: roles[i],
       facts: own,
-      owner: "Student {i}",
-      is_signed: sketch.is_signed,
+      signoff: Flat(Signoff { owner: "Student {i}", is_signed: sketch.is_signed }),
     })
   }
 

@@ -1,6 +1,5 @@
 // The rulebook's limits, each beside a plot of how the setups measure against it.
 import ../form
-import ../rules/progress { rulebook_progress }
 import ../rules/readings { Reading, largest, readings }
 import ../rules/rulebook { Limit, Measure, Rulebook }
 import ../rules/section { Wire }
@@ -26,7 +25,7 @@ pub view RulebookScreen() {
   </header>
   <Signature
     owner={form.robot.signoff.owner}
-    progress={rulebook_progress(form.robot)}
+    progress={form.robot.signoff.progress()}
     subject="the rulebook"
     source="your competition's manual"
     on.assign={form.change((it, now) => it.assign_rulebook(value, now))}

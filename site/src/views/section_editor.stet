@@ -30,7 +30,7 @@ pub view SectionEditor(section: Section) {
       }
     </header>
     <Signature
-      owner={section.owner}
+      owner={section.owner()}
       progress={progress_of(form.robot, section)}
       subject="this section"
       source="the real robot"

@@ -3,7 +3,7 @@ import avatar { Avatar }
 import text_search
 import widgets/combobox
 import ../form
-import ../rules/progress { Progress }
+import ../rules/signoff { Progress }
 import ./number_input { is_typing_wrong_number }
 
 pub view Signature(

@@ -18,7 +18,7 @@ fn job_of(robot: Robot, section: Section) -> Job {
   Job {
     id: section.id,
     title: section.title(),
-    owner: section.owner,
+    owner: section.owner(),
     progress: progress_of(robot, section).label,
   }
 }
