@@ -1,6 +1,6 @@
 // Says what merging a teammate's file would change.
 import locale
-import ./rules/merge { Part, as_ticked, has_later_rulebook, later_sections, letter_after_merge }
+import ./rules/merge { Item, as_ticked, has_later_rulebook, later_sections, letter_after_merge }
 import ./rules/overruled { entries_to_give_back }
 import ./rules/robot { Frame, Robot, base_id }
 import ./rules/rulebook { Measure, Rulebook }
@@ -20,9 +20,9 @@ pub fn later_matches(mine: Robot, theirs: Robot) -> Text? {
   "The file has {copies} of {locale.list(titles)} that {verb} yours. Merge remembers that, so that an older file isn't ticked over {them}, and your file passes {them} on."
 }
 
-// A sentence for each section that a merge of these parts would give an entry back.
-pub fn entries_back(mine: Robot, theirs: Robot, chosen: [Part]) -> List<Text> {
-  taken = as_ticked(mine, theirs, chosen, Moment.epoch())
+// A sentence for each section that a merge of these items would give an entry back.
+pub fn entries_back(mine: Robot, theirs: Robot, ticked: [Item]) -> List<Text> {
+  taken = as_ticked(mine, theirs, ticked, Moment.epoch())
   taken.in_order().filter_map(section => {
     var changes = entries_to_give_back(section, taken, mine, theirs).map(entry => {
       title =
@@ -43,13 +43,14 @@ pub fn entries_back(mine: Robot, theirs: Robot, chosen: [Part]) -> List<Text> {
   })
 }
 
-// What a student should know before they take a part of a teammate's file, along with these others.
-pub fn consequences(mine: Robot, theirs: Robot, part: Part, chosen: [Part]) -> List<Text> {
-  match part {
+// What a student should know before they take an item of a teammate's file, along with these
+// others.
+pub fn consequences(mine: Robot, theirs: Robot, item: Item, ticked: [Item]) -> List<Text> {
+  match item {
     :rulebook => limit_changes(mine.rulebook, theirs.rulebook)
     :removal(id) => mentions(mine, id)
     :section(id) =>
-      section_changes(mine, theirs, id, chosen) + letter_change(mine, theirs, id, chosen)
+      section_changes(mine, theirs, id, ticked) + letter_change(mine, theirs, id, ticked)
     :team => []
   }
 }
@@ -67,10 +68,10 @@ fn mentions(mine: Robot, id: Str) -> List<Text> {
     )
 }
 
-fn letter_change(mine: Robot, theirs: Robot, id: Str, chosen: [Part]) -> List<Text> {
+fn letter_change(mine: Robot, theirs: Robot, id: Str, ticked: [Item]) -> List<Text> {
   in_file = theirs.section(id)?.letter() else return []
-  will = if chosen.has(:section(id)) { "will" } else { "would" }
-  match letter_after_merge(mine, theirs, chosen, id) {
+  will = if ticked.has(:section(id)) { "will" } else { "would" }
+  match letter_after_merge(mine, theirs, ticked, id) {
     none => ["All eight letters are taken, so it {will} be left out."]
     some(here) if here == in_file => []
     some(here) => ["It's {in_file.label} in the file and {will} be {here.label} here."]
@@ -96,7 +97,7 @@ fn limit_changes(mine: Rulebook, theirs: Rulebook) -> List<Text> {
 }
 
 // There are none unless both forms have the section. `chosen` is what else is ticked.
-fn section_changes(mine: Robot, theirs: Robot, id: Str, chosen: [Part]) -> List<Text> {
+fn section_changes(mine: Robot, theirs: Robot, id: Str, ticked: [Item]) -> List<Text> {
   own = mine.section(id) else return []
   other = theirs.section(id) else return []
   (a, b) = (own.facts, other.facts)
@@ -106,7 +107,7 @@ fn section_changes(mine: Robot, theirs: Robot, id: Str, chosen: [Part]) -> List<
     + mount_changes("mount on the frame", my_frame.mounts, their_frame.mounts)
     + mount_changes("mount", a.mounts, b.mounts)
     + circuit_changes(a.circuits, b.circuits)
-    + entry_changes(mine, theirs, own, other, chosen)
+    + entry_changes(mine, theirs, own, other, ticked)
 }
 
 // The frame is part of the base's section alone.
@@ -205,14 +206,14 @@ fn entry_changes(
   theirs: Robot,
   own: Section,
   other: Section,
-  chosen: [Part],
+  ticked: [Item],
 ) -> List<Text> {
   added = other.facts.entries().filter(it => not own.facts.has(it))
   lacking = own.facts.entries().filter(it => not other.facts.has(it))
   var kept = List<Entry>()
   if not lacking.is_empty() {
     kept =
-      entries_to_give_back(other, as_ticked(mine, theirs, chosen, Moment.epoch()), mine, theirs)
+      entries_to_give_back(other, as_ticked(mine, theirs, ticked, Moment.epoch()), mine, theirs)
   }
 
   lacking.map(it => {

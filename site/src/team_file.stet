@@ -5,7 +5,7 @@ import router
 import widgets/dialog
 import widgets/toasts
 import ./form
-import ./rules/merge { Part, merge }
+import ./rules/merge { Item, merge }
 import ./rules/robot { Robot }
 import ./rules/sample { sample_robot }
 
@@ -58,13 +58,13 @@ pub fn replace_with(theirs: Robot) {
   toasts.show("Opened the team file.", kind: :success)
 }
 
-pub fn take_parts(theirs: Robot, parts: [Part]) {
-  left_out = form.change((it, now) => merge(edit it, theirs, parts, now))
+pub fn take_items(theirs: Robot, ticked: [Item]) {
+  left_out = form.change((it, now) => merge(edit it, theirs, ticked, now))
   @stage = :closed
-  if parts.is_empty() {
+  if ticked.is_empty() {
     toasts.show("Your next file will pass that on.", kind: :success)
   } else if left_out.is_empty() {
-    toasts.show("Merged {parts.size.with_noun("part", "parts")} of the file.", kind: :success)
+    toasts.show("Merged {ticked.size.with_noun("part", "parts")} of the file.", kind: :success)
   } else {
     toasts.show(
       "The form has room for eight attachments, so it left out {left_out.join(", ")}.",

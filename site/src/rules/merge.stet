@@ -6,10 +6,11 @@ import ./section { Facts, Listing, Mount, Section, with_lists_of, with_time }
 import ./setup { Letter }
 import ./signoff { Signoff, is_later }
 
-pub type Part = team | rulebook | section(id: Text) | removal(id: Text)
+// Something in their file that can be ticked, and so taken.
+pub type Item = team | rulebook | section(id: Text) | removal(id: Text)
 
-// A part that the teammate's copy has differently. It's suggested if theirs looks the newer.
-pub data Offer { part: Part, title: Text, note: Text, is_suggested: Bool }
+// An item that the teammate's copy has differently. It's suggested if theirs looks the newer.
+pub data Offer { item: Item, title: Text, note: Text, is_suggested: Bool }
 
 // Whether two copies of a section say the same. This names only what may differ, so a field that's
 // added later has to be compared too.
@@ -31,9 +32,9 @@ spec fn offer_the_same(a: Frame, b: Frame) -> Bool {
     and every mount: Mount { a.mounts.has(mount) == b.mounts.has(mount) }
 }
 
-// Whether their copy of a part has anything that this form lacks or has differently.
-pub spec fn differs(mine: Robot, theirs: Robot, part: Part) -> Bool {
-  match part {
+// Whether their copy of an item has anything that this form lacks or has differently.
+pub spec fn differs(mine: Robot, theirs: Robot, item: Item) -> Bool {
+  match item {
     :team => theirs.team != mine.team
     :rulebook => theirs.rulebook != mine.rulebook
       or theirs.signoff != Signoff { ..mine.signoff, changed_at: theirs.signoff.changed_at }
@@ -47,8 +48,8 @@ pub spec fn differs(mine: Robot, theirs: Robot, part: Part) -> Bool {
 
 // The team has no time, so theirs is preferred only to one that's untouched. So are their limits,
 // if neither rulebook has one.
-pub spec fn prefers_theirs(mine: Robot, theirs: Robot, part: Part) -> Bool {
-  match part {
+pub spec fn prefers_theirs(mine: Robot, theirs: Robot, item: Item) -> Bool {
+  match item {
     :team => mine.team == Team {}
     :rulebook => match (mine.signoff.changed_at, theirs.signoff.changed_at) {
       (some(my_time), some(their_time)) => my_time < their_time
@@ -73,12 +74,12 @@ spec fn is_after_mine(mine: Robot, id: Text, time: Moment) -> Bool {
 }
 
 pub fn offers(mine: Robot, theirs: Robot) -> List<Offer> {
-  claim every part: Part {
-    result.any(offer => offer.part == part) == differs(mine, theirs, part)
+  claim every item: Item {
+    result.any(offer => offer.item == item) == differs(mine, theirs, item)
   }
 
   claim every offer in result {
-    offer.is_suggested == prefers_theirs(mine, theirs, offer.part)
+    offer.is_suggested == prefers_theirs(mine, theirs, offer.item)
   }
 
   var found = theirs.in_order().filter_map(section => section_offer(mine, theirs, section))
@@ -86,7 +87,7 @@ pub fn offers(mine: Robot, theirs: Robot) -> List<Offer> {
   if theirs.team != mine.team {
     is_suggested = mine.team == Team {}
     found.push(Offer {
-      part: :team,
+      item: :team,
       title: "Team details",
       note: "The names differ.",
       is_suggested,
@@ -100,7 +101,7 @@ pub fn offers(mine: Robot, theirs: Robot) -> List<Offer> {
 fn rulebook_offer(mine: Robot, theirs: Robot) -> Offer? {
   claim (result is not none) == differs(mine, theirs, :rulebook)
   claim if result is some(offer) {
-    offer.part == :rulebook and offer.is_suggested == prefers_theirs(mine, theirs, :rulebook)
+    offer.item == :rulebook and offer.is_suggested == prefers_theirs(mine, theirs, :rulebook)
   }
 
   (own, other) = (mine.signoff, theirs.signoff)
@@ -118,7 +119,7 @@ fn rulebook_offer(mine: Robot, theirs: Robot) -> Offer? {
   }
 
   note = comparison(own.changed_at, other.changed_at, changes)
-  Offer { part: :rulebook, title: "Rulebook", note, is_suggested }
+  Offer { item: :rulebook, title: "Rulebook", note, is_suggested }
 }
 
 fn section_offer(mine: Robot, theirs: Robot, section: Section) -> Offer? {
@@ -127,21 +128,21 @@ fn section_offer(mine: Robot, theirs: Robot, section: Section) -> Offer? {
   }
 
   claim if theirs.sections.has(section) and result is some(offer) {
-    offer.part == :section(section.id)
-      and offer.is_suggested == prefers_theirs(mine, theirs, offer.part)
+    offer.item == :section(section.id)
+      and offer.is_suggested == prefers_theirs(mine, theirs, offer.item)
   }
 
-  (part, title) = (Part.section(section.id), section.title())
+  (item, title) = (Item.section(section.id), section.title())
   if mine.removals.get(section.id) is some(removed_at) {
     is_suggested = is_later(section.changed_at(), removed_at)
     since = if is_suggested { "but they've" } else { "and they haven't" }
-    return Offer { part, title, note: "You removed it, {since} changed it since.", is_suggested }
+    return Offer { item, title, note: "You removed it, {since} changed it since.", is_suggested }
   }
 
   own = mine.section(section.id) else {
     // A section that nobody has ever changed is left over from the sample.
     return Offer {
-      part,
+      item,
       title,
       note: "This form doesn't have it.",
       is_suggested: section.changed_at() is not none,
@@ -156,7 +157,7 @@ fn section_offer(mine: Robot, theirs: Robot, section: Section) -> Offer? {
   if changes.is_empty() { return none }
 
   note = comparison(own.changed_at(), section.changed_at(), changes)
-  Offer { part, title, note, is_suggested: is_later(section.changed_at(), own.changed_at()) }
+  Offer { item, title, note, is_suggested: is_later(section.changed_at(), own.changed_at()) }
 }
 
 fn comparison(my_time: Moment?, their_time: Moment?, changes: [Str]) -> Text {
@@ -175,7 +176,7 @@ fn removal_offer(theirs: Robot, own: Section) -> Offer? {
   is_suggested = is_later(try theirs.removals.get(own.id), own.changed_at())
   when = if is_suggested { "after your last change to it" } else { "but you've changed it since" }
   Offer {
-    part: :removal(own.id),
+    item: :removal(own.id),
     title: own.title(),
     note: "They removed it, {when}.",
     is_suggested,
@@ -228,10 +229,10 @@ fn names_of_changed(comparisons: [(Str, Bool)]) -> List<Str> {
 
 // Whether their copy of a section or the rulebook says just what this form's does, but is the
 // later. It may be a correction, which has to outrank any file that still has the mistake.
-pub spec fn is_later_match(mine: Robot, theirs: Robot, part: Part) -> Bool {
-  part is :section(_) | :rulebook
-    and not differs(mine, theirs, part)
-    and prefers_theirs(mine, theirs, part)
+pub spec fn is_later_match(mine: Robot, theirs: Robot, item: Item) -> Bool {
+  item is :section(_) | :rulebook
+    and not differs(mine, theirs, item)
+    and prefers_theirs(mine, theirs, item)
 }
 
 pub fn later_sections(mine: Robot, theirs: Robot) -> List<Section> {
@@ -253,55 +254,55 @@ pub fn has_later_rulebook(mine: Robot, theirs: Robot) -> Bool {
     and rulebook_offer(mine, theirs) is none
 }
 
-// Takes these parts from the teammate's copy. Returns the sections that there was no room for.
-pub fn merge(edit mine: Robot, theirs: Robot, parts: [Part], now: Moment) -> List<Text> {
+// Takes these items from the teammate's copy. Returns the sections that there was no room for.
+pub fn merge(edit mine: Robot, theirs: Robot, ticked: [Item], now: Moment) -> List<Text> {
   // The form is as take_ticked says, but for the entries that its sections get back.
-  spec taken = as_ticked(old mine, theirs, parts, now)
+  spec taken = as_ticked(old mine, theirs, ticked, now)
   claim has_entries_back(mine, taken, old mine, theirs)
-  claim takes_or_names(taken, theirs, parts, result)
-  claim names_only_missing(taken, theirs, parts, result)
+  claim takes_or_names(taken, theirs, ticked, result)
+  claim names_only_missing(taken, theirs, ticked, result)
 
   before = copy mine
-  left_out = take_ticked(edit mine, theirs, parts, now)
+  left_out = take_ticked(edit mine, theirs, ticked, now)
   give_entries_back(edit mine, before, theirs)
   left_out
 }
 
 // The form that a merge would give, before any section gets an entry back.
-pub fn as_ticked(mine: Robot, theirs: Robot, parts: [Part], now: Moment) -> Robot {
+pub fn as_ticked(mine: Robot, theirs: Robot, ticked: [Item], now: Moment) -> Robot {
   var taken = copy mine
-  _ = take_ticked(edit taken, theirs, parts, now)
+  _ = take_ticked(edit taken, theirs, ticked, now)
   taken
 }
 
-fn take_ticked(edit mine: Robot, theirs: Robot, parts: [Part], now: Moment) -> List<Text> {
-  claim mine.team == if parts.has(:team) { theirs.team } else { old mine.team }
-  spec takes_rulebook = parts.has(:rulebook) or is_later_match(old mine, theirs, :rulebook)
+fn take_ticked(edit mine: Robot, theirs: Robot, ticked: [Item], now: Moment) -> List<Text> {
+  claim mine.team == if ticked.has(:team) { theirs.team } else { old mine.team }
+  spec takes_rulebook = ticked.has(:rulebook) or is_later_match(old mine, theirs, :rulebook)
   claim mine.has_rulebook_of(if takes_rulebook { theirs } else { old mine })
-  claim mine.frame == if parts.has(:section(base_id)) { theirs.frame } else { old mine.frame }
+  claim mine.frame == if ticked.has(:section(base_id)) { theirs.frame } else { old mine.frame }
 
   // A section that was here is gone just if its removal was ticked. Otherwise it has its letter,
   // and is theirs if it was ticked, or else is left alone, with the time of a later match.
   claim every own in old mine.sections {
-    if is_dropped(old mine, theirs, parts, own.id) {
+    if is_dropped(old mine, theirs, ticked, own.id) {
       mine.section(own.id) is none
-    } else if parts.has(:section(own.id)) and theirs.section(own.id) is some(section) {
+    } else if ticked.has(:section(own.id)) and theirs.section(own.id) is some(section) {
       mine.sections.has(Section { ..section, role: own.role })
     } else {
       mine.sections.any(kept => {
-        is_left_alone(kept, caught_up(own, old mine, theirs), old mine, theirs, parts)
+        is_left_alone(kept, caught_up(own, old mine, theirs), old mine, theirs, ticked)
       })
     }
   }
 
   // Every other section is one of theirs that was ticked, so none is restored unasked.
   claim every section in mine.sections {
-    (old mine.sections).any(own => own.id == section.id) or is_ticked_copy(section, theirs, parts)
+    (old mine.sections).any(own => own.id == section.id) or is_ticked_copy(section, theirs, ticked)
   }
 
   // A ticked section is taken, unless it's an attachment with no room, and then it's named.
-  claim takes_or_names(mine, theirs, parts, result)
-  claim names_only_missing(mine, theirs, parts, result)
+  claim takes_or_names(mine, theirs, ticked, result)
+  claim names_only_missing(mine, theirs, ticked, result)
 
   // This form goes on to tell of each of their removals, unless it still has the section.
   claim every id, made_at in theirs.removals {
@@ -311,32 +312,32 @@ fn take_ticked(edit mine: Robot, theirs: Robot, parts: [Part], now: Moment) -> L
   catch_up(edit mine, theirs)
   spec caught = mine
   prove every id: Text {
-    is_dropped(caught, theirs, parts, id) == is_dropped(old mine, theirs, parts, id)
+    is_dropped(caught, theirs, ticked, id) == is_dropped(old mine, theirs, ticked, id)
   }
 
   // The removals go before the sections, to free their letters.
   before = copy mine.sections
-  take_removals(edit mine, theirs, parts, now)
+  take_removals(edit mine, theirs, ticked, now)
   mine.time_changes_after(theirs, before)
   mine.hear_of(theirs.removals)
-  if parts.has(:team) { mine.team = theirs.team }
-  if parts.has(:rulebook) { mine.adopt_rulebook(theirs) }
+  if ticked.has(:team) { mine.team = theirs.team }
+  if ticked.has(:rulebook) { mine.adopt_rulebook(theirs) }
 
   spec between = mine
   prove every own in caught.sections {
-    is_dropped(caught, theirs, parts, own.id)
-      or between.sections.any(kept => is_left_alone(kept, own, caught, theirs, parts))
+    is_dropped(caught, theirs, ticked, own.id)
+      or between.sections.any(kept => is_left_alone(kept, own, caught, theirs, ticked))
   }
 
   prove every own in caught.sections {
-    is_dropped(old mine, theirs, parts, own.id)
-      or between.sections.any(kept => is_left_alone(kept, own, old mine, theirs, parts))
+    is_dropped(old mine, theirs, ticked, own.id)
+      or between.sections.any(kept => is_left_alone(kept, own, old mine, theirs, ticked))
   }
 
-  queue = in_turn(mine, theirs, parts)
+  queue = in_turn(mine, theirs, ticked)
   left_out = take_sections(edit mine, theirs, queue)
   prove every kept in between.sections {
-    if parts.has(:section(kept.id)) and theirs.section(kept.id) is some(section) {
+    if ticked.has(:section(kept.id)) and theirs.section(kept.id) is some(section) {
       mine.sections.has(Section { ..section, role: kept.role })
     } else {
       mine.sections.has(kept)
@@ -368,41 +369,42 @@ fn catch_up(edit mine: Robot, theirs: Robot) {
 
 // An attachment that needs another letter goes last, so that it can't take one that's a later
 // one's.
-fn in_turn(mine: Robot, theirs: Robot, parts: [Part]) -> List<Part> {
+fn in_turn(mine: Robot, theirs: Robot, ticked: [Item]) -> List<Item> {
   claim every id: Text {
-    result.has(:section(id)) == (parts.has(:section(id)) and theirs.sections.any(it => it.id == id))
+    result.has(:section(id))
+      == (ticked.has(:section(id)) and theirs.sections.any(it => it.id == id))
   }
 
-  ticked = theirs.in_order().filter(it => parts.has(:section(it.id)))
+  wanted = theirs.in_order().filter(it => ticked.has(:section(it.id)))
   queue =
-    ticked.filter(it => mine.has_room_for(it)) + ticked.filter(it => not mine.has_room_for(it))
-  queue.map(it => Part.section(it.id))
+    wanted.filter(it => mine.has_room_for(it)) + wanted.filter(it => not mine.has_room_for(it))
+  queue.map(it => Item.section(it.id))
 }
 
-// The letter that one of their attachments would have here, if it were taken with these parts. The
+// The letter that one of their attachments would have here, if it were taken with these items. The
 // time of the merge makes no difference to that.
-pub fn letter_after_merge(mine: Robot, theirs: Robot, parts: [Part], id: Text) -> Letter? {
-  as_ticked(mine, theirs, parts + [Part.section(id)], Moment.epoch()).section(id)?.letter()
+pub fn letter_after_merge(mine: Robot, theirs: Robot, ticked: [Item], id: Text) -> Letter? {
+  as_ticked(mine, theirs, ticked + [Item.section(id)], Moment.epoch()).section(id)?.letter()
 }
 
-fn take_removals(edit mine: Robot, theirs: Robot, parts: [Part], now: Moment) {
+fn take_removals(edit mine: Robot, theirs: Robot, ticked: [Item], now: Moment) {
   claim mine.team == old mine.team
     and mine.has_rulebook_of(old mine)
     and mine.frame == old mine.frame
-  claim drops_only_ticked(mine, old mine, theirs, parts)
+  claim drops_only_ticked(mine, old mine, theirs, ticked)
 
-  for at, part in parts {
+  for at, item in ticked {
     invariant mine.team == old mine.team
       and mine.has_rulebook_of(old mine)
       and mine.frame == old mine.frame
-    invariant drops_only_ticked(mine, old mine, theirs, parts[..at])
+    invariant drops_only_ticked(mine, old mine, theirs, ticked[..at])
 
-    if part is :removal(id) and theirs.removals.get(id) is some(made_at) {
+    if item is :removal(id) and theirs.removals.get(id) is some(made_at) {
       spec before = mine
       mine.remove(id, now, made_at: made_at)
       prove every other: Text {
-        is_dropped(old mine, theirs, parts[..at + 1], other)
-          == (is_dropped(old mine, theirs, parts[..at], other)
+        is_dropped(old mine, theirs, ticked[..at + 1], other)
+          == (is_dropped(old mine, theirs, ticked[..at], other)
             or (other == id and before.sections.any(it => it.id == id)))
       }
 
@@ -416,7 +418,7 @@ fn take_removals(edit mine: Robot, theirs: Robot, parts: [Part], now: Moment) {
 
       prove every own in old mine.sections {
         every kept in before.sections {
-          if is_left_alone(kept, own, old mine, theirs, parts[..at]) {
+          if is_left_alone(kept, own, old mine, theirs, ticked[..at]) {
             is_left_alone(
               if before.sections.any(it => it.id == id) {
                 without_mention(kept, id, now)
@@ -426,38 +428,38 @@ fn take_removals(edit mine: Robot, theirs: Robot, parts: [Part], now: Moment) {
               own,
               old mine,
               theirs,
-              parts[..at + 1],
+              ticked[..at + 1],
             )
           }
         }
       }
     } else {
       prove every other: Text {
-        is_dropped(old mine, theirs, parts[..at + 1], other)
-          == is_dropped(old mine, theirs, parts[..at], other)
+        is_dropped(old mine, theirs, ticked[..at + 1], other)
+          == is_dropped(old mine, theirs, ticked[..at], other)
       }
     }
   }
 }
 
-fn take_sections(edit mine: Robot, theirs: Robot, parts: [Part]) -> List<Text> {
+fn take_sections(edit mine: Robot, theirs: Robot, ticked: [Item]) -> List<Text> {
   claim mine.team == old mine.team and mine.has_rulebook_of(old mine)
-  claim mine.frame == if parts.has(:section(base_id)) { theirs.frame } else { old mine.frame }
+  claim mine.frame == if ticked.has(:section(base_id)) { theirs.frame } else { old mine.frame }
   claim every id, _ in theirs.removals { mine.removals.get(id) == (old mine.removals).get(id) }
-  claim keeps_or_takes(mine, old mine, theirs, parts)
-  claim adds_only_ticked(mine, old mine, theirs, parts)
-  claim takes_or_names(mine, theirs, parts, result)
-  claim names_only_missing(mine, theirs, parts, result)
+  claim keeps_or_takes(mine, old mine, theirs, ticked)
+  claim adds_only_ticked(mine, old mine, theirs, ticked)
+  claim takes_or_names(mine, theirs, ticked, result)
+  claim names_only_missing(mine, theirs, ticked, result)
 
   var left_out = List<Text>()
-  for at, part in parts {
+  for at, item in ticked {
     invariant mine.frame
-      == if parts[..at].has(:section(base_id)) { theirs.frame } else { old mine.frame }
-    invariant keeps_or_takes(mine, old mine, theirs, parts[..at])
-    invariant takes_or_names(mine, theirs, parts[..at], left_out)
-    invariant names_only_missing(mine, theirs, parts[..at], left_out)
+      == if ticked[..at].has(:section(base_id)) { theirs.frame } else { old mine.frame }
+    invariant keeps_or_takes(mine, old mine, theirs, ticked[..at])
+    invariant takes_or_names(mine, theirs, ticked[..at], left_out)
+    invariant names_only_missing(mine, theirs, ticked[..at], left_out)
 
-    if part is :section(id) and theirs.section(id) is some(section) {
+    if item is :section(id) and theirs.section(id) is some(section) {
       if not mine.adopt(section, theirs.frame) { left_out.push(section.title()) }
     }
   }
@@ -465,8 +467,8 @@ fn take_sections(edit mine: Robot, theirs: Robot, parts: [Part]) -> List<Text> {
   left_out
 }
 
-spec fn is_dropped(mine: Robot, theirs: Robot, parts: [Part], id: Text) -> Bool {
-  parts.has(:removal(id)) and theirs.removals.has(id) and mine.sections.any(it => it.id == id)
+spec fn is_dropped(mine: Robot, theirs: Robot, ticked: [Item], id: Text) -> Bool {
+  ticked.has(:removal(id)) and theirs.removals.has(id) and mine.sections.any(it => it.id == id)
 }
 
 spec fn caught_up(own: Section, mine: Robot, theirs: Robot) -> Section {
@@ -484,38 +486,38 @@ spec fn is_left_alone(
   own: Section,
   mine: Robot,
   theirs: Robot,
-  parts: [Part],
+  ticked: [Item],
 ) -> Bool {
   facts = with_lists_of(own.facts, kept.facts)
   kept == Section { ..own, facts, signoff: kept.signoff }
     and kept.owner() == own.owner()
     and (every id: Text {
-      stays = not is_dropped(mine, theirs, parts, id)
+      stays = not is_dropped(mine, theirs, ticked, id)
       facts.needs.has(id) == (stays and own.facts.needs.has(id))
         and facts.pairing.only_with.has(id) == (stays and own.facts.pairing.only_with.has(id))
         and facts.pairing.never_with.has(id) == (stays and own.facts.pairing.never_with.has(id))
     })
-    and if (any id: Text { own.facts.names(id) and is_dropped(mine, theirs, parts, id) }) {
+    and if (any id: Text { own.facts.names(id) and is_dropped(mine, theirs, ticked, id) }) {
       not kept.is_signed() and not is_later(own.changed_at(), kept.changed_at())
     } else {
       kept == own
     }
 }
 
-spec fn drops_only_ticked(merged: Robot, mine: Robot, theirs: Robot, parts: [Part]) -> Bool {
+spec fn drops_only_ticked(merged: Robot, mine: Robot, theirs: Robot, ticked: [Item]) -> Bool {
   (every own in mine.sections {
-    is_dropped(mine, theirs, parts, own.id)
-      or merged.sections.any(kept => is_left_alone(kept, own, mine, theirs, parts))
+    is_dropped(mine, theirs, ticked, own.id)
+      or merged.sections.any(kept => is_left_alone(kept, own, mine, theirs, ticked))
   })
     and every kept in merged.sections {
-      mine.sections.any(own => own.id == kept.id) and not is_dropped(mine, theirs, parts, kept.id)
+      mine.sections.any(own => own.id == kept.id) and not is_dropped(mine, theirs, ticked, kept.id)
     }
 }
 
-spec fn keeps_or_takes(merged: Robot, mine: Robot, theirs: Robot, parts: [Part]) -> Bool {
+spec fn keeps_or_takes(merged: Robot, mine: Robot, theirs: Robot, ticked: [Item]) -> Bool {
   merged.sections.size >= mine.sections.size and every i, own in mine.sections {
     merged.sections[i]
-      == if parts.has(:section(own.id)) and theirs.section(own.id) is some(section) {
+      == if ticked.has(:section(own.id)) and theirs.section(own.id) is some(section) {
         Section { ..section, role: own.role }
       } else {
         own
@@ -523,22 +525,22 @@ spec fn keeps_or_takes(merged: Robot, mine: Robot, theirs: Robot, parts: [Part])
   }
 }
 
-spec fn adds_only_ticked(merged: Robot, mine: Robot, theirs: Robot, parts: [Part]) -> Bool {
+spec fn adds_only_ticked(merged: Robot, mine: Robot, theirs: Robot, ticked: [Item]) -> Bool {
   every i in mine.sections.size..merged.sections.size {
-    is_ticked_copy(merged.sections[i], theirs, parts)
+    is_ticked_copy(merged.sections[i], theirs, ticked)
   }
 }
 
-spec fn is_ticked_copy(added: Section, theirs: Robot, parts: [Part]) -> Bool {
-  parts.has(:section(added.id)) and any section in theirs.sections {
+spec fn is_ticked_copy(added: Section, theirs: Robot, ticked: [Item]) -> Bool {
+  ticked.has(:section(added.id)) and any section in theirs.sections {
     added == Section { ..section, role: added.role }
       and (added.role == :shared) == (section.role == :shared)
   }
 }
 
-spec fn takes_or_names(merged: Robot, theirs: Robot, parts: [Part], left_out: [Text]) -> Bool {
+spec fn takes_or_names(merged: Robot, theirs: Robot, ticked: [Item], left_out: [Text]) -> Bool {
   every section in theirs.sections {
-    if parts.has(:section(section.id)) and not merged.has_copy_of(section) {
+    if ticked.has(:section(section.id)) and not merged.has_copy_of(section) {
       section.role is :attachment(_)
         and left_out.has(section.title())
         and every letter: Letter { merged.has_attachment(letter) }
@@ -546,11 +548,11 @@ spec fn takes_or_names(merged: Robot, theirs: Robot, parts: [Part], left_out: [T
   }
 }
 
-spec fn names_only_missing(merged: Robot, theirs: Robot, parts: [Part], left_out: [Text]) -> Bool {
+spec fn names_only_missing(merged: Robot, theirs: Robot, ticked: [Item], left_out: [Text]) -> Bool {
   every title in left_out {
     any section in theirs.sections {
       section.title() == title
-        and parts.has(:section(section.id))
+        and ticked.has(:section(section.id))
         and section.role is :attachment(_)
         and merged.sections.all(it => it.id != section.id)
         and every letter: Letter { merged.has_attachment(letter) }

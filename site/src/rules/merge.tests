@@ -14,8 +14,8 @@ fn pair(edit robot: Robot, id: Str, pairing: Pairing, now: Moment) {
   robot.revise(id, now, it => it.pairing = copy pairing)
 }
 
-fn suggested(mine: Robot, theirs: Robot) -> List<Part> {
-  offers(mine, theirs).filter(it => it.is_suggested).map(it => it.part)
+fn suggested(mine: Robot, theirs: Robot) -> List<Item> {
+  offers(mine, theirs).filter(it => it.is_suggested).map(it => it.item)
 }
 
 expect offers(sample_robot(), sample_robot()).is_empty()
@@ -37,8 +37,8 @@ test "each student's newer work is kept" {
     "Rulebook: Theirs is newer. They differ in limits, signature.",
   ]
 
-  parts = suggested(mine, theirs)
-  expect merge(edit mine, theirs, parts, Clock.now()).is_empty()
+  ticked = suggested(mine, theirs)
+  expect merge(edit mine, theirs, ticked, Clock.now()).is_empty()
   expect ["claw", "mast"].filter_map(id => mine.section(id)?.facts.grams) == [2, 4]
   expect mine.frame.length == 5 and mine.rulebook.motors == 6
   expect suggested(mine, theirs).is_empty()
@@ -48,8 +48,8 @@ test "a move to another mount is offered, and its clash is found" {
   var mine = sample_robot(), theirs = sample_robot()
   theirs.revise("mast", Clock.now(), it => it.mounts = [:center])
   expect offers(mine, theirs).map(it => it.note) == ["Theirs is newer. They differ in mounts."]
-  parts = suggested(mine, theirs)
-  _ = merge(edit mine, theirs, parts, Clock.now())
+  ticked = suggested(mine, theirs)
+  _ = merge(edit mine, theirs, ticked, Clock.now())
   expect problems(mine, Setup.of([:b, :f])) is [:mount_clash(_, _, :center)]
 }
 
@@ -142,7 +142,7 @@ test "the team's details are ticked only for a form that has none" {
   var blank = Robot(), named = Robot()
   named.team.name = "Owls"
   expect suggested(blank, named) == [:team]
-  expect offers(named, blank).map(it => (it.part, it.is_suggested)) == [(:team, false)]
+  expect offers(named, blank).map(it => (it.item, it.is_suggested)) == [(:team, false)]
   _ = merge(edit blank, named, [:team], Clock.now())
   expect blank == named
 }
@@ -196,9 +196,9 @@ test "a removal frees its letter for the same merge" {
     signoff: Flat(Signoff { changed_at: Clock.now() }),
   })
 
-  parts = suggested(mine, theirs)
-  expect parts == [:section("horn"), :removal("hopper")]
-  expect merge(edit mine, theirs, parts, Clock.now()).is_empty()
+  ticked = suggested(mine, theirs)
+  expect ticked == [:section("horn"), :removal("hopper")]
+  expect merge(edit mine, theirs, ticked, Clock.now()).is_empty()
   expect mine.section("horn")?.role == Role.attachment(:e)
 }
 
@@ -221,9 +221,9 @@ test "a removal unsigns an attachment that needs the part, even if the file's st
   var mine = sample_robot(), theirs = sample_robot()
   theirs.remove("air", Clock.now())
   _ = merge(edit theirs, mine, [:section("claw")], Clock.now())
-  parts = suggested(mine, theirs)
-  expect parts == [:section("climber"), :removal("air")]
-  _ = merge(edit mine, theirs, parts, Clock.now())
+  ticked = suggested(mine, theirs)
+  expect ticked == [:section("climber"), :removal("air")]
+  _ = merge(edit mine, theirs, ticked, Clock.now())
   expect mine.section("claw").map(it => (it.facts.needs.size, it.is_signed())) == (0, false)
   expect suggested(theirs, mine) == [:section("claw")]
 }
@@ -253,8 +253,8 @@ test "what a merged removal takes out isn't ticked to come back, even if their c
   theirs.set_signed("claw", false, now + 1h)
 
   expect suggested(mine, theirs).has(:removal(removed))
-  parts = suggested(mine, theirs)
-  _ = merge(edit mine, theirs, parts, now + 1m)
+  ticked = suggested(mine, theirs)
+  _ = merge(edit mine, theirs, ticked, now + 1m)
   expect suggested(mine, theirs).is_empty() and suggested(theirs, mine) == [:section("claw")]
 }
 
@@ -325,21 +325,21 @@ fn take_step(edit mine: Robot, theirs: Robot, step: Step, now: Moment) {
     :go_back => mine.revert_to(sample_robot(), now)
     :take_one(piece) => expect merge(edit mine, theirs, [:section(piece.name)], now).is_empty()
     :take_suggested => {
-      parts = suggested(mine, theirs)
-      expect merge(edit mine, theirs, parts, now).is_empty() and suggested(mine, theirs).is_empty()
+      ticked = suggested(mine, theirs)
+      expect merge(edit mine, theirs, ticked, now).is_empty() and suggested(mine, theirs).is_empty()
     }
     :take_all => {
-      parts = offers(mine, theirs).map(it => it.part)
+      ticked = offers(mine, theirs).map(it => it.item)
 
       // A section that both had alike comes to differ if it named one that's removed.
       stripped = theirs.in_order().filter(it => {
         named = it.facts.needs + it.facts.pairing.only_with + it.facts.pairing.never_with
-        not parts.has(:section(it.id)) and named.any(id => parts.has(:removal(id)))
+        not ticked.has(:section(it.id)) and named.any(id => ticked.has(:removal(id)))
       })
 
-      expect merge(edit mine, theirs, parts, now).is_empty()
-      expect offers(mine, theirs).map(it => (it.part, it.is_suggested))
-        == stripped.map(it => (Part.section(it.id), false))
+      expect merge(edit mine, theirs, ticked, now).is_empty()
+      expect offers(mine, theirs).map(it => (it.item, it.is_suggested))
+        == stripped.map(it => (Item.section(it.id), false))
     }
   }
 }
@@ -428,8 +428,8 @@ fn expect_latest_wins(turns: [(Student, Move)]) {
       }
       :merge_from(other) => {
         file = json.decode_strict<Robot>(json.encode(forms[Int(other)]))
-        parts = suggested(forms[at], file)
-        expect merge(edit forms[at], file, parts, now).is_empty()
+        ticked = suggested(forms[at], file)
+        expect merge(edit forms[at], file, ticked, now).is_empty()
         for k, theirs in copy models[Int(other)] {
           if theirs.turn > models[at][k].turn { models[at][k] = theirs }
         }
@@ -508,12 +508,12 @@ test "a section gets back just the entries for what outlives its removal, whatev
   own = mine.section("claw") else panic("nobody removes the claw")
   other = theirs.section("claw") else panic("nobody removes the claw")
   source = if takes_claw { other } else { own }
-  var parts: List<Part> = if takes_claw { [:section("claw")] } else { [] }
+  var ticked: List<Item> = if takes_claw { [:section("claw")] } else { [] }
   var expected = lists_of(source), gets_one_back = false
   for k, it in named {
     id = named_ids[k]
-    if it.is_ticked and it.remover == :me { parts.push(:section(id)) }
-    if it.is_ticked and it.remover == :them { parts.push(:removal(id)) }
+    if it.is_ticked and it.remover == :me { ticked.push(:section(id)) }
+    if it.is_ticked and it.remover == :them { ticked.push(:removal(id)) }
     for list, edit ids in expected {
       is_held = match it.remover {
         :nobody => false
@@ -521,7 +521,7 @@ test "a section gets back just the entries for what outlives its removal, whatev
         :them => not it.is_ticked and it.in_mine[list]
       }
 
-      if parts.has(:removal(id)) { ids.retain(entry => entry != id) }
+      if ticked.has(:removal(id)) { ids.retain(entry => entry != id) }
       if is_held and not ids.has(id) {
         ids = (ids + [id]).sorted()
         gets_one_back = true
@@ -530,7 +530,7 @@ test "a section gets back just the entries for what outlives its removal, whatev
   }
 
   var merged = copy mine
-  expect merge(edit merged, theirs, parts, now).is_empty()
+  expect merge(edit merged, theirs, ticked, now).is_empty()
   claw = merged.section("claw") else panic("nobody removes the claw")
   expect (claw.facts.name, lists_of(claw)) == (source.facts.name, expected)
   if expected == lists_of(source) { expect claw == source } else { expect not claw.is_signed() }
@@ -547,8 +547,8 @@ test "an entry that comes back doesn't outrank a weight that a teammate has ente
   weigh(edit theirs, "climber", 7000, now + 1m)
   weigh(edit mine, "air", 2400, now + 2m)
   for file in [first_file, theirs] {
-    parts = suggested(mine, file)
-    _ = merge(edit mine, file, parts, now + 1h)
+    ticked = suggested(mine, file)
+    _ = merge(edit mine, file, ticked, now + 1h)
   }
 
   climber = mine.section("climber")?.facts else panic("nobody removes the climber")
@@ -576,7 +576,7 @@ test "new attachments keep the letters that are free, and the rest take the firs
   letters: [(Use, Bool); 8],
   is_reversed: Bool,
 ) {
-  var mine = Robot(), theirs = Robot(), parts = List<Part>()
+  var mine = Robot(), theirs = Robot(), ticked = List<Item>()
   var expected = List<Text>(), waiting = List<Text>()
   now = Clock.now()
   for i, (use, is_ticked) in letters {
@@ -592,7 +592,7 @@ test "new attachments keep the letters that are free, and the rest take the firs
     if use is :removed | :replaced {
       theirs.remove(own.id, now)
       if is_ticked {
-        parts.push(:removal(own.id))
+        ticked.push(:removal(own.id))
         holder = ""
       }
     }
@@ -600,7 +600,7 @@ test "new attachments keep the letters that are free, and the rest take the firs
     if use is :only_theirs | :one_each | :replaced {
       theirs.add(other)
       if is_ticked or use != :only_theirs {
-        parts.push(:section(other.id))
+        ticked.push(:section(other.id))
         if holder.is_empty() { holder = other.id } else { waiting.push(other.id) }
       }
     }
@@ -612,8 +612,8 @@ test "new attachments keep the letters that are free, and the rest take the firs
     if holder.is_empty() and not waiting.is_empty() { holder = waiting.remove(0) }
   }
 
-  if is_reversed { parts.reverse() }
-  left_out = merge(edit mine, theirs, parts, now)
+  if is_reversed { ticked.reverse() }
+  left_out = merge(edit mine, theirs, ticked, now)
   for i, letter in Letter.all {
     holder = mine.sections.first_where(it => it.letter() == letter)?.id else ""
     expect (letter, holder) == (letter, expected[i])

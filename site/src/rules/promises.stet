@@ -5,7 +5,7 @@ import ./legality {
   are_all_apart, are_apart, can_be_built, is_attached, is_filled_in, is_legal, is_on_robot,
   is_permitted, keeps, passes_checks, pieces_of,
 }
-import ./merge { Part, as_ticked, differs, merge, offers, prefers_theirs }
+import ./merge { Item, as_ticked, differs, merge, offers, prefers_theirs }
 import ./overruled { is_owed }
 import ./pairing { shut_out }
 import ./progress { is_draft }
@@ -216,14 +216,14 @@ pub fn removal_leaves_no_trace(robot: Robot, id: Text, now: Moment) -> Bool {
 pub fn unticked_stays_put(
   mine: Robot,
   theirs: Robot,
-  parts: [Part],
+  ticked: [Item],
   id: Text,
   now: Moment,
 ) -> Bool {
-  claim if not parts.has(:section(id)) and not parts.has(:removal(id)) { result }
+  claim if not ticked.has(:section(id)) and not ticked.has(:removal(id)) { result }
 
   var merged = copy mine
-  _ = merge(edit merged, theirs, parts, now)
+  _ = merge(edit merged, theirs, ticked, now)
   (merged.section(id) is none) == (mine.section(id) is none)
 }
 
@@ -234,8 +234,8 @@ pub fn removal_lasts(earlier: Robot, id: Text, now: Moment) -> Bool {
 
   var mine = copy earlier
   mine.remove(id, now)
-  offers(mine, earlier).all(offer => offer.part != :section(id) or not offer.is_suggested)
-    and offers(earlier, mine).any(offer => offer.part == :removal(id) and offer.is_suggested)
+  offers(mine, earlier).all(offer => offer.item != :section(id) or not offer.is_suggested)
+    and offers(earlier, mine).any(offer => offer.item == :removal(id) and offer.is_suggested)
 }
 
 // A removal that's overruled never costs a setup a shared part or a pairing rule, whichever form
@@ -243,7 +243,7 @@ pub fn removal_lasts(earlier: Robot, id: Text, now: Moment) -> Bool {
 pub fn overruled_removal_costs_nothing(
   mine: Robot,
   theirs: Robot,
-  parts: [Part],
+  ticked: [Item],
   id: Text,
   held: Section,
   now: Moment,
@@ -254,9 +254,9 @@ pub fn overruled_removal_costs_nothing(
   claim if i_removed and theirs.sections.has(held) { result }
 
   var merged = copy mine
-  _ = merge(edit merged, theirs, parts, now)
+  _ = merge(edit merged, theirs, ticked, now)
   (before, after) = (held.facts, merged.section(held.id)?.facts else return true)
-  spec taken = as_ticked(mine, theirs, parts, now)
+  spec taken = as_ticked(mine, theirs, ticked, now)
   prove (merged.section(id) is none) == (taken.section(id) is none)
   prove if mine.sections.has(held) { mine.section(held.id) == held }
   prove every entry: Entry {
@@ -278,11 +278,11 @@ pub fn overruled_removal_costs_nothing(
 
 // A section that's signed after a merge has the very facts that its student signed in one of the
 // two forms.
-pub fn merge_forges_no_signature(mine: Robot, theirs: Robot, parts: [Part], now: Moment) -> Bool {
+pub fn merge_forges_no_signature(mine: Robot, theirs: Robot, ticked: [Item], now: Moment) -> Bool {
   claim result
 
   var merged = copy mine
-  _ = merge(edit merged, theirs, parts, now)
+  _ = merge(edit merged, theirs, ticked, now)
   merged.sections.all(kept => {
     not kept.is_signed()
       or mine.sections.any(it => is_signed_as(it, kept))
@@ -299,20 +299,20 @@ fn is_signed_as(a: Section, b: Section) -> Bool {
 pub fn correction_lasts(
   mine: Robot,
   corrected: Robot,
-  parts: [Part],
+  ticked: [Item],
   other: Robot,
-  part: Part,
+  item: Item,
   now: Moment,
 ) -> Bool {
-  spec takes_suggested = every it: Part {
-    not (differs(mine, corrected, it) and prefers_theirs(mine, corrected, it)) or parts.has(it)
+  spec takes_suggested = every it: Item {
+    not (differs(mine, corrected, it) and prefers_theirs(mine, corrected, it)) or ticked.has(it)
   }
 
-  claim if takes_suggested and not prefers_theirs(corrected, other, part) { result }
+  claim if takes_suggested and not prefers_theirs(corrected, other, item) { result }
 
   var merged = copy mine
-  _ = merge(edit merged, corrected, parts, now)
-  spec taken = as_ticked(mine, corrected, parts, now)
+  _ = merge(edit merged, corrected, ticked, now)
+  spec taken = as_ticked(mine, corrected, ticked, now)
   prove if takes_suggested {
     every section in corrected.sections {
       every kept in taken.sections {
@@ -329,14 +329,14 @@ pub fn correction_lasts(
     }
   }
 
-  is_in_both = match part {
+  is_in_both = match item {
     :section(id) | :removal(id) =>
       corrected.section(id) is not none and merged.section(id) is not none
     :rulebook => corrected.signoff.changed_at is not none
     :team => false
   }
 
-  not is_in_both or offers(merged, other).all(offer => offer.part != part or not offer.is_suggested)
+  not is_in_both or offers(merged, other).all(offer => offer.item != item or not offer.is_suggested)
 }
 
 // Whatever a teammate does to a section or the rulebook of the form that you sent them, it's ticked
@@ -384,8 +384,8 @@ pub fn undoing_comes_back(
   theirs.revert_to(version, their_clock, is_replacement: is_replacement)
   offers(mine, theirs).all(offer => {
     offer.is_suggested
-      or offer.part == :team
-      or (offer.part is :section(id) and mine.section(id) is none and not mine.removals.has(id))
+      or offer.item == :team
+      or (offer.item is :section(id) and mine.section(id) is none and not mine.removals.has(id))
   })
 }
 

@@ -5,7 +5,7 @@ import widgets/dialog
 import widgets/menus
 import ../changes
 import ../form
-import ../rules/merge { Part, offers }
+import ../rules/merge { Item, offers }
 import ../rules/robot { Robot }
 import ../rules/sample { sample_robot }
 import ../team_file
@@ -53,13 +53,13 @@ view Chooser(problem: Text?) {
 
 view Comparison(theirs: Robot) {
   // Only what's set by hand is kept, since another tab may change what's suggested.
-  var set_by_hand = Map<Part, Bool>()
+  var set_by_hand = Map<Item, Bool>()
   live offered = offers(form.robot, theirs)
-  live chosen =
-    @offered.filter(it => @set_by_hand.get(it.part) else it.is_suggested).map(it => it.part)
+  live ticked =
+    @offered.filter(it => @set_by_hand.get(it.item) else it.is_suggested).map(it => it.item)
   live news = theirs.removals.count((id, removed_at) => form.robot.is_news(id, removed_at))
   live later_matches = changes.later_matches(form.robot, theirs)
-  live entries_back = changes.entries_back(form.robot, theirs, @chosen)
+  live entries_back = changes.entries_back(form.robot, theirs, @ticked)
 
   <h2 tabindex="-1" autofocus>"Take from this file"</h2>
   if not @offered.is_empty() {
@@ -68,19 +68,19 @@ view Comparison(theirs: Robot) {
     <p>"This form already has everything that's in the file."</p>
   }
   <div class="offers">
-    for offer in @offered key offer.part {
+    for offer in @offered key offer.item {
       <label>
         <input
           type="checkbox"
           aria-label={offer.title}
-          checked={@chosen.has(offer.part)}
-          on.change={@set_by_hand[offer.part] = checked}
+          checked={@ticked.has(offer.item)}
+          on.change={@set_by_hand[offer.item] = checked}
         />
         <span>
           <b>{offer.title}</b>
-          if offer.part is :removal(_) { <span class="status danger">"Removal"</span> }
+          if offer.item is :removal(_) { <span class="status danger">"Removal"</span> }
           <small>{offer.note}</small>
-          for i, line in changes.consequences(form.robot, theirs, offer.part, @chosen) key i {
+          for i, line in changes.consequences(form.robot, theirs, offer.item, @ticked) key i {
             <small>{line}</small>
           }
         </span>
@@ -106,8 +106,8 @@ view Comparison(theirs: Robot) {
     <button on.click={team_file.close()}>"Cancel"</button>
     <button
       class="primary"
-      disabled={@chosen.is_empty() and @news == 0 and @later_matches is none}
-      on.click={team_file.take_parts(theirs, @chosen)}
+      disabled={@ticked.is_empty() and @news == 0 and @later_matches is none}
+      on.click={team_file.take_items(theirs, @ticked)}
     >
       "Merge"
     </button>

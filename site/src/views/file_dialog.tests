@@ -177,7 +177,7 @@ test "the ticks follow the form as another tab changes it, but for those set by 
   wants_claw = tab.is_checked(claw)
   tab.store(:unsent, "robot", json.encode(after))
   for offer in offers(after, theirs) {
-    is_wanted = if offer.part == :section("claw") { wants_claw } else { offer.is_suggested }
+    is_wanted = if offer.item == :section("claw") { wants_claw } else { offer.is_suggested }
     expect (offer.title, tab.is_checked(role(:checkbox, offer.title))) == (offer.title, is_wanted)
   }
 }

@@ -2,8 +2,8 @@
 part of robot
 
 // Goes back to another version of the form, when teammates may already have this one. To them
-// that's a new change, so each part that it alters, brings back or drops is timed as one. But if
-// one of the two replaced the other whole, the only removals are those that the version has.
+// that's a new change, so whatever it alters, brings back or drops is timed as one. But if one of
+// the two replaced the other whole, the only removals are those that the version has.
 pub fn Robot.revert_to(edit self, version: Robot, now: Moment, is_replacement: Bool = false) {
   // But for the times, the form is just as that version had it.
   claim @team == version.team and @frame == version.frame and @rulebook == version.rulebook
