@@ -1,7 +1,8 @@
 // Says what merging a teammate's file would change.
 import locale
-import ./rules/merge { Item, as_ticked, has_later_rulebook, later_sections, letter_after_merge }
-import ./rules/overruled { entries_to_give_back }
+import ./rules/merging/merge { as_ticked, letter_after_merge }
+import ./rules/merging/offers { Item, has_later_rulebook, later_sections }
+import ./rules/merging/overruled { entries_to_give_back }
 import ./rules/robot { Frame, Robot, base_id }
 import ./rules/rulebook { Measure, Rulebook }
 import ./rules/section { Circuit, Entry, Mount, Section, Wire }

@@ -1,4 +1,4 @@
-import ./rules/merge { offers }
+import ./rules/merging/offers { offers }
 import ./rules/sample { sample_robot }
 import ./rules/section { Facts, Listing, Pairing, Quorum, Reach }
 

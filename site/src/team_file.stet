@@ -5,7 +5,8 @@ import router
 import widgets/dialog
 import widgets/toasts
 import ./form
-import ./rules/merge { Item, merge }
+import ./rules/merging/merge { merge }
+import ./rules/merging/offers { Item }
 import ./rules/robot { Robot }
 import ./rules/sample { sample_robot }
 

@@ -5,8 +5,9 @@ import ./legality {
   are_all_apart, are_apart, can_be_built, is_attached, is_filled_in, is_legal, is_on_robot,
   is_permitted, keeps, passes_checks, pieces_of,
 }
-import ./merge { Item, as_ticked, differs, merge, offers, prefers_theirs }
-import ./overruled { is_owed }
+import ./merging/merge { as_ticked, merge }
+import ./merging/offers { Item, differs, offers, prefers_theirs }
+import ./merging/overruled { is_owed }
 import ./pairing { shut_out }
 import ./progress { is_draft }
 import ./robot { Frame, Robot, base_id }

@@ -5,7 +5,7 @@ import widgets/dialog
 import widgets/menus
 import ../changes
 import ../form
-import ../rules/merge { Item, offers }
+import ../rules/merging/offers { Item, offers }
 import ../rules/robot { Robot }
 import ../rules/sample { sample_robot }
 import ../team_file

@@ -4,7 +4,7 @@ import ../helpers {
   column, enter, go_to, older_form, open_with, rules_shown, sign, smallest_failures, stamp, tally,
   tick, tick_and_sign,
 }
-import ../rules/merge { merge }
+import ../rules/merging/merge { merge }
 import ../rules/robot { Robot, base_id }
 import ../rules/sample { sample_robot }
 

@@ -1,9 +1,9 @@
 // A removal takes its section out of every list. If that section is there after a merge, its
 // entries are put back, so that no setup goes without a shared part or a pairing rule. Here `mine`
 // and `theirs` are the two forms before the merge, and `taken` is what the ticks made of them.
-import ./robot { Robot }
-import ./section { Entry, Facts, Section, with_lists_of }
-import ./signoff { is_later, time_after }
+import ../robot { Robot }
+import ../section { Entry, Facts, Section, with_lists_of }
+import ../signoff { is_later, time_after }
 
 pub fn give_entries_back(edit merged: Robot, mine: Robot, theirs: Robot) {
   claim has_entries_back(merged, old merged, mine, theirs)
