@@ -5,6 +5,7 @@ import router
 import widgets/dialog
 import widgets/toasts
 import ./form
+import ./merge_words
 import ./rules/merging/merge { merge }
 import ./rules/merging/offers { Item }
 import ./rules/robot { Robot }
@@ -62,16 +63,11 @@ pub fn replace_with(theirs: Robot) {
 pub fn take_items(theirs: Robot, ticked: [Item]) {
   left_out = form.change((it, now) => merge(edit it, theirs, ticked, now))
   @stage = :closed
-  if ticked.is_empty() {
-    toasts.show("Your next file will pass that on.", kind: :success)
-  } else if left_out.is_empty() {
-    toasts.show("Merged {ticked.size.with_noun("part", "parts")} of the file.", kind: :success)
+  notice = merge_words.merged(ticked, left_out)
+  if left_out.is_empty() {
+    toasts.show(notice, kind: :success)
   } else {
-    toasts.show(
-      "The form has room for eight attachments, so it left out {left_out.join(", ")}.",
-      kind: :warning,
-      duration: 0s,
-    )
+    toasts.show(notice, kind: :warning, duration: 0s)
   }
 }
 

@@ -3,9 +3,9 @@ import icons { Icon }
 import uploads
 import widgets/dialog
 import widgets/menus
-import ../changes
 import ../form
-import ../rules/merging/offers { Item, offers }
+import ../merge_words
+import ../rules/merging/offers { Item, compare }
 import ../rules/robot { Robot }
 import ../rules/sample { sample_robot }
 import ../team_file
@@ -30,7 +30,7 @@ pub view FileDialog() {
       match team_file.stage {
         :closed => {}
         :choosing(problem) => <Chooser problem={problem}/>
-        :comparing(theirs) => <Comparison theirs={theirs}/>
+        :comparing(theirs) => <Offers theirs={theirs}/>
       }
     </dialog.Dialog>
   }
@@ -51,24 +51,17 @@ view Chooser(problem: Text?) {
   <footer><button on.click={team_file.close()}>"Cancel"</button></footer>
 }
 
-view Comparison(theirs: Robot) {
+view Offers(theirs: Robot) {
   // Only what's set by hand is kept, since another tab may change what's suggested.
   var set_by_hand = Map<Item, Bool>()
-  live offered = offers(form.robot, theirs)
-  live ticked =
-    @offered.filter(it => @set_by_hand.get(it.item) else it.is_suggested).map(it => it.item)
-  live news = theirs.removals.count((id, removed_at) => form.robot.is_news(id, removed_at))
-  live later_matches = changes.later_matches(form.robot, theirs)
-  live entries_back = changes.entries_back(form.robot, theirs, @ticked)
+  live found = compare(form.robot, theirs)
+  live ticked = @found.ticked(@set_by_hand)
+  live entries_back = merge_words.entries_back(form.robot, theirs, @ticked)
 
   <h2 tabindex="-1" autofocus>"Take from this file"</h2>
-  if not @offered.is_empty() {
-    <p>"Each part that you tick takes the place of yours."</p>
-  } else if @later_matches is none {
-    <p>"This form already has everything that's in the file."</p>
-  }
+  if merge_words.introduction(@found) is some(line) { <p>{line}</p> }
   <div class="offers">
-    for offer in @offered key offer.item {
+    for offer in @found.offers key offer.item {
       <label>
         <input
           type="checkbox"
@@ -79,8 +72,8 @@ view Comparison(theirs: Robot) {
         <span>
           <b>{offer.title}</b>
           if offer.item is :removal(_) { <span class="status danger">"Removal"</span> }
-          <small>{offer.note}</small>
-          for i, line in changes.consequences(form.robot, theirs, offer.item, @ticked) key i {
+          <small>{merge_words.note(offer)}</small>
+          for i, line in merge_words.consequences(form.robot, theirs, offer.item, @ticked) key i {
             <small>{line}</small>
           }
         </span>
@@ -89,16 +82,12 @@ view Comparison(theirs: Robot) {
   </div>
   if not @entries_back.is_empty() {
     <div class="alert warning" role="status">
-      <p>"A section that outlives its removal keeps the entries that named it."</p>
+      <p>{merge_words.why_entries_come_back}</p>
       for i, line in @entries_back key i { <p>{line}</p> }
     </div>
   }
-  if @later_matches is some(reason) { <p class="muted">{reason}</p> }
-  if @news > 0 {
-    <p class="muted">
-      "The file also records the removal of {@news.with_noun("section", "sections")} that you don't have. Merge remembers that, so that your file passes it on."
-    </p>
-  }
+  if merge_words.later_matches(@found) is some(line) { <p class="muted">{line}</p> }
+  if merge_words.new_removals(@found) is some(line) { <p class="muted">{line}</p> }
   <footer>
     <button class="ghost" on.click={team_file.replace_with(theirs)}>
       "Replace the whole form"
@@ -106,7 +95,7 @@ view Comparison(theirs: Robot) {
     <button on.click={team_file.close()}>"Cancel"</button>
     <button
       class="primary"
-      disabled={@ticked.is_empty() and @news == 0 and @later_matches is none}
+      disabled={not @found.can_merge(@ticked)}
       on.click={team_file.take_items(theirs, @ticked)}
     >
       "Merge"

@@ -6,6 +6,7 @@ import test_tabs { css, open_tab, role, wait }
 import ../helpers {
   column, downloaded, enter, offered, open_file, open_section, open_with, pick, smallest_failures,
 }
+import ../rules/merging/offers { offers }
 import ../rules/rulebook { Rulebook }
 import ../rules/section { Facts, Section }
 import ../rules/signoff { Signoff }

@@ -1,6 +1,7 @@
 // What a merge makes of two forms, with no page. What's only offered or ticked is in offers.tests.
 import format { Flat }
 import json
+import ../../merge_words { note }
 import ../inspection { problems }
 import ../robot { Frame }
 import ../rulebook { Rulebook }
@@ -21,7 +22,7 @@ test "each student's newer work is kept" {
   theirs.set_frame(Frame { ..theirs.frame, length: 5 }, now)
   theirs.set_rulebook(Rulebook { motors: 6 }, Clock.now())
 
-  expect offers(mine, theirs).map(it => "{it.title}: {it.note}") == [
+  expect offers(mine, theirs).map(it => "{it.title}: {note(it)}") == [
     "Drive base: Theirs is newer. They differ in frame, signature.",
     "Claw arm: Yours is newer. They differ in weight.",
     "Camera mast: Theirs is newer. They differ in weight.",
@@ -38,7 +39,7 @@ test "each student's newer work is kept" {
 test "a move to another mount is offered, and its clash is found" {
   var mine = sample_robot(), theirs = sample_robot()
   theirs.revise("mast", Clock.now(), it => it.mounts = [:center])
-  expect offers(mine, theirs).map(it => it.note) == ["Theirs is newer. They differ in mounts."]
+  expect offers(mine, theirs).map(it => note(it)) == ["Theirs is newer. They differ in mounts."]
   ticked = suggested(mine, theirs)
   _ = merge(edit mine, theirs, ticked, Clock.now())
   expect problems(mine, Setup.of([:b, :f])) is [:mount_clash(_, _, :center)]
@@ -54,7 +55,7 @@ test "a change to any pairing rule is named in its offer, and merged with its se
 
   var mine = sample_robot(), theirs = sample_robot()
   pair(edit theirs, "mast", pairing, Clock.now())
-  expect offers(mine, theirs).map(it => (it.title, it.note, it.is_suggested))
+  expect offers(mine, theirs).map(it => (it.title, note(it), it.is_suggested))
     == [("Camera mast", "Theirs is newer. They differ in pairing rules.", true)]
   _ = merge(edit mine, theirs, [:section("mast")], Clock.now())
   expect mine == theirs
@@ -109,7 +110,7 @@ test "a removal isn't ticked over a change that's as late, but it lasts if you t
   now = Clock.now()
   theirs.remove("hopper", now)
   weigh(edit mine, "hopper", 1, now + each(0s, 1m))
-  expect offers(mine, theirs).map(it => (it.note, it.is_suggested))
+  expect offers(mine, theirs).map(it => (note(it), it.is_suggested))
     == [("They removed it, but you've changed it since.", false)]
 
   yesterdays = copy mine

@@ -1,4 +1,5 @@
 import json
+import ../../merge_words { note }
 import ../sample { sample_robot }
 import ../section { Pairing }
 import ./helpers { suggested, weigh }
@@ -64,7 +65,7 @@ test "of two changes at the same time, neither is called newer" {
   now = Clock.now()
   weigh(edit mine, "mast", 1, now)
   weigh(edit theirs, "mast", 2, now)
-  expect offers(mine, theirs).map(it => (it.note, it.is_suggested))
+  expect offers(mine, theirs).map(it => (note(it), it.is_suggested))
     == [("Neither is newer. They differ in weight.", false)]
 }
 
@@ -94,4 +95,23 @@ test "a rulebook that has a time is later than one that has none, even with the 
   timed.assign_rulebook("Ada", Clock.now())
   expect is_rulebook_ticked(untimed_form(1), timed)
     and not is_rulebook_ticked(timed, untimed_form(1))
+}
+
+test "Merge is on just if there's something to take, or a later match or a removal to remember" {
+  var mine = sample_robot(), theirs = sample_robot()
+  theirs.team.name = "Owls"
+  expect compare(mine, theirs).can_merge([:team]) and not compare(mine, theirs).can_merge([])
+
+  now = Clock.now()
+  match each(0..3) {
+    0 => theirs.set_signed("claw", true, now)
+    1 => theirs.set_rulebook_signed(true, now)
+    else => {
+      mine.remove("mast", now)
+      theirs.remove("mast", now + 1m)
+    }
+  }
+
+  expect suggested(mine, theirs).is_empty() and compare(mine, theirs).can_merge([])
+  expect not compare(theirs, mine).can_merge([])
 }

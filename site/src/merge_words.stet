@@ -1,17 +1,61 @@
-// Says what merging a teammate's file would change.
+// Every sentence about merging a teammate's file: what the dialog says of it, and the notice after.
 import locale
 import ./rules/merging/merge { as_ticked, letter_after_merge }
-import ./rules/merging/offers { Item, has_later_rulebook, later_sections }
+import ./rules/merging/offers { Aspect, Comparison, Item, Newer, Offer }
 import ./rules/merging/overruled { entries_to_give_back }
 import ./rules/robot { Frame, Robot, base_id }
 import ./rules/rulebook { Measure, Rulebook }
 import ./rules/section { Circuit, Entry, Mount, Section, Wire }
 import ./words { quantity }
 
+pub fn introduction(found: Comparison) -> Text? {
+  if not found.offers.is_empty() { return "Each part that you tick takes the place of yours." }
+  if found.has_later_match() {
+    none
+  } else {
+    "This form already has everything that's in the file."
+  }
+}
+
+// The first line of an offer, which says why it's there and which side is the newer.
+pub fn note(offer: Offer) -> Text {
+  match offer.reason {
+    :only_in_file => "This form doesn't have it."
+    :removed_here if offer.is_suggested => "You removed it, but they've changed it since."
+    :removed_here => "You removed it, and they haven't changed it since."
+    :removed_in_file if offer.is_suggested => "They removed it, after your last change to it."
+    :removed_in_file => "They removed it, but you've changed it since."
+    :other_team => "The names differ."
+    :other_copy(newer, differences) =>
+      "{whose(newer)} is newer. They differ in {differences.map(aspect_name).join(", ")}."
+  }
+}
+
+table whose(newer: Newer) -> Str {
+  :mine    => "Yours"
+  :theirs  => "Theirs"
+  :neither => "Neither"
+}
+
+table aspect_name(aspect: Aspect) -> Str {
+  :frame         => "frame"
+  :name          => "name"
+  :weight        => "weight"
+  :height        => "height"
+  :reach         => "reach"
+  :mounts        => "mounts"
+  :wiring        => "wiring"
+  :shared_parts  => "shared parts"
+  :pairing_rules => "pairing rules"
+  :limits        => "limits"
+  :student       => "student"
+  :signature     => "signature"
+}
+
 // Says why a file is worth merging if it has later copies of what this form already says.
-pub fn later_matches(mine: Robot, theirs: Robot) -> Text? {
-  var titles = later_sections(mine, theirs).map(it => it.title())
-  if has_later_rulebook(mine, theirs) { titles.push("the rulebook") }
+pub fn later_matches(found: Comparison) -> Text? {
+  var titles = found.later_sections.map(it => it.title())
+  if found.has_later_rulebook { titles.push("the rulebook") }
   (copies, verb, them) = match titles.size {
     0 => return none
     1 => ("a later copy", "matches", "it")
@@ -20,6 +64,25 @@ pub fn later_matches(mine: Robot, theirs: Robot) -> Text? {
 
   "The file has {copies} of {locale.list(titles)} that {verb} yours. Merge remembers that, so that an older file isn't ticked over {them}, and your file passes {them} on."
 }
+
+pub fn new_removals(found: Comparison) -> Text? {
+  if found.new_removals == 0 { return none }
+  "The file also records the removal of {found.new_removals.with_noun("section", "sections")} that you don't have. Merge remembers that, so that your file passes it on."
+}
+
+// The notice after a merge. `left_out` has the titles of the attachments that there was no room
+// for.
+pub fn merged(ticked: [Item], left_out: [Text]) -> Text {
+  if ticked.is_empty() { return "Your next file will pass that on." }
+  if left_out.is_empty() {
+    return "Merged {ticked.size.with_noun("part", "parts")} of the file."
+  }
+
+  "The form has room for eight attachments, so it left out {left_out.join(", ")}."
+}
+
+pub const why_entries_come_back =
+  "A section that outlives its removal keeps the entries that named it."
 
 // A sentence for each section that a merge of these items would give an entry back.
 pub fn entries_back(mine: Robot, theirs: Robot, ticked: [Item]) -> List<Text> {
