@@ -1,6 +1,6 @@
 // Every sentence about merging a teammate's file: what the dialog says of it, and the notice after.
 import locale
-import ./rules/merging/merge { as_ticked, letter_after_merge }
+import ./rules/merging/merge { preview }
 import ./rules/merging/offers { Aspect, Comparison, Item, Newer, Offer }
 import ./rules/merging/overruled { entries_to_give_back }
 import ./rules/robot { Frame, Robot, base_id }
@@ -86,7 +86,7 @@ pub const why_entries_come_back =
 
 // A sentence for each section that a merge of these items would give an entry back.
 pub fn entries_back(mine: Robot, theirs: Robot, ticked: [Item]) -> List<Text> {
-  taken = as_ticked(mine, theirs, ticked, Moment.epoch())
+  taken = preview(mine, theirs, ticked)
   taken.in_order().filter_map(section => {
     var changes = entries_to_give_back(section, taken, mine, theirs).map(entry => {
       title =
@@ -135,7 +135,7 @@ fn mentions(mine: Robot, id: Str) -> List<Text> {
 fn letter_change(mine: Robot, theirs: Robot, id: Str, ticked: [Item]) -> List<Text> {
   in_file = theirs.section(id)?.letter() else return []
   will = if ticked.has(:section(id)) { "will" } else { "would" }
-  match letter_after_merge(mine, theirs, ticked, id) {
+  match preview(mine, theirs, ticked + [Item.section(id)]).section(id)?.letter() {
     none => ["All eight letters are taken, so it {will} be left out."]
     some(here) if here == in_file => []
     some(here) => ["It's {in_file.label} in the file and {will} be {here.label} here."]
@@ -276,8 +276,7 @@ fn entry_changes(
   lacking = own.facts.entries().filter(it => not other.facts.has(it))
   var kept = List<Entry>()
   if not lacking.is_empty() {
-    kept =
-      entries_to_give_back(other, as_ticked(mine, theirs, ticked, Moment.epoch()), mine, theirs)
+    kept = entries_to_give_back(other, preview(mine, theirs, ticked), mine, theirs)
   }
 
   lacking.map(it => {

@@ -7,7 +7,7 @@ import ./section {
   Facts, Millimeters, Mount, Pairing, Port, Section, after_revising, are_namesakes, with_time,
 }
 import ./setup { Letter, Setup }
-import ./signoff { Signoff, after_assigning, after_change, after_signing, is_later, time_after }
+import ./signoff { Signoff, after_assigning, after_change, after_signing, time_after }
 
 part robot/edits, robot/adopting, robot/reverting
 
@@ -132,7 +132,7 @@ pub fn Robot.everything(self) -> Setup {
 }
 
 // Whether the team, the rulebook and the frame are all as they were.
-spec fn Robot.differs_only_in_sections(self, before: Robot) -> Bool {
+pub spec fn Robot.differs_only_in_sections(self, before: Robot) -> Bool {
   @team == before.team and @has_rulebook_of(before) and @frame == before.frame
 }
 

@@ -1,11 +1,11 @@
 // Carries out a merge: takes the items that are ticked from a teammate's copy of the form.
 import ../robot { Robot, base_id, without_mention }
-import ../setup { Letter }
-import ../section { Section }
+import ../section { Section, with_time }
+import ../signoff { is_later }
 import ./offers { Item, has_later_rulebook, is_later_match, later_sections }
 import ./outcome {
   adds_only_ticked, caught_up, drops_only_ticked, is_dropped, is_left_alone, is_ticked_copy,
-  keeps_or_takes, names_only_missing, takes_or_names,
+  keeps_or_takes, names_only_missing, passes_on_removals, takes_or_names,
 }
 import ./overruled { give_entries_back, has_entries_back }
 
@@ -23,6 +23,12 @@ pub fn merge(edit mine: Robot, theirs: Robot, ticked: [Item], now: Moment) -> Li
   left_out
 }
 
+// What the dialog looks ahead to. It goes by this form's sections, letters, entries and signatures,
+// none of which depends on when the merge is made, so any time will do.
+pub fn preview(mine: Robot, theirs: Robot, ticked: [Item]) -> Robot {
+  as_ticked(mine, theirs, ticked, Moment.epoch())
+}
+
 // The form that a merge would give, before any section gets an entry back.
 pub fn as_ticked(mine: Robot, theirs: Robot, ticked: [Item], now: Moment) -> Robot {
   var taken = copy mine
@@ -30,6 +36,9 @@ pub fn as_ticked(mine: Robot, theirs: Robot, ticked: [Item], now: Moment) -> Rob
   taken
 }
 
+// The order of the steps matters. Later matches go first, since a removal can make a section stop
+// matching. Removals go before sections, to free their letters and so that a ticked section comes
+// whole.
 fn take_ticked(edit mine: Robot, theirs: Robot, ticked: [Item], now: Moment) -> List<Text> {
   claim mine.team == if ticked.has(:team) { theirs.team } else { old mine.team }
   spec takes_rulebook = ticked.has(:rulebook) or is_later_match(old mine, theirs, :rulebook)
@@ -59,22 +68,15 @@ fn take_ticked(edit mine: Robot, theirs: Robot, ticked: [Item], now: Moment) -> 
   claim takes_or_names(mine, theirs, ticked, result)
   claim names_only_missing(mine, theirs, ticked, result)
 
-  // This form goes on to tell of each of their removals, unless it still has the section.
-  claim every id, made_at in theirs.removals {
-    mine.section(id) is not none or (mine.removals.get(id) is some(time) and time >= made_at)
-  }
+  claim passes_on_removals(mine, theirs)
 
-  catch_up(edit mine, theirs)
+  take_later_times(edit mine, theirs)
   spec caught = mine
   prove every id: Text {
     is_dropped(caught, theirs, ticked, id) == is_dropped(old mine, theirs, ticked, id)
   }
 
-  // The removals go before the sections, to free their letters.
-  before = copy mine.sections
   take_removals(edit mine, theirs, ticked, now)
-  mine.time_changes_after(theirs, before)
-  mine.hear_of(theirs.removals)
   if ticked.has(:team) { mine.team = theirs.team }
   if ticked.has(:rulebook) { mine.adopt_rulebook(theirs) }
 
@@ -103,7 +105,7 @@ fn take_ticked(edit mine: Robot, theirs: Robot, ticked: [Item], now: Moment) -> 
 }
 
 // Takes the time of each of their copies that's a later match, and nothing else.
-fn catch_up(edit mine: Robot, theirs: Robot) {
+fn take_later_times(edit mine: Robot, theirs: Robot) {
   claim mine.team == old mine.team and mine.frame == old mine.frame
   claim mine.has_rulebook_of(
     if is_later_match(old mine, theirs, :rulebook) { theirs } else { old mine }
@@ -119,39 +121,29 @@ fn catch_up(edit mine: Robot, theirs: Robot) {
   }
 
   if has_later_rulebook(mine, theirs) { mine.adopt_rulebook(theirs) }
-  mine.take_times(theirs, ids)
+  mine.retime(own => {
+    if ids.has(own.id) { theirs.section(own.id)?.changed_at() } else { own.changed_at() }
+  })
 }
 
-// An attachment that needs another letter goes last, so that it can't take one that's a later
-// one's.
-fn in_turn(mine: Robot, theirs: Robot, ticked: [Item]) -> List<Item> {
-  claim every id: Text {
-    result.has(:section(id))
-      == (ticked.has(:section(id)) and theirs.sections.any(it => it.id == id))
-  }
-
-  wanted = theirs.in_order().filter(it => ticked.has(:section(it.id)))
-  queue =
-    wanted.filter(it => mine.has_room_for(it)) + wanted.filter(it => not mine.has_room_for(it))
-  queue.map(it => Item.section(it.id))
-}
-
-// The letter that one of their attachments would have here, if it were taken with these items. The
-// time of the merge makes no difference to that.
-pub fn letter_after_merge(mine: Robot, theirs: Robot, ticked: [Item], id: Text) -> Letter? {
-  as_ticked(mine, theirs, ticked + [Item.section(id)], Moment.epoch()).section(id)?.letter()
-}
-
+// Removes the sections whose removals are ticked, and remembers the file's other removals.
 fn take_removals(edit mine: Robot, theirs: Robot, ticked: [Item], now: Moment) {
-  claim mine.team == old mine.team
-    and mine.has_rulebook_of(old mine)
-    and mine.frame == old mine.frame
+  claim mine.differs_only_in_sections(old mine)
+  claim drops_only_ticked(mine, old mine, theirs, ticked)
+  claim passes_on_removals(mine, theirs)
+
+  before = copy mine.sections
+  remove_ticked(edit mine, theirs, ticked, now)
+  outrank_their_copies(edit mine, theirs, before)
+  mine.hear_of(theirs.removals)
+}
+
+fn remove_ticked(edit mine: Robot, theirs: Robot, ticked: [Item], now: Moment) {
+  claim mine.differs_only_in_sections(old mine)
   claim drops_only_ticked(mine, old mine, theirs, ticked)
 
   for at, item in ticked {
-    invariant mine.team == old mine.team
-      and mine.has_rulebook_of(old mine)
-      and mine.frame == old mine.frame
+    invariant mine.differs_only_in_sections(old mine)
     invariant drops_only_ticked(mine, old mine, theirs, ticked[..at])
 
     if item is :removal(id) and theirs.removals.get(id) is some(made_at) {
@@ -195,6 +187,46 @@ fn take_removals(edit mine: Robot, theirs: Robot, ticked: [Item], now: Moment) {
       }
     }
   }
+}
+
+// A section that has lost an entry since `before` is timed as later than their copy of it, whose
+// clock may be ahead. Otherwise their same file would be ticked to take that back.
+fn outrank_their_copies(edit mine: Robot, theirs: Robot, before: [Section]) {
+  claim mine.sections.size == old mine.sections.size
+  claim every i, own in old mine.sections {
+    mine.sections[i]
+      == if before.has(own) { own } else { with_time(own, mine.sections[i].changed_at()) }
+  }
+
+  claim every i, own in old mine.sections {
+    not is_later(own.changed_at(), mine.sections[i].changed_at())
+  }
+
+  claim mine.removals == old mine.removals and mine.differs_only_in_sections(old mine)
+
+  mine.retime(own => {
+    if not before.has(own)
+        and own.changed_at() is some(time)
+        and theirs.section(own.id) is some(other) {
+      other.time_of_change(time)
+    } else {
+      own.changed_at()
+    }
+  })
+}
+
+// An attachment that needs another letter goes last, so that it can't take one that's a later
+// one's.
+fn in_turn(mine: Robot, theirs: Robot, ticked: [Item]) -> List<Item> {
+  claim every id: Text {
+    result.has(:section(id))
+      == (ticked.has(:section(id)) and theirs.sections.any(it => it.id == id))
+  }
+
+  wanted = theirs.in_order().filter(it => ticked.has(:section(it.id)))
+  queue =
+    wanted.filter(it => mine.has_room_for(it)) + wanted.filter(it => not mine.has_room_for(it))
+  queue.map(it => Item.section(it.id))
 }
 
 fn take_sections(edit mine: Robot, theirs: Robot, ticked: [Item]) -> List<Text> {

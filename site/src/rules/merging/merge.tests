@@ -7,7 +7,7 @@ import ../robot { Frame }
 import ../rulebook { Rulebook }
 import ../sample { sample_robot }
 import ../section { Facts, Mount, Pairing, Role }
-import ../setup { Setup }
+import ../setup { Letter, Setup }
 import ../signoff { Signoff }
 import ./helpers { pair, suggested, weigh }
 import ./offers { offers }

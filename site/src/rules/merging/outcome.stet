@@ -52,6 +52,13 @@ pub spec fn drops_only_ticked(merged: Robot, mine: Robot, theirs: Robot, ticked:
     }
 }
 
+// The form goes on to tell of each of their removals, unless it still has the section.
+pub spec fn passes_on_removals(merged: Robot, theirs: Robot) -> Bool {
+  every id, made_at in theirs.removals {
+    merged.section(id) is not none or (merged.removals.get(id) is some(time) and time >= made_at)
+  }
+}
+
 pub spec fn keeps_or_takes(merged: Robot, mine: Robot, theirs: Robot, ticked: [Item]) -> Bool {
   merged.sections.size >= mine.sections.size and every i, own in mine.sections {
     merged.sections[i]

@@ -5,6 +5,10 @@ import ../robot { Robot }
 import ../section { Entry, Facts, Section, with_lists_of }
 import ../signoff { is_later, time_after }
 
+// The time of a change to a section that has none in either form, as the sample's haven't. It's
+// later than those, and earlier than anything that a student does.
+const first_time = Moment.epoch()
+
 pub fn give_entries_back(edit merged: Robot, mine: Robot, theirs: Robot) {
   claim has_entries_back(merged, old merged, mine, theirs)
 
@@ -68,7 +72,7 @@ fn just_after_both(mine: Robot, theirs: Robot, id: Str) -> Moment {
 
   own: Moment? = mine.section(id)?.changed_at()
   other: Moment? = theirs.section(id)?.changed_at()
-  time_after(if is_later(own, other) { own } else { other }, Moment.epoch())
+  time_after(if is_later(own, other) { own } else { other }, first_time)
 }
 
 // Whether a section has to have an entry after a merge. That's one for a section that's there then,

@@ -75,44 +75,11 @@ pub fn Robot.hear_of(edit self, removals: Map<Text, Moment>) {
   }
 }
 
-// Times each section that has changed since `before` as later than a teammate's copy of it, whose
-// clock may be ahead. Otherwise their same file would be ticked to take the change back.
-pub fn Robot.time_changes_after(edit self, theirs: Robot, before: [Section]) {
+// Sets each section's time, and nothing else. That isn't a change to it, so it keeps its signature.
+pub fn Robot.retime(edit self, time_of: fn(Section) -> Moment?) {
   claim @sections.size == old @sections.size
-  claim every i, own in old @sections {
-    @sections[i] == if before.has(own) { own } else { with_time(own, @sections[i].changed_at()) }
-  }
-
-  claim every i, own in old @sections { not is_later(own.changed_at(), @sections[i].changed_at()) }
-
+  claim every i, own in old @sections { @sections[i] == with_time(own, time_of(own)) }
   claim @removals == old @removals and @differs_only_in_sections(old self)
 
-  for edit own in @sections {
-    if not before.has(own)
-        and own.changed_at() is some(time)
-        and theirs.section(own.id) is some(other) {
-      own.signoff.value.changed_at = other.time_of_change(time)
-    }
-  }
-}
-
-// Gives these sections the times that a teammate's copies of them have.
-pub fn Robot.take_times(edit self, theirs: Robot, ids: [Text]) {
-  claim @sections.size == old @sections.size
-  claim every i, own in old @sections {
-    @sections[i]
-      == if ids.has(own.id) and theirs.section(own.id) is some(other) {
-        with_time(own, other.changed_at())
-      } else {
-        own
-      }
-  }
-
-  claim @removals == old @removals and @differs_only_in_sections(old self)
-
-  for edit own in @sections {
-    if ids.has(own.id) and theirs.section(own.id) is some(other) {
-      own.signoff.value.changed_at = other.changed_at()
-    }
-  }
+  for edit own in @sections { own.signoff.value.changed_at = time_of(own) }
 }
