@@ -1,5 +1,6 @@
 // Puts the inspection's findings into sentences.
 import locale
+import ./rules/cards { Card }
 import ./rules/inspection { Gap, Problem }
 import ./rules/pairing { Rule }
 import ./rules/robot { Robot, Team }
@@ -92,9 +93,11 @@ pub fn setup_name(robot: Robot, setup: Setup) -> Text {
   chosen.map(section => section.title()).join(" + ")
 }
 
-// The title of the card that these failures share.
-pub fn too_many(failures: [Setup]) -> Text {
-  "{failures.size} combinations with too many attachments"
+pub fn card_title(robot: Robot, card: Card) -> Text {
+  match card {
+    :single(setup) => setup_name(robot, setup)
+    :too_many(failures) => "{failures.size} combinations with too many attachments"
+  }
 }
 
 pub fn pairing_rule(robot: Robot, rule: Rule) -> Text {

@@ -1,11 +1,9 @@
 // The smallest combinations that fail, each with its reasons.
 import ../bench
 import ../form
-import ../rules/cards { cards_for }
-import ../rules/inspection { problems }
-import ../rules/setup { Setup }
+import ../rules/cards { Card, cards_for }
 import ../words
-import ./tags { ProblemList, SetupTags, TooManyProblem }
+import ./tags { CardProblems, CardTags }
 
 pub view SmallestFailures() {
   live cards = cards_for(form.robot, form.results.smallest_failing)
@@ -23,31 +21,27 @@ pub view SmallestFailures() {
       </p>
     }
     <ul class="failures">
-      for setup in @cards.single key setup.bits {
-        <Card setups={[setup]} title={words.setup_name(form.robot, setup)}>
-          <ProblemList problems={problems(form.robot, setup)}/>
-        </Card>
-      }
-      if not @cards.too_many.is_empty() {
-        <Card setups={@cards.too_many} title={words.too_many(@cards.too_many)}>
-          <TooManyProblem robot={form.robot}/>
-        </Card>
-      }
+      for card in @cards key card.id() { <FailureCard card={card}/> }
     </ul>
   </section>
 }
 
-// A card for one failure or several. It puts the first on the bench.
-view Card(setups: [Setup], title: Str, children: view()) {
-  live ruled_out = form.results.failing.count(other => setups.any(it => it.is_within(other)))
-  first = setups.first() else return
+// Pressing a card puts its first failure on the bench.
+view FailureCard(card: Card) {
+  live setups = card.setups()
+  live ruled_out = form.results.failing.count(other => @setups.any(it => it.is_within(other)))
+  first = @setups.first() else return
 
-  <li class="failure" class.shown={setups.has(bench.setup)}>
+  <li class="failure" class.shown={@setups.has(bench.setup)}>
     <header>
-      <h3><button class="plain" on.click={bench.show(first)}>{title}</button></h3>
-      if setups.size == 1 { <SetupTags setup={first}/> }
+      <h3>
+        <button class="plain" on.click={bench.show(first)}>
+          {words.card_title(form.robot, card)}
+        </button>
+      </h3>
+      <CardTags card={card}/>
       <small>"Rules out {@ruled_out.with_noun("setup", "setups")}"</small>
     </header>
-    children()
+    <CardProblems robot={form.robot} card={card}/>
   </li>
 }

@@ -4,7 +4,6 @@ import locale
 import ../form
 import ../packet
 import ../rules/cards { cards_for }
-import ../rules/inspection { problems }
 import ../rules/pairing { stated_rules }
 import ../rules/progress { doubled_parts, is_draft, outstanding }
 import ../rules/section { Wire }
@@ -12,7 +11,7 @@ import ../words
 import ./namesakes { NamesakeWarning }
 import ./packet_tables { CircuitTable, LimitTable, PieceTable, SetupTable }
 import ./shut_out { ShutOutWarning }
-import ./tags { ProblemList, RuleList, SetupTags, TooManyProblem }
+import ./tags { CardProblems, CardTags, RuleList }
 
 pub view PacketScreen() {
   live waiting = outstanding(form.robot)
@@ -127,14 +126,11 @@ view Forbidden() {
   live cards = cards_for(form.robot, form.results.smallest_failing)
 
   <ul class="forbidden">
-    for setup in @cards.single key setup.bits {
+    for card in @cards key card.id() {
       <li>
-        <h3><SetupTags setup={setup}/>{words.setup_name(form.robot, setup)}</h3>
-        <ProblemList problems={problems(form.robot, setup)}/>
+        <h3><CardTags card={card}/>{words.card_title(form.robot, card)}</h3>
+        <CardProblems robot={form.robot} card={card}/>
       </li>
-    }
-    if not @cards.too_many.is_empty() {
-      <li><h3>{words.too_many(@cards.too_many)}</h3><TooManyProblem robot={form.robot}/></li>
     }
   </ul>
 }

@@ -1,5 +1,6 @@
-// The small marks that every screen uses for a piece, a setup, a problem and a pairing rule.
+// The small marks that every screen uses for a piece, a setup, a failure and a pairing rule.
 import icons { Icon }
+import ../rules/cards { Card }
 import ../rules/inspection { Problem }
 import ../rules/pairing { Rule }
 import ../rules/robot { Robot }
@@ -41,11 +42,18 @@ pub view ProblemList(problems: [Problem]) {
   </ul>
 }
 
-// The one problem of the failures that share a card.
-pub view TooManyProblem(robot: Robot) {
-  <ul class="problems">
-    <li><b>"Attachments: "</b>"Each is over the limit of {robot.rulebook.attachments}."</li>
-  </ul>
+// What's on a failures' card. Setups, a section and the packet each put their own frame around it.
+pub view CardTags(card: Card) {
+  if card is :single(setup) { <SetupTags setup={setup}/> }
+}
+
+pub view CardProblems(robot: Robot, card: Card) {
+  match card {
+    :single(setup) => <ProblemList problems={inspection.problems(robot, setup)}/>
+    :too_many(_) => <ul class="problems">
+      <li><b>"Attachments: "</b>"Each is over the limit of {robot.rulebook.attachments}."</li>
+    </ul>
+  }
 }
 
 pub view RuleList(robot: Robot, rules: [Rule]) {
