@@ -12,6 +12,7 @@ import ./views/packet_screen { PacketScreen }
 import ./views/rulebook_screen { RulebookScreen }
 import ./views/sections_screen { SectionsScreen }
 import ./views/setups_screen { SetupsScreen }
+import ./views/sign_press { KeptRoom }
 
 table Screen | label: Str {
   setups     | "Setups"
@@ -61,23 +62,14 @@ view Page(screen: Screen = :setups, id: Text = "") at "/" {
   </div>
 }
 
-// An entry ends this warning as its field is left. So it keeps its room until the next screen, or
-// it would move Sign in the middle of a press.
+// This is above Sign, and an entry ends it. So it keeps its room until the next screen.
 view UnreadableWarning() {
-  var has_room = form.is_unreadable
-
-  if form.is_unreadable or @has_room {
-    <div
-      class="alert warning with-action"
-      role="alert"
-      style.visibility={if form.is_unreadable { "visible" } else { "hidden" }}
-    >
-      <p>
-        "The form that was saved in this browser couldn't be read, so this is the sample or an older copy. Download it before you change anything."
-      </p>
-      <button on.click={team_file.download_unreadable()}>"Download what was saved"</button>
-    </div>
-  }
+  <KeptRoom is_shown={form.is_unreadable} class="alert warning with-action" role="alert">
+    <p>
+      "The form that was saved in this browser couldn't be read, so this is the sample or an older copy. Download it before you change anything."
+    </p>
+    <button on.click={team_file.download_unreadable()}>"Download what was saved"</button>
+  </KeptRoom>
 }
 
 view TopBar(current: Screen) {

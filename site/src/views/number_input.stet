@@ -1,7 +1,6 @@
 // The field for a number. Stet's own says only "This isn't valid" of an entry that it turns down,
 // and doesn't tell the page.
 import browser
-import page
 import unicode
 import widgets/toasts
 import ../rules/rulebook { Limit }
@@ -28,7 +27,8 @@ fn Kind.takes(self, number: Int) -> Bool {
   @least <= number <= @most
 }
 
-// An entry that's turned down stays in the field until that's left.
+// An entry that's turned down stays in the field until that's left, and sign_press.stet looks for
+// its aria-invalid.
 pub view NumberInput(label: Str, kind: Kind, number: Int?, on.change: Int?) {
   var typed: Text? = none
   var is_wrong = false
@@ -77,9 +77,6 @@ pub view NumberInput(label: Str, kind: Kind, number: Int?, on.change: Int?) {
     on.blur={leave()}
   />
 }
-
-// Whether the number that's being typed would be turned down.
-pub fn is_typing_wrong_number() -> Bool { page.exists("input[aria-invalid=true]") }
 
 // Reads digits in any script. It takes commas only where the reader's language would put them,
 // since 2,700 is a fraction in many.

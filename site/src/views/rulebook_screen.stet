@@ -9,6 +9,7 @@ import ./number_input { NumberInput }
 import ./signature { Signature }
 
 pub view RulebookScreen() {
+  // Only this header is above Sign, and sign_press.stet says why.
   <header>
     <hgroup>
       <h1>"Rulebook"</h1>

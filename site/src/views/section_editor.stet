@@ -7,12 +7,12 @@ import ../rules/progress { progress_of }
 import ../rules/section { Section }
 import ./circuits { Circuits }
 import ./entries { DistanceField, WithUnit }
-import ./name_field { NameField, is_being_renamed, title_as_typed }
 import ./namesakes { NamesakeWarning }
 import ./needs { Needs }
 import ./number_input { NumberInput }
 import ./pairing_rules { PairingRules }
 import ./placement { Placement }
+import ./sign_press { NameField, title_as_typed }
 import ./signature { Signature }
 import ./tags { PieceTag }
 
@@ -20,6 +20,7 @@ pub view SectionEditor(section: Section) {
   id = section.id
 
   <article class="editor">
+    // Only this header is above Sign, and sign_press.stet says why.
     <header>
       <PieceTag role={section.role}/>
       <h1>{title_as_typed(section)}</h1>
@@ -34,7 +35,7 @@ pub view SectionEditor(section: Section) {
       progress={progress_of(form.robot, section)}
       subject="this section"
       source="the real robot"
-      has_new_name={is_being_renamed(section)}
+      saved_name={section.facts.name}
       on.assign={form.change((it, now) => it.assign(id, value, now))}
       on.sign={form.change((it, now) => it.set_signed(id, value, now))}
     />
@@ -56,7 +57,6 @@ pub view SectionEditor(section: Section) {
       />
       if section.role == :base { <FrameFields/> }
     </div>
-    // This comes and goes as a name is left, so above Sign it would move that during a press.
     <NamesakeWarning part={section}>
       <button on.click={keep_only(section)}>"Keep this one"</button>
     </NamesakeWarning>

@@ -4,9 +4,9 @@ import router
 import ../form
 import ../rules/progress { progress_of }
 import ../rules/section { Role, Section }
-import ./name_field { title_as_typed }
 import ./section_editor { SectionEditor }
 import ./section_findings { SectionFindings }
+import ./sign_press { title_as_typed }
 import ./tags { PieceTag }
 import ./team_page { TeamPage }
 

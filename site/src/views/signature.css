@@ -3,5 +3,3 @@
 .owner { display: flex; align-items: center; gap: 0.6rem }
 .owner :global(input) { width: 8.5rem }
 p { flex: 1 1 100%; max-width: none; margin: 0; font-size: 0.85rem }
-.buttons { display: flex; gap: 0.5rem; margin-inline-start: auto }
-button { min-width: 5rem }

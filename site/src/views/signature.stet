@@ -4,51 +4,21 @@ import text_search
 import widgets/combobox
 import ../form
 import ../rules/signoff { Progress }
-import ./number_input { is_typing_wrong_number }
+import ./sign_press { SignButtons }
 
+// Before you draw anything above this, read the rule in sign_press.stet.
 pub view Signature(
   owner: Str,
   progress: Progress,
   subject: Str,
   source: Str,
-  has_new_name: Bool = false,
+  saved_name: Str? = none,
   on.assign: Text,
   on.sign: Bool,
 ) {
-  // By the time of a click, a number that's turned down has gone from its field.
-  var began_on_wrong_number = false
-
-  // A name that's still being typed will take the signature off, so there's something to sign.
-  live can_sign = progress == :unsigned or (progress == :signed and has_new_name)
-
-  // The rest of a double click would sign what its first half didn't.
-  fn sign(click_count: Int) {
-    is_refused = @began_on_wrong_number or is_typing_wrong_number() or click_count > 1
-    @began_on_wrong_number = false
-    if is_refused { Window.focus("progress") } else { set_signed(true) }
-  }
-
-  // The button that was pressed is then disabled, and can't keep the focus.
-  fn set_signed(is_signed: Bool) {
-    on.sign(is_signed)
-    Window.focus("progress")
-  }
-
   <div class="signature" data-progress={progress.name}>
     <OwnerField owner={owner} on.assign={on.assign(value)}/>
-    // Pressing a button finishes the entry that's being typed, which takes the signature off. One
-    // button for both would turn from Unsign to Sign in the middle of that press.
-    <div class="buttons">
-      <button disabled={progress != :signed} on.click={set_signed(false)}>"Unsign"</button>
-      <button
-        class.primary={@can_sign}
-        disabled={not @can_sign}
-        on.mousedown={@began_on_wrong_number = is_typing_wrong_number()}
-        on.click={sign(event.click_count)}
-      >
-        "Sign"
-      </button>
-    </div>
+    <SignButtons progress={progress} saved_name={saved_name} on.sign={on.sign(value)}/>
     <p id="progress" role="status" tabindex="-1">
       match progress {
         :unassigned => "Put your name here to take {subject}."

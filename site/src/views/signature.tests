@@ -59,7 +59,7 @@ test "any change to the rulebook takes its signature off" {
   expect tab.is_enabled("Sign")
 }
 
-// The rest press Sign while an entry is still being typed.
+// The rest press Sign while an entry is still being typed, to test the rule in sign_press.stet.
 
 test "Unsign doesn't sign a weight that's still being typed" {
   tab = open_section("claw")
@@ -194,6 +194,23 @@ test "Sign stays put and signs, whatever the length of an entry and the width of
   tab.click("Rulebook")
   tab.click("Unsign")
   expect_sign_stays_put(tab, "Student", "Ada".repeat(20))
+}
+
+test "Sign stays put and signs, whichever field the entry is in" {
+  set_time_limit(5m)
+  (screen, fields) =
+    each(("sections&id=base", typed_fields_of_base()), ("rulebook", limit_fields() + ["Student"]))
+
+  tab = open_tab("/?screen={screen}")
+  tab.set_frame_rate(1)
+
+  // The window is tall enough that no press has to scroll.
+  tab.resize(1366, 3000)
+  expect fields.size == count_typed_fields(tab)
+  for field in fields {
+    tab.click("Unsign")
+    expect_sign_stays_put(tab, field, "21")
+  }
 }
 
 test "Sign stays put when the entry ends the warning about a form that couldn't be read" {
