@@ -59,7 +59,8 @@ pub view SignButtons(progress: Progress, saved_name: Str?, on.sign: Bool) {
   var began_on_wrong_number = false
 
   // A new name will take the signature off, so there's something to sign.
-  live is_being_renamed = saved_name is some(saved) and @typed_name is some(typed) and typed.trim() != saved
+  live is_being_renamed =
+    saved_name is some(saved) and @typed_name is some(typed) and typed.trim() != saved
   live can_sign = progress == :unsigned or (progress == :signed and @is_being_renamed)
 
   // The rest of a double click would sign what its first half didn't.

@@ -226,6 +226,8 @@ fn in_turn(mine: Robot, theirs: Robot, ticked: [Item]) -> List<Item> {
   wanted = theirs.in_order().filter(it => ticked.has(:section(it.id)))
   queue =
     wanted.filter(it => mine.has_room_for(it)) + wanted.filter(it => not mine.has_room_for(it))
+  prove every section in theirs.sections { queue.has(section) == ticked.has(:section(section.id)) }
+
   queue.map(it => Item.section(it.id))
 }
 
