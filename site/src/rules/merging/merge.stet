@@ -23,8 +23,8 @@ pub fn merge(edit mine: Robot, theirs: Robot, ticked: [Item], now: Moment) -> Li
   left_out
 }
 
-// What the dialog looks ahead to. It goes by this form's sections, letters, entries and signatures,
-// none of which depends on when the merge is made, so any time will do.
+// The form that the dialog looks ahead to. It reads only the sections' letters, entries and
+// signatures, which don't depend on when the merge is made, so any time will do.
 pub fn preview(mine: Robot, theirs: Robot, ticked: [Item]) -> Robot {
   as_ticked(mine, theirs, ticked, Moment.epoch())
 }
@@ -72,36 +72,19 @@ fn take_ticked(edit mine: Robot, theirs: Robot, ticked: [Item], now: Moment) -> 
 
   take_later_times(edit mine, theirs)
   spec caught = mine
-  prove every id: Text {
-    is_dropped(caught, theirs, ticked, id) == is_dropped(old mine, theirs, ticked, id)
-  }
-
   take_removals(edit mine, theirs, ticked, now)
-  if ticked.has(:team) { mine.team = theirs.team }
-  if ticked.has(:rulebook) { mine.adopt_rulebook(theirs) }
-
-  spec between = mine
-  prove every own in caught.sections {
-    is_dropped(caught, theirs, ticked, own.id)
-      or between.sections.any(kept => is_left_alone(kept, own, caught, theirs, ticked))
-  }
-
   prove every own in caught.sections {
     is_dropped(old mine, theirs, ticked, own.id)
-      or between.sections.any(kept => is_left_alone(kept, own, old mine, theirs, ticked))
-  }
-
-  queue = in_turn(mine, theirs, ticked)
-  left_out = take_sections(edit mine, theirs, queue)
-  prove every kept in between.sections {
-    if ticked.has(:section(kept.id)) and theirs.section(kept.id) is some(section) {
-      mine.sections.has(Section { ..section, role: kept.role })
-    } else {
-      mine.sections.has(kept)
+      or mine.sections.any(kept => is_left_alone(kept, own, old mine, theirs, ticked))
+  } by {
+    prove every id: Text {
+      is_dropped(caught, theirs, ticked, id) == is_dropped(old mine, theirs, ticked, id)
     }
   }
 
-  left_out
+  if ticked.has(:team) { mine.team = theirs.team }
+  if ticked.has(:rulebook) { mine.adopt_rulebook(theirs) }
+  take_sections(edit mine, theirs, ticked)
 }
 
 // Takes the time of each of their copies that's a later match, and nothing else.
@@ -215,6 +198,41 @@ fn outrank_their_copies(edit mine: Robot, theirs: Robot, before: [Section]) {
   })
 }
 
+// Takes each ticked section whole. Returns the titles of those that there was no room for.
+fn take_sections(edit mine: Robot, theirs: Robot, ticked: [Item]) -> List<Text> {
+  claim mine.team == old mine.team and mine.has_rulebook_of(old mine)
+  claim mine.frame == if ticked.has(:section(base_id)) { theirs.frame } else { old mine.frame }
+  claim every id, _ in theirs.removals { mine.removals.get(id) == (old mine.removals).get(id) }
+  claim keeps_or_takes(mine, old mine, theirs, ticked)
+  claim every own in old mine.sections {
+    if ticked.has(:section(own.id)) and theirs.section(own.id) is some(section) {
+      mine.sections.has(Section { ..section, role: own.role })
+    } else {
+      mine.sections.has(own)
+    }
+  }
+
+  claim adds_only_ticked(mine, old mine, theirs, ticked)
+  claim takes_or_names(mine, theirs, ticked, result)
+  claim names_only_missing(mine, theirs, ticked, result)
+
+  queue = in_turn(mine, theirs, ticked)
+  var left_out = List<Text>()
+  for at, item in queue {
+    invariant mine.frame
+      == if queue[..at].has(:section(base_id)) { theirs.frame } else { old mine.frame }
+    invariant keeps_or_takes(mine, old mine, theirs, queue[..at])
+    invariant takes_or_names(mine, theirs, queue[..at], left_out)
+    invariant names_only_missing(mine, theirs, queue[..at], left_out)
+
+    if item is :section(id) and theirs.section(id) is some(section) {
+      if not mine.adopt(section, theirs.frame) { left_out.push(section.title()) }
+    }
+  }
+
+  left_out
+}
+
 // An attachment that needs another letter goes last, so that it can't take one that's a later
 // one's.
 fn in_turn(mine: Robot, theirs: Robot, ticked: [Item]) -> List<Item> {
@@ -229,29 +247,4 @@ fn in_turn(mine: Robot, theirs: Robot, ticked: [Item]) -> List<Item> {
   prove every section in theirs.sections { queue.has(section) == ticked.has(:section(section.id)) }
 
   queue.map(it => Item.section(it.id))
-}
-
-fn take_sections(edit mine: Robot, theirs: Robot, ticked: [Item]) -> List<Text> {
-  claim mine.team == old mine.team and mine.has_rulebook_of(old mine)
-  claim mine.frame == if ticked.has(:section(base_id)) { theirs.frame } else { old mine.frame }
-  claim every id, _ in theirs.removals { mine.removals.get(id) == (old mine.removals).get(id) }
-  claim keeps_or_takes(mine, old mine, theirs, ticked)
-  claim adds_only_ticked(mine, old mine, theirs, ticked)
-  claim takes_or_names(mine, theirs, ticked, result)
-  claim names_only_missing(mine, theirs, ticked, result)
-
-  var left_out = List<Text>()
-  for at, item in ticked {
-    invariant mine.frame
-      == if ticked[..at].has(:section(base_id)) { theirs.frame } else { old mine.frame }
-    invariant keeps_or_takes(mine, old mine, theirs, ticked[..at])
-    invariant takes_or_names(mine, theirs, ticked[..at], left_out)
-    invariant names_only_missing(mine, theirs, ticked[..at], left_out)
-
-    if item is :section(id) and theirs.section(id) is some(section) {
-      if not mine.adopt(section, theirs.frame) { left_out.push(section.title()) }
-    }
-  }
-
-  left_out
 }
