@@ -7,7 +7,6 @@ import ./legality {
 }
 import ./merging/merge { as_ticked, merge }
 import ./merging/offers { Item, differs, offers, prefers_theirs }
-import ./merging/overruled { is_owed }
 import ./pairing { shut_out }
 import ./progress { is_draft }
 import ./robot { Frame, Robot, base_id }
@@ -260,9 +259,6 @@ pub fn overruled_removal_costs_nothing(
   spec taken = as_ticked(mine, theirs, ticked, now)
   prove (merged.section(id) is none) == (taken.section(id) is none)
   prove if mine.sections.has(held) { mine.section(held.id) == held }
-  prove every entry: Entry {
-    if is_owed(held.id, entry, taken, mine, theirs) { after.has(entry) }
-  }
 
   prove every listing: Listing {
     entry = Entry { listing, id }

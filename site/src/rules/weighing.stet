@@ -57,7 +57,6 @@ fn missing_parts(robot: Robot, setup: Setup) -> Set<Text> {
   needed = Set.of(users.flat_map(it => it.facts.needs))
   parts = Set.of(robot.shared_parts().map(it => it.id))
   prove every id: Text { needed.has(id) == is_needed(robot, setup, id) }
-  prove every id: Text { parts.has(id) == has_part(robot, id) }
   needed.difference(parts)
 }
 

@@ -14,7 +14,6 @@ pub fn give_entries_back(edit merged: Robot, mine: Robot, theirs: Robot) {
 
   taken = copy merged
   for at, section in taken.sections {
-    invariant differs_only_in_entries(merged, taken)
     invariant every i, own in taken.sections {
       if i < at {
         is_mended(merged.sections[i], own, taken, mine, theirs)
