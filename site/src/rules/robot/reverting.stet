@@ -58,6 +58,10 @@ pub fn Robot.revert_to(edit self, version: Robot, now: Moment, is_replacement: B
     }
   }
 
+  // Whatever the version lacks is now on record as removed.
+  prove is_replacement
+    or every own in sent.sections { version.section(own.id) is not none or @removals.has(own.id) }
+
   for edit section in @sections {
     if sent.removals.get(section.id) is some(removed_at) {
       section.signoff.value.changed_at = time_after(removed_at, now)
