@@ -1,4 +1,5 @@
 // Every sentence about merging a teammate's file: what the dialog says of it, and the notice after.
+// Here `taken` is the preview of a merge with the ticks as they are.
 import locale
 import ./rules/merging/merge { preview }
 import ./rules/merging/offers { Aspect, Comparison, Item, Newer, Offer }
@@ -84,9 +85,8 @@ pub fn merged(ticked: [Item], left_out: [Text]) -> Text {
 pub const why_entries_come_back =
   "A section that outlives its removal keeps the entries that named it."
 
-// A sentence for each section that a merge of these items would give an entry back.
-pub fn entries_back(mine: Robot, theirs: Robot, ticked: [Item]) -> List<Text> {
-  taken = preview(mine, theirs, ticked)
+// A sentence for each section that the merge would give an entry back.
+pub fn entries_back(mine: Robot, theirs: Robot, taken: Robot) -> List<Text> {
   taken.in_order().filter_map(section => {
     var changes = entries_to_give_back(section, taken, mine, theirs).map(entry => {
       title =
@@ -109,12 +109,18 @@ pub fn entries_back(mine: Robot, theirs: Robot, ticked: [Item]) -> List<Text> {
 
 // What a student should know before they take an item of a teammate's file, along with these
 // others.
-pub fn consequences(mine: Robot, theirs: Robot, item: Item, ticked: [Item]) -> List<Text> {
+pub fn consequences(
+  mine: Robot,
+  theirs: Robot,
+  item: Item,
+  ticked: [Item],
+  taken: Robot,
+) -> List<Text> {
   match item {
     :rulebook => limit_changes(mine.rulebook, theirs.rulebook)
     :removal(id) => mentions(mine, id)
     :section(id) =>
-      section_changes(mine, theirs, id, ticked) + letter_change(mine, theirs, id, ticked)
+      section_changes(mine, theirs, id, taken) + letter_change(mine, theirs, id, ticked, taken)
     :team => []
   }
 }
@@ -132,10 +138,15 @@ fn mentions(mine: Robot, id: Str) -> List<Text> {
     )
 }
 
-fn letter_change(mine: Robot, theirs: Robot, id: Str, ticked: [Item]) -> List<Text> {
+fn letter_change(mine: Robot, theirs: Robot, id: Str, ticked: [Item], taken: Robot) -> List<Text> {
   in_file = theirs.section(id)?.letter() else return []
-  will = if ticked.has(:section(id)) { "will" } else { "would" }
-  match preview(mine, theirs, ticked + [Item.section(id)]).section(id)?.letter() {
+  (will, letter) = if ticked.has(:section(id)) {
+    ("will", taken.section(id)?.letter())
+  } else {
+    ("would", preview(mine, theirs, ticked + [Item.section(id)]).section(id)?.letter())
+  }
+
+  match letter {
     none => ["All eight letters are taken, so it {will} be left out."]
     some(here) if here == in_file => []
     some(here) => ["It's {in_file.label} in the file and {will} be {here.label} here."]
@@ -160,8 +171,8 @@ fn limit_changes(mine: Rulebook, theirs: Rulebook) -> List<Text> {
     })
 }
 
-// There are none unless both forms have the section. `chosen` is what else is ticked.
-fn section_changes(mine: Robot, theirs: Robot, id: Str, ticked: [Item]) -> List<Text> {
+// There are none unless both forms have the section.
+fn section_changes(mine: Robot, theirs: Robot, id: Str, taken: Robot) -> List<Text> {
   own = mine.section(id) else return []
   other = theirs.section(id) else return []
   (a, b) = (own.facts, other.facts)
@@ -171,7 +182,7 @@ fn section_changes(mine: Robot, theirs: Robot, id: Str, ticked: [Item]) -> List<
     + mount_changes("mount on the frame", my_frame.mounts, their_frame.mounts)
     + mount_changes("mount", a.mounts, b.mounts)
     + circuit_changes(a.circuits, b.circuits)
-    + entry_changes(mine, theirs, own, other, ticked)
+    + entry_changes(mine, theirs, own, other, taken)
 }
 
 // The frame is part of the base's section alone.
@@ -270,15 +281,11 @@ fn entry_changes(
   theirs: Robot,
   own: Section,
   other: Section,
-  ticked: [Item],
+  taken: Robot,
 ) -> List<Text> {
   added = other.facts.entries().filter(it => not own.facts.has(it))
   lacking = own.facts.entries().filter(it => not other.facts.has(it))
-  var kept = List<Entry>()
-  if not lacking.is_empty() {
-    kept = entries_to_give_back(other, preview(mine, theirs, ticked), mine, theirs)
-  }
-
+  kept = entries_to_give_back(other, taken, mine, theirs)
   lacking.map(it => {
     fate = if kept.has(it) { "isn't in their copy, but would stay" } else { "would be lost" }
     "{entry_title(it, mine, theirs)} {fate}."

@@ -72,7 +72,7 @@ fn sample_with(entries: [(Field, Few)]) -> Robot {
 }
 
 fn shown(mine: Robot, theirs: Robot) -> List<Text> {
-  consequences(mine, theirs, :section(base_id), [])
+  consequences(mine, theirs, :section(base_id), [], preview(mine, theirs, []))
 }
 
 // If two copies that differ had the same offer, a student couldn't tell what they stood to lose.
@@ -91,6 +91,10 @@ test "an offer changes with whatever it would overwrite, and with whatever would
       expect (shown(other, a) == shown(other, b)) == are_alike
     }
   }
+}
+
+fn changes_to(mine: Robot, theirs: Robot, id: Str, ticked: [Item]) -> List<Text> {
+  section_changes(mine, theirs, id, preview(mine, theirs, ticked))
 }
 
 test "each field gives both of its values, and each list just the entries that differ" {
@@ -118,7 +122,7 @@ test "each field gives both of its values, and each list just the entries that d
   }
 
   theirs.describe("claw", their_facts, Clock.now())
-  expect section_changes(mine, theirs, "claw", []) == [
+  expect changes_to(mine, theirs, "claw", []) == [
     "Name: Claw arm here, blank in the file.",
     "Weight: 3,975 g here, blank in the file.",
     "Height: 1,020 mm here, 1,100 mm in the file.",
@@ -146,8 +150,8 @@ test "each field gives both of its values, and each list just the entries that d
 test "the frame's changes are the base's alone" {
   var theirs = sample_robot()
   theirs.set_frame(Frame { length: 1000, mounts: Mount.all[1..], ports: 8 }, Clock.now())
-  expect section_changes(sample_robot(), theirs, "claw", []).is_empty()
-  expect section_changes(sample_robot(), theirs, base_id, []) == [
+  expect changes_to(sample_robot(), theirs, "claw", []).is_empty()
+  expect changes_to(sample_robot(), theirs, base_id, []) == [
     "Frame length: 760 mm here, 1,000 mm in the file.",
     "Frame width: 700 mm here, blank in the file.",
     "Power ports: 20 here, 8 in the file.",
@@ -160,9 +164,9 @@ test "an entry isn't called lost if the merge would give it back" {
   var theirs = sample_robot()
   theirs.remove("air", Clock.now())
   theirs.set_signed("claw", true, Clock.now())
-  expect section_changes(sample_robot(), theirs, "claw", [:removal("air")])
+  expect changes_to(sample_robot(), theirs, "claw", [:removal("air")])
     == ["Shared part Air supply would be lost."]
-  expect section_changes(sample_robot(), theirs, "claw", [])
+  expect changes_to(sample_robot(), theirs, "claw", [])
     == ["Shared part Air supply isn't in their copy, but would stay."]
 }
 

@@ -5,6 +5,7 @@ import widgets/dialog
 import widgets/menus
 import ../form
 import ../merge_words
+import ../rules/merging/merge { preview }
 import ../rules/merging/offers { Item, compare }
 import ../rules/robot { Robot }
 import ../rules/sample { sample_robot }
@@ -56,7 +57,8 @@ view Offers(theirs: Robot) {
   var set_by_hand = Map<Item, Bool>()
   live found = compare(form.robot, theirs)
   live ticked = @found.ticked(@set_by_hand)
-  live entries_back = merge_words.entries_back(form.robot, theirs, @ticked)
+  live taken = preview(form.robot, theirs, @ticked)
+  live entries_back = merge_words.entries_back(form.robot, theirs, @taken)
 
   <h2 tabindex="-1" autofocus>"Take from this file"</h2>
   if merge_words.introduction(@found) is some(line) { <p>{line}</p> }
@@ -73,9 +75,8 @@ view Offers(theirs: Robot) {
           <b>{offer.title}</b>
           if offer.item is :removal(_) { <span class="status danger">"Removal"</span> }
           <small>{merge_words.note(offer)}</small>
-          for i, line in merge_words.consequences(form.robot, theirs, offer.item, @ticked) key i {
-            <small>{line}</small>
-          }
+          lines = merge_words.consequences(form.robot, theirs, offer.item, @ticked, @taken)
+          for i, line in lines key i { <small>{line}</small> }
         </span>
       </label>
     }
