@@ -2,7 +2,8 @@ import json
 import test_tabs { TabStorageArea, css, open_tab, role }
 import ./helpers {
   column, count_typed_fields, enter, go_to, limit_fields, older_form, open_file, open_section,
-  open_with, robot_with_eight, stamp, typed_fields_of_base, unpaired_form,
+  open_with, robot_with_eight, set_weight, stamp, tally, typed_fields_of_base, unpaired_form,
+  unsigned, weight_in_packet,
 }
 import ./rules/robot { Robot }
 import ./rules/rulebook { Rulebook }
@@ -10,6 +11,24 @@ import ./rules/sample { sample_robot }
 import ./rules/section { Pairing }
 
 with test_tabs
+
+test "the README's example works as shown" {
+  set_time_limit(2m)
+  tab = open_tab("/")
+  expect tally(tab) == "27 legal setups out of 64"
+  expect tab.texts(css(".failure:last-child :is(h3, li)"))
+    == ["Shooter + Climber + Claw arm", "Weight: 52,655 g is 655 g over the limit of 52,000 g."]
+
+  set_weight(tab, "Air supply", "1725")
+  tab.click("Sign")
+  expect tally(tab) == "28 legal setups out of 64"
+
+  expect stamp(tab) == "Draft" and unsigned(tab) == ["Camera mast"]
+  tab.click("Camera mast")
+  tab.click("Sign")
+  expect stamp(tab) == "Team signed" and weight_in_packet(tab, "BCD") == "52,000"
+  expect tab.is_enabled("Print or save as PDF")
+}
 
 test "a saved form that can't be read is reported" {
   tab = open_tab("/")
